@@ -1,0 +1,31 @@
+// The memory of one region: its objects in one list, and all their links in another. Freeing a
+// region drops the two lists without reading the links.
+
+// The most objects that a region can hold, and the most links, since both are numbered by a u32.
+pub const max_size = 0xffff_ffff
+
+// One link of an object.
+pub type Cell = empty | local(u32)
+
+// An object's links are `link_count` cells in a row.
+pub data Object<T: Owned> { value: T, first_cell: u32, link_count: u32 }
+
+pub data Arena<T: Owned> { objects: List<Object<T>> = [], cells: List<Cell> = [] }
+
+pub fn Arena.has_room(self, objects: Size, links: Size) -> Bool {
+  objects <= max_size - @objects.size and links <= max_size - @cells.size
+}
+
+// Adds an object whose links are empty, and returns its index.
+pub fn Arena.add(edit self, take value: T, link_count: Size) -> u32 {
+  index = u32(@objects.size)
+  @objects.push(Object { value, first_cell: u32(@cells.size), link_count: u32(link_count) })
+  @cells.grow_by(link_count, :empty)
+  index
+}
+
+// Returns where an object's link is kept, or none if it has no such link.
+pub fn Arena.cell_of(self, object: u32, link: Int) -> u32? {
+  found = @objects[object]
+  if 0 <= link < found.link_count { found.first_cell + u32(link) } else { none }
+}
