@@ -4,8 +4,9 @@
 // The most objects that a region can hold, and the most links, since both are numbered by a u32.
 pub const max_size = 0xffff_ffff
 
-// One link of an object.
-pub type Cell = empty | local(u32)
+// One link of an object. A local link has its target's index, and nothing counts it. A link to
+// another region has the border that records it, and its position there.
+pub type Cell = empty | local(u32) | crossing(u32, u32)
 
 // An object's links are `link_count` cells in a row.
 pub data Object<T: Owned> { value: T, first_cell: u32, link_count: u32 }

@@ -2,59 +2,133 @@
 
 pub module
 
-import ./arena { Arena }
+import ./arena { Arena, Cell }
+import ./graph { Crossing, Graph, Slot }
+
+const root_slot: Slot = 0
+
+// Refers to a region.
+pub type Region { slot: Slot }
 
 // Refers to an object.
-pub type Ref { index: u32 }
+pub type Ref { pub readonly region: Region, index: u32 }
 
 // Why a call failed. A call that fails changes nothing.
-pub type Problem = object_gone(Ref) | no_such_link(Ref, Int) | region_full
+pub type Problem =
+  | region_gone(Region)
+  | object_gone(Ref)
+  | no_such_link(Ref, Int)
+  | region_full(Region)
 
 // Holds objects that each have a value of type T and a fixed number of links.
-pub type RegionHeap<T: Owned> { arena: Arena<T> }
+pub type RegionHeap<T: Owned> { graph: Graph, arenas: List<Arena<T>> }
 
-pub fn RegionHeap.new() -> RegionHeap<T> { RegionHeap { arena: Arena {} } }
-
-// Adds an object with the given number of links, which start empty.
-pub fn RegionHeap.allocate(edit self, take value: T, links: Size = 0) -> Ref fails Problem {
-  if not @arena.has_room(1, links) { fail :region_full }
-  Ref { index: @arena.add(value, links) }
+pub fn RegionHeap.new() -> RegionHeap<T> {
+  var heap = RegionHeap<T> { graph: Graph.new(), arenas: [] }
+  _ = heap.add_region(none)
+  heap
 }
 
-pub fn RegionHeap.has(self, object: Ref) -> Bool { object.index < @arena.objects.size }
+// Returns the region that all others are nested in. It lasts as long as the heap.
+pub fn RegionHeap.root(self) -> Region { @region_at(root_slot) }
+
+// Opens a new region inside another.
+pub fn RegionHeap.open(edit self, parent: Region) -> Region fails Problem {
+  @add_region(@slot_of(parent))
+}
+
+// Returns the region that this one is nested in, or none for the root.
+pub fn RegionHeap.parent(self, region: Region) -> Region? fails Problem {
+  @region_at(try @graph.parent(@slot_of(region)))
+}
+
+// Counts the links that point into a region, or into one that's nested in it, from outside.
+pub fn RegionHeap.visit_count(self, region: Region) -> Size fails Problem {
+  @graph.crossing_count(@graph.entrances(Set.of(@graph.family(@slot_of(region)))))
+}
+
+// Adds an object with the given number of links, which start empty.
+pub fn RegionHeap.allocate(edit self, region: Region, take value: T, links: Size = 0) -> Ref
+    fails Problem {
+  edit arena = @arenas[@slot_of(region)]
+  if not arena.has_room(1, links) { fail :region_full(region) }
+  Ref { region, index: arena.add(value, links) }
+}
+
+pub fn RegionHeap.has(self, object: Ref) -> Bool {
+  @has_region(object.region) and object.index < @arenas[object.region.slot].objects.size
+}
 
 // Returns the value itself, so `if edit heap.get(object) is some(value)` can change it in place.
 pub fn RegionHeap.get(self, object: Ref) -> edit T? {
-  if @has(object) { @arena.objects[object.index].value } else { none }
+  if @has(object) { @arenas[object.region.slot].objects[object.index].value } else { none }
 }
 
 pub fn RegionHeap.link_count(self, object: Ref) -> Size fails Problem {
   if not @has(object) { fail :object_gone(object) }
-  @arena.objects[object.index].link_count
+  @arenas[object.region.slot].objects[object.index].link_count
 }
 
 // Returns the object that a link points to, or none if the link is empty.
 pub fn RegionHeap.follow(self, object: Ref, link: Int) -> Ref? fails Problem {
-  match @arena.cells[@cell_of(object, link)] {
-    :empty => none
-    :local(index) => Ref { index }
-  }
+  @target_of(object.region, @cell_of(object, link))
 }
 
-// Points a link at an object, in place of whatever it pointed at.
+// Points a link at an object in any region, in place of whatever it pointed at.
 pub fn RegionHeap.link(edit self, object: Ref, link: Int, target: Ref) fails Problem {
   cell = @cell_of(object, link)
   if not @has(target) { fail :object_gone(target) }
-  @arena.cells[cell] = :local(target.index)
+  @point(object.region.slot, cell, target)
 }
 
 // Empties a link.
 pub fn RegionHeap.unlink(edit self, object: Ref, link: Int) fails Problem {
   cell = @cell_of(object, link)
-  @arena.cells[cell] = :empty
+  @overwrite(object.region.slot, cell, :empty)
+}
+
+fn RegionHeap.add_region(edit self, parent: Slot?) -> Region {
+  slot = @graph.add_region(parent)
+  @arenas.push(Arena {})
+  @region_at(slot)
+}
+
+fn RegionHeap.region_at(self, slot: Slot) -> Region { Region { slot } }
+
+fn RegionHeap.has_region(self, region: Region) -> Bool { region.slot < @arenas.size }
+
+fn RegionHeap.slot_of(self, region: Region) -> Slot fails Problem {
+  if not @has_region(region) { fail :region_gone(region) }
+  region.slot
 }
 
 fn RegionHeap.cell_of(self, object: Ref, link: Int) -> u32 fails Problem {
   if not @has(object) { fail :object_gone(object) }
-  @arena.cell_of(object.index, link) else fail :no_such_link(object, link)
+  @arenas[object.region.slot].cell_of(object.index, link) else fail :no_such_link(object, link)
+}
+
+fn RegionHeap.target_of(self, region: Region, cell: u32) -> Ref? {
+  match @arenas[region.slot].cells[cell] {
+    :empty => none
+    :local(index) => Ref { region, index }
+    :crossing(id, at) => {
+      border = @graph.borders[id]
+      Ref { region: @region_at(border.target), index: border.crossings[at].object }
+    }
+  }
+}
+
+fn RegionHeap.point(edit self, slot: Slot, cell: u32, target: Ref) {
+  if target.region.slot == slot { return @overwrite(slot, cell, :local(target.index)) }
+  crossing = Crossing { cell, object: target.index }
+  (border, at) = @graph.add_crossing(slot, target.region.slot, crossing)
+  @overwrite(slot, cell, :crossing(border, at))
+}
+
+// Every change to a cell goes through here, so that no border counts a link that's gone.
+fn RegionHeap.overwrite(edit self, slot: Slot, cell: u32, contents: Cell) {
+  :crossing(border, at) = replace(edit @arenas[slot].cells[cell], contents) else return
+  if @graph.remove_crossing(border, at) is some(moved) {
+    @arenas[slot].cells[moved] = :crossing(border, at)
+  }
 }

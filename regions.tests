@@ -1,14 +1,14 @@
 test "an object keeps its value, which can be changed in place" {
   var heap = RegionHeap<Text>.new()
-  object = heap.allocate("draft")
+  object = heap.allocate(heap.root(), "draft")
   if edit heap.get(object) is some(value) { value.add(" two") }
   expect heap.get(object) == "draft two"
 }
 
 test "each link starts empty, and is set and cleared on its own" {
   var heap = RegionHeap<Text>.new()
-  a = heap.allocate("a", links: 2)
-  b = heap.allocate("b", links: 1)
+  a = heap.allocate(heap.root(), "a", links: 2)
+  b = heap.allocate(heap.root(), "b", links: 1)
   heap.link(a, 1, b)
   expect heap.link_count(a) == 2
   expect heap.follow(a, 0) is none and heap.follow(a, 1) == b and heap.follow(b, 0) is none
@@ -18,8 +18,8 @@ test "each link starts empty, and is set and cleared on its own" {
 
 test "a link that an object doesn't have is refused" {
   var heap = RegionHeap<Text>.new()
-  a = heap.allocate("a", links: 2)
-  _ = heap.allocate("b", links: 2)
+  a = heap.allocate(heap.root(), "a", links: 2)
+  _ = heap.allocate(heap.root(), "b", links: 2)
   link = each(-1, 2, Int.min_value(), Int.max_value())
   expect heap.follow(a, link) fails :no_such_link(_, _)
   expect heap.link(a, link, a) fails :no_such_link(_, _)
@@ -28,5 +28,45 @@ test "a link that an object doesn't have is refused" {
 
 test "more links than a region can number are refused" {
   var heap = RegionHeap<Text>.new()
-  expect heap.allocate("huge", links: 1 << 32) fails :region_full
+  expect heap.allocate(heap.root(), "huge", links: 1 << 32) fails :region_full(_)
+}
+
+test "regions nest under the root" {
+  var heap = RegionHeap<Text>.new()
+  outer = heap.open(heap.root())
+  inner = heap.open(outer)
+  expect heap.parent(inner) == outer and heap.parent(outer) == heap.root()
+  expect heap.parent(heap.root()) is none
+  expect heap.allocate(inner, "a").region == inner
+}
+
+test "only links from outside a region and its children are visits" {
+  var heap = RegionHeap<Text>.new()
+  outer = heap.open(heap.root())
+  inner = heap.open(outer)
+  in_root = heap.allocate(heap.root(), "root", links: 1)
+  in_outer = heap.allocate(outer, "outer", links: 2)
+  in_inner = heap.allocate(inner, "inner", links: 1)
+  heap.link(in_outer, 0, in_outer)
+  heap.link(in_inner, 0, in_outer)
+  heap.link(in_outer, 1, in_inner)
+  expect heap.visit_count(outer) == 0 and heap.visit_count(inner) == 1
+  heap.link(in_root, 0, in_inner)
+  expect heap.visit_count(outer) == 1 and heap.visit_count(inner) == 2
+  heap.link(in_root, 0, in_root)
+  expect heap.visit_count(outer) == 0 and heap.visit_count(inner) == 1
+}
+
+test "clearing one of several links across a border leaves the others" {
+  var heap = RegionHeap<Int>.new()
+  region = heap.open(heap.root())
+  source = heap.allocate(heap.root(), 0, links: 3)
+  targets = List.filled_by(3, n => heap.allocate(region, n))
+  for link, target in targets { heap.link(source, link, target) }
+  cleared = each(0..3)
+  heap.unlink(source, cleared)
+  expect heap.visit_count(region) == 2
+  for link, target in targets {
+    expect heap.follow(source, link) == if link == cleared { none } else { some(target) }
+  }
 }
