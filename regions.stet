@@ -2,10 +2,17 @@
 
 pub module
 
+part variables
+
 import ./arena { Arena, Cell }
 import ./graph { Crossing, Graph, Slot }
 
 const root_slot: Slot = 0
+const variables_slot: Slot = 1
+
+// A handle has the generation that its place had when it was made. A place that reaches this one is
+// never used again, since starting over at 0 would revive its old handles.
+const last_generation: u32 = 0xffff_ffff
 
 // Refers to a region.
 pub type Region { slot: Slot }
@@ -17,15 +24,21 @@ pub type Ref { pub readonly region: Region, index: u32 }
 pub type Problem =
   | region_gone(Region)
   | object_gone(Ref)
+  | variable_gone(Variable)
   | no_such_link(Ref, Int)
   | region_full(Region)
 
 // Holds objects that each have a value of type T and a fixed number of links.
-pub type RegionHeap<T: Owned> { graph: Graph, arenas: List<Arena<T>> }
+pub type RegionHeap<T: Owned> {
+  graph: Graph,
+  arenas: List<Arena<T>> = [],
+  variable_generations: List<u32> = [],
+  vacant_variables: List<u32> = [],
+}
 
 pub fn RegionHeap.new() -> RegionHeap<T> {
-  var heap = RegionHeap<T> { graph: Graph.new(), arenas: [] }
-  _ = heap.add_region(none)
+  var heap = RegionHeap<T> { graph: Graph.new() }
+  for _ in [root_slot, variables_slot] { _ = heap.add_region(none) }
   heap
 }
 
@@ -42,7 +55,7 @@ pub fn RegionHeap.parent(self, region: Region) -> Region? fails Problem {
   @region_at(try @graph.parent(@slot_of(region)))
 }
 
-// Counts the links that point into a region, or into one that's nested in it, from outside.
+// Counts the variables and outside links that point into a region, or into one that's nested in it.
 pub fn RegionHeap.visit_count(self, region: Region) -> Size fails Problem {
   @graph.crossing_count(@graph.entrances(Set.of(@graph.family(@slot_of(region)))))
 }

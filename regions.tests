@@ -70,3 +70,41 @@ test "clearing one of several links across a border leaves the others" {
     expect heap.follow(source, link) == if link == cleared { none } else { some(target) }
   }
 }
+
+test "a variable visits the region that it points into" {
+  var heap = RegionHeap<Text>.new()
+  first = heap.open(heap.root())
+  second = heap.open(heap.root())
+  a = heap.allocate(first, "a")
+  b = heap.allocate(second, "b")
+  variable = heap.hold(a)
+  expect heap.target(variable) == a and heap.visit_count(first) == 1
+  heap.assign(variable, b)
+  expect heap.target(variable) == b
+  expect heap.visit_count(first) == 0 and heap.visit_count(second) == 1
+  heap.release(variable)
+  expect heap.visit_count(second) == 0
+}
+
+test "a released variable isn't mistaken for the one that takes its place" {
+  var heap = RegionHeap<Text>.new()
+  object = heap.allocate(heap.root(), "a")
+  released = heap.hold(object)
+  heap.release(released)
+  successor = heap.hold(object)
+  expect successor.cell == released.cell
+  expect heap.target(released) fails :variable_gone(_)
+  expect heap.assign(released, object) fails :variable_gone(_)
+  expect heap.release(released) fails :variable_gone(_)
+  expect heap.target(successor) == object
+}
+
+// No generated test would get this far, so it starts just short of the limit.
+test "a variable's place is retired before its generation can wrap around" {
+  var heap = RegionHeap<Text>.new()
+  object = heap.allocate(heap.root(), "a")
+  heap.release(heap.hold(object))
+  heap.variable_generations[0] = last_generation - 1
+  heap.release(heap.hold(object))
+  expect heap.hold(object).cell == 1
+}

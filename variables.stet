@@ -1,0 +1,56 @@
+// Variables are how the program itself points into the heap. Each is kept as a cell of a hidden
+// region that's never closed, so borders count it as they do any other link.
+
+part of regions
+
+// Points at an object, keeps that object's region from being freed, and follows the object if it's
+// copied out. Copies of this handle all name the same variable.
+pub type Variable { cell: u32, generation: u32 }
+
+// Makes a variable that points at an object. It lasts until it's released.
+pub fn RegionHeap.hold(edit self, object: Ref) -> Variable fails Problem {
+  if not @has(object) { fail :object_gone(object) }
+  cell = @vacant_variables.pop() else @add_variable()
+  @point(variables_slot, cell, object)
+  @variable_at(cell)
+}
+
+// Returns the object that a variable points at.
+pub fn RegionHeap.target(self, variable: Variable) -> Ref fails Problem {
+  cell = @variable_cell(variable)
+  @target_of(@region_at(variables_slot), cell) else panic("a variable always has a target")
+}
+
+// Points a variable at another object.
+pub fn RegionHeap.assign(edit self, variable: Variable, object: Ref) fails Problem {
+  cell = @variable_cell(variable)
+  if not @has(object) { fail :object_gone(object) }
+  @point(variables_slot, cell, object)
+}
+
+// Ends a variable.
+pub fn RegionHeap.release(edit self, variable: Variable) fails Problem {
+  cell = @variable_cell(variable)
+  @overwrite(variables_slot, cell, :empty)
+  @variable_generations[cell] += 1
+  if @variable_generations[cell] < last_generation { @vacant_variables.push(cell) }
+}
+
+fn RegionHeap.add_variable(edit self) -> u32 {
+  cell = u32(@variable_generations.size)
+  @variable_generations.push(0)
+  @arenas[variables_slot].cells.push(:empty)
+  cell
+}
+
+fn RegionHeap.variable_at(self, cell: u32) -> Variable {
+  Variable { cell, generation: @variable_generations[cell] }
+}
+
+fn RegionHeap.variable_cell(self, variable: Variable) -> u32 fails Problem {
+  if @variable_generations.get(variable.cell) != variable.generation {
+    fail :variable_gone(variable)
+  }
+
+  variable.cell
+}
