@@ -11,7 +11,18 @@ pub type Cell = empty | local(u32) | crossing(u32, u32)
 // An object's links are `link_count` cells in a row.
 pub data Object<T: Owned> { value: T, first_cell: u32, link_count: u32 }
 
-pub data Arena<T: Owned> { objects: List<Object<T>> = [], cells: List<Cell> = [] }
+// The generation counts the regions that have been freed from this arena.
+pub data Arena<T: Owned> {
+  generation: u32 = 0,
+  objects: List<Object<T>> = [],
+  cells: List<Cell> = [],
+}
+
+pub fn Arena.free(edit self) {
+  @generation += 1
+  @objects = []
+  @cells = []
+}
 
 pub fn Arena.has_room(self, objects: Size, links: Size) -> Bool {
   objects <= max_size - @objects.size and links <= max_size - @cells.size

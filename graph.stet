@@ -1,12 +1,16 @@
 // How regions nest, and which links cross between them. This module can't see objects or the links
 // inside a region, so nothing that it does takes longer when there are more of them.
 
+part keepers
+
 // A region's place in the heap's tables.
 pub type Slot = u32
 
 pub type BorderId = u32
 
-// The root has no parent, and so no border with one.
+pub type State = open | waiting | freed
+
+// Stands for the parent border of a region that has no parent, and the keeper of one that has none.
 const no_border: BorderId = 0xffff_ffff
 
 // A link that leaves its region: where it's kept there, and the object that it points to.
@@ -24,9 +28,13 @@ pub type Border {
 }
 
 type Node {
+  state: State = :freed,
   to_parent: BorderId = no_border,
+  keeper: BorderId = no_border,
   outgoing: List<BorderId> = [],
-  incoming: List<BorderId> = [],
+  // Incoming borders are split by their source's state, so an open visitor is found in one step.
+  from_open: List<BorderId> = [],
+  from_waiting: List<BorderId> = [],
 }
 
 pub type Graph {
@@ -35,20 +43,25 @@ pub type Graph {
   vacant_borders: List<BorderId> = [],
   // Finds a border by its source and target. Those with a parent are found by `to_parent` instead.
   border_ids: Map<(Slot, Slot), BorderId> = Map(),
+  // The waiting regions that have lost their keeper since the last `settle`.
+  loose: List<Slot> = [],
+  // The work list of `adopt`, which is kept here to save allocating it.
+  adopted: List<Slot> = [],
 }
 
 pub fn Graph.new() -> Graph { Graph {} }
 
-pub fn Graph.add_region(edit self, parent: Slot?) -> Slot {
-  slot = u32(@nodes.size)
-  @nodes.push(Node {})
+// Opens a region in a slot that's been freed, or in the first that's never been used.
+pub fn Graph.add_region(edit self, slot: Slot, parent: Slot?) {
+  if slot == @nodes.size { @nodes.push(Node {}) }
+  @nodes[slot].state = :open
   if parent is some(target) {
     border = @add_border(slot, target)
     @nodes[slot].to_parent = border
   }
-
-  slot
 }
+
+pub fn Graph.state(self, slot: Slot) -> State { @nodes[slot].state }
 
 pub fn Graph.parent(self, slot: Slot) -> Slot? {
   border = @nodes[slot].to_parent
@@ -81,9 +94,9 @@ pub fn Graph.remove_crossing(edit self, border: BorderId, at: u32) -> u32? {
 pub fn Graph.family(self, top: Slot) -> List<Slot> {
   var family: List<Slot> = [top], next = 0
   while next < family.size {
-    for border in @nodes[family[next]].incoming {
+    @each_incoming(family[next], border => {
       if @leads_to_parent(border) { family.push(@borders[border].source) }
-    }
+    })
 
     next += 1
   }
@@ -95,9 +108,9 @@ pub fn Graph.family(self, top: Slot) -> List<Slot> {
 pub fn Graph.entrances(self, group: Set<Slot>) -> List<BorderId> {
   var entrances = List<BorderId>()
   for slot in group {
-    for border in @nodes[slot].incoming {
+    @each_incoming(slot, border => {
       if not group.has(@borders[border].source) { entrances.push(border) }
-    }
+    })
   }
 
   entrances
@@ -105,6 +118,11 @@ pub fn Graph.entrances(self, group: Set<Slot>) -> List<BorderId> {
 
 pub fn Graph.crossing_count(self, borders: [BorderId]) -> Size {
   borders.sum(border => @borders[border].crossings.size)
+}
+
+fn Graph.each_incoming(self, slot: Slot, visit: fn(BorderId)) {
+  for border in @nodes[slot].from_open { visit(border) }
+  for border in @nodes[slot].from_waiting { visit(border) }
 }
 
 fn Graph.leads_to_parent(self, border: BorderId) -> Bool {
@@ -130,24 +148,39 @@ fn Graph.add_border(edit self, source: Slot, target: Slot) -> BorderId {
   border.source = source
   border.target = target
   border.at_source = u32(@nodes[source].outgoing.size)
-  border.at_target = u32(@nodes[target].incoming.size)
   @nodes[source].outgoing.push(id)
-  @nodes[target].incoming.push(id)
+  @join_target(id)
   id
 }
 
 fn Graph.remove_border(edit self, id: BorderId) {
-  Border { source, target, at_source, at_target, .. } = @borders[id]
+  Border { source, target, at_source, .. } = @borders[id]
   if remove_at(edit @nodes[source].outgoing, at_source) is some(moved) {
     @borders[moved].at_source = at_source
   }
 
-  if remove_at(edit @nodes[target].incoming, at_target) is some(moved) {
-    @borders[moved].at_target = at_target
-  }
-
-  @border_ids.swap_remove((source, target))
+  @leave_target(id)
+  @stop_keeping(id)
+  if not @leads_to_parent(id) { @border_ids.swap_remove((source, target)) }
+  @borders[id].crossings = []
   @vacant_borders.push(id)
+}
+
+// Returns the one of its target's two lists that a border belongs in.
+fn Graph.incoming_list(self, id: BorderId) -> edit List<BorderId> {
+  is_open = @nodes[@borders[id].source].state == :open
+  edit node = @nodes[@borders[id].target]
+  if is_open { node.from_open } else { node.from_waiting }
+}
+
+fn Graph.join_target(edit self, id: BorderId) {
+  @borders[id].at_target = u32(@incoming_list(id).size)
+  @incoming_list(id).push(id)
+}
+
+fn Graph.leave_target(edit self, id: BorderId) {
+  at = @borders[id].at_target
+  if remove_at(edit @incoming_list(id), at) is some(moved) { @borders[moved].at_target = at }
 }
 
 // Removes a border from a list, and returns the one that took its position, if any did.

@@ -2,7 +2,7 @@
 
 pub module
 
-part variables
+part closing, variables
 
 import ./arena { Arena, Cell }
 import ./graph { Crossing, Graph, Slot }
@@ -14,10 +14,11 @@ const variables_slot: Slot = 1
 // never used again, since starting over at 0 would revive its old handles.
 const last_generation: u32 = 0xffff_ffff
 
-// Refers to a region.
-pub type Region { slot: Slot }
+// Refers to a region. Like the other handles, it finds nothing once what it refers to is gone, but
+// nothing ties it to one heap, so use it only with the heap that it came from.
+pub type Region { slot: Slot, generation: u32 }
 
-// Refers to an object.
+// Refers to an object. A Ref isn't counted, so it doesn't keep a region alive. A Variable does.
 pub type Ref { pub readonly region: Region, index: u32 }
 
 // Why a call failed. A call that fails changes nothing.
@@ -26,12 +27,15 @@ pub type Problem =
   | object_gone(Ref)
   | variable_gone(Variable)
   | no_such_link(Ref, Int)
+  | region_waiting(Region)
   | region_full(Region)
+  | root_stays_open
 
 // Holds objects that each have a value of type T and a fixed number of links.
 pub type RegionHeap<T: Owned> {
   graph: Graph,
   arenas: List<Arena<T>> = [],
+  vacant_slots: List<Slot> = [],
   variable_generations: List<u32> = [],
   vacant_variables: List<u32> = [],
 }
@@ -47,7 +51,7 @@ pub fn RegionHeap.root(self) -> Region { @region_at(root_slot) }
 
 // Opens a new region inside another.
 pub fn RegionHeap.open(edit self, parent: Region) -> Region fails Problem {
-  @add_region(@slot_of(parent))
+  @add_region(@open_slot_of(parent))
 }
 
 // Returns the region that this one is nested in, or none for the root.
@@ -63,13 +67,14 @@ pub fn RegionHeap.visit_count(self, region: Region) -> Size fails Problem {
 // Adds an object with the given number of links, which start empty.
 pub fn RegionHeap.allocate(edit self, region: Region, take value: T, links: Size = 0) -> Ref
     fails Problem {
-  edit arena = @arenas[@slot_of(region)]
+  edit arena = @arenas[@open_slot_of(region)]
   if not arena.has_room(1, links) { fail :region_full(region) }
   Ref { region, index: arena.add(value, links) }
 }
 
 pub fn RegionHeap.has(self, object: Ref) -> Bool {
-  @has_region(object.region) and object.index < @arenas[object.region.slot].objects.size
+  arena = @arenas.get(object.region.slot) else return false
+  arena.generation == object.region.generation and object.index < arena.objects.size
 }
 
 // Returns the value itself, so `if edit heap.get(object) is some(value)` can change it in place.
@@ -92,27 +97,43 @@ pub fn RegionHeap.link(edit self, object: Ref, link: Int, target: Ref) fails Pro
   cell = @cell_of(object, link)
   if not @has(target) { fail :object_gone(target) }
   @point(object.region.slot, cell, target)
+  @free_unreachable()
 }
 
 // Empties a link.
 pub fn RegionHeap.unlink(edit self, object: Ref, link: Int) fails Problem {
   cell = @cell_of(object, link)
   @overwrite(object.region.slot, cell, :empty)
+  @free_unreachable()
 }
 
 fn RegionHeap.add_region(edit self, parent: Slot?) -> Region {
-  slot = @graph.add_region(parent)
-  @arenas.push(Arena {})
+  slot = @vacant_slots.pop() else {
+    @arenas.push(Arena {})
+    u32(@arenas.size - 1)
+  }
+
+  @graph.add_region(slot, parent)
   @region_at(slot)
 }
 
-fn RegionHeap.region_at(self, slot: Slot) -> Region { Region { slot } }
+fn RegionHeap.region_at(self, slot: Slot) -> Region {
+  Region { slot, generation: @arenas[slot].generation }
+}
 
-fn RegionHeap.has_region(self, region: Region) -> Bool { region.slot < @arenas.size }
+fn RegionHeap.has_region(self, region: Region) -> Bool {
+  @arenas.get(region.slot)?.generation == region.generation and @graph.state(region.slot) != :freed
+}
 
 fn RegionHeap.slot_of(self, region: Region) -> Slot fails Problem {
   if not @has_region(region) { fail :region_gone(region) }
   region.slot
+}
+
+fn RegionHeap.open_slot_of(self, region: Region) -> Slot fails Problem {
+  slot = @slot_of(region)
+  if @graph.state(slot) == :waiting { fail :region_waiting(region) }
+  slot
 }
 
 fn RegionHeap.cell_of(self, object: Ref, link: Int) -> u32 fails Problem {

@@ -108,3 +108,13 @@ test "a variable's place is retired before its generation can wrap around" {
   heap.release(heap.hold(object))
   expect heap.hold(object).cell == 1
 }
+
+test "a region's slot is reused, and retired before its generation can wrap around" {
+  var heap = RegionHeap<Text>.new()
+  first = heap.open(heap.root())
+  expect heap.close(first) is :freed
+  heap.arenas[first.slot].generation = last_generation - 1
+  second = heap.open(heap.root())
+  expect heap.close(second) is :freed
+  expect second.slot == first.slot and heap.open(heap.root()).slot != first.slot
+}

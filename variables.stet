@@ -26,6 +26,7 @@ pub fn RegionHeap.assign(edit self, variable: Variable, object: Ref) fails Probl
   cell = @variable_cell(variable)
   if not @has(object) { fail :object_gone(object) }
   @point(variables_slot, cell, object)
+  @free_unreachable()
 }
 
 // Ends a variable.
@@ -34,6 +35,7 @@ pub fn RegionHeap.release(edit self, variable: Variable) fails Problem {
   @overwrite(variables_slot, cell, :empty)
   @variable_generations[cell] += 1
   if @variable_generations[cell] < last_generation { @vacant_variables.push(cell) }
+  @free_unreachable()
 }
 
 fn RegionHeap.add_variable(edit self) -> u32 {

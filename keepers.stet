@@ -1,0 +1,98 @@
+// Decides when a waiting region is freed, which is once no open region leads to it by borders.
+//
+// Counts alone would never free regions that point at one another. So each waiting region has a
+// keeper, which is one of its incoming borders, and following keepers backward always ends at an
+// open region. Losing any other border costs nothing. A region that loses its keeper is loose, and
+// `settle` either finds it another or frees it.
+
+part of graph
+
+pub fn Graph.is_settled(self) -> Bool { @loose.is_empty() }
+
+// Makes a region and all that are nested in it wait. Call `settle` next.
+pub fn Graph.start_waiting(edit self, top: Slot) {
+  // A region that's already waiting has no open children.
+  if @nodes[top].state != :open { return }
+  var next = @loose.size
+  @loose.push(top)
+  while next < @loose.size {
+    slot = @loose[next]
+    for border in @nodes[slot].from_open {
+      if @leads_to_parent(border) { @loose.push(@borders[border].source) }
+    }
+
+    @mark_waiting(slot)
+    next += 1
+  }
+}
+
+// Removes every waiting region that no open one leads to, and passes each to `free`.
+pub fn Graph.settle(edit self, free: fn(Slot)) {
+  @loosen_dependents()
+  for i in 0..@loose.size { @adopt(@loose[i]) }
+  while @loose.pop() is some(slot) {
+    if @is_loose(slot) {
+      @remove_region(slot)
+      free(slot)
+    }
+  }
+}
+
+fn Graph.mark_waiting(edit self, slot: Slot) {
+  for i in 0..@nodes[slot].outgoing.size { @leave_target(@nodes[slot].outgoing[i]) }
+  @nodes[slot].state = :waiting
+  for i in 0..@nodes[slot].outgoing.size { @join_target(@nodes[slot].outgoing[i]) }
+}
+
+fn Graph.is_loose(self, slot: Slot) -> Bool {
+  @nodes[slot].state == :waiting and @nodes[slot].keeper == no_border
+}
+
+// If a border is its target's keeper, this makes the target loose.
+fn Graph.stop_keeping(edit self, border: BorderId) {
+  target = @borders[border].target
+  if @nodes[target].keeper != border { return }
+  @nodes[target].keeper = no_border
+  @loose.push(target)
+}
+
+// Loosens each region that's kept by way of a loose one, so that none can be adopted by its own
+// dependent. It stops at a region that an open one points into, since that needs no search.
+fn Graph.loosen_dependents(edit self) {
+  var next = 0
+  while next < @loose.size {
+    slot = @loose[next]
+    next += 1
+    if @nodes[slot].from_open.last() is some(border) {
+      @nodes[slot].keeper = border
+    } else {
+      for i in 0..@nodes[slot].outgoing.size { @stop_keeping(@nodes[slot].outgoing[i]) }
+    }
+  }
+}
+
+// If a kept region points into this loose one, this keeps it, and each loose one that it leads to.
+fn Graph.adopt(edit self, slot: Slot) {
+  if not @is_loose(slot) { return }
+  incoming = @nodes[slot].from_waiting
+  keeper = incoming.first_where(border => not @is_loose(@borders[border].source)) else return
+  @nodes[slot].keeper = keeper
+  @adopted.push(slot)
+  while @adopted.pop() is some(source) {
+    for i in 0..@nodes[source].outgoing.size {
+      border = @nodes[source].outgoing[i]
+      target = @borders[border].target
+      if @is_loose(target) {
+        @nodes[target].keeper = border
+        @adopted.push(target)
+      }
+    }
+  }
+}
+
+// Its incoming borders are all from other loose regions, and go when those do.
+fn Graph.remove_region(edit self, slot: Slot) {
+  while @nodes[slot].outgoing.last() is some(border) { @remove_border(border) }
+  @nodes[slot].to_parent = no_border
+  @nodes[slot].state = :freed
+}
