@@ -15,11 +15,19 @@ pub fn RegionHeap.state(self, region: Region) -> State {
 
 // Closes a region and all that are nested in it. If it's visited, it waits.
 pub fn RegionHeap.close(edit self, region: Region) -> Outcome fails Problem {
-  slot = @slot_of(region)
-  if slot == root_slot { fail :root_stays_open }
-  @graph.start_waiting(slot)
+  @close_together([region])
+}
+
+// Closes several regions as one, so that the links between them aren't visits. They may be
+// anywhere in the heap, and may repeat or be nested in one another.
+pub fn RegionHeap.close_together(edit self, regions: [Region]) -> Outcome fails Problem {
+  for region in regions {
+    if @slot_of(region) == root_slot { fail :root_stays_open }
+  }
+
+  for region in regions { @graph.start_waiting(region.slot) }
   @free_unreachable()
-  if @has_region(region) { :waiting } else { :freed }
+  if regions.any(region => @has_region(region)) { :waiting } else { :freed }
 }
 
 // Each call that may have removed a border ends with this.

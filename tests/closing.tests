@@ -95,3 +95,30 @@ test "a freed region's handles don't find the region that takes its place" {
   expect heap.close(gone.region) fails :region_gone(_)
   expect heap.get(successor) == "successor"
 }
+
+test "regions that point only at one another are closed together" {
+  var heap = RegionHeap<Text>.new()
+  ring = ["a", "b", "c"].map(name => lone_object(edit heap, name))
+  for i, object in ring { heap.link(object, 0, ring[(i + 1) % 3]) }
+  expect heap.close_together(ring.map(object => object.region)) is :freed
+  expect ring.all(object => not heap.has(object))
+}
+
+test "a group may be empty, repeat a region, or name a child as well as its parent" {
+  var heap = RegionHeap<Text>.new()
+  parent = heap.open(heap.root())
+  child = heap.open(parent)
+  expect heap.close_together([]) is :freed and heap.state(parent) == :open
+  expect heap.close_together([child, parent, child]) is :freed
+  expect heap.state(parent) == :freed and heap.state(child) == :freed
+}
+
+test "a group with a region that can't be closed changes nothing" {
+  var heap = RegionHeap<Text>.new()
+  region = heap.open(heap.root())
+  gone = heap.open(heap.root())
+  expect heap.close(gone) is :freed
+  expect heap.close_together([region, heap.root()]) fails :root_stays_open
+  expect heap.close_together([region, gone]) fails :region_gone(_)
+  expect heap.state(region) == :open
+}
