@@ -1,0 +1,171 @@
+// Takes the same steps in a RegionHeap and in the plain model, and compares them after each.
+
+import random
+import regions { Ref, Region, RegionHeap, State, Variable }
+import ./model { Area, Model, Thing }
+
+// A step's numbers pick among the regions, objects or variables that still exist.
+type Step =
+  | open(u8)
+  | allocate(u8)
+  | link(u8, Bool, u8)
+  | unlink(u8, Bool)
+  | hold(u8)
+  | assign(u8, u8)
+  | release(u8)
+  | close(List<u8>)
+
+// The lists give the heap's handle for each of the model's numbers. An object's value is its
+// number.
+type Pair {
+  heap: RegionHeap<Int>,
+  model: Model = Model {},
+  regions: List<Region>,
+  objects: List<Ref> = [],
+  variables: List<Variable> = [],
+}
+
+fn Pair.new() -> Pair {
+  heap = RegionHeap<Int>.new()
+  Pair { regions: [heap.root()], heap }
+}
+
+fn pick(count: Size, choice: u8, exists: fn(Int) -> Bool) -> Int? {
+  ids = List.filled_by(count, id => id).filter(id => exists(id))
+  if ids.is_empty() { none } else { ids[Int(choice) % ids.size] }
+}
+
+fn Pair.open_region(self, choice: u8) -> Int {
+  pick(@regions.size, choice, id => not @model.regions[id].is_closed) else panic("the root is open")
+}
+
+fn Pair.closable_region(self, choice: u8) -> Int? {
+  pick(@regions.size, choice, id => id != 0 and not @model.regions[id].is_freed)
+}
+
+fn Pair.object(self, choice: u8) -> Int? { pick(@objects.size, choice, id => @model.has(id)) }
+
+fn Pair.variable(self, choice: u8) -> Int? {
+  pick(@variables.size, choice, id => @model.variables[id] is not none)
+}
+
+fn Pair.allocate(edit self, region: Int) {
+  @objects.push(@heap.allocate(@regions[region], @objects.size, links: 2))
+  @model.objects.push(Thing { region, links: [none, none] })
+}
+
+fn Pair.apply(edit self, step: Step) {
+  match step {
+    :open(choice) => {
+      parent = @open_region(choice)
+      @regions.push(@heap.open(@regions[parent]))
+      @model.regions.push(Area { parent })
+      if choice % 4 != 3 { @allocate(@regions.size - 1) }
+    }
+    :allocate(choice) => @allocate(@open_region(choice))
+    :link(from, which, to) => if @object(from) is some(source) and @object(to) is some(target) {
+      @heap.link(@objects[source], Int(which), @objects[target])
+      @model.objects[source].links[Int(which)] = target
+    }
+    :unlink(from, which) => if @object(from) is some(source) {
+      @heap.unlink(@objects[source], Int(which))
+      @model.objects[source].links[Int(which)] = none
+    }
+    :hold(to) => if @object(to) is some(target) {
+      @variables.push(@heap.hold(@objects[target]))
+      @model.variables.push(target)
+    }
+    :assign(choice, to) => if @variable(choice) is some(variable) and @object(to) is some(target) {
+      @heap.assign(@variables[variable], @objects[target])
+      @model.variables[variable] = target
+    }
+    :release(choice) => if @variable(choice) is some(variable) {
+      @heap.release(@variables[variable])
+      @model.variables[variable] = none
+    }
+    :close(choices) => @close(choices.filter_map(choice => @closable_region(choice)))
+  }
+
+  @model.free_unneeded()
+  @expect_agreement()
+}
+
+fn Pair.close(edit self, tops: [Int]) {
+  outcome = @heap.close_together(tops.map(id => @regions[id]))
+  @model.close(tops)
+  expect (outcome is :freed) == @model.visited(tops).is_empty()
+}
+
+fn Pair.expect_agreement(self) {
+  for id, area in @model.regions {
+    state: State = if area.is_freed { :freed } else if area.is_closed { :waiting } else { :open }
+    expect @heap.state(@regions[id]) == state
+    if not area.is_freed {
+      expect @heap.visit_count(@regions[id]) == @model.visited([id]).size
+    }
+  }
+
+  for id, thing in @model.objects {
+    expect @heap.get(@objects[id]) == if @model.has(id) { some(id) } else { none }
+    if not @model.has(id) { continue }
+    expect @objects[id].region == @regions[thing.region]
+    for link, target in thing.links { @expect_target(@heap.follow(@objects[id], link), target) }
+  }
+
+  for id, target in @model.variables {
+    if target is none {
+      expect @heap.target(@variables[id]) fails :variable_gone(_)
+    } else {
+      @expect_target(@heap.target(@variables[id]), target)
+    }
+  }
+}
+
+fn Pair.expect_target(self, found: Ref?, expected: Int?) {
+  expect found == expected.map(id => @objects[id])
+
+  // Whatever the model thinks, nothing that survives may dangle.
+  if found is some(object) { expect @heap.has(object) }
+}
+
+// Whatever has happened, the heap has to empty once nothing outside points into its regions.
+fn Pair.expect_no_leak(edit self) {
+  while @variable(0) is not none { @apply(:release(0)) }
+  for id in 0..@objects.size {
+    if @objects[id].region != @regions[0] { continue }
+    for link in 0..2 { @heap.unlink(@objects[id], link) }
+  }
+
+  left = @regions[1..].filter(region => @heap.state(region) != :freed)
+  expect @heap.close_together(left) is :freed
+  expect left.all(region => @heap.state(region) == :freed)
+}
+
+test "the heap agrees with the plain model" (steps: List<Step>) {
+  var pair = Pair.new()
+  for step in steps { pair.apply(step) }
+  pair.expect_no_leak()
+}
+
+// Generated lists are too short to tangle many waiting regions, so these runs are longer.
+test "the heap agrees with the plain model over a long run" (seed: u32) {
+  set_time_limit(120s)
+  var pair = Pair.new(), rng = random.new(seed)
+  for _ in 0..120 { pair.apply(random_step(edit rng)) }
+  pair.expect_no_leak()
+}
+
+fn random_step(edit rng: random.Rng) -> Step {
+  (a, b, which) = (u8(rng.below(256)), u8(rng.below(256)), rng.below(2) == 0)
+  match rng.below(20) {
+    0..=2 => :open(a)
+    3..=4 => :allocate(a)
+    5..=11 => :link(a, which, b)
+    12 => :unlink(a, which)
+    13 => :hold(a)
+    14..=15 => :assign(a, b)
+    16 => :release(a)
+    17..=18 => :close([a])
+    else => :close([a, b])
+  }
+}

@@ -1,0 +1,66 @@
+// A plain heap, written from SPEC.md, that counts nothing and scans every link to decide anything.
+// Regions, objects and variables are positions in its lists, and are never reused. Region 0 is the
+// root.
+
+pub data Area { parent: Int?, is_closed: Bool = false, is_freed: Bool = false }
+pub data Thing { region: Int, links: List<Int?> }
+
+pub data Model {
+  regions: List<Area> = [Area { parent: none }],
+  objects: List<Thing> = [],
+  variables: List<Int?> = [],
+}
+
+pub fn Model.has(self, object: Int) -> Bool { not @regions[@objects[object].region].is_freed }
+
+pub fn Model.is_within(self, region: Int, tops: [Int]) -> Bool {
+  var at = region
+  while not tops.has(at) { at = @regions[at].parent else return false }
+  true
+}
+
+pub fn Model.is_inside(self, object: Int, tops: [Int]) -> Bool {
+  @has(object) and @is_within(@objects[object].region, tops)
+}
+
+// Returns the target of each variable and outside link that points into the regions.
+pub fn Model.visited(self, tops: [Int]) -> List<Int> {
+  var targets = @variables.filter_map(target => target)
+  for id, object in @objects {
+    if @has(id) and not @is_inside(id, tops) { targets += object.links.filter_map(link => link) }
+  }
+
+  targets.filter(target => @is_inside(target, tops))
+}
+
+pub fn Model.close(edit self, tops: [Int]) {
+  for region in 0..@regions.size {
+    if @is_within(region, tops) { @regions[region].is_closed = true }
+  }
+
+  @free_unneeded()
+}
+
+pub fn Model.free_unneeded(edit self) {
+  var needed = Set<Int>(), found = 0
+  for id, region in @regions {
+    if not region.is_closed { needed.add(id) }
+  }
+
+  for target in @variables.filter_map(target => target) { needed.add(@objects[target].region) }
+  while found < needed.size {
+    found = needed.size
+    for id, region in @regions {
+      if needed.has(id) and region.parent is some(parent) { needed.add(parent) }
+    }
+
+    for object in @objects {
+      if not needed.has(object.region) { continue }
+      for target in object.links.filter_map(link => link) { needed.add(@objects[target].region) }
+    }
+  }
+
+  for id in 0..@regions.size {
+    if not needed.has(id) { @regions[id].is_freed = true }
+  }
+}
