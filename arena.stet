@@ -41,3 +41,9 @@ pub fn Arena.cell_of(self, object: u32, link: Int) -> u32? {
   found = @objects[object]
   if 0 <= link < found.link_count { found.first_cell + u32(link) } else { none }
 }
+
+// Returns the object that a cell belongs to, and which of its links the cell is.
+pub fn Arena.owner_of(self, cell: u32) -> (u32, Int) {
+  object = @objects.partition_point(each => each.first_cell <= cell) - 1
+  (u32(object), cell - @objects[object].first_cell)
+}

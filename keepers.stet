@@ -38,6 +38,19 @@ pub fn Graph.settle(edit self, free: fn(Slot)) {
   }
 }
 
+// Returns the keepers that lead from an open region to this one, apart from borders with a parent.
+pub fn Graph.kept_by(self, slot: Slot) -> List<BorderId> {
+  var chain = List<BorderId>(), at = slot
+  while @nodes[at].state == :waiting {
+    keeper = @nodes[at].keeper
+    if not @leads_to_parent(keeper) { chain.push(keeper) }
+    at = @borders[keeper].source
+  }
+
+  chain.reverse()
+  chain
+}
+
 fn Graph.mark_waiting(edit self, slot: Slot) {
   for i in 0..@nodes[slot].outgoing.size { @leave_target(@nodes[slot].outgoing[i]) }
   @nodes[slot].state = :waiting

@@ -2,10 +2,10 @@
 
 pub module
 
-part closing, variables
+part closing, explaining, variables
 
 import ./arena { Arena, Cell }
-import ./graph { Crossing, Graph, Slot }
+import ./graph { BorderId, Crossing, Graph, Slot }
 
 const root_slot: Slot = 0
 const variables_slot: Slot = 1
@@ -57,11 +57,6 @@ pub fn RegionHeap.open(edit self, parent: Region) -> Region fails Problem {
 // Returns the region that this one is nested in, or none for the root.
 pub fn RegionHeap.parent(self, region: Region) -> Region? fails Problem {
   @region_at(try @graph.parent(@slot_of(region)))
-}
-
-// Counts the variables and outside links that point into a region, or into one that's nested in it.
-pub fn RegionHeap.visit_count(self, region: Region) -> Size fails Problem {
-  @graph.crossing_count(@graph.entrances(Set.of(@graph.family(@slot_of(region)))))
 }
 
 // Adds an object with the given number of links, which start empty.

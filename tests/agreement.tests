@@ -1,7 +1,7 @@
 // Takes the same steps in a RegionHeap and in the plain model, and compares them after each.
 
 import random
-import regions { Ref, Region, RegionHeap, State, Variable }
+import regions { Ref, Region, RegionHeap, State, Variable, Visit }
 import ./model { Area, Model, Thing }
 
 // A step's numbers pick among the regions, objects or variables that still exist.
@@ -100,9 +100,7 @@ fn Pair.expect_agreement(self) {
   for id, area in @model.regions {
     state: State = if area.is_freed { :freed } else if area.is_closed { :waiting } else { :open }
     expect @heap.state(@regions[id]) == state
-    if not area.is_freed {
-      expect @heap.visit_count(@regions[id]) == @model.visited([id]).size
-    }
+    if not area.is_freed { @expect_explanations(id) }
   }
 
   for id, thing in @model.objects {
@@ -120,6 +118,48 @@ fn Pair.expect_agreement(self) {
     }
   }
 }
+
+fn Pair.expect_explanations(self, region: Int) {
+  visits = @heap.visits(@regions[region])
+  expect visits.size == @model.visited([region]).size and Set.of(visits).size == visits.size
+  expect @heap.visit_count(@regions[region]) == visits.size
+  for visit in visits { @expect_real_visit(visit, [region]) }
+
+  // The chain is walked backward, and has to end at a variable or in an open region.
+  var waiting = if @model.regions[region].is_closed { some(region) } else { none }
+  for visit in reverse @heap.why_waiting(@regions[region]) {
+    host = waiting else panic("the chain goes on past an open region")
+    waiting = none
+    if @expect_real_link(visit, [host]) is some(source) and @model.regions[source].is_closed {
+      waiting = source
+    }
+  }
+
+  expect waiting is none
+}
+
+fn Pair.expect_real_visit(self, visit: Visit, tops: [Int]) {
+  if @expect_real_link(visit, tops) is some(source) { expect not @model.is_within(source, tops) }
+}
+
+// Returns the region that the link is in, or none for a variable.
+fn Pair.expect_real_link(self, visit: Visit, tops: [Int]) -> Int? {
+  target = @number_of(visit.to)
+  expect @model.is_inside(target, tops)
+  match visit.from {
+    :variable(variable) => {
+      expect @variables.find(variable) is some(id) and @model.variables[id] == target
+      none
+    }
+    :link(object, link) => {
+      source = @model.objects[@number_of(object)]
+      expect source.links[link] == target
+      source.region
+    }
+  }
+}
+
+fn Pair.number_of(self, object: Ref) -> Int { @heap.get(object) else panic("{object} is gone") }
 
 fn Pair.expect_target(self, found: Ref?, expected: Int?) {
   expect found == expected.map(id => @objects[id])

@@ -1,0 +1,86 @@
+// Says who visits a region, and puts handles and failures into words.
+
+part of regions
+
+// A variable, or an object and the number of one of its links.
+pub type Visitor = variable(Variable) | link(Ref, Int)
+
+// A variable or a link that points into a region from outside.
+pub data Visit { from: Visitor, to: Ref }
+
+// Counts the variables and outside links that point into a region, or into one that's nested in it.
+pub fn RegionHeap.visit_count(self, region: Region) -> Size fails Problem {
+  @graph.crossing_count(@entrances_of(region))
+}
+
+// Lists the visits that `visit_count` counts, in no particular order.
+pub fn RegionHeap.visits(self, region: Region) -> List<Visit> fails Problem {
+  @entrances_of(region).flat_map(border => {
+    List.filled_by(@graph.borders[border].crossings.size, at => @visit_at(border, at))
+  })
+}
+
+// Returns a chain of visits that keeps a waiting region from being freed. It starts at a variable
+// or in an open region, and each visit points into the next one's region or one nested in it. There
+// may be other chains too. It's empty if the region is open.
+pub fn RegionHeap.why_waiting(self, region: Region) -> List<Visit> fails Problem {
+  @graph.kept_by(@slot_of(region)).map(border => @visit_at(border, 0))
+}
+
+fn RegionHeap.entrances_of(self, region: Region) -> List<BorderId> fails Problem {
+  @graph.entrances(Set.of(@graph.family(@slot_of(region))))
+}
+
+fn RegionHeap.visit_at(self, id: BorderId, at: Int) -> Visit {
+  border = @graph.borders[id]
+  crossing = border.crossings[at]
+  to = Ref { region: @region_at(border.target), index: crossing.object }
+  if border.source == variables_slot {
+    return Visit { from: :variable(@variable_at(crossing.cell)), to }
+  }
+
+  (index, link) = @arenas[border.source].owner_of(crossing.cell)
+  Visit { from: :link(Ref { region: @region_at(border.source), index }, link), to }
+}
+
+// A place that's been reused also shows its generation, so no two handles are shown alike.
+fn label(place: u32, generation: u32) -> Text {
+  if generation == 0 { "{place}" } else { "{place}.{generation}" }
+}
+
+pub Region is Shown {
+  fn text(self) -> Text {
+    if @slot == root_slot { "the root" } else { "region {label(@slot, @generation)}" }
+  }
+}
+
+pub Ref is Shown {
+  fn text(self) -> Text { "object {@index} of {@region}" }
+}
+
+pub Variable is Shown {
+  fn text(self) -> Text { "variable {label(@cell, @generation)}" }
+}
+
+pub Visit is Shown {
+  fn text(self) -> Text {
+    match @from {
+      :variable(variable) => "{variable} points at {@to}"
+      :link(object, link) => "link {link} of {object} points at {@to}"
+    }
+  }
+}
+
+pub Problem is Shown {
+  fn text(self) -> Text {
+    match self {
+      :region_gone(region) => "{region} has been freed"
+      :object_gone(object) => "{object} has been freed or copied out"
+      :variable_gone(variable) => "{variable} has been released"
+      :no_such_link(object, link) => "{object} has no link {link}"
+      :region_waiting(region) => "{region} is waiting to be freed, so nothing can be added to it"
+      :region_full(region) => "{region} can't hold more than {arena.max_size} objects or links"
+      :root_stays_open => "the root can't be closed"
+    }
+  }
+}
