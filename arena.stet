@@ -24,8 +24,8 @@ pub fn Arena.free(edit self) {
   @cells = []
 }
 
-pub fn Arena.has_room(self, objects: Size, links: Size) -> Bool {
-  objects <= max_size - @objects.size and links <= max_size - @cells.size
+pub fn Arena.has_room(self, objects: Size, links: Size, limit: Size) -> Bool {
+  objects <= limit - @objects.size and links <= limit - @cells.size
 }
 
 // Adds an object whose links are empty, and returns its index.

@@ -7,27 +7,49 @@ part of regions
 pub type State = graph.State
 
 // How a request to close ended.
-pub type Outcome = freed | waiting
+pub type Outcome =
+  // Nothing visited the regions, and they're gone.
+  | freed
+  // This many objects were copied out, their visitors point at the copies, and the regions are
+  // gone.
+  | copied(Size)
+  // Nothing moved. Each region is freed when no variable or open region leads to it.
+  | waiting(Refusal)
+
+// Why a request has to wait. If it's over budget, `visit` is the one that took it over.
+pub data Refusal { reason: Reason, visit_count: Size, visit: Visit }
+
+pub type Reason = over_budget(Size) | parent_full(Region)
 
 pub fn RegionHeap.state(self, region: Region) -> State {
   if @has_region(region) { @graph.state(region.slot) } else { :freed }
 }
 
-// Closes a region and all that are nested in it. If it's visited, it waits.
-pub fn RegionHeap.close(edit self, region: Region) -> Outcome fails Problem {
-  @close_together([region])
+// Closes a region and all that are nested in it. If the visitors reach at most `budget` objects
+// inside, those are copied to the parent, and otherwise it waits. To try a waiting region with
+// another budget, close it again.
+pub fn RegionHeap.close(edit self, region: Region, budget: Size = 0) -> Outcome fails Problem {
+  @close_together([region], budget)
 }
 
 // Closes several regions as one, so that the links between them aren't visits. They may be
-// anywhere in the heap, and may repeat or be nested in one another.
-pub fn RegionHeap.close_together(edit self, regions: [Region]) -> Outcome fails Problem {
+// anywhere in the heap, and may repeat or be nested in one another. They share the budget, and
+// each object is copied to its region's nearest ancestor that the request doesn't cover.
+pub fn RegionHeap.close_together(edit self, regions: [Region], budget: Size = 0) -> Outcome
+    fails Problem {
   for region in regions {
     if @slot_of(region) == root_slot { fail :root_stays_open }
   }
 
   for region in regions { @graph.start_waiting(region.slot) }
   @free_unreachable()
-  if regions.any(region => @has_region(region)) { :waiting } else { :freed }
+  if not regions.any(region => @has_region(region)) { return :freed }
+
+  visited = regions.filter(region => @has_region(region)).map(region => region.slot)
+  plan = @plan_copy(visited, budget) catch refusal { return :waiting(refusal) }
+  @copy_out(plan)
+  @free_unreachable()
+  :copied(plan.reached.size)
 }
 
 // Each call that may have removed a border ends with this.

@@ -28,13 +28,13 @@ pub fn RegionHeap.why_waiting(self, region: Region) -> List<Visit> fails Problem
 }
 
 fn RegionHeap.entrances_of(self, region: Region) -> List<BorderId> fails Problem {
-  @graph.entrances(Set.of(@graph.family(@slot_of(region))))
+  @graph.entrances(@graph.families([@slot_of(region)]))
 }
 
 fn RegionHeap.visit_at(self, id: BorderId, at: Int) -> Visit {
   border = @graph.borders[id]
   crossing = border.crossings[at]
-  to = Ref { region: @region_at(border.target), index: crossing.object }
+  to = @crossing_target(id, at)
   if border.source == variables_slot {
     return Visit { from: :variable(@variable_at(crossing.cell)), to }
   }
@@ -68,6 +68,18 @@ pub Visit is Shown {
       :variable(variable) => "{variable} points at {@to}"
       :link(object, link) => "link {link} of {object} points at {@to}"
     }
+  }
+}
+
+pub Refusal is Shown {
+  fn text(self) -> Text {
+    why = match @reason {
+      :over_budget(budget) =>
+        "more than the budget of {budget.with_noun("object", "objects")} is reached"
+      :parent_full(parent) => "{parent} has no room for what is reached"
+    }
+
+    "waiting for {@visit_count.with_noun("visit", "visits")}, since {why}: {@visit}"
   }
 }
 

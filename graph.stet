@@ -90,18 +90,31 @@ pub fn Graph.remove_crossing(edit self, border: BorderId, at: u32) -> u32? {
   none
 }
 
-// Returns a region and all that are nested in it, with each parent before its children.
-pub fn Graph.family(self, top: Slot) -> List<Slot> {
-  var family: List<Slot> = [top], next = 0
-  while next < family.size {
-    @each_incoming(family[next], border => {
-      if @leads_to_parent(border) { family.push(@borders[border].source) }
+// Returns some regions and all that are nested in them.
+pub fn Graph.families(self, tops: [Slot]) -> Set<Slot> {
+  var group = Set.of(tops), next = 0
+  while next < group.size {
+    slot = group.key_at(next)
+    @each_incoming(slot, border => {
+      if @leads_to_parent(border) { group.add(@borders[border].source) }
     })
 
     next += 1
   }
 
-  family
+  group
+}
+
+// Maps each region in a result of `families` to its nearest ancestor that isn't in it.
+pub fn Graph.homes(self, group: Set<Slot>) -> Map<Slot, Slot> {
+  var homes = Map<Slot, Slot>()
+  for top in group {
+    parent = @parent(top) else panic("the root never closes")
+    if group.has(parent) { continue }
+    for slot in @families([top]) { homes[slot] = parent }
+  }
+
+  homes
 }
 
 // Returns the borders by which links enter a set of regions from outside it.

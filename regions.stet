@@ -2,9 +2,9 @@
 
 pub module
 
-part closing, explaining, variables
+part closing, copying, explaining, variables
 
-import ./arena { Arena, Cell }
+import ./arena { Arena, Cell, Object }
 import ./graph { BorderId, Crossing, Graph, Slot }
 
 const root_slot: Slot = 0
@@ -38,6 +38,8 @@ pub type RegionHeap<T: Owned> {
   vacant_slots: List<Slot> = [],
   variable_generations: List<u32> = [],
   vacant_variables: List<u32> = [],
+  // Only tests lower this, since a full region takes tens of gigabytes.
+  region_limit: Size = arena.max_size,
 }
 
 pub fn RegionHeap.new() -> RegionHeap<T> {
@@ -63,7 +65,7 @@ pub fn RegionHeap.parent(self, region: Region) -> Region? fails Problem {
 pub fn RegionHeap.allocate(edit self, region: Region, take value: T, links: Size = 0) -> Ref
     fails Problem {
   edit arena = @arenas[@open_slot_of(region)]
-  if not arena.has_room(1, links) { fail :region_full(region) }
+  if not arena.has_room(1, links, @region_limit) { fail :region_full(region) }
   Ref { region, index: arena.add(value, links) }
 }
 
@@ -140,11 +142,13 @@ fn RegionHeap.target_of(self, region: Region, cell: u32) -> Ref? {
   match @arenas[region.slot].cells[cell] {
     :empty => none
     :local(index) => Ref { region, index }
-    :crossing(id, at) => {
-      border = @graph.borders[id]
-      Ref { region: @region_at(border.target), index: border.crossings[at].object }
-    }
+    :crossing(border, at) => @crossing_target(border, at)
   }
+}
+
+fn RegionHeap.crossing_target(self, id: BorderId, at: Int) -> Ref {
+  border = @graph.borders[id]
+  Ref { region: @region_at(border.target), index: border.crossings[at].object }
 }
 
 fn RegionHeap.point(edit self, slot: Slot, cell: u32, target: Ref) {

@@ -118,3 +118,23 @@ test "a region's slot is reused, and retired before its generation can wrap arou
   expect heap.close(second) is :freed
   expect second.slot == first.slot and heap.open(heap.root()).slot != first.slot
 }
+
+test "nothing moves if the parent has no room for it all" {
+  var heap = RegionHeap<Text>.new()
+  heap.region_limit = 4
+  (objects, links, fits) = each((2, 0, true), (3, 0, false), (1, 2, true), (1, 3, false))
+  for _ in 0..objects { _ = heap.allocate(heap.root(), "resident", links) }
+  region = heap.open(heap.root())
+  first = heap.allocate(region, "first", links: 2)
+  heap.link(first, 0, heap.allocate(region, "second"))
+  variable = heap.hold(first)
+  outcome = heap.close(region, budget: 9)
+  if fits {
+    expect outcome == :copied(2)
+  } else {
+    expect outcome is :waiting(refusal)
+      and refusal.reason == :parent_full(heap.root())
+      and "{refusal}".contains("the root has no room")
+    expect heap.target(variable) == first and heap.arenas[root_slot].objects.size == objects
+  }
+}

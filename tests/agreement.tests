@@ -13,7 +13,9 @@ type Step =
   | hold(u8)
   | assign(u8, u8)
   | release(u8)
-  | close(List<u8>)
+  | close(List<u8>, Budget)
+
+type Budget = Int where 0 <= it <= 6
 
 // The lists give the heap's handle for each of the model's numbers. An object's value is its
 // number.
@@ -83,17 +85,47 @@ fn Pair.apply(edit self, step: Step) {
       @heap.release(@variables[variable])
       @model.variables[variable] = none
     }
-    :close(choices) => @close(choices.filter_map(choice => @closable_region(choice)))
+    :close(choices, budget) => @close(choices.filter_map(each => @closable_region(each)), budget)
   }
 
   @model.free_unneeded()
   @expect_agreement()
 }
 
-fn Pair.close(edit self, tops: [Int]) {
-  outcome = @heap.close_together(tops.map(id => @regions[id]))
+fn Pair.close(edit self, tops: [Int], budget: Budget) {
+  outcome = @heap.close_together(tops.map(id => @regions[id]), budget)
   @model.close(tops)
-  expect (outcome is :freed) == @model.visited(tops).is_empty()
+  reached = @model.reached(tops)
+  if reached.is_empty() {
+    expect outcome == :freed
+  } else if reached.size <= budget {
+    expect outcome == :copied(reached.size)
+    expect reached.all(id => not @heap.has(@objects[id]))
+    @model.copy_out(tops)
+    @find_copies()
+  } else {
+    :waiting(refusal) = outcome else panic("a close that's over budget has to wait")
+    expect refusal.reason == :over_budget(budget)
+    expect refusal.visit_count == @model.visited(tops).size
+    @expect_real_visit(refusal.visit, tops)
+  }
+}
+
+// Finds the copies as a user would, by following variables and links.
+fn Pair.find_copies(edit self) {
+  var work = @objects.filter(object => @heap.has(object))
+  for id, target in @model.variables {
+    if target is not none { work.push(@heap.target(@variables[id])) }
+  }
+
+  var seen = Set<Ref>()
+  while work.pop() is some(object) {
+    if not seen.add(object) { continue }
+    @objects[@number_of(object)] = object
+    for link in 0..2 {
+      if @heap.follow(object, link) is some(target) { work.push(target) }
+    }
+  }
 }
 
 fn Pair.expect_agreement(self) {
@@ -205,7 +237,8 @@ fn random_step(edit rng: random.Rng) -> Step {
     13 => :hold(a)
     14..=15 => :assign(a, b)
     16 => :release(a)
-    17..=18 => :close([a])
-    else => :close([a, b])
+    17 => :close([a], 0)
+    18 => :close([a], rng.below(7))
+    else => :close([a, b], rng.below(7))
   }
 }

@@ -25,7 +25,7 @@ test "a visited region waits for the last outside link" {
   heap.link(visitor, 0, host)
   heap.link(visitor, 1, host)
   variable = heap.hold(host)
-  expect heap.close(host.region) is :waiting
+  expect heap.close(host.region) is :waiting(_)
   heap.unlink(visitor, 0)
   heap.release(variable)
   expect heap.state(host.region) == :waiting and heap.get(host) == "host"
@@ -38,7 +38,7 @@ test "freeing a region frees those that were waiting only for it" {
   chain = ["a", "b", "c"].map(name => lone_object(edit heap, name))
   heap.link(chain[0], 0, chain[1])
   heap.link(chain[1], 0, chain[2])
-  expect heap.close(chain[2].region) is :waiting and heap.close(chain[1].region) is :waiting
+  expect heap.close(chain[2].region) is :waiting(_) and heap.close(chain[1].region) is :waiting(_)
   expect heap.close(chain[0].region) is :freed
   expect chain.all(object => not heap.has(object))
 }
@@ -48,7 +48,7 @@ test "a visited child keeps its parent, but not its unvisited sibling" {
   parent = heap.open(heap.root())
   sibling = heap.open(parent)
   variable = heap.hold(heap.allocate(heap.open(parent), "child"))
-  expect heap.close(parent) is :waiting
+  expect heap.close(parent) is :waiting(_)
   expect heap.state(parent) == :waiting and heap.state(sibling) == :freed
   heap.release(variable)
   expect heap.state(parent) == :freed
@@ -61,7 +61,7 @@ test "waiting regions that point at one another go with their last visitor" {
   heap.link(a, 0, b)
   heap.link(b, 0, a)
   variable = heap.hold(a)
-  expect heap.close(a.region) is :waiting and heap.close(b.region) is :waiting
+  expect heap.close(a.region) is :waiting(_) and heap.close(b.region) is :waiting(_)
   heap.assign(variable, b)
   expect heap.has(a) and heap.has(b)
   heap.release(variable)
@@ -72,7 +72,7 @@ test "a waiting region takes no new objects or children" {
   var heap = RegionHeap<Text>.new()
   host = lone_object(edit heap, "host")
   _ = heap.hold(host)
-  expect heap.close(host.region) is :waiting
+  expect heap.close(host.region) is :waiting(_)
   expect heap.allocate(host.region, "late") fails :region_waiting(_)
   expect heap.open(host.region) fails :region_waiting(_)
 }

@@ -64,3 +64,29 @@ pub fn Model.free_unneeded(edit self) {
     if not needed.has(id) { @regions[id].is_freed = true }
   }
 }
+
+// Returns the objects in the regions that their visitors reach without leaving them.
+pub fn Model.reached(self, tops: [Int]) -> Set<Int> {
+  var reached = Set.of(@visited(tops)), found = 0
+  while found < reached.size {
+    found = reached.size
+    for id in reached.keys() {
+      for target in @objects[id].links.filter_map(link => link) {
+        if @is_inside(target, tops) { reached.add(target) }
+      }
+    }
+  }
+
+  reached
+}
+
+// An object keeps its number when it's copied out, so no link or variable has to change.
+pub fn Model.copy_out(edit self, tops: [Int]) {
+  for id in @reached(tops) {
+    while @is_inside(id, tops) {
+      @objects[id].region = @regions[@objects[id].region].parent else panic("the root is open")
+    }
+  }
+
+  @free_unneeded()
+}
