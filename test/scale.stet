@@ -1,0 +1,196 @@
+// Runs the heap at full size, checks the outcomes, and prints how long each part takes. Work that
+// was quadratic in any of these shapes would take hours.
+
+import regions { Ref, Region, RegionHeap }
+
+type Numbers = RegionHeap<Int>
+
+const many_objects = 10_000_000
+const many_regions = 1_000_000
+
+fn main() {
+  one_large_region()
+  large_copy()
+  short_requests()
+  crossing_links()
+  waiting_ring()
+  waiting_queue()
+  waiting_hub()
+  deep_nesting()
+}
+
+fn timed<E>(name: Str, count: Size, work: fn() fails E) fails E {
+  start = Clock.monotonic()
+  work()
+  elapsed = Clock.monotonic() - start
+  each = F64(elapsed.micros()) * 1000.0 / F64(count)
+  Console.print(
+    "{name.pad_end(52)}{"{elapsed}".pad_start(12)}{each.to_fixed(1).pad_start(9)} ns each"
+  )
+}
+
+fn ensure(holds: Bool, what: Str) {
+  if not holds { panic("expected that {what}") }
+}
+
+// Adds objects that each link to the one before, and returns the last.
+fn add_chain(edit heap: Numbers, region: Region, size: Size) -> Ref {
+  var last = heap.allocate(region, 0, links: 2)
+  for n in 1..size {
+    object = heap.allocate(region, n, links: 2)
+    heap.link(object, 0, last)
+    last = object
+  }
+
+  last
+}
+
+fn chain_size(heap: Numbers, first: Ref) -> Size {
+  var at = first
+  for size in 1..Int.max_value() { at = heap.follow(at, 0) else return size }
+  panic("the chain never ends")
+}
+
+fn lone_object(edit heap: Numbers) -> Ref { heap.allocate(heap.open(heap.root()), 0, links: 2) }
+
+fn one_large_region() {
+  var heap = Numbers.new()
+  region = heap.open(heap.root())
+  variable = heap.hold(heap.allocate(region, 0))
+  timed("allocate and link an object", many_objects, () => {
+    heap.assign(variable, add_chain(edit heap, region, many_objects))
+  })
+
+  timed("follow a link", many_objects, () => {
+    ensure(chain_size(heap, heap.target(variable)) == many_objects, "the chain is whole")
+  })
+
+  timed("refuse a budget of 10 in that region", 100_000, () => {
+    for _ in 0..100_000 {
+      ensure(heap.close(region, budget: 10) is :waiting(_), "it waits")
+    }
+  })
+
+  timed("free that region, for each object", many_objects, () => heap.release(variable))
+  ensure(heap.state(region) == :freed, "the large region is freed")
+}
+
+fn large_copy() {
+  var heap = Numbers.new()
+  region = heap.open(heap.root())
+  variable = heap.hold(add_chain(edit heap, region, 1_000_000))
+  timed("copy an object out", 1_000_000, () => {
+    ensure(heap.close(region, budget: 1_000_000) == :copied(1_000_000), "all are copied")
+  })
+
+  ensure(chain_size(heap, heap.target(variable)) == 1_000_000, "the copy is whole")
+}
+
+fn short_requests() {
+  var heap = Numbers.new()
+  settings = heap.allocate(heap.root(), 0)
+  timed("open and close an empty region", many_regions, () => {
+    for _ in 0..many_regions {
+      ensure(heap.close(heap.open(heap.root())) is :freed, "it's freed")
+    }
+  })
+
+  timed("the same with 20 objects and a link out", many_regions, () => {
+    for _ in 0..many_regions {
+      region = heap.open(heap.root())
+      heap.link(add_chain(edit heap, region, 20), 1, settings)
+      ensure(heap.close(region) is :freed, "it's freed")
+    }
+  })
+}
+
+fn crossing_links() {
+  var heap = Numbers.new()
+  objects = List.filled_by(1000, _ => lone_object(edit heap))
+  timed("point a link at another region", many_objects, () => {
+    for n in 0..many_objects { heap.link(objects[n % 1000], 0, objects[n % 997]) }
+  })
+
+  pair = [objects[0], heap.allocate(objects[0].region, 0)]
+  variable = heap.hold(pair[0])
+  timed("move a variable within a region", many_objects, () => {
+    for n in 0..many_objects { heap.assign(variable, pair[n % 2]) }
+  })
+}
+
+fn waiting_ring() {
+  var heap = Numbers.new()
+  ring = List.filled_by(many_regions, _ => lone_object(edit heap))
+  for i, object in ring { heap.link(object, 0, ring[(i + 1) % ring.size]) }
+  anchor = heap.hold(ring[0])
+  group = ring.map(object => object.region)
+  timed("close a visited ring, for each region", ring.size, () => {
+    ensure(heap.close_together(group) is :waiting(_), "the ring waits")
+  })
+
+  cursor = heap.hold(ring[0])
+  timed("move a variable around it", ring.size, () => {
+    for object in ring { heap.assign(cursor, object) }
+  })
+
+  heap.release(cursor)
+  timed("free it, for each region", ring.size, () => heap.release(anchor))
+  ensure(ring.all(object => not heap.has(object)), "the ring is freed")
+}
+
+// Each message has its own region, which is closed as soon as it's in the doubly linked queue.
+fn waiting_queue() {
+  var heap = Numbers.new(), last = lone_object(edit heap)
+  front = heap.hold(last)
+  timed("add a waiting region to a queue", many_regions, () => {
+    for _ in 0..many_regions {
+      message = lone_object(edit heap)
+      heap.link(last, 0, message)
+      heap.link(message, 1, last)
+      ensure(heap.close(last.region) is :waiting(_), "the message waits")
+      last = message
+    }
+  })
+
+  timed("take one from it", many_regions, () => {
+    while heap.follow(heap.target(front), 0) is some(next) {
+      done = heap.target(front)
+      heap.assign(front, next)
+      heap.unlink(next, 1)
+      ensure(not heap.has(done), "the message is freed")
+    }
+  })
+}
+
+// Many waiting regions point at one more, and each that goes is the one that was keeping it.
+fn waiting_hub() {
+  var heap = Numbers.new()
+  hub = lone_object(edit heap)
+  for _ in 0..many_regions {
+    spoke = lone_object(edit heap)
+    heap.link(spoke, 0, hub)
+    _ = heap.hold(spoke)
+    ensure(heap.close(spoke.region) is :waiting(_), "the spoke waits")
+  }
+
+  ensure(heap.close(hub.region) is :waiting(_), "the hub waits")
+  timed("free one of a waiting region's visitors", many_regions, () => {
+    while heap.has(hub) {
+      :variable(keeper) = heap.why_waiting(hub.region)[0].from else panic("a variable keeps it")
+      heap.release(keeper)
+    }
+  })
+}
+
+fn deep_nesting() {
+  var heap = Numbers.new()
+  top = heap.open(heap.root())
+  var deepest = top
+  for _ in 1..many_regions { deepest = heap.open(deepest) }
+  variable = heap.hold(heap.allocate(deepest, 0))
+  timed("close deeply nested regions, for each", many_regions, () => {
+    ensure(heap.close(top, budget: 1) == :copied(1), "the deepest object is copied")
+  })
+
+  ensure(heap.target(variable).region == heap.root(), "it's in the root")
+}
