@@ -1,12 +1,11 @@
 // The memory of one region: its objects in one list, and all their links in another. Freeing a
 // region drops the two lists without reading the links.
 
+import ./cell { Cell }
+import ./recycling
+
 // The most objects that a region can hold, and the most links, since both are numbered by a u32.
 pub const max_size = 0xffff_ffff
-
-// One link of an object. A local link has its target's index, and nothing counts it. A link to
-// another region has the border that records it, and its position there.
-pub type Cell = empty | local(u32) | crossing(u32, u32)
 
 // An object's links are `link_count` cells in a row.
 pub data Object<T: Owned> { value: T, first_cell: u32, link_count: u32 }
@@ -20,8 +19,8 @@ pub data Arena<T: Owned> {
 
 pub fn Arena.free(edit self) {
   @generation += 1
-  @objects = []
-  @cells = []
+  recycling.clear(edit @objects)
+  recycling.clear(edit @cells)
 }
 
 pub fn Arena.has_room(self, objects: Size, links: Size, limit: Size) -> Bool {
@@ -32,8 +31,13 @@ pub fn Arena.has_room(self, objects: Size, links: Size, limit: Size) -> Bool {
 pub fn Arena.add(edit self, take value: T, link_count: Size) -> u32 {
   index = u32(@objects.size)
   @objects.push(Object { value, first_cell: u32(@cells.size), link_count: u32(link_count) })
-  @cells.grow_by(link_count, :empty)
+  @cells.grow_by(link_count, Cell.of(:empty))
   index
+}
+
+// Takes an object out of a region that's about to be freed. Higher indexes are no longer valid.
+pub fn Arena.remove(edit self, object: u32) -> Object<T> {
+  recycling.swap_remove(edit @objects, object)
 }
 
 // Returns where an object's link is kept, or none if it has no such link.

@@ -53,8 +53,11 @@ pub fn RegionHeap.close_together(edit self, regions: [Region], budget: Size = 0)
 }
 
 // Each call that may have removed a border ends with this.
-fn RegionHeap.free_unreachable(edit self) {
-  if @graph.is_settled() { return }
+inline fn RegionHeap.free_unreachable(edit self) {
+  if not @graph.is_settled() { @settle() }
+}
+
+fn RegionHeap.settle(edit self) {
   @graph.settle(slot => {
     edit arena = @arenas[slot]
     arena.free()

@@ -101,12 +101,12 @@ fn RegionHeap.copy_out(edit self, plan: CopyPlan) {
 }
 
 // Values are moved and not duplicated, so T needn't be Copy. Taking the highest index first means
-// that `swap_remove` never disturbs an object that's still to be taken.
+// that `remove` never disturbs an object that's still to be taken.
 fn RegionHeap.move_values(edit self, plan: CopyPlan) -> Map<Ref, Move> {
   var order = plan.reached.keys(), moves = Map<Ref, Move>()
   order.sort_by_int(object => object.index)
   for from in reverse order {
-    original = @arenas[from.region.slot].objects.swap_remove(from.index)
+    original = @arenas[from.region.slot].remove(from.index)
     home = plan.homes[from.region.slot]
     index = @arenas[home].add(take original.value, original.link_count)
     to = Ref { region: @region_at(home), index }

@@ -3,15 +3,13 @@
 
 part keepers
 
+import ./cell { BorderId }
+import ./recycling
+
 // A region's place in the heap's tables.
 pub type Slot = u32
 
-pub type BorderId = u32
-
 pub type State = open | waiting | freed
-
-// Stands for the parent border of a region that has no parent, and the keeper of one that has none.
-const no_border: BorderId = 0xffff_ffff
 
 // A link that leaves its region: where it's kept there, and the object that it points to.
 pub data Crossing { cell: u32, object: u32 }
@@ -29,8 +27,8 @@ pub type Border {
 
 type Node {
   state: State = :freed,
-  to_parent: BorderId = no_border,
-  keeper: BorderId = no_border,
+  to_parent: BorderId? = none,
+  keeper: BorderId? = none,
   outgoing: List<BorderId> = [],
   // Incoming borders are split by their source's state, so an open visitor is found in one step.
   from_open: List<BorderId> = [],
@@ -63,10 +61,7 @@ pub fn Graph.add_region(edit self, slot: Slot, parent: Slot?) {
 
 pub fn Graph.state(self, slot: Slot) -> State { @nodes[slot].state }
 
-pub fn Graph.parent(self, slot: Slot) -> Slot? {
-  border = @nodes[slot].to_parent
-  if border == no_border { none } else { @borders[border].target }
-}
+pub fn Graph.parent(self, slot: Slot) -> Slot? { @borders[try @nodes[slot].to_parent].target }
 
 // Records a link, and returns its border and its position there.
 pub fn Graph.add_crossing(
@@ -81,10 +76,15 @@ pub fn Graph.add_crossing(
   (border, u32(crossings.size - 1))
 }
 
+// Points a link at another object in the same region as before.
+pub fn Graph.retarget(edit self, border: BorderId, at: u32, object: u32) {
+  @borders[border].crossings[at].object = object
+}
+
 // Forgets a link. If another one takes its position, this returns the cell that has to be told.
 pub fn Graph.remove_crossing(edit self, border: BorderId, at: u32) -> u32? {
   edit crossings = @borders[border].crossings
-  crossings.swap_remove(at)
+  recycling.swap_remove(edit crossings, at)
   if at < crossings.size { return crossings[at].cell }
   if crossings.is_empty() and not @leads_to_parent(border) { @remove_border(border) }
   none
@@ -143,7 +143,10 @@ fn Graph.leads_to_parent(self, border: BorderId) -> Bool {
 }
 
 fn Graph.border_between(edit self, source: Slot, target: Slot) -> BorderId {
-  if @parent(source) == target { return @nodes[source].to_parent }
+  if @nodes[source].to_parent is some(border) and @borders[border].target == target {
+    return border
+  }
+
   if @border_ids.get((source, target)) is some(border) { return border }
   border = @add_border(source, target)
   @border_ids[(source, target)] = border
@@ -152,9 +155,8 @@ fn Graph.border_between(edit self, source: Slot, target: Slot) -> BorderId {
 
 fn Graph.add_border(edit self, source: Slot, target: Slot) -> BorderId {
   id = @vacant_borders.pop() else {
-    if @borders.size == no_border { panic("the heap has run out of border numbers") }
     @borders.push(Border { source, target })
-    u32(@borders.size - 1)
+    BorderId.of(@borders.size - 1) else panic("the heap has run out of border numbers")
   }
 
   edit border = @borders[id]
@@ -175,7 +177,7 @@ fn Graph.remove_border(edit self, id: BorderId) {
   @leave_target(id)
   @stop_keeping(id)
   if not @leads_to_parent(id) { @border_ids.swap_remove((source, target)) }
-  @borders[id].crossings = []
+  recycling.clear(edit @borders[id].crossings)
   @vacant_borders.push(id)
 }
 
@@ -198,6 +200,6 @@ fn Graph.leave_target(edit self, id: BorderId) {
 
 // Removes a border from a list, and returns the one that took its position, if any did.
 fn remove_at(edit borders: List<BorderId>, at: u32) -> BorderId? {
-  borders.swap_remove(at)
+  recycling.swap_remove(edit borders, at)
   borders.get(at)
 }

@@ -42,7 +42,7 @@ pub fn Graph.settle(edit self, free: fn(Slot)) {
 pub fn Graph.kept_by(self, slot: Slot) -> List<BorderId> {
   var chain = List<BorderId>(), at = slot
   while @nodes[at].state == :waiting {
-    keeper = @nodes[at].keeper
+    keeper = @nodes[at].keeper else panic("a settled region has a keeper")
     if not @leads_to_parent(keeper) { chain.push(keeper) }
     at = @borders[keeper].source
   }
@@ -58,14 +58,14 @@ fn Graph.mark_waiting(edit self, slot: Slot) {
 }
 
 fn Graph.is_loose(self, slot: Slot) -> Bool {
-  @nodes[slot].state == :waiting and @nodes[slot].keeper == no_border
+  @nodes[slot].state == :waiting and @nodes[slot].keeper is none
 }
 
 // If a border is its target's keeper, this makes the target loose.
 fn Graph.stop_keeping(edit self, border: BorderId) {
   target = @borders[border].target
   if @nodes[target].keeper != border { return }
-  @nodes[target].keeper = no_border
+  @nodes[target].keeper = none
   @loose.push(target)
 }
 
@@ -106,6 +106,6 @@ fn Graph.adopt(edit self, slot: Slot) {
 // Its incoming borders are all from other loose regions, and go when those do.
 fn Graph.remove_region(edit self, slot: Slot) {
   while @nodes[slot].outgoing.last() is some(border) { @remove_border(border) }
-  @nodes[slot].to_parent = no_border
+  @nodes[slot].to_parent = none
   @nodes[slot].state = :freed
 }

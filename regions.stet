@@ -4,8 +4,9 @@ pub module
 
 part closing, copying, explaining, variables
 
-import ./arena { Arena, Cell, Object }
-import ./graph { BorderId, Crossing, Graph, Slot }
+import ./arena { Arena, Object }
+import ./cell { BorderId, Cell, Link }
+import ./graph { Crossing, Graph, Slot }
 
 const root_slot: Slot = 0
 const variables_slot: Slot = 1
@@ -139,7 +140,7 @@ fn RegionHeap.cell_of(self, object: Ref, link: Int) -> u32 fails Problem {
 }
 
 fn RegionHeap.target_of(self, region: Region, cell: u32) -> Ref? {
-  match @arenas[region.slot].cells[cell] {
+  match @arenas[region.slot].cells[cell].link() {
     :empty => none
     :local(index) => Ref { region, index }
     :crossing(border, at) => @crossing_target(border, at)
@@ -151,17 +152,33 @@ fn RegionHeap.crossing_target(self, id: BorderId, at: Int) -> Ref {
   Ref { region: @region_at(border.target), index: border.crossings[at].object }
 }
 
-fn RegionHeap.point(edit self, slot: Slot, cell: u32, target: Ref) {
-  if target.region.slot == slot { return @overwrite(slot, cell, :local(target.index)) }
+inline fn RegionHeap.point(edit self, slot: Slot, cell: u32, target: Ref) {
+  if target.region.slot == slot {
+    @overwrite(slot, cell, :local(target.index))
+  } else {
+    @point_across(slot, cell, target)
+  }
+}
+
+fn RegionHeap.point_across(edit self, slot: Slot, cell: u32, target: Ref) {
+  if @arenas[slot].cells[cell].link() is :crossing(border, at)
+      and @graph.borders[border].target == target.region.slot {
+    return @graph.retarget(border, at, target.index)
+  }
+
   crossing = Crossing { cell, object: target.index }
   (border, at) = @graph.add_crossing(slot, target.region.slot, crossing)
   @overwrite(slot, cell, :crossing(border, at))
 }
 
 // Every change to a cell goes through here, so that no border counts a link that's gone.
-fn RegionHeap.overwrite(edit self, slot: Slot, cell: u32, contents: Cell) {
-  :crossing(border, at) = replace(edit @arenas[slot].cells[cell], contents) else return
+inline fn RegionHeap.overwrite(edit self, slot: Slot, cell: u32, link: Link) {
+  previous = replace(edit @arenas[slot].cells[cell], Cell.of(link))
+  if previous.link() is :crossing(border, at) { @uncount(slot, border, at) }
+}
+
+fn RegionHeap.uncount(edit self, slot: Slot, border: BorderId, at: u32) {
   if @graph.remove_crossing(border, at) is some(moved) {
-    @arenas[slot].cells[moved] = :crossing(border, at)
+    @arenas[slot].cells[moved] = Cell.of(:crossing(border, at))
   }
 }

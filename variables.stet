@@ -41,7 +41,7 @@ pub fn RegionHeap.release(edit self, variable: Variable) fails Problem {
 fn RegionHeap.add_variable(edit self) -> u32 {
   cell = u32(@variable_generations.size)
   @variable_generations.push(0)
-  @arenas[variables_slot].cells.push(:empty)
+  @arenas[variables_slot].cells.push(Cell.of(:empty))
   cell
 }
 

@@ -96,3 +96,11 @@ test "a value that can't be duplicated is moved" {
   expect heap.close(region, budget: 1) == :copied(1)
   expect heap.get(heap.target(variable))?.number == 7
 }
+
+test "a copy of more objects and visits than a recycled list holds" {
+  var heap = RegionHeap<Int>.new()
+  region = heap.open(heap.root())
+  variables = List.filled_by(200, n => heap.hold(heap.allocate(region, n)))
+  expect heap.close(region, budget: 200) == :copied(200)
+  for n, variable in variables { expect heap.get(heap.target(variable)) == n }
+}
