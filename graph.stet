@@ -4,6 +4,7 @@
 part keepers
 
 import ./cell { BorderId }
+import ./forest { Forest }
 import ./recycling
 
 // A region's place in the heap's tables.
@@ -41,6 +42,8 @@ pub type Graph {
   vacant_borders: List<BorderId> = [],
   // Finds a border by its source and target. Those with a parent are found by `to_parent` instead.
   border_ids: Map<(Slot, Slot), BorderId> = Map(),
+  // Each region that has a keeper is a child of that border's source.
+  keepers: Forest = Forest.new(),
   // The waiting regions that have lost their keeper since the last `settle`.
   loose: List<Slot> = [],
   // The work list of `adopt`, which is kept here to save allocating it.
@@ -51,7 +54,11 @@ pub fn Graph.new() -> Graph { Graph {} }
 
 // Opens a region in a slot that's been freed, or in the first that's never been used.
 pub fn Graph.add_region(edit self, slot: Slot, parent: Slot?) {
-  if slot == @nodes.size { @nodes.push(Node {}) }
+  if slot == @nodes.size {
+    @nodes.push(Node {})
+    @keepers.add_node()
+  }
+
   @nodes[slot].state = :open
   if parent is some(target) {
     border = @add_border(slot, target)

@@ -28,7 +28,7 @@ pub fn Graph.start_waiting(edit self, top: Slot) {
 
 // Removes every waiting region that no open one leads to, and passes each to `free`.
 pub fn Graph.settle(edit self, free: fn(Slot)) {
-  @loosen_dependents()
+  @keep_or_let_go()
   for i in 0..@loose.size { @adopt(@loose[i]) }
   while @loose.pop() is some(slot) {
     if @is_loose(slot) {
@@ -66,37 +66,58 @@ fn Graph.stop_keeping(edit self, border: BorderId) {
   target = @borders[border].target
   if @nodes[target].keeper != border { return }
   @nodes[target].keeper = none
+  @keepers.detach(target)
   @loose.push(target)
 }
 
-// Loosens each region that's kept by way of a loose one, so that none can be adopted by its own
-// dependent. It stops at a region that an open one points into, since that needs no search.
-fn Graph.loosen_dependents(edit self) {
+fn Graph.keep_by(edit self, border: BorderId) {
+  Border { source, target, .. } = @borders[border]
+  @nodes[target].keeper = border
+  @keepers.attach(target, source)
+}
+
+// Gives a loose region a keeper that leads back to an open region, if it has such a border. One
+// from a region that's kept by way of this one, or of any other loose one, won't do.
+fn Graph.find_keeper(edit self, slot: Slot) -> Bool {
+  if @nodes[slot].from_open.last() is some(border) {
+    @keep_by(border)
+    return true
+  }
+
+  for i in reverse 0..@nodes[slot].from_waiting.size {
+    border = @nodes[slot].from_waiting[i]
+    root = @keepers.root_of(@borders[border].source)
+    if @nodes[root].state == :open {
+      @keep_by(border)
+      return true
+    }
+  }
+
+  false
+}
+
+// A loose region that finds no keeper lets go of those that it keeps, and they look in their turn.
+fn Graph.keep_or_let_go(edit self) {
   var next = 0
   while next < @loose.size {
     slot = @loose[next]
     next += 1
-    if @nodes[slot].from_open.last() is some(border) {
-      @nodes[slot].keeper = border
-    } else {
-      for i in 0..@nodes[slot].outgoing.size { @stop_keeping(@nodes[slot].outgoing[i]) }
-    }
+    if @find_keeper(slot) { continue }
+    for i in 0..@nodes[slot].outgoing.size { @stop_keeping(@nodes[slot].outgoing[i]) }
   }
 }
 
-// If a kept region points into this loose one, this keeps it, and each loose one that it leads to.
+// A region that found no keeper at first may have one now, through a region that looked later. If
+// so, it then keeps each loose one that it leads to.
 fn Graph.adopt(edit self, slot: Slot) {
-  if not @is_loose(slot) { return }
-  incoming = @nodes[slot].from_waiting
-  keeper = incoming.first_where(border => not @is_loose(@borders[border].source)) else return
-  @nodes[slot].keeper = keeper
+  if not @is_loose(slot) or not @find_keeper(slot) { return }
   @adopted.push(slot)
   while @adopted.pop() is some(source) {
     for i in 0..@nodes[source].outgoing.size {
       border = @nodes[source].outgoing[i]
       target = @borders[border].target
       if @is_loose(target) {
-        @nodes[target].keeper = border
+        @keep_by(border)
         @adopted.push(target)
       }
     }

@@ -1,6 +1,7 @@
 // Runs the heap at full size, checks the outcomes, and prints how long each part takes. Work that
 // was quadratic in any of these shapes would take hours.
 
+import random
 import regions { Ref, Region, RegionHeap }
 
 type Numbers = RegionHeap<Int>
@@ -15,6 +16,7 @@ fn main() {
   crossing_links()
   waiting_ring()
   waiting_queue()
+  waiting_list()
   waiting_hub()
   deep_nesting()
 }
@@ -160,6 +162,25 @@ fn waiting_queue() {
       ensure(not heap.has(done), "the message is freed")
     }
   })
+}
+
+// Each insertion takes away the link that was keeping all the rest of the list.
+fn waiting_list() {
+  var heap = Numbers.new(), rng = random.new(1)
+  var list: List<Ref> = [lone_object(edit heap)]
+  head = heap.hold(list[0])
+  timed("insert a waiting region anywhere in a list", 200_000, () => {
+    for _ in 0..200_000 {
+      before = list[rng.below(list.size)]
+      item = lone_object(edit heap)
+      if heap.follow(before, 0) is some(after) { heap.link(item, 0, after) }
+      heap.link(before, 0, item)
+      ensure(heap.close(item.region) is :waiting(_), "the item waits")
+      list.push(item)
+    }
+  })
+
+  ensure(chain_size(heap, heap.target(head)) == list.size, "the list is whole")
 }
 
 // Many waiting regions point at one more, and each that goes is the one that was keeping it.
