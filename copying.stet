@@ -13,6 +13,8 @@ type CopyPlan {
 }
 
 fn RegionHeap.plan_copy(self, tops: [Slot], budget: Size) -> CopyPlan fails Refusal {
+  claim if succeeds { result.reached.size <= budget }
+
   group = @graph.families(tops)
   entrances = @graph.entrances(group)
   var reached = Set<Ref>()
@@ -41,6 +43,8 @@ fn RegionHeap.trace(
   budget: Size,
   edit reached: Set<Ref>,
 ) -> Bool {
+  claim result == (reached.size <= budget)
+
   var next = reached.size
   reached.add(start)
   while next < reached.size <= budget {

@@ -54,6 +54,9 @@ pub fn RegionHeap.root(self) -> Region { @region_at(root_slot) }
 
 // Opens a new region inside another.
 pub fn RegionHeap.open(edit self, parent: Region) -> Region fails Problem {
+  claim succeeds == ((old self).state(parent) == :open)
+  claim if fails { identical(self, old self) }
+
   @add_region(@open_slot_of(parent))
 }
 
@@ -65,6 +68,9 @@ pub fn RegionHeap.parent(self, region: Region) -> Region? fails Problem {
 // Adds an object with the given number of links, which start empty.
 pub fn RegionHeap.allocate(edit self, region: Region, take value: T, links: Size = 0) -> Ref
     fails Problem {
+  claim succeeds == ((old self).state(region) == :open and (old self).has_room(region, links))
+  claim if fails { identical(self, old self) }
+
   edit arena = @arenas[@open_slot_of(region)]
   if not arena.has_room(1, links, @region_limit) { fail :region_full(region) }
   Ref { region, index: arena.add(value, links) }
@@ -92,6 +98,9 @@ pub fn RegionHeap.follow(self, object: Ref, link: Int) -> Ref? fails Problem {
 
 // Points a link at an object in any region, in place of whatever it pointed at.
 pub fn RegionHeap.link(edit self, object: Ref, link: Int, target: Ref) fails Problem {
+  claim succeeds == ((old self).has_link(object, link) and (old self).has(target))
+  claim if fails { identical(self, old self) }
+
   cell = @cell_of(object, link)
   if not @has(target) { fail :object_gone(target) }
   @point(object.region.slot, cell, target)
@@ -100,6 +109,9 @@ pub fn RegionHeap.link(edit self, object: Ref, link: Int, target: Ref) fails Pro
 
 // Empties a link.
 pub fn RegionHeap.unlink(edit self, object: Ref, link: Int) fails Problem {
+  claim succeeds == (old self).has_link(object, link)
+  claim if fails { identical(self, old self) }
+
   cell = @cell_of(object, link)
   @overwrite(object.region.slot, cell, :empty)
   @free_unreachable()
@@ -181,4 +193,20 @@ fn RegionHeap.uncount(edit self, slot: Slot, border: BorderId, at: u32) {
   if @graph.remove_crossing(border, at) is some(moved) {
     @arenas[slot].cells[moved] = Cell.of(:crossing(border, at))
   }
+}
+
+// The claims about when a call succeeds are written in these terms, which are never compiled.
+
+spec fn RegionHeap.has_room(self, region: Region, links: Int) -> Bool {
+  region.slot < @arenas.size
+    and @arenas[region.slot].objects.size + 1 <= @region_limit
+    and @arenas[region.slot].cells.size + links <= @region_limit
+}
+
+spec fn RegionHeap.has_link(self, object: Ref, link: Int) -> Bool {
+  @has(object) and 0 <= link < @arenas[object.region.slot].objects[object.index].link_count
+}
+
+spec fn RegionHeap.can_close(self, region: Region) -> Bool {
+  region.slot != root_slot and @state(region) != :freed
 }

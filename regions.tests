@@ -138,3 +138,16 @@ test "nothing moves if the parent has no room for it all" {
     expect heap.target(variable) == first and heap.arenas[root_slot].objects.size == objects
   }
 }
+
+test "another heap's handles can't reach a vacant place, or one past the end" {
+  var heap = RegionHeap<Text>.new()
+  heap.release(heap.hold(heap.allocate(heap.root(), "a")))
+  expect heap.close(heap.open(heap.root())) is :freed
+  var other = copy heap
+  for _ in 0..2 {
+    object = other.allocate(other.open(other.root()), "b")
+    expect heap.release(other.hold(object)) fails :variable_gone(_)
+    expect heap.allocate(object.region, "c") fails :region_gone(_)
+    expect heap.link_count(object) fails :object_gone(_)
+  }
+}

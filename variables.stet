@@ -9,6 +9,9 @@ pub type Variable { cell: u32, generation: u32 }
 
 // Makes a variable that points at an object. It lasts until it's released.
 pub fn RegionHeap.hold(edit self, object: Ref) -> Variable fails Problem {
+  claim succeeds == (old self).has(object)
+  claim if fails { identical(self, old self) }
+
   if not @has(object) { fail :object_gone(object) }
   cell = @vacant_variables.pop() else @add_variable()
   @point(variables_slot, cell, object)
@@ -23,6 +26,9 @@ pub fn RegionHeap.target(self, variable: Variable) -> Ref fails Problem {
 
 // Points a variable at another object.
 pub fn RegionHeap.assign(edit self, variable: Variable, object: Ref) fails Problem {
+  claim succeeds == ((old self).has_variable(variable) and (old self).has(object))
+  claim if fails { identical(self, old self) }
+
   cell = @variable_cell(variable)
   if not @has(object) { fail :object_gone(object) }
   @point(variables_slot, cell, object)
@@ -31,6 +37,9 @@ pub fn RegionHeap.assign(edit self, variable: Variable, object: Ref) fails Probl
 
 // Ends a variable.
 pub fn RegionHeap.release(edit self, variable: Variable) fails Problem {
+  claim succeeds == (old self).has_variable(variable)
+  claim if fails { identical(self, old self) }
+
   cell = @variable_cell(variable)
   @overwrite(variables_slot, cell, :empty)
   @variable_generations[cell] += 1
@@ -49,10 +58,13 @@ fn RegionHeap.variable_at(self, cell: u32) -> Variable {
   Variable { cell, generation: @variable_generations[cell] }
 }
 
-fn RegionHeap.variable_cell(self, variable: Variable) -> u32 fails Problem {
-  if @variable_generations.get(variable.cell) != variable.generation {
-    fail :variable_gone(variable)
-  }
+// A vacant cell has a generation that this heap hasn't given out, but another heap may have.
+fn RegionHeap.has_variable(self, variable: Variable) -> Bool {
+  @variable_generations.get(variable.cell) == variable.generation
+    and @arenas[variables_slot].cells[variable.cell].link() != :empty
+}
 
+fn RegionHeap.variable_cell(self, variable: Variable) -> u32 fails Problem {
+  if not @has_variable(variable) { fail :variable_gone(variable) }
   variable.cell
 }
