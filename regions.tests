@@ -151,3 +151,20 @@ test "another heap's handles can't reach a vacant place, or one past the end" {
     expect heap.link_count(object) fails :object_gone(_)
   }
 }
+
+test "a steady turnover of regions, borders and variables needs no more memory" {
+  var heap = RegionHeap<Int>.new()
+  for n in 0..200 {
+    a = heap.allocate(heap.open(heap.root()), n, links: 100)
+    b = heap.allocate(heap.open(heap.root()), n, links: 1)
+    for link in 0..100 { heap.link(a, link, b) }
+    heap.link(b, 0, a)
+    variable = heap.hold(a)
+    expect heap.close_together([a.region, b.region]) is :waiting(_)
+    heap.release(variable)
+  }
+
+  expect heap.arenas.size == 4 and heap.graph.borders.size == 5
+  expect heap.variable_generations.size == 1
+  expect heap.arenas.all(each => each.objects.is_empty())
+}

@@ -242,3 +242,51 @@ fn random_step(edit rng: random.Rng) -> Step {
     else => :close([a, b], rng.below(7))
   }
 }
+
+// With one object in each region and nothing copied, nearly every link is between waiting regions,
+// so keepers are lost and found all the time.
+test "the heap agrees with the plain model in a tangle of waiting regions" (seed: u32) {
+  set_time_limit(120s)
+  var pair = Pair.new(), rng = random.new(seed)
+  for _ in 0..10 { pair.apply(:open(u8(rng.below(2) * 4))) }
+  for n in 0..10 {
+    pair.apply(:link(u8(n), false, u8(n + 1)))
+    pair.apply(:link(u8(n), true, u8(rng.below(10))))
+  }
+
+  for _ in 0..2 { pair.apply(:hold(u8(rng.below(10)))) }
+  for n in 0..10 { pair.apply(:close([u8(n * 3)], 0)) }
+  for _ in 0..60 {
+    (a, b) = (u8(rng.below(256)), u8(rng.below(256)))
+    pair.apply(if rng.below(3) == 0 { :assign(a, b) } else { :link(a, rng.below(2) == 0, b) })
+  }
+
+  pair.expect_no_leak()
+}
+
+test "the heap agrees with the plain model for every way to link three regions" {
+  set_time_limit(120s)
+  for links in 0..64 {
+    for nesting in [(0, 0), (0, 1), (1, 1), (1, 2)] {
+      for budget in 0..=3 { close_small_world(links, nesting, budget) }
+    }
+  }
+}
+
+// Each bit of `links` says whether one of the six links between the regions is there.
+fn close_small_world(links: Int, parents: (Int, Int), budget: Budget) {
+  var pair = Pair.new()
+  for parent in [0, parents.0, parents.1] { pair.apply(:open(u8(parent))) }
+  for bit in 0..6 {
+    (from, which) = (bit / 2, bit % 2)
+    if (links >> bit) % 2 == 1 {
+      pair.apply(:link(u8(from), which == 1, u8(from + which + 1)))
+    }
+  }
+
+  pair.apply(:hold(2))
+  pair.apply(:close([2], 0))
+  pair.apply(:close([0, 1], budget))
+  pair.apply(:assign(0, 0))
+  pair.expect_no_leak()
+}

@@ -89,6 +89,7 @@ test "a freed region's handles don't find the region that takes its place" {
   successor = lone_object(edit heap, "successor")
   expect heap.get(gone) is none and heap.state(gone.region) == :freed
   expect heap.hold(gone) fails :object_gone(_)
+  expect heap.assign(heap.hold(successor), gone) fails :object_gone(_)
   expect heap.link(successor, 0, gone) fails :object_gone(_)
   expect heap.link(gone, 0, successor) fails :object_gone(_)
   expect heap.allocate(gone.region, "late") fails :region_gone(_)
