@@ -25,3 +25,9 @@
 - A link from a parent into its child crosses a border like any other, and so does a link from a
   waiting region that's still held.
 - A request to close a region covers the regions that are nested in it, with one budget for all.
+  Each object goes to its own region's nearest ancestor that the request doesn't cover.
+- Objects move only during a close. A waiting region isn't copied out when its visits become few.
+- A parent that's itself waiting still takes copies from a child that's closed again.
+- If a parent has no room for all its copies, nothing moves, and the refusal says `:parent_full`.
+- A value is moved and not duplicated when its object is copied out, so it may be of a unique type.
+- An object's memory is given back only with its region, so what's copied to the root stays there.
