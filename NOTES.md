@@ -7,6 +7,9 @@
   that nothing leads to, such as an unvisited child, is freed at once.
 - **Must regions that point only at one another be named in one request?** They can be, but needn't
   be. If they're closed one at a time, the last request frees them all.
+- **Is a waiting region a visitor if only the closing region keeps it alive?** Yes, since it survives
+  if the request has to wait. So what it reaches counts against the budget and is copied, even though
+  the same close may then free it. Naming it in `close_together` avoids that.
 
 ## Rules that must always hold
 1. A region is never freed while a variable or a surviving region points into it, or while a region

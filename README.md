@@ -59,6 +59,7 @@ copied out, and that includes a Ref that you store in a value. To keep an object
 | `root()`, `open(parent)`, `parent(region)` | Make and walk the nesting. The root never closes. |
 | `state(region)` | Says whether it's `:open`, `:waiting` or `:freed`. |
 | `allocate(region, value, links)` | Adds an object with that many empty links, and returns its Ref. |
+| `objects(region)` | Lists its objects, including those that were copied into it. |
 | `get(object)`, `has(object)`, `link_count(object)` | Read an object. What `get` returns can be edited in place. |
 | `link(object, n, target)`, `unlink(object, n)`, `follow(object, n)` | Set, clear and read link `n`. |
 | `hold(object)`, `target(variable)`, `assign(variable, object)`, `release(variable)` | Make, read, move and end a variable. |

@@ -76,6 +76,11 @@ pub fn RegionHeap.allocate(edit self, region: Region, take value: T, links: Size
   Ref { region, index: arena.add(value, links) }
 }
 
+// Lists a region's objects, including those that were copied into it, but not its children's.
+pub fn RegionHeap.objects(self, region: Region) -> List<Ref> fails Problem {
+  List.filled_by(@arenas[@slot_of(region)].objects.size, index => Ref { region, index: u32(index) })
+}
+
 pub fn RegionHeap.has(self, object: Ref) -> Bool {
   arena = @arenas.get(object.region.slot) else return false
   arena.generation == object.region.generation and object.index < arena.objects.size

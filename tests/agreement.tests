@@ -111,20 +111,12 @@ fn Pair.close(edit self, tops: [Int], budget: Budget) {
   }
 }
 
-// Finds the copies as a user would, by following variables and links.
+// Following links wouldn't find them all, since a copy's only visitor can be freed by the same
+// close.
 fn Pair.find_copies(edit self) {
-  var work = @objects.filter(object => @heap.has(object))
-  for id, target in @model.variables {
-    if target is not none { work.push(@heap.target(@variables[id])) }
-  }
-
-  var seen = Set<Ref>()
-  while work.pop() is some(object) {
-    if not seen.add(object) { continue }
-    @objects[@number_of(object)] = object
-    for link in 0..2 {
-      if @heap.follow(object, link) is some(target) { work.push(target) }
-    }
+  for id, area in @model.regions {
+    if area.is_freed { continue }
+    for object in @heap.objects(@regions[id]) { @objects[@number_of(object)] = object }
   }
 }
 
@@ -132,7 +124,9 @@ fn Pair.expect_agreement(self) {
   for id, area in @model.regions {
     state: State = if area.is_freed { :freed } else if area.is_closed { :waiting } else { :open }
     expect @heap.state(@regions[id]) == state
-    if not area.is_freed { @expect_explanations(id) }
+    if area.is_freed { continue }
+    expect @heap.objects(@regions[id]).size == @model.objects.count(thing => thing.region == id)
+    @expect_explanations(id)
   }
 
   for id, thing in @model.objects {
@@ -222,6 +216,12 @@ test "the heap agrees with the plain model" (steps: List<Step>) {
 // Generated lists are too short to tangle many waiting regions, so these runs are longer.
 test "the heap agrees with the plain model over a long run" (seed: u32) {
   set_time_limit(120s)
+  long_run(seed)
+}
+
+test "a long run in which a copy outlives its only visitor" { long_run(2050717174) }
+
+fn long_run(seed: u32) {
   var pair = Pair.new(), rng = random.new(seed)
   for _ in 0..120 { pair.apply(random_step(edit rng)) }
   pair.expect_no_leak()

@@ -104,3 +104,18 @@ test "a copy of more objects and visits than a recycled list holds" {
   expect heap.close(region, budget: 200) == :copied(200)
   for n, variable in variables { expect heap.get(heap.target(variable)) == n }
 }
+
+test "a waiting region that only the closing one keeps is a visitor, unless it's named too" {
+  var heap = RegionHeap<Text>.new()
+  region = heap.open(heap.root())
+  inner = heap.allocate(region, "inner", links: 1)
+  neighbor = heap.allocate(heap.open(heap.root()), "neighbor", links: 1)
+  heap.link(inner, 0, neighbor)
+  heap.link(neighbor, 0, heap.allocate(region, "visited"))
+  _ = heap.hold(heap.allocate(region, "held"))
+  expect heap.close(neighbor.region) is :waiting(_)
+  (named, copies) = each((1, 2), (2, 1))
+  group = [region, neighbor.region]
+  expect heap.close_together(group[..named], budget: 2) == :copied(copies)
+  expect heap.objects(heap.root()).size == copies and not heap.has(neighbor)
+}
