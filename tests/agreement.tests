@@ -25,6 +25,8 @@ type Pair {
   regions: List<Region>,
   objects: List<Ref> = [],
   variables: List<Variable> = [],
+  // The handles that objects had before they were copied out.
+  replaced: List<Ref> = [],
 }
 
 fn Pair.new() -> Pair {
@@ -90,6 +92,7 @@ fn Pair.apply(edit self, step: Step) {
 
   @model.free_unneeded()
   @expect_agreement()
+  @expect_distinct_handles()
 }
 
 fn Pair.close(edit self, tops: [Int], budget: Budget) {
@@ -102,7 +105,7 @@ fn Pair.close(edit self, tops: [Int], budget: Budget) {
     expect outcome == :copied(reached.size)
     expect reached.all(id => not @heap.has(@objects[id]))
     @model.copy_out(tops)
-    @find_copies()
+    @find_copies(reached)
   } else {
     :waiting(refusal) = outcome else panic("a close that's over budget has to wait")
     expect refusal.reason == :over_budget(budget)
@@ -113,11 +116,23 @@ fn Pair.close(edit self, tops: [Int], budget: Budget) {
 
 // Following links wouldn't find them all, since a copy's only visitor can be freed by the same
 // close.
-fn Pair.find_copies(edit self) {
+fn Pair.find_copies(edit self, copied: Set<Int>) {
   for id, area in @model.regions {
     if area.is_freed { continue }
-    for object in @heap.objects(@regions[id]) { @objects[@number_of(object)] = object }
+    for object in @heap.objects(@regions[id]) {
+      number = @number_of(object)
+      if copied.has(number) { @replaced.push(replace(edit @objects[number], object)) }
+    }
   }
+}
+
+// The model never reuses a number, so no two of these name the same thing, even if it's gone.
+fn Pair.expect_distinct_handles(self) {
+  expect are_distinct(@regions) and are_distinct(@variables) and are_distinct(@objects + @replaced)
+}
+
+fn are_distinct<Handle: Key + Copy + Owned>(handles: [Handle]) -> Bool {
+  Set.of(handles).size == handles.size
 }
 
 fn Pair.expect_agreement(self) {
@@ -125,7 +140,10 @@ fn Pair.expect_agreement(self) {
     state: State = if area.is_freed { :freed } else if area.is_closed { :waiting } else { :open }
     expect @heap.state(@regions[id]) == state
     if area.is_freed { continue }
-    expect @heap.objects(@regions[id]).size == @model.objects.count(thing => thing.region == id)
+    expect @heap.parent(@regions[id]) == area.parent.map(parent => @regions[parent])
+    listed = @heap.objects(@regions[id])
+    expect listed.size == @model.objects.count(thing => thing.region == id)
+    expect listed.all(object => object == @objects[@number_of(object)])
     @expect_explanations(id)
   }
 
@@ -171,15 +189,16 @@ fn Pair.expect_real_visit(self, visit: Visit, tops: [Int]) {
 // Returns the region that the link is in, or none for a variable.
 fn Pair.expect_real_link(self, visit: Visit, tops: [Int]) -> Int? {
   target = @number_of(visit.to)
-  expect @model.is_inside(target, tops)
+  expect visit.to == @objects[target] and @model.is_inside(target, tops)
   match visit.from {
     :variable(variable) => {
       expect @variables.find(variable) is some(id) and @model.variables[id] == target
       none
     }
     :link(object, link) => {
-      source = @model.objects[@number_of(object)]
-      expect source.links[link] == target
+      number = @number_of(object)
+      source = @model.objects[number]
+      expect object == @objects[number] and source.links[link] == target
       source.region
     }
   }
