@@ -23,6 +23,8 @@
 6. A handle to something that's gone never finds what took its place.
 7. A refusal tells me why, names a real link that's in the way, and a call that fails changes
    nothing.
+8. Two handles from one heap are equal exactly when they name the same thing, and a handle to
+   something that's gone never equals one to what took its place.
 
 ## Other rules
 - A link from a parent into its child crosses a border like any other, and so does a link from a

@@ -53,6 +53,14 @@ Waiting regions that point only at one another are freed, even if they were clos
 copied out, and that includes a Ref that you store in a value. To keep an object, use a link or a
 `Variable`. Use a handle only with the heap that it came from.
 
+## Comparing
+A `Region`, a `Ref` and a `Variable` can each be compared with `==`, kept in a Set and used as a Map's
+key. Two handles from one heap are equal exactly when they name the same thing, whatever its value or
+target, and a handle to something that's gone never equals one to what took its place. An object
+that's copied out gets a new Ref, unequal to its old one, while a variable's handle stays the same.
+
+Outcomes, refusals, visits and problems are compared part by part, as in `outcome == :copied(1)`.
+
 ## The other calls
 | Call | What it does |
 |-|-|
@@ -98,6 +106,9 @@ These are proved, for a heap of Int and calls that return. The first three are p
   region is open, has room or isn't the root, as the call requires. If it fails, nothing changes.
 
 The rest is only tested, including that no region is freed while something points into it, that
-each is freed as early as it can be, that copies keep their shape, that old handles find nothing, and
-that explanations are true. tests/agreement.tests checks those after every step against a plain heap
-that scans all its links. Indexes and sums are checked at run time, and panic if they're wrong.
+each is freed as early as it can be, that copies keep their shape, that old handles find nothing, that
+handles are equal exactly when they name the same thing, and that explanations are true.
+tests/agreement.tests checks those after every step against a plain heap that scans all its links.
+Indexes and sums are checked at run time, and panic if they're wrong.
+
+test/importer.sh runs the tests in tests/ again from a separate program that has added the package.

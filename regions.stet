@@ -16,11 +16,15 @@ const variables_slot: Slot = 1
 const last_generation: u32 = 0xffff_ffff
 
 // Refers to a region. Like the other handles, it finds nothing once what it refers to is gone, but
-// nothing ties it to one heap, so use it only with the heap that it came from.
+// nothing ties it to one heap, so use it only with the heap that it came from. Two handles from
+// one heap are equal exactly when they name the same thing, even after it's gone.
 pub type Region { slot: Slot, generation: u32 }
+Region is Equal
 
 // Refers to an object. A Ref isn't counted, so it doesn't keep a region alive. A Variable does.
+// An object that's copied out gets a new Ref, which isn't equal to its old one.
 pub type Ref { pub readonly region: Region, index: u32 }
+Ref is Equal
 
 // Why a call failed. A call that fails changes nothing.
 pub type Problem =

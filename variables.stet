@@ -6,6 +6,7 @@ part of regions
 // Points at an object, keeps that object's region from being freed, and follows the object if it's
 // copied out. Copies of this handle all name the same variable.
 pub type Variable { cell: u32, generation: u32 }
+Variable is Equal
 
 // Makes a variable that points at an object. It lasts until it's released.
 pub fn RegionHeap.hold(edit self, object: Ref) -> Variable fails Problem {
