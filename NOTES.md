@@ -25,6 +25,7 @@
    nothing.
 8. Two handles from one heap are equal exactly when they name the same thing, and a handle to
    something that's gone never equals one to what took its place.
+9. A program that imports the package can't make up a handle, or alter one.
 
 ## Other rules
 - A link from a parent into its child crosses a border like any other, and so does a link from a

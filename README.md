@@ -111,4 +111,5 @@ handles are equal exactly when they name the same thing, and that explanations a
 tests/agreement.tests checks those after every step against a plain heap that scans all its links.
 Indexes and sums are checked at run time, and panic if they're wrong.
 
-test/importer.sh runs the tests in tests/ again from a separate program that has added the package.
+test/importer.sh runs the tests in tests/ again from a separate program that has added the package. It
+also checks that the compiler stops that program from making up a handle or altering one.

@@ -30,3 +30,41 @@ echo "$types" | grep -qx RegionHeap || { echo "the package's types weren't liste
 } >src/main.stet
 
 stet test
+
+# Checks a program that has one handle of each kind, and then does what it's given.
+check_with() {
+  cat >src/main.stet <<END
+import scope/regions
+
+fn main() {
+  var heap = regions.RegionHeap<Int>.new()
+  var region = heap.open(heap.root())
+  var object = heap.allocate(region, 1)
+  var variable = heap.hold(object)
+  $1
+  Console.print("{region} {object} {variable}")
+}
+END
+  stet check >"$work/report" 2>&1
+}
+
+# A user can replace a handle with another that the heap gave out, but can't make or alter one.
+check_with 'object = heap.target(variable)' || { cat "$work/report"; exit 1; }
+for misuse in \
+  'region = regions.Region { slot: 0, generation: 0 }' \
+  'object = regions.Ref { region, index: 0 }' \
+  'object = regions.Ref { ..object, region }' \
+  'variable = regions.Variable { cell: 0, generation: 0 }' \
+  'region.slot = 0' \
+  'region.generation = 0' \
+  'object.region = region' \
+  'object.index = 0' \
+  'variable.cell = 0' \
+  'variable.generation = 0'
+do
+  if check_with "$misuse" || ! grep -q 'error: private-field' "$work/report"; then
+    echo "this wasn't refused for using a private field: $misuse"
+    cat "$work/report"
+    exit 1
+  fi
+done
