@@ -1,7 +1,7 @@
 // Comparing handles, and the answers that hold them. A package can always compare its own types, so
 // these only show that a user can when test/importer.sh runs them.
 
-import regions { Ref, RegionHeap, Visit }
+import regions { Ref, Refusal, RegionHeap, Visit }
 
 // Follows first links until it comes to an object for the second time, and returns those it met.
 fn walk(heap: RegionHeap<Text>, start: Ref) -> Set<Ref> {
@@ -53,4 +53,26 @@ test "handles are compared, kept in sets and used as keys, before and after a co
   }
 
   panic("a freed region takes no children")
+}
+
+test "a refusal blames one variable, and is compared part by part" {
+  var heap = RegionHeap<Text>.new()
+  region = heap.open(heap.root())
+  object = heap.allocate(region, "x")
+  neighbor = heap.allocate(region, "x")
+  bystander = heap.hold(heap.allocate(heap.root(), "x"))
+  visit = Visit { from: :variable(heap.hold(object)), to: object }
+  refusal = Refusal { reason: :over_budget(0), visit_count: 1, visit }
+  outcome = heap.close(region)
+  expect outcome == :waiting(refusal)
+
+  different = each(
+    Refusal { ..refusal, reason: :over_budget(1) },
+    Refusal { ..refusal, reason: :parent_full(heap.root()) },
+    Refusal { ..refusal, visit_count: 2 },
+    Refusal { ..refusal, visit: Visit { ..visit, from: :variable(bystander) } },
+    Refusal { ..refusal, visit: Visit { ..visit, to: neighbor } },
+  )
+
+  expect outcome != :waiting(different)
 }
