@@ -1,15 +1,7 @@
 # Notes
 
 ## Open questions
-- **What does a budget count?** SPEC.md gives no unit. It counts objects, whatever their size, since
-  the heap can't see how much memory a value owns.
-- **Does a close that has to wait change nothing?** No object moves, but each region of the request
-  that nothing leads to, such as an unvisited child, is freed at once.
-- **Must regions that point only at one another be named in one request?** They can be, but needn't
-  be. If they're closed one at a time, the last request frees them all.
-- **Is a waiting region a visitor if only the closing region keeps it alive?** Yes, since it survives
-  if the request has to wait. So what it reaches counts against the budget and is copied, even though
-  the same close may then free it. Naming it in `close_together` avoids that.
+None.
 
 ## Rules that must always hold
 1. A region is never freed while a variable or a surviving region points into it, or while a region
@@ -28,6 +20,11 @@
 9. A program that imports the package can't make up a handle, or alter one.
 
 ## Other rules
+- A budget counts objects, whatever their size.
+- When a request has to wait, each of its regions that nothing leads to is freed at once.
+- Closed regions that point only at one another are freed, even if they were closed one at a time.
+- A waiting region that only the closing one keeps alive is a visitor, unless the request names it
+  too. So what it reaches counts against the budget and is copied, though the close may then free it.
 - A link from a parent into its child crosses a border like any other, and so does a link from a
   waiting region that's still held.
 - A request to close a region covers the regions that are nested in it, with one budget for all.
