@@ -104,10 +104,14 @@ These are proved, for a heap of Int and calls that return. The first three are p
 - The count in `:copied` is never over the budget. That it's the right count is only tested.
 - A call that changes the heap succeeds exactly when its handles and link number are valid, and its
   region is open, has room or isn't the root, as the call requires. If it fails, nothing changes.
+- `hold` never returns the handle of a variable that's been released, and `allocate` never returns
+  that of an object that's still there.
+- Once the heap has marked a region as gone, `open` never returns its handle again, nor `allocate` that
+  of an object in it. That every freed region gets that mark is only tested.
 
 The rest is only tested, including that no region is freed while something points into it, that
 each is freed as early as it can be, that copies keep their shape, that old handles find nothing, that
-handles are equal exactly when they name the same thing, and that explanations are true.
+handles are always equal exactly when they name the same thing, and that explanations are true.
 tests/agreement.tests checks those after every step against a plain heap that scans all its links.
 Indexes and sums are checked at run time, and panic if they're wrong.
 

@@ -46,6 +46,8 @@ pub type RegionHeap<T: Owned> {
   // Only tests lower this, since a full region takes tens of gigabytes.
   region_limit: Size = arena.max_size,
 }
+  // No place goes back to an earlier generation, so a handle that has expired stays that way.
+  claim every pub method except [get] { @generations_only_grew_since(old self) }
 
 pub fn RegionHeap.new() -> RegionHeap<T> {
   var heap = RegionHeap<T> { graph: Graph.new() }
@@ -60,6 +62,7 @@ pub fn RegionHeap.root(self) -> Region { @region_at(root_slot) }
 pub fn RegionHeap.open(edit self, parent: Region) -> Region fails Problem {
   claim succeeds == ((old self).state(parent) == :open)
   claim if fails { identical(self, old self) }
+  claim if succeeds { not (old self).region_expired(result) }
 
   @add_region(@open_slot_of(parent))
 }
@@ -74,6 +77,9 @@ pub fn RegionHeap.allocate(edit self, region: Region, take value: T, links: Size
     fails Problem {
   claim succeeds == ((old self).state(region) == :open and (old self).has_room(region, links))
   claim if fails { identical(self, old self) }
+  claim if succeeds {
+    not (old self).has(result) and not (old self).region_expired(result.region)
+  }
 
   edit arena = @arenas[@open_slot_of(region)]
   if not arena.has_room(1, links, @region_limit) { fail :region_full(region) }
@@ -218,4 +224,24 @@ spec fn RegionHeap.has_link(self, object: Ref, link: Int) -> Bool {
 
 spec fn RegionHeap.can_close(self, region: Region) -> Bool {
   region.slot != root_slot and @state(region) != :freed
+}
+
+// A handle has expired once its place has moved on to a later generation.
+
+spec fn RegionHeap.region_expired(self, region: Region) -> Bool {
+  region.slot < @arenas.size and region.generation < @arenas[region.slot].generation
+}
+
+spec fn RegionHeap.variable_expired(self, variable: Variable) -> Bool {
+  variable.cell < @variable_generations.size
+    and variable.generation < @variable_generations[variable.cell]
+}
+
+spec fn RegionHeap.generations_only_grew_since(self, before: RegionHeap<T>) -> Bool {
+  @arenas.size >= before.arenas.size
+    and (every slot, each in before.arenas { @arenas[slot].generation >= each.generation })
+    and @variable_generations.size >= before.variable_generations.size
+    and every cell, generation in before.variable_generations {
+      @variable_generations[cell] >= generation
+    }
 }

@@ -12,6 +12,7 @@ Variable is Equal
 pub fn RegionHeap.hold(edit self, object: Ref) -> Variable fails Problem {
   claim succeeds == (old self).has(object)
   claim if fails { identical(self, old self) }
+  claim if succeeds { not (old self).variable_expired(result) }
 
   if not @has(object) { fail :object_gone(object) }
   cell = @vacant_variables.pop() else @add_variable()
@@ -40,6 +41,7 @@ pub fn RegionHeap.assign(edit self, variable: Variable, object: Ref) fails Probl
 pub fn RegionHeap.release(edit self, variable: Variable) fails Problem {
   claim succeeds == (old self).has_variable(variable)
   claim if fails { identical(self, old self) }
+  claim if succeeds { @variable_expired(variable) }
 
   cell = @variable_cell(variable)
   @overwrite(variables_slot, cell, :empty)
