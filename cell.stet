@@ -14,7 +14,7 @@ pub type Link = empty | local(u32) | crossing(BorderId, u32)
 pub type Cell { border: u32, number: u32 }
 
 pub fn Cell.of(link: Link) -> Cell {
-  claim result.link() == link
+  tested claim result.link() == link
 
   match link {
     :empty => Cell { border: empty_mark, number: 0 }

@@ -29,8 +29,8 @@ pub fn RegionHeap.state(self, region: Region) -> State {
 // inside, those are copied to the parent, and otherwise it waits. To try a waiting region with
 // another budget, close it again.
 pub fn RegionHeap.close(edit self, region: Region, budget: Size = 0) -> Outcome fails Problem {
-  claim succeeds == (old self).can_close(region)
-  claim if fails { identical(self, old self) }
+  tested claim succeeds == (old self).can_close(region)
+  tested claim if fails { identical(self, old self) }
 
   @close_together([region], budget)
 }
@@ -40,15 +40,15 @@ pub fn RegionHeap.close(edit self, region: Region, budget: Size = 0) -> Outcome 
 // each object is copied to its region's nearest ancestor that the request doesn't cover.
 pub fn RegionHeap.close_together(edit self, regions: [Region], budget: Size = 0) -> Outcome
     fails Problem {
-  claim succeeds == regions.all(region => (old self).can_close(region))
-  claim if fails { identical(self, old self) }
-  claim if succeeds and result is :copied(count) { count <= budget }
+  tested claim succeeds == regions.all(region => (old self).can_close(region))
+  tested claim if fails { identical(self, old self) }
+  tested claim if succeeds and result is :copied(count) { count <= budget }
 
   // A cell's fields are private, so there's no other way to see where a link points.
-  claim if succeeds and result is :freed { Cell.link never called }
+  tested claim if succeeds and result is :freed { Cell.link never called }
 
   // Unless the outcome is a copy, no object moves and no link or variable is changed.
-  claim if succeeds and result is not :copied(_) {
+  tested claim if succeeds and result is not :copied(_) {
     Arena.remove never called
       and Arena.add never called
       and Cell.of never called

@@ -13,7 +13,7 @@ type CopyPlan {
 }
 
 fn RegionHeap.plan_copy(self, tops: [Slot], budget: Size) -> CopyPlan fails Refusal {
-  claim if succeeds { result.reached.size <= budget }
+  tested claim if succeeds { result.reached.size <= budget }
 
   group = @graph.families(tops)
   entrances = @graph.entrances(group)
@@ -43,7 +43,7 @@ fn RegionHeap.trace(
   budget: Size,
   edit reached: Set<Ref>,
 ) -> Bool {
-  claim result == (reached.size <= budget)
+  tested claim result == (reached.size <= budget)
 
   var next = reached.size
   reached.add(start)

@@ -13,18 +13,18 @@ pub fn Forest.new() -> Forest { Forest {} }
 // Adds a tree of one node. Nodes are numbered from 0.
 pub fn Forest.add_node(edit self) { @nodes.push(Node {}) }
 
-// Makes the root of one tree a child of a node in another.
+// Makes the root of one tree a child of a node in another. To keep `root_of` quick, the parent
+// should be a root, or have just been attached or passed to `root_of`.
 pub fn Forest.attach(edit self, root: u32, parent: u32) {
-  @expose(root)
-  @expose(parent)
+  @splay(root)
   @nodes[root].up = parent
 }
 
 // Cuts a node from its parent, which makes it a root.
 pub fn Forest.detach(edit self, node: u32) {
-  @expose(node)
-  ancestors = @nodes[node].left.take() else panic("only a node with a parent is detached")
-  @nodes[ancestors].up = none
+  @splay(node)
+  above = @nodes[node].up.take()
+  if @nodes[node].left.take() is some(ancestors) { @nodes[ancestors].up = above }
 }
 
 pub fn Forest.root_of(edit self, node: u32) -> u32 {

@@ -44,10 +44,10 @@ pub type Graph {
   border_ids: Map<(Slot, Slot), BorderId> = Map(),
   // Each region that has a keeper is a child of that border's source.
   keepers: Forest = Forest.new(),
-  // The waiting regions that have lost their keeper since the last `settle`.
+  // The waiting regions that have come loose since the last `settle`.
   loose: List<Slot> = [],
-  // The work list of `adopt`, which is kept here to save allocating it.
-  adopted: List<Slot> = [],
+  // A work list, which is kept here to save allocating it.
+  work: List<Slot> = [],
 }
 
 pub fn Graph.new() -> Graph { Graph {} }
@@ -203,6 +203,7 @@ fn Graph.join_target(edit self, id: BorderId) {
 fn Graph.leave_target(edit self, id: BorderId) {
   at = @borders[id].at_target
   if remove_at(edit @incoming_list(id), at) is some(moved) { @borders[moved].at_target = at }
+  if @nodes[@borders[id].source].state == :open { @note_if_loose(@borders[id].target) }
 }
 
 // Removes a border from a list, and returns the one that took its position, if any did.

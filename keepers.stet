@@ -1,11 +1,15 @@
 // Decides when a waiting region is freed, which is once no open region leads to it by borders.
 //
-// Counts alone would never free regions that point at one another. So each waiting region has a
-// keeper, which is one of its incoming borders, and following keepers backward always ends at an
-// open region. Losing any other border costs nothing. A region that loses its keeper is loose, and
-// `settle` either finds it another or frees it.
+// Counts alone would never free regions that point at one another. So each waiting region is either
+// anchored, which means that an open region points straight at it, or has a keeper, which is one of
+// its borders from waiting regions. Following keepers backward always ends at an anchored region.
+// Losing any other border costs nothing. A region with no anchor or keeper is loose, and `settle`
+// either finds it a keeper or frees it.
 
 part of graph
+
+// How many of a loose region's visitors are checked for an anchor before the forest is asked.
+const glance_size = 4
 
 pub fn Graph.is_settled(self) -> Bool { @loose.is_empty() }
 
@@ -13,23 +17,19 @@ pub fn Graph.is_settled(self) -> Bool { @loose.is_empty() }
 pub fn Graph.start_waiting(edit self, top: Slot) {
   // A region that's already waiting has no open children.
   if @nodes[top].state != :open { return }
-  var next = @loose.size
-  @loose.push(top)
-  while next < @loose.size {
-    slot = @loose[next]
+  @work.push(top)
+  while @work.pop() is some(slot) {
     for border in @nodes[slot].from_open {
-      if @leads_to_parent(border) { @loose.push(@borders[border].source) }
+      if @leads_to_parent(border) { @work.push(@borders[border].source) }
     }
 
     @mark_waiting(slot)
-    next += 1
   }
 }
 
 // Removes every waiting region that no open one leads to, and passes each to `free`.
 pub fn Graph.settle(edit self, free: fn(Slot)) {
-  @keep_or_let_go()
-  for i in 0..@loose.size { @adopt(@loose[i]) }
+  @find_keepers()
   while @loose.pop() is some(slot) {
     if @is_loose(slot) {
       @remove_region(slot)
@@ -38,13 +38,13 @@ pub fn Graph.settle(edit self, free: fn(Slot)) {
   }
 }
 
-// Returns the keepers that lead from an open region to this one, apart from borders with a parent.
+// Returns the borders that lead from an open region to this one, apart from those with a parent.
 pub fn Graph.kept_by(self, slot: Slot) -> List<BorderId> {
   var chain = List<BorderId>(), at = slot
   while @nodes[at].state == :waiting {
-    keeper = @nodes[at].keeper else panic("a settled region has a keeper")
-    if not @leads_to_parent(keeper) { chain.push(keeper) }
-    at = @borders[keeper].source
+    border = @nodes[at].keeper else @nodes[at].from_open.last() else panic("it has an anchor")
+    if not @leads_to_parent(border) { chain.push(border) }
+    at = @borders[border].source
   }
 
   chain.reverse()
@@ -55,19 +55,29 @@ fn Graph.mark_waiting(edit self, slot: Slot) {
   for i in 0..@nodes[slot].outgoing.size { @leave_target(@nodes[slot].outgoing[i]) }
   @nodes[slot].state = :waiting
   for i in 0..@nodes[slot].outgoing.size { @join_target(@nodes[slot].outgoing[i]) }
+  @note_if_loose(slot)
 }
+
+fn Graph.is_anchored(self, slot: Slot) -> Bool { not @nodes[slot].from_open.is_empty() }
 
 fn Graph.is_loose(self, slot: Slot) -> Bool {
-  @nodes[slot].state == :waiting and @nodes[slot].keeper is none
+  @nodes[slot].state == :waiting and @nodes[slot].keeper is none and not @is_anchored(slot)
 }
 
-// If a border is its target's keeper, this makes the target loose.
+fn Graph.note_if_loose(edit self, slot: Slot) {
+  if @is_loose(slot) { @loose.push(slot) }
+}
+
+// If a border is its target's keeper, the target has to do without.
 fn Graph.stop_keeping(edit self, border: BorderId) {
   target = @borders[border].target
   if @nodes[target].keeper != border { return }
-  @nodes[target].keeper = none
-  @keepers.detach(target)
-  @loose.push(target)
+  @drop_keeper(target)
+  @note_if_loose(target)
+}
+
+fn Graph.drop_keeper(edit self, slot: Slot) {
+  if @nodes[slot].keeper.take() is not none { @keepers.detach(slot) }
 }
 
 fn Graph.keep_by(edit self, border: BorderId) {
@@ -76,18 +86,22 @@ fn Graph.keep_by(edit self, border: BorderId) {
   @keepers.attach(target, source)
 }
 
-// Gives a loose region a keeper that leads back to an open region, if it has such a border. One
-// from a region that's kept by way of this one, or of any other loose one, won't do.
+// Gives a loose region a keeper that leads back to an anchor, if it has such a border. One from a
+// region that's kept by way of this one, or of any other loose one, won't do.
 fn Graph.find_keeper(edit self, slot: Slot) -> Bool {
-  if @nodes[slot].from_open.last() is some(border) {
+  // An anchored visitor can do without its own keeper, which may well be this region.
+  if @nodes[slot].from_waiting.last_items(glance_size)
+        .first_where(each => @is_anchored(@borders[each].source))
+      is some(found) {
+    border = found
+    @drop_keeper(@borders[border].source)
     @keep_by(border)
     return true
   }
 
   for i in reverse 0..@nodes[slot].from_waiting.size {
     border = @nodes[slot].from_waiting[i]
-    root = @keepers.root_of(@borders[border].source)
-    if @nodes[root].state == :open {
+    if @is_anchored(@keepers.root_of(@borders[border].source)) {
       @keep_by(border)
       return true
     }
@@ -97,31 +111,52 @@ fn Graph.find_keeper(edit self, slot: Slot) -> Bool {
 }
 
 // A loose region that finds no keeper lets go of those that it keeps, and they look in their turn.
-fn Graph.keep_or_let_go(edit self) {
-  var next = 0
-  while next < @loose.size {
-    slot = @loose[next]
-    next += 1
-    if @find_keeper(slot) { continue }
-    for i in 0..@nodes[slot].outgoing.size { @stop_keeping(@nodes[slot].outgoing[i]) }
+// Once one of them is safe, it may save those that looked before it, and so stop the rest from
+// being let go. They look again each time that the search has doubled, which at most doubles it.
+fn Graph.find_keepers(edit self) {
+  var looked = 0, second_look_at = 2, any_is_safe = false
+  while looked < @loose.size {
+    slot = @loose[looked]
+    looked += 1
+    if @is_loose(slot) and (@find_keeper(slot) or @let_go(slot)) { any_is_safe = true }
+    if any_is_safe and (looked >= second_look_at or looked == @loose.size) {
+      (second_look_at, any_is_safe) = (2 * looked, false)
+      for i in 0..looked {
+        if @adopt(@loose[i]) { any_is_safe = true }
+      }
+    }
   }
 }
 
-// A region that found no keeper at first may have one now, through a region that looked later. If
-// so, it then keeps each loose one that it leads to.
-fn Graph.adopt(edit self, slot: Slot) {
-  if not @is_loose(slot) or not @find_keeper(slot) { return }
-  @adopted.push(slot)
-  while @adopted.pop() is some(source) {
+// Stops a region from keeping others, and returns whether any of them has an anchor instead.
+fn Graph.let_go(edit self, slot: Slot) -> Bool {
+  var any_is_anchored = false
+  for i in 0..@nodes[slot].outgoing.size {
+    border = @nodes[slot].outgoing[i]
+    target = @borders[border].target
+    if @nodes[target].keeper == border and @is_anchored(target) { any_is_anchored = true }
+    @stop_keeping(border)
+  }
+
+  any_is_anchored
+}
+
+// If a region that found no keeper at first has one now, it keeps each loose one that it leads to.
+fn Graph.adopt(edit self, slot: Slot) -> Bool {
+  if not @is_loose(slot) or not @find_keeper(slot) { return false }
+  @work.push(slot)
+  while @work.pop() is some(source) {
     for i in 0..@nodes[source].outgoing.size {
       border = @nodes[source].outgoing[i]
       target = @borders[border].target
       if @is_loose(target) {
         @keep_by(border)
-        @adopted.push(target)
+        @work.push(target)
       }
     }
   }
+
+  true
 }
 
 // Its incoming borders are all from other loose regions, and go when those do.

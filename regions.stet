@@ -60,9 +60,9 @@ pub fn RegionHeap.root(self) -> Region { @region_at(root_slot) }
 
 // Opens a new region inside another.
 pub fn RegionHeap.open(edit self, parent: Region) -> Region fails Problem {
-  claim succeeds == ((old self).state(parent) == :open)
-  claim if fails { identical(self, old self) }
-  claim if succeeds { not (old self).region_expired(result) }
+  tested claim succeeds == ((old self).state(parent) == :open)
+  tested claim if fails { identical(self, old self) }
+  tested claim if succeeds { not (old self).region_expired(result) }
 
   @add_region(@open_slot_of(parent))
 }
@@ -75,9 +75,10 @@ pub fn RegionHeap.parent(self, region: Region) -> Region? fails Problem {
 // Adds an object with the given number of links, which start empty.
 pub fn RegionHeap.allocate(edit self, region: Region, take value: T, links: Size = 0) -> Ref
     fails Problem {
-  claim succeeds == ((old self).state(region) == :open and (old self).has_room(region, links))
-  claim if fails { identical(self, old self) }
-  claim if succeeds {
+  tested claim succeeds
+    == ((old self).state(region) == :open and (old self).has_room(region, links))
+  tested claim if fails { identical(self, old self) }
+  tested claim if succeeds {
     not (old self).has(result) and not (old self).region_expired(result.region)
   }
 
@@ -113,8 +114,8 @@ pub fn RegionHeap.follow(self, object: Ref, link: Int) -> Ref? fails Problem {
 
 // Points a link at an object in any region, in place of whatever it pointed at.
 pub fn RegionHeap.link(edit self, object: Ref, link: Int, target: Ref) fails Problem {
-  claim succeeds == ((old self).has_link(object, link) and (old self).has(target))
-  claim if fails { identical(self, old self) }
+  tested claim succeeds == ((old self).has_link(object, link) and (old self).has(target))
+  tested claim if fails { identical(self, old self) }
 
   cell = @cell_of(object, link)
   if not @has(target) { fail :object_gone(target) }
@@ -124,8 +125,8 @@ pub fn RegionHeap.link(edit self, object: Ref, link: Int, target: Ref) fails Pro
 
 // Empties a link.
 pub fn RegionHeap.unlink(edit self, object: Ref, link: Int) fails Problem {
-  claim succeeds == (old self).has_link(object, link)
-  claim if fails { identical(self, old self) }
+  tested claim succeeds == (old self).has_link(object, link)
+  tested claim if fails { identical(self, old self) }
 
   cell = @cell_of(object, link)
   @overwrite(object.region.slot, cell, :empty)

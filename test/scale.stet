@@ -17,6 +17,7 @@ fn main() {
   waiting_ring()
   waiting_queue()
   waiting_list()
+  waiting_history()
   waiting_hub()
   deep_nesting()
 }
@@ -181,6 +182,28 @@ fn waiting_list() {
   })
 
   ensure(chain_size(heap, heap.target(head)) == list.size, "the list is whole")
+}
+
+// A cursor is all that keeps a doubly linked list, so each move takes away what kept all of it.
+fn waiting_history() {
+  var heap = Numbers.new()
+  steps = List.filled_by(many_regions, _ => lone_object(edit heap))
+  for i in 1..steps.size {
+    heap.link(steps[i], 0, steps[i - 1])
+    heap.link(steps[i - 1], 1, steps[i])
+  }
+
+  cursor = heap.hold(steps[0])
+  ensure(heap.close_together(steps.map(step => step.region)) is :waiting(_), "the history waits")
+  timed("move the only cursor to the next waiting region", steps.size, () => {
+    for step in steps { heap.assign(cursor, step) }
+  })
+
+  timed("move it back five at a time", steps.size / 5, () => {
+    for i in 1..=steps.size / 5 { heap.assign(cursor, steps[steps.size - 5 * i]) }
+  })
+
+  ensure(steps.all(step => heap.has(step)), "the history is whole")
 }
 
 // Many waiting regions point at one more, and each that goes is the one that was keeping it.

@@ -1,0 +1,77 @@
+// Rewires more waiting regions than the plain model could, and checks that just those that a
+// variable leads to survive. A wrong choice of keeper only shows in a tangle of some size.
+
+import random
+import regions { Ref, RegionHeap, Variable }
+
+const link_count = 3
+
+// Each region has one object, whose value is its position in `objects`.
+type Tangle {
+  heap: RegionHeap<Int> = RegionHeap.new(),
+  objects: List<Ref> = [],
+  links: List<List<Int?>> = [],
+  variables: List<Variable> = [],
+  held: List<Int> = [],
+}
+
+fn Tangle.add(edit self) -> Int {
+  id = @objects.size
+  @objects.push(@heap.allocate(@heap.open(@heap.root()), id, link_count))
+  @links.push(List<Int?>.filled(link_count, none))
+  id
+}
+
+fn Tangle.link(edit self, from: Int, link: Int, to: Int) {
+  @heap.link(@objects[from], link, @objects[to])
+  @links[from][link] = to
+}
+
+fn Tangle.survivors(self) -> Set<Int> {
+  var found = Set.of(@held), next = 0
+  while next < found.size {
+    found.extend(@links[found.key_at(next)].filter_map(link => link))
+    next += 1
+  }
+
+  found
+}
+
+// Puts a new waiting region in the middle of one of a region's links.
+fn Tangle.insert(edit self, from: Int, link: Int, other: Int) {
+  added = @add()
+  if @links[from][link] is some(after) { @link(added, 0, after) }
+  @link(added, 1, other)
+  @link(from, link, added)
+  expect @heap.close(@objects[added].region) is :waiting(_)
+}
+
+fn rewire(seed: u32) {
+  var tangle = Tangle {}, rng = random.new(seed)
+  first = tangle.add()
+  tangle.variables = List.filled_by(1 + rng.below(2), _ => tangle.heap.hold(tangle.objects[first]))
+  tangle.held = tangle.variables.map(_ => first)
+  _ = tangle.heap.close(tangle.objects[first].region)
+
+  var alive = tangle.survivors()
+  for _ in 0..300 {
+    (a, b) = (alive.key_at(rng.below(alive.size)), alive.key_at(rng.below(alive.size)))
+    if alive.size < 25 {
+      tangle.insert(a, rng.below(link_count), b)
+    } else if rng.below(2) == 0 {
+      tangle.link(a, rng.below(link_count), b)
+    } else {
+      variable = rng.below(tangle.variables.size)
+      tangle.heap.assign(tangle.variables[variable], tangle.objects[a])
+      tangle.held[variable] = a
+    }
+
+    alive = tangle.survivors()
+    for id, object in tangle.objects { expect tangle.heap.has(object) == alive.has(id) }
+  }
+}
+
+test "just the regions that a variable leads to survive in a large tangle" (seed: u32) {
+  set_time_limit(120s)
+  rewire(seed)
+}
