@@ -6,6 +6,7 @@ part keepers
 import ./cell { BorderId }
 import ./forest { Forest }
 import ./recycling
+import ./rings { Ring, Rings }
 
 // A region's place in the heap's tables.
 pub type Slot = u32
@@ -21,26 +22,27 @@ pub type Border {
   pub readonly source: Slot,
   pub readonly target: Slot,
   pub readonly crossings: List<Crossing> = [],
-  // Its positions in the source's outgoing list and the target's incoming one.
-  at_source: u32 = 0,
-  at_target: u32 = 0,
 }
 
 type Node {
   state: State = :freed,
   to_parent: BorderId? = none,
   keeper: BorderId? = none,
-  outgoing: List<BorderId> = [],
+  // Most regions have few borders, and these two are found without hashing.
+  shortcuts: [BorderId?; 2] = [none, none],
+  outgoing: Ring = Ring {},
   // Incoming borders are split by their source's state, so an open visitor is found in one step.
-  from_open: List<BorderId> = [],
-  from_waiting: List<BorderId> = [],
+  from_open: Ring = Ring {},
+  from_waiting: Ring = Ring {},
 }
 
 pub type Graph {
   nodes: List<Node> = [],
   pub readonly borders: List<Border> = [],
   vacant_borders: List<BorderId> = [],
-  // Finds a border by its source and target. Those with a parent are found by `to_parent` instead.
+  by_source: Rings = Rings.new(),
+  by_target: Rings = Rings.new(),
+  // Finds a border by its source and target, unless it's the source's `to_parent` or a shortcut.
   border_ids: Map<(Slot, Slot), BorderId> = Map(),
   // Each region that has a keeper is a child of that border's source.
   keepers: Forest = Forest.new(),
@@ -141,73 +143,98 @@ pub fn Graph.crossing_count(self, borders: [BorderId]) -> Size {
 }
 
 fn Graph.each_incoming(self, slot: Slot, visit: fn(BorderId)) {
-  for border in @nodes[slot].from_open { visit(border) }
-  for border in @nodes[slot].from_waiting { visit(border) }
+  for border in @by_target.items(@nodes[slot].from_open) { visit(border) }
+  for border in @by_target.items(@nodes[slot].from_waiting) { visit(border) }
+}
+
+// `change` mustn't add or remove a border.
+fn Graph.each_outgoing(edit self, slot: Slot, change: fn(edit Graph, BorderId)) {
+  ring = @nodes[slot].outgoing
+  var upcoming = ring.first
+  while upcoming is some(border) {
+    upcoming = @by_source.after(ring, border)
+    change(edit self, border)
+  }
 }
 
 fn Graph.leads_to_parent(self, border: BorderId) -> Bool {
   @nodes[@borders[border].source].to_parent == border
 }
 
-fn Graph.border_between(edit self, source: Slot, target: Slot) -> BorderId {
+inline fn Graph.border_between(edit self, source: Slot, target: Slot) -> BorderId {
+  for shortcut in @nodes[source].shortcuts {
+    if shortcut is some(border) and @borders[border].target == target { return border }
+  }
+
+  @find_or_add_border(source, target)
+}
+
+fn Graph.find_or_add_border(edit self, source: Slot, target: Slot) -> BorderId {
   if @nodes[source].to_parent is some(border) and @borders[border].target == target {
     return border
   }
 
-  if @border_ids.get((source, target)) is some(border) { return border }
+  if not @border_ids.is_empty() and @border_ids.get((source, target)) is some(border) {
+    return border
+  }
+
   border = @add_border(source, target)
-  @border_ids[(source, target)] = border
+  if edit @nodes[source].shortcuts.first_where(each => each is none) is some(shortcut) {
+    shortcut = border
+  } else {
+    @border_ids[(source, target)] = border
+  }
+
   border
 }
 
 fn Graph.add_border(edit self, source: Slot, target: Slot) -> BorderId {
   id = @vacant_borders.pop() else {
     @borders.push(Border { source, target })
+    @by_source.add_item()
+    @by_target.add_item()
     BorderId.of(@borders.size - 1) else panic("the heap has run out of border numbers")
   }
 
-  edit border = @borders[id]
-  border.source = source
-  border.target = target
-  border.at_source = u32(@nodes[source].outgoing.size)
-  @nodes[source].outgoing.push(id)
+  @borders[id].source = source
+  @borders[id].target = target
+  @by_source.push(edit @nodes[source].outgoing, id)
   @join_target(id)
   id
 }
 
 fn Graph.remove_border(edit self, id: BorderId) {
-  Border { source, target, at_source, .. } = @borders[id]
-  if remove_at(edit @nodes[source].outgoing, at_source) is some(moved) {
-    @borders[moved].at_source = at_source
+  Border { source, target, .. } = @borders[id]
+  @by_source.remove(edit @nodes[source].outgoing, id)
+  @leave_target(id)
+  if @nodes[source].to_parent == id {
+    @nodes[source].to_parent = none
+  } else if edit @nodes[source].shortcuts.first_where(each => each == id) is some(shortcut) {
+    shortcut = none
+  } else {
+    @border_ids.swap_remove((source, target))
   }
 
-  @leave_target(id)
-  @stop_keeping(id)
-  if not @leads_to_parent(id) { @border_ids.swap_remove((source, target)) }
   recycling.clear(edit @borders[id].crossings)
   @vacant_borders.push(id)
 }
 
-// Returns the one of its target's two lists that a border belongs in.
-fn Graph.incoming_list(self, id: BorderId) -> edit List<BorderId> {
-  is_open = @nodes[@borders[id].source].state == :open
-  edit node = @nodes[@borders[id].target]
-  if is_open { node.from_open } else { node.from_waiting }
+inline fn Graph.join_target(edit self, id: BorderId) {
+  Border { source, target, .. } = @borders[id]
+  if @nodes[source].state == :open {
+    @by_target.push(edit @nodes[target].from_open, id)
+  } else {
+    @by_target.push(edit @nodes[target].from_waiting, id)
+  }
 }
 
-fn Graph.join_target(edit self, id: BorderId) {
-  @borders[id].at_target = u32(@incoming_list(id).size)
-  @incoming_list(id).push(id)
-}
-
-fn Graph.leave_target(edit self, id: BorderId) {
-  at = @borders[id].at_target
-  if remove_at(edit @incoming_list(id), at) is some(moved) { @borders[moved].at_target = at }
-  if @nodes[@borders[id].source].state == :open { @note_if_loose(@borders[id].target) }
-}
-
-// Removes a border from a list, and returns the one that took its position, if any did.
-fn remove_at(edit borders: List<BorderId>, at: u32) -> BorderId? {
-  recycling.swap_remove(edit borders, at)
-  borders.get(at)
+inline fn Graph.leave_target(edit self, id: BorderId) {
+  Border { source, target, .. } = @borders[id]
+  if @nodes[source].state == :open {
+    @by_target.remove(edit @nodes[target].from_open, id)
+    @note_if_loose(target)
+  } else {
+    @by_target.remove(edit @nodes[target].from_waiting, id)
+    _ = @stop_keeping(id)
+  }
 }

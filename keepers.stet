@@ -19,7 +19,7 @@ pub fn Graph.start_waiting(edit self, top: Slot) {
   if @nodes[top].state != :open { return }
   @work.push(top)
   while @work.pop() is some(slot) {
-    for border in @nodes[slot].from_open {
+    for border in @by_target.items(@nodes[slot].from_open) {
       if @leads_to_parent(border) { @work.push(@borders[border].source) }
     }
 
@@ -42,7 +42,7 @@ pub fn Graph.settle(edit self, free: fn(Slot)) {
 pub fn Graph.kept_by(self, slot: Slot) -> List<BorderId> {
   var chain = List<BorderId>(), at = slot
   while @nodes[at].state == :waiting {
-    border = @nodes[at].keeper else @nodes[at].from_open.last() else panic("it has an anchor")
+    border = @nodes[at].keeper else @nodes[at].from_open.first else panic("it has an anchor")
     if not @leads_to_parent(border) { chain.push(border) }
     at = @borders[border].source
   }
@@ -52,9 +52,9 @@ pub fn Graph.kept_by(self, slot: Slot) -> List<BorderId> {
 }
 
 fn Graph.mark_waiting(edit self, slot: Slot) {
-  for i in 0..@nodes[slot].outgoing.size { @leave_target(@nodes[slot].outgoing[i]) }
+  @each_outgoing(slot, (edit graph, border) => graph.leave_target(border))
   @nodes[slot].state = :waiting
-  for i in 0..@nodes[slot].outgoing.size { @join_target(@nodes[slot].outgoing[i]) }
+  @each_outgoing(slot, (edit graph, border) => graph.join_target(border))
   @note_if_loose(slot)
 }
 
@@ -68,12 +68,14 @@ fn Graph.note_if_loose(edit self, slot: Slot) {
   if @is_loose(slot) { @loose.push(slot) }
 }
 
-// If a border is its target's keeper, the target has to do without.
-fn Graph.stop_keeping(edit self, border: BorderId) {
+// If a border is its target's keeper, the target has to do without. Returns true if it did, and has
+// an anchor instead.
+inline fn Graph.stop_keeping(edit self, border: BorderId) -> Bool {
   target = @borders[border].target
-  if @nodes[target].keeper != border { return }
+  if @nodes[target].keeper != border { return false }
   @drop_keeper(target)
   @note_if_loose(target)
+  @is_anchored(target)
 }
 
 fn Graph.drop_keeper(edit self, slot: Slot) {
@@ -89,25 +91,37 @@ fn Graph.keep_by(edit self, border: BorderId) {
 // Gives a loose region a keeper that leads back to an anchor, if it has such a border. One from a
 // region that's kept by way of this one, or of any other loose one, won't do.
 fn Graph.find_keeper(edit self, slot: Slot) -> Bool {
-  // An anchored visitor can do without its own keeper, which may well be this region.
-  if @nodes[slot].from_waiting.last_items(glance_size)
-        .first_where(each => @is_anchored(@borders[each].source))
-      is some(found) {
-    border = found
+  if @anchored_visitor(slot) is some(border) {
+    // The visitor can do without its own keeper, which may well be this region.
     @drop_keeper(@borders[border].source)
     @keep_by(border)
     return true
   }
 
-  for i in reverse 0..@nodes[slot].from_waiting.size {
-    border = @nodes[slot].from_waiting[i]
+  // The newest border is the likeliest, since a program links a region before it unlinks it.
+  ring = @nodes[slot].from_waiting
+  var upcoming = @by_target.last(ring)
+  while upcoming is some(border) {
     if @is_anchored(@keepers.root_of(@borders[border].source)) {
       @keep_by(border)
       return true
     }
+
+    upcoming = @by_target.before(ring, border)
   }
 
   false
+}
+
+inline fn Graph.anchored_visitor(self, slot: Slot) -> BorderId? {
+  ring = @nodes[slot].from_waiting
+  var border = try @by_target.last(ring)
+  for _ in 0..glance_size {
+    if @is_anchored(@borders[border].source) { return border }
+    border = try @by_target.before(ring, border)
+  }
+
+  none
 }
 
 // A loose region that finds no keeper lets go of those that it keeps, and they look in their turn.
@@ -131,12 +145,9 @@ fn Graph.find_keepers(edit self) {
 // Stops a region from keeping others, and returns whether any of them has an anchor instead.
 fn Graph.let_go(edit self, slot: Slot) -> Bool {
   var any_is_anchored = false
-  for i in 0..@nodes[slot].outgoing.size {
-    border = @nodes[slot].outgoing[i]
-    target = @borders[border].target
-    if @nodes[target].keeper == border and @is_anchored(target) { any_is_anchored = true }
-    @stop_keeping(border)
-  }
+  @each_outgoing(slot, (edit graph, border) => {
+    if graph.stop_keeping(border) { any_is_anchored = true }
+  })
 
   any_is_anchored
 }
@@ -146,14 +157,13 @@ fn Graph.adopt(edit self, slot: Slot) -> Bool {
   if not @is_loose(slot) or not @find_keeper(slot) { return false }
   @work.push(slot)
   while @work.pop() is some(source) {
-    for i in 0..@nodes[source].outgoing.size {
-      border = @nodes[source].outgoing[i]
-      target = @borders[border].target
-      if @is_loose(target) {
-        @keep_by(border)
-        @work.push(target)
+    @each_outgoing(source, (edit graph, border) => {
+      target = graph.borders[border].target
+      if graph.is_loose(target) {
+        graph.keep_by(border)
+        graph.work.push(target)
       }
-    }
+    })
   }
 
   true
@@ -161,7 +171,6 @@ fn Graph.adopt(edit self, slot: Slot) -> Bool {
 
 // Its incoming borders are all from other loose regions, and go when those do.
 fn Graph.remove_region(edit self, slot: Slot) {
-  while @nodes[slot].outgoing.last() is some(border) { @remove_border(border) }
-  @nodes[slot].to_parent = none
+  while @nodes[slot].outgoing.first is some(border) { @remove_border(border) }
   @nodes[slot].state = :freed
 }

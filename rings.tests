@@ -1,0 +1,19 @@
+test "each ring has the same items as a plain list" (moves: List<(u8, Bool)>) {
+  var rings = Rings.new(), pair = [Ring {}, Ring {}], plain = [List<u32>(), List<u32>()]
+  for _ in 0..6 { rings.add_item() }
+  for (choice, is_second) in moves {
+    item = u32(choice % 6)
+    if plain.find_where(items => items.has(item)) is some(side) {
+      rings.remove(edit pair[side], item)
+      plain[side].retain(each => each != item)
+    } else {
+      rings.push(edit pair[Int(is_second)], item)
+      plain[Int(is_second)].push(item)
+    }
+
+    for side, ring in pair {
+      expect rings.items(ring).list() == plain[side] and rings.last(ring) == plain[side].last()
+      for i, each in plain[side] { expect rings.before(ring, each) == plain[side].get(i - 1) }
+    }
+  }
+}
