@@ -4,8 +4,7 @@
 part of regions
 
 type CopyPlan {
-  // The borders by which visits come in.
-  entrances: List<BorderId>,
+  arrivals: List<Arrival>,
   // The objects that the visits reach without leaving the closing regions.
   reached: Set<Ref>,
   // For each closing region, its nearest ancestor that isn't one of them.
@@ -18,20 +17,17 @@ fn RegionHeap.plan_copy(self, tops: [Slot], budget: Size) -> CopyPlan fails Refu
   group = @graph.families(tops)
   entrances = @graph.entrances(group)
   var reached = Set<Ref>()
-  for border in entrances {
-    for at in 0..@graph.borders[border].crossings.size {
-      if not @trace(@crossing_target(border, at), group, budget, edit reached) {
-        fail @refusal(:over_budget(budget), entrances, @visit_at(border, at))
-      }
-    }
-  }
+  too_far = @graph.find_arrival(entrances, arrival => {
+    not @trace(@ref_at(arrival.to), group, budget, edit reached)
+  })
 
+  if too_far is some(arrival) { fail @refusal(:over_budget(budget), entrances, arrival) }
   homes = @graph.homes(group)
   if @overfull_home(reached, homes) is some(home) {
-    fail @refusal(:parent_full(@region_at(home)), entrances, @visit_at(entrances[0], 0))
+    fail @refusal(:parent_full(@region_at(home)), entrances, @graph.first_arrival(entrances[0]))
   }
 
-  CopyPlan { entrances, reached, homes }
+  CopyPlan { arrivals: @graph.arrivals(entrances), reached, homes }
 }
 
 // Adds an object and all that it reaches in the group. Returns false as soon as that's more than
@@ -62,13 +58,13 @@ fn RegionHeap.trace(
   reached.size <= budget
 }
 
-type Arrivals { objects: Size = 0, links: Size = 0 }
+type Total { objects: Size = 0, links: Size = 0 }
 
 fn RegionHeap.overfull_home(self, reached: Set<Ref>, homes: Map<Slot, Slot>) -> Slot? {
-  var arrivals = Map<Slot, Arrivals>()
+  var totals = Map<Slot, Total>()
   for object in reached {
     home = homes[object.region.slot]
-    edit total = arrivals.get_or_insert(home, Arrivals {})
+    edit total = totals.get_or_insert(home, Total {})
     total.objects += 1
     total.links += @arenas[object.region.slot].objects[object.index].link_count
     if not @arenas[home].has_room(total.objects, total.links, @region_limit) { return home }
@@ -77,8 +73,8 @@ fn RegionHeap.overfull_home(self, reached: Set<Ref>, homes: Map<Slot, Slot>) -> 
   none
 }
 
-fn RegionHeap.refusal(self, reason: Reason, entrances: [BorderId], visit: Visit) -> Refusal {
-  Refusal { reason, visit_count: @graph.crossing_count(entrances), visit }
+fn RegionHeap.refusal(self, reason: Reason, entrances: [Entrance], arrival: Arrival) -> Refusal {
+  Refusal { reason, visit_count: @graph.arrival_count(entrances), visit: @visit_of(arrival) }
 }
 
 // Where an object went, and where its old links still are.
@@ -95,11 +91,11 @@ fn RegionHeap.copy_out(edit self, plan: CopyPlan) {
     }
   }
 
-  for border in plan.entrances {
-    source = @graph.borders[border].source
-    for at in reverse 0..@graph.borders[border].crossings.size {
-      cell = @graph.borders[border].crossings[at].cell
-      @point(source, cell, moves[@crossing_target(border, at)].to)
+  for arrival in plan.arrivals {
+    target = moves[@ref_at(arrival.to)].to
+    match arrival.from {
+      :variable(number) => @graph.move_hold(number, target.place())
+      :cell(slot, cell) => @point(slot, cell, target)
     }
   }
 }

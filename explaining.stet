@@ -10,37 +10,35 @@ pub data Visit { from: Visitor, to: Ref }
 
 // Counts the variables and outside links that point into a region, or into one that's nested in it.
 pub fn RegionHeap.visit_count(self, region: Region) -> Size fails Problem {
-  @graph.crossing_count(@entrances_of(region))
+  @graph.arrival_count(@entrances_of(region))
 }
 
 // Lists the visits that `visit_count` counts, in no particular order.
 pub fn RegionHeap.visits(self, region: Region) -> List<Visit> fails Problem {
-  @entrances_of(region).flat_map(border => {
-    List.filled_by(@graph.borders[border].crossings.size, at => @visit_at(border, at))
-  })
+  @graph.arrivals(@entrances_of(region)).map(arrival => @visit_of(arrival))
 }
 
 // Returns a chain of visits that keeps a waiting region from being freed. It starts at a variable
 // or in an open region, and each visit points into the next one's region or one nested in it. There
 // may be other chains too. It's empty if the region is open.
 pub fn RegionHeap.why_waiting(self, region: Region) -> List<Visit> fails Problem {
-  @graph.kept_by(@slot_of(region)).map(border => @visit_at(border, 0))
+  @graph.kept_by(@slot_of(region)).map(entrance => @visit_of(@graph.first_arrival(entrance)))
 }
 
-fn RegionHeap.entrances_of(self, region: Region) -> List<BorderId> fails Problem {
+fn RegionHeap.entrances_of(self, region: Region) -> List<Entrance> fails Problem {
   @graph.entrances(@graph.families([@slot_of(region)]))
 }
 
-fn RegionHeap.visit_at(self, id: BorderId, at: Int) -> Visit {
-  border = @graph.borders[id]
-  crossing = border.crossings[at]
-  to = @crossing_target(id, at)
-  if border.source == variables_slot {
-    return Visit { from: :variable(@variable_at(crossing.cell)), to }
+fn RegionHeap.visit_of(self, arrival: Arrival) -> Visit {
+  from: Visitor = match arrival.from {
+    :variable(number) => :variable(@variable_at(number))
+    :cell(slot, cell) => {
+      (object, link) = @arenas[slot].owner_of(cell)
+      :link(@ref_at(Place { slot, object }), link)
+    }
   }
 
-  (index, link) = @arenas[border.source].owner_of(crossing.cell)
-  Visit { from: :link(Ref { region: @region_at(border.source), index }, link), to }
+  Visit { from, to: @ref_at(arrival.to) }
 }
 
 // A place that's been reused also shows its generation, so no two handles are shown alike.
@@ -59,7 +57,7 @@ pub Ref is Shown {
 }
 
 pub Variable is Shown {
-  fn text(self) -> Text { "variable {label(@cell, @generation)}" }
+  fn text(self) -> Text { "variable {label(@number, @generation)}" }
 }
 
 pub Visit is Shown {

@@ -1,7 +1,7 @@
 // How regions nest, and which links cross between them. This module can't see objects or the links
 // inside a region, so nothing that it does takes longer when there are more of them.
 
-part keepers
+part groups, holds, keepers
 
 import ./cell { BorderId }
 import ./forest { Forest }
@@ -34,6 +34,8 @@ type Node {
   // Incoming borders are split by their source's state, so an open visitor is found in one step.
   from_open: Ring = Ring {},
   from_waiting: Ring = Ring {},
+  variables: Ring = Ring {},
+  variable_count: u32 = 0,
 }
 
 pub type Graph {
@@ -44,6 +46,8 @@ pub type Graph {
   by_target: Rings = Rings.new(),
   // Finds a border by its source and target, unless it's the source's `to_parent` or a shortcut.
   border_ids: Map<(Slot, Slot), BorderId> = Map(),
+  holds: List<Place?> = [],
+  by_place: Rings = Rings.new(),
   // Each region that has a keeper is a child of that border's source.
   keepers: Forest = Forest.new(),
   // The waiting regions that have come loose since the last `settle`.
@@ -97,54 +101,6 @@ pub fn Graph.remove_crossing(edit self, border: BorderId, at: u32) -> u32? {
   if at < crossings.size { return crossings[at].cell }
   if crossings.is_empty() and not @leads_to_parent(border) { @remove_border(border) }
   none
-}
-
-// Returns some regions and all that are nested in them.
-pub fn Graph.families(self, tops: [Slot]) -> Set<Slot> {
-  var group = Set.of(tops), next = 0
-  while next < group.size {
-    slot = group.key_at(next)
-    @each_incoming(slot, border => {
-      if @leads_to_parent(border) { group.add(@borders[border].source) }
-    })
-
-    next += 1
-  }
-
-  group
-}
-
-// Maps each region in a result of `families` to its nearest ancestor that isn't in it.
-pub fn Graph.homes(self, group: Set<Slot>) -> Map<Slot, Slot> {
-  var homes = Map<Slot, Slot>()
-  for top in group {
-    parent = @parent(top) else panic("the root never closes")
-    if group.has(parent) { continue }
-    for slot in @families([top]) { homes[slot] = parent }
-  }
-
-  homes
-}
-
-// Returns the borders by which links enter a set of regions from outside it.
-pub fn Graph.entrances(self, group: Set<Slot>) -> List<BorderId> {
-  var entrances = List<BorderId>()
-  for slot in group {
-    @each_incoming(slot, border => {
-      if not group.has(@borders[border].source) { entrances.push(border) }
-    })
-  }
-
-  entrances
-}
-
-pub fn Graph.crossing_count(self, borders: [BorderId]) -> Size {
-  borders.sum(border => @borders[border].crossings.size)
-}
-
-fn Graph.each_incoming(self, slot: Slot, visit: fn(BorderId)) {
-  for border in @by_target.items(@nodes[slot].from_open) { visit(border) }
-  for border in @by_target.items(@nodes[slot].from_waiting) { visit(border) }
 }
 
 // `change` mustn't add or remove a border.

@@ -1,10 +1,10 @@
-// Decides when a waiting region is freed, which is once no open region leads to it by borders.
+// Decides when a waiting region is freed, which is once no variable or open region leads to it.
 //
 // Counts alone would never free regions that point at one another. So each waiting region is either
-// anchored, which means that an open region points straight at it, or has a keeper, which is one of
-// its borders from waiting regions. Following keepers backward always ends at an anchored region.
-// Losing any other border costs nothing. A region with no anchor or keeper is loose, and `settle`
-// either finds it a keeper or frees it.
+// anchored, which means that a variable or an open region points straight at it, or has a keeper,
+// which is one of its borders from waiting regions. Following keepers backward always ends at an
+// anchored region. Losing any other border costs nothing. A region with no anchor or keeper is
+// loose, and `settle` either finds it a keeper or frees it.
 
 part of graph
 
@@ -27,7 +27,7 @@ pub fn Graph.start_waiting(edit self, top: Slot) {
   }
 }
 
-// Removes every waiting region that no open one leads to, and passes each to `free`.
+// Removes every waiting region that nothing leads to, and passes each to `free`.
 pub fn Graph.settle(edit self, free: fn(Slot)) {
   @find_keepers()
   while @loose.pop() is some(slot) {
@@ -38,12 +38,17 @@ pub fn Graph.settle(edit self, free: fn(Slot)) {
   }
 }
 
-// Returns the borders that lead from an open region to this one, apart from those with a parent.
-pub fn Graph.kept_by(self, slot: Slot) -> List<BorderId> {
-  var chain = List<BorderId>(), at = slot
+// Returns the entrances that lead from a variable or an open region to this one, apart from borders
+// with a parent.
+pub fn Graph.kept_by(self, slot: Slot) -> List<Entrance> {
+  var chain = List<Entrance>(), at = slot
   while @nodes[at].state == :waiting {
-    border = @nodes[at].keeper else @nodes[at].from_open.first else panic("it has an anchor")
-    if not @leads_to_parent(border) { chain.push(border) }
+    border = @nodes[at].keeper else @nodes[at].from_open.first else {
+      chain.push(:variables(at))
+      break
+    }
+
+    if not @leads_to_parent(border) { chain.push(:border(border)) }
     at = @borders[border].source
   }
 
@@ -58,7 +63,9 @@ fn Graph.mark_waiting(edit self, slot: Slot) {
   @note_if_loose(slot)
 }
 
-fn Graph.is_anchored(self, slot: Slot) -> Bool { not @nodes[slot].from_open.is_empty() }
+fn Graph.is_anchored(self, slot: Slot) -> Bool {
+  not @nodes[slot].variables.is_empty() or not @nodes[slot].from_open.is_empty()
+}
 
 fn Graph.is_loose(self, slot: Slot) -> Bool {
   @nodes[slot].state == :waiting and @nodes[slot].keeper is none and not @is_anchored(slot)

@@ -6,10 +6,9 @@ part closing, copying, explaining, variables
 
 import ./arena { Arena, Object }
 import ./cell { BorderId, Cell, Link }
-import ./graph { Crossing, Graph, Slot }
+import ./graph { Arrival, Crossing, Entrance, Graph, Place, Slot }
 
 const root_slot: Slot = 0
-const variables_slot: Slot = 1
 
 // A handle has the generation that its place had when it was made. A place that reaches this one is
 // never used again, since starting over at 0 would revive its old handles.
@@ -51,7 +50,9 @@ pub type RegionHeap<T: Owned> {
 
 pub fn RegionHeap.new() -> RegionHeap<T> {
   var heap = RegionHeap<T> { graph: Graph.new() }
-  for _ in [root_slot, variables_slot] { _ = heap.add_region(none) }
+
+  // The root is region 0. Region 1 is never given out, so the first that's opened is region 2.
+  for _ in 0..2 { _ = heap.add_region(none) }
   heap
 }
 
@@ -147,6 +148,12 @@ fn RegionHeap.region_at(self, slot: Slot) -> Region {
   Region { slot, generation: @arenas[slot].generation }
 }
 
+fn RegionHeap.ref_at(self, place: Place) -> Ref {
+  Ref { region: @region_at(place.slot), index: place.object }
+}
+
+fn Ref.place(self) -> Place { Place { slot: @region.slot, object: @index } }
+
 fn RegionHeap.has_region(self, region: Region) -> Bool {
   @arenas.get(region.slot)?.generation == region.generation and @graph.state(region.slot) != :freed
 }
@@ -234,15 +241,15 @@ spec fn RegionHeap.region_expired(self, region: Region) -> Bool {
 }
 
 spec fn RegionHeap.variable_expired(self, variable: Variable) -> Bool {
-  variable.cell < @variable_generations.size
-    and variable.generation < @variable_generations[variable.cell]
+  variable.number < @variable_generations.size
+    and variable.generation < @variable_generations[variable.number]
 }
 
 spec fn RegionHeap.generations_only_grew_since(self, before: RegionHeap<T>) -> Bool {
   @arenas.size >= before.arenas.size
     and (every slot, each in before.arenas { @arenas[slot].generation >= each.generation })
     and @variable_generations.size >= before.variable_generations.size
-    and every cell, generation in before.variable_generations {
-      @variable_generations[cell] >= generation
+    and every number, generation in before.variable_generations {
+      @variable_generations[number] >= generation
     }
 }

@@ -92,7 +92,7 @@ test "a released variable isn't mistaken for the one that takes its place" {
   released = heap.hold(object)
   heap.release(released)
   successor = heap.hold(object)
-  expect successor.cell == released.cell
+  expect successor.number == released.number
   expect heap.target(released) fails :variable_gone(_)
   expect heap.assign(released, object) fails :variable_gone(_)
   expect heap.release(released) fails :variable_gone(_)
@@ -106,7 +106,7 @@ test "a variable's place is retired before its generation can wrap around" {
   heap.release(heap.hold(object))
   heap.variable_generations[0] = last_generation - 1
   heap.release(heap.hold(object))
-  expect heap.hold(object).cell == 1
+  expect heap.hold(object).number == 1
 }
 
 test "a region's slot is reused, and retired before its generation can wrap around" {
@@ -164,7 +164,7 @@ test "a steady turnover of regions, borders and variables needs no more memory" 
     heap.release(variable)
   }
 
-  expect heap.arenas.size == 4 and heap.graph.borders.size == 5
+  expect heap.arenas.size == 4 and heap.graph.borders.size == 4
   expect heap.variable_generations.size == 1
   expect heap.arenas.all(each => each.objects.is_empty())
 }

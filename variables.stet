@@ -1,11 +1,10 @@
-// Variables are how the program itself points into the heap. Each is kept as a cell of a hidden
-// region that's never closed, so borders count it as they do any other link.
+// Variables are how the program itself points into the heap.
 
 part of regions
 
 // Points at an object, keeps that object's region from being freed, and follows the object if it's
 // copied out. Copies of this handle all name the same variable.
-pub type Variable { cell: u32, generation: u32 }
+pub type Variable { number: u32, generation: u32 }
 Variable is Equal
 
 // Makes a variable that points at an object. It lasts until it's released.
@@ -15,15 +14,14 @@ pub fn RegionHeap.hold(edit self, object: Ref) -> Variable fails Problem {
   tested claim if succeeds { not (old self).variable_expired(result) }
 
   if not @has(object) { fail :object_gone(object) }
-  cell = @vacant_variables.pop() else @add_variable()
-  @point(variables_slot, cell, object)
-  @variable_at(cell)
+  number = @vacant_variables.pop() else @add_variable()
+  @graph.hold(number, object.place())
+  @variable_at(number)
 }
 
 // Returns the object that a variable points at.
 pub fn RegionHeap.target(self, variable: Variable) -> Ref fails Problem {
-  cell = @variable_cell(variable)
-  @target_of(@region_at(variables_slot), cell) else panic("a variable always has a target")
+  @ref_at(@graph.held_by(@number_of(variable)) else panic("a variable always has a target"))
 }
 
 // Points a variable at another object.
@@ -31,9 +29,9 @@ pub fn RegionHeap.assign(edit self, variable: Variable, object: Ref) fails Probl
   tested claim succeeds == ((old self).has_variable(variable) and (old self).has(object))
   tested claim if fails { identical(self, old self) }
 
-  cell = @variable_cell(variable)
+  number = @number_of(variable)
   if not @has(object) { fail :object_gone(object) }
-  @point(variables_slot, cell, object)
+  @graph.move_hold(number, object.place())
   @free_unreachable()
 }
 
@@ -43,31 +41,30 @@ pub fn RegionHeap.release(edit self, variable: Variable) fails Problem {
   tested claim if fails { identical(self, old self) }
   tested claim if succeeds { @variable_expired(variable) }
 
-  cell = @variable_cell(variable)
-  @overwrite(variables_slot, cell, :empty)
-  @variable_generations[cell] += 1
-  if @variable_generations[cell] < last_generation { @vacant_variables.push(cell) }
+  number = @number_of(variable)
+  @graph.release(number)
+  @variable_generations[number] += 1
+  if @variable_generations[number] < last_generation { @vacant_variables.push(number) }
   @free_unreachable()
 }
 
 fn RegionHeap.add_variable(edit self) -> u32 {
-  cell = u32(@variable_generations.size)
+  number = u32(@variable_generations.size)
   @variable_generations.push(0)
-  @arenas[variables_slot].cells.push(Cell.of(:empty))
-  cell
+  number
 }
 
-fn RegionHeap.variable_at(self, cell: u32) -> Variable {
-  Variable { cell, generation: @variable_generations[cell] }
+fn RegionHeap.variable_at(self, number: u32) -> Variable {
+  Variable { number, generation: @variable_generations[number] }
 }
 
-// A vacant cell has a generation that this heap hasn't given out, but another heap may have.
+// A vacant place has a generation that this heap hasn't given out, but another heap may have.
 fn RegionHeap.has_variable(self, variable: Variable) -> Bool {
-  @variable_generations.get(variable.cell) == variable.generation
-    and @arenas[variables_slot].cells[variable.cell].link() != :empty
+  @variable_generations.get(variable.number) == variable.generation
+    and @graph.held_by(variable.number) is not none
 }
 
-fn RegionHeap.variable_cell(self, variable: Variable) -> u32 fails Problem {
+fn RegionHeap.number_of(self, variable: Variable) -> u32 fails Problem {
   if not @has_variable(variable) { fail :variable_gone(variable) }
-  variable.cell
+  variable.number
 }

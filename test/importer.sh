@@ -54,12 +54,12 @@ for misuse in \
   'region = regions.Region { slot: 0, generation: 0 }' \
   'object = regions.Ref { region, index: 0 }' \
   'object = regions.Ref { ..object, region }' \
-  'variable = regions.Variable { cell: 0, generation: 0 }' \
+  'variable = regions.Variable { number: 0, generation: 0 }' \
   'region.slot = 0' \
   'region.generation = 0' \
   'object.region = region' \
   'object.index = 0' \
-  'variable.cell = 0' \
+  'variable.number = 0' \
   'variable.generation = 0'
 do
   if check_with "$misuse" || ! grep -q 'error: private-field' "$work/report"; then
