@@ -1,7 +1,8 @@
 // The memory of one region: its objects in one list, and all their links in another. Freeing a
 // region drops the two lists without reading the links.
 
-import ./cell { Cell }
+import hint
+import ./cell { Cell, Link }
 import ./recycling
 
 // The most objects that a region can hold, and the most links, since both are numbered by a u32.
@@ -15,12 +16,15 @@ pub data Arena<T: Owned> {
   generation: u32 = 0,
   objects: List<Object<T>> = [],
   cells: List<Cell> = [],
+  // The links that don't fit in their cells, which takes a billion objects or borders.
+  wide_links: Box<Map<u32, Link>>? = none,
 }
 
 pub fn Arena.free(edit self) {
   @generation += 1
   recycling.clear(edit @objects)
   recycling.clear(edit @cells)
+  @wide_links = none
 }
 
 pub fn Arena.has_room(self, objects: Size, links: Size, limit: Size) -> Bool {
@@ -31,7 +35,7 @@ pub fn Arena.has_room(self, objects: Size, links: Size, limit: Size) -> Bool {
 pub fn Arena.add(edit self, take value: T, link_count: Size) -> u32 {
   index = u32(@objects.size)
   @objects.push(Object { value, first_cell: u32(@cells.size), link_count: u32(link_count) })
-  @cells.grow_by(link_count, Cell.of(:empty))
+  @cells.grow_by(link_count, cell.empty)
   index
 }
 
@@ -47,7 +51,33 @@ pub fn Arena.cell_of(self, object: u32, link: Int) -> u32? {
 }
 
 // Returns the object that a cell belongs to, and which of its links the cell is.
-pub fn Arena.owner_of(self, cell: u32) -> (u32, Int) {
-  object = @objects.partition_point(each => each.first_cell <= cell) - 1
-  (u32(object), cell - @objects[object].first_cell)
+pub fn Arena.owner_of(self, at: u32) -> (u32, Int) {
+  object = @objects.partition_point(each => each.first_cell <= at) - 1
+  (u32(object), at - @objects[object].first_cell)
+}
+
+pub inline fn Arena.link_at(self, at: u32) -> Link { @cells[at].link() else @wide_link_at(at) }
+
+// Stores a link, and returns the one that was there.
+pub inline fn Arena.replace_link(edit self, at: u32, link: Link) -> Link {
+  if @cells[at] != cell.wide and Cell.of(link) is some(packed) {
+    return replace(edit @cells[at], packed).link() else panic("it isn't wide")
+  }
+
+  @replace_wide_link(at, link)
+}
+
+fn Arena.wide_link_at(self, at: u32) -> Link {
+  hint.no_inline()
+  @wide_links?.get(at) else panic("a wide cell has its link in the map")
+}
+
+fn Arena.replace_wide_link(edit self, at: u32, link: Link) -> Link {
+  hint.no_inline()
+  previous = @link_at(at)
+  var links = @wide_links.take() else Box.of(Map<u32, Link>())
+  @cells[at] = Cell.of(link) else cell.wide
+  if @cells[at] == cell.wide { links[at] = link } else { links.swap_remove(at) }
+  @wide_links = links
+  previous
 }

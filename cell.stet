@@ -1,29 +1,50 @@
 // How one link is stored.
 
-// The two numbers above the last border mark the cells that have none.
-const empty_mark: u32 = 0xffff_ffff
-const local_mark: u32 = 0xffff_fffe
+import ./crossings { Spot }
 
-pub type BorderId = u32 where it < local_mark
+// Nothing counts a link inside a region, or one into the root, which never closes and contains
+// every region. Those have their target's index. Any other has the spot where it's recorded.
+pub type Link = empty | local(u32) | root(u32) | crossing(Spot)
 
-// A local link has its target's index, and nothing counts it. A link to another region has the
-// border that records it, and its position there.
-pub type Link = empty | local(u32) | crossing(BorderId, u32)
+// A Link in four bytes. The top two bits say what kind it is, and the rest hold its number.
+pub type Cell { bits: u32 }
 
-// A Link in eight bytes, where the variant takes twelve.
-pub type Cell { border: u32, number: u32 }
+const root_base: u32 = 0x4000_0000
+const first_base: u32 = 0x8000_0000
+const later_base: u32 = 0xc000_0000
 
-pub fn Cell.of(link: Link) -> Cell {
-  tested claim result.link() == link
+// A link whose number is this large doesn't fit, and has to be kept elsewhere.
+pub const number_limit: u32 = 0x3fff_ffff
+
+// Stands in for a link that doesn't fit.
+pub const wide = Cell { bits: 0xffff_ffff }
+
+pub const empty = Cell { bits: 0 }
+
+pub inline fn Cell.of(link: Link) -> Cell? {
+  tested claim if result is some(cell) { cell.link() == link }
 
   match link {
-    :empty => Cell { border: empty_mark, number: 0 }
-    :local(index) => Cell { border: local_mark, number: index }
-    :crossing(border, at) => Cell { border, number: at }
+    :empty => empty
+    :local(index) => numbered(1, index)
+    :root(index) => numbered(root_base, index)
+    :crossing(:first(border)) => numbered(first_base, border)
+    :crossing(:later(at)) => numbered(later_base, at)
   }
 }
 
-pub fn Cell.link(self) -> Link {
-  if @border == local_mark { return :local(@number) }
-  if @border == empty_mark { :empty } else { :crossing(@border, @number) }
+inline fn numbered(base: u32, number: Size) -> Cell? {
+  if number < number_limit { Cell { bits: base + u32(number) } } else { none }
 }
+
+// Returns none for `wide`.
+pub inline fn Cell.link(self) -> Link? {
+  if @bits == 0 { return :empty }
+  if @bits < root_base { return :local(@bits - 1) }
+  if @bits < first_base { return :root(@bits - root_base) }
+  if @bits < later_base { return :crossing(:first(@bits - first_base)) }
+  if self == wide { none } else { :crossing(:later(@bits - later_base)) }
+}
+
+// Says that the cell can be overwritten without telling anything else.
+pub fn Cell.is_plain(self) -> Bool { @bits < first_base }

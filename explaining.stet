@@ -26,7 +26,12 @@ pub fn RegionHeap.why_waiting(self, region: Region) -> List<Visit> fails Problem
 }
 
 fn RegionHeap.entrances_of(self, region: Region) -> List<Entrance> fails Problem {
-  @graph.entrances(@graph.families([@slot_of(region)]))
+  slot = @slot_of(region)
+  if slot == root_slot {
+    @graph.root_entrances()
+  } else {
+    @graph.entrances(@graph.families([slot]))
+  }
 }
 
 fn RegionHeap.visit_of(self, arrival: Arrival) -> Visit {

@@ -3,9 +3,8 @@
 
 part groups, holds, keepers
 
-import ./cell { BorderId }
+import ./crossings { BorderId, Crossing, Crossings, Spot }
 import ./forest { Forest }
-import ./recycling
 import ./rings { Ring, Rings }
 
 // A region's place in the heap's tables.
@@ -13,16 +12,12 @@ pub type Slot = u32
 
 pub type State = open | waiting | freed
 
-// A link that leaves its region: where it's kept there, and the object that it points to.
-pub data Crossing { cell: u32, object: u32 }
+pub const root_slot: Slot = 0
 
 // All the links from one region into another. It exists while there are any, except that a region's
-// border with its parent lasts as long as the region does.
-pub type Border {
-  pub readonly source: Slot,
-  pub readonly target: Slot,
-  pub readonly crossings: List<Crossing> = [],
-}
+// border with its parent lasts as long as the region does. The root never closes, and no link can
+// come from outside it, so no border leads to it.
+pub type Border { source: Slot, target: Slot }
 
 type Node {
   state: State = :freed,
@@ -41,6 +36,7 @@ type Node {
 pub type Graph {
   nodes: List<Node> = [],
   pub readonly borders: List<Border> = [],
+  crossings: Crossings = Crossings.new(),
   vacant_borders: List<BorderId> = [],
   by_source: Rings = Rings.new(),
   by_target: Rings = Rings.new(),
@@ -59,48 +55,41 @@ pub type Graph {
 pub fn Graph.new() -> Graph { Graph {} }
 
 // Opens a region in a slot that's been freed, or in the first that's never been used.
-pub fn Graph.add_region(edit self, slot: Slot, parent: Slot?) {
+pub fn Graph.add_region(edit self, slot: Slot, parent: Slot) {
   if slot == @nodes.size {
     @nodes.push(Node {})
     @keepers.add_node()
   }
 
   @nodes[slot].state = :open
-  if parent is some(target) {
-    border = @add_border(slot, target)
-    @nodes[slot].to_parent = border
-  }
+  if parent != root_slot { @nodes[slot].to_parent = @add_border(slot, parent) }
 }
 
 pub fn Graph.state(self, slot: Slot) -> State { @nodes[slot].state }
 
-pub fn Graph.parent(self, slot: Slot) -> Slot? { @borders[try @nodes[slot].to_parent].target }
+pub fn Graph.parent(self, slot: Slot) -> Slot? {
+  if @nodes[slot].to_parent is some(border) { return @borders[border].target }
+  if slot == root_slot { none } else { root_slot }
+}
 
-// Records a link, and returns its border and its position there.
-pub fn Graph.add_crossing(
-  edit self,
-  source: Slot,
-  target: Slot,
-  crossing: Crossing,
-) -> (BorderId, u32) {
-  border = @border_between(source, target)
-  edit crossings = @borders[border].crossings
-  crossings.push(crossing)
-  (border, u32(crossings.size - 1))
+pub inline fn Graph.target_of(self, spot: Spot) -> Place {
+  Place { slot: @borders[@crossings.border_of(spot)].target, object: @crossings.at(spot).object }
+}
+
+// Records a link from a region's cell to an object in another.
+pub inline fn Graph.add_crossing(edit self, source: Slot, cell: u32, target: Place) -> Spot {
+  @crossings.add(@border_between(source, target.slot), Crossing { cell, object: target.object })
 }
 
 // Points a link at another object in the same region as before.
-pub fn Graph.retarget(edit self, border: BorderId, at: u32, object: u32) {
-  @borders[border].crossings[at].object = object
-}
+pub fn Graph.retarget(edit self, spot: Spot, object: u32) { @crossings.at(spot).object = object }
 
-// Forgets a link. If another one takes its position, this returns the cell that has to be told.
-pub fn Graph.remove_crossing(edit self, border: BorderId, at: u32) -> u32? {
-  edit crossings = @borders[border].crossings
-  recycling.swap_remove(edit crossings, at)
-  if at < crossings.size { return crossings[at].cell }
-  if crossings.is_empty() and not @leads_to_parent(border) { @remove_border(border) }
-  none
+// Forgets a link. If another one takes its spot, this returns the cell that has to be told.
+pub fn Graph.remove_crossing(edit self, spot: Spot) -> u32? {
+  border = @crossings.border_of(spot)
+  moved = @crossings.remove(spot)
+  if @crossings.count(border) == 0 and not @leads_to_parent(border) { @remove_border(border) }
+  moved
 }
 
 // `change` mustn't add or remove a border.
@@ -147,20 +136,20 @@ fn Graph.find_or_add_border(edit self, source: Slot, target: Slot) -> BorderId {
 fn Graph.add_border(edit self, source: Slot, target: Slot) -> BorderId {
   id = @vacant_borders.pop() else {
     @borders.push(Border { source, target })
+    @crossings.add_border()
     @by_source.add_item()
     @by_target.add_item()
     BorderId.of(@borders.size - 1) else panic("the heap has run out of border numbers")
   }
 
-  @borders[id].source = source
-  @borders[id].target = target
+  @borders[id] = Border { source, target }
   @by_source.push(edit @nodes[source].outgoing, id)
   @join_target(id)
   id
 }
 
 fn Graph.remove_border(edit self, id: BorderId) {
-  Border { source, target, .. } = @borders[id]
+  Border { source, target } = @borders[id]
   @by_source.remove(edit @nodes[source].outgoing, id)
   @leave_target(id)
   if @nodes[source].to_parent == id {
@@ -171,12 +160,12 @@ fn Graph.remove_border(edit self, id: BorderId) {
     @border_ids.swap_remove((source, target))
   }
 
-  recycling.clear(edit @borders[id].crossings)
+  @crossings.clear(id)
   @vacant_borders.push(id)
 }
 
 inline fn Graph.join_target(edit self, id: BorderId) {
-  Border { source, target, .. } = @borders[id]
+  Border { source, target } = @borders[id]
   if @nodes[source].state == :open {
     @by_target.push(edit @nodes[target].from_open, id)
   } else {
@@ -185,7 +174,7 @@ inline fn Graph.join_target(edit self, id: BorderId) {
 }
 
 inline fn Graph.leave_target(edit self, id: BorderId) {
-  Border { source, target, .. } = @borders[id]
+  Border { source, target } = @borders[id]
   if @nodes[source].state == :open {
     @by_target.remove(edit @nodes[target].from_open, id)
     @note_if_loose(target)

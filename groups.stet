@@ -11,7 +11,7 @@ pub type Origin = variable(u32) | cell(Slot, u32)
 // One visit, in the graph's own terms.
 pub data Arrival { from: Origin, to: Place }
 
-// Returns some regions and all that are nested in them.
+// Returns some regions other than the root, and all that are nested in them.
 pub fn Graph.families(self, tops: [Slot]) -> Set<Slot> {
   var group = Set.of(tops), next = 0
   while next < group.size {
@@ -51,10 +51,20 @@ pub fn Graph.entrances(self, group: Set<Slot>) -> List<Entrance> {
   entrances
 }
 
+// Only variables come from outside the root.
+pub fn Graph.root_entrances(self) -> List<Entrance> {
+  var entrances = List<Entrance>()
+  for slot, node in @nodes {
+    if not node.variables.is_empty() { entrances.push(:variables(u32(slot))) }
+  }
+
+  entrances
+}
+
 pub fn Graph.arrival_count(self, entrances: [Entrance]) -> Size {
   entrances.sum(entrance => match entrance {
     :variables(slot) => Int(@nodes[slot].variable_count)
-    :border(border) => @borders[border].crossings.size
+    :border(border) => Int(@crossings.count(border))
   })
 }
 
@@ -67,18 +77,22 @@ pub fn Graph.find_arrival(self, entrances: [Entrance], test: fn(Arrival) -> Bool
         arrival = Arrival { from: :variable(variable), to }
         if test(arrival) { return arrival }
       }
-      :border(id) => {
-        border = @borders[id]
-        for crossing in border.crossings {
-          to = Place { slot: border.target, object: crossing.object }
-          arrival = Arrival { from: :cell(border.source, crossing.cell), to }
-          if test(arrival) { return arrival }
-        }
+      :border(border) => {
+        found = @crossings.find(border, crossing => test(@arrival_by(border, crossing)))
+        if found is some(crossing) { return @arrival_by(border, crossing) }
       }
     }
   }
 
   none
+}
+
+fn Graph.arrival_by(self, border: BorderId, crossing: Crossing) -> Arrival {
+  Border { source, target } = @borders[border]
+  Arrival {
+    from: :cell(source, crossing.cell),
+    to: Place { slot: target, object: crossing.object },
+  }
 }
 
 pub fn Graph.first_arrival(self, entrance: Entrance) -> Arrival {

@@ -90,7 +90,7 @@ fn Graph.drop_keeper(edit self, slot: Slot) {
 }
 
 fn Graph.keep_by(edit self, border: BorderId) {
-  Border { source, target, .. } = @borders[border]
+  Border { source, target } = @borders[border]
   @nodes[target].keeper = border
   @keepers.attach(target, source)
 }

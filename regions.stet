@@ -5,10 +5,9 @@ pub module
 part closing, copying, explaining, variables
 
 import ./arena { Arena, Object }
-import ./cell { BorderId, Cell, Link }
-import ./graph { Arrival, Crossing, Entrance, Graph, Place, Slot }
-
-const root_slot: Slot = 0
+import ./cell { Cell, Link }
+import ./crossings { Spot }
+import ./graph { Arrival, Entrance, Graph, Place, Slot, root_slot }
 
 // A handle has the generation that its place had when it was made. A place that reaches this one is
 // never used again, since starting over at 0 would revive its old handles.
@@ -52,7 +51,7 @@ pub fn RegionHeap.new() -> RegionHeap<T> {
   var heap = RegionHeap<T> { graph: Graph.new() }
 
   // The root is region 0. Region 1 is never given out, so the first that's opened is region 2.
-  for _ in 0..2 { _ = heap.add_region(none) }
+  for _ in 0..2 { _ = heap.add_region(root_slot) }
   heap
 }
 
@@ -134,7 +133,7 @@ pub fn RegionHeap.unlink(edit self, object: Ref, link: Int) fails Problem {
   @free_unreachable()
 }
 
-fn RegionHeap.add_region(edit self, parent: Slot?) -> Region {
+fn RegionHeap.add_region(edit self, parent: Slot) -> Region {
   slot = @vacant_slots.pop() else {
     @arenas.push(Arena {})
     u32(@arenas.size - 1)
@@ -174,47 +173,41 @@ fn RegionHeap.cell_of(self, object: Ref, link: Int) -> u32 fails Problem {
   @arenas[object.region.slot].cell_of(object.index, link) else fail :no_such_link(object, link)
 }
 
-fn RegionHeap.target_of(self, region: Region, cell: u32) -> Ref? {
-  match @arenas[region.slot].cells[cell].link() {
+inline fn RegionHeap.target_of(self, region: Region, cell: u32) -> Ref? {
+  match @arenas[region.slot].link_at(cell) {
     :empty => none
     :local(index) => Ref { region, index }
-    :crossing(border, at) => @crossing_target(border, at)
+    :root(index) => Ref { region: @root(), index }
+    :crossing(spot) => @ref_at(@graph.target_of(spot))
   }
-}
-
-fn RegionHeap.crossing_target(self, id: BorderId, at: Int) -> Ref {
-  border = @graph.borders[id]
-  Ref { region: @region_at(border.target), index: border.crossings[at].object }
 }
 
 inline fn RegionHeap.point(edit self, slot: Slot, cell: u32, target: Ref) {
   if target.region.slot == slot {
     @overwrite(slot, cell, :local(target.index))
+  } else if target.region.slot == root_slot {
+    @overwrite(slot, cell, :root(target.index))
   } else {
-    @point_across(slot, cell, target)
+    @point_across(slot, cell, target.place())
   }
 }
 
-fn RegionHeap.point_across(edit self, slot: Slot, cell: u32, target: Ref) {
-  if @arenas[slot].cells[cell].link() is :crossing(border, at)
-      and @graph.borders[border].target == target.region.slot {
-    return @graph.retarget(border, at, target.index)
+fn RegionHeap.point_across(edit self, slot: Slot, cell: u32, target: Place) {
+  if @arenas[slot].link_at(cell) is :crossing(spot) and @graph.target_of(spot).slot == target.slot {
+    return @graph.retarget(spot, target.object)
   }
 
-  crossing = Crossing { cell, object: target.index }
-  (border, at) = @graph.add_crossing(slot, target.region.slot, crossing)
-  @overwrite(slot, cell, :crossing(border, at))
+  @overwrite(slot, cell, :crossing(@graph.add_crossing(slot, cell, target)))
 }
 
 // Every change to a cell goes through here, so that no border counts a link that's gone.
 inline fn RegionHeap.overwrite(edit self, slot: Slot, cell: u32, link: Link) {
-  previous = replace(edit @arenas[slot].cells[cell], Cell.of(link))
-  if previous.link() is :crossing(border, at) { @uncount(slot, border, at) }
+  if @arenas[slot].replace_link(cell, link) is :crossing(spot) { @uncount(slot, spot) }
 }
 
-fn RegionHeap.uncount(edit self, slot: Slot, border: BorderId, at: u32) {
-  if @graph.remove_crossing(border, at) is some(moved) {
-    @arenas[slot].cells[moved] = Cell.of(:crossing(border, at))
+fn RegionHeap.uncount(edit self, slot: Slot, spot: Spot) {
+  if @graph.remove_crossing(spot) is some(moved) {
+    _ = @arenas[slot].replace_link(moved, :crossing(spot))
   }
 }
 

@@ -164,7 +164,7 @@ test "a steady turnover of regions, borders and variables needs no more memory" 
     heap.release(variable)
   }
 
-  expect heap.arenas.size == 4 and heap.graph.borders.size == 4
+  expect heap.arenas.size == 4 and heap.graph.borders.size == 2
   expect heap.variable_generations.size == 1
   expect heap.arenas.all(each => each.objects.is_empty())
 }

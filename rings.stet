@@ -37,6 +37,18 @@ pub inline fn Rings.remove(edit self, edit ring: Ring, item: u32) {
   }
 }
 
+// Moves all of one list's items to the front of another.
+pub inline fn Rings.move_all(edit self, edit from: Ring, edit to: Ring) {
+  first = from.first.take() else return
+  if to.first is some(second) {
+    (last, end) = (@neighbors[first].previous, @neighbors[second].previous)
+    (@neighbors[last].next, @neighbors[second].previous) = (second, last)
+    (@neighbors[end].next, @neighbors[first].previous) = (first, end)
+  }
+
+  to.first = first
+}
+
 pub fn Rings.after(self, ring: Ring, item: u32) -> u32? {
   next = @neighbors[item].next
   if ring.first == next { none } else { next }

@@ -3,7 +3,10 @@ test "each ring has the same items as a plain list" (moves: List<(u8, Bool)>) {
   for _ in 0..6 { rings.add_item() }
   for (choice, is_second) in moves {
     item = u32(choice % 6)
-    if plain.find_where(items => items.has(item)) is some(side) {
+    if choice % 7 == 6 {
+      rings.move_all(edit pair[0], edit pair[1])
+      plain = [[], plain[0] + plain[1]]
+    } else if plain.find_where(items => items.has(item)) is some(side) {
       rings.remove(edit pair[side], item)
       plain[side].retain(each => each != item)
     } else {

@@ -1,0 +1,24 @@
+import ./cell { number_limit }
+
+test "a link is kept whole, even if its number doesn't fit in a cell" {
+  var arena = Arena<Int> {}
+  _ = arena.add(0, 2)
+  number = each(0, number_limit - 1, number_limit, number_limit + 1, u32.max_value())
+  links: List<Link> = [
+    :local(number),
+    :root(number),
+    :crossing(:first(number)),
+    :crossing(:later(number)),
+    :crossing(:later(Int(number) * 8)),
+    :empty,
+  ]
+
+  var previous: Link = :empty
+  for link in links {
+    expect arena.replace_link(1, link) == previous
+    expect arena.link_at(1) == link and arena.link_at(0) == :empty
+    previous = link
+  }
+
+  expect arena.wide_links?.is_empty() != false
+}
