@@ -1,59 +1,103 @@
-// The memory of one region: its objects in one list, and all their links in another. Freeing a
+// The memory of one region: its values in one list, and all their links in another. Freeing a
 // region drops the two lists without reading the links.
 
 import hint
 import ./cell { Cell, Link }
-import ./recycling
+import ./layout { Layout, Row }
 
 // The most objects that a region can hold, and the most links, since both are numbered by a u32.
 pub const max_size = 0xffff_ffff
 
-// An object's links are `link_count` cells in a row.
-pub data Object<T: Owned> { value: T, first_cell: u32, link_count: u32 }
+// The most cells that are emptied ahead of need, so that they're still in the cache when used.
+const max_spare_cells = 2048
 
 // The generation counts the regions that have been freed from this arena.
 pub data Arena<T: Owned> {
   generation: u32 = 0,
-  objects: List<Object<T>> = [],
+  // Until there are this many objects, one with the last run's width only has to be pushed.
+  ready_for: u32 = 0,
+  values: List<T> = [],
+  // Those past the last object's are empty.
   cells: List<Cell> = [],
+  layout: Layout = Layout.new(),
   // The links that don't fit in their cells, which takes a billion objects or borders.
   wide_links: Box<Map<u32, Link>>? = none,
 }
 
-pub fn Arena.free(edit self) {
-  @generation += 1
-  recycling.clear(edit @objects)
-  recycling.clear(edit @cells)
-  @wide_links = none
+pub fn Arena.free(edit self) { self = Arena { generation: @generation + 1 } }
+
+pub inline fn Arena.cell_count(self) -> Size { Size(@layout.tail.start_of(u32(@values.size))) }
+
+pub inline fn Arena.has_room(self, objects: Size, links: Size, limit: Size) -> Bool {
+  objects <= limit - @values.size and links <= limit - @cell_count()
 }
 
-pub fn Arena.has_room(self, objects: Size, links: Size, limit: Size) -> Bool {
-  objects <= limit - @objects.size and links <= limit - @cells.size
+pub inline fn Arena.is_ready_for(self, links: Size) -> Bool {
+  links == @layout.tail.width and @values.size < @ready_for
 }
 
-// Adds an object whose links are empty, and returns its index.
-pub fn Arena.add(edit self, take value: T, link_count: Size) -> u32 {
-  index = u32(@objects.size)
-  @objects.push(Object { value, first_cell: u32(@cells.size), link_count: u32(link_count) })
-  @cells.grow_by(link_count, cell.empty)
+// Adds an object that the arena is ready for, and returns its index.
+pub inline fn Arena.push(edit self, take value: T) -> u32 {
+  index = u32(@values.size)
+  @values.push(value)
   index
 }
 
-// Takes an object out of a region that's about to be freed. Higher indexes are no longer valid.
-pub fn Arena.remove(edit self, object: u32) -> Object<T> {
-  recycling.swap_remove(edit @objects, object)
+// Adds any object, with empty links, and returns its index.
+pub inline fn Arena.add(edit self, take value: T, links: Size) -> u32 {
+  index = u32(@values.size)
+  @cells.grow_to(@cell_count() + links, cell.empty_cell)
+  if links != @layout.tail.width { @layout.start_run(index, u32(links)) }
+  @ready_for = 0
+  @values.push(value)
+  index
+}
+
+// Gets ready for more objects like the last one.
+pub inline fn Arena.prepare(edit self, limit: Size) {
+  used = @cell_count()
+  width = @layout.tail.width
+  if @cells.size < used + width {
+    @cells.grow_to(min(used + min(used, max_spare_cells), limit), cell.empty_cell)
+  }
+
+  room = if width == 0 { limit } else { @values.size + u32(@cells.size - used) / width }
+  @ready_for = u32(min(room, limit))
+}
+
+// Takes a value out of a region that's about to be freed. Higher indexes are no longer valid.
+pub fn Arena.remove(edit self, object: u32) -> T {
+  @ready_for = 0
+  @values.swap_remove(object)
 }
 
 // Returns where an object's link is kept, or none if it has no such link.
-pub fn Arena.cell_of(self, object: u32, link: Int) -> u32? {
-  found = @objects[object]
-  if 0 <= link < found.link_count { found.first_cell + u32(link) } else { none }
+pub inline fn Arena.cell_of(self, object: u32, link: Int) -> u32? {
+  row = @layout.row(object)
+  if 0 <= link < row.size { u32(row.start + link) } else { none }
 }
 
 // Returns the object that a cell belongs to, and which of its links the cell is.
 pub fn Arena.owner_of(self, at: u32) -> (u32, Int) {
-  object = @objects.partition_point(each => each.first_cell <= at) - 1
-  (u32(object), at - @objects[object].first_cell)
+  object = @layout.owner_of(at)
+  (object, at - @layout.row(object).start)
+}
+
+// Stores a link if the object is in the last run, and nothing records the link that was there.
+// Otherwise it returns false, as it does if there's no such object or link.
+pub inline fn Arena.try_store(edit self, object: u32, link: Int, packed: Cell) -> Bool {
+  if object >= @values.size { return false }
+  at = @layout.quick_cell(object, link) else return false
+  if at >= u64(@cells.size) or not @cells[Int(at)].is_plain() { return false }
+  @cells[Int(at)] = packed
+  true
+}
+
+// Returns a cell like `try_store` would find.
+pub inline fn Arena.try_load(self, object: u32, link: Int) -> Cell? {
+  if object >= @values.size { return none }
+  at = try @layout.quick_cell(object, link)
+  if at < u64(@cells.size) { @cells[Int(at)] } else { none }
 }
 
 pub inline fn Arena.link_at(self, at: u32) -> Link { @cells[at].link() else @wide_link_at(at) }

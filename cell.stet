@@ -9,41 +9,54 @@ pub type Link = empty | local(u32) | root(u32) | crossing(Spot)
 // A Link in four bytes. The top two bits say what kind it is, and the rest hold its number.
 pub type Cell { bits: u32 }
 
+// Each kind of link has numbers below this. One with a larger number has to be kept elsewhere.
+pub const number_limit: u32 = 0x3fff_ffff
+
 const root_base: u32 = 0x4000_0000
 const first_base: u32 = 0x8000_0000
 const later_base: u32 = 0xc000_0000
 
-// A link whose number is this large doesn't fit, and has to be kept elsewhere.
-pub const number_limit: u32 = 0x3fff_ffff
+pub const empty_cell = Cell { bits: number_limit }
 
 // Stands in for a link that doesn't fit.
-pub const wide = Cell { bits: 0xffff_ffff }
-
-pub const empty = Cell { bits: 0 }
+pub const wide = Cell { bits: later_base + number_limit }
 
 pub inline fn Cell.of(link: Link) -> Cell? {
   tested claim if result is some(cell) { cell.link() == link }
 
   match link {
-    :empty => empty
-    :local(index) => numbered(1, index)
-    :root(index) => numbered(root_base, index)
-    :crossing(:first(border)) => numbered(first_base, border)
-    :crossing(:later(at)) => numbered(later_base, at)
+    :empty => empty_cell
+    :local(index) if index < number_limit => Cell.local(index)
+    :root(index) if index < number_limit => Cell.root(index)
+    :crossing(:first(border)) if border < number_limit => Cell { bits: first_base + border }
+    :crossing(:later(at)) if at < number_limit => Cell { bits: later_base + u32(at) }
+    else => none
   }
 }
 
-inline fn numbered(base: u32, number: Size) -> Cell? {
-  if number < number_limit { Cell { bits: base + u32(number) } } else { none }
+pub inline fn Cell.local(index: u32) -> Cell {
+  require index < number_limit
+
+  Cell { bits: index }
+}
+
+pub inline fn Cell.root(index: u32) -> Cell {
+  require index < number_limit
+
+  Cell { bits: root_base + index }
 }
 
 // Returns none for `wide`.
 pub inline fn Cell.link(self) -> Link? {
-  if @bits == 0 { return :empty }
-  if @bits < root_base { return :local(@bits - 1) }
+  if @bits < number_limit { return :local(@bits) }
+  if @bits == number_limit { return :empty }
   if @bits < first_base { return :root(@bits - root_base) }
   if @bits < later_base { return :crossing(:first(@bits - first_base)) }
   if self == wide { none } else { :crossing(:later(@bits - later_base)) }
+}
+
+pub inline fn Cell.local_index(self) -> u32? {
+  if @bits < number_limit { @bits } else { none }
 }
 
 // Says that the cell can be overwritten without telling anything else.

@@ -60,7 +60,10 @@ pub fn RegionHeap.close_together(edit self, regions: [Region], budget: Size = 0)
     if @slot_of(region) == root_slot { fail :root_stays_open }
   }
 
-  for region in regions { @graph.start_waiting(region.slot) }
+  for region in regions {
+    @graph.start_waiting(region.slot, slot => { @arenas[slot].ready_for = 0 })
+  }
+
   @free_unreachable()
   if not regions.any(region => @has_region(region)) { return :freed }
 

@@ -45,9 +45,9 @@ fn RegionHeap.trace(
   reached.add(start)
   while next < reached.size <= budget {
     Ref { region, index } = reached.key_at(next)
-    object = @arenas[region.slot].objects[index]
-    for link in 0..object.link_count {
-      target = @target_of(region, object.first_cell + link) else continue
+    row = @arenas[region.slot].layout.row(index)
+    for link in 0..row.size {
+      target = @target_of(region, u32(row.start + link)) else continue
       if target.region == region or group.has(target.region.slot) { reached.add(target) }
       if reached.size > budget { return false }
     }
@@ -66,7 +66,7 @@ fn RegionHeap.overfull_home(self, reached: Set<Ref>, homes: Map<Slot, Slot>) -> 
     home = homes[object.region.slot]
     edit total = totals.get_or_insert(home, Total {})
     total.objects += 1
-    total.links += @arenas[object.region.slot].objects[object.index].link_count
+    total.links += @arenas[object.region.slot].layout.row(object.index).size
     if not @arenas[home].has_room(total.objects, total.links, @region_limit) { return home }
   }
 
@@ -84,10 +84,14 @@ type Move { to: Ref, first_cell: u32 }
 fn RegionHeap.copy_out(edit self, plan: CopyPlan) {
   moves = @move_values(plan)
   for from, move in moves {
-    Object { first_cell, link_count, .. } = @arenas[move.to.region.slot].objects[move.to.index]
-    for link in 0..link_count {
+    row = @arenas[move.to.region.slot].layout.row(move.to.index)
+    for link in 0..row.size {
       target = @target_of(from.region, move.first_cell + link) else continue
-      @point(move.to.region.slot, first_cell + link, moves.get(target)?.to else target)
+      @point(
+        move.to.region.slot,
+        u32(row.start + link),
+        (moves.get(target)?.to else target).place(),
+      )
     }
   }
 
@@ -95,7 +99,7 @@ fn RegionHeap.copy_out(edit self, plan: CopyPlan) {
     target = moves[@ref_at(arrival.to)].to
     match arrival.from {
       :variable(number) => @graph.move_hold(number, target.place())
-      :cell(slot, cell) => @point(slot, cell, target)
+      :cell(slot, cell) => @point(slot, cell, target.place())
     }
   }
 }
@@ -106,11 +110,12 @@ fn RegionHeap.move_values(edit self, plan: CopyPlan) -> Map<Ref, Move> {
   var order = plan.reached.keys(), moves = Map<Ref, Move>()
   order.sort_by_int(object => object.index)
   for from in reverse order {
-    original = @arenas[from.region.slot].remove(from.index)
+    row = @arenas[from.region.slot].layout.row(from.index)
+    value = @arenas[from.region.slot].remove(from.index)
     home = plan.homes[from.region.slot]
-    index = @arenas[home].add(take original.value, original.link_count)
+    index = @arenas[home].add(value, row.size)
     to = Ref { region: @region_at(home), index }
-    moves[from] = Move { to, first_cell: original.first_cell }
+    moves[from] = Move { to, first_cell: u32(row.start) }
   }
 
   moves

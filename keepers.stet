@@ -13,8 +13,8 @@ const glance_size = 4
 
 pub fn Graph.is_settled(self) -> Bool { @loose.is_empty() }
 
-// Makes a region and all that are nested in it wait. Call `settle` next.
-pub fn Graph.start_waiting(edit self, top: Slot) {
+// Makes a region and all that are nested in it wait, and passes each to `seal`. Call `settle` next.
+pub fn Graph.start_waiting(edit self, top: Slot, seal: fn(Slot)) {
   // A region that's already waiting has no open children.
   if @nodes[top].state != :open { return }
   @work.push(top)
@@ -24,6 +24,7 @@ pub fn Graph.start_waiting(edit self, top: Slot) {
     }
 
     @mark_waiting(slot)
+    seal(slot)
   }
 }
 

@@ -4,8 +4,9 @@ pub module
 
 part closing, copying, explaining, variables
 
-import ./arena { Arena, Object }
-import ./cell { Cell, Link }
+import hint
+import ./arena { Arena }
+import ./cell { Cell, Link, empty_cell, number_limit }
 import ./crossings { Spot }
 import ./graph { Arrival, Entrance, Graph, Place, Slot, root_slot }
 
@@ -18,6 +19,8 @@ const last_generation: u32 = 0xffff_ffff
 // one heap are equal exactly when they name the same thing, even after it's gone.
 pub type Region { slot: Slot, generation: u32 }
 Region is Equal
+
+const root_region = Region { slot: root_slot, generation: 0 }
 
 // Refers to an object. A Ref isn't counted, so it doesn't keep a region alive. A Variable does.
 // An object that's copied out gets a new Ref, which isn't equal to its old one.
@@ -44,6 +47,12 @@ pub type RegionHeap<T: Owned> {
   // Only tests lower this, since a full region takes tens of gigabytes.
   region_limit: Size = arena.max_size,
 }
+  // An arena is only ready for objects that its region can take.
+  tested claim every slot, arena in @arenas {
+    arena.values.size >= arena.ready_for
+      or @can_take(u32(slot), arena.ready_for - arena.values.size)
+  }
+
   // No place goes back to an earlier generation, so a handle that has expired stays that way.
   claim every pub method except [get] { @generations_only_grew_since(old self) }
 
@@ -56,7 +65,7 @@ pub fn RegionHeap.new() -> RegionHeap<T> {
 }
 
 // Returns the region that all others are nested in. It lasts as long as the heap.
-pub fn RegionHeap.root(self) -> Region { @region_at(root_slot) }
+pub fn RegionHeap.root(self) -> Region { root_region }
 
 // Opens a new region inside another.
 pub fn RegionHeap.open(edit self, parent: Region) -> Region fails Problem {
@@ -73,7 +82,7 @@ pub fn RegionHeap.parent(self, region: Region) -> Region? fails Problem {
 }
 
 // Adds an object with the given number of links, which start empty.
-pub fn RegionHeap.allocate(edit self, region: Region, take value: T, links: Size = 0) -> Ref
+pub inline fn RegionHeap.allocate(edit self, region: Region, take value: T, links: Size = 0) -> Ref
     fails Problem {
   tested claim succeeds
     == ((old self).state(region) == :open and (old self).has_room(region, links))
@@ -82,44 +91,100 @@ pub fn RegionHeap.allocate(edit self, region: Region, take value: T, links: Size
     not (old self).has(result) and not (old self).region_expired(result.region)
   }
 
+  if edit @arenas.get(region.slot) is some(arena)
+      and arena.generation == region.generation
+      and arena.is_ready_for(links) {
+    return Ref { region, index: arena.push(value) }
+  }
+
+  hint.cold_path()
+  Ref { region, index: @add_object(region, value, links) }
+}
+
+fn RegionHeap.add_object(edit self, region: Region, take value: T, links: Size) -> u32
+    fails Problem {
+  hint.no_inline()
   edit arena = @arenas[@open_slot_of(region)]
   if not arena.has_room(1, links, @region_limit) { fail :region_full(region) }
-  Ref { region, index: arena.add(value, links) }
+  index = arena.add(value, links)
+  arena.prepare(@region_limit)
+  index
 }
 
 // Lists a region's objects, including those that were copied into it, but not its children's.
 pub fn RegionHeap.objects(self, region: Region) -> List<Ref> fails Problem {
-  List.filled_by(@arenas[@slot_of(region)].objects.size, index => Ref { region, index: u32(index) })
+  List.filled_by(@arenas[@slot_of(region)].values.size, index => Ref { region, index: u32(index) })
 }
 
-pub fn RegionHeap.has(self, object: Ref) -> Bool {
+pub inline fn RegionHeap.has(self, object: Ref) -> Bool {
   arena = @arenas.get(object.region.slot) else return false
-  arena.generation == object.region.generation and object.index < arena.objects.size
+  arena.generation == object.region.generation and object.index < arena.values.size
 }
 
 // Returns the value itself, so `if edit heap.get(object) is some(value)` can change it in place.
-pub fn RegionHeap.get(self, object: Ref) -> edit T? {
-  if @has(object) { @arenas[object.region.slot].objects[object.index].value } else { none }
+pub inline fn RegionHeap.get(self, object: Ref) -> edit T? {
+  if @has(object) { @arenas[object.region.slot].values[object.index] } else { none }
 }
 
 pub fn RegionHeap.link_count(self, object: Ref) -> Size fails Problem {
   if not @has(object) { fail :object_gone(object) }
-  @arenas[object.region.slot].objects[object.index].link_count
+  @arenas[object.region.slot].layout.row(object.index).size
 }
 
 // Returns the object that a link points to, or none if the link is empty.
-pub fn RegionHeap.follow(self, object: Ref, link: Int) -> Ref? fails Problem {
+pub inline fn RegionHeap.follow(self, object: Ref, link: Int) -> Ref? fails Problem {
+  if @arenas.get(object.region.slot) is some(arena)
+      and arena.generation == object.region.generation
+      and arena.try_load(object.index, link) is some(found) {
+    if found.local_index() is some(index) { return Ref { region: object.region, index } }
+    if found == empty_cell { return none }
+  }
+
+  @follow_slowly(object, link)
+}
+
+fn RegionHeap.follow_slowly(self, object: Ref, link: Int) -> Ref? fails Problem {
+  hint.no_inline()
   @target_of(object.region, @cell_of(object, link))
 }
 
 // Points a link at an object in any region, in place of whatever it pointed at.
-pub fn RegionHeap.link(edit self, object: Ref, link: Int, target: Ref) fails Problem {
+pub inline fn RegionHeap.link(edit self, object: Ref, link: Int, target: Ref) fails Problem {
   tested claim succeeds == ((old self).has_link(object, link) and (old self).has(target))
   tested claim if fails { identical(self, old self) }
 
+  if not @try_link(object, link, target) {
+    hint.cold_path()
+    @link_slowly(object, link, target)
+  }
+}
+
+inline fn RegionHeap.try_link(edit self, object: Ref, link: Int, target: Ref) -> Bool {
+  if target.index >= number_limit { return false }
+  if object.region == target.region {
+    edit arena = @arenas.get(target.region.slot) else return false
+    if arena.generation != target.region.generation or target.index >= arena.values.size {
+      return false
+    }
+
+    arena.try_store(object.index, link, Cell.local(target.index))
+  } else {
+    if target.region != root_region { return false }
+    if object.region.slot >= @arenas.size or target.index >= @arenas[root_slot].values.size {
+      return false
+    }
+
+    edit arena = @arenas[object.region.slot]
+    if arena.generation != object.region.generation { return false }
+    arena.try_store(object.index, link, Cell.root(target.index))
+  }
+}
+
+fn RegionHeap.link_slowly(edit self, object: Ref, link: Int, target: Ref) fails Problem {
+  hint.no_inline()
   cell = @cell_of(object, link)
   if not @has(target) { fail :object_gone(target) }
-  @point(object.region.slot, cell, target)
+  @point(object.region.slot, cell, target.place())
   @free_unreachable()
 }
 
@@ -168,7 +233,7 @@ fn RegionHeap.open_slot_of(self, region: Region) -> Slot fails Problem {
   slot
 }
 
-fn RegionHeap.cell_of(self, object: Ref, link: Int) -> u32 fails Problem {
+inline fn RegionHeap.cell_of(self, object: Ref, link: Int) -> u32 fails Problem {
   if not @has(object) { fail :object_gone(object) }
   @arenas[object.region.slot].cell_of(object.index, link) else fail :no_such_link(object, link)
 }
@@ -182,17 +247,17 @@ inline fn RegionHeap.target_of(self, region: Region, cell: u32) -> Ref? {
   }
 }
 
-inline fn RegionHeap.point(edit self, slot: Slot, cell: u32, target: Ref) {
-  if target.region.slot == slot {
-    @overwrite(slot, cell, :local(target.index))
-  } else if target.region.slot == root_slot {
-    @overwrite(slot, cell, :root(target.index))
+inline fn RegionHeap.point(edit self, slot: Slot, cell: u32, target: Place) {
+  if target.slot == slot {
+    @overwrite(slot, cell, :local(target.object))
+  } else if target.slot == root_slot {
+    @overwrite(slot, cell, :root(target.object))
   } else {
-    @point_across(slot, cell, target.place())
+    @point_across(slot, cell, target)
   }
 }
 
-fn RegionHeap.point_across(edit self, slot: Slot, cell: u32, target: Place) {
+inline fn RegionHeap.point_across(edit self, slot: Slot, cell: u32, target: Place) {
   if @arenas[slot].link_at(cell) is :crossing(spot) and @graph.target_of(spot).slot == target.slot {
     return @graph.retarget(spot, target.object)
   }
@@ -215,12 +280,18 @@ fn RegionHeap.uncount(edit self, slot: Slot, spot: Spot) {
 
 spec fn RegionHeap.has_room(self, region: Region, links: Int) -> Bool {
   region.slot < @arenas.size
-    and @arenas[region.slot].objects.size + 1 <= @region_limit
-    and @arenas[region.slot].cells.size + links <= @region_limit
+    and @arenas[region.slot].values.size + 1 <= @region_limit
+    and @arenas[region.slot].cell_count() + links <= @region_limit
+}
+
+spec fn RegionHeap.can_take(self, slot: Slot, objects: Int) -> Bool {
+  @graph.state(slot) == :open
+    and @arenas[slot].values.size + objects <= @region_limit
+    and @arenas[slot].cell_count() + objects * @arenas[slot].layout.tail.width <= @region_limit
 }
 
 spec fn RegionHeap.has_link(self, object: Ref, link: Int) -> Bool {
-  @has(object) and 0 <= link < @arenas[object.region.slot].objects[object.index].link_count
+  @has(object) and 0 <= link < @arenas[object.region.slot].layout.row(object.index).size
 }
 
 spec fn RegionHeap.can_close(self, region: Region) -> Bool {

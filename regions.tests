@@ -135,7 +135,7 @@ test "nothing moves if the parent has no room for it all" {
     expect outcome is :waiting(refusal)
       and refusal.reason == :parent_full(heap.root())
       and "{refusal}".contains("the root has no room")
-    expect heap.target(variable) == first and heap.arenas[root_slot].objects.size == objects
+    expect heap.target(variable) == first and heap.arenas[root_slot].values.size == objects
   }
 }
 
@@ -166,5 +166,5 @@ test "a steady turnover of regions, borders and variables needs no more memory" 
 
   expect heap.arenas.size == 4 and heap.graph.borders.size == 2
   expect heap.variable_generations.size == 1
-  expect heap.arenas.all(each => each.objects.is_empty())
+  expect heap.arenas.all(each => each.values.is_empty())
 }

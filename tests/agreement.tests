@@ -7,7 +7,7 @@ import ./model { Area, Model, Thing }
 // A step's numbers pick among the regions, objects or variables that still exist.
 type Step =
   | open(u8)
-  | allocate(u8)
+  | allocate(u8, LinkCount)
   | link(u8, Bool, u8)
   | unlink(u8, Bool)
   | hold(u8)
@@ -15,6 +15,7 @@ type Step =
   | release(u8)
   | close(List<u8>, Budget)
 
+type LinkCount = Int where 0 <= it <= 3
 type Budget = Int where 0 <= it <= 6
 
 // The lists give the heap's handle for each of the model's numbers. An object's value is its
@@ -53,9 +54,19 @@ fn Pair.variable(self, choice: u8) -> Int? {
   pick(@variables.size, choice, id => @model.variables[id] is not none)
 }
 
-fn Pair.allocate(edit self, region: Int) {
-  @objects.push(@heap.allocate(@regions[region], @objects.size, links: 2))
-  @model.objects.push(Thing { region, links: [none, none] })
+fn Pair.allocate(edit self, region: Int, links: LinkCount) {
+  @objects.push(@heap.allocate(@regions[region], @objects.size, links))
+  @model.objects.push(Thing { region, links: List<Int?>.filled(links, none) })
+}
+
+// Picks an object that has links, and its first link or its last.
+fn Pair.link(self, choice: u8, is_last: Bool) -> (Int, Int)? {
+  object = try pick(
+    @objects.size,
+    choice,
+    id => @model.has(id) and not @model.objects[id].links.is_empty(),
+  )
+  (object, if is_last { @model.objects[object].links.size - 1 } else { 0 })
 }
 
 fn Pair.apply(edit self, step: Step) {
@@ -64,16 +75,17 @@ fn Pair.apply(edit self, step: Step) {
       parent = @open_region(choice)
       @regions.push(@heap.open(@regions[parent]))
       @model.regions.push(Area { parent })
-      if choice % 4 != 3 { @allocate(@regions.size - 1) }
+      if choice % 4 != 3 { @allocate(@regions.size - 1, 2) }
     }
-    :allocate(choice) => @allocate(@open_region(choice))
-    :link(from, which, to) => if @object(from) is some(source) and @object(to) is some(target) {
-      @heap.link(@objects[source], Int(which), @objects[target])
-      @model.objects[source].links[Int(which)] = target
+    :allocate(choice, links) => @allocate(@open_region(choice), links)
+    :link(from, which, to) => if @link(from, which) is some((source, link))
+        and @object(to) is some(target) {
+      @heap.link(@objects[source], link, @objects[target])
+      @model.objects[source].links[link] = target
     }
-    :unlink(from, which) => if @object(from) is some(source) {
-      @heap.unlink(@objects[source], Int(which))
-      @model.objects[source].links[Int(which)] = none
+    :unlink(from, which) => if @link(from, which) is some((source, link)) {
+      @heap.unlink(@objects[source], link)
+      @model.objects[source].links[link] = none
     }
     :hold(to) => if @object(to) is some(target) {
       @variables.push(@heap.hold(@objects[target]))
@@ -151,6 +163,8 @@ fn Pair.expect_agreement(self) {
     expect @heap.get(@objects[id]) == if @model.has(id) { some(id) } else { none }
     if not @model.has(id) { continue }
     expect @objects[id].region == @regions[thing.region]
+    expect @heap.link_count(@objects[id]) == thing.links.size
+    expect @heap.follow(@objects[id], thing.links.size) fails :no_such_link(_, _)
     for link, target in thing.links { @expect_target(@heap.follow(@objects[id], link), target) }
   }
 
@@ -218,7 +232,7 @@ fn Pair.expect_no_leak(edit self) {
   while @variable(0) is not none { @apply(:release(0)) }
   for id in 0..@objects.size {
     if @objects[id].region != @regions[0] { continue }
-    for link in 0..2 { @heap.unlink(@objects[id], link) }
+    for link in 0..@model.objects[id].links.size { @heap.unlink(@objects[id], link) }
   }
 
   left = @regions[1..].filter(region => @heap.state(region) != :freed)
@@ -250,7 +264,7 @@ fn random_step(edit rng: random.Rng) -> Step {
   (a, b, which) = (u8(rng.below(256)), u8(rng.below(256)), rng.below(2) == 0)
   match rng.below(20) {
     0..=2 => :open(a)
-    3..=4 => :allocate(a)
+    3..=4 => :allocate(a, rng.below(4))
     5..=11 => :link(a, which, b)
     12 => :unlink(a, which)
     13 => :hold(a)

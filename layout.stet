@@ -1,0 +1,74 @@
+// Where each of a region's objects has its links, which are a row of cells that follows the last
+// object's. Neighboring objects usually have as many links as each other, and then a product finds
+// the row. That covers a region's first and last runs of such objects, and a table covers the rest.
+
+pub data Row { start: Size, size: u32 }
+
+// The objects from `first_object` on, which each have `width` links.
+pub data Run { first_object: u32 = 0, first_cell: u32 = 0, width: u32 = 0 }
+
+pub type Layout {
+  // How many links every object has, or 0 if they differ.
+  only_width: u32 = 0,
+  pub readonly tail: Run = Run {},
+  // The first run is the tail until there's a second.
+  head_size: u32 = 0,
+  head_width: u32 = 0,
+  // The start of each row between the head and the tail.
+  starts: List<u32> = [],
+}
+
+pub fn Layout.new() -> Layout { Layout {} }
+
+pub inline fn Run.start_of(self, object: u32) -> u64 {
+  require object >= @first_object
+
+  u64(object - @first_object) * @width + @first_cell
+}
+
+pub inline fn Layout.row(self, object: u32) -> Row {
+  if @only_width != 0 {
+    return Row { start: Size(u64(object) * @only_width), size: @only_width }
+  }
+
+  if object >= @tail.first_object {
+    return Row { start: Size(@tail.start_of(object)), size: @tail.width }
+  }
+
+  if object < @head_size {
+    return Row { start: Int(object) * @head_width, size: @head_width }
+  }
+
+  at = Int(object - @head_size)
+  Row { start: @starts[at], size: (@starts.get(at + 1) else @tail.first_cell) - @starts[at] }
+}
+
+// Returns the cell of an object's link, or none if it has no such link or isn't in the last run.
+pub inline fn Layout.quick_cell(self, object: u32, link: Int) -> u64? {
+  if link < 0 { return none }
+  if link < @only_width { return u64(object) * @only_width + u64(link) }
+  if object < @tail.first_object or link >= @tail.width { return none }
+  @tail.start_of(object) + u64(link)
+}
+
+// Starts a new tail at the region's next object.
+pub inline fn Layout.start_run(edit self, object: u32, links: u32) {
+  if @tail.first_object == 0 {
+    (@head_size, @head_width) = (object, @tail.width)
+  } else {
+    for each in @tail.first_object..object { @starts.push(u32(@tail.start_of(each))) }
+  }
+
+  @only_width = if object == 0 { links } else { 0 }
+  @tail = Run { first_object: object, first_cell: u32(@tail.start_of(object)), width: links }
+}
+
+// Returns the object whose row has a cell.
+pub fn Layout.owner_of(self, cell: u32) -> u32 {
+  if cell >= @tail.first_cell {
+    return @tail.first_object + (cell - @tail.first_cell) / @tail.width
+  }
+
+  if cell < Int(@head_size) * @head_width { return cell / @head_width }
+  @head_size + u32(@starts.partition_point(start => start <= cell) - 1)
+}
