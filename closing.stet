@@ -67,11 +67,15 @@ pub fn RegionHeap.close_together(edit self, regions: [Region], budget: Size = 0)
   @free_unreachable()
   if not regions.any(region => @has_region(region)) { return :freed }
 
-  visited = regions.filter(region => @has_region(region)).map(region => region.slot)
-  plan = @plan_copy(visited, budget) catch refusal { return :waiting(refusal) }
+  var group = Group.new()
+  for region in regions {
+    if @has_region(region) { @graph.add_family(edit group, region.slot) }
+  }
+
+  plan = @plan_copy(group, budget) catch refusal { return :waiting(refusal) }
   @copy_out(plan)
   @free_unreachable()
-  :copied(plan.reached.size)
+  :copied(plan.reached.size())
 }
 
 // Each call that may have removed a border ends with this.

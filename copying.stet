@@ -4,69 +4,80 @@
 part of regions
 
 type CopyPlan {
+  group: Group,
+  // For each region of the group, its nearest ancestor that isn't one of them.
+  homes: List<Slot>,
   arrivals: List<Arrival>,
-  // The objects that the visits reach without leaving the closing regions.
-  reached: Set<Ref>,
-  // For each closing region, its nearest ancestor that isn't one of them.
-  homes: Map<Slot, Slot>,
+  // The objects that the visits reach without leaving the group, by their keys.
+  reached: Numbering,
 }
 
-fn RegionHeap.plan_copy(self, tops: [Slot], budget: Size) -> CopyPlan fails Refusal {
-  tested claim if succeeds { result.reached.size <= budget }
+fn RegionHeap.plan_copy(self, take group: Group, budget: Size) -> CopyPlan fails Refusal {
+  tested claim if succeeds { result.reached.size() <= budget }
 
-  group = @graph.families(tops)
   entrances = @graph.entrances(group)
-  var reached = Set<Ref>()
-  too_far = @graph.find_arrival(entrances, arrival => {
-    not @trace(@ref_at(arrival.to), group, budget, edit reached)
-  })
-
+  var reached = Numbering.new()
+  too_far =
+    @graph.find_arrival(entrances, arrival => not @trace(arrival.to, group, budget, edit reached))
   if too_far is some(arrival) { fail @refusal(:over_budget(budget), entrances, arrival) }
+
   homes = @graph.homes(group)
-  if @overfull_home(reached, homes) is some(home) {
-    fail @refusal(:parent_full(@region_at(home)), entrances, @graph.first_arrival(entrances[0]))
+  plan = CopyPlan { group, homes, arrivals: @graph.arrivals(entrances), reached }
+  if @overfull_home(plan) is some(home) {
+    fail @refusal(:parent_full(@region_at(home)), entrances, plan.arrivals[0])
   }
 
-  CopyPlan { arrivals: @graph.arrivals(entrances), reached, homes }
+  plan
 }
 
 // Adds an object and all that it reaches in the group. Returns false as soon as that's more than
 // the budget, so a refusal reads no more objects than a copy could have.
 fn RegionHeap.trace(
   self,
-  start: Ref,
-  group: Set<Slot>,
+  start: Place,
+  group: Group,
   budget: Size,
-  edit reached: Set<Ref>,
+  edit reached: Numbering,
 ) -> Bool {
-  tested claim result == (reached.size <= budget)
+  tested claim result == (reached.size() <= budget)
 
-  var next = reached.size
-  reached.add(start)
-  while next < reached.size <= budget {
-    Ref { region, index } = reached.key_at(next)
-    row = @arenas[region.slot].layout.row(index)
-    for link in 0..row.size {
-      target = @target_of(region, u32(row.start + link)) else continue
-      if target.region == region or group.has(target.region.slot) { reached.add(target) }
-      if reached.size > budget { return false }
+  var next = reached.size()
+  reached.add(start.key())
+  while next < reached.size() <= budget {
+    object = Place.of_key(reached.keys[next])
+    row = @arenas[object.slot].layout.row(object.index)
+    for cell in row.start..row.start + row.size {
+      target = @target_of(object.slot, u32(cell)) else continue
+      if target.slot == object.slot or group.has(target.slot) { reached.add(target.key()) }
+      if reached.size() > budget { return false }
     }
 
     next += 1
   }
 
-  reached.size <= budget
+  reached.size() <= budget
+}
+
+fn CopyPlan.home_of(self, slot: Slot) -> Slot {
+  @homes[@group.position(slot) else panic("what's reached is in the group")]
 }
 
 type Total { objects: Size = 0, links: Size = 0 }
 
-fn RegionHeap.overfull_home(self, reached: Set<Ref>, homes: Map<Slot, Slot>) -> Slot? {
+fn RegionHeap.overfull_home(self, plan: CopyPlan) -> Slot? {
+  // Nearly always, any home could take every link in the group.
+  links = plan.group.sum(slot => @arenas[slot].cell_count())
+  if plan.homes.all(home => @arenas[home].has_room(plan.reached.size(), links, @region_limit)) {
+    return none
+  }
+
   var totals = Map<Slot, Total>()
-  for object in reached {
-    home = homes[object.region.slot]
+  for key in plan.reached.keys {
+    object = Place.of_key(key)
+    home = plan.home_of(object.slot)
     edit total = totals.get_or_insert(home, Total {})
     total.objects += 1
-    total.links += @arenas[object.region.slot].layout.row(object.index).size
+    total.links += @arenas[object.slot].layout.row(object.index).size
     if not @arenas[home].has_room(total.objects, total.links, @region_limit) { return home }
   }
 
@@ -77,46 +88,44 @@ fn RegionHeap.refusal(self, reason: Reason, entrances: [Entrance], arrival: Arri
   Refusal { reason, visit_count: @graph.arrival_count(entrances), visit: @visit_of(arrival) }
 }
 
-// Where an object went, and where its old links still are.
-type Move { to: Ref, first_cell: u32 }
-
 // This leaves the group with no visits, so it's then freed by the same rule as any other region.
 fn RegionHeap.copy_out(edit self, plan: CopyPlan) {
-  moves = @move_values(plan)
-  for from, move in moves {
-    row = @arenas[move.to.region.slot].layout.row(move.to.index)
+  copies = @move_values(plan)
+  for number, key in plan.reached.keys {
+    (from, to) = (Place.of_key(key), copies[number])
+    row = @arenas[from.slot].layout.row(from.index)
+    first_cell = @arenas[to.slot].layout.row(to.index).start
     for link in 0..row.size {
-      target = @target_of(from.region, move.first_cell + link) else continue
-      @point(
-        move.to.region.slot,
-        u32(row.start + link),
-        (moves.get(target)?.to else target).place(),
-      )
+      var target = @target_of(from.slot, u32(row.start + link)) else continue
+      if target.slot != root_slot and plan.reached.find(target.key()) is some(found) {
+        target = copies[found]
+      }
+
+      @point(to.slot, u32(first_cell + link), target)
     }
   }
 
   for arrival in plan.arrivals {
-    target = moves[@ref_at(arrival.to)].to
+    target = copies[plan.reached.find(arrival.to.key()) else panic("what's visited is reached")]
     match arrival.from {
-      :variable(number) => @graph.move_hold(number, target.place())
-      :cell(slot, cell) => @point(slot, cell, target.place())
+      :variable(number) => @graph.move_hold(number, target)
+      :cell(slot, cell) => @point(slot, cell, target)
     }
   }
 }
 
-// Values are moved and not duplicated, so T needn't be Copy. Taking the highest index first means
-// that `remove` never disturbs an object that's still to be taken.
-fn RegionHeap.move_values(edit self, plan: CopyPlan) -> Map<Ref, Move> {
-  var order = plan.reached.keys(), moves = Map<Ref, Move>()
-  order.sort_by_int(object => object.index)
-  for from in reverse order {
-    row = @arenas[from.region.slot].layout.row(from.index)
-    value = @arenas[from.region.slot].remove(from.index)
-    home = plan.homes[from.region.slot]
-    index = @arenas[home].add(value, row.size)
-    to = Ref { region: @region_at(home), index }
-    moves[from] = Move { to, first_cell: u32(row.start) }
+// Returns where each object went. Values are moved and not duplicated, so T needn't be Copy. Taking
+// the highest index first means that `remove` never disturbs an object that's still to be taken.
+fn RegionHeap.move_values(edit self, plan: CopyPlan) -> List<Place> {
+  var places = plan.reached.keys.map(Place.of_key), order = List.filled_by(places.size, n => n)
+  order.sort_by_int(number => places[number].index)
+  for number in reverse order {
+    from = places[number]
+    links = @arenas[from.slot].layout.row(from.index).size
+    value = @arenas[from.slot].remove(from.index)
+    home = plan.home_of(from.slot)
+    places[number] = Place { slot: home, index: @arenas[home].add(value, links) }
   }
 
-  moves
+  places
 }

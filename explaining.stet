@@ -27,19 +27,18 @@ pub fn RegionHeap.why_waiting(self, region: Region) -> List<Visit> fails Problem
 
 fn RegionHeap.entrances_of(self, region: Region) -> List<Entrance> fails Problem {
   slot = @slot_of(region)
-  if slot == root_slot {
-    @graph.root_entrances()
-  } else {
-    @graph.entrances(@graph.families([slot]))
-  }
+  if slot == root_slot { return @graph.root_entrances() }
+  var group = Group.new()
+  @graph.add_family(edit group, slot)
+  @graph.entrances(group)
 }
 
 fn RegionHeap.visit_of(self, arrival: Arrival) -> Visit {
   from: Visitor = match arrival.from {
     :variable(number) => :variable(@variable_at(number))
     :cell(slot, cell) => {
-      (object, link) = @arenas[slot].owner_of(cell)
-      :link(@ref_at(Place { slot, object }), link)
+      (index, link) = @arenas[slot].owner_of(cell)
+      :link(@ref_at(Place { slot, index }), link)
     }
   }
 

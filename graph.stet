@@ -5,10 +5,18 @@ part groups, holds, keepers
 
 import ./crossings { BorderId, Crossing, Crossings, Spot }
 import ./forest { Forest }
+import ./numbering { Numbering }
 import ./rings { Ring, Rings }
 
 // A region's place in the heap's tables.
 pub type Slot = u32
+
+// Where an object is.
+pub data Place { slot: Slot, index: u32 }
+
+pub fn Place.key(self) -> u64 { (u64(@slot) << 32) | @index }
+
+pub fn Place.of_key(key: u64) -> Place { Place { slot: u32(key >> 32), index: u32.wrap(key) } }
 
 pub type State = open | waiting | freed
 
@@ -73,12 +81,12 @@ pub fn Graph.parent(self, slot: Slot) -> Slot? {
 }
 
 pub inline fn Graph.target_of(self, spot: Spot) -> Place {
-  Place { slot: @borders[@crossings.border_of(spot)].target, object: @crossings.at(spot).object }
+  Place { slot: @borders[@crossings.border_of(spot)].target, index: @crossings.at(spot).object }
 }
 
 // Records a link from a region's cell to an object in another.
 pub inline fn Graph.add_crossing(edit self, source: Slot, cell: u32, target: Place) -> Spot {
-  @crossings.add(@border_between(source, target.slot), Crossing { cell, object: target.object })
+  @crossings.add(@border_between(source, target.slot), Crossing { cell, object: target.index })
 }
 
 // Points a link at another object in the same region as before.

@@ -11,37 +11,53 @@ pub type Origin = variable(u32) | cell(Slot, u32)
 // One visit, in the graph's own terms.
 pub data Arrival { from: Origin, to: Place }
 
-// Returns some regions other than the root, and all that are nested in them.
-pub fn Graph.families(self, tops: [Slot]) -> Set<Slot> {
-  var group = Set.of(tops), next = 0
-  while next < group.size {
-    slot = group.key_at(next)
-    @each_incoming(slot, border => {
-      if @leads_to_parent(border) { group.add(@borders[border].source) }
+// Some regions other than the root, and all that are nested in them.
+pub type Group { members: Numbering }
+
+pub fn Group.new() -> Group { Group { members: Numbering.new() } }
+
+pub inline fn Group.has(self, slot: Slot) -> Bool { slot != root_slot and @members.has(slot) }
+
+pub inline fn Group.position(self, slot: Slot) -> Int? { @members.find(slot) }
+
+pub fn Group.sum(self, amount: fn(Slot) -> Size) -> Size {
+  @members.keys.sum(slot => amount(u32(slot)))
+}
+
+// Adds a region and all that are nested in it to a group.
+pub fn Graph.add_family(self, edit group: Group, top: Slot) {
+  var next = group.members.size()
+  group.members.add(top)
+  while next < group.members.size() {
+    @each_incoming(u32(group.members.keys[next]), border => {
+      if @leads_to_parent(border) { group.members.add(@borders[border].source) }
     })
 
     next += 1
   }
-
-  group
 }
 
-// Maps each region in a result of `families` to its nearest ancestor that isn't in it.
-pub fn Graph.homes(self, group: Set<Slot>) -> Map<Slot, Slot> {
-  var homes = Map<Slot, Slot>()
-  for top in group {
-    parent = @parent(top) else panic("the root never closes")
-    if group.has(parent) { continue }
-    for slot in @families([top]) { homes[slot] = parent }
+// Returns the nearest ancestor outside a group for each region in it, by its position.
+pub fn Graph.homes(self, group: Group) -> List<Slot> {
+  var homes = List<Slot?>.filled(group.members.size(), none), climbed = List<Int>()
+  for member in group.members.keys {
+    var home = u32(member)
+    while group.position(home) is some(position) {
+      if homes[position] is none { climbed.push(position) }
+      home = homes[position] else @parent(home) else panic("the root never closes")
+    }
+
+    while climbed.pop() is some(position) { homes[position] = home }
   }
 
-  homes
+  homes.map(home => home else panic("every region was climbed from"))
 }
 
-// Returns the ways by which visits enter a set of regions from outside it.
-pub fn Graph.entrances(self, group: Set<Slot>) -> List<Entrance> {
+// Returns the ways by which visits enter a group from outside it.
+pub fn Graph.entrances(self, group: Group) -> List<Entrance> {
   var entrances = List<Entrance>()
-  for slot in group {
+  for member in group.members.keys {
+    slot = u32(member)
     if not @nodes[slot].variables.is_empty() { entrances.push(:variables(slot)) }
     @each_incoming(slot, border => {
       if not group.has(@borders[border].source) { entrances.push(:border(border)) }
@@ -89,10 +105,7 @@ pub fn Graph.find_arrival(self, entrances: [Entrance], test: fn(Arrival) -> Bool
 
 fn Graph.arrival_by(self, border: BorderId, crossing: Crossing) -> Arrival {
   Border { source, target } = @borders[border]
-  Arrival {
-    from: :cell(source, crossing.cell),
-    to: Place { slot: target, object: crossing.object },
-  }
+  Arrival { from: :cell(source, crossing.cell), to: Place { slot: target, index: crossing.object } }
 }
 
 pub fn Graph.first_arrival(self, entrance: Entrance) -> Arrival {

@@ -3,8 +3,6 @@
 
 part of graph
 
-pub data Place { slot: Slot, object: u32 }
-
 // Returns none if the variable has been released.
 pub fn Graph.held_by(self, variable: u32) -> Place? { @holds[variable] }
 

@@ -8,7 +8,8 @@ import hint
 import ./arena { Arena }
 import ./cell { Cell, Link, empty_cell, number_limit }
 import ./crossings { Spot }
-import ./graph { Arrival, Entrance, Graph, Place, Slot, root_slot }
+import ./graph { Arrival, Entrance, Graph, Group, Place, Slot, root_slot }
+import ./numbering { Numbering }
 
 // A handle has the generation that its place had when it was made. A place that reaches this one is
 // never used again, since starting over at 0 would revive its old handles.
@@ -145,7 +146,7 @@ pub inline fn RegionHeap.follow(self, object: Ref, link: Int) -> Ref? fails Prob
 
 fn RegionHeap.follow_slowly(self, object: Ref, link: Int) -> Ref? fails Problem {
   hint.no_inline()
-  @target_of(object.region, @cell_of(object, link))
+  @ref_at(try @target_of(object.region.slot, @cell_of(object, link)))
 }
 
 // Points a link at an object in any region, in place of whatever it pointed at.
@@ -213,10 +214,10 @@ fn RegionHeap.region_at(self, slot: Slot) -> Region {
 }
 
 fn RegionHeap.ref_at(self, place: Place) -> Ref {
-  Ref { region: @region_at(place.slot), index: place.object }
+  Ref { region: @region_at(place.slot), index: place.index }
 }
 
-fn Ref.place(self) -> Place { Place { slot: @region.slot, object: @index } }
+fn Ref.place(self) -> Place { Place { slot: @region.slot, index: @index } }
 
 fn RegionHeap.has_region(self, region: Region) -> Bool {
   @arenas.get(region.slot)?.generation == region.generation and @graph.state(region.slot) != :freed
@@ -238,20 +239,20 @@ inline fn RegionHeap.cell_of(self, object: Ref, link: Int) -> u32 fails Problem 
   @arenas[object.region.slot].cell_of(object.index, link) else fail :no_such_link(object, link)
 }
 
-inline fn RegionHeap.target_of(self, region: Region, cell: u32) -> Ref? {
-  match @arenas[region.slot].link_at(cell) {
+inline fn RegionHeap.target_of(self, slot: Slot, cell: u32) -> Place? {
+  match @arenas[slot].link_at(cell) {
     :empty => none
-    :local(index) => Ref { region, index }
-    :root(index) => Ref { region: @root(), index }
-    :crossing(spot) => @ref_at(@graph.target_of(spot))
+    :local(index) => Place { slot, index }
+    :root(index) => Place { slot: root_slot, index }
+    :crossing(spot) => @graph.target_of(spot)
   }
 }
 
 inline fn RegionHeap.point(edit self, slot: Slot, cell: u32, target: Place) {
   if target.slot == slot {
-    @overwrite(slot, cell, :local(target.object))
+    @overwrite(slot, cell, :local(target.index))
   } else if target.slot == root_slot {
-    @overwrite(slot, cell, :root(target.object))
+    @overwrite(slot, cell, :root(target.index))
   } else {
     @point_across(slot, cell, target)
   }
@@ -259,7 +260,7 @@ inline fn RegionHeap.point(edit self, slot: Slot, cell: u32, target: Place) {
 
 inline fn RegionHeap.point_across(edit self, slot: Slot, cell: u32, target: Place) {
   if @arenas[slot].link_at(cell) is :crossing(spot) and @graph.target_of(spot).slot == target.slot {
-    return @graph.retarget(spot, target.object)
+    return @graph.retarget(spot, target.index)
   }
 
   @overwrite(slot, cell, :crossing(@graph.add_crossing(slot, cell, target)))
