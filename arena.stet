@@ -11,6 +11,11 @@ pub const max_size = 0xffff_ffff
 // The most cells that are emptied ahead of need, so that they're still in the cache when used.
 const max_spare_cells = 2048
 
+// A region is large once it has this many objects.
+pub const large_size = 4096
+
+pub data Extent { objects: Size = 0, cells: Size = 0 }
+
 // The generation counts the regions that have been freed from this arena.
 pub data Arena<T: Owned> {
   generation: u32 = 0,
@@ -27,6 +32,10 @@ pub data Arena<T: Owned> {
 pub fn Arena.free(edit self) { self = Arena { generation: @generation + 1 } }
 
 pub inline fn Arena.cell_count(self) -> Size { Size(@layout.tail.start_of(u32(@values.size))) }
+
+pub inline fn Arena.extent(self) -> Extent {
+  Extent { objects: @values.size, cells: @cell_count() }
+}
 
 pub inline fn Arena.has_room(self, objects: Size, links: Size, limit: Size) -> Bool {
   objects <= limit - @values.size and links <= limit - @cell_count()
@@ -53,19 +62,52 @@ pub inline fn Arena.add(edit self, take value: T, links: Size) -> u32 {
   index
 }
 
-// Gets ready for more objects like the last one.
-pub inline fn Arena.prepare(edit self, limit: Size) {
-  used = @cell_count()
-  width = @layout.tail.width
-  if @cells.size < used + width {
-    @cells.grow_to(min(used + min(used, max_spare_cells), limit), cell.empty_cell)
-  }
-
-  room = if width == 0 { limit } else { @values.size + u32(@cells.size - used) / width }
-  @ready_for = u32(min(room, limit))
+// Empties cells for the next object and some more, unless there are enough for it. A new region
+// gets as many as are expected.
+pub inline fn Arena.add_cells(edit self, links: Size, expected: Size, limit: Size) {
+  needed = @cell_count() + links
+  if @cells.size >= needed { return }
+  wanted = if expected >= needed { expected } else { 2 * needed }
+  @cells.grow_to(min(min(wanted, needed + max_spare_cells), limit), cell.empty_cell)
 }
 
-// Takes a value out of a region that's about to be freed. Higher indexes are no longer valid.
+// Gets ready for more objects like the last one. It stops short of the one that makes the region
+// large, so that the heap sees that happen.
+pub inline fn Arena.prepare(edit self, limit: Size) {
+  Extent { objects, cells } = @extent()
+  width = @layout.tail.width
+  room = if width == 0 { limit } else { objects + u32(@cells.size - cells) / width }
+  @ready_for = u32(min(room, if objects <= large_size { min(large_size, limit) } else { limit }))
+}
+
+// Allocates for a region that's expected to reach some extent.
+pub inline fn Arena.reserve(edit self, extent: Extent) {
+  @values.reserve_exact(max(extent.objects - @values.size, 0))
+  @cells.reserve_exact(max(extent.cells - @cells.size, 0))
+}
+
+// Allocates for one more object in smaller steps than a list takes by itself. That suits a region
+// that copies trickle into, since it's probably long-lived.
+pub inline fn Arena.reserve_for_copy(edit self, links: Size) {
+  @reserve(Extent { objects: next_step(@values.size + 1), cells: next_step(@cell_count() + links) })
+}
+
+// Rounds up to one of four steps between two powers of two.
+inline fn next_step(size: Size) -> Size {
+  step_bits = max(u64(size).bit_width() - 3, 3)
+  ((size + (1 << step_bits) - 1) >> step_bits) << step_bits
+}
+
+// Gives back what was reserved and isn't used.
+pub fn Arena.trim(edit self) {
+  @ready_for = 0
+  @values.shrink_to_fit()
+  @cells.truncate(@cell_count())
+  @cells.shrink_to_fit()
+}
+
+// Takes a value out of a region that's about to be freed. Higher indexes are no longer valid,
+// and nor is its extent.
 pub fn Arena.remove(edit self, object: u32) -> T {
   @ready_for = 0
   @values.swap_remove(object)

@@ -60,10 +60,7 @@ pub fn RegionHeap.close_together(edit self, regions: [Region], budget: Size = 0)
     if @slot_of(region) == root_slot { fail :root_stays_open }
   }
 
-  for region in regions {
-    @graph.start_waiting(region.slot, slot => { @arenas[slot].ready_for = 0 })
-  }
-
+  for region in regions { @start_waiting(region.slot) }
   @free_unreachable()
   if not regions.any(region => @has_region(region)) { return :freed }
 
@@ -76,6 +73,14 @@ pub fn RegionHeap.close_together(edit self, regions: [Region], budget: Size = 0)
   @copy_out(plan)
   @free_unreachable()
   :copied(plan.reached.size())
+}
+
+inline fn RegionHeap.start_waiting(edit self, top: Slot) {
+  @graph.start_waiting(top, slot => {
+    @arenas[slot].ready_for = 0
+    if @forecast.latest == slot { @forecast.review(edit @arenas) }
+    @forecast.note_closed(@arenas[slot])
+  })
 }
 
 // Each call that may have removed a border ends with this.

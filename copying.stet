@@ -124,6 +124,7 @@ fn RegionHeap.move_values(edit self, plan: CopyPlan) -> List<Place> {
     links = @arenas[from.slot].layout.row(from.index).size
     value = @arenas[from.slot].remove(from.index)
     home = plan.home_of(from.slot)
+    @arenas[home].reserve_for_copy(links)
     places[number] = Place { slot: home, index: @arenas[home].add(value, links) }
   }
 

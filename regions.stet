@@ -8,6 +8,7 @@ import hint
 import ./arena { Arena }
 import ./cell { Cell, Link, empty_cell, number_limit }
 import ./crossings { Spot }
+import ./forecast { Forecast }
 import ./graph { Arrival, Entrance, Graph, Group, Place, Slot, root_slot }
 import ./numbering { Numbering }
 
@@ -43,6 +44,7 @@ pub type RegionHeap<T: Owned> {
   graph: Graph,
   arenas: List<Arena<T>> = [],
   vacant_slots: List<Slot> = [],
+  forecast: Forecast = Forecast.new(),
   variable_generations: List<u32> = [],
   vacant_variables: List<u32> = [],
   // Only tests lower this, since a full region takes tens of gigabytes.
@@ -105,8 +107,13 @@ pub inline fn RegionHeap.allocate(edit self, region: Region, take value: T, link
 fn RegionHeap.add_object(edit self, region: Region, take value: T, links: Size) -> u32
     fails Problem {
   hint.no_inline()
-  edit arena = @arenas[@open_slot_of(region)]
-  if not arena.has_room(1, links, @region_limit) { fail :region_full(region) }
+  slot = @open_slot_of(region)
+  if not @arenas[slot].has_room(1, links, @region_limit) { fail :region_full(region) }
+  if @arenas[slot].values.is_empty() { @forecast.review(edit @arenas) }
+  edit arena = @arenas[slot]
+  expected = @forecast.guess_for(slot, arena.values.size)
+  if expected.objects > 0 { arena.reserve(expected) }
+  arena.add_cells(links, expected.cells, @region_limit)
   index = arena.add(value, links)
   arena.prepare(@region_limit)
   index

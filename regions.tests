@@ -168,3 +168,21 @@ test "a steady turnover of regions, borders and variables needs no more memory" 
   expect heap.variable_generations.size == 1
   expect heap.arenas.all(each => each.values.is_empty())
 }
+
+test "a small region that follows a large one doesn't stay oversized" {
+  var heap = RegionHeap<Int>.new()
+  large = heap.open(heap.root())
+  for n in 0..500 { _ = heap.allocate(large, n, links: 2) }
+  small = heap.allocate(heap.open(heap.root()), 0, links: 2).region
+  expect heap.arenas[small.slot].cells.size == 1000
+  _ = heap.allocate(heap.open(heap.root()), 0)
+  expect heap.arenas[small.slot].cells.size == 2
+}
+
+test "a region takes objects up to its limit and no further" {
+  var heap = RegionHeap<Int>.new()
+  heap.region_limit = 50
+  (links, fits) = each((0, 50), (1, 50), (3, 16))
+  for n in 0..fits { _ = heap.allocate(heap.root(), n, links) }
+  expect heap.allocate(heap.root(), 0, links) fails :region_full(_)
+}
