@@ -60,7 +60,17 @@ pub fn RegionHeap.close_together(edit self, regions: [Region], budget: Size = 0)
     if @slot_of(region) == root_slot { fail :root_stays_open }
   }
 
-  for region in regions { @start_waiting(region.slot) }
+  if regions is [region] and @graph.remove_if_unvisited(region.slot) {
+    seal(edit @arenas, region.slot, edit @forecast)
+    vacate(edit @arenas, region.slot, edit @vacant_slots)
+    @free_unreachable()
+    return :freed
+  }
+
+  for region in regions {
+    @graph.start_waiting(region.slot, slot => seal(edit @arenas, slot, edit @forecast))
+  }
+
   @free_unreachable()
   if not regions.any(region => @has_region(region)) { return :freed }
 
@@ -75,12 +85,11 @@ pub fn RegionHeap.close_together(edit self, regions: [Region], budget: Size = 0)
   :copied(plan.reached.size())
 }
 
-inline fn RegionHeap.start_waiting(edit self, top: Slot) {
-  @graph.start_waiting(top, slot => {
-    @arenas[slot].ready_for = 0
-    if @forecast.latest == slot { @forecast.review(edit @arenas) }
-    @forecast.note_closed(@arenas[slot])
-  })
+// Stops a region from taking objects.
+inline fn seal<T: Owned>(edit arenas: [Arena<T>], slot: Slot, edit forecast: Forecast) {
+  arenas[slot].ready_for = 0
+  if forecast.latest == slot { forecast.review(edit arenas) }
+  forecast.note_closed(arenas[slot])
 }
 
 // Each call that may have removed a border ends with this.
@@ -89,9 +98,11 @@ inline fn RegionHeap.free_unreachable(edit self) {
 }
 
 fn RegionHeap.settle(edit self) {
-  @graph.settle(slot => {
-    edit arena = @arenas[slot]
-    arena.free()
-    if arena.generation < last_generation { @vacant_slots.push(slot) }
-  })
+  hint.no_inline()
+  @graph.settle(slot => vacate(edit @arenas, slot, edit @vacant_slots))
+}
+
+inline fn vacate<T: Owned>(edit arenas: [Arena<T>], slot: Slot, edit vacant_slots: List<Slot>) {
+  arenas[slot].free()
+  if arenas[slot].generation < last_generation { vacant_slots.push(slot) }
 }

@@ -14,15 +14,15 @@ pub fn Forest.new() -> Forest { Forest {} }
 pub fn Forest.add_node(edit self) { @nodes.push(Node {}) }
 
 // Makes the root of one tree a child of a node in another. To keep `root_of` quick, the parent
-// should be a root, or have just been attached or passed to `root_of`.
-pub fn Forest.attach(edit self, root: u32, parent: u32) {
-  @splay(root)
+// should be a root or a root's child, or have just been attached or passed to `root_of`.
+pub inline fn Forest.attach(edit self, root: u32, parent: u32) {
+  if @nodes[root].up is not none { @splay(root) }
   @nodes[root].up = parent
 }
 
 // Cuts a node from its parent, which makes it a root.
-pub fn Forest.detach(edit self, node: u32) {
-  @splay(node)
+pub inline fn Forest.detach(edit self, node: u32) {
+  if @splay_parent(node) is not none { @splay(node) }
   above = @nodes[node].up.take()
   if @nodes[node].left.take() is some(ancestors) { @nodes[ancestors].up = above }
 }
@@ -46,7 +46,7 @@ fn Forest.expose(edit self, node: u32) {
   }
 }
 
-fn Forest.splay_parent(self, node: u32) -> u32? {
+inline fn Forest.splay_parent(self, node: u32) -> u32? {
   up = try @nodes[node].up
   if @nodes[up].left == node or @nodes[up].right == node { up } else { none }
 }

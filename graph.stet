@@ -86,7 +86,8 @@ pub inline fn Graph.target_of(self, spot: Spot) -> Place {
 
 // Records a link from a region's cell to an object in another.
 pub inline fn Graph.add_crossing(edit self, source: Slot, cell: u32, target: Place) -> Spot {
-  @crossings.add(@border_between(source, target.slot), Crossing { cell, object: target.index })
+  border = @shortcut(source, target.slot) else @find_or_add_border(source, target.slot)
+  @crossings.add(border, Crossing { cell, object: target.index })
 }
 
 // Points a link at another object in the same region as before.
@@ -114,12 +115,12 @@ fn Graph.leads_to_parent(self, border: BorderId) -> Bool {
   @nodes[@borders[border].source].to_parent == border
 }
 
-inline fn Graph.border_between(edit self, source: Slot, target: Slot) -> BorderId {
+inline fn Graph.shortcut(self, source: Slot, target: Slot) -> BorderId? {
   for shortcut in @nodes[source].shortcuts {
     if shortcut is some(border) and @borders[border].target == target { return border }
   }
 
-  @find_or_add_border(source, target)
+  none
 }
 
 fn Graph.find_or_add_border(edit self, source: Slot, target: Slot) -> BorderId {

@@ -13,17 +13,28 @@ pub fn Graph.hold(edit self, variable: u32, place: Place) {
     @by_place.add_item()
   }
 
-  @take_hold(variable, place)
+  @holds[variable] = place
+  @join(variable, place.slot)
 }
 
 pub inline fn Graph.move_hold(edit self, variable: u32, place: Place) {
   left = @held_slot(variable)
-  if left == place.slot {
-    @holds[variable] = place
+  @holds[variable] = place
+  if left == place.slot { return }
+  if @nodes[left].variable_count == 1 and @nodes[place.slot].variable_count == 0 {
+    @nodes[place.slot].variables = replace(edit @nodes[left].variables, Ring {})
+    (@nodes[left].variable_count, @nodes[place.slot].variable_count) = (0, 1)
   } else {
     @leave(variable, left)
-    @take_hold(variable, place)
-    @note_if_loose(left)
+    @join(variable, place.slot)
+  }
+
+  // A cursor usually moves along a link that has another leading back.
+  if not @is_loose(left) { return }
+  if @shortcut(place.slot, left) is some(border) {
+    @keep_by_anchored(border)
+  } else {
+    @loose.push(left)
   }
 }
 
@@ -38,10 +49,9 @@ fn Graph.held_slot(self, variable: u32) -> Slot {
   @holds[variable]?.slot else panic("the variable hasn't been released")
 }
 
-inline fn Graph.take_hold(edit self, variable: u32, place: Place) {
-  @holds[variable] = place
-  @by_place.push(edit @nodes[place.slot].variables, variable)
-  @nodes[place.slot].variable_count += 1
+inline fn Graph.join(edit self, variable: u32, slot: Slot) {
+  @by_place.push(edit @nodes[slot].variables, variable)
+  @nodes[slot].variable_count += 1
 }
 
 inline fn Graph.leave(edit self, variable: u32, slot: Slot) {

@@ -28,6 +28,14 @@ pub fn Graph.start_waiting(edit self, top: Slot, seal: fn(Slot)) {
   }
 }
 
+// Removes a region that nothing points at and that has no children, or else returns false. Call
+// `settle` next.
+pub inline fn Graph.remove_if_unvisited(edit self, slot: Slot) -> Bool {
+  if @is_anchored(slot) or not @nodes[slot].from_waiting.is_empty() { return false }
+  @remove_region(slot)
+  true
+}
+
 // Removes every waiting region that nothing leads to, and passes each to `free`.
 pub fn Graph.settle(edit self, free: fn(Slot)) {
   @find_keepers()
@@ -68,11 +76,11 @@ fn Graph.is_anchored(self, slot: Slot) -> Bool {
   not @nodes[slot].variables.is_empty() or not @nodes[slot].from_open.is_empty()
 }
 
-fn Graph.is_loose(self, slot: Slot) -> Bool {
+inline fn Graph.is_loose(self, slot: Slot) -> Bool {
   @nodes[slot].state == :waiting and @nodes[slot].keeper is none and not @is_anchored(slot)
 }
 
-fn Graph.note_if_loose(edit self, slot: Slot) {
+inline fn Graph.note_if_loose(edit self, slot: Slot) {
   if @is_loose(slot) { @loose.push(slot) }
 }
 
@@ -86,23 +94,27 @@ inline fn Graph.stop_keeping(edit self, border: BorderId) -> Bool {
   @is_anchored(target)
 }
 
-fn Graph.drop_keeper(edit self, slot: Slot) {
+inline fn Graph.drop_keeper(edit self, slot: Slot) {
   if @nodes[slot].keeper.take() is not none { @keepers.detach(slot) }
 }
 
-fn Graph.keep_by(edit self, border: BorderId) {
+inline fn Graph.keep_by(edit self, border: BorderId) {
   Border { source, target } = @borders[border]
   @nodes[target].keeper = border
   @keepers.attach(target, source)
+}
+
+// An anchored visitor can do without its own keeper, which may well be the region that it visits.
+inline fn Graph.keep_by_anchored(edit self, border: BorderId) {
+  @drop_keeper(@borders[border].source)
+  @keep_by(border)
 }
 
 // Gives a loose region a keeper that leads back to an anchor, if it has such a border. One from a
 // region that's kept by way of this one, or of any other loose one, won't do.
 fn Graph.find_keeper(edit self, slot: Slot) -> Bool {
   if @anchored_visitor(slot) is some(border) {
-    // The visitor can do without its own keeper, which may well be this region.
-    @drop_keeper(@borders[border].source)
-    @keep_by(border)
+    @keep_by_anchored(border)
     return true
   }
 
@@ -110,7 +122,7 @@ fn Graph.find_keeper(edit self, slot: Slot) -> Bool {
   ring = @nodes[slot].from_waiting
   var upcoming = @by_target.last(ring)
   while upcoming is some(border) {
-    if @is_anchored(@keepers.root_of(@borders[border].source)) {
+    if @is_anchored(@top_keeper(@borders[border].source)) {
       @keep_by(border)
       return true
     }
@@ -119,6 +131,12 @@ fn Graph.find_keeper(edit self, slot: Slot) -> Bool {
   }
 
   false
+}
+
+// Follows keepers back from a waiting region. Most chains are too short to need the forest.
+inline fn Graph.top_keeper(edit self, slot: Slot) -> Slot {
+  above = @borders[@nodes[slot].keeper else return slot].source
+  if @nodes[above].keeper is none { above } else { @keepers.root_of(slot) }
 }
 
 inline fn Graph.anchored_visitor(self, slot: Slot) -> BorderId? {
@@ -177,8 +195,8 @@ fn Graph.adopt(edit self, slot: Slot) -> Bool {
   true
 }
 
-// Its incoming borders are all from other loose regions, and go when those do.
-fn Graph.remove_region(edit self, slot: Slot) {
+// Any incoming borders are from other loose regions, and go when those do.
+inline fn Graph.remove_region(edit self, slot: Slot) {
   while @nodes[slot].outgoing.first is some(border) { @remove_border(border) }
   @nodes[slot].state = :freed
 }
