@@ -25,7 +25,8 @@ pub data Arena<T: Owned> {
   // Those past the last object's are empty.
   cells: List<Cell> = [],
   layout: Layout = Layout.new(),
-  // The links that don't fit in their cells, which takes a billion objects or borders.
+  // The links that don't fit in their cells, which takes a billion objects or borders. An entry
+  // means nothing once its cell has been overwritten.
   wide_links: Box<Map<u32, Link>>? = none,
 }
 
@@ -50,6 +51,22 @@ pub inline fn Arena.push(edit self, take value: T) -> u32 {
   index = u32(@values.size)
   @values.push(value)
   index
+}
+
+// Says that link counts keep changing, and that there's room for another object all the same. The
+// cells are never more than the limit.
+pub inline fn Arena.can_chop(self, links: Size, limit: Size) -> Bool {
+  @layout.is_choppy(@values.size)
+    and @values.size < limit
+    and @values.size != large_size
+    and Int(@layout.tail.first_cell) + @layout.tail.width + links <= @cells.size
+}
+
+// Adds an object that `can_chop` allows, with no branch on its link count, and returns its index.
+pub inline fn Arena.chop(edit self, take value: T, links: Size) -> u32 {
+  @layout.chop(u32(links))
+  @ready_for = 0
+  @push(value)
 }
 
 // Adds any object, with empty links, and returns its index.
@@ -115,42 +132,36 @@ pub fn Arena.remove(edit self, object: u32) -> T {
 
 // Returns where an object's link is kept, or none if it has no such link.
 pub inline fn Arena.cell_of(self, object: u32, link: Int) -> u32? {
-  row = @layout.row(object)
-  if 0 <= link < row.size { u32(row.start + link) } else { none }
+  u32(try @layout.cell_of(object, link))
 }
 
 // Returns the object that a cell belongs to, and which of its links the cell is.
 pub fn Arena.owner_of(self, at: u32) -> (u32, Int) {
   object = @layout.owner_of(at)
-  (object, at - @layout.row(object).start)
+  (object, at - u32(@layout.row(object).start))
 }
 
 // Stores a link if the object is in the last run, and nothing records the link that was there.
 // Otherwise it returns false, as it does if there's no such object or link.
 pub inline fn Arena.try_store(edit self, object: u32, link: Int, packed: Cell) -> Bool {
   if object >= @values.size { return false }
-  at = @layout.quick_cell(object, link) else return false
+  at = @layout.tail_cell_of(object, link) else return false
   if at >= u64(@cells.size) or not @cells[Int(at)].is_plain() { return false }
   @cells[Int(at)] = packed
   true
 }
 
-// Returns a cell like `try_store` would find.
+// Returns the cell of an object's link, or none if there's no such object or link.
 pub inline fn Arena.try_load(self, object: u32, link: Int) -> Cell? {
   if object >= @values.size { return none }
-  at = try @layout.quick_cell(object, link)
+  at = try @layout.cell_of(object, link)
   if at < u64(@cells.size) { @cells[Int(at)] } else { none }
 }
 
 pub inline fn Arena.link_at(self, at: u32) -> Link { @cells[at].link() else @wide_link_at(at) }
 
-// Stores a link, and returns the one that was there.
-pub inline fn Arena.replace_link(edit self, at: u32, link: Link) -> Link {
-  if @cells[at] != cell.wide and Cell.of(link) is some(packed) {
-    return replace(edit @cells[at], packed).link() else panic("it isn't wide")
-  }
-
-  @replace_wide_link(at, link)
+pub inline fn Arena.set_link(edit self, at: u32, link: Link) {
+  if Cell.of(link) is some(packed) { @cells[at] = packed } else { @set_wide_link(at, link) }
 }
 
 fn Arena.wide_link_at(self, at: u32) -> Link {
@@ -158,12 +169,10 @@ fn Arena.wide_link_at(self, at: u32) -> Link {
   @wide_links?.get(at) else panic("a wide cell has its link in the map")
 }
 
-fn Arena.replace_wide_link(edit self, at: u32, link: Link) -> Link {
+fn Arena.set_wide_link(edit self, at: u32, link: Link) {
   hint.no_inline()
-  previous = @link_at(at)
   var links = @wide_links.take() else Box.of(Map<u32, Link>())
-  @cells[at] = Cell.of(link) else cell.wide
-  if @cells[at] == cell.wide { links[at] = link } else { links.swap_remove(at) }
+  links[at] = link
   @wide_links = links
-  previous
+  @cells[at] = cell.wide
 }

@@ -13,12 +13,8 @@ test "a link is kept whole, even if its number doesn't fit in a cell" {
     :empty,
   ]
 
-  var previous: Link = :empty
   for link in links {
-    expect arena.replace_link(1, link) == previous
+    arena.set_link(1, link)
     expect arena.link_at(1) == link and arena.link_at(0) == :empty
-    previous = link
   }
-
-  expect arena.wide_links?.is_empty() != false
 }

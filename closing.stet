@@ -51,7 +51,7 @@ pub fn RegionHeap.close_together(edit self, regions: [Region], budget: Size = 0)
   tested claim if succeeds and result is not :copied(_) {
     Arena.remove never called
       and Arena.add never called
-      and Arena.replace_link never called
+      and Arena.set_link never called
       and Graph.move_hold never called
       and Graph.retarget never called
   }

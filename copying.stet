@@ -46,8 +46,8 @@ fn RegionHeap.trace(
   while next < reached.size() <= budget {
     object = Place.of_key(reached.keys[next])
     row = @arenas[object.slot].layout.row(object.index)
-    for cell in row.start..row.start + row.size {
-      target = @target_of(object.slot, u32(cell)) else continue
+    for link in 0..row.size {
+      target = @target_of(object.slot, u32(row.start + link)) else continue
       if target.slot == object.slot or group.has(target.slot) { reached.add(target.key()) }
       if reached.size() > budget { return false }
     }

@@ -2,7 +2,7 @@
 // object's. Neighboring objects usually have as many links as each other, and then a product finds
 // the row. That covers a region's first and last runs of such objects, and a table covers the rest.
 
-pub data Row { start: Size, size: u32 }
+pub data Row { start: u64, size: u32 }
 
 // The objects from `first_object` on, which each have `width` links.
 pub data Run { first_object: u32 = 0, first_cell: u32 = 0, width: u32 = 0 }
@@ -14,7 +14,7 @@ pub type Layout {
   // The first run is the tail until there's a second.
   head_size: u32 = 0,
   head_width: u32 = 0,
-  // The start of each row between the head and the tail.
+  // The start of each row between the head and the tail, and then the tail's, if there are any.
   starts: List<u32> = [],
 }
 
@@ -28,27 +28,40 @@ pub inline fn Run.start_of(self, object: u32) -> u64 {
 
 pub inline fn Layout.row(self, object: u32) -> Row {
   if @only_width != 0 {
-    return Row { start: Size(u64(object) * @only_width), size: @only_width }
+    return Row { start: u64(object) * @only_width, size: @only_width }
   }
 
   if object >= @tail.first_object {
-    return Row { start: Size(@tail.start_of(object)), size: @tail.width }
+    return Row { start: @tail.start_of(object), size: @tail.width }
   }
 
   if object < @head_size {
-    return Row { start: Int(object) * @head_width, size: @head_width }
+    return Row { start: u64(object) * @head_width, size: @head_width }
   }
 
   at = Int(object - @head_size)
-  Row { start: @starts[at], size: (@starts.get(at + 1) else @tail.first_cell) - @starts[at] }
+  Row { start: @starts[at], size: @starts[at + 1] - @starts[at] }
 }
 
-// Returns the cell of an object's link, or none if it has no such link or isn't in the last run.
-pub inline fn Layout.quick_cell(self, object: u32, link: Int) -> u64? {
+// Returns the cell of an object's link, or none if it has no such link.
+pub inline fn Layout.cell_of(self, object: u32, link: Int) -> u64? {
+  if link < 0 { return none }
+  if link < @only_width { return u64(object) * @only_width + u64(link) }
+  row = @row(object)
+  if link < row.size { row.start + u64(link) } else { none }
+}
+
+// Does the same in less code, but returns none for an object that isn't in the tail.
+pub inline fn Layout.tail_cell_of(self, object: u32, link: Int) -> u64? {
   if link < 0 { return none }
   if link < @only_width { return u64(object) * @only_width + u64(link) }
   if object < @tail.first_object or link >= @tail.width { return none }
   @tail.start_of(object) + u64(link)
+}
+
+// Says that link counts are changing too often for runs to help.
+pub inline fn Layout.is_choppy(self, objects: Size) -> Bool {
+  objects == Int(@tail.first_object) + 1 and not @starts.is_empty()
 }
 
 // Starts a new tail at the region's next object.
@@ -56,11 +69,19 @@ pub inline fn Layout.start_run(edit self, object: u32, links: u32) {
   if @tail.first_object == 0 {
     (@head_size, @head_width) = (object, @tail.width)
   } else {
-    for each in @tail.first_object..object { @starts.push(u32(@tail.start_of(each))) }
+    if @starts.is_empty() { @starts.push(@tail.first_cell) }
+    for each in @tail.first_object..object { @starts.push(u32(@tail.start_of(each + 1))) }
   }
 
   @only_width = if object == 0 { links } else { 0 }
   @tail = Run { first_object: object, first_cell: u32(@tail.start_of(object)), width: links }
+}
+
+// Starts a new tail in a layout that's choppy, even if the link count is the same.
+pub inline fn Layout.chop(edit self, links: u32) {
+  first_cell = @tail.first_cell + @tail.width
+  @starts.push(first_cell)
+  @tail = Run { first_object: @tail.first_object + 1, first_cell, width: links }
 }
 
 // Returns the object whose row has a cell.

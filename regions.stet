@@ -94,9 +94,7 @@ pub inline fn RegionHeap.allocate(edit self, region: Region, take value: T, link
     not (old self).has(result) and not (old self).region_expired(result.region)
   }
 
-  if edit @arenas.get(region.slot) is some(arena)
-      and arena.generation == region.generation
-      and arena.is_ready_for(links) {
+  if edit @arena_of(region) is some(arena) and arena.is_ready_for(links) {
     return Ref { region, index: arena.push(value) }
   }
 
@@ -108,7 +106,9 @@ fn RegionHeap.add_object(edit self, region: Region, take value: T, links: Size) 
     fails Problem {
   hint.no_inline()
   slot = @open_slot_of(region)
+  if @arenas[slot].can_chop(links, @region_limit) { return @arenas[slot].chop(value, links) }
   if not @arenas[slot].has_room(1, links, @region_limit) { fail :region_full(region) }
+
   if @arenas[slot].values.is_empty() { @forecast.review(edit @arenas) }
   edit arena = @arenas[slot]
   expected = @forecast.guess_for(slot, arena.values.size)
@@ -141,9 +141,7 @@ pub fn RegionHeap.link_count(self, object: Ref) -> Size fails Problem {
 
 // Returns the object that a link points to, or none if the link is empty.
 pub inline fn RegionHeap.follow(self, object: Ref, link: Int) -> Ref? fails Problem {
-  if @arenas.get(object.region.slot) is some(arena)
-      and arena.generation == object.region.generation
-      and arena.try_load(object.index, link) is some(found) {
+  if @arena_of(object.region) is some(arena) and arena.try_load(object.index, link) is some(found) {
     if found.local_index() is some(index) { return Ref { region: object.region, index } }
     if found == empty_cell { return none }
   }
@@ -167,24 +165,26 @@ pub inline fn RegionHeap.link(edit self, object: Ref, link: Int, target: Ref) fa
   }
 }
 
+// Makes most valid links that nothing has to record, and otherwise returns false. This is copied
+// into every caller, whose loops slow down as it grows.
 inline fn RegionHeap.try_link(edit self, object: Ref, link: Int, target: Ref) -> Bool {
   if target.index >= number_limit { return false }
   if object.region == target.region {
-    edit arena = @arenas.get(target.region.slot) else return false
-    if arena.generation != target.region.generation or target.index >= arena.values.size {
-      return false
-    }
+    edit arena = @arena_of(target.region) else return false
+    return target.index < arena.values.size
+      and arena.try_store(object.index, link, Cell.local(target.index))
+  }
 
-    arena.try_store(object.index, link, Cell.local(target.index))
+  if target.region != root_region or target.index >= @arenas[root_slot].values.size { return false }
+  edit arena = @arena_of(object.region) else return false
+  arena.try_store(object.index, link, Cell.root(target.index))
+}
+
+inline fn RegionHeap.arena_of(self, region: Region) -> edit Arena<T>? {
+  if region.slot < @arenas.size and @arenas[region.slot].generation == region.generation {
+    @arenas[region.slot]
   } else {
-    if target.region != root_region { return false }
-    if object.region.slot >= @arenas.size or target.index >= @arenas[root_slot].values.size {
-      return false
-    }
-
-    edit arena = @arenas[object.region.slot]
-    if arena.generation != object.region.generation { return false }
-    arena.try_store(object.index, link, Cell.root(target.index))
+    none
   }
 }
 
@@ -256,32 +256,36 @@ inline fn RegionHeap.target_of(self, slot: Slot, cell: u32) -> Place? {
 }
 
 inline fn RegionHeap.point(edit self, slot: Slot, cell: u32, target: Place) {
-  if target.slot == slot {
-    @overwrite(slot, cell, :local(target.index))
-  } else if target.slot == root_slot {
-    @overwrite(slot, cell, :root(target.index))
-  } else {
-    @point_across(slot, cell, target)
-  }
+  if not @arenas[slot].cells[cell].is_plain() { return @repoint(slot, cell, target) }
+  @arenas[slot].set_link(cell, @new_link(slot, cell, target))
 }
 
-inline fn RegionHeap.point_across(edit self, slot: Slot, cell: u32, target: Place) {
+fn RegionHeap.repoint(edit self, slot: Slot, cell: u32, target: Place) {
+  hint.no_inline()
   if @arenas[slot].link_at(cell) is :crossing(spot) and @graph.target_of(spot).slot == target.slot {
     return @graph.retarget(spot, target.index)
   }
 
-  @overwrite(slot, cell, :crossing(@graph.add_crossing(slot, cell, target)))
+  @overwrite(slot, cell, @new_link(slot, cell, target))
 }
 
-// Every change to a cell goes through here, so that no border counts a link that's gone.
+// Returns the link for a cell, and records it if it's a crossing.
+inline fn RegionHeap.new_link(edit self, slot: Slot, cell: u32, target: Place) -> Link {
+  if target.slot == slot { return :local(target.index) }
+  if target.slot == root_slot { return :root(target.index) }
+  :crossing(@graph.add_crossing(slot, cell, target))
+}
+
+// Every change to a cell that isn't plain goes through here, so no border counts a link that's
+// gone.
 inline fn RegionHeap.overwrite(edit self, slot: Slot, cell: u32, link: Link) {
-  if @arenas[slot].replace_link(cell, link) is :crossing(spot) { @uncount(slot, spot) }
+  previous = @arenas[slot].link_at(cell)
+  @arenas[slot].set_link(cell, link)
+  if previous is :crossing(spot) { @uncount(slot, spot) }
 }
 
 fn RegionHeap.uncount(edit self, slot: Slot, spot: Spot) {
-  if @graph.remove_crossing(spot) is some(moved) {
-    _ = @arenas[slot].replace_link(moved, :crossing(spot))
-  }
+  if @graph.remove_crossing(spot) is some(moved) { @arenas[slot].set_link(moved, :crossing(spot)) }
 }
 
 // The claims about when a call succeeds are written in these terms, which are never compiled.
