@@ -11,6 +11,9 @@ pub const max_size = 0xffff_ffff
 // The most cells that are emptied ahead of need, so that they're still in the cache when used.
 const max_spare_cells = 2048
 
+// Copying from here is quicker than filling.
+const empty_cells = [cell.empty_cell; max_spare_cells]
+
 // A region is large once it has this many objects.
 pub const large_size = 4096
 
@@ -71,30 +74,37 @@ pub inline fn Arena.chop(edit self, take value: T, links: Size) -> u32 {
 
 // Adds any object, with empty links, and returns its index.
 pub inline fn Arena.add(edit self, take value: T, links: Size) -> u32 {
-  index = u32(@values.size)
   @cells.grow_to(@cell_count() + links, cell.empty_cell)
-  if links != @layout.tail.width { @layout.start_run(index, u32(links)) }
   @ready_for = 0
-  @values.push(value)
+  @extend_layout(value, links)
+}
+
+// Does the same, and gets ready for more like it. A new region gets as many cells as are expected.
+pub inline fn Arena.add_first_of_batch(
+  edit self,
+  take value: T,
+  links: Size,
+  expected: Size,
+  limit: Size,
+) -> u32 {
+  needed = @cell_count() + links
+  if @cells.size < needed {
+    wanted = min(if expected >= needed { expected } else { 2 * needed }, limit)
+    @cells.extend(empty_cells.first_items(wanted - @cells.size))
+    @cells.grow_to(needed, cell.empty_cell)
+  }
+
+  index = @extend_layout(value, links)
+  room = if links == 0 { limit } else { @values.size + u32(@cells.size - needed) / u32(links) }
+
+  // It stops short of the object that makes the region large, so that the heap sees that happen.
+  @ready_for = u32(min(room, if index < large_size { min(large_size, limit) } else { limit }))
   index
 }
 
-// Empties cells for the next object and some more, unless there are enough for it. A new region
-// gets as many as are expected.
-pub inline fn Arena.add_cells(edit self, links: Size, expected: Size, limit: Size) {
-  needed = @cell_count() + links
-  if @cells.size >= needed { return }
-  wanted = if expected >= needed { expected } else { 2 * needed }
-  @cells.grow_to(min(min(wanted, needed + max_spare_cells), limit), cell.empty_cell)
-}
-
-// Gets ready for more objects like the last one. It stops short of the one that makes the region
-// large, so that the heap sees that happen.
-pub inline fn Arena.prepare(edit self, limit: Size) {
-  Extent { objects, cells } = @extent()
-  width = @layout.tail.width
-  room = if width == 0 { limit } else { objects + u32(@cells.size - cells) / width }
-  @ready_for = u32(min(room, if objects <= large_size { min(large_size, limit) } else { limit }))
+inline fn Arena.extend_layout(edit self, take value: T, links: Size) -> u32 {
+  if links != @layout.tail.width { @layout.start_run(u32(@values.size), u32(links)) }
+  @push(value)
 }
 
 // Allocates for a region that's expected to reach some extent.

@@ -74,6 +74,13 @@ pub fn RegionHeap.close_together(edit self, regions: [Region], budget: Size = 0)
   @free_unreachable()
   if not regions.any(region => @has_region(region)) { return :freed }
 
+  // With no budget, the first visit is too much.
+  if budget == 0
+      and regions is [region]
+      and @graph.arrivals_at_leaf(region.slot) is some((visit_count, first)) {
+    return :waiting(Refusal { reason: :over_budget(0), visit_count, visit: @visit_of(first) })
+  }
+
   var group = Group.new()
   for region in regions {
     if @has_region(region) { @graph.add_family(edit group, region.slot) }

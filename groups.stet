@@ -67,6 +67,21 @@ pub fn Graph.entrances(self, group: Group) -> List<Entrance> {
   entrances
 }
 
+// Counts the visits to a region without making a group, and returns the first one too. This returns
+// none if it has any children, or no visits.
+pub inline fn Graph.arrivals_at_leaf(self, slot: Slot) -> (Size, Arrival)? {
+  var count: Size = @nodes[slot].variable_count, first: BorderId? = none, has_children = false
+  @each_incoming(slot, border => {
+    if @leads_to_parent(border) { has_children = true }
+    if first is none { first = border }
+    count += @crossings.count(border)
+  })
+
+  if has_children { return none }
+  if @nodes[slot].variables.first is some(variable) { return (count, @arrival_of(variable)) }
+  (count, @first_arrival(:border(try first)))
+}
+
 // Only variables come from outside the root.
 pub fn Graph.root_entrances(self) -> List<Entrance> {
   var entrances = List<Entrance>()
@@ -89,8 +104,7 @@ pub fn Graph.find_arrival(self, entrances: [Entrance], test: fn(Arrival) -> Bool
   for entrance in entrances {
     match entrance {
       :variables(slot) => for variable in @by_place.items(@nodes[slot].variables) {
-        to = @holds[variable] else panic("a variable in a ring has a target")
-        arrival = Arrival { from: :variable(variable), to }
+        arrival = @arrival_of(variable)
         if test(arrival) { return arrival }
       }
       :border(border) => {
@@ -101,6 +115,11 @@ pub fn Graph.find_arrival(self, entrances: [Entrance], test: fn(Arrival) -> Bool
   }
 
   none
+}
+
+inline fn Graph.arrival_of(self, variable: u32) -> Arrival {
+  to = @holds[variable] else panic("a variable in a ring has a target")
+  Arrival { from: :variable(variable), to }
 }
 
 fn Graph.arrival_by(self, border: BorderId, crossing: Crossing) -> Arrival {

@@ -17,14 +17,15 @@ pub fn Graph.is_settled(self) -> Bool { @loose.is_empty() }
 pub fn Graph.start_waiting(edit self, top: Slot, seal: fn(Slot)) {
   // A region that's already waiting has no open children.
   if @nodes[top].state != :open { return }
-  @work.push(top)
-  while @work.pop() is some(slot) {
+  var slot = top
+  loop {
     for border in @by_target.items(@nodes[slot].from_open) {
       if @leads_to_parent(border) { @work.push(@borders[border].source) }
     }
 
     @mark_waiting(slot)
     seal(slot)
+    slot = @work.pop() else return
   }
 }
 
@@ -65,10 +66,15 @@ pub fn Graph.kept_by(self, slot: Slot) -> List<Entrance> {
   chain
 }
 
-fn Graph.mark_waiting(edit self, slot: Slot) {
-  @each_outgoing(slot, (edit graph, border) => graph.leave_target(border))
+inline fn Graph.mark_waiting(edit self, slot: Slot) {
   @nodes[slot].state = :waiting
-  @each_outgoing(slot, (edit graph, border) => graph.join_target(border))
+  @each_outgoing(slot, (edit graph, border) => {
+    target = graph.borders[border].target
+    graph.by_target.remove(edit graph.nodes[target].from_open, border)
+    graph.by_target.push(edit graph.nodes[target].from_waiting, border)
+    graph.note_if_loose(target)
+  })
+
   @note_if_loose(slot)
 }
 

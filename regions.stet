@@ -113,10 +113,7 @@ fn RegionHeap.add_object(edit self, region: Region, take value: T, links: Size) 
   edit arena = @arenas[slot]
   expected = @forecast.guess_for(slot, arena.values.size)
   if expected.objects > 0 { arena.reserve(expected) }
-  arena.add_cells(links, expected.cells, @region_limit)
-  index = arena.add(value, links)
-  arena.prepare(@region_limit)
-  index
+  arena.add_first_of_batch(value, links, expected.cells, @region_limit)
 }
 
 // Lists a region's objects, including those that were copied into it, but not its children's.
