@@ -62,7 +62,7 @@ pub fn RegionHeap.close_together(edit self, regions: [Region], budget: Size = 0)
 
   if regions is [region] and @graph.remove_if_unvisited(region.slot) {
     seal(edit @arenas, region.slot, edit @forecast)
-    vacate(edit @arenas, region.slot, edit @vacant_slots)
+    vacate(edit @arenas, region.slot, edit @forecast, edit @vacant_slots)
     @free_unreachable()
     return :freed
   }
@@ -93,7 +93,7 @@ pub fn RegionHeap.close_together(edit self, regions: [Region], budget: Size = 0)
 }
 
 // Stops a region from taking objects.
-inline fn seal<T: Owned>(edit arenas: [Arena<T>], slot: Slot, edit forecast: Forecast) {
+inline fn seal<T: Owned>(edit arenas: [Arena<T>], slot: Slot, edit forecast: Forecast<T>) {
   arenas[slot].ready_for = 0
   if forecast.latest == slot { forecast.review(edit arenas) }
   forecast.note_closed(arenas[slot])
@@ -106,10 +106,16 @@ inline fn RegionHeap.free_unreachable(edit self) {
 
 fn RegionHeap.settle(edit self) {
   hint.no_inline()
-  @graph.settle(slot => vacate(edit @arenas, slot, edit @vacant_slots))
+  @graph.settle(slot => vacate(edit @arenas, slot, edit @forecast, edit @vacant_slots))
 }
 
-inline fn vacate<T: Owned>(edit arenas: [Arena<T>], slot: Slot, edit vacant_slots: List<Slot>) {
+inline fn vacate<T: Owned>(
+  edit arenas: [Arena<T>],
+  slot: Slot,
+  edit forecast: Forecast<T>,
+  edit vacant_slots: List<Slot>,
+) {
+  forecast.salvage(slot, edit arenas[slot])
   arenas[slot].free()
   if arenas[slot].generation < last_generation { vacant_slots.push(slot) }
 }

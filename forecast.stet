@@ -1,43 +1,63 @@
-// Guesses how large a region will be from those before it, so that its lists are allocated once.
-// A wrong guess changes no answer.
+// Guesses how large a region will be from those before it, so that its lists are allocated once, or
+// handed on from the last one while they're still in the cache. A wrong guess changes no answer.
 
 import ./arena { Arena, Extent, large_size }
+import ./cell { Cell }
 
 // How many closed large regions are remembered.
 const max_remembered = 4
 
-pub type Forecast {
+pub type Forecast<T: Owned> {
   // The region that last got its first object, until its guess has been reviewed.
   pub readonly latest: u32? = none,
   guess: Extent = Extent {},
+  // A region whose lists suit the guess, and those lists once it's been freed.
+  donor: u32? = none,
+  spare_values: List<T> = [],
+  spare_cells: List<Cell> = [],
   closed_large: List<Extent> = [],
 }
 
-pub fn Forecast.new() -> Forecast { Forecast {} }
+pub fn Forecast.new() -> Forecast<T> { Forecast {} }
 
 // Takes the extent that the latest region has reached as the guess for the next. If its own guess
 // was far too high, that's taken back, so no more than one small region is ever oversized.
-pub inline fn Forecast.review<T: Owned>(edit self, edit arenas: [Arena<T>]) {
-  edit arena = arenas[@latest.take() else return]
-  extent = arena.extent()
-  if @guess.objects > 2 * extent.objects or @guess.cells > 2 * extent.cells { arena.trim() }
+pub inline fn Forecast.review(edit self, edit arenas: [Arena<T>]) {
+  slot = @latest.take() else return
+  extent = arenas[slot].extent()
+  if @guess.objects > 2 * extent.objects or @guess.cells > 2 * extent.cells { arenas[slot].trim() }
   is_small = extent.objects < large_size and extent.cells < 4 * large_size
+  is_filled = extent.objects >= @guess.objects and extent.cells >= @guess.cells
   @guess = if is_small { extent } else { Extent {} }
+  @donor = if is_small and is_filled { slot } else { none }
 }
 
-pub inline fn Forecast.note_closed<T: Owned>(edit self, arena: Arena<T>) {
+// Takes what's worth keeping from an arena that's about to be freed.
+pub inline fn Forecast.salvage(edit self, slot: u32, edit arena: Arena<T>) {
+  if @donor != slot { return }
+  @donor = none
+  swap(edit @spare_values, edit arena.values)
+  swap(edit @spare_cells, edit arena.cells)
+  @spare_values.clear()
+  @spare_cells.clear()
+}
+
+pub inline fn Forecast.note_closed(edit self, arena: Arena<T>) {
   if arena.values.size <= large_size { return }
   if @closed_large.size == max_remembered { @closed_large.remove(0) }
   @closed_large.push(arena.extent())
 }
 
-// Returns what to reserve for a region that has some objects and is getting another. That's nothing
-// unless it's new or is becoming large.
-pub inline fn Forecast.guess_for(edit self, slot: u32, objects: Size) -> Extent {
-  if objects == large_size { return @guess_large() else Extent {} }
-  if objects > 0 { return Extent {} }
-  @latest = slot
-  @guess
+// Allocates for a region that's about to get an object, if it's new or is becoming large. Returns
+// how many cells it's expected to need, or 0.
+pub inline fn Forecast.provide(edit self, slot: u32, edit arena: Arena<T>) -> Size {
+  if arena.values.size == large_size and @guess_large() is some(extent) { arena.reserve(extent) }
+  if not arena.values.is_empty() { return 0 }
+  (@latest, @donor) = (slot, none)
+  arena.values = @spare_values.take()
+  arena.cells = @spare_cells.take()
+  arena.reserve(@guess)
+  @guess.cells
 }
 
 // Each large region that closed is good for one guess, so what's reserved stays within a few times

@@ -44,7 +44,7 @@ pub type RegionHeap<T: Owned> {
   graph: Graph,
   arenas: List<Arena<T>> = [],
   vacant_slots: List<Slot> = [],
-  forecast: Forecast = Forecast.new(),
+  forecast: Forecast<T> = Forecast.new(),
   variable_generations: List<u32> = [],
   vacant_variables: List<u32> = [],
   // Only tests lower this, since a full region takes tens of gigabytes.
@@ -111,9 +111,8 @@ fn RegionHeap.add_object(edit self, region: Region, take value: T, links: Size) 
 
   if @arenas[slot].values.is_empty() { @forecast.review(edit @arenas) }
   edit arena = @arenas[slot]
-  expected = @forecast.guess_for(slot, arena.values.size)
-  if expected.objects > 0 { arena.reserve(expected) }
-  arena.add_first_of_batch(value, links, expected.cells, @region_limit)
+  expected = @forecast.provide(slot, edit arena)
+  arena.add_first_of_batch(value, links, expected, @region_limit)
 }
 
 // Lists a region's objects, including those that were copied into it, but not its children's.

@@ -61,3 +61,21 @@ test "a region takes objects between the copies that come into it" {
   expect heap.objects(parent) == all
   for n, object in all { expect heap.get(object) == n }
 }
+
+test "a region that's handed the last one's lists has none of its values or links" {
+  var heap = RegionHeap<Text>.new()
+  outside = heap.allocate(heap.open(heap.root()), "outside")
+  for size in [5, 5, 3, 8] {
+    region = heap.open(heap.root())
+    objects = List.filled_by(size, n => heap.allocate(region, "{n} of {size}", links: 2))
+    expect heap.objects(region) == objects
+    for n, object in objects {
+      expect heap.get(object) == "{n} of {size}"
+      expect heap.follow(object, 0) is none and heap.follow(object, 1) is none
+      heap.link(object, 0, object)
+      heap.link(object, 1, outside)
+    }
+
+    expect heap.close(region) == :freed and heap.visit_count(outside.region) == 0
+  }
+}
