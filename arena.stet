@@ -119,9 +119,9 @@ pub inline fn Arena.reserve_for_copy(edit self, links: Size) {
   @reserve(Extent { objects: next_step(@values.size + 1), cells: next_step(@cell_count() + links) })
 }
 
-// Rounds up to one of four steps between two powers of two.
+// Rounds up to one of eight steps between two powers of two.
 inline fn next_step(size: Size) -> Size {
-  step_bits = max(u64(size).bit_width() - 3, 3)
+  step_bits = max(u64(size).bit_width() - 4, 3)
   ((size + (1 << step_bits) - 1) >> step_bits) << step_bits
 }
 

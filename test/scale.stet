@@ -11,6 +11,7 @@ const many_regions = 1_000_000
 
 fn main() {
   one_large_region()
+  past_a_billion()
   large_copy()
   short_requests()
   crossing_links()
@@ -76,6 +77,32 @@ fn one_large_region() {
 
   timed("free that region, for each object", many_objects, () => heap.release(variable))
   ensure(heap.state(region) == :freed, "the large region is freed")
+}
+
+data Blank {}
+
+// A cell can't hold an index this high, so these links are kept elsewhere.
+fn past_a_billion() {
+  var heap = RegionHeap<Blank>.new()
+  places = [heap.root(), heap.open(heap.root())]
+  timed("allocate an object with no value or links", 2 << 30, () => {
+    for region in places {
+      for _ in 0..1 << 30 { _ = heap.allocate(region, Blank {}) }
+    }
+  })
+
+  [in_root, first, second] = [0, 1, 1].map(n => heap.allocate(places[n], Blank {}, links: 2)) else {
+    panic("there are three")
+  }
+
+  heap.link(first, 0, second)
+  heap.link(second, 1, in_root)
+  heap.link(in_root, 0, first)
+  ensure(heap.follow(first, 0) == second and heap.follow(second, 1) == in_root, "they're linked")
+  ensure(heap.close(places[1], budget: 2) == :copied(2), "both are copied")
+  copied = heap.follow(in_root, 0) else panic("the link follows the copy")
+  next = heap.follow(copied, 0) else panic("the copy keeps its link")
+  ensure(next.region == heap.root() and heap.follow(next, 1) == in_root, "the copy is whole")
 }
 
 fn large_copy() {
