@@ -22,7 +22,7 @@ pub const empty_cell = Cell { bits: number_limit }
 pub const wide = Cell { bits: later_base + number_limit }
 
 pub inline fn Cell.of(link: Link) -> Cell? {
-  tested claim if result is some(cell) { cell.link() == link }
+  claim if result is some(cell) { cell.link() == link }
 
   match link {
     :empty => empty_cell

@@ -29,8 +29,8 @@ pub fn RegionHeap.state(self, region: Region) -> State {
 // inside, those are copied to the parent, and otherwise it waits. To try a waiting region with
 // another budget, close it again.
 pub fn RegionHeap.close(edit self, region: Region, budget: Size = 0) -> Outcome fails Problem {
-  tested claim succeeds == (old self).can_close(region)
-  tested claim if fails { identical(self, old self) }
+  claim succeeds == (old self).can_close(region)
+  claim if fails { identical(self, old self) }
 
   @close_together([region], budget)
 }
@@ -40,18 +40,21 @@ pub fn RegionHeap.close(edit self, region: Region, budget: Size = 0) -> Outcome 
 // each object is copied to its region's nearest ancestor that the request doesn't cover.
 pub fn RegionHeap.close_together(edit self, regions: [Region], budget: Size = 0) -> Outcome
     fails Problem {
-  tested claim succeeds == regions.all(region => (old self).can_close(region))
-  tested claim if fails { identical(self, old self) }
-  tested claim if succeeds and result is :copied(count) { count <= budget }
+  claim succeeds == regions.all(region => (old self).can_close(region))
+  claim if fails { identical(self, old self) }
+  claim if succeeds and result is :copied(count) { count <= budget }
 
-  // A cell's fields are private, so there's no other way to see where a link points.
-  tested claim if succeeds and result is :freed { Cell.link never called }
+  // A cell's fields are private, so these are the only ways to see where a link points.
+  claim if succeeds and result is :freed {
+    Cell.link never called and Cell.local_index never called
+  }
 
   // Unless the outcome is a copy, no object moves and no link or variable is changed.
-  tested claim if succeeds and result is not :copied(_) {
+  claim if succeeds and result is not :copied(_) {
     Arena.remove never called
-      and Arena.add never called
+      and Arena.push never called
       and Arena.set_link never called
+      and Arena.try_store never called
       and Graph.move_hold never called
       and Graph.retarget never called
   }
@@ -61,14 +64,14 @@ pub fn RegionHeap.close_together(edit self, regions: [Region], budget: Size = 0)
   }
 
   if regions is [region] and @graph.remove_if_unvisited(region.slot) {
-    seal(edit @arenas, region.slot, edit @forecast)
-    vacate(edit @arenas, region.slot, edit @forecast, edit @vacant_slots)
+    seal(edit @arenas[region.slot], region.slot, edit @forecast)
+    vacate(edit @arenas[region.slot], region.slot, edit @forecast, edit @vacant_slots)
     @free_unreachable()
     return :freed
   }
 
   for region in regions {
-    @graph.start_waiting(region.slot, slot => seal(edit @arenas, slot, edit @forecast))
+    @graph.start_waiting(region.slot, slot => seal(edit @arenas[slot], slot, edit @forecast))
   }
 
   @free_unreachable()
@@ -93,10 +96,10 @@ pub fn RegionHeap.close_together(edit self, regions: [Region], budget: Size = 0)
 }
 
 // Stops a region from taking objects.
-inline fn seal<T: Owned>(edit arenas: [Arena<T>], slot: Slot, edit forecast: Forecast<T>) {
-  arenas[slot].ready_for = 0
-  if forecast.latest == slot { forecast.review(edit arenas) }
-  forecast.note_closed(arenas[slot])
+inline fn seal<T: Owned>(edit arena: Arena<T>, slot: Slot, edit forecast: Forecast<T>) {
+  arena.ready_for = 0
+  if forecast.latest == slot { forecast.review(edit arena) }
+  forecast.note_closed(arena)
 }
 
 // Each call that may have removed a border ends with this.
@@ -105,17 +108,19 @@ inline fn RegionHeap.free_unreachable(edit self) {
 }
 
 fn RegionHeap.settle(edit self) {
+  claim @generations_only_grew_since(old self)
+
   hint.no_inline()
-  @graph.settle(slot => vacate(edit @arenas, slot, edit @forecast, edit @vacant_slots))
+  @graph.settle(slot => vacate(edit @arenas[slot], slot, edit @forecast, edit @vacant_slots))
 }
 
 inline fn vacate<T: Owned>(
-  edit arenas: [Arena<T>],
+  edit arena: Arena<T>,
   slot: Slot,
   edit forecast: Forecast<T>,
   edit vacant_slots: List<Slot>,
 ) {
-  forecast.salvage(slot, edit arenas[slot])
-  arenas[slot].free()
-  if arenas[slot].generation < last_generation { vacant_slots.push(slot) }
+  forecast.salvage(slot, edit arena)
+  arena.free()
+  if arena.generation < last_generation { vacant_slots.push(slot) }
 }

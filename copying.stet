@@ -13,7 +13,7 @@ type CopyPlan {
 }
 
 fn RegionHeap.plan_copy(self, take group: Group, budget: Size) -> CopyPlan fails Refusal {
-  tested claim if succeeds { result.reached.size() <= budget }
+  claim if succeeds { result.reached.size() <= budget }
 
   entrances = @graph.entrances(group)
   var reached = Numbering.new()
@@ -39,7 +39,7 @@ fn RegionHeap.trace(
   budget: Size,
   edit reached: Numbering,
 ) -> Bool {
-  tested claim result == (reached.size() <= budget)
+  claim result == (reached.size() <= budget)
 
   var next = reached.size()
   reached.add(start.key())
@@ -90,6 +90,8 @@ fn RegionHeap.refusal(self, reason: Reason, entrances: [Entrance], arrival: Arri
 
 // This leaves the group with no visits, so it's then freed by the same rule as any other region.
 fn RegionHeap.copy_out(edit self, plan: CopyPlan) {
+  claim @generations_only_grew_since(old self)
+
   copies = @move_values(plan)
   for number, key in plan.reached.keys {
     (from, to) = (Place.of_key(key), copies[number])

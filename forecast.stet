@@ -20,12 +20,12 @@ pub type Forecast<T: Owned> {
 
 pub fn Forecast.new() -> Forecast<T> { Forecast {} }
 
-// Takes the extent that the latest region has reached as the guess for the next. If its own guess
+// Takes the extent of the latest region's arena as the guess for the next region. If its own guess
 // was far too high, that's taken back, so no more than one small region is ever oversized.
-pub inline fn Forecast.review(edit self, edit arenas: [Arena<T>]) {
-  slot = @latest.take() else return
-  extent = arenas[slot].extent()
-  if @guess.objects > 2 * extent.objects or @guess.cells > 2 * extent.cells { arenas[slot].trim() }
+pub inline fn Forecast.review(edit self, edit arena: Arena<T>) {
+  slot = @latest.take()
+  extent = arena.extent()
+  if @guess.objects > 2 * extent.objects or @guess.cells > 2 * extent.cells { arena.trim() }
   is_small = extent.objects < large_size and extent.cells < 4 * large_size
   is_filled = extent.objects >= @guess.objects and extent.cells >= @guess.cells
   @guess = if is_small { extent } else { Extent {} }

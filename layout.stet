@@ -55,7 +55,7 @@ pub inline fn Layout.cell_of(self, object: u32, link: Int) -> u64? {
 pub inline fn Layout.tail_cell_of(self, object: u32, link: Int) -> u64? {
   if link < 0 { return none }
   if link < @only_width { return u64(object) * @only_width + u64(link) }
-  if object < @tail.first_object or link >= @tail.width { return none }
+  if @only_width != 0 or object < @tail.first_object or link >= @tail.width { return none }
   @tail.start_of(object) + u64(link)
 }
 

@@ -22,8 +22,6 @@ const last_generation: u32 = 0xffff_ffff
 pub type Region { slot: Slot, generation: u32 }
 Region is Equal
 
-const root_region = Region { slot: root_slot, generation: 0 }
-
 // Refers to an object. A Ref isn't counted, so it doesn't keep a region alive. A Variable does.
 // An object that's copied out gets a new Ref, which isn't equal to its old one.
 pub type Ref { pub readonly region: Region, index: u32 }
@@ -50,12 +48,6 @@ pub type RegionHeap<T: Owned> {
   // Only tests lower this, since a full region takes tens of gigabytes.
   region_limit: Size = arena.max_size,
 }
-  // An arena is only ready for objects that its region can take.
-  tested claim every slot, arena in @arenas {
-    arena.values.size >= arena.ready_for
-      or @can_take(u32(slot), arena.ready_for - arena.values.size)
-  }
-
   // No place goes back to an earlier generation, so a handle that has expired stays that way.
   claim every pub method except [get] { @generations_only_grew_since(old self) }
 
@@ -68,13 +60,13 @@ pub fn RegionHeap.new() -> RegionHeap<T> {
 }
 
 // Returns the region that all others are nested in. It lasts as long as the heap.
-pub fn RegionHeap.root(self) -> Region { root_region }
+pub fn RegionHeap.root(self) -> Region { Region { slot: root_slot, generation: 0 } }
 
 // Opens a new region inside another.
 pub fn RegionHeap.open(edit self, parent: Region) -> Region fails Problem {
-  tested claim succeeds == ((old self).state(parent) == :open)
-  tested claim if fails { identical(self, old self) }
-  tested claim if succeeds { not (old self).region_expired(result) }
+  claim succeeds == ((old self).state(parent) == :open)
+  claim if fails { identical(self, old self) }
+  claim if succeeds { not (old self).region_expired(result) }
 
   @add_region(@open_slot_of(parent))
 }
@@ -87,10 +79,14 @@ pub fn RegionHeap.parent(self, region: Region) -> Region? fails Problem {
 // Adds an object with the given number of links, which start empty.
 pub inline fn RegionHeap.allocate(edit self, region: Region, take value: T, links: Size = 0) -> Ref
     fails Problem {
-  tested claim succeeds
-    == ((old self).state(region) == :open and (old self).has_room(region, links))
-  tested claim if fails { identical(self, old self) }
-  tested claim if succeeds {
+  spec can_allocate = (old self).state(region) == :open and (old self).has_room(region, links)
+
+  claim if can_allocate { succeeds }
+
+  // That no arena is ever overprepared is only tested.
+  claim if succeeds and not (old self).is_overprepared(region.slot) { can_allocate }
+  claim if fails { identical(self, old self) }
+  claim if succeeds {
     not (old self).has(result) and not (old self).region_expired(result.region)
   }
 
@@ -109,7 +105,10 @@ fn RegionHeap.add_object(edit self, region: Region, take value: T, links: Size) 
   if @arenas[slot].can_chop(links, @region_limit) { return @arenas[slot].chop(value, links) }
   if not @arenas[slot].has_room(1, links, @region_limit) { fail :region_full(region) }
 
-  if @arenas[slot].values.is_empty() { @forecast.review(edit @arenas) }
+  if @arenas[slot].values.is_empty() and @forecast.latest is some(latest) {
+    @forecast.review(edit @arenas[latest])
+  }
+
   edit arena = @arenas[slot]
   expected = @forecast.provide(slot, edit arena)
   arena.add_first_of_batch(value, links, expected, @region_limit)
@@ -152,8 +151,8 @@ fn RegionHeap.follow_slowly(self, object: Ref, link: Int) -> Ref? fails Problem 
 
 // Points a link at an object in any region, in place of whatever it pointed at.
 pub inline fn RegionHeap.link(edit self, object: Ref, link: Int, target: Ref) fails Problem {
-  tested claim succeeds == ((old self).has_link(object, link) and (old self).has(target))
-  tested claim if fails { identical(self, old self) }
+  claim succeeds == ((old self).has_link(object, link) and (old self).has(target))
+  claim if fails { identical(self, old self) }
 
   if not @try_link(object, link, target) {
     hint.cold_path()
@@ -171,7 +170,12 @@ inline fn RegionHeap.try_link(edit self, object: Ref, link: Int, target: Ref) ->
       and arena.try_store(object.index, link, Cell.local(target.index))
   }
 
-  if target.region != root_region or target.index >= @arenas[root_slot].values.size { return false }
+  if target.region.slot != root_slot { return false }
+  root = @arenas[root_slot]
+  if root.generation != target.region.generation or target.index >= root.values.size {
+    return false
+  }
+
   edit arena = @arena_of(object.region) else return false
   arena.try_store(object.index, link, Cell.root(target.index))
 }
@@ -194,8 +198,8 @@ fn RegionHeap.link_slowly(edit self, object: Ref, link: Int, target: Ref) fails 
 
 // Empties a link.
 pub fn RegionHeap.unlink(edit self, object: Ref, link: Int) fails Problem {
-  tested claim succeeds == (old self).has_link(object, link)
-  tested claim if fails { identical(self, old self) }
+  claim succeeds == (old self).has_link(object, link)
+  claim if fails { identical(self, old self) }
 
   cell = @cell_of(object, link)
   @overwrite(object.region.slot, cell, :empty)
@@ -289,13 +293,23 @@ fn RegionHeap.uncount(edit self, slot: Slot, spot: Spot) {
 spec fn RegionHeap.has_room(self, region: Region, links: Int) -> Bool {
   region.slot < @arenas.size
     and @arenas[region.slot].values.size + 1 <= @region_limit
-    and @arenas[region.slot].cell_count() + links <= @region_limit
+    and @cells_in(region.slot) + links <= @region_limit
 }
 
-spec fn RegionHeap.can_take(self, slot: Slot, objects: Int) -> Bool {
-  @graph.state(slot) == :open
-    and @arenas[slot].values.size + objects <= @region_limit
-    and @arenas[slot].cell_count() + objects * @arenas[slot].layout.tail.width <= @region_limit
+spec fn RegionHeap.cells_in(self, slot: Slot) -> Int {
+  arena = @arenas.get(slot) else return 0
+  tail = arena.layout.tail
+  tail.first_cell + (arena.values.size - tail.first_object) * tail.width
+}
+
+// An arena is overprepared if it has cells, or is ready for an object, that its region can't take.
+spec fn RegionHeap.is_overprepared(self, slot: Slot) -> Bool {
+  arena = @arenas.get(slot) else return false
+  if arena.cells.size > @region_limit { return true }
+  arena.values.size < arena.ready_for
+    and not (@graph.state(slot) == :open
+      and arena.values.size < @region_limit
+      and @cells_in(slot) + arena.layout.tail.width <= @region_limit)
 }
 
 spec fn RegionHeap.has_link(self, object: Ref, link: Int) -> Bool {

@@ -1,3 +1,5 @@
+import random
+
 test "an object keeps its value, which can be changed in place" {
   var heap = RegionHeap<Text>.new()
   object = heap.allocate(heap.root(), "draft")
@@ -185,4 +187,32 @@ test "a region takes objects up to its limit and no further" {
   (links, fits) = each((0, 50), (1, 50), (3, 16))
   for n in 0..fits { _ = heap.allocate(heap.root(), n, links) }
   expect heap.allocate(heap.root(), 0, links) fails :region_full(_)
+}
+
+test "a region takes an object exactly when it's open and has room" (seed: u32) {
+  var heap = RegionHeap<Int>.new(), rng = random.new(seed), regions: List<Region> = [heap.root()]
+  limit = 1 + rng.below(30)
+  heap.region_limit = limit
+  var links: Size = 0
+  for _ in 0..200 {
+    region = regions[rng.below(regions.size)]
+    state = heap.state(region)
+    objects = if state == :freed { List<Ref>() } else { heap.objects(region) }
+    match rng.below(16) {
+      0 => if state == :open { regions.push(heap.open(region)) }
+      1 => if objects.last() is some(object) { _ = heap.hold(object) }
+      2 => if state != :freed and region != heap.root() { _ = heap.close(region, rng.below(2)) }
+      3..=6 => links = rng.below(4)
+      else => if state == :freed {
+        expect heap.allocate(region, 0, links) fails :region_gone(_)
+      } else if state == :waiting {
+        expect heap.allocate(region, 0, links) fails :region_waiting(_)
+      } else if objects.size == limit
+          or objects.sum(each => heap.link_count(each)) + links > limit {
+        expect heap.allocate(region, 0, links) fails :region_full(_)
+      } else {
+        expect heap.link_count(heap.allocate(region, 0, links)) == links
+      }
+    }
+  }
 }

@@ -9,9 +9,9 @@ Variable is Equal
 
 // Makes a variable that points at an object. It lasts until it's released.
 pub fn RegionHeap.hold(edit self, object: Ref) -> Variable fails Problem {
-  tested claim succeeds == (old self).has(object)
-  tested claim if fails { identical(self, old self) }
-  tested claim if succeeds { not (old self).variable_expired(result) }
+  claim succeeds == (old self).has(object)
+  claim if fails { identical(self, old self) }
+  claim if succeeds { not (old self).variable_expired(result) }
 
   if not @has(object) { fail :object_gone(object) }
   number = @vacant_variables.pop() else @add_variable()
@@ -26,8 +26,8 @@ pub fn RegionHeap.target(self, variable: Variable) -> Ref fails Problem {
 
 // Points a variable at another object.
 pub fn RegionHeap.assign(edit self, variable: Variable, object: Ref) fails Problem {
-  tested claim succeeds == ((old self).has_variable(variable) and (old self).has(object))
-  tested claim if fails { identical(self, old self) }
+  claim succeeds == ((old self).has_variable(variable) and (old self).has(object))
+  claim if fails { identical(self, old self) }
 
   number = @number_of(variable)
   if not @has(object) { fail :object_gone(object) }
@@ -37,9 +37,9 @@ pub fn RegionHeap.assign(edit self, variable: Variable, object: Ref) fails Probl
 
 // Ends a variable.
 pub fn RegionHeap.release(edit self, variable: Variable) fails Problem {
-  tested claim succeeds == (old self).has_variable(variable)
-  tested claim if fails { identical(self, old self) }
-  tested claim if succeeds { @variable_expired(variable) }
+  claim succeeds == (old self).has_variable(variable)
+  claim if fails { identical(self, old self) }
+  claim if succeeds { @variable_expired(variable) }
 
   number = @number_of(variable)
   @graph.release(number)
