@@ -34,3 +34,7 @@ None.
 - If a parent has no room for all its copies, nothing moves, and the refusal says `:parent_full`.
 - A value is moved and not duplicated when its object is copied out, so it may be of a unique type.
 - An object's memory is given back only with its region, so what's copied to the root stays there.
+- The heap keeps its records of regions, variables and crossing links for reuse, along with the lists
+  of at most one small freed region. It reserves room for a new region by the size of earlier ones.
+- If several visits or chains would explain a wait, I may be told of any of them. Which number a new
+  region prints with, after several were freed at once, isn't fixed either.

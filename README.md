@@ -78,23 +78,35 @@ A misuse, such as a handle to something that's gone, fails with a `Problem` that
 sentence. A region holds up to 2^32 - 1 objects, and as many links.
 
 ## What it costs
-An object takes 8 bytes beside its value, a link 8, a link between regions 8 more, and a region a few
-hundred. These times are from test/scale.stet, on one x86-64 core with Int values.
+A link takes 4 bytes, and about 10 more if it leads to another region that isn't the root. A region
+takes a few hundred. An object takes nothing beside its value and links if it's in its region's first
+or last run of objects with one link count, and otherwise 4 bytes. Allocating and linking are quickest
+in the last run. These times are from test/scale.stet, on one x86-64 core with Int values.
 
 | | |
 |-|-|
-| Allocate an object and link it | 5 ns, or 30 ns in memory that's new to the machine |
+| Allocate an object and link it | 4 ns, or up to 30 ns in memory that's new to the machine |
 | Follow a link | 4 ns |
-| Point a link at another region | 40 ns |
-| Open a region, add 20 objects and close it | 110 ns |
+| Point a link at another region | 35 ns |
+| Open a region, add 20 objects and close it | 90 ns |
 | Free a region of 10 million objects | 2 ms, to return the memory |
-| Refuse a budget of 10 in that region | 250 ns |
-| Copy an object out | 170 ns |
+| Refuse a budget of 10 in that region | 220 ns |
+| Copy an object out, as one of a million | 150 ns |
+| Move the only variable along a million waiting regions that link both ways | 45 ns a step |
 
 Closing takes a step for each region and for each region that it has links with, and drops the values
 if they own memory. If it's visited, it also goes over the visits and at most `budget` objects.
-Taking away the link that kept a waiting region starts a search for another, which is usually a few
-steps, and at worst covers the borders of all waiting regions (keepers.stet).
+Taking away the link or variable that kept a waiting region starts a search for another, which is
+usually a few steps, and at worst covers the borders of all waiting regions (keepers.stet). Counting
+or listing the root's visits takes a step for each of the most regions that there have ever been.
+
+bench/ has three whole jobs. Build it with `stet build bench/main.stet -o tmp/bench`.
+
+| `tmp/bench` | Job | Time | Memory |
+|-|-|-|-|
+| `server 2000000` | Requests of 200 objects, some copied out and some left waiting | 2 to 3 s | 70 MB |
+| `compiler 100` | Modules of two linked regions, each with a million objects | 3 to 4 s | 50 MB |
+| `editor 300` | Undo histories of 20,000 waiting regions, built, walked and freed | 2 to 3 s | 12 MB |
 
 ## What's proved, and what's tested
 These are proved, for a heap of Int and calls that return. The first three are proved of
@@ -104,6 +116,9 @@ These are proved, for a heap of Int and calls that return. The first three are p
 - The count in `:copied` is never over the budget. That it's the right count is only tested.
 - A call that changes the heap succeeds exactly when its handles and link number are valid, and its
   region is open, has room or isn't the root, as the call requires. If it fails, nothing changes.
+  One part of that is only tested: that `allocate` always refuses a region that isn't open or has no
+  room. Its quick path trusts a count that was worked out earlier. Where an object's links are kept,
+  and so how many it has, is only tested too.
 - `hold` never returns the handle of a variable that's been released, and `allocate` never returns
   that of an object that's still there.
 - Once the heap has marked a region as gone, `open` never returns its handle again, nor `allocate` that
@@ -113,6 +128,7 @@ The rest is only tested, including that no region is freed while something point
 each is freed as early as it can be, that copies keep their shape, that old handles find nothing, that
 handles are always equal exactly when they name the same thing, and that explanations are true.
 tests/agreement.tests checks those after every step against a plain heap that scans all its links.
+tests/tangles.tests checks which regions survive in larger tangles of waiting ones.
 Indexes and sums are checked at run time, and panic if they're wrong.
 
 test/importer.sh runs the tests in tests/ again from a separate program that has added the package. It

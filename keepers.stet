@@ -158,7 +158,7 @@ inline fn Graph.anchored_visitor(self, slot: Slot) -> BorderId? {
 
 // A loose region that finds no keeper lets go of those that it keeps, and they look in their turn.
 // Once one of them is safe, it may save those that looked before it, and so stop the rest from
-// being let go. They look again each time that the search has doubled, which at most doubles it.
+// being let go. They only look again each time that the search has doubled, to keep that cheap.
 fn Graph.find_keepers(edit self) {
   var looked = 0, second_look_at = 2, any_is_safe = false
   while looked < @loose.size {
