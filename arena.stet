@@ -1,7 +1,6 @@
 // The memory of one region: its values in one list, and all their links in another. Freeing a
 // region drops the two lists without reading the links.
 
-import hint
 import ./cell { Cell, Link }
 import ./layout { Layout, Row }
 
@@ -175,12 +174,10 @@ pub inline fn Arena.set_link(edit self, at: u32, link: Link) {
 }
 
 fn Arena.wide_link_at(self, at: u32) -> Link {
-  hint.no_inline()
   @wide_links?.get(at) else panic("a wide cell has its link in the map")
 }
 
 fn Arena.set_wide_link(edit self, at: u32, link: Link) {
-  hint.no_inline()
   var links = @wide_links.take() else Box.of(Map<u32, Link>())
   links[at] = link
   @wide_links = links

@@ -110,7 +110,6 @@ inline fn RegionHeap.free_unreachable(edit self) {
 fn RegionHeap.settle(edit self) {
   claim @generations_only_grew_since(old self)
 
-  hint.no_inline()
   @graph.settle(slot => vacate(edit @arenas[slot], slot, edit @forecast, edit @vacant_slots))
 }
 

@@ -4,7 +4,6 @@ pub module
 
 part closing, copying, explaining, variables
 
-import hint
 import ./arena { Arena }
 import ./cell { Cell, Link, empty_cell, number_limit }
 import ./crossings { Spot }
@@ -94,13 +93,11 @@ pub inline fn RegionHeap.allocate(edit self, region: Region, take value: T, link
     return Ref { region, index: arena.push(value) }
   }
 
-  hint.cold_path()
   Ref { region, index: @add_object(region, value, links) }
 }
 
 fn RegionHeap.add_object(edit self, region: Region, take value: T, links: Size) -> u32
     fails Problem {
-  hint.no_inline()
   slot = @open_slot_of(region)
   if @arenas[slot].can_chop(links, @region_limit) { return @arenas[slot].chop(value, links) }
   if not @arenas[slot].has_room(1, links, @region_limit) { fail :region_full(region) }
@@ -145,7 +142,6 @@ pub inline fn RegionHeap.follow(self, object: Ref, link: Int) -> Ref? fails Prob
 }
 
 fn RegionHeap.follow_slowly(self, object: Ref, link: Int) -> Ref? fails Problem {
-  hint.no_inline()
   @ref_at(try @target_of(object.region.slot, @cell_of(object, link)))
 }
 
@@ -154,10 +150,7 @@ pub inline fn RegionHeap.link(edit self, object: Ref, link: Int, target: Ref) fa
   claim succeeds == ((old self).has_link(object, link) and (old self).has(target))
   claim if fails { identical(self, old self) }
 
-  if not @try_link(object, link, target) {
-    hint.cold_path()
-    @link_slowly(object, link, target)
-  }
+  if not @try_link(object, link, target) { @link_slowly(object, link, target) }
 }
 
 // Makes most valid links that nothing has to record, and otherwise returns false. This is copied
@@ -189,7 +182,6 @@ inline fn RegionHeap.arena_of(self, region: Region) -> edit Arena<T>? {
 }
 
 fn RegionHeap.link_slowly(edit self, object: Ref, link: Int, target: Ref) fails Problem {
-  hint.no_inline()
   cell = @cell_of(object, link)
   if not @has(target) { fail :object_gone(target) }
   @point(object.region.slot, cell, target.place())
@@ -261,7 +253,6 @@ inline fn RegionHeap.point(edit self, slot: Slot, cell: u32, target: Place) {
 }
 
 fn RegionHeap.repoint(edit self, slot: Slot, cell: u32, target: Place) {
-  hint.no_inline()
   if @arenas[slot].link_at(cell) is :crossing(spot) and @graph.target_of(spot).slot == target.slot {
     return @graph.retarget(spot, target.index)
   }
