@@ -1,17 +1,12 @@
 // The memory of one region: its values in one list, and all their links in another. Freeing a
 // region drops the two lists without reading the links.
 
-import ./cell { Cell, Link }
+import ./cell { Cell }
+import ./cells { Cells }
 import ./layout { Layout, Row }
 
 // The most objects that a region can hold, and the most links, since both are numbered by a u32.
 pub const max_size = 0xffff_ffff
-
-// The most cells that are emptied ahead of need, so that they're still in the cache when used.
-const max_spare_cells = 2048
-
-// Copying from here is quicker than filling.
-const empty_cells = [cell.empty_cell; max_spare_cells]
 
 // A region is large once it has this many objects.
 pub const large_size = 4096
@@ -25,11 +20,8 @@ pub data Arena<T: Owned> {
   ready_for: u32 = 0,
   values: List<T> = [],
   // Those past the last object's are empty.
-  cells: List<Cell> = [],
+  cells: Cells = Cells.new(),
   layout: Layout = Layout.new(),
-  // The links that don't fit in their cells, which takes a billion objects or borders. An entry
-  // means nothing once its cell has been overwritten.
-  wide_links: Box<Map<u32, Link>>? = none,
 }
 
 pub fn Arena.free(edit self) { self = Arena { generation: @generation + 1 } }
@@ -61,7 +53,7 @@ pub inline fn Arena.can_chop(self, links: Size, limit: Size) -> Bool {
   @layout.is_choppy(@values.size)
     and @values.size < limit
     and @values.size != large_size
-    and Int(@layout.tail.first_cell) + @layout.tail.width + links <= @cells.size
+    and Int(@layout.tail.first_cell) + @layout.tail.width + links <= @cells.size()
 }
 
 // Adds an object that `can_chop` allows, with no branch on its link count, and returns its index.
@@ -73,7 +65,7 @@ pub inline fn Arena.chop(edit self, take value: T, links: Size) -> u32 {
 
 // Adds any object, with empty links, and returns its index.
 pub inline fn Arena.add(edit self, take value: T, links: Size) -> u32 {
-  @cells.grow_to(@cell_count() + links, cell.empty_cell)
+  @cells.grow_to(@cell_count() + links)
   @ready_for = 0
   @extend_layout(value, links)
 }
@@ -87,14 +79,14 @@ pub inline fn Arena.add_first_of_batch(
   limit: Size,
 ) -> u32 {
   needed = @cell_count() + links
-  if @cells.size < needed {
+  if @cells.size() < needed {
     wanted = min(if expected >= needed { expected } else { 2 * needed }, limit)
-    @cells.extend(empty_cells.first_items(wanted - @cells.size))
-    @cells.grow_to(needed, cell.empty_cell)
+    @cells.add_spares(wanted - @cells.size())
+    @cells.grow_to(needed)
   }
 
   index = @extend_layout(value, links)
-  room = if links == 0 { limit } else { @values.size + u32(@cells.size - needed) / u32(links) }
+  room = if links == 0 { limit } else { @values.size + u32(@cells.size() - needed) / u32(links) }
 
   // It stops short of the object that makes the region large, so that the heap sees that happen.
   @ready_for = u32(min(room, if index < large_size { min(large_size, limit) } else { limit }))
@@ -109,7 +101,7 @@ inline fn Arena.extend_layout(edit self, take value: T, links: Size) -> u32 {
 // Allocates for a region that's expected to reach some extent.
 pub inline fn Arena.reserve(edit self, extent: Extent) {
   @values.reserve_exact(max(extent.objects - @values.size, 0))
-  @cells.reserve_exact(max(extent.cells - @cells.size, 0))
+  @cells.reserve(extent.cells)
 }
 
 // Allocates for one more object in smaller steps than a list takes by itself. That suits a region
@@ -128,8 +120,7 @@ inline fn next_step(size: Size) -> Size {
 pub fn Arena.trim(edit self) {
   @ready_for = 0
   @values.shrink_to_fit()
-  @cells.truncate(@cell_count())
-  @cells.shrink_to_fit()
+  @cells.trim(@cell_count())
 }
 
 // Takes a value out of a region that's about to be freed. Higher indexes are no longer valid,
@@ -155,8 +146,8 @@ pub fn Arena.owner_of(self, at: u32) -> (u32, Int) {
 pub inline fn Arena.try_store(edit self, object: u32, link: Int, packed: Cell) -> Bool {
   if object >= @values.size { return false }
   at = @layout.tail_cell_of(object, link) else return false
-  if at >= u64(@cells.size) or not @cells[Int(at)].is_plain() { return false }
-  @cells[Int(at)] = packed
+  if at >= u64(@cells.size()) or not @cells.at(Int(at)).is_plain() { return false }
+  @cells.set(Int(at), packed)
   true
 }
 
@@ -164,22 +155,5 @@ pub inline fn Arena.try_store(edit self, object: u32, link: Int, packed: Cell) -
 pub inline fn Arena.try_load(self, object: u32, link: Int) -> Cell? {
   if object >= @values.size { return none }
   at = try @layout.cell_of(object, link)
-  if at < u64(@cells.size) { @cells[Int(at)] } else { none }
-}
-
-pub inline fn Arena.link_at(self, at: u32) -> Link { @cells[at].link() else @wide_link_at(at) }
-
-pub inline fn Arena.set_link(edit self, at: u32, link: Link) {
-  if Cell.of(link) is some(packed) { @cells[at] = packed } else { @set_wide_link(at, link) }
-}
-
-fn Arena.wide_link_at(self, at: u32) -> Link {
-  @wide_links?.get(at) else panic("a wide cell has its link in the map")
-}
-
-fn Arena.set_wide_link(edit self, at: u32, link: Link) {
-  var links = @wide_links.take() else Box.of(Map<u32, Link>())
-  links[at] = link
-  @wide_links = links
-  @cells[at] = cell.wide
+  if at < u64(@cells.size()) { @cells.at(Int(at)) } else { none }
 }

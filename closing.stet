@@ -44,19 +44,18 @@ pub fn RegionHeap.close_together(edit self, regions: [Region], budget: Size = 0)
   claim if fails { identical(self, old self) }
   claim if succeeds and result is :copied(count) { count <= budget }
 
-  // A cell's fields are private, so these are the only ways to see where a link points.
-  claim if succeeds and result is :freed {
-    Cell.link never called and Cell.local_index never called
-  }
+  // A close that frees reads no link, and no record of one that crosses a border.
+  claim if succeeds and result is :freed { Cells.at never called and Crossings.find never called }
 
   // Unless the outcome is a copy, no object moves and no link or variable is changed.
   claim if succeeds and result is not :copied(_) {
     Arena.remove never called
       and Arena.push never called
-      and Arena.set_link never called
-      and Arena.try_store never called
+      and Cells.set never called
       and Graph.move_hold never called
       and Graph.retarget never called
+      and identical(@graph.holds, old @graph.holds)
+      and @variable_generations == old @variable_generations
   }
 
   for region in regions {
@@ -108,6 +107,7 @@ inline fn RegionHeap.free_unreachable(edit self) {
 }
 
 fn RegionHeap.settle(edit self) {
+  claim never uses Cells.at
   claim @generations_only_grew_since(old self)
 
   @graph.settle(slot => vacate(edit @arenas[slot], slot, edit @forecast, edit @vacant_slots))

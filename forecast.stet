@@ -2,7 +2,7 @@
 // handed on from the last one while they're still in the cache. A wrong guess changes no answer.
 
 import ./arena { Arena, Extent, large_size }
-import ./cell { Cell }
+import ./cells { Cells }
 
 // How many closed large regions are remembered.
 const max_remembered = 4
@@ -14,7 +14,7 @@ pub type Forecast<T: Owned> {
   // A region whose lists suit the guess, and those lists once it's been freed.
   donor: u32? = none,
   spare_values: List<T> = [],
-  spare_cells: List<Cell> = [],
+  spare_cells: Cells = Cells.new(),
   closed_large: List<Extent> = [],
 }
 
@@ -37,9 +37,8 @@ pub inline fn Forecast.salvage(edit self, slot: u32, edit arena: Arena<T>) {
   if @donor != slot { return }
   @donor = none
   swap(edit @spare_values, edit arena.values)
-  swap(edit @spare_cells, edit arena.cells)
   @spare_values.clear()
-  @spare_cells.clear()
+  @spare_cells.take_memory(edit arena.cells)
 }
 
 pub inline fn Forecast.note_closed(edit self, arena: Arena<T>) {
@@ -55,7 +54,7 @@ pub inline fn Forecast.provide(edit self, slot: u32, edit arena: Arena<T>) -> Si
   if not arena.values.is_empty() { return 0 }
   (@latest, @donor) = (slot, none)
   arena.values = @spare_values.take()
-  arena.cells = @spare_cells.take()
+  arena.cells.take_memory(edit @spare_cells)
   arena.reserve(@guess)
   @guess.cells
 }

@@ -50,7 +50,7 @@ pub type Graph {
   by_target: Rings = Rings.new(),
   // Finds a border by its source and target, unless it's the source's `to_parent` or a shortcut.
   border_ids: Map<(Slot, Slot), BorderId> = Map(),
-  holds: List<Place?> = [],
+  pub readonly holds: List<Place?> = [],
   by_place: Rings = Rings.new(),
   // Each region that has a keeper is a child of that border's source.
   keepers: Forest = Forest.new(),

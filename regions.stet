@@ -6,7 +6,8 @@ part closing, copying, explaining, variables
 
 import ./arena { Arena }
 import ./cell { Cell, Link, empty_cell, number_limit }
-import ./crossings { Spot }
+import ./cells { Cells }
+import ./crossings { Crossings, Spot }
 import ./forecast { Forecast }
 import ./graph { Arrival, Entrance, Graph, Group, Place, Slot, root_slot }
 import ./numbering { Numbering }
@@ -150,6 +151,9 @@ pub inline fn RegionHeap.link(edit self, object: Ref, link: Int, target: Ref) fa
   claim succeeds == ((old self).has_link(object, link) and (old self).has(target))
   claim if fails { identical(self, old self) }
 
+  // It looks at the link that it changes, and not at those of the regions that it frees.
+  claim Cells.at.calls.size <= 4
+
   if not @try_link(object, link, target) { @link_slowly(object, link, target) }
 }
 
@@ -192,6 +196,7 @@ fn RegionHeap.link_slowly(edit self, object: Ref, link: Int, target: Ref) fails 
 pub fn RegionHeap.unlink(edit self, object: Ref, link: Int) fails Problem {
   claim succeeds == (old self).has_link(object, link)
   claim if fails { identical(self, old self) }
+  claim Cells.at.calls.size <= 1
 
   cell = @cell_of(object, link)
   @overwrite(object.region.slot, cell, :empty)
@@ -239,7 +244,7 @@ inline fn RegionHeap.cell_of(self, object: Ref, link: Int) -> u32 fails Problem 
 }
 
 inline fn RegionHeap.target_of(self, slot: Slot, cell: u32) -> Place? {
-  match @arenas[slot].link_at(cell) {
+  match @arenas[slot].cells.link_at(cell) {
     :empty => none
     :local(index) => Place { slot, index }
     :root(index) => Place { slot: root_slot, index }
@@ -248,12 +253,13 @@ inline fn RegionHeap.target_of(self, slot: Slot, cell: u32) -> Place? {
 }
 
 inline fn RegionHeap.point(edit self, slot: Slot, cell: u32, target: Place) {
-  if not @arenas[slot].cells[cell].is_plain() { return @repoint(slot, cell, target) }
-  @arenas[slot].set_link(cell, @new_link(slot, cell, target))
+  if not @arenas[slot].cells.at(cell).is_plain() { return @repoint(slot, cell, target) }
+  @arenas[slot].cells.set_link(cell, @new_link(slot, cell, target))
 }
 
 fn RegionHeap.repoint(edit self, slot: Slot, cell: u32, target: Place) {
-  if @arenas[slot].link_at(cell) is :crossing(spot) and @graph.target_of(spot).slot == target.slot {
+  if @arenas[slot].cells.link_at(cell) is :crossing(spot)
+      and @graph.target_of(spot).slot == target.slot {
     return @graph.retarget(spot, target.index)
   }
 
@@ -270,13 +276,15 @@ inline fn RegionHeap.new_link(edit self, slot: Slot, cell: u32, target: Place) -
 // Every change to a cell that isn't plain goes through here, so no border counts a link that's
 // gone.
 inline fn RegionHeap.overwrite(edit self, slot: Slot, cell: u32, link: Link) {
-  previous = @arenas[slot].link_at(cell)
-  @arenas[slot].set_link(cell, link)
+  previous = @arenas[slot].cells.link_at(cell)
+  @arenas[slot].cells.set_link(cell, link)
   if previous is :crossing(spot) { @uncount(slot, spot) }
 }
 
 fn RegionHeap.uncount(edit self, slot: Slot, spot: Spot) {
-  if @graph.remove_crossing(spot) is some(moved) { @arenas[slot].set_link(moved, :crossing(spot)) }
+  if @graph.remove_crossing(spot) is some(moved) {
+    @arenas[slot].cells.set_link(moved, :crossing(spot))
+  }
 }
 
 // The claims about when a call succeeds are written in these terms, which are never compiled.
@@ -296,7 +304,7 @@ spec fn RegionHeap.cells_in(self, slot: Slot) -> Int {
 // An arena is overprepared if it has cells, or is ready for an object, that its region can't take.
 spec fn RegionHeap.is_overprepared(self, slot: Slot) -> Bool {
   arena = @arenas.get(slot) else return false
-  if arena.cells.size > @region_limit { return true }
+  if arena.cells.size() > @region_limit { return true }
   arena.values.size < arena.ready_for
     and not (@graph.state(slot) == :open
       and arena.values.size < @region_limit

@@ -176,9 +176,9 @@ test "a small region that follows a large one doesn't stay oversized" {
   large = heap.open(heap.root())
   for n in 0..500 { _ = heap.allocate(large, n, links: 2) }
   small = heap.allocate(heap.open(heap.root()), 0, links: 2).region
-  expect heap.arenas[small.slot].cells.size == 1000
+  expect heap.arenas[small.slot].cells.size() == 1000
   _ = heap.allocate(heap.open(heap.root()), 0)
-  expect heap.arenas[small.slot].cells.size == 2
+  expect heap.arenas[small.slot].cells.size() == 2
 }
 
 test "a region takes objects up to its limit and no further" {

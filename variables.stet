@@ -28,6 +28,7 @@ pub fn RegionHeap.target(self, variable: Variable) -> Ref fails Problem {
 pub fn RegionHeap.assign(edit self, variable: Variable, object: Ref) fails Problem {
   claim succeeds == ((old self).has_variable(variable) and (old self).has(object))
   claim if fails { identical(self, old self) }
+  claim never uses Cells.at
 
   number = @number_of(variable)
   if not @has(object) { fail :object_gone(object) }
@@ -40,6 +41,7 @@ pub fn RegionHeap.release(edit self, variable: Variable) fails Problem {
   claim succeeds == (old self).has_variable(variable)
   claim if fails { identical(self, old self) }
   claim if succeeds { @variable_expired(variable) }
+  claim never uses Cells.at
 
   number = @number_of(variable)
   @graph.release(number)

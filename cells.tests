@@ -1,8 +1,8 @@
 import ./cell { number_limit }
 
 test "a link is kept whole, even if its number doesn't fit in a cell" {
-  var arena = Arena<Int> {}
-  _ = arena.add(0, 2)
+  var cells = Cells.new()
+  cells.grow_to(2)
   number = each(0, number_limit - 1, number_limit, number_limit + 1, u32.max_value())
   links: List<Link> = [
     :local(number),
@@ -14,7 +14,7 @@ test "a link is kept whole, even if its number doesn't fit in a cell" {
   ]
 
   for link in links {
-    arena.set_link(1, link)
-    expect arena.link_at(1) == link and arena.link_at(0) == :empty
+    cells.set_link(1, link)
+    expect cells.link_at(1) == link and cells.link_at(0) == :empty
   }
 }
