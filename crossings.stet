@@ -19,12 +19,14 @@ const unused = Crossing { cell: 0, object: 0 }
 // Every block but the newest is full.
 type Tally { count: u32 = 0, first: Crossing = unused, blocks: Ring = Ring {}, newest: u32 = 0 }
 
+type BlockOwner = border(BorderId) | nobody
+
 type Block { border: BorderId, links: [Crossing; block_size] }
 
 pub type Crossings {
   tallies: List<Tally> = [],
   blocks: List<Block> = [],
-  block_rings: Rings = Rings.new(),
+  block_rings: Rings<BlockOwner> = Rings.new(),
   vacant_blocks: Ring = Ring {},
 }
 
@@ -82,7 +84,12 @@ pub inline fn Crossings.remove(edit self, spot: Spot) -> u32? {
 // Forgets all of a border's links, without reading them.
 pub inline fn Crossings.clear(edit self, border: BorderId) {
   @tallies[border].count = 0
-  @block_rings.move_all(edit @tallies[border].blocks, edit @vacant_blocks)
+  @block_rings.move_all(
+    edit @tallies[border].blocks,
+    edit @vacant_blocks,
+    proof_only(:border(border)),
+    proof_only(:nobody),
+  )
 }
 
 // Goes through a border's links, and returns the first that passes a test.
@@ -105,7 +112,7 @@ pub inline fn Crossings.find(self, border: BorderId, test: fn(Crossing) -> Bool)
 
 fn Crossings.add_block(edit self, border: BorderId) {
   block = if @vacant_blocks.first is some(vacant) {
-    @block_rings.remove(edit @vacant_blocks, vacant)
+    @block_rings.remove(edit @vacant_blocks, vacant, proof_only(:nobody))
     @blocks[vacant].border = border
     vacant
   } else {
@@ -114,13 +121,13 @@ fn Crossings.add_block(edit self, border: BorderId) {
     u32(@blocks.size - 1)
   }
 
-  @block_rings.push(edit @tallies[border].blocks, block)
+  @block_rings.push(edit @tallies[border].blocks, block, proof_only(:border(border)))
   @tallies[border].newest = block
 }
 
 fn Crossings.remove_block(edit self, border: BorderId) {
   edit tally = @tallies[border]
-  @block_rings.remove(edit tally.blocks, tally.newest)
-  @block_rings.push(edit @vacant_blocks, tally.newest)
+  @block_rings.remove(edit tally.blocks, tally.newest, proof_only(:border(border)))
+  @block_rings.push(edit @vacant_blocks, tally.newest, proof_only(:nobody))
   if @block_rings.last(tally.blocks) is some(block) { tally.newest = block }
 }

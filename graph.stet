@@ -41,17 +41,20 @@ type Node {
   variable_count: u32 = 0,
 }
 
+// One of a region's two lists of incoming borders.
+type Side = from_open(Slot) | from_waiting(Slot)
+
 pub type Graph {
   nodes: List<Node> = [],
   pub readonly borders: List<Border> = [],
   crossings: Crossings = Crossings.new(),
   vacant_borders: List<BorderId> = [],
-  by_source: Rings = Rings.new(),
-  by_target: Rings = Rings.new(),
+  by_source: Rings<Slot> = Rings.new(),
+  by_target: Rings<Side> = Rings.new(),
   // Finds a border by its source and target, unless it's the source's `to_parent` or a shortcut.
   border_ids: Map<(Slot, Slot), BorderId> = Map(),
   pub readonly holds: List<Place?> = [],
-  by_place: Rings = Rings.new(),
+  by_place: Rings<Slot> = Rings.new(),
   // Each region that has a keeper is a child of that border's source.
   keepers: Forest = Forest.new(),
   // The waiting regions that have come loose since the last `settle`.
@@ -101,14 +104,8 @@ pub fn Graph.remove_crossing(edit self, spot: Spot) -> u32? {
   moved
 }
 
-// `change` mustn't add or remove a border.
-fn Graph.each_outgoing(edit self, slot: Slot, change: fn(edit Graph, BorderId)) {
-  ring = @nodes[slot].outgoing
-  var upcoming = ring.first
-  while upcoming is some(border) {
-    upcoming = @by_source.after(ring, border)
-    change(edit self, border)
-  }
+inline fn Graph.next_outgoing(self, slot: Slot, border: BorderId) -> BorderId? {
+  @by_source.after(@nodes[slot].outgoing, border)
 }
 
 fn Graph.leads_to_parent(self, border: BorderId) -> Bool {
@@ -152,14 +149,14 @@ fn Graph.add_border(edit self, source: Slot, target: Slot) -> BorderId {
   }
 
   @borders[id] = Border { source, target }
-  @by_source.push(edit @nodes[source].outgoing, id)
+  @by_source.push(edit @nodes[source].outgoing, id, proof_only(source))
   @join_target(id)
   id
 }
 
 fn Graph.remove_border(edit self, id: BorderId) {
   Border { source, target } = @borders[id]
-  @by_source.remove(edit @nodes[source].outgoing, id)
+  @by_source.remove(edit @nodes[source].outgoing, id, proof_only(source))
   @leave_target(id)
   if @nodes[source].to_parent == id {
     @nodes[source].to_parent = none
@@ -176,19 +173,19 @@ fn Graph.remove_border(edit self, id: BorderId) {
 inline fn Graph.join_target(edit self, id: BorderId) {
   Border { source, target } = @borders[id]
   if @nodes[source].state == :open {
-    @by_target.push(edit @nodes[target].from_open, id)
+    @by_target.push(edit @nodes[target].from_open, id, proof_only(:from_open(target)))
   } else {
-    @by_target.push(edit @nodes[target].from_waiting, id)
+    @by_target.push(edit @nodes[target].from_waiting, id, proof_only(:from_waiting(target)))
   }
 }
 
 inline fn Graph.leave_target(edit self, id: BorderId) {
   Border { source, target } = @borders[id]
   if @nodes[source].state == :open {
-    @by_target.remove(edit @nodes[target].from_open, id)
+    @by_target.remove(edit @nodes[target].from_open, id, proof_only(:from_open(target)))
     @note_if_loose(target)
   } else {
-    @by_target.remove(edit @nodes[target].from_waiting, id)
+    @by_target.remove(edit @nodes[target].from_waiting, id, proof_only(:from_waiting(target)))
     _ = @stop_keeping(id)
   }
 }

@@ -22,7 +22,14 @@ pub inline fn Graph.move_hold(edit self, variable: u32, place: Place) {
   @holds[variable] = place
   if left == place.slot { return }
   if @nodes[left].variable_count == 1 and @nodes[place.slot].variable_count == 0 {
-    @nodes[place.slot].variables = replace(edit @nodes[left].variables, Ring {})
+    var ring = Ring {}
+    @by_place.move_all(
+      edit @nodes[left].variables,
+      edit ring,
+      proof_only(left),
+      proof_only(place.slot),
+    )
+    @nodes[place.slot].variables = ring
     (@nodes[left].variable_count, @nodes[place.slot].variable_count) = (0, 1)
   } else {
     @leave(variable, left)
@@ -50,11 +57,11 @@ fn Graph.held_slot(self, variable: u32) -> Slot {
 }
 
 inline fn Graph.join(edit self, variable: u32, slot: Slot) {
-  @by_place.push(edit @nodes[slot].variables, variable)
+  @by_place.push(edit @nodes[slot].variables, variable, proof_only(slot))
   @nodes[slot].variable_count += 1
 }
 
 inline fn Graph.leave(edit self, variable: u32, slot: Slot) {
-  @by_place.remove(edit @nodes[slot].variables, variable)
+  @by_place.remove(edit @nodes[slot].variables, variable, proof_only(slot))
   @nodes[slot].variable_count -= 1
 }

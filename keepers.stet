@@ -68,12 +68,14 @@ pub fn Graph.kept_by(self, slot: Slot) -> List<Entrance> {
 
 inline fn Graph.mark_waiting(edit self, slot: Slot) {
   @nodes[slot].state = :waiting
-  @each_outgoing(slot, (edit graph, border) => {
-    target = graph.borders[border].target
-    graph.by_target.remove(edit graph.nodes[target].from_open, border)
-    graph.by_target.push(edit graph.nodes[target].from_waiting, border)
-    graph.note_if_loose(target)
-  })
+  var upcoming = @nodes[slot].outgoing.first
+  while upcoming is some(border) {
+    target = @borders[border].target
+    @by_target.remove(edit @nodes[target].from_open, border, proof_only(:from_open(target)))
+    @by_target.push(edit @nodes[target].from_waiting, border, proof_only(:from_waiting(target)))
+    @note_if_loose(target)
+    upcoming = @next_outgoing(slot, border)
+  }
 
   @note_if_loose(slot)
 }
@@ -176,10 +178,11 @@ fn Graph.find_keepers(edit self) {
 
 // Stops a region from keeping others, and returns whether any of them has an anchor instead.
 fn Graph.let_go(edit self, slot: Slot) -> Bool {
-  var any_is_anchored = false
-  @each_outgoing(slot, (edit graph, border) => {
-    if graph.stop_keeping(border) { any_is_anchored = true }
-  })
+  var any_is_anchored = false, upcoming = @nodes[slot].outgoing.first
+  while upcoming is some(border) {
+    if @stop_keeping(border) { any_is_anchored = true }
+    upcoming = @next_outgoing(slot, border)
+  }
 
   any_is_anchored
 }
@@ -189,13 +192,16 @@ fn Graph.adopt(edit self, slot: Slot) -> Bool {
   if not @is_loose(slot) or not @find_keeper(slot) { return false }
   @work.push(slot)
   while @work.pop() is some(source) {
-    @each_outgoing(source, (edit graph, border) => {
-      target = graph.borders[border].target
-      if graph.is_loose(target) {
-        graph.keep_by(border)
-        graph.work.push(target)
+    var upcoming = @nodes[source].outgoing.first
+    while upcoming is some(border) {
+      target = @borders[border].target
+      if @is_loose(target) {
+        @keep_by(border)
+        @work.push(target)
       }
-    })
+
+      upcoming = @next_outgoing(source, border)
+    }
   }
 
   true
