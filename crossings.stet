@@ -23,35 +23,84 @@ type BlockOwner = border(BorderId) | nobody
 
 type Block { border: BorderId, links: [Crossing; block_size] }
 
-pub type Crossings {
-  tallies: List<Tally> = [],
+// The blocks that all borders share.
+type Pool {
   blocks: List<Block> = [],
-  block_rings: Rings<BlockOwner> = Rings.new(),
-  vacant_blocks: Ring = Ring {},
+  rings: Rings<BlockOwner> = Rings.new(),
+  vacant: Ring = Ring {},
 }
 
-pub fn Crossings.new() -> Crossings { Crossings {} }
+pub type Crossings { tallies: List<Tally> = [], pool: Pool = Pool {} }
+  claim every spot: Spot {
+    if @record(spot) is some(record) {
+      record.border < @border_count() and @has_links(record.border)
+    }
+  }
+  claim every border: BorderId {
+    if @record(:first(border)) is some(record) { record.border == border }
+  }
+  claim @blocks_fit_counts()
+
+pub fn Crossings.new() -> Crossings {
+  claim result.border_count() == 0
+
+  Crossings {}
+}
 
 // Adds a border with no links. Borders are numbered from 0.
-pub fn Crossings.add_border(edit self) { @tallies.push(Tally {}) }
+pub fn Crossings.add_border(edit self) {
+  claim @border_count() == (old self).border_count() + 1
+  claim every spot: Spot { @record(spot) == (old self).record(spot) }
 
-pub fn Crossings.count(self, border: BorderId) -> u32 { @tallies[border].count }
+  @tallies.push(Tally {})
+}
+
+pub fn Crossings.count(self, border: BorderId) -> u32 {
+  claim (result > 0) == @has_links(border)
+
+  @tallies[border].count
+}
 
 pub inline fn Crossings.border_of(self, spot: Spot) -> BorderId {
+  claim if @record(spot) is some(record) { result == record.border }
+
   match spot {
     :first(border) => border
-    :later(at) => @blocks[at / block_size].border
+    :later(at) => @pool.blocks[at / block_size].border
   }
 }
 
-pub inline fn Crossings.at(self, spot: Spot) -> edit Crossing {
+pub inline fn Crossings.at(self, spot: Spot) -> Crossing {
+  claim if @record(spot) is some(record) { result == record.crossing }
+
   match spot {
     :first(border) => @tallies[border].first
-    :later(at) => @blocks[at / block_size].links[at % block_size]
+    :later(at) => @pool.blocks[at / block_size].links[at % block_size]
+  }
+}
+
+// Records another link of the same border in a spot.
+pub inline fn Crossings.replace(edit self, spot: Spot, crossing: Crossing) {
+  claim @border_count() == (old self).border_count()
+  claim if (old self).record(spot) is some(was) {
+    @record(spot) == Record { border: was.border, crossing }
+  }
+
+  claim every other: Spot { other == spot or @record(other) == (old self).record(other) }
+
+  match spot {
+    :first(border) => @tallies[border].first = crossing
+    :later(at) => @pool.blocks[at / block_size].links[at % block_size] = crossing
   }
 }
 
 pub inline fn Crossings.add(edit self, border: BorderId, crossing: Crossing) -> Spot {
+  claim @border_count() == (old self).border_count()
+  claim (old self).record(result) is none and @record(result) == Record { border, crossing }
+  claim every other: Spot {
+    other == result or @record(other) == (old self).record(other)
+  }
+
   count = @tallies[border].count
   @tallies[border].count = count + 1
   if count == 0 {
@@ -60,33 +109,67 @@ pub inline fn Crossings.add(edit self, border: BorderId, crossing: Crossing) -> 
   }
 
   position = (count - 1) % block_size
-  if position == 0 { @add_block(border) }
+  if position == 0 { @pool.lend_block(edit @tallies[border], border) }
   block = @tallies[border].newest
-  @blocks[block].links[position] = crossing
+  @pool.blocks[block].links[position] = crossing
   :later(Int(block) * block_size + position)
 }
 
 // Forgets a link. If another one takes its spot, this returns the cell that has to be told.
-pub inline fn Crossings.remove(edit self, spot: Spot) -> u32? {
+internal inline fn Crossings.remove(edit self, spot: Spot) -> u32? {
+  spec last = (old self).last_beside(spot)
+
+  proved require @record(spot) is not none
+  claim @border_count() == (old self).border_count()
+  claim (old self).record(last)?.border == (old self).record(spot)?.border and @record(last) is none
+  claim if spot == last {
+    result is none
+  } else {
+    @record(spot) == (old self).record(last) and result == @record(spot)?.crossing.cell
+  }
+
+  claim every other: Spot {
+    other == spot or other == last or @record(other) == (old self).record(other)
+  }
+
   border = @border_of(spot)
+  prove @record(last)?.border == border
+  spec before = self
   @tallies[border].count -= 1
   Tally { count, newest, .. } = @tallies[border]
   if count == 0 { return none }
 
   position = (count - 1) % block_size
-  last = @blocks[newest].links[position]
-  if position == 0 { @remove_block(border) }
+  moved = @pool.blocks[newest].links[position]
+  if position == 0 { @pool.take_block_back(edit @tallies[border], border) }
+  prove last == :later(Int(newest) * block_size + position)
+  prove before.record(last)?.crossing == moved
+  prove @record(last) is none
+  prove every block: u32 {
+    every at in 0..block_size {
+      (block == newest and at == position)
+        or @record_in_block(block, at) == before.record_in_block(block, at)
+    }
+  }
+
+  prove every other: Spot { other == last or @record(other) == before.record(other) }
   if spot == :later(Int(newest) * block_size + position) { return none }
-  @at(spot) = last
-  last.cell
+  @replace(spot, moved)
+  moved.cell
 }
 
 // Forgets all of a border's links, without reading them.
 pub inline fn Crossings.clear(edit self, border: BorderId) {
+  claim @border_count() == (old self).border_count()
+  claim every spot: Spot {
+    was = (old self).record(spot)
+    @record(spot) == if was?.border == border { none } else { was }
+  }
+
   @tallies[border].count = 0
-  @block_rings.move_all(
+  @pool.rings.move_all(
     edit @tallies[border].blocks,
-    edit @vacant_blocks,
+    edit @pool.vacant,
     proof_only(:border(border)),
     proof_only(:nobody),
   )
@@ -99,8 +182,8 @@ pub inline fn Crossings.find(self, border: BorderId, test: fn(Crossing) -> Bool)
   if test(tally.first) { return tally.first }
 
   var left = Int(tally.count) - 1
-  for block in @block_rings.items(tally.blocks) {
-    for crossing in @blocks[block].links.first_items(left) {
+  for block in @pool.rings.items(tally.blocks) {
+    for crossing in @pool.blocks[block].links.first_items(left) {
       if test(crossing) { return crossing }
     }
 
@@ -110,24 +193,109 @@ pub inline fn Crossings.find(self, border: BorderId, test: fn(Crossing) -> Bool)
   none
 }
 
-fn Crossings.add_block(edit self, border: BorderId) {
-  block = if @vacant_blocks.first is some(vacant) {
-    @block_rings.remove(edit @vacant_blocks, vacant, proof_only(:nobody))
+fn Pool.lend_block(edit self, edit tally: Tally, border: BorderId) {
+  proved require @is_sound() and tally.blocks.first == @rings.first_of(:border(border))
+
+  block = if @vacant.first is some(vacant) {
+    @rings.remove(edit @vacant, vacant, proof_only(:nobody))
     @blocks[vacant].border = border
     vacant
   } else {
     @blocks.push(Block { border, links: [unused; block_size] })
-    @block_rings.add_item()
+    @rings.add_item()
     u32(@blocks.size - 1)
   }
 
-  @block_rings.push(edit @tallies[border].blocks, block, proof_only(:border(border)))
-  @tallies[border].newest = block
+  @rings.push(edit tally.blocks, block, proof_only(:border(border)))
+  tally.newest = block
 }
 
-fn Crossings.remove_block(edit self, border: BorderId) {
-  edit tally = @tallies[border]
-  @block_rings.remove(edit tally.blocks, tally.newest, proof_only(:border(border)))
-  @block_rings.push(edit @vacant_blocks, tally.newest, proof_only(:nobody))
-  if @block_rings.last(tally.blocks) is some(block) { tally.newest = block }
+fn Pool.take_block_back(edit self, edit tally: Tally, border: BorderId) {
+  spec size = (old self).rings.size_of(:border(border))
+
+  proved require @is_sound() and tally.blocks.first == @rings.first_of(:border(border))
+  proved require @rings.is_at(tally.newest, :border(border), size - 1)
+  claim @is_sound() and @blocks == old @blocks and @has_blocks(tally, border, size - 1)
+  claim tally.count == old tally.count and tally.first == old tally.first
+  claim @rings.owner_of(old tally.newest) == :nobody
+  claim every block: u32 {
+    block == old tally.newest or @rings.same_seat((old self).rings, block)
+  }
+
+  claim every other: BorderId {
+    other == border or @rings.same_list((old self).rings, :border(other))
+  }
+
+  @rings.remove(edit tally.blocks, tally.newest, proof_only(:border(border)))
+  @rings.push(edit @vacant, tally.newest, proof_only(:nobody))
+  if @rings.last(tally.blocks) is some(block) { tally.newest = block }
+}
+
+// Claims are written in these terms, which are never compiled.
+
+pub spec data Record { border: BorderId, crossing: Crossing }
+
+pub spec fn Crossings.border_count(self) -> Int { @tallies.size }
+
+pub spec fn Crossings.has_links(self, border: BorderId) -> Bool {
+  @record(:first(border)) is not none
+}
+
+// Returns the link that's recorded in a spot, or none if the spot isn't in use.
+pub spec fn Crossings.record(self, spot: Spot) -> Record? {
+  opaque
+
+  match spot {
+    :first(border) => if border < @tallies.size and @tallies[border].count > 0 {
+      Record { border, crossing: @tallies[border].first }
+    } else {
+      none
+    }
+    :later(at) => @record_in_block(at / block_size, at % block_size)
+  }
+}
+
+spec fn Crossings.record_in_block(self, block: Int, position: Int) -> Record? {
+  require 0 <= position < block_size
+
+  if not (0 <= block < @pool.blocks.size and block <= u32.max_value()) { return none }
+  Block { border, links } = @pool.blocks[block]
+  is_in_use = @pool.rings.owner_of(u32(block)) == :border(border)
+    and border < @tallies.size
+    and 1 + @pool.rings.position(u32(block)) * block_size + position < @tallies[border].count
+  if is_in_use { Record { border, crossing: links[position] } } else { none }
+}
+
+// Returns the last spot in use of the border that a spot belongs to.
+pub spec fn Crossings.last_beside(self, spot: Spot) -> Spot {
+  opaque
+
+  border = @record(spot)?.border else return spot
+  tally = @tallies.get(border) else return spot
+  if tally.count <= 1 { return :first(border) }
+  :later(Int(tally.newest) * block_size + (tally.count - 2) % block_size)
+}
+
+spec fn Pool.is_sound(self) -> Bool {
+  @blocks.size == @rings.item_count()
+    and @vacant.first == @rings.first_of(:nobody)
+    and every block: u32 {
+      if @rings.owner_of(block) is some(:border(border)) { @blocks[block].border == border }
+    }
+}
+
+spec fn Pool.has_blocks(self, tally: Tally, border: BorderId, size: Int) -> Bool {
+  tally.blocks.first == @rings.first_of(:border(border))
+    and @rings.size_of(:border(border)) == size
+    and (size == 0 or @rings.is_at(tally.newest, :border(border), size - 1))
+}
+
+// Each border has just the blocks that its later links need, and knows the last of them.
+spec fn Crossings.blocks_fit_counts(self) -> Bool {
+  opaque
+
+  @pool.is_sound() and every border: BorderId {
+    tally = @tallies.get(border) else Tally {}
+    @pool.has_blocks(tally, border, (Int(tally.count) + block_size - 2) / block_size)
+  }
 }

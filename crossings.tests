@@ -42,5 +42,5 @@ test "blocks are used again" {
     crossings.clear(0)
   }
 
-  expect crossings.blocks.size == 5
+  expect crossings.pool.blocks.size == 5
 }

@@ -94,7 +94,9 @@ pub inline fn Graph.add_crossing(edit self, source: Slot, cell: u32, target: Pla
 }
 
 // Points a link at another object in the same region as before.
-pub fn Graph.retarget(edit self, spot: Spot, object: u32) { @crossings.at(spot).object = object }
+pub fn Graph.retarget(edit self, spot: Spot, object: u32) {
+  @crossings.replace(spot, Crossing { cell: @crossings.at(spot).cell, object })
+}
 
 // Forgets a link. If another one takes its spot, this returns the cell that has to be told.
 pub fn Graph.remove_crossing(edit self, spot: Spot) -> u32? {
