@@ -194,7 +194,24 @@ pub inline fn Crossings.find(self, border: BorderId, test: fn(Crossing) -> Bool)
 }
 
 fn Pool.lend_block(edit self, edit tally: Tally, border: BorderId) {
+  spec size = (old self).rings.size_of(:border(border))
+
   proved require @is_sound() and tally.blocks.first == @rings.first_of(:border(border))
+  claim @is_sound() and @has_blocks(tally, border, size + 1)
+  claim tally.count == old tally.count and tally.first == old tally.first
+  claim (old self).rings.owner_of(tally.newest) is none
+    or (old self).rings.owner_of(tally.newest) == :nobody
+  claim @blocks.size >= old @blocks.size
+  claim every at, block in old @blocks { at == tally.newest or @blocks[at] == block }
+  claim every block: u32 {
+    block == tally.newest
+      or (@rings.owner_of(block) == :nobody and (old self).rings.owner_of(block) == :nobody)
+      or @rings.same_seat((old self).rings, block)
+  }
+
+  claim every other: BorderId {
+    other == border or @rings.same_list((old self).rings, :border(other))
+  }
 
   block = if @vacant.first is some(vacant) {
     @rings.remove(edit @vacant, vacant, proof_only(:nobody))

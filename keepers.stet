@@ -89,12 +89,26 @@ inline fn Graph.is_loose(self, slot: Slot) -> Bool {
 }
 
 inline fn Graph.note_if_loose(edit self, slot: Slot) {
+  claim @loose == if @has_come_loose(slot) { old @loose + [slot] } else { old @loose }
+  claim if @has_come_loose(slot) { @is_listed(slot, old @loose.size) }
+
   if @is_loose(slot) { @loose.push(slot) }
 }
 
 // If a border is its target's keeper, the target has to do without. Returns true if it did, and has
 // an anchor instead.
 inline fn Graph.stop_keeping(edit self, border: BorderId) -> Bool {
+  proved require @is_wired() and @border(border) is not none
+  claim @is_wired() and @same_but_keepers(old self) and @has_noted_loose_since(old self)
+  claim every slot: Slot {
+    was = (old self).node(slot).keeper
+    @node(slot).keeper == if was == border { none } else { was }
+  }
+
+  claim result or every slot: Slot {
+    if @is_safe(slot) { (old self).is_safe(slot) }
+  }
+
   target = @borders[border].target
   if @nodes[target].keeper != border { return false }
   @drop_keeper(target)
@@ -103,6 +117,13 @@ inline fn Graph.stop_keeping(edit self, border: BorderId) -> Bool {
 }
 
 inline fn Graph.drop_keeper(edit self, slot: Slot) {
+  proved require @is_wired()
+  claim @is_wired() and @same_but_keepers(old self) and @node(slot).keeper is none
+  claim every other: Slot { other == slot or @node(other) == (old self).node(other) }
+  claim every other: Slot {
+    @top_of(other) == (old self).top_of(other) or @top_of(other) == slot
+  }
+
   if @nodes[slot].keeper.take() is not none { @keepers.detach(slot) }
 }
 
