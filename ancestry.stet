@@ -97,3 +97,14 @@ spec fn Ancestry.is_under(self, node: u32, top: u32) -> Bool {
 
   node == top or (@parent(node) is some(parent) and @is_under(parent, top))
 }
+
+// Returns the child of a node's root that the node is under.
+pub spec fn Ancestry.below_root(self, node: u32) -> u32 {
+  opaque
+
+  decreases @depth(node)
+  claim if @parent(node) is not none { @parent(result) == @root(node) }
+
+  parent = @parent(node) else return node
+  if @parent(parent) is none { node } else { @below_root(parent) }
+}

@@ -128,6 +128,12 @@ inline fn Graph.drop_keeper(edit self, slot: Slot) {
 }
 
 inline fn Graph.keep_by(edit self, border: BorderId) {
+  spec ends = (old self).ends_of(border)
+
+  proved require @is_wired() and @border(border) is not none
+  proved require @has_come_loose(ends.target) and @is_safe(ends.source)
+  claim @has_saved(old self, ends.target)
+
   Border { source, target } = @borders[border]
   @nodes[target].keeper = border
   @keepers.attach(target, source)
@@ -135,6 +141,12 @@ inline fn Graph.keep_by(edit self, border: BorderId) {
 
 // An anchored visitor can do without its own keeper, which may well be the region that it visits.
 inline fn Graph.keep_by_anchored(edit self, border: BorderId) {
+  spec ends = (old self).ends_of(border)
+
+  proved require @is_wired() and @border(border) is not none
+  proved require @has_come_loose(ends.target) and @has_anchor(ends.source)
+  claim @has_saved(old self, ends.target)
+
   @drop_keeper(@borders[border].source)
   @keep_by(border)
 }
@@ -142,6 +154,12 @@ inline fn Graph.keep_by_anchored(edit self, border: BorderId) {
 // Gives a loose region a keeper that leads back to an anchor, if it has such a border. One from a
 // region that's kept by way of this one, or of any other loose one, won't do.
 fn Graph.find_keeper(edit self, slot: Slot) -> Bool {
+  proved require @is_wired() and @has_come_loose(slot)
+  claim if result { @has_saved(old self, slot) }
+  claim if not result {
+    @is_wired() and @same_keepers(old self) and @has_no_safe_visitor(slot)
+  }
+
   if @anchored_visitor(slot) is some(border) {
     @keep_by_anchored(border)
     return true
@@ -150,13 +168,24 @@ fn Graph.find_keeper(edit self, slot: Slot) -> Bool {
   // The newest border is the likeliest, since a program links a region before it unlinks it.
   ring = @nodes[slot].from_waiting
   var upcoming = @by_target.last(ring)
+  spec var position = @by_target.size_of(:from_waiting(slot)) - 1
   while upcoming is some(border) {
+    invariant @is_wired() and @same_keepers(old self)
+    invariant @by_target.is_at(upcoming, :from_waiting(slot), position)
+    invariant position < @by_target.size_of(:from_waiting(slot))
+    invariant every id: BorderId {
+      if @by_target.owner_of(id) == :from_waiting(slot) and @by_target.position(id) > position {
+        not @is_safe(@ends_of(id).source)
+      }
+    }
+
     if @is_anchored(@top_keeper(@borders[border].source)) {
       @keep_by(border)
       return true
     }
 
     upcoming = @by_target.before(ring, border)
+    spec position -= 1
   }
 
   false
@@ -164,14 +193,24 @@ fn Graph.find_keeper(edit self, slot: Slot) -> Bool {
 
 // Follows keepers back from a waiting region. Most chains are too short to need the forest.
 inline fn Graph.top_keeper(edit self, slot: Slot) -> Slot {
+  proved require @is_wired()
+  claim @is_wired() and @same_keepers(old self) and result == @top_of(slot)
+
   above = @borders[@nodes[slot].keeper else return slot].source
   if @nodes[above].keeper is none { above } else { @keepers.root_of(slot) }
 }
 
 inline fn Graph.anchored_visitor(self, slot: Slot) -> BorderId? {
+  proved require @is_wired()
+  claim if result is some(id) {
+    @border(id)?.target == slot and @has_anchor(@ends_of(id).source)
+  }
+
   ring = @nodes[slot].from_waiting
   var border = try @by_target.last(ring)
   for _ in 0..glance_size {
+    invariant @by_target.owner_of(border) == :from_waiting(slot)
+
     if @is_anchored(@borders[border].source) { return border }
     border = try @by_target.before(ring, border)
   }
@@ -183,26 +222,117 @@ inline fn Graph.anchored_visitor(self, slot: Slot) -> BorderId? {
 // Once one of them is safe, it may save those that looked before it, and so stop the rest from
 // being let go. They only look again each time that the search has doubled, to keep that cheap.
 fn Graph.find_keepers(edit self) {
+  proved require @is_wired() and @loose_regions_are_listed() and @work.is_empty()
+  claim @is_wired()
+    and @loose_regions_are_listed()
+    and @work.is_empty()
+    and @same_but_keepers(old self)
+  claim @loose_regions_keep_none() and every slot: Slot { @is_stranded_if_loose(slot) }
+
   var looked = 0, second_look_at = 2, any_is_safe = false
   while looked < @loose.size {
+    invariant @is_wired()
+      and @loose_regions_are_listed()
+      and @work.is_empty()
+      and @same_but_keepers(old self)
+    invariant 0 <= looked <= @loose.size and @has_let_go_up_to(looked)
+    invariant any_is_safe or @has_found_all_keepers_up_to(looked)
+    invariant if any_is_safe and looked == @loose.size {
+      every slot: Slot { @is_stranded_if_loose(slot) }
+    }
+
     slot = @loose[looked]
+    if @look_at(slot, proof_only(looked)) { any_is_safe = true }
     looked += 1
-    if @is_loose(slot) and (@find_keeper(slot) or @let_go(slot)) { any_is_safe = true }
     if any_is_safe and (looked >= second_look_at or looked == @loose.size) {
-      (second_look_at, any_is_safe) = (2 * looked, false)
-      for i in 0..looked {
-        if @adopt(@loose[i]) { any_is_safe = true }
-      }
+      (second_look_at, any_is_safe) = (2 * looked, @look_again(looked))
     }
   }
+
+  proof nothing_left_to_let_go(self)
+}
+
+// Returns whether any region was found to be safe.
+inline fn Graph.look_at(edit self, slot: Slot, position: ProofOnly<Int>) -> Bool {
+  proved require @is_wired() and @loose_regions_are_listed() and @has_let_go_up_to(position)
+  proved require 0 <= position < @loose.size and @loose[position] == slot
+  claim @is_wired() and @loose_regions_are_listed() and @has_let_go_up_to(position + 1)
+  claim @same_but_keepers(old self) and @loose.size >= old @loose.size
+  claim if not result and (old self).has_found_all_keepers_up_to(position) {
+    @has_found_all_keepers_up_to(position + 1)
+  }
+
+  @is_loose(slot) and (@find_keeper(slot) or @let_go(slot))
+}
+
+// Gives the first regions in the loose list another look, and returns whether any was saved.
+inline fn Graph.look_again(edit self, count: Int) -> Bool {
+  proved require @is_wired() and @loose_regions_are_listed() and @work.is_empty()
+  proved require 0 <= count <= @loose.size and @has_let_go_up_to(count)
+  claim @is_wired()
+    and @loose_regions_are_listed()
+    and @work.is_empty()
+    and @has_let_go_up_to(count)
+  claim @same_but_keepers(old self) and @loose == old @loose
+  claim result or @has_found_all_keepers_up_to(count)
+  claim if count == @loose.size {
+    every slot: Slot { @is_stranded_if_loose(slot) }
+  }
+
+  var any_is_saved = false
+  for i in 0..count {
+    invariant @is_wired()
+      and @loose_regions_are_listed()
+      and @work.is_empty()
+      and @has_let_go_up_to(count)
+    invariant @same_but_keepers(old self) and @loose == old @loose
+    invariant any_is_saved or every j in 0..i {
+      if @has_come_loose(@loose[j]) { @has_no_safe_visitor(@loose[j]) }
+    }
+
+    invariant if count == @loose.size {
+      every j in 0..i { @is_stranded_if_loose(@loose[j]) }
+    }
+
+    proof if count == @loose.size { nothing_left_to_let_go(self) }
+    if @adopt(@loose[i]) { any_is_saved = true }
+  }
+
+  any_is_saved
 }
 
 // Stops a region from keeping others, and returns whether any of them has an anchor instead.
 fn Graph.let_go(edit self, slot: Slot) -> Bool {
+  proved require @is_wired()
+  claim @is_wired() and @same_but_keepers(old self) and @has_noted_loose_since(old self)
+  claim every other: Slot {
+    was = (old self).kept_from(other)
+    @kept_from(other) == if was == slot { none } else { was }
+  }
+
+  claim result or every other: Slot {
+    if @is_safe(other) { (old self).is_safe(other) }
+  }
+
   var any_is_anchored = false, upcoming = @nodes[slot].outgoing.first
+  spec var position = 0
   while upcoming is some(border) {
+    invariant @is_wired() and @same_but_keepers(old self) and @has_noted_loose_since(old self)
+    invariant position >= 0 and @by_source.is_at(upcoming, slot, position)
+    invariant every other: Slot {
+      was = (old self).node(other).keeper
+      is_dropped =
+        was is some(id) and @by_source.owner_of(id) == slot and @by_source.position(id) < position
+      @node(other).keeper == if is_dropped { none } else { was }
+    }
+
+    invariant any_is_anchored or every other: Slot {
+      if @is_safe(other) { (old self).is_safe(other) }
+    }
+
     if @stop_keeping(border) { any_is_anchored = true }
     upcoming = @next_outgoing(slot, border)
+    spec position += 1
   }
 
   any_is_anchored
@@ -210,22 +340,55 @@ fn Graph.let_go(edit self, slot: Slot) -> Bool {
 
 // If a region that found no keeper at first has one now, it keeps each loose one that it leads to.
 fn Graph.adopt(edit self, slot: Slot) -> Bool {
+  proved require @is_wired() and @work.is_empty()
+  claim @has_only_saved_since(old self) and @work.is_empty()
+  claim if @has_come_loose(slot) { not result and @has_no_safe_visitor(slot) }
+  claim if not result { @same_keepers(old self) }
+  claim every id: BorderId { not @has_missed(old self, id) }
+
   if not @is_loose(slot) or not @find_keeper(slot) { return false }
   @work.push(slot)
   while @work.pop() is some(source) {
-    var upcoming = @nodes[source].outgoing.first
-    while upcoming is some(border) {
-      target = @borders[border].target
-      if @is_loose(target) {
-        @keep_by(border)
-        @work.push(target)
-      }
-
-      upcoming = @next_outgoing(source, border)
+    invariant @has_only_saved_since(old self) and not @has_come_loose(slot)
+    invariant every saved in @work { @is_safe(saved) }
+    invariant every id: BorderId {
+      if @has_missed(old self, id) { @work.has(@ends_of(id).source) }
     }
+
+    @adopt_targets(source)
   }
 
   true
+}
+
+// Has a safe region keep each loose one that it points at, and adds those to the work list.
+inline fn Graph.adopt_targets(edit self, source: Slot) {
+  proved require @is_wired() and @is_safe(source)
+  claim @has_adopted_since(old self)
+  claim every id: BorderId {
+    if @by_source.owner_of(id) == source { not @has_come_loose(@ends_of(id).target) }
+  }
+
+  var upcoming = @nodes[source].outgoing.first
+  spec var position = 0
+  while upcoming is some(border) {
+    invariant @has_adopted_since(old self)
+    invariant position >= 0 and @by_source.is_at(upcoming, source, position)
+    invariant every id: BorderId {
+      if @by_source.owner_of(id) == source and @by_source.position(id) < position {
+        not @has_come_loose(@ends_of(id).target)
+      }
+    }
+
+    target = @borders[border].target
+    if @is_loose(target) {
+      @keep_by(border)
+      @work.push(target)
+    }
+
+    upcoming = @next_outgoing(source, border)
+    spec position += 1
+  }
 }
 
 // Any incoming borders are from other loose regions, and go when those do.

@@ -278,8 +278,3 @@ spec fn Graph.same_but_sides(self, before: Graph) -> Bool {
     @node(slot) == Node { ..before.node(slot), from_open, from_waiting }
   }
 }
-
-// Returns the region that a region's keepers lead back to.
-spec fn Graph.top_of(self, slot: Slot) -> Slot { @keepers.ancestry.root(slot) }
-
-spec fn Graph.is_safe(self, slot: Slot) -> Bool { @has_anchor(@top_of(slot)) }
