@@ -70,7 +70,8 @@ pub fn RegionHeap.close_together(edit self, regions: [Region], budget: Size = 0)
   }
 
   for region in regions {
-    @graph.start_waiting(region.slot, slot => seal(edit @arenas[slot], slot, edit @forecast))
+    @graph.start_waiting(region.slot)
+    for slot in @graph.changed { seal(edit @arenas[slot], slot, edit @forecast) }
   }
 
   @free_unreachable()
@@ -110,7 +111,10 @@ fn RegionHeap.settle(edit self) {
   claim never uses Cells.at
   claim @generations_only_grew_since(old self)
 
-  @graph.settle(slot => vacate(edit @arenas[slot], slot, edit @forecast, edit @vacant_slots))
+  @graph.settle()
+  for slot in @graph.changed {
+    vacate(edit @arenas[slot], slot, edit @forecast, edit @vacant_slots)
+  }
 }
 
 inline fn vacate<T: Owned>(

@@ -59,6 +59,8 @@ pub type Graph {
   keepers: Forest = Forest.new(),
   // The waiting regions that have come loose since the last `settle`.
   loose: List<Slot> = [],
+  // The regions whose state was changed by the last `start_waiting` or `settle`.
+  pub readonly changed: List<Slot> = [],
   // A work list, which is kept here to save allocating it.
   work: List<Slot> = [],
 }
@@ -154,7 +156,13 @@ internal fn Graph.remove_crossing(edit self, spot: Spot) -> u32? {
 
   border = @crossings.border_of(spot)
   moved = @crossings.remove(spot)
-  if @crossings.count(border) == 0 and not @leads_to_parent(border) { @remove_border(border) }
+  if @crossings.count(border) == 0 and not @leads_to_parent(border) {
+    spec before = self
+    prove @loose_regions_are_listed()
+    @remove_border(border)
+    proof stays_listed(before, self)
+  }
+
   moved
 }
 
@@ -237,7 +245,7 @@ fn Graph.remove_border(edit self, id: BorderId) {
   proved require @is_wired() and @border(id) is not none
   claim @is_wired() and @same_states(old self) and @has_noted_loose_since(old self)
   claim @border(id) is none and @same_borders_but(old self, id)
-  claim @holds == old @holds and @work == old @work
+  claim @holds == old @holds and @work == old @work and @changed == old @changed
   claim every spot: Spot {
     was = (old self).crossings.record(spot)
     @crossings.record(spot) == if was?.border == id { none } else { was }

@@ -6,12 +6,11 @@ part of graph
 pub spec fn Graph.is_sound(self) -> Bool {
   opaque
 
-  @is_wired()
-    and @borders_are_used()
-    and @targets_survive()
-    and @open_regions_have_open_parents()
-    and @loose_regions_are_listed()
-    and @work.is_empty()
+  @is_sound_but_for_nesting() and @open_regions_have_open_parents() and @work.is_empty()
+}
+
+spec fn Graph.is_sound_but_for_nesting(self) -> Bool {
+  @is_wired() and @borders_are_used() and @targets_survive() and @loose_regions_are_listed()
 }
 
 // The tables agree with one another.
@@ -179,11 +178,13 @@ spec fn Graph.targets_survive(self) -> Bool {
 spec fn Graph.open_regions_have_open_parents(self) -> Bool {
   opaque
 
-  every slot: Slot {
-    if @state_of(slot) == :open and @parent_of(slot) != root_slot {
-      @state_of(@parent_of(slot)) == :open
-    }
-  }
+  every slot: Slot { not @has_closed_parent(slot) }
+}
+
+spec fn Graph.has_closed_parent(self, slot: Slot) -> Bool {
+  @state_of(slot) == :open
+    and @parent_of(slot) != root_slot
+    and @state_of(@parent_of(slot)) != :open
 }
 
 spec fn Graph.has_anchor(self, slot: Slot) -> Bool {
@@ -276,5 +277,12 @@ spec fn Graph.same_but_sides(self, before: Graph) -> Bool {
   @nodes.size == before.nodes.size and every slot: Slot {
     Node { from_open, from_waiting, .. } = @node(slot)
     @node(slot) == Node { ..before.node(slot), from_open, from_waiting }
+  }
+}
+
+spec fn Graph.same_but_variables(self, before: Graph) -> Bool {
+  @nodes.size == before.nodes.size and every slot: Slot {
+    Node { variables, variable_count, .. } = @node(slot)
+    @node(slot) == Node { ..before.node(slot), variables, variable_count }
   }
 }
