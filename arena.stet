@@ -3,7 +3,7 @@
 
 import ./cell { Cell }
 import ./cells { Cells }
-import ./layout { Layout, Row }
+import ./layout { Layout, Run }
 
 // The most objects that a region can hold, and the most links, since both are numbered by a u32.
 pub const max_size = 0xffff_ffff
@@ -22,9 +22,15 @@ pub data Arena<T: Owned> {
   // Those past the last object's are empty.
   cells: Cells = Cells.new(),
   layout: Layout = Layout.new(),
+  // How many objects have been added. There are fewer values while some are being copied out.
+  count: ProofOnly<Size> = proof_only(0),
 }
 
-pub fn Arena.free(edit self) { self = Arena { generation: @generation + 1 } }
+pub fn Arena.free(edit self) {
+  claim @is_blank() and @generation == old @generation + 1
+
+  self = Arena { generation: @generation + 1 }
+}
 
 pub inline fn Arena.cell_count(self) -> Size { Size(@layout.tail.start_of(u32(@values.size))) }
 
@@ -44,6 +50,7 @@ pub inline fn Arena.is_ready_for(self, links: Size) -> Bool {
 pub inline fn Arena.push(edit self, take value: T) -> u32 {
   index = u32(@values.size)
   @values.push(value)
+  @count = proof_only(@values.size)
   index
 }
 
@@ -57,27 +64,41 @@ pub inline fn Arena.can_chop(self, links: Size, limit: Size) -> Bool {
 }
 
 // Adds an object that `can_chop` allows, with no branch on its link count, and returns its index.
-pub inline fn Arena.chop(edit self, take value: T, links: Size) -> u32 {
+internal inline fn Arena.chop(
+  edit self,
+  take value: T,
+  links: Size,
+  limit: ProofOnly<Size>,
+) -> u32 {
+  proved require @is_whole(limit) and @can_chop(links, limit)
+  claim @is_whole(limit) and @has_added(old self, value, links, result) and @ready_for == 0
+
   @layout.chop(u32(links))
   @ready_for = 0
   @push(value)
 }
 
 // Adds any object, with empty links, and returns its index.
-pub inline fn Arena.add(edit self, take value: T, links: Size) -> u32 {
+internal inline fn Arena.add(edit self, take value: T, links: Size, limit: ProofOnly<Size>) -> u32 {
+  proved require @is_whole(limit) and @can_take(links, limit)
+  claim @is_whole(limit) and @has_added(old self, value, links, result) and @ready_for == 0
+
   @cells.grow_to(@cell_count() + links)
   @ready_for = 0
   @extend_layout(value, links)
 }
 
 // Does the same, and gets ready for more like it. A new region gets as many cells as are expected.
-pub inline fn Arena.add_first_of_batch(
+internal inline fn Arena.add_first_of_batch(
   edit self,
   take value: T,
   links: Size,
   expected: Size,
   limit: Size,
 ) -> u32 {
+  proved require @is_whole(limit) and @can_take(links, limit)
+  claim @is_whole(limit) and @has_added(old self, value, links, result)
+
   needed = @cell_count() + links
   if @cells.size() < needed {
     wanted = min(if expected >= needed { expected } else { 2 * needed }, limit)
@@ -94,12 +115,20 @@ pub inline fn Arena.add_first_of_batch(
 }
 
 inline fn Arena.extend_layout(edit self, take value: T, links: Size) -> u32 {
+  proved require @layout.tail.first_object <= @values.size == @count
+  claim @has_added(old self, value, links, result) and identical(@cells, old @cells)
+  claim @layout.tail.first_object <= result
+    and @layout.tail.width == links
+    and @ready_for == old @ready_for
+
   if links != @layout.tail.width { @layout.start_run(u32(@values.size), u32(links)) }
   @push(value)
 }
 
 // Allocates for a region that's expected to reach some extent.
 pub inline fn Arena.reserve(edit self, extent: Extent) {
+  claim identical(self, old self)
+
   @values.reserve_exact(max(extent.objects - @values.size, 0))
   @cells.reserve(extent.cells)
 }
@@ -107,6 +136,8 @@ pub inline fn Arena.reserve(edit self, extent: Extent) {
 // Allocates for one more object in smaller steps than a list takes by itself. That suits a region
 // that copies trickle into, since it's probably long-lived.
 pub inline fn Arena.reserve_for_copy(edit self, links: Size) {
+  claim identical(self, old self)
+
   @reserve(Extent { objects: next_step(@values.size + 1), cells: next_step(@cell_count() + links) })
 }
 
@@ -118,6 +149,8 @@ inline fn next_step(size: Size) -> Size {
 
 // Gives back what was reserved and isn't used.
 pub fn Arena.trim(edit self) {
+  claim @is_no_readier_than(old self)
+
   @ready_for = 0
   @values.shrink_to_fit()
   @cells.trim(@cell_count())
@@ -137,6 +170,8 @@ pub inline fn Arena.cell_of(self, object: u32, link: Int) -> u32? {
 
 // Returns the object that a cell belongs to, and which of its links the cell is.
 pub fn Arena.owner_of(self, at: u32) -> (u32, Int) {
+  claim 0 <= result.1 < @layout.width_of(result.0) and at == @layout.start_of(result.0) + result.1
+
   object = @layout.owner_of(at)
   (object, at - u32(@layout.row(object).start))
 }
@@ -144,6 +179,16 @@ pub fn Arena.owner_of(self, at: u32) -> (u32, Int) {
 // Stores a link if the object is in the last run, and nothing records the link that was there.
 // Otherwise it returns false, as it does if there's no such object or link.
 pub inline fn Arena.try_store(edit self, object: u32, link: Int, packed: Cell) -> Bool {
+  spec cell = (old self).layout.start_of(object) + link
+
+  claim if not result { identical(self, old self) }
+  claim if result and packed.link() is some(stored) {
+    @has_link(object, link)
+      and @cells.has_set(old @cells, cell, stored)
+      and (old self).cells.link(cell) is not :crossing(_)
+      and identical(self, Arena { ..old self, cells: @cells })
+  }
+
   if object >= @values.size { return false }
   at = @layout.tail_cell_of(object, link) else return false
   if at >= u64(@cells.size()) or not @cells.at(Int(at)).is_plain() { return false }
@@ -153,7 +198,67 @@ pub inline fn Arena.try_store(edit self, object: u32, link: Int, packed: Cell) -
 
 // Returns the cell of an object's link, or none if there's no such object or link.
 pub inline fn Arena.try_load(self, object: u32, link: Int) -> Cell? {
+  claim if result is not none { @has_link(object, link) }
+  claim if result is some(found) and found.link() is some(stored) {
+    stored == @cells.link(@layout.start_of(object) + link)
+  }
+
   if object >= @values.size { return none }
   at = try @layout.cell_of(object, link)
   if at < u64(@cells.size()) { @cells.at(Int(at)) } else { none }
+}
+
+// Claims are written in these terms, which are never compiled.
+
+pub spec fn Arena.cells_used(self) -> Int { @layout.start_of(@count) }
+
+pub spec fn Arena.has_link(self, object: u32, link: Int) -> Bool {
+  object < @values.size and 0 <= link < @layout.width_of(object)
+}
+
+pub spec fn Arena.can_take(self, links: Int, limit: Int) -> Bool {
+  @count < limit and @cells_used() + links <= limit
+}
+
+// Every object has its cells, as has each that the arena is ready for, and none is past the limit.
+pub spec fn Arena.is_sound(self, limit: Int) -> Bool {
+  opaque
+
+  @layout.tail.first_object <= @count <= limit <= max_size
+    and @values.size <= @count
+    and @cells_used() <= @cells.size() <= limit
+    and (@ready_for <= @count
+      or (@ready_for <= limit and @layout.start_of(@ready_for) <= @cells.size()))
+    and every at: u32 { at < @cells_used() or @cells.link(at) == :empty }
+}
+
+pub spec fn Arena.is_whole(self, limit: Int) -> Bool { @is_sound(limit) and @values.size == @count }
+
+pub spec fn Arena.is_blank(self) -> Bool {
+  @count == 0
+    and @values.is_empty()
+    and @ready_for == 0
+    and @cells.size() == 0
+    and @layout.tail == Run {}
+}
+
+// There's one more object, and the others are as they were.
+pub spec fn Arena.has_added(self, before: Arena<T>, value: T, links: Int, index: u32) -> Bool {
+  index == before.count
+    and @count == index + 1
+    and identical(@values, before.values + [value])
+    and @generation == before.generation
+    and @cells.same_links(before.cells)
+    and @cells_used() == before.cells_used() + links
+    and every object in 0..=index { @layout.start_of(object) == before.layout.start_of(object) }
+}
+
+// It may have given back spare cells, or stopped being ready for objects, and that's all.
+pub spec fn Arena.is_no_readier_than(self, before: Arena<T>) -> Bool {
+  identical(self, Arena { ..before, ready_for: @ready_for, cells: @cells })
+    and (@ready_for == 0 or identical(self, before))
+    and @cells.size() <= before.cells.size()
+    and every limit: Size {
+      if before.is_whole(limit) { @is_whole(limit) and @cells.same_links(before.cells) }
+    }
 }

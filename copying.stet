@@ -127,7 +127,10 @@ fn RegionHeap.move_values(edit self, plan: CopyPlan) -> List<Place> {
     value = @arenas[from.slot].remove(from.index)
     home = plan.home_of(from.slot)
     @arenas[home].reserve_for_copy(links)
-    places[number] = Place { slot: home, index: @arenas[home].add(value, links) }
+    places[number] = Place {
+      slot: home,
+      index: @arenas[home].add(value, links, proof_only(@region_limit)),
+    }
   }
 
   places

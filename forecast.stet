@@ -17,12 +17,15 @@ pub type Forecast<T: Owned> {
   spare_cells: Cells = Cells.new(),
   closed_large: List<Extent> = [],
 }
+  claim @spare_values.is_empty()
 
 pub fn Forecast.new() -> Forecast<T> { Forecast {} }
 
 // Takes the extent of the latest region's arena as the guess for the next region. If its own guess
 // was far too high, that's taken back, so no more than one small region is ever oversized.
 pub inline fn Forecast.review(edit self, edit arena: Arena<T>) {
+  claim arena.is_no_readier_than(old arena)
+
   slot = @latest.take()
   extent = arena.extent()
   if @guess.objects > 2 * extent.objects or @guess.cells > 2 * extent.cells { arena.trim() }
@@ -34,6 +37,8 @@ pub inline fn Forecast.review(edit self, edit arena: Arena<T>) {
 
 // Takes what's worth keeping from an arena that's about to be freed.
 pub inline fn Forecast.salvage(edit self, slot: u32, edit arena: Arena<T>) {
+  claim arena.generation == old arena.generation
+
   if @donor != slot { return }
   @donor = none
   swap(edit @spare_values, edit arena.values)
@@ -50,9 +55,11 @@ pub inline fn Forecast.note_closed(edit self, arena: Arena<T>) {
 // Allocates for a region that's about to get an object, if it's new or is becoming large. Returns
 // how many cells it's expected to need, or 0.
 pub inline fn Forecast.provide(edit self, slot: u32, edit arena: Arena<T>) -> Size {
+  claim arena.is_no_readier_than(old arena)
+
   if arena.values.size == large_size and @guess_large() is some(extent) { arena.reserve(extent) }
   if not arena.values.is_empty() { return 0 }
-  (@latest, @donor) = (slot, none)
+  (@latest, @donor, arena.ready_for) = (slot, none, 0)
   arena.values = @spare_values.take()
   arena.cells.take_memory(edit @spare_cells)
   arena.reserve(@guess)

@@ -100,7 +100,10 @@ pub inline fn RegionHeap.allocate(edit self, region: Region, take value: T, link
 fn RegionHeap.add_object(edit self, region: Region, take value: T, links: Size) -> u32
     fails Problem {
   slot = @open_slot_of(region)
-  if @arenas[slot].can_chop(links, @region_limit) { return @arenas[slot].chop(value, links) }
+  if @arenas[slot].can_chop(links, @region_limit) {
+    return @arenas[slot].chop(value, links, proof_only(@region_limit))
+  }
+
   if not @arenas[slot].has_room(1, links, @region_limit) { fail :region_full(region) }
 
   if @arenas[slot].values.is_empty() and @forecast.latest is some(latest) {
