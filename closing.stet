@@ -22,7 +22,7 @@ pub data Refusal { reason: Reason, visit_count: Size, visit: Visit }
 pub type Reason = over_budget(Size) | parent_full(Region)
 
 pub fn RegionHeap.state(self, region: Region) -> State {
-  if @has_region(region) { @graph.state(region.slot) } else { :freed }
+  if @core.has_region(region) { @core.graph.state(region.slot) } else { :freed }
 }
 
 // Closes a region and all that are nested in it. If the visitors reach at most `budget` objects
@@ -54,44 +54,49 @@ pub fn RegionHeap.close_together(edit self, regions: [Region], budget: Size = 0)
       and Cells.set never called
       and Graph.move_hold never called
       and Graph.retarget never called
-      and identical(@graph.holds, old @graph.holds)
-      and @variable_generations == old @variable_generations
+      and identical(@core.graph.holds, old @core.graph.holds)
+      and @core.variable_generations == old @core.variable_generations
   }
 
   for region in regions {
-    if @slot_of(region) == root_slot { fail :root_stays_open }
+    if @core.slot_of(region) == root_slot { fail :root_stays_open }
   }
 
-  if regions is [region] and @graph.remove_if_unvisited(region.slot) {
-    seal(edit @arenas[region.slot], region.slot, edit @forecast)
-    vacate(edit @arenas[region.slot], region.slot, edit @forecast, edit @vacant_slots)
-    @free_unreachable()
+  if regions is [region] and @core.graph.remove_if_unvisited(region.slot) {
+    seal(edit @core.arenas[region.slot], region.slot, edit @core.forecast)
+    vacate(
+      edit @core.arenas[region.slot],
+      region.slot,
+      edit @core.forecast,
+      edit @core.vacant_slots,
+    )
+    @core.free_unreachable()
     return :freed
   }
 
   for region in regions {
-    @graph.start_waiting(region.slot)
-    for slot in @graph.changed { seal(edit @arenas[slot], slot, edit @forecast) }
+    @core.graph.start_waiting(region.slot)
+    for slot in @core.graph.changed { seal(edit @core.arenas[slot], slot, edit @core.forecast) }
   }
 
-  @free_unreachable()
-  if not regions.any(region => @has_region(region)) { return :freed }
+  @core.free_unreachable()
+  if not regions.any(region => @core.has_region(region)) { return :freed }
 
   // With no budget, the first visit is too much.
   if budget == 0
       and regions is [region]
-      and @graph.arrivals_at_leaf(region.slot) is some((visit_count, first)) {
-    return :waiting(Refusal { reason: :over_budget(0), visit_count, visit: @visit_of(first) })
+      and @core.graph.arrivals_at_leaf(region.slot) is some((visit_count, first)) {
+    return :waiting(Refusal { reason: :over_budget(0), visit_count, visit: @core.visit_of(first) })
   }
 
   var group = Group.new()
   for region in regions {
-    if @has_region(region) { @graph.add_family(edit group, region.slot) }
+    if @core.has_region(region) { @core.graph.add_family(edit group, region.slot) }
   }
 
-  plan = @plan_copy(group, budget) catch refusal { return :waiting(refusal) }
-  @copy_out(plan)
-  @free_unreachable()
+  plan = @core.plan_copy(group, budget) catch refusal { return :waiting(refusal) }
+  @core.copy_out(plan)
+  @core.free_unreachable()
   :copied(plan.reached.size())
 }
 
@@ -103,11 +108,11 @@ inline fn seal<T: Owned>(edit arena: Arena<T>, slot: Slot, edit forecast: Foreca
 }
 
 // Each call that may have removed a border ends with this.
-inline fn RegionHeap.free_unreachable(edit self) {
+inline fn Core.free_unreachable(edit self) {
   if not @graph.is_settled() { @settle() }
 }
 
-fn RegionHeap.settle(edit self) {
+fn Core.settle(edit self) {
   claim never uses Cells.at
   claim @generations_only_grew_since(old self)
 

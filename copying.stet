@@ -12,7 +12,7 @@ type CopyPlan {
   reached: Numbering,
 }
 
-fn RegionHeap.plan_copy(self, take group: Group, budget: Size) -> CopyPlan fails Refusal {
+fn Core.plan_copy(self, take group: Group, budget: Size) -> CopyPlan fails Refusal {
   claim if succeeds { result.reached.size() <= budget }
 
   entrances = @graph.entrances(group)
@@ -32,13 +32,7 @@ fn RegionHeap.plan_copy(self, take group: Group, budget: Size) -> CopyPlan fails
 
 // Adds an object and all that it reaches in the group. Returns false as soon as that's more than
 // the budget, so a refusal reads no more objects than a copy could have.
-fn RegionHeap.trace(
-  self,
-  start: Place,
-  group: Group,
-  budget: Size,
-  edit reached: Numbering,
-) -> Bool {
+fn Core.trace(self, start: Place, group: Group, budget: Size, edit reached: Numbering) -> Bool {
   claim result == (reached.size() <= budget)
 
   var next = reached.size()
@@ -64,7 +58,7 @@ fn CopyPlan.home_of(self, slot: Slot) -> Slot {
 
 type Total { objects: Size = 0, links: Size = 0 }
 
-fn RegionHeap.overfull_home(self, plan: CopyPlan) -> Slot? {
+fn Core.overfull_home(self, plan: CopyPlan) -> Slot? {
   // Nearly always, any home could take every link in the group.
   links = plan.group.sum(slot => @arenas[slot].cell_count())
   if plan.homes.all(home => @arenas[home].has_room(plan.reached.size(), links, @region_limit)) {
@@ -84,12 +78,12 @@ fn RegionHeap.overfull_home(self, plan: CopyPlan) -> Slot? {
   none
 }
 
-fn RegionHeap.refusal(self, reason: Reason, entrances: [Entrance], arrival: Arrival) -> Refusal {
+fn Core.refusal(self, reason: Reason, entrances: [Entrance], arrival: Arrival) -> Refusal {
   Refusal { reason, visit_count: @graph.arrival_count(entrances), visit: @visit_of(arrival) }
 }
 
 // This leaves the group with no visits, so it's then freed by the same rule as any other region.
-fn RegionHeap.copy_out(edit self, plan: CopyPlan) {
+fn Core.copy_out(edit self, plan: CopyPlan) {
   claim @generations_only_grew_since(old self)
 
   copies = @move_values(plan)
@@ -118,7 +112,7 @@ fn RegionHeap.copy_out(edit self, plan: CopyPlan) {
 
 // Returns where each object went. Values are moved and not duplicated, so T needn't be Copy. Taking
 // the highest index first means that `remove` never disturbs an object that's still to be taken.
-fn RegionHeap.move_values(edit self, plan: CopyPlan) -> List<Place> {
+fn Core.move_values(edit self, plan: CopyPlan) -> List<Place> {
   var places = plan.reached.keys.map(Place.of_key), order = List.filled_by(places.size, n => n)
   order.sort_by_int(number => places[number].index)
   for number in reverse order {

@@ -10,22 +10,23 @@ pub data Visit { from: Visitor, to: Ref }
 
 // Counts the variables and outside links that point into a region, or into one that's nested in it.
 pub fn RegionHeap.visit_count(self, region: Region) -> Size fails Problem {
-  @graph.arrival_count(@entrances_of(region))
+  @core.graph.arrival_count(@core.entrances_of(region))
 }
 
 // Lists the visits that `visit_count` counts, in no particular order.
 pub fn RegionHeap.visits(self, region: Region) -> List<Visit> fails Problem {
-  @graph.arrivals(@entrances_of(region)).map(arrival => @visit_of(arrival))
+  @core.graph.arrivals(@core.entrances_of(region)).map(arrival => @core.visit_of(arrival))
 }
 
 // Returns a chain of visits that keeps a waiting region from being freed. It starts at a variable
 // or in an open region, and each visit points into the next one's region or one nested in it. There
 // may be other chains too. It's empty if the region is open.
 pub fn RegionHeap.why_waiting(self, region: Region) -> List<Visit> fails Problem {
-  @graph.kept_by(@slot_of(region)).map(entrance => @visit_of(@graph.first_arrival(entrance)))
+  @core.graph.kept_by(@core.slot_of(region))
+    .map(entrance => @core.visit_of(@core.graph.first_arrival(entrance)))
 }
 
-fn RegionHeap.entrances_of(self, region: Region) -> List<Entrance> fails Problem {
+fn Core.entrances_of(self, region: Region) -> List<Entrance> fails Problem {
   slot = @slot_of(region)
   if slot == root_slot { return @graph.root_entrances() }
   var group = Group.new()
@@ -33,7 +34,7 @@ fn RegionHeap.entrances_of(self, region: Region) -> List<Entrance> fails Problem
   @graph.entrances(group)
 }
 
-fn RegionHeap.visit_of(self, arrival: Arrival) -> Visit {
+fn Core.visit_of(self, arrival: Arrival) -> Visit {
   from: Visitor = match arrival.from {
     :variable(number) => :variable(@variable_at(number))
     :cell(slot, cell) => {

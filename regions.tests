@@ -106,7 +106,7 @@ test "a variable's place is retired before its generation can wrap around" {
   var heap = RegionHeap<Text>.new()
   object = heap.allocate(heap.root(), "a")
   heap.release(heap.hold(object))
-  heap.variable_generations[0] = last_generation - 1
+  heap.core.variable_generations[0] = last_generation - 1
   heap.release(heap.hold(object))
   expect heap.hold(object).number == 1
 }
@@ -115,7 +115,7 @@ test "a region's slot is reused, and retired before its generation can wrap arou
   var heap = RegionHeap<Text>.new()
   first = heap.open(heap.root())
   expect heap.close(first) is :freed
-  heap.arenas[first.slot].generation = last_generation - 1
+  heap.core.arenas[first.slot].generation = last_generation - 1
   second = heap.open(heap.root())
   expect heap.close(second) is :freed
   expect second.slot == first.slot and heap.open(heap.root()).slot != first.slot
@@ -123,7 +123,7 @@ test "a region's slot is reused, and retired before its generation can wrap arou
 
 test "nothing moves if the parent has no room for it all" {
   var heap = RegionHeap<Text>.new()
-  heap.region_limit = 4
+  heap.core.region_limit = 4
   (objects, links, fits) = each((2, 0, true), (3, 0, false), (1, 2, true), (1, 3, false))
   for _ in 0..objects { _ = heap.allocate(heap.root(), "resident", links) }
   region = heap.open(heap.root())
@@ -137,7 +137,7 @@ test "nothing moves if the parent has no room for it all" {
     expect outcome is :waiting(refusal)
       and refusal.reason == :parent_full(heap.root())
       and "{refusal}".contains("the root has no room")
-    expect heap.target(variable) == first and heap.arenas[root_slot].values.size == objects
+    expect heap.target(variable) == first and heap.core.arenas[root_slot].values.size == objects
   }
 }
 
@@ -166,9 +166,9 @@ test "a steady turnover of regions, borders and variables needs no more memory" 
     heap.release(variable)
   }
 
-  expect heap.arenas.size == 4 and heap.graph.borders.size == 2
-  expect heap.variable_generations.size == 1
-  expect heap.arenas.all(each => each.values.is_empty())
+  expect heap.core.arenas.size == 4 and heap.core.graph.borders.size == 2
+  expect heap.core.variable_generations.size == 1
+  expect heap.core.arenas.all(each => each.values.is_empty())
 }
 
 test "a small region that follows a large one doesn't stay oversized" {
@@ -176,14 +176,14 @@ test "a small region that follows a large one doesn't stay oversized" {
   large = heap.open(heap.root())
   for n in 0..500 { _ = heap.allocate(large, n, links: 2) }
   small = heap.allocate(heap.open(heap.root()), 0, links: 2).region
-  expect heap.arenas[small.slot].cells.size() == 1000
+  expect heap.core.arenas[small.slot].cells.size() == 1000
   _ = heap.allocate(heap.open(heap.root()), 0)
-  expect heap.arenas[small.slot].cells.size() == 2
+  expect heap.core.arenas[small.slot].cells.size() == 2
 }
 
 test "a region takes objects up to its limit and no further" {
   var heap = RegionHeap<Int>.new()
-  heap.region_limit = 50
+  heap.core.region_limit = 50
   (links, fits) = each((0, 50), (1, 50), (3, 16))
   for n in 0..fits { _ = heap.allocate(heap.root(), n, links) }
   expect heap.allocate(heap.root(), 0, links) fails :region_full(_)
@@ -192,7 +192,7 @@ test "a region takes objects up to its limit and no further" {
 test "a region takes an object exactly when it's open and has room" (seed: u32) {
   var heap = RegionHeap<Int>.new(), rng = random.new(seed), regions: List<Region> = [heap.root()]
   limit = 1 + rng.below(30)
-  heap.region_limit = limit
+  heap.core.region_limit = limit
   var links: Size = 0
   for _ in 0..200 {
     region = regions[rng.below(regions.size)]

@@ -11,62 +11,64 @@ Variable is Equal
 pub fn RegionHeap.hold(edit self, object: Ref) -> Variable fails Problem {
   claim succeeds == (old self).has(object)
   claim if fails { identical(self, old self) }
-  claim if succeeds { not (old self).variable_expired(result) }
+  claim if succeeds { not (old self).core.variable_expired(result) }
 
   if not @has(object) { fail :object_gone(object) }
-  number = @vacant_variables.pop() else @add_variable()
-  @graph.hold(number, object.place())
-  @variable_at(number)
+  number = @core.vacant_variables.pop() else @core.add_variable()
+  @core.graph.hold(number, object.place())
+  @core.variable_at(number)
 }
 
 // Returns the object that a variable points at.
 pub fn RegionHeap.target(self, variable: Variable) -> Ref fails Problem {
-  @ref_at(@graph.held_by(@number_of(variable)) else panic("a variable always has a target"))
+  @core.ref_at(
+    @core.graph.held_by(@core.number_of(variable)) else panic("a variable always has a target")
+  )
 }
 
 // Points a variable at another object.
 pub fn RegionHeap.assign(edit self, variable: Variable, object: Ref) fails Problem {
-  claim succeeds == ((old self).has_variable(variable) and (old self).has(object))
+  claim succeeds == ((old self).core.has_variable(variable) and (old self).has(object))
   claim if fails { identical(self, old self) }
   claim never uses Cells.at
 
-  number = @number_of(variable)
+  number = @core.number_of(variable)
   if not @has(object) { fail :object_gone(object) }
-  @graph.move_hold(number, object.place())
-  @free_unreachable()
+  @core.graph.move_hold(number, object.place())
+  @core.free_unreachable()
 }
 
 // Ends a variable.
 pub fn RegionHeap.release(edit self, variable: Variable) fails Problem {
-  claim succeeds == (old self).has_variable(variable)
+  claim succeeds == (old self).core.has_variable(variable)
   claim if fails { identical(self, old self) }
-  claim if succeeds { @variable_expired(variable) }
+  claim if succeeds { @core.variable_expired(variable) }
   claim never uses Cells.at
 
-  number = @number_of(variable)
-  @graph.release(number)
-  @variable_generations[number] += 1
-  if @variable_generations[number] < last_generation { @vacant_variables.push(number) }
-  @free_unreachable()
+  number = @core.number_of(variable)
+  @core.graph.release(number)
+  @core.variable_generations[number] += 1
+  if @core.variable_generations[number] < last_generation { @core.vacant_variables.push(number) }
+  @core.free_unreachable()
 }
 
-fn RegionHeap.add_variable(edit self) -> u32 {
+fn Core.add_variable(edit self) -> u32 {
   number = u32(@variable_generations.size)
   @variable_generations.push(0)
   number
 }
 
-fn RegionHeap.variable_at(self, number: u32) -> Variable {
+fn Core.variable_at(self, number: u32) -> Variable {
   Variable { number, generation: @variable_generations[number] }
 }
 
 // A vacant place has a generation that this heap hasn't given out, but another heap may have.
-fn RegionHeap.has_variable(self, variable: Variable) -> Bool {
+fn Core.has_variable(self, variable: Variable) -> Bool {
   @variable_generations.get(variable.number) == variable.generation
     and @graph.held_by(variable.number) is not none
 }
 
-fn RegionHeap.number_of(self, variable: Variable) -> u32 fails Problem {
+fn Core.number_of(self, variable: Variable) -> u32 fails Problem {
   if not @has_variable(variable) { fail :variable_gone(variable) }
   variable.number
 }
