@@ -45,7 +45,7 @@ pub fn RegionHeap.close_together(edit self, regions: [Region], budget: Size = 0)
   claim if succeeds and result is :copied(count) { count <= budget }
 
   // A close that frees reads no link, and no record of one that crosses a border.
-  claim if succeeds and result is :freed { Cells.at never called and Crossings.find never called }
+  claim if succeeds and result is :freed { Cells.at never called and Crossings.at never called }
 
   // Unless the outcome is a copy, no object moves and no link or variable is changed.
   claim if succeeds and result is not :copied(_) {

@@ -16,13 +16,22 @@ fn Core.plan_copy(self, take group: Group, budget: Size) -> CopyPlan fails Refus
   claim if succeeds { result.reached.size() <= budget }
 
   entrances = @graph.entrances(group)
-  var reached = Numbering.new()
-  too_far =
-    @graph.find_arrival(entrances, arrival => not @trace(arrival.to, group, budget, edit reached))
-  if too_far is some(arrival) { fail @refusal(:over_budget(budget), entrances, arrival) }
+  var reached = Numbering.new(), arrivals = List<Arrival>()
+  for entrance in entrances {
+    var upcoming = @graph.first_entry(entrance)
+    while upcoming is some(entry) {
+      arrival = @graph.arrival_at(entry)
+      if not @trace(arrival.to, group, budget, edit reached) {
+        fail @refusal(:over_budget(budget), entrances, arrival)
+      }
+
+      arrivals.push(arrival)
+      upcoming = @graph.next_entry(entry, proof_only(entrance))
+    }
+  }
 
   homes = @graph.homes(group)
-  plan = CopyPlan { group, homes, arrivals: @graph.arrivals(entrances), reached }
+  plan = CopyPlan { group, homes, arrivals, reached }
   if @overfull_home(plan) is some(home) {
     fail @refusal(:parent_full(@region_at(home)), entrances, plan.arrivals[0])
   }

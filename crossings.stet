@@ -175,22 +175,28 @@ pub inline fn Crossings.clear(edit self, border: BorderId) {
   )
 }
 
-// Goes through a border's links, and returns the first that passes a test.
-pub inline fn Crossings.find(self, border: BorderId, test: fn(Crossing) -> Bool) -> Crossing? {
-  tally = @tallies[border]
-  if tally.count == 0 { return none }
-  if test(tally.first) { return tally.first }
+// Returns the spot of a border's next link, starting from its first.
+internal inline fn Crossings.after(self, spot: Spot) -> Spot? {
+  spec border = @record(spot)?.border
 
-  var left = Int(tally.count) - 1
-  for block in @pool.rings.items(tally.blocks) {
-    for crossing in @pool.blocks[block].links.first_items(left) {
-      if test(crossing) { return crossing }
-    }
-
-    left -= block_size
+  proved require border is not none
+  claim if result is some(next) {
+    @record(next)?.border == border and @index_of(next) == @index_of(spot) + 1
   }
 
-  none
+  claim every other: Spot {
+    if @record(other)?.border == border and other != spot {
+      @index_of(other) != @index_of(spot)
+        and (result is not none or @index_of(other) < @index_of(spot))
+    }
+  }
+
+  tally = @tallies[@border_of(spot)]
+  if tally.count == 1 { return none }
+  :later(at) = spot else return :later(Int(try tally.blocks.first) * block_size)
+  if at == Int(tally.newest) * block_size + (tally.count - 2) % block_size { return none }
+  if at % block_size < block_size - 1 { return :later(at + 1) }
+  :later(Int(try @pool.rings.after(tally.blocks, u32(at / block_size))) * block_size)
 }
 
 fn Pool.lend_block(edit self, edit tally: Tally, border: BorderId) {
@@ -281,6 +287,18 @@ spec fn Crossings.record_in_block(self, block: Int, position: Int) -> Record? {
     and border < @tallies.size
     and 1 + @pool.rings.position(u32(block)) * block_size + position < @tallies[border].count
   if is_in_use { Record { border, crossing: links[position] } } else { none }
+}
+
+// Returns how many of its border's links come before a spot.
+pub spec fn Crossings.index_of(self, spot: Spot) -> Int {
+  opaque
+
+  claim if @record(spot) is some(record) {
+    result >= 0 and (result == 0) == (spot == :first(record.border))
+  }
+
+  :later(at) = spot else return 0
+  1 + @pool.rings.position(u32.wrap(at / block_size)) * block_size + at % block_size
 }
 
 // Returns the last spot in use of the border that a spot belongs to.

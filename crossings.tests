@@ -21,10 +21,11 @@ test "each border has the same links as a plain list, and each spot finds its li
     }
 
     var listed = List<Crossing>()
-    _ = crossings.find(border, crossing => {
-      listed.push(crossing)
-      false
-    })
+    var upcoming: Spot? = if crossings.count(border) > 0 { :first(border) } else { none }
+    while upcoming is some(spot) {
+      listed.push(crossings.at(spot))
+      upcoming = crossings.after(spot)
+    }
 
     expect listed == plain[border] and crossings.count(border) == listed.size
     for crossing in listed {

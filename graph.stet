@@ -1,7 +1,7 @@
 // How regions nest, and which links cross between them. This module can't see objects or the links
 // inside a region, so nothing that it does takes longer when there are more of them.
 
-part groups, holds, keepers, proofs/graph, proofs/keepers
+part groups, holds, keepers, proofs/graph, proofs/groups, proofs/keepers
 
 import ./crossings { BorderId, Crossing, Crossings, Spot }
 import ./forest { Forest }
@@ -14,7 +14,11 @@ pub type Slot = u32
 // Where an object is.
 pub data Place { slot: Slot, index: u32 }
 
-pub fn Place.key(self) -> u64 { (u64(@slot) << 32) | @index }
+pub fn Place.key(self) -> u64 {
+  claim Place.of_key(result) == self
+
+  (u64(@slot) << 32) | @index
+}
 
 pub fn Place.of_key(key: u64) -> Place { Place { slot: u32(key >> 32), index: u32.wrap(key) } }
 

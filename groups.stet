@@ -11,12 +11,23 @@ pub type Origin = variable(u32) | cell(Slot, u32)
 // One visit, in the graph's own terms.
 pub data Arrival { from: Origin, to: Place }
 
+// Where the graph has recorded a visit.
+pub type Entry = variable(u32) | spot(Spot)
+
 // Some regions other than the root, and all that are nested in them.
-pub type Group { members: Numbering }
+pub type Group { pub readonly members: Numbering }
 
-pub fn Group.new() -> Group { Group { members: Numbering.new() } }
+pub fn Group.new() -> Group {
+  claim result.members.keys == []
 
-pub inline fn Group.has(self, slot: Slot) -> Bool { slot != root_slot and @members.has(slot) }
+  Group { members: Numbering.new() }
+}
+
+pub inline fn Group.has(self, slot: Slot) -> Bool {
+  claim result == (slot != root_slot and @contains(slot))
+
+  slot != root_slot and @members.has(slot)
+}
 
 pub inline fn Group.position(self, slot: Slot) -> Int? { @members.find(slot) }
 
@@ -25,60 +36,144 @@ pub fn Group.sum(self, amount: fn(Slot) -> Size) -> Size {
 }
 
 // Adds a region and all that are nested in it to a group.
-pub fn Graph.add_family(self, edit group: Group, top: Slot) {
+internal fn Graph.add_family(self, edit group: Group, top: Slot) {
+  proved require @is_sound() and @is_family(group) and top != root_slot and @state_of(top) != :freed
+  claim @is_family(group)
+    and group.contains(top)
+    and (old group).members.keys.is_prefix_of(group.members.keys)
+  claim if @is_waiting(old group) and @state_of(top) == :waiting { @is_waiting(group) }
+
   var next = group.members.size()
   group.members.add(top)
   while next < group.members.size() {
-    @each_incoming(u32(group.members.keys[next]), border => {
-      if @leads_to_parent(border) { group.members.add(@borders[border].source) }
-    })
+    invariant 0 <= next <= group.members.size() and @is_alive(group) and group.contains(top)
+    invariant (old group).members.keys.is_prefix_of(group.members.keys)
+    invariant if @is_waiting(old group) and @state_of(top) == :waiting { @is_waiting(group) }
+    invariant every slot: Slot {
+      if @state_of(slot) != :freed and group.members.keys[..next].has(@parent_of(slot)) {
+        group.contains(slot)
+      }
+    }
 
+    @add_children(edit group, u32(group.members.keys[next]))
     next += 1
   }
 }
 
+inline fn Graph.add_children(self, edit group: Group, parent: Slot) {
+  proved require @is_sound() and parent != root_slot
+  claim @has_gained_children(old group, group, parent)
+  claim every slot: Slot {
+    if @parent_of(slot) == parent { group.contains(slot) }
+  }
+
+  var upcoming = @first_incoming(parent)
+  while upcoming is some(border) {
+    invariant @is_incoming(upcoming, parent) and @has_gained_children(old group, group, parent)
+    invariant every slot: Slot {
+      if @node(slot).to_parent is some(id) and @comes_in_before(id, upcoming, parent) {
+        group.contains(slot)
+      }
+    }
+
+    if @leads_to_parent(border) { group.members.add(@borders[border].source) }
+    upcoming = @next_incoming(parent, border)
+  }
+}
+
 // Returns the nearest ancestor outside a group for each region in it, by its position.
-pub fn Graph.homes(self, group: Group) -> List<Slot> {
+internal fn Graph.homes(self, group: Group) -> List<Slot> {
+  proved require @is_sound() and @is_alive(group) and @state_of(root_slot) == :open
+  claim every home in result { @is_outside(group, home) }
+
   var homes = List<Slot?>.filled(group.members.size(), none), climbed = List<Int>()
   for member in group.members.keys {
+    invariant every found in homes {
+      if found is some(slot) { @is_outside(group, slot) }
+    }
+
     var home = u32(member)
     while group.position(home) is some(position) {
+      invariant @state_of(home) != :freed
+
       if homes[position] is none { climbed.push(position) }
       home = homes[position] else @parent(home) else panic("the root never closes")
     }
 
-    while climbed.pop() is some(position) { homes[position] = home }
+    while climbed.pop() is some(position) {
+      invariant every found in homes {
+        if found is some(slot) { @is_outside(group, slot) }
+      }
+
+      homes[position] = home
+    }
   }
 
   homes.map(home => home else panic("every region was climbed from"))
 }
 
 // Returns the ways by which visits enter a group from outside it.
-pub fn Graph.entrances(self, group: Group) -> List<Entrance> {
+internal fn Graph.entrances(self, group: Group) -> List<Entrance> {
+  proved require @is_sound() and @is_alive(group)
+  claim every entrance: Entrance { result.has(entrance) == @enters(entrance, group) }
+
   var entrances = List<Entrance>()
-  for member in group.members.keys {
-    slot = u32(member)
-    if not @nodes[slot].variables.is_empty() { entrances.push(:variables(slot)) }
-    @each_incoming(slot, border => {
-      if not group.has(@borders[border].source) { entrances.push(:border(border)) }
-    })
+  for done, member in group.members.keys {
+    invariant every entrance: Entrance {
+      entrances.has(entrance)
+        == (@enters(entrance, group) and group.members.keys[..done].has(@host_of(entrance)))
+    }
+
+    @add_entrances(edit entrances, group, u32(member))
   }
 
   entrances
 }
 
+inline fn Graph.add_entrances(self, edit entrances: List<Entrance>, group: Group, slot: Slot) {
+  proved require @is_sound() and not group.contains(root_slot) and group.contains(slot)
+  claim every entrance: Entrance {
+    entrances.has(entrance)
+      == ((old entrances).has(entrance)
+        or (@enters(entrance, group) and @host_of(entrance) == slot))
+  }
+
+  if not @nodes[slot].variables.is_empty() { entrances.push(:variables(slot)) }
+  var upcoming = @first_incoming(slot)
+  while upcoming is some(border) {
+    invariant @is_incoming(upcoming, slot)
+    invariant every entrance: Entrance {
+      is_passed = match entrance {
+        :variables(host) => host == slot
+        :border(id) => @comes_in_before(id, upcoming, slot)
+      }
+
+      entrances.has(entrance)
+        == ((old entrances).has(entrance) or (@enters(entrance, group) and is_passed))
+    }
+
+    if not group.has(@borders[border].source) { entrances.push(:border(border)) }
+    upcoming = @next_incoming(slot, border)
+  }
+}
+
 // Counts the visits to a region without making a group, and returns the first one too. This returns
 // none if it has any children, or no visits.
-pub inline fn Graph.arrivals_at_leaf(self, slot: Slot) -> (Size, Arrival)? {
-  var count: Size = @nodes[slot].variable_count, first: BorderId? = none, has_children = false
-  @each_incoming(slot, border => {
-    if @leads_to_parent(border) { has_children = true }
-    if first is none { first = border }
-    count += @crossings.count(border)
-  })
+internal inline fn Graph.arrivals_at_leaf(self, slot: Slot) -> (Size, Arrival)? {
+  proved require @is_sound()
+  claim if result is some((_, arrival)) { @is_real(arrival) and arrival.to.slot == slot }
 
-  if has_children { return none }
-  if @nodes[slot].variables.first is some(variable) { return (count, @arrival_of(variable)) }
+  var count: Size = @nodes[slot].variable_count, upcoming = @first_incoming(slot)
+  first = upcoming
+  while upcoming is some(border) {
+    invariant @is_incoming(upcoming, slot)
+
+    if @leads_to_parent(border) { return none }
+    count += @crossings.count(border)
+    upcoming = @next_incoming(slot, border)
+  }
+
+  if not @nodes[slot].variables.is_empty() { return (count, @first_arrival(:variables(slot))) }
   (count, @first_arrival(:border(try first)))
 }
 
@@ -99,49 +194,97 @@ pub fn Graph.arrival_count(self, entrances: [Entrance]) -> Size {
   })
 }
 
-// Goes through the visits that come by some entrances, and returns the first that passes a test.
-pub fn Graph.find_arrival(self, entrances: [Entrance], test: fn(Arrival) -> Bool) -> Arrival? {
-  for entrance in entrances {
-    match entrance {
-      :variables(slot) => for variable in @by_place.items(@nodes[slot].variables) {
-        arrival = @arrival_of(variable)
-        if test(arrival) { return arrival }
-      }
-      :border(border) => {
-        found = @crossings.find(border, crossing => test(@arrival_by(border, crossing)))
-        if found is some(crossing) { return @arrival_by(border, crossing) }
-      }
-    }
+// These two go through the visits that come by an entrance.
+internal inline fn Graph.first_entry(self, entrance: Entrance) -> Entry? {
+  proved require @is_sound()
+  claim if result is some(first) { @entrance_of(first) == entrance }
+  claim every entry: Entry { not @enters_before(entry, result, entrance) }
+
+  match entrance {
+    :variables(slot) => :variable(try @nodes[slot].variables.first)
+    :border(border) => if @crossings.count(border) > 0 { :spot(:first(border)) } else { none }
+  }
+}
+
+internal inline fn Graph.next_entry(self, entry: Entry, entrance: ProofOnly<Entrance>) -> Entry? {
+  proved require @is_sound() and @entrance_of(entry) == entrance
+  claim if result is some(next) { @entrance_of(next) == entrance }
+  claim every other: Entry {
+    @enters_before(other, result, entrance)
+      == (other == entry or @enters_before(other, entry, entrance))
   }
 
-  none
+  match entry {
+    :variable(variable) =>
+      :variable(try @by_place.after(@nodes[@held_slot(variable)].variables, variable))
+    :spot(spot) => :spot(try @crossings.after(spot))
+  }
 }
 
-inline fn Graph.arrival_of(self, variable: u32) -> Arrival {
-  to = @holds[variable] else panic("a variable in a ring has a target")
-  Arrival { from: :variable(variable), to }
+internal inline fn Graph.arrival_at(self, entry: Entry) -> Arrival {
+  proved require @is_sound() and @entrance_of(entry) is not none
+  claim @arrival_in(entry) == result and @is_real(result)
+  claim if @entrance_of(entry) is some(entrance) { result.to.slot == @host_of(entrance) }
+
+  match entry {
+    :variable(variable) => Arrival {
+      from: :variable(variable),
+      to: @holds[variable] else panic("a variable in a ring has a target"),
+    }
+    :spot(spot) => {
+      source = @borders[@crossings.border_of(spot)].source
+      Arrival { from: :cell(source, @crossings.at(spot).cell), to: @target_of(spot) }
+    }
+  }
 }
 
-fn Graph.arrival_by(self, border: BorderId, crossing: Crossing) -> Arrival {
-  Border { source, target } = @borders[border]
-  Arrival { from: :cell(source, crossing.cell), to: Place { slot: target, index: crossing.object } }
+internal fn Graph.first_arrival(self, entrance: Entrance) -> Arrival {
+  proved require @is_sound()
+  claim @is_real(result) and result.to.slot == @host_of(entrance)
+
+  @arrival_at(@first_entry(entrance) else panic("an entrance has a visit"))
 }
 
-pub fn Graph.first_arrival(self, entrance: Entrance) -> Arrival {
-  @find_arrival([entrance], _ => true) else panic("an entrance has a visit")
-}
+internal fn Graph.arrivals(self, entrances: [Entrance]) -> List<Arrival> {
+  proved require @is_sound()
+  claim every arrival in result { @is_real(arrival) }
 
-pub fn Graph.arrivals(self, entrances: [Entrance]) -> List<Arrival> {
   var arrivals = List<Arrival>()
-  _ = @find_arrival(entrances, arrival => {
-    arrivals.push(arrival)
-    false
-  })
+  for entrance in entrances {
+    invariant every arrival in arrivals { @is_real(arrival) }
+
+    var upcoming = @first_entry(entrance)
+    while upcoming is some(entry) {
+      invariant if upcoming is some(next) { @entrance_of(next) == entrance }
+      invariant every arrival in arrivals { @is_real(arrival) }
+
+      arrivals.push(@arrival_at(entry))
+      upcoming = @next_entry(entry, proof_only(entrance))
+    }
+  }
 
   arrivals
 }
 
-fn Graph.each_incoming(self, slot: Slot, visit: fn(BorderId)) {
-  for border in @by_target.items(@nodes[slot].from_open) { visit(border) }
-  for border in @by_target.items(@nodes[slot].from_waiting) { visit(border) }
+// These two go through a region's borders from open regions, and then those from waiting ones.
+inline fn Graph.first_incoming(self, slot: Slot) -> BorderId? {
+  proved require @is_sound()
+  claim @is_incoming(result, slot) and every id: BorderId { not @comes_in_before(id, result, slot) }
+
+  @nodes[slot].from_open.first else @nodes[slot].from_waiting.first
+}
+
+inline fn Graph.next_incoming(self, slot: Slot, border: BorderId) -> BorderId? {
+  proved require @is_sound() and @is_incoming(border, slot)
+  claim @is_incoming(result, slot)
+  claim every id: BorderId {
+    @comes_in_before(id, result, slot) == (id == border or @comes_in_before(id, border, slot))
+  }
+
+  Node { from_open, from_waiting, .. } = @nodes[slot]
+  if @nodes[@borders[border].source].state != :open {
+    return @by_target.after(from_waiting, border)
+  }
+
+  @by_target.after(from_open, border) else from_waiting.first
 }
