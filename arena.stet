@@ -1,7 +1,7 @@
 // The memory of one region: its values in one list, and all their links in another. Freeing a
 // region drops the two lists without reading the links.
 
-import ./cell { Cell }
+import ./cell { Cell, Link }
 import ./cells { Cells }
 import ./layout { Layout, Run }
 
@@ -48,6 +48,14 @@ pub inline fn Arena.is_ready_for(self, links: Size) -> Bool {
 
 // Adds an object that the arena is ready for, and returns its index.
 pub inline fn Arena.push(edit self, take value: T) -> u32 {
+  spec links = (old self).layout.tail.width
+
+  claim every limit: Size {
+    if (old self).is_whole(limit) and (old self).is_ready_for(links) {
+      @is_whole(limit) and @has_added(old self, value, links, result)
+    }
+  }
+
   index = u32(@values.size)
   @values.push(value)
   @count = proof_only(@values.size)
@@ -184,9 +192,8 @@ pub inline fn Arena.try_store(edit self, object: u32, link: Int, packed: Cell) -
   claim if not result { identical(self, old self) }
   claim if result and packed.link() is some(stored) {
     @has_link(object, link)
-      and @cells.has_set(old @cells, cell, stored)
+      and @has_set(old self, cell, stored)
       and (old self).cells.link(cell) is not :crossing(_)
-      and identical(self, Arena { ..old self, cells: @cells })
   }
 
   if object >= @values.size { return false }
@@ -194,6 +201,12 @@ pub inline fn Arena.try_store(edit self, object: u32, link: Int, packed: Cell) -
   if at >= u64(@cells.size()) or not @cells.at(Int(at)).is_plain() { return false }
   @cells.set(Int(at), packed)
   true
+}
+
+pub inline fn Arena.set_link(edit self, at: u32, link: Link) {
+  claim @has_set(old self, at, link)
+
+  @cells.set_link(at, link)
 }
 
 // Returns the cell of an object's link, or none if there's no such object or link.
@@ -251,6 +264,25 @@ pub spec fn Arena.has_added(self, before: Arena<T>, value: T, links: Int, index:
     and @cells.same_links(before.cells)
     and @cells_used() == before.cells_used() + links
     and every object in 0..=index { @layout.start_of(object) == before.layout.start_of(object) }
+}
+
+pub spec fn Arena.has_grown_from(self, before: Arena<T>) -> Bool {
+  @generation == before.generation
+    and @count >= before.count
+    and @values.size >= before.values.size
+    and (every index, value in before.values { identical(@values[index], value) })
+    and every object in 0..=before.count {
+      @layout.start_of(object) == before.layout.start_of(object)
+    }
+}
+
+// One cell has changed.
+pub spec fn Arena.has_set(self, before: Arena<T>, at: Int, link: Link) -> Bool {
+  @cells.has_set(before.cells, at, link)
+    and identical(self, Arena { ..before, cells: @cells })
+    and every limit: Size {
+      if before.is_sound(limit) and at < before.cells_used() { @is_sound(limit) }
+    }
 }
 
 // It may have given back spare cells, or stopped being ready for objects, and that's all.

@@ -62,23 +62,8 @@ pub fn RegionHeap.close_together(edit self, regions: [Region], budget: Size = 0)
     if @core.slot_of(region) == root_slot { fail :root_stays_open }
   }
 
-  if regions is [region] and @core.graph.remove_if_unvisited(region.slot) {
-    seal(edit @core.arenas[region.slot], region.slot, edit @core.forecast)
-    vacate(
-      edit @core.arenas[region.slot],
-      region.slot,
-      edit @core.forecast,
-      edit @core.vacant_slots,
-    )
-    @core.free_unreachable()
-    return :freed
-  }
-
-  for region in regions {
-    @core.graph.start_waiting(region.slot)
-    for slot in @core.graph.changed { seal(edit @core.arenas[slot], slot, edit @core.forecast) }
-  }
-
+  if regions is [region] and @core.free_if_unvisited(region.slot) { return :freed }
+  for region in regions { @core.start_waiting(region.slot) }
   @core.free_unreachable()
   if not regions.any(region => @core.has_region(region)) { return :freed }
 
@@ -100,8 +85,56 @@ pub fn RegionHeap.close_together(edit self, regions: [Region], budget: Size = 0)
   :copied(plan.reached.size())
 }
 
+// Frees a region that nothing points at and that has no children, or else returns false.
+inline fn Core.free_if_unvisited(edit self, slot: Slot) -> Bool {
+  proved require @is_sound() and slot != root_slot and @graph.state_of(slot) != :freed
+  claim if result {
+    @is_sound() and @has_only_closed_since(old self)
+  } else {
+    identical(self, old self)
+  }
+
+  claim if result { @graph.state_of(slot) == :freed }
+  claim every other: Slot {
+    if other != slot and (old @graph).state_of(other) == :open { @graph.state_of(other) == :open }
+  }
+
+  if not @graph.remove_if_unvisited(slot) { return false }
+  seal(edit @arenas[slot], slot, edit @forecast)
+  vacate(edit @arenas[slot], slot, edit @forecast, edit @vacant_slots)
+  proof freeing_is_consistent(old self, self)
+  @free_unreachable()
+  true
+}
+
+// Makes a region and all that are nested in it wait.
+inline fn Core.start_waiting(edit self, top: Slot) {
+  proved require @is_consistent() and @is_whole() and top != root_slot
+  claim @is_consistent() and @is_whole() and @has_only_closed_since(old self)
+  claim @graph.has_closed_since(old @graph, top) and @graph.state_of(top) != :open
+
+  @graph.start_waiting(top)
+  for done, slot in @graph.changed {
+    invariant @arenas.size == old @arenas.size
+    invariant every at, each in @arenas { each.is_no_readier_than((old @arenas)[at]) }
+    invariant every at in 0..done { @arenas.get(@graph.changed[at])?.ready_for == 0 }
+
+    seal(edit @arenas[slot], slot, edit @forecast)
+  }
+
+  prove @same_arenas_but_cells(old self)
+  prove every slot: Slot { @count_in(slot) == (old self).count_in(slot) }
+  prove every slot: Slot {
+    every cell: u32 { @stored(slot, cell) == (old self).stored(slot, cell) }
+  }
+
+  prove @arenas_agree()
+}
+
 // Stops a region from taking objects.
 inline fn seal<T: Owned>(edit arena: Arena<T>, slot: Slot, edit forecast: Forecast<T>) {
+  claim arena.is_no_readier_than(old arena) and arena.ready_for == 0
+
   arena.ready_for = 0
   if forecast.latest == slot { forecast.review(edit arena) }
   forecast.note_closed(arena)
@@ -109,17 +142,37 @@ inline fn seal<T: Owned>(edit arena: Arena<T>, slot: Slot, edit forecast: Foreca
 
 // Each call that may have removed a border ends with this.
 inline fn Core.free_unreachable(edit self) {
+  proved require @is_consistent()
+  claim @has_settled_since(old self)
+
   if not @graph.is_settled() { @settle() }
 }
 
 fn Core.settle(edit self) {
+  proved require @is_consistent()
+  claim @has_settled_since(old self)
   claim never uses Cells.at
-  claim @generations_only_grew_since(old self)
 
   @graph.settle()
-  for slot in @graph.changed {
+  for done, slot in @graph.changed {
+    invariant @arenas.size == old @arenas.size and are_distinct(@vacant_slots)
+    invariant every vacant in @vacant_slots {
+      (old @vacant_slots).has(vacant) or @graph.changed[..done].has(vacant)
+    }
+
+    invariant every at, each in @arenas {
+      was = (old @arenas)[at]
+      if @graph.changed[..done].has(at) {
+        each.is_blank() and each.generation > was.generation
+      } else {
+        identical(each, was)
+      }
+    }
+
     vacate(edit @arenas[slot], slot, edit @forecast, edit @vacant_slots)
   }
+
+  proof freeing_is_consistent(old self, self)
 }
 
 inline fn vacate<T: Owned>(
@@ -128,6 +181,9 @@ inline fn vacate<T: Owned>(
   edit forecast: Forecast<T>,
   edit vacant_slots: List<Slot>,
 ) {
+  claim arena.is_blank() and arena.generation > old arena.generation
+  claim vacant_slots == old vacant_slots or vacant_slots == old vacant_slots + [slot]
+
   forecast.salvage(slot, edit arena)
   arena.free()
   if arena.generation < last_generation { vacant_slots.push(slot) }

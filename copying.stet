@@ -93,8 +93,6 @@ fn Core.refusal(self, reason: Reason, entrances: [Entrance], arrival: Arrival) -
 
 // This leaves the group with no visits, so it's then freed by the same rule as any other region.
 fn Core.copy_out(edit self, plan: CopyPlan) {
-  claim @generations_only_grew_since(old self)
-
   copies = @move_values(plan)
   for number, key in plan.reached.keys {
     (from, to) = (Place.of_key(key), copies[number])
@@ -113,7 +111,7 @@ fn Core.copy_out(edit self, plan: CopyPlan) {
   for arrival in plan.arrivals {
     target = copies[plan.reached.find(arrival.to.key()) else panic("what's visited is reached")]
     match arrival.from {
-      :variable(number) => @graph.move_hold(number, target)
+      :variable(number) => @move_hold(number, target)
       :cell(slot, cell) => @point(slot, cell, target)
     }
   }

@@ -2,14 +2,17 @@
 
 pub module
 
-part closing, copying, explaining, variables
+part closing, copying, explaining, terms, variables, proofs/handles, proofs/regions
 
 import ./arena { Arena }
 import ./cell { Cell, Link, empty_cell, number_limit }
 import ./cells { Cells }
 import ./crossings { Crossings, Spot }
 import ./forecast { Forecast }
-import ./graph { Arrival, Entrance, Graph, Group, Place, Slot, root_slot }
+import ./graph {
+  Arrival, Entrance, Graph, Group, Place, Slot, are_distinct, nothing_dangles, root_slot,
+}
+import ./layout { rows_are_in_order }
 import ./numbering { Numbering }
 
 // A handle has the generation that its place had when it was made. A place that reaches this one is
@@ -39,8 +42,13 @@ pub type Problem =
 
 // Holds objects that each have a value of type T and a fixed number of links.
 pub type RegionHeap<T: Owned> { core: Core<T> }
-  // No place goes back to an earlier generation, so a handle that has expired stays that way.
-  claim every pub method except [get] { @core.generations_only_grew_since((old self).core) }
+  claim @core.is_sound()
+  // A handle expires when what it names is gone, and it stays that way.
+  claim every pub method except [get] {
+    @has_expired_all_that_went_since(old self) and @generations_only_grew_since(old self)
+  }
+  claim every pub method except [get] { @same_survivors(old self) }
+  claim every pub method except [get, close, close_together] { @keeps_open_regions_of(old self) }
 
 // A claim on RegionHeap has to hold whenever it's passed to a helper, so the helpers take this.
 type Core<T: Owned> {
@@ -58,63 +66,127 @@ pub fn RegionHeap.new() -> RegionHeap<T> {
   var core = Core<T> { graph: Graph.new() }
 
   // The root is region 0. Region 1 is never given out, so the first that's opened is region 2.
-  for _ in 0..2 { _ = core.add_region(root_slot) }
+  _ = core.add_region(root_slot)
+  _ = core.add_region(root_slot)
   RegionHeap { core }
 }
 
 // Returns the region that all others are nested in. It lasts as long as the heap.
-pub fn RegionHeap.root(self) -> Region { Region { slot: root_slot, generation: 0 } }
+pub fn RegionHeap.root(self) -> Region {
+  claim @state_of(result) == :open
+
+  Region { slot: root_slot, generation: 0 }
+}
 
 // Opens a new region inside another.
 pub fn RegionHeap.open(edit self, parent: Region) -> Region fails Problem {
-  claim succeeds == ((old self).state(parent) == :open)
+  claim succeeds == ((old self).state_of(parent) == :open)
   claim if fails { identical(self, old self) }
-  claim if succeeds { not (old self).core.region_expired(result) }
+  claim if succeeds { @state_of(result) == :open and @parent_of(result) == parent }
+  claim if succeeds {
+    (old self).state_of(result) == :freed and not (old self).region_expired(result)
+  }
 
-  @core.add_region(@core.open_slot_of(parent))
+  claim @same_links(old self, none) and @same_variables(old self, none)
+
+  region = @core.add_region(@core.open_slot_of(parent))
+  proof {
+    links_lead_to_objects(old @core)
+    nothing_dangles((old @core).graph)
+  }
+
+  region
 }
 
 // Returns the region that this one is nested in, or none for the root.
 pub fn RegionHeap.parent(self, region: Region) -> Region? fails Problem {
+  claim succeeds == (@state_of(region) != :freed)
+  claim if succeeds {
+    result == if region.slot == root_slot { none } else { some(@parent_of(region)) }
+  }
+
+  claim if succeeds and result is some(parent) { @state_of(parent) != :freed }
+
+  proof nothing_dangles(@core.graph)
   @core.region_at(try @core.graph.parent(@core.slot_of(region)))
 }
 
 // Adds an object with the given number of links, which start empty.
 pub inline fn RegionHeap.allocate(edit self, region: Region, take value: T, links: Size = 0) -> Ref
     fails Problem {
-  spec can_allocate = (old self).state(region) == :open and (old self).core.has_room(region, links)
-
-  claim if can_allocate { succeeds }
-
-  // That no arena is ever overprepared is only tested.
-  claim if succeeds and not (old self).core.is_overprepared(region.slot) { can_allocate }
+  claim succeeds == ((old self).state_of(region) == :open and (old self).has_room(region, links))
   claim if fails { identical(self, old self) }
   claim if succeeds {
-    not (old self).has(result) and not (old self).core.region_expired(result.region)
+    not (old self).has(result) and not (old self).region_expired(result.region)
   }
 
-  if edit @core.arena_of(region) is some(arena) and arena.is_ready_for(links) {
-    return Ref { region, index: arena.push(value) }
+  claim if succeeds {
+    result.region == region and identical(@get(result), some(value)) and @links_in(result) == links
   }
 
-  Ref { region, index: @core.add_object(region, value, links) }
+  claim if succeeds {
+    every link in 0..links { @leads_to(result, link) is none }
+  }
+
+  claim @same_links(old self, none) and @same_variables(old self, none)
+
+  index = @core.allocate(region, value, links)
+  proof {
+    survivors_are_unchanged(old self, self)
+    links_are_unchanged(old self, self, none)
+  }
+
+  Ref { region, index }
+}
+
+inline fn Core.allocate(edit self, region: Region, take value: T, links: Size) -> u32
+    fails Problem {
+  proved require @is_sound()
+  claim succeeds == (old self).can_allocate(region, links)
+  claim if fails {
+    identical(self, old self)
+  } else {
+    @has_allocated(old self, region.slot, value, links, result)
+  }
+
+  if edit @arena_of(region) is some(arena) and arena.is_ready_for(links) {
+    index = arena.push(value)
+    proof growing_is_consistent(old self, self, region.slot)
+    return index
+  }
+
+  @add_object(region, value, links)
 }
 
 fn Core.add_object(edit self, region: Region, take value: T, links: Size) -> u32 fails Problem {
+  proved require @is_sound()
+  claim succeeds == (old self).can_allocate(region, links)
+  claim if fails {
+    identical(self, old self)
+  } else {
+    @has_allocated(old self, region.slot, value, links, result)
+  }
+
   slot = @open_slot_of(region)
   if @arenas[slot].can_chop(links, @region_limit) {
-    return @arenas[slot].chop(value, links, proof_only(@region_limit))
+    index = @arenas[slot].chop(value, links, proof_only(@region_limit))
+    proof growing_is_consistent(old self, self, slot)
+    return index
   }
 
   if not @arenas[slot].has_room(1, links, @region_limit) { fail :region_full(region) }
 
   if @arenas[slot].values.is_empty() and @forecast.latest is some(latest) {
     @forecast.review(edit @arenas[latest])
+    proof growing_is_consistent(old self, self, latest)
   }
 
-  edit arena = @arenas[slot]
-  expected = @forecast.provide(slot, edit arena)
-  arena.add_first_of_batch(value, links, expected, @region_limit)
+  spec reviewed = self
+  prove @is_sound() and @same_objects(old self) and @same_pointees(old self)
+  expected = @forecast.provide(slot, edit @arenas[slot])
+  index = @arenas[slot].add_first_of_batch(value, links, expected, @region_limit)
+  proof growing_is_consistent(reviewed, self, slot)
+  index
 }
 
 // Lists a region's objects, including those that were copied into it, but not its children's.
@@ -138,12 +210,22 @@ pub inline fn RegionHeap.get(self, object: Ref) -> edit T? {
 }
 
 pub fn RegionHeap.link_count(self, object: Ref) -> Size fails Problem {
+  claim succeeds == @has(object)
+  claim if succeeds { result == @links_in(object) }
+
   if not @has(object) { fail :object_gone(object) }
   @core.arenas[object.region.slot].layout.row(object.index).size
 }
 
 // Returns the object that a link points to, or none if the link is empty.
 pub inline fn RegionHeap.follow(self, object: Ref, link: Int) -> Ref? fails Problem {
+  claim succeeds == @has_link(object, link)
+  claim if succeeds { result == @leads_to(object, link) }
+
+  // No link dangles.
+  claim if succeeds and result is some(target) { @has(target) }
+
+  proof links_lead_to_objects(@core)
   if @core.arena_of(object.region) is some(arena)
       and arena.try_load(object.index, link) is some(found) {
     if found.local_index() is some(index) { return Ref { region: object.region, index } }
@@ -159,23 +241,38 @@ fn Core.follow_slowly(self, object: Ref, link: Int) -> Ref? fails Problem {
 
 // Points a link at an object in any region, in place of whatever it pointed at.
 pub inline fn RegionHeap.link(edit self, object: Ref, link: Int, target: Ref) fails Problem {
-  claim succeeds == ((old self).core.has_link(object, link) and (old self).has(target))
+  claim succeeds == ((old self).has_link(object, link) and (old self).has(target))
   claim if fails { identical(self, old self) }
+  claim if succeeds and @has(object) { @leads_to(object, link) == target }
+  claim @same_links(old self, (object, link)) and @same_variables(old self, none)
 
   // It looks at the link that it changes, and not at those of the regions that it frees.
   claim Cells.at.calls.size <= 4
 
   if not @core.try_link(object, link, target) { @core.link_slowly(object, link, target) }
+  proof {
+    survivors_are_unchanged(old self, self)
+    one_link_is_changed(old self, self, object, link, target)
+  }
 }
 
 // Makes most valid links that nothing has to record, and otherwise returns false. This is copied
 // into every caller, whose loops slow down as it grows.
 inline fn Core.try_link(edit self, object: Ref, link: Int, target: Ref) -> Bool {
+  proved require @is_sound()
+  claim if result {
+    (old self).has(target) and @has_linked(old self, object, link, target.place())
+  } else {
+    identical(self, old self)
+  }
+
   if target.index >= number_limit { return false }
   if object.region == target.region {
     edit arena = @arena_of(target.region) else return false
-    return target.index < arena.values.size
-      and arena.try_store(object.index, link, Cell.local(target.index))
+    if target.index >= arena.values.size { return false }
+    if not arena.try_store(object.index, link, Cell.local(target.index)) { return false }
+    proof plain_link_is_consistent(old self, self, object, link, :local(target.index))
+    return true
   }
 
   if target.region.slot != root_slot { return false }
@@ -185,7 +282,9 @@ inline fn Core.try_link(edit self, object: Ref, link: Int, target: Ref) -> Bool 
   }
 
   edit arena = @arena_of(object.region) else return false
-  arena.try_store(object.index, link, Cell.root(target.index))
+  if not arena.try_store(object.index, link, Cell.root(target.index)) { return false }
+  proof plain_link_is_consistent(old self, self, object, link, :root(target.index))
+  true
 }
 
 inline fn Core.arena_of(self, region: Region) -> edit Arena<T>? {
@@ -197,30 +296,64 @@ inline fn Core.arena_of(self, region: Region) -> edit Arena<T>? {
 }
 
 fn Core.link_slowly(edit self, object: Ref, link: Int, target: Ref) fails Problem {
+  proved require @is_sound()
+  claim succeeds == ((old self).has_link(object, link) and (old self).has(target))
+  claim if fails {
+    identical(self, old self)
+  } else {
+    @has_linked(old self, object, link, target.place())
+  }
+
   cell = @cell_of(object, link)
   if not @has(target) { fail :object_gone(target) }
+  proof links_have_their_own_cells(self, object.place(), link)
   @point(object.region.slot, cell, target.place())
   @free_unreachable()
 }
 
 // Empties a link.
 pub fn RegionHeap.unlink(edit self, object: Ref, link: Int) fails Problem {
-  claim succeeds == (old self).core.has_link(object, link)
+  claim succeeds == (old self).has_link(object, link)
   claim if fails { identical(self, old self) }
+  claim if succeeds and @has(object) { @leads_to(object, link) is none }
+  claim @same_links(old self, (object, link)) and @same_variables(old self, none)
   claim Cells.at.calls.size <= 1
 
-  cell = @core.cell_of(object, link)
-  @core.overwrite(object.region.slot, cell, :empty)
-  @core.free_unreachable()
+  @core.unlink(object, link)
+  proof {
+    survivors_are_unchanged(old self, self)
+    one_link_is_changed(old self, self, object, link, none)
+  }
+}
+
+inline fn Core.unlink(edit self, object: Ref, link: Int) fails Problem {
+  proved require @is_sound()
+  claim succeeds == (old self).has_link(object, link)
+  claim if fails { identical(self, old self) } else { @has_linked(old self, object, link, none) }
+
+  cell = @cell_of(object, link)
+  proof links_have_their_own_cells(self, object.place(), link)
+  @overwrite(object.region.slot, cell, :empty)
+  @free_unreachable()
 }
 
 fn Core.add_region(edit self, parent: Slot) -> Region {
+  proved require @is_consistent() and @is_whole() and @graph.is_settled()
+  proved require parent == root_slot or @graph.state_of(parent) == :open
+  claim @is_sound() and @has_opened(old self, result, parent)
+
   slot = @vacant_slots.pop() else {
     @arenas.push(Arena {})
     u32(@arenas.size - 1)
   }
 
   @graph.add_region(slot, parent)
+  prove every other: Slot { @count_in(other) == (old self).count_in(other) }
+  prove every other: Slot {
+    every cell: u32 { @stored(other, cell) == (old self).stored(other, cell) }
+  }
+
+  prove @is_consistent()
   @region_at(slot)
 }
 
@@ -250,11 +383,16 @@ fn Core.open_slot_of(self, region: Region) -> Slot fails Problem {
 }
 
 inline fn Core.cell_of(self, object: Ref, link: Int) -> u32 fails Problem {
+  claim succeeds == @has_link(object, link)
+  claim if succeeds { result == @cell_at(object.place(), link) }
+
   if not @has(object) { fail :object_gone(object) }
   @arenas[object.region.slot].cell_of(object.index, link) else fail :no_such_link(object, link)
 }
 
 inline fn Core.target_of(self, slot: Slot, cell: u32) -> Place? {
+  claim if @cells_agree() { result == @pointee(slot, cell) }
+
   match @arenas[slot].cells.link_at(cell) {
     :empty => none
     :local(index) => Place { slot, index }
@@ -264,11 +402,17 @@ inline fn Core.target_of(self, slot: Slot, cell: u32) -> Place? {
 }
 
 inline fn Core.point(edit self, slot: Slot, cell: u32, target: Place) {
+  proved require @is_consistent() and cell < @cells_in(slot) and @contains(target)
+  claim @is_consistent() and @has_pointed(old self, slot, cell, target)
+
   if not @arenas[slot].cells.at(cell).is_plain() { return @repoint(slot, cell, target) }
-  @arenas[slot].cells.set_link(cell, @new_link(slot, cell, target))
+  @store(slot, cell, @new_link(slot, cell, target))
 }
 
 fn Core.repoint(edit self, slot: Slot, cell: u32, target: Place) {
+  proved require @is_consistent() and cell < @cells_in(slot) and @contains(target)
+  claim @is_consistent() and @has_pointed(old self, slot, cell, target)
+
   if @arenas[slot].cells.link_at(cell) is :crossing(spot)
       and @graph.target_of(spot).slot == target.slot {
     return @graph.retarget(spot, target.index)
@@ -279,6 +423,11 @@ fn Core.repoint(edit self, slot: Slot, cell: u32, target: Place) {
 
 // Returns the link for a cell, and records it if it's a crossing.
 inline fn Core.new_link(edit self, slot: Slot, cell: u32, target: Place) -> Link {
+  proved require @is_consistent() and cell < @cells_in(slot) and @contains(target)
+  claim @is_consistent_but_for(spot_of(result)) and @can_store(slot, cell, result)
+  claim @resolved(slot, result) == target and @same_pointees(old self)
+  claim identical(@arenas, old @arenas) and @same_objects(old self) and @same_variables(old self)
+
   if target.slot == slot { return :local(target.index) }
   if target.slot == root_slot { return :root(target.index) }
   :crossing(@graph.add_crossing(slot, cell, target))
@@ -287,65 +436,41 @@ inline fn Core.new_link(edit self, slot: Slot, cell: u32, target: Place) -> Link
 // Every change to a cell that isn't plain goes through here, so no border counts a link that's
 // gone.
 inline fn Core.overwrite(edit self, slot: Slot, cell: u32, link: Link) {
+  proved require @is_consistent_but_for(spot_of(link))
+    and cell < @cells_in(slot)
+    and @can_store(slot, cell, link)
+  claim @is_consistent() and @has_pointed(old self, slot, cell, (old self).resolved(slot, link))
+
   previous = @arenas[slot].cells.link_at(cell)
-  @arenas[slot].cells.set_link(cell, link)
+  @store(slot, cell, link)
   if previous is :crossing(spot) { @uncount(slot, spot) }
 }
 
+inline fn Core.store(edit self, slot: Slot, cell: u32, link: Link) {
+  proved require @is_consistent_but_for(spot_of(link))
+    and cell < @cells_in(slot)
+    and @can_store(slot, cell, link)
+  claim @is_consistent_but_for(spot_of((old self).stored(slot, cell)))
+  claim identical(@graph, old @graph) and @has_pointed(old self, slot, cell, @resolved(slot, link))
+
+  @arenas[slot].set_link(cell, link)
+  proof storing_is_consistent(old self, self, slot, cell, link)
+}
+
 fn Core.uncount(edit self, slot: Slot, spot: Spot) {
+  proved require @is_consistent_but_for(spot) and @graph.link_in(spot)?.source == slot
+  claim @is_consistent()
+    and @same_objects(old self)
+    and @same_variables(old self)
+    and @same_pointees(old self)
+
   if @graph.remove_crossing(spot) is some(moved) {
-    @arenas[slot].cells.set_link(moved, :crossing(spot))
+    spec before = self
+    @arenas[slot].set_link(moved, :crossing(spot))
+    prove moved < (old self).cells_in(slot)
+    proof only_one_cell_is_set(before, self, slot, moved, :crossing(spot))
+    prove @arenas_agree()
+    prove @cells_agree()
+    prove @records_agree(none)
   }
-}
-
-// The claims about when a call succeeds are written in these terms, which are never compiled.
-
-spec fn Core.has_room(self, region: Region, links: Int) -> Bool {
-  region.slot < @arenas.size
-    and @arenas[region.slot].values.size + 1 <= @region_limit
-    and @cells_in(region.slot) + links <= @region_limit
-}
-
-spec fn Core.cells_in(self, slot: Slot) -> Int {
-  arena = @arenas.get(slot) else return 0
-  tail = arena.layout.tail
-  tail.first_cell + (arena.values.size - tail.first_object) * tail.width
-}
-
-// An arena is overprepared if it has cells, or is ready for an object, that its region can't take.
-spec fn Core.is_overprepared(self, slot: Slot) -> Bool {
-  arena = @arenas.get(slot) else return false
-  if arena.cells.size() > @region_limit { return true }
-  arena.values.size < arena.ready_for
-    and not (@graph.state(slot) == :open
-      and arena.values.size < @region_limit
-      and @cells_in(slot) + arena.layout.tail.width <= @region_limit)
-}
-
-spec fn Core.has_link(self, object: Ref, link: Int) -> Bool {
-  @has(object) and 0 <= link < @arenas[object.region.slot].layout.row(object.index).size
-}
-
-spec fn RegionHeap.can_close(self, region: Region) -> Bool {
-  region.slot != root_slot and @state(region) != :freed
-}
-
-// A handle has expired once its place has moved on to a later generation.
-
-spec fn Core.region_expired(self, region: Region) -> Bool {
-  region.slot < @arenas.size and region.generation < @arenas[region.slot].generation
-}
-
-spec fn Core.variable_expired(self, variable: Variable) -> Bool {
-  variable.number < @variable_generations.size
-    and variable.generation < @variable_generations[variable.number]
-}
-
-spec fn Core.generations_only_grew_since(self, before: Core<T>) -> Bool {
-  @arenas.size >= before.arenas.size
-    and (every slot, each in before.arenas { @arenas[slot].generation >= each.generation })
-    and @variable_generations.size >= before.variable_generations.size
-    and every number, generation in before.variable_generations {
-      @variable_generations[number] >= generation
-    }
 }

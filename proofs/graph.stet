@@ -286,3 +286,24 @@ spec fn Graph.same_but_variables(self, before: Graph) -> Bool {
     @node(slot) == Node { ..before.node(slot), variables, variable_count }
   }
 }
+
+pub proof fn nothing_dangles(graph: Graph) {
+  require graph.is_sound()
+  claim every spot: Spot {
+    if graph.link_in(spot) is some(link) { graph.can_border(link.source, link.target.slot) }
+  }
+
+  claim every variable: u32 {
+    if graph.place_of(variable) is some(place) { graph.state_of(place.slot) != :freed }
+  }
+
+  claim every slot: Slot {
+    parent = graph.parent_of(slot)
+    if parent != root_slot {
+      graph.can_border(slot, parent)
+        and (graph.state_of(slot) == :waiting or graph.state_of(parent) == :open)
+    }
+  }
+
+  claim graph.parent_of(root_slot) == root_slot
+}

@@ -1,0 +1,131 @@
+// The terms that the heap's claims are written in. None of this is compiled.
+
+part of regions
+
+// Says that a region has room for one more object with this many links.
+spec fn RegionHeap.has_room(self, region: Region, links: Int) -> Bool {
+  region.slot < @core.arenas.size and @core.arenas[region.slot].can_take(links, @core.region_limit)
+}
+
+spec fn RegionHeap.can_close(self, region: Region) -> Bool {
+  region.slot != root_slot and @state_of(region) != :freed
+}
+
+spec fn RegionHeap.state_of(self, region: Region) -> State {
+  is_current =
+    region.slot < @core.arenas.size and @core.arenas[region.slot].generation == region.generation
+  if is_current { @core.graph.state_of(region.slot) } else { :freed }
+}
+
+// The root counts as its own parent.
+spec fn RegionHeap.parent_of(self, region: Region) -> Region {
+  @core.region_in(@core.graph.parent_of(region.slot))
+}
+
+spec fn RegionHeap.has_variable(self, variable: Variable) -> Bool {
+  @core.variable_generations.get(variable.number) == variable.generation
+    and @core.graph.place_of(variable.number) is not none
+}
+
+// Returns none if the variable has been released.
+spec fn RegionHeap.held_by(self, variable: Variable) -> Ref? {
+  if @has_variable(variable) { @core.ref_to(@core.graph.place_of(variable.number)) } else { none }
+}
+
+spec fn RegionHeap.links_in(self, object: Ref) -> Int { @core.width_of(object.place()) }
+
+spec fn RegionHeap.has_link(self, object: Ref, link: Int) -> Bool {
+  @has(object) and 0 <= link < @links_in(object)
+}
+
+// Returns none if the link is empty.
+spec fn RegionHeap.leads_to(self, object: Ref, link: Int) -> Ref? {
+  @core.ref_to(@core.pointee(object.region.slot, @core.cell_at(object.place(), link)))
+}
+
+spec fn Core.region_in(self, slot: Slot) -> Region {
+  Region { slot, generation: if slot < @arenas.size { @arenas[slot].generation } else { 0 } }
+}
+
+spec fn Core.ref_to(self, place: Place?) -> Ref? {
+  place.map(found => Ref { region: @region_in(found.slot), index: found.index })
+}
+
+// Every link of every surviving object leads where it did, apart from one that may be named.
+spec fn RegionHeap.same_links(self, before: RegionHeap<T>, changed: (Ref, Int)?) -> Bool {
+  every object: Ref {
+    every link: Int {
+      if before.has_link(object, link) and @has(object) and changed != (object, link) {
+        @leads_to(object, link) == before.leads_to(object, link)
+      }
+    }
+  }
+}
+
+spec fn RegionHeap.same_variables(self, before: RegionHeap<T>, changed: Variable?) -> Bool {
+  every variable: Variable {
+    changed == variable or @held_by(variable) == before.held_by(variable)
+  }
+}
+
+// Every object that survives has the same value and number of links, and every region its parent.
+spec fn RegionHeap.same_survivors(self, before: RegionHeap<T>) -> Bool {
+  objects = every object: Ref {
+    if before.has(object) and @has(object) {
+      identical(@get(object), before.get(object)) and @links_in(object) == before.links_in(object)
+    }
+  }
+
+  regions = every region: Region {
+    if before.state_of(region) != :freed and @state_of(region) != :freed {
+      @parent_of(region) == before.parent_of(region)
+        and (@state_of(region) == :waiting or before.state_of(region) == :open)
+    }
+  }
+
+  objects and regions
+}
+
+spec fn RegionHeap.keeps_open_regions_of(self, before: RegionHeap<T>) -> Bool {
+  every region: Region {
+    if before.state_of(region) == :open { @state_of(region) == :open }
+  }
+}
+
+// A handle has expired once its place has moved on to a later generation.
+
+spec fn RegionHeap.region_expired(self, region: Region) -> Bool {
+  region.slot < @core.arenas.size and region.generation < @core.arenas[region.slot].generation
+}
+
+spec fn RegionHeap.variable_expired(self, variable: Variable) -> Bool {
+  variable.number < @core.variable_generations.size
+    and variable.generation < @core.variable_generations[variable.number]
+}
+
+spec fn RegionHeap.generations_only_grew_since(self, before: RegionHeap<T>) -> Bool {
+  @core.arenas.size >= before.core.arenas.size
+    and (every slot, each in before.core.arenas {
+      @core.arenas[slot].generation >= each.generation
+    })
+    and @core.variable_generations.size >= before.core.variable_generations.size
+    and every number, generation in before.core.variable_generations {
+      @core.variable_generations[number] >= generation
+    }
+}
+
+spec fn RegionHeap.has_expired_all_that_went_since(self, before: RegionHeap<T>) -> Bool {
+  regions = every region: Region {
+    if before.state_of(region) != :freed and @state_of(region) == :freed { @region_expired(region) }
+  }
+
+  objects = every object: Ref {
+    if before.has(object) and not @has(object) { @region_expired(object.region) }
+  }
+
+  variables = every variable: Variable {
+    if before.has_variable(variable) and not @has_variable(variable) { @variable_expired(variable) }
+  }
+
+  regions and objects and variables
+}
