@@ -167,6 +167,11 @@ pub fn Arena.trim(edit self) {
 // Takes a value out of a region that's about to be freed. Higher indexes are no longer valid,
 // and nor is its extent.
 pub fn Arena.remove(edit self, object: u32) -> T {
+  claim object < old @values.size and identical(result, (old @values)[object])
+  claim @values.size == old @values.size - 1
+    and every at in 0..object { identical(@values[at], (old @values)[at]) }
+  claim identical(self, Arena { ..old self, values: @values, ready_for: 0 })
+
   @ready_for = 0
   @values.swap_remove(object)
 }
@@ -274,6 +279,10 @@ pub spec fn Arena.has_grown_from(self, before: Arena<T>) -> Bool {
     and every object in 0..=before.count {
       @layout.start_of(object) == before.layout.start_of(object)
     }
+}
+
+pub spec fn Arena.has_only_lost_values_since(self, before: Arena<T>) -> Bool {
+  @generation == before.generation and @count == before.count and identical(@layout, before.layout)
 }
 
 // One cell has changed.

@@ -14,14 +14,6 @@ pub type Slot = u32
 // Where an object is.
 pub data Place { slot: Slot, index: u32 }
 
-pub fn Place.key(self) -> u64 {
-  claim Place.of_key(result) == self
-
-  (u64(@slot) << 32) | @index
-}
-
-pub fn Place.of_key(key: u64) -> Place { Place { slot: u32(key >> 32), index: u32.wrap(key) } }
-
 pub type State = open | waiting | freed
 
 pub const root_slot: Slot = 0

@@ -2,7 +2,7 @@
 
 pub module
 
-part closing, copying, explaining, terms, variables, proofs/handles, proofs/regions
+part closing, copying, explaining, terms, variables, proofs/copying, proofs/handles, proofs/regions
 
 import ./arena { Arena }
 import ./cell { Cell, Link, empty_cell, number_limit }
@@ -10,10 +10,10 @@ import ./cells { Cells }
 import ./crossings { Crossings, Spot }
 import ./forecast { Forecast }
 import ./graph {
-  Arrival, Entrance, Graph, Group, Place, Slot, are_distinct, nothing_dangles, root_slot,
+  Arrival, Entrance, Entry, Graph, Group, Origin, Place, Slot, are_distinct, root_slot,
 }
 import ./layout { rows_are_in_order }
-import ./numbering { Numbering }
+import ./places { Places }
 
 // A handle has the generation that its place had when it was made. A place that reaches this one is
 // never used again, since starting over at 0 would revive its old handles.
@@ -60,6 +60,8 @@ type Core<T: Owned> {
   vacant_variables: List<u32> = [],
   // Only tests lower this, since a full region takes tens of gigabytes.
   region_limit: Size = arena.max_size,
+  // What the last copy moved.
+  moves: ProofOnly<Moves> = proof_only(Moves { from: [], to: [] }),
 }
 
 pub fn RegionHeap.new() -> RegionHeap<T> {
@@ -92,7 +94,7 @@ pub fn RegionHeap.open(edit self, parent: Region) -> Region fails Problem {
   region = @core.add_region(@core.open_slot_of(parent))
   proof {
     links_lead_to_objects(old @core)
-    nothing_dangles((old @core).graph)
+    graph.nothing_dangles((old @core).graph)
   }
 
   region
@@ -107,7 +109,7 @@ pub fn RegionHeap.parent(self, region: Region) -> Region? fails Problem {
 
   claim if succeeds and result is some(parent) { @state_of(parent) != :freed }
 
-  proof nothing_dangles(@core.graph)
+  proof graph.nothing_dangles(@core.graph)
   @core.region_at(try @core.graph.parent(@core.slot_of(region)))
 }
 

@@ -102,3 +102,16 @@ spec fn Graph.index_of(self, entry: Entry) -> Int {
     :spot(spot) => @crossings.index_of(spot)
   }
 }
+
+// An entry's entrance leads into a group just when its visit does.
+pub proof fn entries_enter(graph: Graph, group: Group) {
+  require graph.is_sound()
+  claim every entry: Entry {
+    match graph.entrance_of(entry) {
+      some(way) => graph.arrival_in(entry) is some(Arrival { from, to })
+        and graph.enters(way, group)
+          == (group.contains(to.slot) and not (from is :cell(slot, _) and group.contains(slot)))
+      none => graph.arrival_in(entry) is none
+    }
+  }
+}

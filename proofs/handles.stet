@@ -29,8 +29,8 @@ proof fn survivors_are_unchanged<T: Owned>(before: RegionHeap<T>, after: RegionH
 
   links_lead_to_objects(before.core)
   links_lead_to_objects(after.core)
-  nothing_dangles(before.core.graph)
-  nothing_dangles(after.core.graph)
+  graph.nothing_dangles(before.core.graph)
+  graph.nothing_dangles(after.core.graph)
 }
 
 proof fn links_are_unchanged<T: Owned>(

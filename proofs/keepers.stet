@@ -196,3 +196,54 @@ proof fn stays_listed(before: Graph, after: Graph) {
     if before.is_listed(slot, 0) { after.is_listed(slot, 0) }
   }
 }
+
+// Says that no variable, and no link or child outside some regions, leads into them.
+pub spec fn Graph.is_unvisited(self, slots: [u64]) -> Bool {
+  variables = every variable: u32 {
+    if @place_of(variable) is some(place) { not slots.has(place.slot) }
+  }
+
+  links = every spot: Spot {
+    if @link_in(spot) is some(link) and slots.has(link.target.slot) { slots.has(link.source) }
+  }
+
+  children = every slot: Slot {
+    if @state_of(slot) != :freed and slots.has(@parent_of(slot)) { slots.has(slot) }
+  }
+
+  variables and links and children
+}
+
+// Closed regions that only one another lead to don't outlast `settle`.
+pub proof fn unvisited_are_freed(graph: Graph, slots: [u64]) {
+  require graph.is_sound() and graph.is_settled() and graph.is_unvisited(slots)
+  require every slot: Slot {
+    if slots.has(slot) { graph.state_of(slot) != :open }
+  }
+
+  claim every slot: Slot {
+    if slots.has(slot) { graph.state_of(slot) == :freed }
+  } by {
+    if slots.has(slot) { unvisited_is_freed(graph, slots, slot) }
+  }
+}
+
+proof fn unvisited_is_freed(graph: Graph, slots: [u64], slot: Slot) {
+  require graph.is_sound() and graph.is_settled() and graph.is_unvisited(slots) and slots.has(slot)
+  require every each: Slot {
+    if slots.has(each) { graph.state_of(each) != :open }
+  }
+
+  decreases graph.keepers.ancestry.depth(slot)
+  claim graph.state_of(slot) == :freed
+
+  prove every id: BorderId {
+    if graph.border(id) is some(border) and border.target == slot { slots.has(border.source) }
+  } by {
+    prove graph.crossings.has_links(id) == (graph.link_in(:first(id)) is not none)
+  }
+
+  prove not graph.has_anchor(slot)
+
+  if graph.kept_from(slot) is some(source) { unvisited_is_freed(graph, slots, source) }
+}

@@ -267,8 +267,8 @@ proof fn freeing_is_consistent<T: Owned>(before: Core<T>, after: Core<T>) {
   require after.graph.state_of(root_slot) == before.graph.state_of(root_slot)
   claim after.is_consistent() and after.has_only_closed_since(before)
 
-  nothing_dangles(before.graph)
-  nothing_dangles(after.graph)
+  graph.nothing_dangles(before.graph)
+  graph.nothing_dangles(after.graph)
   prove every slot: Slot {
     every cell: u32 {
       after.stored(slot, cell)
