@@ -22,7 +22,18 @@ pub data Refusal { reason: Reason, visit_count: Size, visit: Visit }
 pub type Reason = over_budget(Size) | parent_full(Region)
 
 pub fn RegionHeap.state(self, region: Region) -> State {
+  claim result == @state_of(region)
+
   if @core.has_region(region) { @core.graph.state(region.slot) } else { :freed }
+}
+
+// Between calls, something outside needs any set of waiting regions. So each is freed by the call
+// that leaves no variable or open region leading to it, however they point at one another.
+pub proof fn waiting_regions_are_needed<T: Owned>(heap: RegionHeap<T>, regions: [Region]) {
+  require not regions.is_empty() and every region in regions { heap.state_of(region) == :waiting }
+  claim heap.is_needed(regions)
+
+  if not heap.is_needed(regions) { unneeded_are_freed(heap, regions) }
 }
 
 // Closes a region and all that are nested in it. If the visitors reach at most `budget` objects
@@ -31,6 +42,10 @@ pub fn RegionHeap.state(self, region: Region) -> State {
 pub fn RegionHeap.close(edit self, region: Region, budget: Size = 0) -> Outcome fails Problem {
   claim succeeds == (old self).can_close(region)
   claim if fails { identical(self, old self) }
+  claim if succeeds { @is_closed_as_asked(old self, [region], budget, result) }
+
+  // A close that frees reads no link, and no record of one that crosses a border.
+  claim if succeeds and result is :freed { Cells.at never called and Crossings.at never called }
 
   @close_together([region], budget)
 }
@@ -42,47 +57,143 @@ pub fn RegionHeap.close_together(edit self, regions: [Region], budget: Size = 0)
     fails Problem {
   claim succeeds == regions.all(region => (old self).can_close(region))
   claim if fails { identical(self, old self) }
-  claim if succeeds and result is :copied(count) { count <= budget }
-
-  // A close that frees reads no link, and no record of one that crosses a border.
+  claim if succeeds { @is_closed_as_asked(old self, regions, budget, result) }
   claim if succeeds and result is :freed { Cells.at never called and Crossings.at never called }
-
-  // Unless the outcome is a copy, no object moves and no link or variable is changed.
-  claim if succeeds and result is not :copied(_) {
-    Arena.remove never called
-      and Arena.push never called
-      and Cells.set never called
-      and Graph.move_hold never called
-      and Graph.retarget never called
-      and identical(@core.graph.holds, old @core.graph.holds)
-      and @core.variable_generations == old @core.variable_generations
-  }
 
   for region in regions {
     if @core.slot_of(region) == root_slot { fail :root_stays_open }
   }
 
-  if regions is [region] and @core.free_if_unvisited(region.slot) { return :freed }
-  for region in regions { @core.start_waiting(region.slot) }
-  @core.free_unreachable()
-  if not regions.any(region => @core.has_region(region)) { return :freed }
+  outcome = @core.close(regions, budget)
+  proof {
+    survivors_are_unchanged(old self, self)
+    only_named_regions_close(old self, self, regions)
+    if outcome is :copied(_) {
+      handles_follow_the_copy(old self, self)
+    } else {
+      nothing_has_moved(old self, self)
+    }
+  }
+
+  outcome
+}
+
+spec fn RegionHeap.is_closed_as_asked(
+  self,
+  before: RegionHeap<T>,
+  regions: [Region],
+  budget: Int,
+  outcome: Outcome,
+) -> Bool {
+  is_closed =
+    regions.all(region => @state_of(region) != :open) and @has_only_closed(before, regions)
+  is_gone = regions.all(region => @state_of(region) == :freed)
+  is_closed and match outcome {
+    :freed => is_gone and @has_only_freed(before)
+    :copied(count) => is_gone and count <= budget and @is_copy_of(before, count)
+    :waiting(refusal) => not is_gone
+      and @has_only_freed(before)
+      and @is_true(refusal.visit)
+      and @state_of(refusal.visit.to.region) == :waiting
+  }
+}
+
+fn Core.close(edit self, regions: [Region], budget: Size) -> Outcome {
+  proved require @is_sound()
+    and every region in regions { region.slot != root_slot and @is_live(region) }
+  claim @is_sound() and @keeps_objects_of(old self) and @has_closed(old self, regions)
+  claim (result is :waiting(_))
+    == any region in regions { @graph.state_of(region.slot) == :waiting }
+  claim match result {
+    :freed => @has_only_closed_since(old self)
+    :copied(count) => @is_copy_of(old self) and count == @moves.from.size <= budget
+    :waiting(refusal) => @has_only_closed_since(old self) and @is_in_the_way(refusal.visit)
+  }
+
+  claim if result is :freed { Cells.at never called and Crossings.at never called }
+
+  if regions is [region] and @free_if_unvisited(region.slot) { return :freed }
+  @wait_for(regions)
+  if not regions.any(region => @has_region(region)) { return :freed }
+
+  spec waiting = self
+  outcome = @copy_or_refuse(regions, budget)
+  proof if outcome is :copied(_) { copy_follows_close(old self, waiting, self) }
+  outcome
+}
+
+fn Core.copy_or_refuse(edit self, regions: [Region], budget: Size) -> Outcome {
+  proved require @is_sound()
+  proved require every region in regions {
+    region.slot != root_slot and @graph.state_of(region.slot) != :open
+  }
+
+  claim result is not :freed
+  claim if result is :waiting(refusal) {
+    identical(self, old self) and @is_in_the_way(refusal.visit)
+  }
+
+  claim if result is :copied(count) {
+    @is_sound()
+      and @is_copy_of(old self)
+      and count == @moves.from.size <= budget
+      and @keeps_objects_of(old self)
+      and @keeps_open_regions_of(old self)
+      and every region in regions {
+        not ((old self).is_live(region) and @graph.state_of(region.slot) != :freed)
+      }
+  }
 
   // With no budget, the first visit is too much.
   if budget == 0
       and regions is [region]
-      and @core.graph.arrivals_at_leaf(region.slot) is some((visit_count, first)) {
-    return :waiting(Refusal { reason: :over_budget(0), visit_count, visit: @core.visit_of(first) })
+      and @graph.arrivals_at_leaf(region.slot) is some((visit_count, first)) {
+    return :waiting(Refusal { reason: :over_budget(0), visit_count, visit: @visit_of(first) })
+  }
+
+  plan = @plan_copy(@group_of(regions), budget) catch refusal { return :waiting(refusal) }
+  @copy_out(plan)
+  :copied(plan.reached.size())
+}
+
+// Makes some regions wait, and frees any that nothing leads to.
+inline fn Core.wait_for(edit self, regions: [Region]) {
+  proved require @is_sound() and every region in regions { region.slot != root_slot }
+  claim @is_sound() and @has_only_closed_since(old self) and @has_closed(old self, regions)
+
+  for done, region in regions {
+    invariant @is_consistent() and @is_whole() and @has_only_closed_since(old self)
+    invariant @has_closed(old self, regions[..done])
+
+    @start_waiting(region.slot)
+  }
+
+  @free_unreachable()
+}
+
+// Returns those of some closed regions that are still there, and all that are nested in them.
+inline fn Core.group_of(self, regions: [Region]) -> Group {
+  proved require @is_sound()
+  proved require every region in regions {
+    region.slot != root_slot and @graph.state_of(region.slot) != :open
+  }
+
+  claim @graph.is_family(result) and @graph.is_waiting(result)
+  claim every region in regions {
+    if @is_live(region) { result.contains(region.slot) }
   }
 
   var group = Group.new()
-  for region in regions {
-    if @core.has_region(region) { @core.graph.add_family(edit group, region.slot) }
+  for done, region in regions {
+    invariant @graph.is_family(group) and @graph.is_waiting(group)
+    invariant every each in regions[..done] {
+      if @is_live(each) { group.contains(each.slot) }
+    }
+
+    if @has_region(region) { @graph.add_family(edit group, region.slot) }
   }
 
-  plan = @core.plan_copy(group, budget) catch refusal { return :waiting(refusal) }
-  @core.copy_out(plan)
-  @core.free_unreachable()
-  :copied(plan.reached.size())
+  group
 }
 
 // Frees a region that nothing points at and that has no children, or else returns false.

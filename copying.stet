@@ -20,6 +20,8 @@ fn Core.plan_copy(self, take group: Group, budget: Size) -> CopyPlan fails Refus
 
   claim if succeeds { @only_has_reached(result.reached.list, group) }
 
+  claim if fails refusal { @is_in_the_way(refusal.visit) }
+
   // A budget is only refused if the visitors reach more objects than that.
   claim if fails refusal and refusal.reason is :over_budget(limit) {
     limit == budget and any reached: Places {
@@ -143,6 +145,9 @@ fn Core.overfull_home(self, plan: CopyPlan) -> Slot? {
 }
 
 fn Core.refusal(self, reason: Reason, entrances: [Entrance], arrival: Arrival) -> Refusal {
+  proved require @is_sound() and @graph.is_real(arrival)
+  claim result.reason == reason and @is_true(result.visit) and result.visit.to.place() == arrival.to
+
   Refusal { reason, visit_count: @graph.arrival_count(entrances), visit: @visit_of(arrival) }
 }
 
@@ -232,7 +237,7 @@ inline fn Core.move_value(edit self, from: Place, home: Slot) -> Place {
 }
 
 // Gives each copy the links that its original had, but to copies where there are any.
-inline fn Core.link_copies(edit self, plan: CopyPlan, copies: [Place]) {
+fn Core.link_copies(edit self, plan: CopyPlan, copies: [Place]) {
   proved require @is_consistent() and @moves == Moves { from: plan.reached.list, to: copies }
   proved require @can_link_copies(plan.group)
   claim @is_consistent() and @has_linked_copies(old self, plan.group, copies.size)
@@ -273,7 +278,7 @@ inline fn Core.copy_links(edit self, from: Place, to: Place, plan: CopyPlan, cop
 }
 
 // Points each visitor at the copy of what it visited.
-inline fn Core.redirect_visits(edit self, plan: CopyPlan, copies: [Place]) {
+fn Core.redirect_visits(edit self, plan: CopyPlan, copies: [Place]) {
   proved require @is_consistent() and @moves == Moves { from: plan.reached.list, to: copies }
   proved require @are_visits(plan.arrivals, plan.group) and every each in copies { @contains(each) }
   claim @is_consistent() and @has_redirected(old self, plan.arrivals)

@@ -15,18 +15,31 @@ pub fn RegionHeap.visit_count(self, region: Region) -> Size fails Problem {
 
 // Lists the visits that `visit_count` counts, in no particular order.
 pub fn RegionHeap.visits(self, region: Region) -> List<Visit> fails Problem {
-  @core.graph.arrivals(@core.entrances_of(region)).map(arrival => @core.visit_of(arrival))
+  claim succeeds == (@state_of(region) != :freed)
+  claim if succeeds {
+    every visit in result { @is_true(visit) }
+  }
+
+  @core.visits_of(@core.graph.arrivals(@core.entrances_of(region)))
 }
 
 // Returns a chain of visits that keeps a waiting region from being freed. It starts at a variable
 // or in an open region, and each visit points into the next one's region or one nested in it. There
 // may be other chains too. It's empty if the region is open.
 pub fn RegionHeap.why_waiting(self, region: Region) -> List<Visit> fails Problem {
-  @core.graph.kept_by(@core.slot_of(region))
-    .map(entrance => @core.visit_of(@core.graph.first_arrival(entrance)))
+  claim succeeds == (@state_of(region) != :freed)
+  claim if succeeds {
+    every visit in result { @is_true(visit) }
+  }
+
+  chain = @core.graph.kept_by(@core.slot_of(region))
+  @core.visits_of(chain.map(entrance => @core.graph.first_arrival(entrance)))
 }
 
 fn Core.entrances_of(self, region: Region) -> List<Entrance> fails Problem {
+  proved require @is_sound()
+  claim succeeds == @is_live(region)
+
   slot = @slot_of(region)
   if slot == root_slot { return @graph.root_entrances() }
   var group = Group.new()
@@ -34,11 +47,27 @@ fn Core.entrances_of(self, region: Region) -> List<Entrance> fails Problem {
   @graph.entrances(group)
 }
 
+fn Core.visits_of(self, arrivals: [Arrival]) -> List<Visit> {
+  proved require @is_sound() and every arrival in arrivals { @graph.is_real(arrival) }
+  claim every visit in result { @is_true(visit) }
+
+  arrivals.map(arrival => @visit_of(arrival))
+}
+
 fn Core.visit_of(self, arrival: Arrival) -> Visit {
+  proved require @is_sound() and @graph.is_real(arrival)
+  claim @is_true(result) and result.to.place() == arrival.to
+
+  proof links_lead_to_objects(self)
+  prove @target_from(arrival.from) == arrival.to
   from: Visitor = match arrival.from {
     :variable(number) => :variable(@variable_at(number))
     :cell(slot, cell) => {
       (index, link) = @arenas[slot].owner_of(cell)
+      proof if index >= @count_in(slot) {
+        rows_are_in_order(@arenas[slot].layout, @count_in(slot), index)
+      }
+
       :link(@ref_at(Place { slot, index }), link)
     }
   }

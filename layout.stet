@@ -171,3 +171,15 @@ spec fn Layout.is_sound(self) -> Bool {
       every i in 0..j { @starts[i] <= @starts[j] }
     }
 }
+
+// Returns which of the first objects has a cell in its row.
+pub spec fn Layout.owner_among(self, count: Int, cell: Int) -> Int {
+  opaque
+
+  decreases count
+  claim if count >= 0 and @start_of(0) <= cell < @start_of(count) {
+    0 <= result < count and @start_of(result) <= cell < @start_of(result + 1)
+  }
+
+  if count <= 0 or @start_of(count - 1) <= cell { count - 1 } else { @owner_among(count - 1, cell) }
+}

@@ -107,7 +107,10 @@ pub fn RegionHeap.parent(self, region: Region) -> Region? fails Problem {
     result == if region.slot == root_slot { none } else { some(@parent_of(region)) }
   }
 
-  claim if succeeds and result is some(parent) { @state_of(parent) != :freed }
+  // A parent outlasts its children, and is open as long as any of them is.
+  claim if succeeds and result is some(parent) {
+    @state_of(parent) != :freed and (@state_of(parent) == :open or @state_of(region) == :waiting)
+  }
 
   proof graph.nothing_dangles(@core.graph)
   @core.region_at(try @core.graph.parent(@core.slot_of(region)))
@@ -193,10 +196,20 @@ fn Core.add_object(edit self, region: Region, take value: T, links: Size) -> u32
 
 // Lists a region's objects, including those that were copied into it, but not its children's.
 pub fn RegionHeap.objects(self, region: Region) -> List<Ref> fails Problem {
-  List.filled_by(@core.arenas[@core.slot_of(region)].values.size, index => Ref {
-    region,
-    index: u32(index),
-  })
+  claim succeeds == (@state_of(region) != :freed)
+  claim if succeeds {
+    every object: Ref {
+      result.has(object) == (object.region == region and @has(object))
+    }
+  }
+
+  count = @core.arenas[@core.slot_of(region)].values.size
+  objects = List.filled_by(count, index => Ref { region, index: u32(index) })
+  prove every object: Ref {
+    if object.region == region and object.index < count { objects[object.index] == object }
+  }
+
+  objects
 }
 
 pub inline fn RegionHeap.has(self, object: Ref) -> Bool { @core.has(object) }
@@ -370,6 +383,8 @@ fn Core.ref_at(self, place: Place) -> Ref {
 fn Ref.place(self) -> Place { Place { slot: @region.slot, index: @index } }
 
 fn Core.has_region(self, region: Region) -> Bool {
+  claim result == @is_live(region)
+
   @arenas.get(region.slot)?.generation == region.generation and @graph.state(region.slot) != :freed
 }
 

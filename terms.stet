@@ -129,3 +129,86 @@ spec fn RegionHeap.has_expired_all_that_went_since(self, before: RegionHeap<T>) 
 
   regions and objects and variables
 }
+
+// Each region that has stopped being open was named, or has a parent that has stopped too.
+spec fn RegionHeap.has_only_closed(self, before: RegionHeap<T>, named: [Region]) -> Bool {
+  every region: Region {
+    parent = before.parent_of(region)
+    if before.state_of(region) == :open and @state_of(region) != :open {
+      named.has(region) or (before.state_of(parent) == :open and @state_of(parent) != :open)
+    }
+  }
+}
+
+// No object has moved, and no link or variable has changed.
+spec fn RegionHeap.has_only_freed(self, before: RegionHeap<T>) -> Bool {
+  @same_links(before, none) and @same_variables(before, none) and every object: Ref {
+    @has(object) == (before.has(object) and @state_of(object.region) != :freed)
+  }
+}
+
+// Returns the Ref that an object has after the last copy, which is the same unless it was moved.
+spec fn RegionHeap.after_copy(self, object: Ref?) -> Ref? {
+  if object is some(known) and @core.moves.from.has(known.place()) {
+    @core.ref_to(@core.moves.after(known.place()))
+  } else {
+    object
+  }
+}
+
+// This many objects have gone, each to a new place of its own. Every variable has followed, and
+// every object that survives has the value and the links that it had.
+spec fn RegionHeap.is_copy_of(self, before: RegionHeap<T>, count: Int) -> Bool {
+  moved = @core.moves.from
+  counted = moved.size == count
+    and are_apart(moved)
+    and every place in moved { before.core.contains(place) and not @core.contains(place) }
+  apart = every a: Ref {
+    every b: Ref {
+      if before.has(a) and before.has(b) and a != b { @after_copy(a) != @after_copy(b) }
+    }
+  }
+
+  variables = every variable: Variable {
+    @held_by(variable) == @after_copy(before.held_by(variable))
+  }
+
+  objects = every object: Ref {
+    if before.has(object) and @after_copy(object) is some(now) and @has(now) {
+      identical(@get(now), before.get(object))
+        and @links_in(now) == before.links_in(object)
+        and every link in 0..@links_in(now) {
+          @leads_to(now, link) == @after_copy(before.leads_to(object, link))
+        }
+    }
+  }
+
+  counted and apart and variables and objects
+}
+
+// The variable or the link really does point at the object.
+spec fn RegionHeap.is_true(self, visit: Visit) -> Bool {
+  match visit.from {
+    :variable(variable) => @held_by(variable) == visit.to
+    :link(object, link) => @has_link(object, link) and @leads_to(object, link) == visit.to
+  }
+}
+
+// A variable points into some regions, or another region points into them or is nested in one.
+spec fn RegionHeap.is_needed(self, regions: [Region]) -> Bool {
+  by_variable = any variable: Variable { @held_by(variable) is some(to) and regions.has(to.region) }
+  by_link = any object: Ref {
+    any link: Int {
+      not regions.has(object.region)
+        and @has_link(object, link)
+        and @leads_to(object, link) is some(to)
+        and regions.has(to.region)
+    }
+  }
+
+  by_child = any child: Region {
+    not regions.has(child) and @state_of(child) != :freed and regions.has(@parent_of(child))
+  }
+
+  by_variable or by_link or by_child
+}

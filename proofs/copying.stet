@@ -74,8 +74,9 @@ spec fn Core.has_followed(self, reached: [Place], count: Int, group: Group) -> B
 }
 
 spec fn Core.has_traced(self, arrivals: [Arrival], reached: [Place], group: Group) -> Bool {
-  @has_followed(reached, reached.size, group)
-    and every arrival in arrivals { @is_visit(arrival, group) and reached.has(arrival.to) }
+  @has_followed(reached, reached.size, group) and every arrival in arrivals {
+    @is_visit(arrival, group) and @graph.is_real(arrival) and reached.has(arrival.to)
+  }
 }
 
 spec fn Core.is_listed(self, entry: Entry, arrivals: [Arrival]) -> Bool {
@@ -396,6 +397,7 @@ spec fn Core.is_ready_to_free(self, before: Core<T>, group: Group) -> Bool {
     and @has_grown_outside(before, group)
     and @has_copies(before, @moves, group)
     and (every from in @moves.from { before.contains(from) and group.contains(from.slot) })
+    and are_apart(@moves.from)
     and @has_shape_of(before, group)
     and every arrival: Arrival { not @is_visit(arrival, group) }
 }
@@ -480,6 +482,7 @@ proof fn copy_keeps_shape<T: Owned>(
 // the shape that it had.
 spec fn Core.is_copy_of(self, before: Core<T>) -> Bool {
   moves = @moves.to.size == @moves.from.size
+    and are_apart(@moves.from)
     and are_apart(@moves.to)
     and (every from in @moves.from { before.contains(from) and not @contains(from) })
     and every to in @moves.to {
@@ -552,6 +555,33 @@ proof fn copied_group_is_freed<T: Owned>(
       prove ready.is_like(before, origin, place)
       prove every link in 0..after.width_of(place) {
         ready.is_link(place, link) and after.link_of(place, link) == ready.link_of(place, link)
+      }
+    }
+  }
+}
+
+proof fn copy_follows_close<T: Owned>(before: Core<T>, waiting: Core<T>, after: Core<T>) {
+  require before.is_sound() and waiting.is_sound() and after.is_sound()
+  require waiting.has_only_closed_since(before)
+    and after.is_copy_of(waiting)
+    and after.keeps_objects_of(waiting)
+  claim after.is_copy_of(before) and after.keeps_objects_of(before)
+
+  links_lead_to_objects(before)
+  links_lead_to_objects(waiting)
+  links_lead_to_objects(after)
+  prove every origin: Place {
+    if before.contains(origin)
+        and after.moves.after(origin) is some(place)
+        and after.contains(place) {
+      after.is_like(before, origin, place)
+    }
+  } by {
+    if after.moves.after(origin) is some(place) {
+      prove waiting.contains(origin) and after.is_like(waiting, origin, place)
+      prove every link in 0..after.width_of(place) {
+        before.is_link(origin, link)
+          and waiting.link_of(origin, link) == before.link_of(origin, link)
       }
     }
   }

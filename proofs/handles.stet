@@ -84,3 +84,114 @@ proof fn one_link_is_changed<T: Owned>(
     (object.region.slot, before.core.cell_at(object.place(), link)),
   )
 }
+
+proof fn only_named_regions_close<T: Owned>(
+  before: RegionHeap<T>,
+  after: RegionHeap<T>,
+  regions: [Region],
+) {
+  require after.core.keeps_objects_of(before.core) and after.core.has_closed(before.core, regions)
+  require every region in regions { before.core.is_live(region) }
+  claim after.has_only_closed(before, regions)
+  claim every region in regions {
+    after.state_of(region) == after.core.graph.state_of(region.slot)
+  }
+}
+
+proof fn nothing_has_moved<T: Owned>(before: RegionHeap<T>, after: RegionHeap<T>) {
+  require after.core.has_only_closed_since(before.core)
+  claim after.has_only_freed(before)
+
+  links_lead_to_objects(before.core)
+  links_lead_to_objects(after.core)
+  survivors_are_unchanged(before, after)
+  links_are_unchanged(before, after, none)
+}
+
+proof fn handles_follow_the_copy<T: Owned>(before: RegionHeap<T>, after: RegionHeap<T>) {
+  spec moves = after.core.moves
+
+  require after.core.is_copy_of(before.core) and after.core.keeps_objects_of(before.core)
+
+  claim after.is_copy_of(before, moves.from.size)
+
+  links_lead_to_objects(before.core)
+  links_lead_to_objects(after.core)
+  prove every place: Place {
+    if before.core.contains(place)
+        and moves.after(place) is some(now)
+        and after.core.contains(now) {
+      after.after_copy(before.core.ref_to(place)) == after.core.ref_to(now)
+    }
+  }
+
+  prove every object: Ref {
+    if before.has(object) and after.after_copy(object) is some(now) and after.has(now) {
+      identical(after.get(now), before.get(object))
+        and after.links_in(now) == before.links_in(object)
+        and every link in 0..after.links_in(now) {
+          after.leads_to(now, link) == after.after_copy(before.leads_to(object, link))
+        }
+    }
+  } by {
+    if after.after_copy(object) is some(now) {
+      prove moves.after(object.place()) == now.place()
+        and after.core.is_like(before.core, object.place(), now.place())
+      prove every link in 0..after.links_in(now) {
+        before.core.is_link(object.place(), link) and after.core.is_link(now.place(), link)
+      }
+    }
+  }
+}
+
+proof fn unneeded_are_freed<T: Owned>(heap: RegionHeap<T>, regions: [Region]) {
+  require not heap.is_needed(regions)
+    and every region in regions { heap.state_of(region) == :waiting }
+  claim regions.is_empty()
+
+  core = heap.core
+  slots = regions.map(region => u64(region.slot))
+  links_lead_to_objects(core)
+  graph.nothing_dangles(core.graph)
+  prove every slot: Slot { slots.has(slot) == regions.has(core.region_in(slot)) }
+  prove every number: u32 {
+    if core.graph.place_of(number) is some(place) { not slots.has(place.slot) }
+  } by {
+    if core.variable_generations.get(number) is some(generation) {
+      prove heap.held_by(Variable { number, generation })
+        == core.ref_to(core.graph.place_of(number))
+    }
+  }
+
+  prove every spot: Spot {
+    if core.graph.link_in(spot) is some(link) and slots.has(link.target.slot) {
+      slots.has(link.source)
+    }
+  } by {
+    if core.graph.link_in(spot) is some(link) {
+      prove core.stored(link.source, link.cell) == :crossing(spot)
+        and core.pointee(link.source, link.cell) == link.target
+      layout = core.arenas[link.source].layout
+      rows_are_in_order(layout, 0, 0)
+      index = layout.owner_among(core.count_in(link.source), link.cell)
+      rows_are_in_order(layout, 0, index)
+      object = Ref { region: core.region_in(link.source), index: u32(index) }
+      number = link.cell - layout.start_of(index)
+      prove heap.has_link(object, number)
+        and heap.leads_to(object, number) == core.ref_to(link.target)
+    }
+  }
+
+  prove every slot: Slot {
+    if core.graph.state_of(slot) != :freed and slots.has(core.graph.parent_of(slot)) {
+      slots.has(slot)
+    }
+  } by {
+    prove heap.state_of(core.region_in(slot)) == core.graph.state_of(slot)
+  }
+
+  graph.unvisited_are_freed(core.graph, slots)
+  if not regions.is_empty() {
+    prove slots.has(slots[0]) and core.graph.state_of(regions[0].slot) == :freed
+  }
+}

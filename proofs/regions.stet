@@ -494,3 +494,33 @@ spec fn Core.has_settled_since(self, before: Core<T>) -> Bool {
     and @graph.has_only_freed_since(before.graph)
     and every slot, each in @arenas { each.is_blank() or identical(each, before.arenas[slot]) }
 }
+
+spec fn Core.is_live(self, region: Region) -> Bool {
+  region.slot < @arenas.size
+    and @region_in(region.slot) == region
+    and @graph.state_of(region.slot) != :freed
+}
+
+// These regions aren't open, and any other that has stopped being open has a parent that has too.
+spec fn Core.has_closed(self, before: Core<T>, regions: [Region]) -> Bool {
+  (every region in regions { @graph.state_of(region.slot) != :open }) and every slot: Slot {
+    parent = before.graph.parent_of(slot)
+    if before.graph.state_of(slot) == :open and @graph.state_of(slot) != :open {
+      (any region in regions { region.slot == slot })
+        or (before.graph.state_of(parent) == :open and @graph.state_of(parent) != :open)
+    }
+  }
+}
+
+spec fn Core.is_true(self, visit: Visit) -> Bool {
+  @has(visit.to) and match visit.from {
+    :variable(variable) => @variable_generations.get(variable.number) == variable.generation
+      and @graph.place_of(variable.number) == visit.to.place()
+    :link(object, link) =>
+      @has_link(object, link) and @link_of(object.place(), link) == visit.to.place()
+  }
+}
+
+spec fn Core.is_in_the_way(self, visit: Visit) -> Bool {
+  @is_true(visit) and @graph.state_of(visit.to.region.slot) == :waiting
+}
