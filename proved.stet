@@ -1,0 +1,28 @@
+// This file is only here for its proofs. A generic function's claims are proved for the types that
+// it's called with, so this makes every call on heaps of three very different kinds of value.
+
+import ./regions { RegionHeap }
+
+pub unique type Ticket { number: Int, notes: List<Text> }
+
+pub fn use_heaps() {
+  make_every_call(7)
+  make_every_call<Text>("seven")
+  make_every_call(Ticket { number: 7, notes: [] })
+}
+
+fn make_every_call<T: Owned>(take value: T) {
+  var heap = RegionHeap<T>.new()
+  region = heap.open(heap.root())
+  object = heap.allocate(region, value, links: 1)
+  variable = heap.hold(object)
+  heap.link(object, 0, heap.target(variable))
+  heap.unlink(object, 0)
+  heap.assign(variable, object)
+  _ = (heap.state(region), heap.parent(region), heap.objects(region))
+  _ = (heap.get(object) is none, heap.link_count(object), heap.follow(object, 0))
+  _ = (heap.visit_count(region), heap.visits(region), heap.why_waiting(region))
+  _ = heap.close(region)
+  proof if heap.state(region) == :waiting { regions.waiting_regions_are_needed(heap, [region]) }
+  heap.release(variable)
+}
