@@ -144,10 +144,29 @@ fn Core.copy_or_refuse(edit self, regions: [Region], budget: Size) -> Outcome {
       }
   }
 
+  // It copies exactly what the visitors reach, and only refuses a budget that's too small for that.
+  claim if result is :copied(_) {
+    any plan: CopyPlan {
+      (old self).is_covered(plan.group, regions)
+        and (old self).is_plan(plan)
+        and (old self).is_least_plan(plan)
+        and @moves.from == plan.reached.list
+        and plan.sends_home(@moves.to)
+    }
+  }
+
+  claim if result is :waiting(refusal) {
+    (budget == 0 and regions is [region] and @is_fair_at_leaf(refusal, region.slot))
+      or any group: Group {
+        @is_covered(group, regions) and @is_fair(refusal, group, budget)
+      }
+  }
+
   // With no budget, the first visit is too much.
   if budget == 0
       and regions is [region]
       and @graph.arrivals_at_leaf(region.slot) is some((visit_count, first)) {
+    proof graph.nothing_dangles(@graph)
     return :waiting(Refusal { reason: :over_budget(0), visit_count, visit: @visit_of(first) })
   }
 
@@ -160,6 +179,7 @@ fn Core.copy_or_refuse(edit self, regions: [Region], budget: Size) -> Outcome {
 inline fn Core.wait_for(edit self, regions: [Region]) {
   proved require @is_sound() and every region in regions { region.slot != root_slot }
   claim @is_sound() and @has_only_closed_since(old self) and @has_closed(old self, regions)
+  claim never uses Cells.at
 
   for done, region in regions {
     invariant @is_consistent() and @is_whole() and @has_only_closed_since(old self)
@@ -178,17 +198,11 @@ inline fn Core.group_of(self, regions: [Region]) -> Group {
     region.slot != root_slot and @graph.state_of(region.slot) != :open
   }
 
-  claim @graph.is_family(result) and @graph.is_waiting(result)
-  claim every region in regions {
-    if @is_live(region) { result.contains(region.slot) }
-  }
+  claim @is_covered(result, regions) and @graph.is_waiting(result)
 
   var group = Group.new()
   for done, region in regions {
-    invariant @graph.is_family(group) and @graph.is_waiting(group)
-    invariant every each in regions[..done] {
-      if @is_live(each) { group.contains(each.slot) }
-    }
+    invariant @is_covered(group, regions[..done]) and @graph.is_waiting(group)
 
     if @has_region(region) { @graph.add_family(edit group, region.slot) }
   }
@@ -209,6 +223,8 @@ inline fn Core.free_if_unvisited(edit self, slot: Slot) -> Bool {
   claim every other: Slot {
     if other != slot and (old @graph).state_of(other) == :open { @graph.state_of(other) == :open }
   }
+
+  claim never uses Cells.at
 
   if not @graph.remove_if_unvisited(slot) { return false }
   seal(edit @arenas[slot], slot, edit @forecast)

@@ -18,15 +18,9 @@ fn Core.plan_copy(self, take group: Group, budget: Size) -> CopyPlan fails Refus
     @is_plan(result) and identical(result.group, group) and result.reached.list.size <= budget
   }
 
-  claim if succeeds { @only_has_reached(result.reached.list, group) }
-
-  claim if fails refusal { @is_in_the_way(refusal.visit) }
-
-  // A budget is only refused if the visitors reach more objects than that.
-  claim if fails refusal and refusal.reason is :over_budget(limit) {
-    limit == budget and any reached: Places {
-      reached.list.size > budget and @only_has_reached(reached.list, group)
-    }
+  claim if succeeds { @is_least_plan(result) }
+  claim if fails refusal {
+    @is_in_the_way(refusal.visit) and @is_fair(refusal, group, budget)
   }
 
   entrances = @graph.entrances(group)
@@ -119,6 +113,8 @@ inline fn Core.add_targets(self, object: Place, group: Group, budget: Size, edit
 }
 
 fn CopyPlan.home_of(self, slot: Slot) -> Slot {
+  claim result == @group.home_of(@homes, slot) and @homes.has(result)
+
   @homes[@group.position(slot) else panic("what's reached is in the group")]
 }
 
@@ -146,7 +142,7 @@ fn Core.overfull_home(self, plan: CopyPlan) -> Slot? {
 
 fn Core.refusal(self, reason: Reason, entrances: [Entrance], arrival: Arrival) -> Refusal {
   proved require @is_sound() and @graph.is_real(arrival)
-  claim result.reason == reason and @is_true(result.visit) and result.visit.to.place() == arrival.to
+  claim result.reason == reason and @is_true(result.visit) and @arrival_of(result.visit) == arrival
 
   Refusal { reason, visit_count: @graph.arrival_count(entrances), visit: @visit_of(arrival) }
 }
@@ -155,6 +151,7 @@ fn Core.refusal(self, reason: Reason, entrances: [Entrance], arrival: Arrival) -
 fn Core.copy_out(edit self, plan: CopyPlan) {
   proved require @is_sound() and @is_plan(plan)
   claim @is_sound() and @is_copy_of(old self) and @moves.from == plan.reached.list
+  claim plan.sends_home(@moves.to)
   claim @keeps_objects_of(old self) and @keeps_open_regions_of(old self)
   claim every slot: Slot {
     if plan.group.contains(slot) { @graph.state_of(slot) == :freed }
@@ -180,7 +177,7 @@ fn Core.move_values(edit self, plan: CopyPlan) -> List<Place> {
 
   proved require @is_sound() and @is_plan(plan)
   claim @has_only_moved_values_since(old self, plan.group)
-  claim @has_copies(old self, Moves { from, to: result }, plan.group)
+  claim @has_copies(old self, Moves { from, to: result }, plan.group) and plan.sends_home(result)
 
   var places = List.filled_by(plan.reached.size(), number => plan.reached.at(number))
   order = by_index(places)
@@ -192,6 +189,7 @@ fn Core.move_values(edit self, plan: CopyPlan) -> List<Place> {
 
     invariant every k in at..order.size {
       @is_copy(old self, from[order[k]], places[order[k]], plan.group)
+        and places[order[k]].slot == plan.group.home_of(plan.homes, from[order[k]].slot)
     }
 
     invariant every j in at..order.size {

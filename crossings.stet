@@ -31,14 +31,6 @@ type Pool {
 }
 
 pub type Crossings { tallies: List<Tally> = [], pool: Pool = Pool {} }
-  claim every spot: Spot {
-    if @record(spot) is some(record) {
-      record.border < @border_count() and @has_links(record.border)
-    }
-  }
-  claim every border: BorderId {
-    if @record(:first(border)) is some(record) { record.border == border }
-  }
   claim @blocks_fit_counts()
 
 pub fn Crossings.new() -> Crossings {
@@ -267,6 +259,15 @@ pub spec fn Crossings.has_links(self, border: BorderId) -> Bool {
 // Returns the link that's recorded in a spot, or none if the spot isn't in use.
 pub spec fn Crossings.record(self, spot: Spot) -> Record? {
   opaque
+
+  claim if result is some(record) {
+    record.border < @tallies.size and @tallies[record.border].count > 0
+  }
+
+  claim if spot is :first(border) {
+    result?.border
+      == if border < @tallies.size and @tallies[border].count > 0 { some(border) } else { none }
+  }
 
   match spot {
     :first(border) => if border < @tallies.size and @tallies[border].count > 0 {

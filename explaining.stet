@@ -56,7 +56,7 @@ fn Core.visits_of(self, arrivals: [Arrival]) -> List<Visit> {
 
 fn Core.visit_of(self, arrival: Arrival) -> Visit {
   proved require @is_sound() and @graph.is_real(arrival)
-  claim @is_true(result) and result.to.place() == arrival.to
+  claim @is_true(result) and @arrival_of(result) == arrival
 
   proof links_lead_to_objects(self)
   prove @target_from(arrival.from) == arrival.to

@@ -29,7 +29,11 @@ pub inline fn Group.has(self, slot: Slot) -> Bool {
   slot != root_slot and @members.has(slot)
 }
 
-pub inline fn Group.position(self, slot: Slot) -> Int? { @members.find(slot) }
+pub inline fn Group.position(self, slot: Slot) -> Int? {
+  claim result == @members.keys.find(slot)
+
+  @members.find(slot)
+}
 
 pub fn Group.sum(self, amount: fn(Slot) -> Size) -> Size {
   @members.keys.sum(slot => amount(u32(slot)))
@@ -42,12 +46,19 @@ internal fn Graph.add_family(self, edit group: Group, top: Slot) {
     and group.contains(top)
     and (old group).members.keys.is_prefix_of(group.members.keys)
   claim if @is_waiting(old group) and @state_of(top) == :waiting { @is_waiting(group) }
+  claim every at in (old group).members.keys.size..group.members.keys.size {
+    group.members.keys[at] == top or @follows_its_parent(group, at)
+  }
 
   var next = group.members.size()
   group.members.add(top)
   while next < group.members.size() {
     invariant 0 <= next <= group.members.size() and @is_alive(group) and group.contains(top)
     invariant (old group).members.keys.is_prefix_of(group.members.keys)
+    invariant every at in (old group).members.keys.size..group.members.keys.size {
+      group.members.keys[at] == top or @follows_its_parent(group, at)
+    }
+
     invariant if @is_waiting(old group) and @state_of(top) == :waiting { @is_waiting(group) }
     invariant every slot: Slot {
       if @state_of(slot) != :freed and group.members.keys[..next].has(@parent_of(slot)) {
@@ -85,25 +96,29 @@ inline fn Graph.add_children(self, edit group: Group, parent: Slot) {
 internal fn Graph.homes(self, group: Group) -> List<Slot> {
   proved require @is_sound() and @is_alive(group) and @state_of(root_slot) == :open
   claim every home in result { @is_outside(group, home) }
+  claim @are_homes(group, result)
 
   var homes = List<Slot?>.filled(group.members.size(), none), climbed = List<Int>()
   for member in group.members.keys {
-    invariant every found in homes {
-      if found is some(slot) { @is_outside(group, slot) }
-    }
+    invariant @has_found_homes(group, homes) and climbed.is_empty()
 
     var home = u32(member)
     while group.position(home) is some(position) {
-      invariant @state_of(home) != :freed
+      invariant @state_of(home) != :freed and @is_climb(group, climbed)
+      invariant every each in climbed { homes[each] is none }
+      invariant if climbed.last() is some(top) {
+        @above(group, top) == home
+          or (not group.contains(home) and group.goes_to(homes, @above(group, top), home))
+      }
 
       if homes[position] is none { climbed.push(position) }
       home = homes[position] else @parent(home) else panic("the root never closes")
     }
 
     while climbed.pop() is some(position) {
-      invariant every found in homes {
-        if found is some(slot) { @is_outside(group, slot) }
-      }
+      invariant @has_found_homes(group, homes) and @is_climb(group, climbed)
+      invariant every each in climbed { homes[each] is none or homes[each] == home }
+      invariant if climbed.last() is some(top) { group.goes_to(homes, @above(group, top), home) }
 
       homes[position] = home
     }
@@ -162,11 +177,17 @@ inline fn Graph.add_entrances(self, edit entrances: List<Entrance>, group: Group
 internal inline fn Graph.arrivals_at_leaf(self, slot: Slot) -> (Size, Arrival)? {
   proved require @is_sound()
   claim if result is some((_, arrival)) { @is_real(arrival) and arrival.to.slot == slot }
+  claim if result is not none and slot != root_slot {
+    every other: Slot { @parent_of(other) != slot }
+  }
 
   var count: Size = @nodes[slot].variable_count, upcoming = @first_incoming(slot)
   first = upcoming
   while upcoming is some(border) {
     invariant @is_incoming(upcoming, slot)
+    invariant every other: Slot {
+      if @node(other).to_parent is some(id) { not @comes_in_before(id, upcoming, slot) }
+    }
 
     if @leads_to_parent(border) { return none }
     count += @crossings.count(border)

@@ -212,7 +212,11 @@ pub fn RegionHeap.objects(self, region: Region) -> List<Ref> fails Problem {
   objects
 }
 
-pub inline fn RegionHeap.has(self, object: Ref) -> Bool { @core.has(object) }
+pub inline fn RegionHeap.has(self, object: Ref) -> Bool {
+  claim result == (@state_of(object.region) != :freed and @core.contains(object.place()))
+
+  @core.has(object)
+}
 
 inline fn Core.has(self, object: Ref) -> Bool {
   arena = @arenas.get(object.region.slot) else return false

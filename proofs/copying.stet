@@ -586,3 +586,55 @@ proof fn copy_follows_close<T: Owned>(before: Core<T>, waiting: Core<T>, after: 
     }
   }
 }
+
+// A group has just the named regions that are still there, and those that are nested in them.
+spec fn Core.is_covered(self, group: Group, regions: [Region]) -> Bool {
+  @graph.is_family(group)
+    and (every region in regions {
+      if @is_live(region) { group.contains(region.slot) }
+    })
+    and every at, key in group.members.keys {
+      regions.any(region => region.slot == key) or @graph.follows_its_parent(group, at)
+    }
+}
+
+// The plan copies nothing but what's reached, and each object to its nearest surviving ancestor.
+spec fn Core.is_least_plan(self, plan: CopyPlan) -> Bool {
+  @only_has_reached(plan.reached.list, plan.group) and @graph.are_homes(plan.group, plan.homes)
+}
+
+spec fn CopyPlan.sends_home(self, copies: [Place]) -> Bool {
+  copies.size == @reached.list.size and every number, from in @reached.list {
+    copies[number].slot == @group.home_of(@homes, from.slot)
+  }
+}
+
+// A refusal names a visit to the group, and only blames the budget if more than that is reached.
+spec fn Core.is_fair(self, refusal: Refusal, group: Group, budget: Int) -> Bool {
+  @is_visit(@arrival_of(refusal.visit), group)
+    and if refusal.reason is :over_budget(limit) {
+      limit == budget and any reached: Places {
+        reached.list.size > budget and @only_has_reached(reached.list, group)
+      }
+    } else {
+      true
+    }
+}
+
+// The same, of a region that has no children and no budget.
+spec fn Core.is_fair_at_leaf(self, refusal: Refusal, slot: Slot) -> Bool {
+  refusal.reason == :over_budget(0)
+    and refusal.visit.to.region.slot == slot
+    and not (refusal.visit.from is :link(object, _) and object.region.slot == slot)
+    and every other: Slot { @graph.parent_of(other) != slot }
+}
+
+spec fn Core.arrival_of(self, visit: Visit) -> Arrival {
+  from: Origin = match visit.from {
+    :variable(variable) => :variable(variable.number)
+    :link(object, link) =>
+      :cell(object.region.slot, u32(min(max(@cell_at(object.place(), link), 0), arena.max_size)))
+  }
+
+  Arrival { from, to: visit.to.place() }
+}

@@ -33,6 +33,7 @@ spec fn Graph.has_gained_children(self, before: Group, group: Group, parent: Slo
       key = group.members.keys[at]
       root_slot < key <= u32.max_value()
         and @state_of(u32(key)) != :freed
+        and @parent_of(u32(key)) == parent
         and (@state_of(parent) == :open or @state_of(u32(key)) == :waiting)
     }
 }
@@ -113,5 +114,53 @@ pub proof fn entries_enter(graph: Graph, group: Group) {
           == (group.contains(to.slot) and not (from is :cell(slot, _) and group.contains(slot)))
       none => graph.arrival_in(entry) is none
     }
+  }
+}
+
+// Returns the parent of a group's member.
+pub spec fn Graph.above(self, group: Group, at: Int) -> Slot {
+  if group.members.keys.get(at) is some(key) and key <= u32.max_value() {
+    @parent_of(u32(key))
+  } else {
+    root_slot
+  }
+}
+
+pub spec fn Graph.follows_its_parent(self, group: Group, at: Int) -> Bool {
+  any earlier in 0..min(at, group.members.keys.size) {
+    group.members.keys[earlier] == @above(group, at)
+  }
+}
+
+// A member's home is its parent, or its parent's home if that's a member too.
+pub spec fn Graph.are_homes(self, group: Group, homes: [Slot]) -> Bool {
+  homes.size == group.members.keys.size
+    and every at, home in homes { home == group.home_of(homes, @above(group, at)) }
+}
+
+pub spec fn Group.home_of(self, homes: [Slot], slot: Slot) -> Slot {
+  if @members.keys.find(slot) is some(at) and at < homes.size { homes[at] } else { slot }
+}
+
+spec fn Group.goes_to(self, homes: [Slot?], slot: Slot, home: Slot) -> Bool {
+  if @members.keys.find(slot) is some(at) {
+    at < homes.size and homes[at] == home
+  } else {
+    slot == home
+  }
+}
+
+spec fn Graph.has_found_homes(self, group: Group, homes: [Slot?]) -> Bool {
+  homes.size == group.members.keys.size and every at, found in homes {
+    if found is some(home) {
+      @is_outside(group, home) and group.goes_to(homes, @above(group, at), home)
+    }
+  }
+}
+
+// Each of these members is a child of the next.
+spec fn Graph.is_climb(self, group: Group, climbed: [Int]) -> Bool {
+  (every at in climbed { 0 <= at < group.members.keys.size }) and every step in 1..climbed.size {
+    group.members.keys.find(@above(group, climbed[step - 1])) == climbed[step]
   }
 }
