@@ -216,3 +216,40 @@ test "a region takes an object exactly when it's open and has room" (seed: u32) 
     }
   }
 }
+
+// Two children of different parents are closed together. Some of their objects aren't held, so the
+// quick estimate of what has to fit is often too high.
+test "a copy is refused exactly when one of its homes has no room" (seed: u32) {
+  var heap = RegionHeap<Int>.new(), rng = random.new(seed)
+  limit = 4 + rng.below(8)
+  heap.core.region_limit = limit
+  homes = [heap.root(), heap.open(heap.root())]
+  children = homes.map(home => heap.open(home))
+  var held = List<(Variable, Ref)>(), overfull = List<Region>()
+  for side, home in homes {
+    residents = add_some(edit heap, home, edit rng)
+    visited = add_some(edit heap, children[side], edit rng).filter(_ => rng.below(3) > 0)
+    for object in visited { held.push((heap.hold(object), object)) }
+    needed = residents + visited
+    if needed.size > limit or needed.sum(object => heap.link_count(object)) > limit {
+      overfull.push(home)
+    }
+  }
+
+  outcome = heap.close_together(children, budget: 100)
+  if overfull.is_empty() {
+    expect outcome == if held.is_empty() { :freed } else { :copied(held.size) }
+  } else {
+    expect outcome is :waiting(Refusal { reason: :parent_full(home), .. }) and overfull.has(home)
+    expect held.all(((variable, object)) => heap.target(variable) == object)
+  }
+}
+
+// Tries to add a few objects to a region, and returns those that fitted.
+fn add_some(edit heap: RegionHeap<Int>, region: Region, edit rng: random.Rng) -> List<Ref> {
+  for _ in 0..rng.below(8) {
+    _ = heap.allocate(region, 0, rng.below(3)) catch :region_full(_) { continue }
+  }
+
+  heap.objects(region)
+}
