@@ -50,6 +50,19 @@ END
 
 # A user can replace a handle with another that the heap gave out, but can't make or alter one.
 check_with 'object = heap.target(variable)' || { cat "$work/report"; exit 1; }
+
+# A user's own proofs don't have to repeat the package's, even to change a value in place. They would
+# if a function with a `proved require` were `pub` and not `internal`.
+check_with 'if edit heap.get(object) is some(value) { value += 1 }
+  heap.link(heap.allocate(heap.root(), 2, links: 1), 0, object)
+  _ = heap.close(region, budget: 1)
+  heap.release(variable)' || { cat "$work/report"; exit 1; }
+if ! stet prove >"$work/report" 2>&1 || grep -q '^Proved .* claim' "$work/report"; then
+  echo "a program that makes no claims had some to prove"
+  cat "$work/report"
+  exit 1
+fi
+
 for misuse in \
   'region = regions.Region { slot: 0, generation: 0 }' \
   'object = regions.Ref { region, index: 0 }' \
