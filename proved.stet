@@ -6,21 +6,22 @@ import ./regions { RegionHeap }
 pub unique type Ticket { number: Int, notes: List<Text> }
 
 pub fn use_heaps() {
-  make_every_call(7)
-  make_every_call<Text>("seven")
-  make_every_call(Ticket { number: 7, notes: [] })
+  make_every_call(7, 8)
+  make_every_call<Text>("seven", "eight")
+  make_every_call(Ticket { number: 7, notes: [] }, Ticket { number: 8, notes: [] })
 }
 
-fn make_every_call<T: Owned>(take value: T) {
+fn make_every_call<T: Owned>(take value: T, take other: T) {
   var heap = RegionHeap<T>.new()
   region = heap.open(heap.root())
   object = heap.allocate(region, value, links: 1)
+  if edit heap.get(object) is some(stored) { stored = other }
   variable = heap.hold(object)
   heap.link(object, 0, heap.target(variable))
   heap.unlink(object, 0)
   heap.assign(variable, object)
   _ = (heap.state(region), heap.parent(region), heap.objects(region))
-  _ = (heap.get(object) is none, heap.link_count(object), heap.follow(object, 0))
+  _ = (heap.link_count(object), heap.follow(object, 0))
   _ = (heap.visit_count(region), heap.visits(region), heap.why_waiting(region))
   _ = heap.close(region)
   proof if heap.state(region) == :waiting { regions.waiting_regions_are_needed(heap, [region]) }

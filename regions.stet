@@ -203,13 +203,17 @@ pub fn RegionHeap.objects(self, region: Region) -> List<Ref> fails Problem {
     }
   }
 
-  count = @core.arenas[@core.slot_of(region)].values.size
-  objects = List.filled_by(count, index => Ref { region, index: u32(index) })
-  prove every object: Ref {
-    if object.region == region and object.index < count { objects[object.index] == object }
+  refs_in(region, @core.arenas[@core.slot_of(region)].values.size)
+}
+
+fn refs_in(region: Region, count: Size) -> List<Ref> {
+  claim every object: Ref {
+    result.has(object) == (object.region == region and object.index < count)
+  } by {
+    prove if object.region == region and object.index < count { result[object.index] == object }
   }
 
-  objects
+  List.filled_by(count, index => Ref { region, index: u32(index) })
 }
 
 pub inline fn RegionHeap.has(self, object: Ref) -> Bool {
