@@ -201,9 +201,7 @@ inline fn Core.group_of(self, regions: [Region]) -> Group {
   claim @is_covered(result, regions) and @graph.is_waiting(result)
 
   var group = Group.new()
-  for done, region in regions {
-    invariant @is_covered(group, regions[..done]) and @graph.is_waiting(group)
-
+  for region in regions {
     if @has_region(region) { @graph.add_family(edit group, region.slot) }
   }
 
@@ -282,7 +280,6 @@ fn Core.settle(edit self) {
 
   @graph.settle()
   for done, slot in @graph.changed {
-    invariant @arenas.size == old @arenas.size and are_distinct(@vacant_slots)
     invariant every vacant in @vacant_slots {
       (old @vacant_slots).has(vacant) or @graph.changed[..done].has(vacant)
     }

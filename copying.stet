@@ -39,7 +39,6 @@ fn Core.plan_copy(self, take group: Group, budget: Size) -> CopyPlan fails Refus
     while upcoming is some(entry) {
       invariant if upcoming is some(next) { @graph.entrance_of(next) == entrance }
       invariant @has_traced(arrivals, reached.list, group) and reached.list.size <= budget
-      invariant @only_has_reached(reached.list, group)
       invariant every other: Entry {
         is_done = @graph.entrance_of(other) is some(way) and entrances[..done].has(way)
         if is_done or @graph.enters_before(other, upcoming, entrance) {
@@ -81,8 +80,6 @@ fn Core.trace(self, start: Place, group: Group, budget: Size, edit reached: Plac
   var next = reached.size()
   reached.add(start)
   while next < reached.size() <= budget {
-    invariant (old reached.list).is_prefix_of(reached.list) and reached.list.has(start)
-    invariant 0 <= next <= reached.list.size and @only_has_reached(reached.list, group)
     invariant reached.list.size > budget or @has_followed(reached.list, next, group)
 
     @add_targets(reached.at(next), group, budget, edit reached)
@@ -213,7 +210,6 @@ inline fn by_index(places: [Place]) -> List<Int> {
   }
 
   var order = List.filled_by(places.size, number => number)
-  prove every number in 0..places.size { order[number] == number and order.has(number) }
   order.sort_by_int(number => places[number].index)
   order
 }

@@ -144,7 +144,6 @@ internal inline fn Crossings.remove(edit self, spot: Spot) -> u32? {
     }
   }
 
-  prove every other: Spot { other == last or @record(other) == before.record(other) }
   if spot == :later(Int(newest) * block_size + position) { return none }
   @replace(spot, moved)
   moved.cell

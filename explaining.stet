@@ -59,7 +59,6 @@ fn Core.visit_of(self, arrival: Arrival) -> Visit {
   claim @is_true(result) and @arrival_of(result) == arrival
 
   proof links_lead_to_objects(self)
-  prove @target_from(arrival.from) == arrival.to
   from: Visitor = match arrival.from {
     :variable(number) => :variable(@variable_at(number))
     :cell(slot, cell) => {

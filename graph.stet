@@ -154,7 +154,6 @@ internal fn Graph.remove_crossing(edit self, spot: Spot) -> u32? {
   moved = @crossings.remove(spot)
   if @crossings.count(border) == 0 and not @leads_to_parent(border) {
     spec before = self
-    prove @loose_regions_are_listed()
     @remove_border(border)
     proof stays_listed(before, self)
   }

@@ -54,12 +54,7 @@ internal fn Graph.add_family(self, edit group: Group, top: Slot) {
   group.members.add(top)
   while next < group.members.size() {
     invariant 0 <= next <= group.members.size() and @is_alive(group) and group.contains(top)
-    invariant (old group).members.keys.is_prefix_of(group.members.keys)
-    invariant every at in (old group).members.keys.size..group.members.keys.size {
-      group.members.keys[at] == top or @follows_its_parent(group, at)
-    }
 
-    invariant if @is_waiting(old group) and @state_of(top) == :waiting { @is_waiting(group) }
     invariant every slot: Slot {
       if @state_of(slot) != :freed and group.members.keys[..next].has(@parent_of(slot)) {
         group.contains(slot)
@@ -105,7 +100,6 @@ internal fn Graph.homes(self, group: Group) -> List<Slot> {
     var home = u32(member)
     while group.position(home) is some(position) {
       invariant @state_of(home) != :freed and @is_climb(group, climbed)
-      invariant every each in climbed { homes[each] is none }
       invariant if climbed.last() is some(top) {
         @above(group, top) == home
           or (not group.contains(home) and group.goes_to(homes, @above(group, top), home))
@@ -116,8 +110,6 @@ internal fn Graph.homes(self, group: Group) -> List<Slot> {
     }
 
     while climbed.pop() is some(position) {
-      invariant @has_found_homes(group, homes) and @is_climb(group, climbed)
-      invariant every each in climbed { homes[each] is none or homes[each] == home }
       invariant if climbed.last() is some(top) { group.goes_to(homes, @above(group, top), home) }
 
       homes[position] = home
@@ -156,7 +148,6 @@ inline fn Graph.add_entrances(self, edit entrances: List<Entrance>, group: Group
   if not @nodes[slot].variables.is_empty() { entrances.push(:variables(slot)) }
   var upcoming = @first_incoming(slot)
   while upcoming is some(border) {
-    invariant @is_incoming(upcoming, slot)
     invariant every entrance: Entrance {
       is_passed = match entrance {
         :variables(host) => host == slot
@@ -184,7 +175,6 @@ internal inline fn Graph.arrivals_at_leaf(self, slot: Slot) -> (Size, Arrival)? 
   var count: Size = @nodes[slot].variable_count, upcoming = @first_incoming(slot)
   first = upcoming
   while upcoming is some(border) {
-    invariant @is_incoming(upcoming, slot)
     invariant every other: Slot {
       if @node(other).to_parent is some(id) { not @comes_in_before(id, upcoming, slot) }
     }
@@ -276,9 +266,6 @@ internal fn Graph.arrivals(self, entrances: [Entrance]) -> List<Arrival> {
 
     var upcoming = @first_entry(entrance)
     while upcoming is some(entry) {
-      invariant if upcoming is some(next) { @entrance_of(next) == entrance }
-      invariant every arrival in arrivals { @is_real(arrival) }
-
       arrivals.push(@arrival_at(entry))
       upcoming = @next_entry(entry, proof_only(entrance))
     }

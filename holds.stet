@@ -19,13 +19,7 @@ internal fn Graph.hold(edit self, variable: u32, place: Place) {
 
   @holds[variable] = place
   @join(variable, place.slot)
-  prove @same_but_variables(old self)
-  prove @nodes_have_their_rings()
-  prove @holds_agree()
   prove @is_wired()
-  prove every slot: Slot {
-    if @has_come_loose(slot) { (old self).has_come_loose(slot) }
-  }
 }
 
 internal inline fn Graph.move_hold(edit self, variable: u32, place: Place) {

@@ -337,10 +337,6 @@ fn Graph.find_keepers(edit self) {
 
   var looked = 0, second_look_at = 2, any_is_safe = false
   while looked < @loose.size {
-    invariant @is_wired()
-      and @loose_regions_are_listed()
-      and @work.is_empty()
-      and @same_but_keepers(old self)
     invariant 0 <= looked <= @loose.size and @has_let_go_up_to(looked)
     invariant any_is_safe or @has_found_all_keepers_up_to(looked)
     invariant if any_is_safe and looked == @loose.size {
@@ -391,7 +387,8 @@ inline fn Graph.look_again(edit self, count: Int) -> Bool {
       and @loose_regions_are_listed()
       and @work.is_empty()
       and @has_let_go_up_to(count)
-    invariant @same_but_keepers(old self) and @loose == old @loose
+
+    // Until one is saved nothing changes, so what each look found is still true.
     invariant any_is_saved or every j in 0..i {
       if @has_come_loose(@loose[j]) { @has_no_safe_visitor(@loose[j]) }
     }

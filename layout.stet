@@ -86,12 +86,7 @@ pub inline fn Layout.start_run(edit self, object: u32, links: u32) {
     (@head_size, @head_width) = (object, @tail.width)
   } else {
     if @starts.is_empty() { @starts.push(@tail.first_cell) }
-    for each in @tail.first_object..object {
-      invariant @starts.size == each - @head_size + 1
-      invariant every at, start in @starts { start == (old self).start_of(@head_size + at) }
-
-      @starts.push(u32(@tail.start_of(each + 1)))
-    }
+    for each in @tail.first_object..object { @starts.push(u32(@tail.start_of(each + 1))) }
   }
 
   @only_width = if object == 0 { links } else { 0 }

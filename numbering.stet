@@ -73,6 +73,8 @@ inline fn bucket_for(buckets: [Size], keys: [u64], key: u64) -> Int {
   var found = first_bucket(key, buckets.size)
   while buckets[found] != 0 and keys[buckets[found] - 1] != key {
     invariant found == first or 0 <= first < buckets.size
+
+    // Each bucket so far has some other key.
     invariant every at, entry in buckets {
       if is_on_the_way(first, at, found) { entry != 0 and keys.get(entry - 1) != key }
     }
@@ -104,11 +106,7 @@ fn rehash(edit buckets: List<Size>, edit keys: List<u64>) {
 
   buckets = List<Size>.filled(max(128, 2 * buckets.size), 0)
   keys.reserve_exact(buckets.size / 2 + 1 - keys.size)
-  for number in 0..keys.size {
-    invariant is_table(buckets, keys, number)
-
-    enter(edit buckets, keys, number)
-  }
+  for number in 0..keys.size { enter(edit buckets, keys, number) }
 }
 
 // Says that a search from one bucket to another passes this one, going around the end if need be.

@@ -24,6 +24,8 @@ fn make_every_call<T: Owned>(take value: T, take other: T) {
   _ = (heap.link_count(object), heap.follow(object, 0))
   _ = (heap.visit_count(region), heap.visits(region), heap.why_waiting(region))
   _ = heap.close(region)
+
+  // This has the lemma proved for the same types.
   proof if heap.state(region) == :waiting { regions.waiting_regions_are_needed(heap, [region]) }
   heap.release(variable)
 }

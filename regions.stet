@@ -209,8 +209,6 @@ pub fn RegionHeap.objects(self, region: Region) -> List<Ref> fails Problem {
 fn refs_in(region: Region, count: Size) -> List<Ref> {
   claim every object: Ref {
     result.has(object) == (object.region == region and object.index < count)
-  } by {
-    prove if object.region == region and object.index < count { result[object.index] == object }
   }
 
   List.filled_by(count, index => Ref { region, index: u32(index) })
@@ -492,7 +490,6 @@ fn Core.uncount(edit self, slot: Slot, spot: Spot) {
   if @graph.remove_crossing(spot) is some(moved) {
     spec before = self
     @arenas[slot].set_link(moved, :crossing(spot))
-    prove moved < (old self).cells_in(slot)
     proof only_one_cell_is_set(before, self, slot, moved, :crossing(spot))
     prove @arenas_agree()
     prove @cells_agree()

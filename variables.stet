@@ -23,11 +23,6 @@ pub fn RegionHeap.hold(edit self, object: Ref) -> Variable fails Problem {
 
   if not @has(object) { fail :object_gone(object) }
   number = @core.hold(object.place())
-  proof {
-    survivors_are_unchanged(old self, self)
-    links_are_unchanged(old self, self, none)
-  }
-
   @core.variable_at(number)
 }
 

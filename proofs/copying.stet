@@ -542,7 +542,6 @@ proof fn copied_group_is_freed<T: Owned>(
   }
 
   graph.unvisited_are_freed(after.graph, group.members.keys)
-  prove every slot: Slot { slot >= after.arenas.size or after.has_all_values(slot) }
   prove after.is_whole()
   prove every origin: Place {
     if before.contains(origin)

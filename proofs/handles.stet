@@ -27,9 +27,6 @@ proof fn survivors_are_unchanged<T: Owned>(before: RegionHeap<T>, after: RegionH
     }
   }
 
-  links_lead_to_objects(before.core)
-  links_lead_to_objects(after.core)
-  graph.nothing_dangles(before.core.graph)
   graph.nothing_dangles(after.core.graph)
 }
 
@@ -59,7 +56,6 @@ proof fn links_are_unchanged<T: Owned>(
     }
   }
 
-  links_lead_to_objects(before.core)
   links_lead_to_objects(after.core)
 }
 
@@ -75,7 +71,6 @@ proof fn one_link_is_changed<T: Owned>(
   claim after.same_links(before, (object, link))
   claim if after.has(object) { after.leads_to(object, link) == target }
 
-  links_lead_to_objects(before.core)
   links_lead_to_objects(after.core)
   links_have_their_own_cells(before.core, object.place(), link)
   links_are_unchanged(
@@ -102,9 +97,7 @@ proof fn nothing_has_moved<T: Owned>(before: RegionHeap<T>, after: RegionHeap<T>
   require after.core.has_only_closed_since(before.core)
   claim after.has_only_freed(before)
 
-  links_lead_to_objects(before.core)
   links_lead_to_objects(after.core)
-  survivors_are_unchanged(before, after)
   links_are_unchanged(before, after, none)
 }
 
@@ -182,16 +175,5 @@ proof fn unneeded_are_freed<T: Owned>(heap: RegionHeap<T>, regions: [Region]) {
     }
   }
 
-  prove every slot: Slot {
-    if core.graph.state_of(slot) != :freed and slots.has(core.graph.parent_of(slot)) {
-      slots.has(slot)
-    }
-  } by {
-    prove heap.state_of(core.region_in(slot)) == core.graph.state_of(slot)
-  }
-
   graph.unvisited_are_freed(core.graph, slots)
-  if not regions.is_empty() {
-    prove slots.has(slots[0]) and core.graph.state_of(regions[0].slot) == :freed
-  }
 }

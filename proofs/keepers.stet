@@ -191,10 +191,6 @@ spec fn Graph.only_loose_lead_to_doomed(self) -> Bool {
 proof fn stays_listed(before: Graph, after: Graph) {
   require before.loose_regions_are_listed() and after.has_noted_loose_since(before)
   claim after.loose_regions_are_listed()
-
-  prove every slot: Slot {
-    if before.is_listed(slot, 0) { after.is_listed(slot, 0) }
-  }
 }
 
 // Says that no variable, and no link or child outside some regions, leads into them.

@@ -267,7 +267,6 @@ proof fn freeing_is_consistent<T: Owned>(before: Core<T>, after: Core<T>) {
   require after.graph.state_of(root_slot) == before.graph.state_of(root_slot)
   claim after.is_consistent() and after.has_only_closed_since(before)
 
-  graph.nothing_dangles(before.graph)
   graph.nothing_dangles(after.graph)
   prove every slot: Slot {
     every cell: u32 {
@@ -282,7 +281,6 @@ proof fn freeing_is_consistent<T: Owned>(before: Core<T>, after: Core<T>) {
 
   prove after.arenas_agree()
   prove after.cells_agree()
-  prove after.records_agree(none)
 }
 
 // Each link has a cell of its own, among those that are in use.
@@ -300,18 +298,12 @@ proof fn links_have_their_own_cells<T: Owned>(core: Core<T>, place: Place, link:
   }
 
   layout = core.arenas[place.slot].layout
-  rows_are_in_order(layout, 0, place.index)
-  rows_are_in_order(layout, place.index + 1, core.count_in(place.slot))
   prove every index: u32 {
     if index < place.index { layout.start_of(index + 1) <= layout.start_of(place.index) }
-  } by {
-    rows_are_in_order(layout, index + 1, place.index)
   }
 
   prove every index: u32 {
     if index > place.index { layout.start_of(place.index + 1) <= layout.start_of(index) }
-  } by {
-    rows_are_in_order(layout, place.index + 1, index)
   }
 }
 
@@ -442,7 +434,6 @@ proof fn storing_is_consistent<T: Owned>(
   claim after.has_pointed(before, slot, cell, after.resolved(slot, link))
 
   only_one_cell_is_set(before, after, slot, cell, link)
-  prove after.arenas_agree()
   prove after.cells_agree()
   prove after.records_agree(spot_of(before.stored(slot, cell)))
 }
