@@ -109,27 +109,51 @@ bench/ has three whole jobs. Build it with `stet build bench/main.stet -o tmp/be
 | `editor 300` | Undo histories of 20,000 waiting regions, built, walked and freed | 2 to 3 s | 12 MB |
 
 ## What's proved, and what's tested
-These are proved, for a heap of Int and calls that return. The first three are proved of
-`close_together`, which `close` just calls.
-- A close that ends with `:freed` never reads an object's links.
-- A close that frees or waits moves no object, and changes no link or variable.
-- The count in `:copied` is never over the budget. That it's the right count is only tested.
-- A call that changes the heap succeeds exactly when its handles and link number are valid, and its
-  region is open, has room or isn't the root, as the call requires. If it fails, nothing changes.
-  One part of that is only tested: that `allocate` always refuses a region that isn't open or has no
-  room. Its quick path trusts a count that was worked out earlier. Where an object's links are kept,
-  and so how many it has, is only tested too.
-- `hold` never returns the handle of a variable that's been released, and `allocate` never returns
-  that of an object that's still there.
-- Once the heap has marked a region as gone, `open` never returns its handle again, nor `allocate` that
-  of an object in it. That every freed region gets that mark is only tested.
+These are proved for any sequence of calls that return. proved.stet has them proved for heaps of Int,
+of Text and of a unique record. For another type, your own `stet prove` proves what you rely on.
 
-The rest is only tested, including that no region is freed while something points into it, that
-each is freed as early as it can be, that copies keep their shape, that old handles find nothing, that
-handles are always equal exactly when they name the same thing, and that explanations are true.
-tests/agreement.tests checks those after every step against a plain heap that scans all its links.
+- **Nothing dangles.** No region is freed while a variable or a surviving region points into it, or a
+  region that's nested in it survives. What `follow` and `target` return is always there.
+- **Nothing lingers.** After each call, any set of waiting regions has a variable or an outside link
+  pointing into it, or a child outside it. So they're freed as soon as no variable or open region
+  leads to them. An open region stays open until you close it or an ancestor.
+- **Other links and values stay put.** `link`, `unlink`, `hold`, `assign` and `release` set the one
+  link or variable, and `allocate` adds an object with your value and that many empty links. Every
+  other variable, and every other link and value that survives, is as it was. A close that frees or
+  waits moves no object, and changes no link or variable.
+- **A copy keeps its shape.** Each variable and surviving link leads to the same object as before or to
+  its one copy, which has the same value and links. The count in `:copied` is how many objects moved,
+  and is never over the budget. After `:copied` or `:freed`, every region that you named is gone.
+- **A copy takes exactly what the visitors reach,** each object to its nearest ancestor outside the
+  request. A refusal names a visit from outside the request, and `:over_budget` means that the visitors
+  reach more than the budget. This is proved of `copy_or_refuse`, the step of a close that comes after
+  freeing what nothing leads to.
+- **Freeing reads no links.** A close that ends with `:freed` reads none, and nor do `assign` and
+  `release`, whatever they free. `link` and `unlink` make at most four reads, for the link they change.
+- **Old handles find nothing.** Once a region, an object or a variable is gone, its handle stays dead,
+  and `open`, `allocate` and `hold` never return one that's dead or in use. So two handles from one
+  heap are equal exactly when they name the same thing.
+- **Explanations name real links.** Each visit in a refusal, in `visits` or in `why_waiting` is a
+  variable or a link that does point at that object.
+- **A call that changes the heap succeeds exactly when** its handles and link number are valid, and its
+  region is open, has room or isn't the root, as the call requires. If it fails, nothing changes.
+
+These are only tested:
+- That a close says `:parent_full` only when a parent has no room. That a parent isn't overfilled is
+  checked as each object is copied.
+- That `visits` lists all of a region's visits and no others, that visits are counted rightly, and
+  that those of `why_waiting` join up into a chain.
+- Which `Problem` a call fails with, and how things print.
+- That every call returns. Indexes, sums and a few lookups are checked at run time, and panic if
+  they're wrong.
+- Time and memory, which test/scale.stet tries at full size.
+
+tests/agreement.tests compares the heap, after every step, with a plain one that scans all its links.
 tests/tangles.tests checks which regions survive in larger tangles of waiting ones.
-Indexes and sums are checked at run time, and panic if they're wrong.
+
+The claims are on the public calls and on `RegionHeap`, in the words that terms.stet defines. proofs/
+has what holds inside, and why. Proving it all from nothing takes about five minutes on four cores.
 
 test/importer.sh runs the tests in tests/ again from a separate program that has added the package. It
-also checks that the compiler stops that program from making up a handle or altering one.
+also checks that the compiler stops that program from making up a handle or altering one, and that
+the program doesn't have to repeat the package's proofs.

@@ -95,6 +95,7 @@ spec fn RegionHeap.is_closed_as_asked(
       and @has_only_freed(before)
       and @is_true(refusal.visit)
       and @state_of(refusal.visit.to.region) == :waiting
+      and refusal.fits(budget)
   }
 }
 
@@ -107,7 +108,8 @@ fn Core.close(edit self, regions: [Region], budget: Size) -> Outcome {
   claim match result {
     :freed => @has_only_closed_since(old self)
     :copied(count) => @is_copy_of(old self) and count == @moves.from.size <= budget
-    :waiting(refusal) => @has_only_closed_since(old self) and @is_in_the_way(refusal.visit)
+    :waiting(refusal) =>
+      @has_only_closed_since(old self) and @is_in_the_way(refusal.visit) and refusal.fits(budget)
   }
 
   claim if result is :freed { Cells.at never called and Crossings.at never called }
@@ -130,7 +132,7 @@ fn Core.copy_or_refuse(edit self, regions: [Region], budget: Size) -> Outcome {
 
   claim result is not :freed
   claim if result is :waiting(refusal) {
-    identical(self, old self) and @is_in_the_way(refusal.visit)
+    identical(self, old self) and @is_in_the_way(refusal.visit) and refusal.fits(budget)
   }
 
   claim if result is :copied(count) {

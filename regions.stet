@@ -42,12 +42,14 @@ pub type Problem =
 
 // Holds objects that each have a value of type T and a fixed number of links.
 pub type RegionHeap<T: Owned> { core: Core<T> }
+  // The arenas and the graph agree, as proofs/regions.stet spells out.
   claim @core.is_sound()
   // A handle expires when what it names is gone, and it stays that way.
   claim every pub method except [get] {
     @has_expired_all_that_went_since(old self) and @generations_only_grew_since(old self)
   }
   claim every pub method except [get] { @same_survivors(old self) }
+  claim every pub method except [get] { @core.region_limit == old @core.region_limit }
   claim every pub method except [get, close, close_together] { @keeps_open_regions_of(old self) }
 
 // A claim on RegionHeap has to hold whenever it's passed to a helper, so the helpers take this.
@@ -65,6 +67,8 @@ type Core<T: Owned> {
 }
 
 pub fn RegionHeap.new() -> RegionHeap<T> {
+  claim result.core.region_limit == 0xffff_ffff
+
   var core = Core<T> { graph: Graph.new() }
 
   // The root is region 0. Region 1 is never given out, so the first that's opened is region 2.
@@ -90,6 +94,7 @@ pub fn RegionHeap.open(edit self, parent: Region) -> Region fails Problem {
   }
 
   claim @same_links(old self, none) and @same_variables(old self, none)
+  claim every object: Ref { @has(object) == (old self).has(object) }
 
   region = @core.add_region(@core.open_slot_of(parent))
   proof {

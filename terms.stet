@@ -186,6 +186,11 @@ spec fn RegionHeap.is_copy_of(self, before: RegionHeap<T>, count: Int) -> Bool {
   counted and apart and variables and objects
 }
 
+// If a refusal blames a budget, it's the one that was given.
+spec fn Refusal.fits(self, budget: Int) -> Bool {
+  if @reason is :over_budget(limit) { limit == budget } else { true }
+}
+
 // The variable or the link really does point at the object.
 spec fn RegionHeap.is_true(self, visit: Visit) -> Bool {
   match visit.from {
