@@ -152,7 +152,7 @@ tests/agreement.tests compares the heap, after every step, with a plain one that
 tests/tangles.tests checks which regions survive in larger tangles of waiting ones.
 
 The claims are on the public calls and on `RegionHeap`, in the words that terms.stet defines. proofs/
-has what holds inside, and why. Proving it all from nothing takes about five minutes on four cores.
+has what holds inside, and why. Proving it all from nothing takes about eight minutes on four cores.
 
 test/importer.sh runs the tests in tests/ again from a separate program that has added the package. It
 also checks that the compiler stops that program from making up a handle or altering one, and that
