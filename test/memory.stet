@@ -1,0 +1,47 @@
+// Checks how much memory a heap holds. A list's spare capacity counts, since the allocator may hand
+// out pages that are already resident, and no claim can see it.
+
+import regions { Problem, Region, RegionHeap }
+import runtime
+import tasks
+
+type Numbers = RegionHeap<Int>
+
+const megabyte = 1 << 20
+
+fn main() { results_between_scratch_regions() }
+
+// The runtime's figure comes from a sample, so this waits for a fresh one.
+fn bytes_in_use() -> Int {
+  _ = tasks.sleep(30ms)
+  runtime.read(:memory) else panic("a native program knows its memory")
+}
+
+// Runs some work on a new heap, which then mustn't hold more bytes than the work returned.
+fn ensure_fits(name: Str, work: fn(edit Numbers) -> Int fails Problem) {
+  before = bytes_in_use()
+  var heap = Numbers.new()
+  allowed = work(edit heap)
+  held = bytes_in_use() - before
+  Console.print("{name}: {held / 1024} KB held, and {allowed / 1024} KB allowed")
+  if held > allowed { panic("the heap holds too much") }
+  _ = heap.open(heap.root())  // This keeps the heap alive until it's been measured.
+}
+
+fn filled(edit heap: Numbers, objects: Size, links: Size) -> Region {
+  region = heap.open(heap.root())
+  for n in 0..objects { _ = heap.allocate(region, n, links) }
+  region
+}
+
+// The results come to 4 MB, and each scratch region to 8 MB.
+fn results_between_scratch_regions() {
+  ensure_fits("results between scratch regions", (edit heap) => {
+    for _ in 0..50 {
+      _ = heap.close(filled(edit heap, 500_000, links: 2))
+      _ = filled(edit heap, 5000, links: 2)
+    }
+
+    24 * megabyte
+  })
+}
