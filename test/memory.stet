@@ -1,6 +1,7 @@
 // Checks how much memory a heap holds. A list's spare capacity counts, since the allocator may hand
 // out pages that are already resident, and no claim can see it.
 
+import random
 import regions { Problem, Region, RegionHeap }
 import runtime
 import tasks
@@ -9,7 +10,10 @@ type Numbers = RegionHeap<Int>
 
 const megabyte = 1 << 20
 
-fn main() { results_between_scratch_regions() }
+fn main() {
+  results_between_scratch_regions()
+  for seed in 0..10 { any_mix_of_regions(seed) }
+}
 
 // The runtime's figure comes from a sample, so this waits for a fresh one.
 fn bytes_in_use() -> Int {
@@ -44,4 +48,38 @@ fn results_between_scratch_regions() {
 
     24 * megabyte
   })
+}
+
+// Whatever came before them, the regions that are left take at most twice what their objects need,
+// apart from the latest, which may have room to be as large as any was.
+fn any_mix_of_regions(seed: Int) {
+  ensure_fits("mix {seed}", (edit heap) => {
+    var rng = random.new(seed), kept = 0, largest = 0
+    for _ in 0..1000 {
+      (objects, links) = (draw_size(edit rng), rng.below(4))
+      region = filled(edit heap, objects, links)
+      bytes = objects * (8 + 4 * links)
+      largest = max(largest, bytes)
+
+      // Most programs only keep their smaller regions, which is when waste shows.
+      if objects > 20_000 or rng.below(3) == 0 {
+        _ = heap.close(region)
+        continue
+      }
+
+      kept += bytes
+      if rng.below(2) == 0 {
+        _ = heap.hold(heap.allocate(region, 0))
+        _ = heap.close(region)
+      }
+    }
+
+    2 * kept + 2 * largest + megabyte
+  })
+}
+
+// Each power of two is as likely as the next.
+fn draw_size(edit rng: random.Rng) -> Size {
+  low = 1 << rng.below(19)
+  low + rng.below(low)
 }
