@@ -35,6 +35,7 @@ None.
 - A value is moved and not duplicated when its object is copied out, so it may be of a unique type.
 - An object's memory is given back only with its region, so what's copied to the root stays there.
 - The heap keeps its records of regions, variables and crossing links for reuse, along with the lists
-  of at most one small freed region. It reserves room for a new region by the size of earlier ones.
+  of at most one small freed region. It reserves room for a new region by the size of earlier ones,
+  and only the latest small region and the latest large one keep far more than they need.
 - If several visits or chains would explain a wait, I may be told of any of them. Which number a new
   region prints with, after several were freed at once, isn't fixed either.

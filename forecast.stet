@@ -16,6 +16,9 @@ pub type Forecast<T: Owned> {
   spare_values: List<T> = [],
   spare_cells: Cells = Cells.new(),
   closed_large: List<Extent> = [],
+  // The region that last got a large guess, until that's been reviewed or the region is freed.
+  pub readonly latest_large: u32? = none,
+  large_guess: Extent = Extent {},
 }
   claim @spare_values.is_empty()
 
@@ -28,17 +31,31 @@ pub inline fn Forecast.review(edit self, edit arena: Arena<T>) {
 
   slot = @latest.take()
   extent = arena.extent()
-  if @guess.objects > 2 * extent.objects or @guess.cells > 2 * extent.cells { arena.trim() }
+  if is_far_too_high(@guess, extent) { arena.trim() }
   is_small = extent.objects < large_size and extent.cells < 4 * large_size
   is_filled = extent.objects >= @guess.objects and extent.cells >= @guess.cells
   @guess = if is_small { extent } else { Extent {} }
   @donor = if is_small and is_filled { slot } else { none }
 }
 
+// Takes back the latest large guess if it was far too high, so no more than one large region is
+// ever oversized either.
+pub fn Forecast.review_large(edit self, edit arena: Arena<T>) {
+  claim arena.is_no_readier_than(old arena)
+
+  @latest_large = none
+  if is_far_too_high(@large_guess, arena.extent()) { arena.trim() }
+}
+
+inline fn is_far_too_high(guess: Extent, extent: Extent) -> Bool {
+  guess.objects > 2 * extent.objects or guess.cells > 2 * extent.cells
+}
+
 // Takes what's worth keeping from an arena that's about to be freed.
 pub inline fn Forecast.salvage(edit self, slot: u32, edit arena: Arena<T>) {
   claim arena.generation == old arena.generation
 
+  if @latest_large == slot { @latest_large = none }
   if @donor != slot { return }
   @donor = none
   swap(edit @spare_values, edit arena.values)
@@ -57,7 +74,11 @@ pub inline fn Forecast.note_closed(edit self, arena: Arena<T>) {
 pub inline fn Forecast.provide(edit self, slot: u32, edit arena: Arena<T>) -> Size {
   claim arena.is_no_readier_than(old arena)
 
-  if arena.values.size == large_size and @guess_large() is some(extent) { arena.reserve(extent) }
+  if arena.values.size == large_size and @guess_large() is some(extent) {
+    (@latest_large, @large_guess) = (slot, extent)
+    arena.reserve(extent)
+  }
+
   if not arena.values.is_empty() { return 0 }
   (@latest, @donor, arena.ready_for) = (slot, none, 0)
   arena.values = @spare_values.take()
@@ -66,8 +87,7 @@ pub inline fn Forecast.provide(edit self, slot: u32, edit arena: Arena<T>) -> Si
   @guess.cells
 }
 
-// Each large region that closed is good for one guess, so what's reserved stays within a few times
-// what was in use before.
+// Each large region that closed is good for one guess, so a rare huge one is soon forgotten.
 fn Forecast.guess_large(edit self) -> Extent? {
   objects = try @closed_large.map(extent => extent.objects).max()
   cells = try @closed_large.map(extent => extent.cells).max()

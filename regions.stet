@@ -4,7 +4,7 @@ pub module
 
 part closing, copying, explaining, terms, variables, proofs/copying, proofs/handles, proofs/regions
 
-import ./arena { Arena }
+import ./arena { Arena, large_size }
 import ./cell { Cell, Link, empty_cell, number_limit }
 import ./cells { Cells }
 import ./crossings { Crossings, Spot }
@@ -188,6 +188,9 @@ fn Core.add_object(edit self, region: Region, take value: T, links: Size) -> u32
 
   if @arenas[slot].values.is_empty() and @forecast.latest is some(latest) {
     @forecast.review(edit @arenas[latest])
+    proof growing_is_consistent(old self, self, latest)
+  } else if @arenas[slot].values.size == large_size and @forecast.latest_large is some(latest) {
+    @forecast.review_large(edit @arenas[latest])
     proof growing_is_consistent(old self, self, latest)
   }
 
