@@ -1,6 +1,7 @@
 // A waiting region that loses what kept it has to search for something else. These tests count the
 // steps of the same work in a small heap and a larger one, to catch a search that covers it all.
 
+import random
 import regions { Problem, Ref, RegionHeap }
 import runtime
 
@@ -38,4 +39,68 @@ test "the only variable moves among a waiting region's children in a few steps" 
       for child in children { heap.assign(cursor, child) }
     })
   })
+}
+
+// The ways that a program can move its only hold from one object to another.
+type Move = assign | hold_and_release | relink
+
+// How a region in a tree leads back to the one above it.
+type WayUp = nested | linked | either
+
+test "the only hold on a tree of waiting regions jumps anywhere in a few steps" (seed: u32) {
+  set_time_limit(120s)
+  var rng = random.new(seed)
+  (way_up, width) = (WayUp.all[rng.below(WayUp.all.size)], 2 << rng.below(10))
+  for move in Move.all {
+    expect_to_scale(size => {
+      var heap = Numbers.new()
+      tree = add_tree(edit heap, size, width, way_up, edit rng)
+      jump_around(edit heap, tree, move, edit rng)
+    })
+  }
+}
+
+// Returns an object in each region of a balanced tree. Each links to those below it.
+fn add_tree(
+  edit heap: Numbers,
+  size: Size,
+  width: Size,
+  way_up: WayUp,
+  edit rng: random.Rng,
+) -> List<Ref> {
+  var tree: List<Ref> = [heap.allocate(heap.open(heap.root()), 0, links: width + 1)]
+  for n in 0..size - 1 {
+    above = tree[n / width]
+    is_nested = way_up == :nested or (way_up == :either and rng.below(2) == 0)
+    region = heap.open(if is_nested { above.region } else { heap.root() })
+    tree.push(heap.allocate(region, 0, links: width + 1))
+    heap.link(above, n % width, tree[n + 1])
+  }
+
+  for n, object in tree[1..] {
+    if heap.parent(object.region) == heap.root() { heap.link(object, width, tree[n / width]) }
+  }
+
+  tree
+}
+
+// Closes some objects' regions, and returns the steps that it takes to move a hold among them.
+fn jump_around(edit heap: Numbers, objects: [Ref], move: Move, edit rng: random.Rng) -> Int {
+  holder = heap.allocate(heap.root(), 0, links: 1)
+  var cursor = heap.hold(if move == :relink { holder } else { objects[0] })
+  if move == :relink { heap.link(holder, 0, objects[0]) }
+  expect heap.close_together(objects.map(object => object.region)) is :waiting(_)
+  steps = steps_for_each(50, () => {
+    for _ in 0..50 {
+      next = objects[rng.below(objects.size)]
+      match move {
+        :assign => heap.assign(cursor, next)
+        :hold_and_release => heap.release(replace(edit cursor, heap.hold(next)))
+        :relink => heap.link(holder, 0, next)
+      }
+    }
+  })
+
+  expect objects.all(object => heap.has(object))
+  steps
 }
