@@ -53,6 +53,8 @@ pub type Graph {
   by_place: Rings<Slot> = Rings.new(),
   // Each region that has a keeper is a child of that border's source.
   keepers: Forest = Forest.new(),
+  // The region that last gained an anchor while it had a keeper. This is only a hint.
+  newest_anchor: Slot = root_slot,
   // The waiting regions that have come loose since the last `settle`.
   loose: List<Slot> = [],
   // The regions whose state was changed by the last `start_waiting` or `settle`.
@@ -179,19 +181,23 @@ inline fn Graph.shortcut(self, source: Slot, target: Slot) -> BorderId? {
   none
 }
 
+inline fn Graph.find_border(self, source: Slot, target: Slot) -> BorderId? {
+  claim if result is some(id) and @lookups_agree() { @border(id) == Border { source, target } }
+
+  if @shortcut(source, target) is some(border) { return border }
+  if @nodes[source].to_parent is some(border) and @borders[border].target == target {
+    return border
+  }
+
+  if @border_ids.is_empty() { none } else { @border_ids.get((source, target)) }
+}
+
 fn Graph.find_or_add_border(edit self, source: Slot, target: Slot) -> BorderId {
   proved require @is_wired() and @can_border(source, target)
   claim @is_wired() and @has_gained_border(old self, result, Border { source, target })
   claim (old self).border(result) is none or (old self).border(result) == @border(result)
 
-  if @nodes[source].to_parent is some(border) and @borders[border].target == target {
-    return border
-  }
-
-  if not @border_ids.is_empty() and @border_ids.get((source, target)) is some(border) {
-    return border
-  }
-
+  if @find_border(source, target) is some(border) { return border }
   border = @add_border(source, target)
   if edit @nodes[source].shortcuts.first_where(each => each is none) is some(shortcut) {
     shortcut = border
@@ -299,6 +305,7 @@ inline fn Graph.join_target(edit self, id: BorderId) {
   Border { source, target } = @borders[id]
   if @nodes[source].state == :open {
     @by_target.push(edit @nodes[target].from_open, id, proof_only(:from_open(target)))
+    @note_anchor(target)
   } else {
     @by_target.push(edit @nodes[target].from_waiting, id, proof_only(:from_waiting(target)))
   }

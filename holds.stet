@@ -19,6 +19,7 @@ internal fn Graph.hold(edit self, variable: u32, place: Place) {
 
   @holds[variable] = place
   @join(variable, place.slot)
+  @note_anchor(place.slot)
   prove @is_wired()
 }
 
@@ -34,6 +35,7 @@ internal inline fn Graph.move_hold(edit self, variable: u32, place: Place) {
   }
 
   @change_rings(variable, left, place)
+  @note_anchor(place.slot)
 
   // A cursor usually moves along a link that has another leading back.
   if not @is_loose(left) { return }

@@ -11,6 +11,10 @@ part of graph
 // How many of a loose region's visitors are checked for an anchor before the forest is asked.
 const glance_size = 4
 
+// How far a search goes from the newest anchor. That's across any balanced tree, and yet it costs
+// little where the anchor is far down a list, and a loose region has a keeper close at hand.
+const max_reach = 64
+
 pub fn Graph.is_settled(self) -> Bool { @loose.is_empty() }
 
 // Makes a region and all that are nested in it wait, and lists those that were open in `changed`.
@@ -97,6 +101,7 @@ internal fn Graph.settle(edit self) {
   proved require @is_sound()
   claim @is_sound() and @is_settled() and @has_freed_changed_since(old self)
 
+  @reach_from_newest_anchor()
   @find_keepers()
   @changed.clear()
   while @loose.pop() is some(slot) {
@@ -201,6 +206,10 @@ inline fn Graph.note_if_loose(edit self, slot: Slot) {
   if @is_loose(slot) { @loose.push(slot) }
 }
 
+inline fn Graph.note_anchor(edit self, slot: Slot) {
+  if @nodes[slot].keeper is not none { @newest_anchor = slot }
+}
+
 // If a border is its target's keeper, the target has to do without. Returns true if it did, and has
 // an anchor instead.
 inline fn Graph.stop_keeping(edit self, border: BorderId) -> Bool {
@@ -227,7 +236,8 @@ inline fn Graph.drop_keeper(edit self, slot: Slot) {
   claim @is_wired() and @same_but_keepers(old self) and @node(slot).keeper is none
   claim every other: Slot { other == slot or @node(other) == (old self).node(other) }
   claim every other: Slot {
-    @top_of(other) == (old self).top_of(other) or @top_of(other) == slot
+    was = (old self).top_of(other)
+    @top_of(other) == was or (@top_of(other) == slot and was == (old self).top_of(slot))
   }
 
   if @nodes[slot].keeper.take() is not none { @keepers.detach(slot) }
@@ -255,6 +265,39 @@ inline fn Graph.keep_by_anchored(edit self, border: BorderId) {
 
   @drop_keeper(@borders[border].source)
   @keep_by(border)
+}
+
+// When a program moves its only hold, the new anchor is kept by way of a region that's now loose. A
+// search from there would go through all that's on either side of the way, so this goes back up
+// from the anchor first. Each region that it saves brings along all those that it keeps.
+fn Graph.reach_from_newest_anchor(edit self) {
+  proved require @is_wired() and @loose_regions_are_listed()
+  claim @is_wired() and @loose_regions_are_listed() and @same_but_keepers(old self)
+
+  var at = @newest_anchor
+  if not @is_anchored(at) or @is_anchored(@top_keeper(at)) { return }
+  var way_on = @way_up(at)
+  @drop_keeper(at)
+  for _ in 0..max_reach {
+    invariant @is_wired() and @loose_regions_are_listed() and @same_but_keepers(old self)
+    invariant if way_on is some(id) { @border(id) is some(next) and @is_safe(next.source) }
+
+    border = way_on else return
+    at = @borders[border].target
+    if @nodes[at].state == :open or @is_anchored(@top_keeper(at)) { return }
+    way_on = @way_up(at)
+    @drop_keeper(at)
+    if @is_loose(at) { @keep_by(border) }
+  }
+}
+
+// Returns a region's border to the one that keeps it, or else the one to its parent.
+inline fn Graph.way_up(self, slot: Slot) -> BorderId? {
+  proved require @is_wired()
+  claim if result is some(id) { @border(id)?.source == slot }
+
+  keeper = try @nodes[slot].keeper
+  @find_border(slot, @borders[keeper].source) else @nodes[slot].to_parent
 }
 
 // Gives a loose region a keeper that leads back to an anchor, if it has such a border. One from a

@@ -20,6 +20,7 @@ fn main() {
   waiting_list()
   waiting_history()
   waiting_hub()
+  waiting_family()
   deep_nesting()
 }
 
@@ -251,6 +252,21 @@ fn waiting_hub() {
       heap.release(keeper)
     }
   })
+}
+
+// A waiting parent links to all its children, so it keeps each of the regions that could keep it.
+fn waiting_family() {
+  var heap = Numbers.new()
+  parent = heap.allocate(heap.open(heap.root()), 0, links: many_regions)
+  children = List.filled_by(many_regions, n => heap.allocate(heap.open(parent.region), n))
+  for n, child in children { heap.link(parent, n, child) }
+  cursor = heap.hold(parent)
+  ensure(heap.close(parent.region) is :waiting(_), "the family waits")
+  timed("move the only cursor to a waiting sibling", children.size, () => {
+    for child in children { heap.assign(cursor, child) }
+  })
+
+  ensure(children.all(child => heap.has(child)), "the family is whole")
 }
 
 fn deep_nesting() {
