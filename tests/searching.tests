@@ -104,3 +104,16 @@ fn jump_around(edit heap: Numbers, objects: [Ref], move: Move, edit rng: random.
   expect objects.all(object => heap.has(object))
   steps
 }
+
+test "the variables in a waiting region's children are released in a few steps each" {
+  set_time_limit(120s)
+  expect_to_scale(size => {
+    var heap = Numbers.new()
+    (parent, children) = add_family(edit heap, size)
+    variables = children.map(child => heap.hold(child))
+    expect heap.close(parent.region) is :waiting(_)
+    steps_for_each(size, () => {
+      for variable in variables { heap.release(variable) }
+    })
+  })
+}
