@@ -2,7 +2,7 @@
 // steps of the same work in a small heap and a larger one, to catch a search that covers it all.
 
 import random
-import regions { Problem, Ref, RegionHeap }
+import regions { Problem, Ref, Region, RegionHeap, Variable }
 import runtime
 
 type Numbers = RegionHeap<Int>
@@ -115,5 +115,51 @@ test "the variables in a waiting region's children are released in a few steps e
     steps_for_each(size, () => {
       for variable in variables { heap.release(variable) }
     })
+  })
+}
+
+type Order = oldest_first | newest_first | shuffled
+
+fn arrange<T: Owned>(edit items: List<T>, order: Order, edit rng: random.Rng) {
+  match order {
+    :oldest_first => {}
+    :newest_first => items.reverse()
+    :shuffled => rng.shuffle(edit items)
+  }
+}
+
+// A visitor is the hub's child or links to it. The hub links back to some, which then outlast their
+// variables, and those that have no variable only last that way.
+test "a waiting region's visitors are released in any order in a few steps each" (
+  seed: u32,
+  closing: Order,
+  releasing: Order,
+) {
+  set_time_limit(120s)
+  var rng = random.new(seed)
+  (nested, held, linked_back) = (rng.below(3), 1 + rng.below(2), rng.below(3))
+  expect_to_scale(size => {
+    var heap = Numbers.new(), variables = List<Variable>()
+    hub = heap.allocate(heap.open(heap.root()), 0, links: size)
+    var regions: List<Region> = [hub.region]
+    for n in 0..size {
+      is_nested = rng.below(2) < nested
+      visitor = heap.allocate(heap.open(if is_nested { hub.region } else { heap.root() }), n, 1)
+      if not is_nested { heap.link(visitor, 0, hub) }
+      is_held = n == 0 or rng.below(2) < held
+      if is_held { variables.push(heap.hold(visitor)) }
+      if not is_held or rng.below(2) < linked_back { heap.link(hub, n, visitor) }
+      regions.push(visitor.region)
+    }
+
+    arrange(edit regions, closing, edit rng)
+    arrange(edit variables, releasing, edit rng)
+    expect heap.close_together(regions) is :waiting(_)
+    steps = steps_for_each(size, () => {
+      for variable in variables { heap.release(variable) }
+    })
+
+    expect regions.all(region => heap.state(region) == :freed)
+    steps
   })
 }
