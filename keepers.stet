@@ -329,6 +329,7 @@ fn Graph.find_keeper(edit self, slot: Slot) -> Bool {
     }
 
     if @is_anchored(@top_keeper(@borders[border].source)) {
+      @resume_search_at(border)
       @keep_by(border)
       return true
     }
@@ -338,6 +339,17 @@ fn Graph.find_keeper(edit self, slot: Slot) -> Bool {
   }
 
   false
+}
+
+// Has the next search of a region's visitors start at this border, and come last to those that this
+// one found no use for.
+inline fn Graph.resume_search_at(edit self, border: BorderId) {
+  proved require @is_wired() and @side_of(border) is some(:from_waiting(_))
+  claim @is_wired() and @same_but_keepers(old self)
+  claim every slot: Slot { @node(slot).keeper == (old self).node(slot).keeper }
+
+  slot = @borders[border].target
+  @by_target.turn_to(edit @nodes[slot].from_waiting, border, proof_only(:from_waiting(slot)))
 }
 
 // Follows keepers back from a waiting region. Most chains are too short to need the forest.

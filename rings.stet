@@ -29,7 +29,7 @@ pub type Rings<Owner: Key + Copy + Owned> {
   claim @has_one_item_in_each_seat()
   claim @is_linked_in_order()
 
-// One list, from its oldest item to its newest.
+// One list, from its oldest item to its newest unless it's been turned.
 pub data Ring { first: u32? = none }
 
 pub fn Ring.is_empty(self) -> Bool { @first is none }
@@ -161,6 +161,23 @@ internal inline fn Rings.move_all(
   )
 }
 
+// Turns a list until an item is its last, which brings those that followed it to the front.
+internal inline fn Rings.turn_to(edit self, edit ring: Ring, item: u32, owner: ProofOnly<Owner>) {
+  spec count = (old self).position(item) + 1
+
+  proved require ring.first == @first_of(owner) and @owner_of(item) == owner
+  claim @item_count() == (old self).item_count()
+  claim ring.first == @first_of(owner) and @size_of(owner) == (old self).size_of(owner)
+  claim every other: u32 { @owner_of(other) == (old self).owner_of(other) }
+  claim every other: Owner { other == owner or @same_list(old self, other) }
+
+  first = @neighbors[item].next
+  ring.first = first
+  @firsts = proof_only(@firsts.with_entry(owner, first))
+  @seats =
+    proof_only(@seats.map(seat => if seat.owner == owner { seat.turned_by(count) } else { seat }))
+}
+
 pub fn Rings.after(self, ring: Ring, item: u32) -> u32? {
   claim if @owner_of(item) is some(owner) and ring.first == @first_of(owner) {
     @is_at(result, owner, @position(item) + 1)
@@ -238,6 +255,10 @@ spec fn Rings.seat(self, item: u32) -> Seat<Owner> {
 spec fn Seat.closing_up(self, gap: Int) -> Seat<Owner> {
   position = if @position > gap { @position - 1 } else { @position }
   Seat { ..self, position, size: @size - 1 }
+}
+
+spec fn Seat.turned_by(self, count: Int) -> Seat<Owner> {
+  Seat { ..self, position: @position - count + (if @position < count { @size } else { 0 }) }
 }
 
 spec fn Rings.has_one_item_in_each_seat(self) -> Bool {

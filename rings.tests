@@ -7,8 +7,13 @@ test "each ring has the same items as a plain list" (moves: List<(u8, Bool)>) {
       rings.move_all(edit pair[0], edit pair[1], proof_only(0), proof_only(1))
       plain = [[], plain[0] + plain[1]]
     } else if plain.find_where(items => items.has(item)) is some(side) {
-      rings.remove(edit pair[side], item, proof_only(side))
-      plain[side].retain(each => each != item)
+      if is_second {
+        rings.turn_to(edit pair[side], item, proof_only(side))
+        while plain[side].last() != item { plain[side].rotate_left(1) }
+      } else {
+        rings.remove(edit pair[side], item, proof_only(side))
+        plain[side].retain(each => each != item)
+      }
     } else {
       rings.push(edit pair[Int(is_second)], item, proof_only(Int(is_second)))
       plain[Int(is_second)].push(item)

@@ -235,19 +235,19 @@ spec fn Graph.same_parent_borders(self, before: Graph) -> Bool {
   every slot: Slot { @node(slot).to_parent == before.node(slot).to_parent }
 }
 
-// Only keepers and the lists of slots have changed.
+// Only keepers, the order in which they're looked for and the lists of slots have changed.
 spec fn Graph.same_but_keepers(self, before: Graph) -> Bool {
   identical(@borders, before.borders)
     and identical(@crossings, before.crossings)
     and identical(@vacant_borders, before.vacant_borders)
     and identical(@by_source, before.by_source)
-    and identical(@by_target, before.by_target)
     and identical(@border_ids, before.border_ids)
     and identical(@holds, before.holds)
     and identical(@by_place, before.by_place)
     and @nodes.size == before.nodes.size
     and every slot: Slot {
-      @node(slot) == Node { ..before.node(slot), keeper: @node(slot).keeper }
+      Node { keeper, from_waiting, .. } = @node(slot)
+      @node(slot) == Node { ..before.node(slot), keeper, from_waiting }
     }
 }
 

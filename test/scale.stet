@@ -267,6 +267,13 @@ fn waiting_family() {
   })
 
   ensure(children.all(child => heap.has(child)), "the family is whole")
+  variables = children.map(child => heap.hold(child))
+  heap.release(cursor)
+  timed("release each sibling, from the oldest on", children.size, () => {
+    for variable in variables { heap.release(variable) }
+  })
+
+  ensure(not heap.has(parent), "the family is freed")
 }
 
 fn deep_nesting() {
