@@ -1,6 +1,7 @@
 // The heap guesses each region's size from those before it, and prepares for objects in batches.
 // These regions are large and varied enough to make every kind of guess wrong.
 
+import bytes
 import random
 import regions { Ref, RegionHeap }
 
@@ -78,4 +79,20 @@ test "a region that's handed the last one's lists has none of its values or link
 
     expect heap.close(region) == :freed and heap.visit_count(outside.region) == 0
   }
+}
+
+data Blank {}
+
+fn memory_of(heap: RegionHeap<Blank>) -> Int {
+  bytes.memory_size(heap) else panic("a heap of plain values can be measured")
+}
+
+test "objects with no links take no room, even after some with mixed link counts" {
+  set_time_limit(120s)
+  var heap = RegionHeap<Blank>.new()
+  for n in 0..5000 { _ = heap.allocate(heap.root(), Blank {}, links: n % 3) }
+  for _ in 0..5000 { _ = heap.allocate(heap.root(), Blank {}) }
+  before = memory_of(heap)
+  for _ in 0..20_000 { _ = heap.allocate(heap.root(), Blank {}) }
+  expect memory_of(heap) == before
 }
