@@ -253,3 +253,13 @@ fn add_some(edit heap: RegionHeap<Int>, region: Region, edit rng: random.Rng) ->
 
   heap.objects(region)
 }
+
+// The objects in the layout's tail are those that take no room in its table.
+test "a long run of one link count is noticed, whatever came before it" (seed: u32) {
+  set_time_limit(120s)
+  var heap = RegionHeap<Int>.new(), rng = random.new(seed)
+  (mixed, links) = (rng.below(3 * large_size), rng.below(4))
+  for n in 0..mixed { _ = heap.allocate(heap.root(), n, rng.below(4)) }
+  for n in 0..2 * large_size { _ = heap.allocate(heap.root(), n, links) }
+  expect heap.core.arenas[root_slot].layout.tail.first_object <= mixed + large_size
+}
