@@ -80,8 +80,9 @@ sentence. A region holds up to 2^32 - 1 objects, and as many links.
 ## What it costs
 A link takes 4 bytes, and about 10 more if it leads to another region that isn't the root. A region
 takes a few hundred. An object takes nothing beside its value and links if it's in its region's first
-or last run of objects with one link count, and otherwise 4 bytes. Allocating and linking are quickest
-in the last run. These times are from test/scale.stet, on one x86-64 core with Int values.
+or last run of objects with one link count, and otherwise 4 bytes. After mixed counts, a run may take
+4,096 objects to be noticed. Allocating and linking are quickest in the last run. These times are from
+test/scale.stet, on one x86-64 core with Int values.
 
 | | |
 |-|-|

@@ -63,11 +63,12 @@ pub inline fn Arena.push(edit self, take value: T) -> u32 {
 }
 
 // Says that link counts keep changing, and that there's room for another object all the same. The
-// cells are never more than the limit.
+// cells are never more than the limit. It says no now and then, so that the heap sees the region
+// become large, and sees a run of objects that use up no cells.
 pub inline fn Arena.can_chop(self, links: Size, limit: Size) -> Bool {
   @layout.is_choppy(@values.size)
     and @values.size < limit
-    and @values.size != large_size
+    and @values.size % large_size != 0
     and Int(@layout.tail.first_cell) + @layout.tail.width + links <= @cells.size()
 }
 

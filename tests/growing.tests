@@ -87,12 +87,14 @@ fn memory_of(heap: RegionHeap<Blank>) -> Int {
   bytes.memory_size(heap) else panic("a heap of plain values can be measured")
 }
 
-test "objects with no links take no room, even after some with mixed link counts" {
+test "objects with no links take just their values, even after mixed link counts" {
   set_time_limit(120s)
   var heap = RegionHeap<Blank>.new()
   for n in 0..5000 { _ = heap.allocate(heap.root(), Blank {}, links: n % 3) }
   for _ in 0..5000 { _ = heap.allocate(heap.root(), Blank {}) }
   before = memory_of(heap)
   for _ in 0..20_000 { _ = heap.allocate(heap.root(), Blank {}) }
-  expect memory_of(heap) == before
+
+  // Each value counts as a byte, and the total is rounded up. A row in the table would be 4 more.
+  expect memory_of(heap) - before < 2 * 20_000
 }
