@@ -2,7 +2,7 @@
 // out pages that are already resident, and no claim can see it.
 
 import random
-import regions { Problem, Region, RegionHeap }
+import regions { Problem, Ref, Region, RegionHeap }
 import runtime
 import tasks
 
@@ -13,6 +13,7 @@ const megabyte = 1 << 20
 fn main() {
   results_between_scratch_regions()
   for seed in 0..10 { any_mix_of_regions(seed) }
+  small_parent_of_a_large_copy()
 }
 
 // The runtime's figure comes from a sample, so this waits for a fresh one.
@@ -82,4 +83,30 @@ fn any_mix_of_regions(seed: Int) {
 fn draw_size(edit rng: random.Rng) -> Size {
   low = 1 << rng.below(19)
   low + rng.below(low)
+}
+
+// The parent is small when it's closed, and takes 20 MB of copies while it waits.
+fn small_parent_of_a_large_copy() {
+  ensure_fits("small parent of a large copy", (edit heap) => {
+    parent = heap.open(heap.root())
+    child = heap.open(parent)
+    variable = heap.hold(add_chain(edit heap, child, 500_000, links: 8))
+    _ = heap.allocate(parent, 0)
+    _ = heap.close(parent)
+    _ = heap.close(child, budget: 500_000)
+    heap.release(variable)
+    megabyte
+  })
+}
+
+// Adds objects that each link to the one before, and returns the last.
+fn add_chain(edit heap: Numbers, region: Region, objects: Size, links: Size) -> Ref {
+  var last = heap.allocate(region, 0, links)
+  for n in 1..objects {
+    object = heap.allocate(region, n, links)
+    heap.link(object, 0, last)
+    last = object
+  }
+
+  last
 }
