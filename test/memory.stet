@@ -14,6 +14,7 @@ fn main() {
   results_between_scratch_regions()
   for seed in 0..10 { any_mix_of_regions(seed) }
   small_parent_of_a_large_copy()
+  for seed in 0..40 { any_life_of_a_family(seed) }
 }
 
 // The runtime's figure comes from a sample, so this waits for a fresh one.
@@ -22,15 +23,16 @@ fn bytes_in_use() -> Int {
   runtime.read(:memory) else panic("a native program knows its memory")
 }
 
-// Runs some work on a new heap, which then mustn't hold more bytes than the work returned.
+// Runs some work on a new heap, which then mustn't hold more bytes than the work returned. That's
+// measured by dropping it, since the allocator keeps a few megabytes of what the work has freed.
 fn ensure_fits(name: Str, work: fn(edit Numbers) -> Int fails Problem) {
-  before = bytes_in_use()
   var heap = Numbers.new()
   allowed = work(edit heap)
-  held = bytes_in_use() - before
+  with_heap = bytes_in_use()
+  _ = replace(edit heap, Numbers.new())
+  held = with_heap - bytes_in_use()
   Console.print("{name}: {held / 1024} KB held, and {allowed / 1024} KB allowed")
   if held > allowed { panic("the heap holds too much") }
-  _ = heap.open(heap.root())  // This keeps the heap alive until it's been measured.
 }
 
 fn filled(edit heap: Numbers, objects: Size, links: Size) -> Region {
@@ -95,6 +97,31 @@ fn small_parent_of_a_large_copy() {
     _ = heap.close(parent)
     _ = heap.close(child, budget: 500_000)
     heap.release(variable)
+    megabyte
+  })
+}
+
+// However some nested regions were filled, closed and copied, their memory goes when they do.
+fn any_life_of_a_family(seed: Int) {
+  ensure_fits("family {seed}", (edit heap) => {
+    var rng = random.new(seed), family: List<Region> = [heap.open(heap.root())]
+    for n in 0..2 { family.push(heap.open(family[rng.below(n + 1)])) }
+    rng.shuffle(edit family)
+    variables = family.map(region => {
+      objects = if rng.below(2) == 0 { 1 + rng.below(20) } else { 100_000 }
+      heap.hold(add_chain(edit heap, region, objects, links: 1 + rng.below(8)))
+    })
+
+    // Nothing is copied to the root, where it would stay.
+    for _ in 0..8 {
+      region = family[rng.below(family.size)]
+      if heap.state(region) == :freed { continue }
+      can_copy = heap.parent(region) != heap.root() and rng.below(2) == 0
+      _ = heap.close(region, budget: if can_copy { 1_000_000 } else { 0 })
+    }
+
+    for variable in variables { heap.release(variable) }
+    _ = heap.close_together(family.filter(region => heap.state(region) != :freed))
     megabyte
   })
 }
