@@ -176,6 +176,7 @@ fn Core.move_values(edit self, plan: CopyPlan) -> List<Place> {
   claim @has_only_moved_values_since(old self, plan.group)
   claim @has_copies(old self, Moves { from, to: result }, plan.group) and plan.sends_home(result)
 
+  @forecast.note_copies_into(plan.homes)
   var places = List.filled_by(plan.reached.size(), number => plan.reached.at(number))
   order = by_index(places)
   for at, number in reverse order {

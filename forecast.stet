@@ -63,6 +63,11 @@ pub inline fn Forecast.salvage(edit self, slot: u32, edit arena: Arena<T>) {
   @spare_cells.take_memory(edit arena.cells)
 }
 
+// A waiting region that takes copies may no longer be as small as it was when it was reviewed.
+pub inline fn Forecast.note_copies_into(edit self, homes: [u32]) {
+  if @donor is some(slot) and homes.has(slot) { @donor = none }
+}
+
 pub inline fn Forecast.note_closed(edit self, arena: Arena<T>) {
   if arena.values.size <= large_size { return }
   if @closed_large.size == max_remembered { @closed_large.remove(0) }

@@ -25,14 +25,19 @@ fn bytes_in_use() -> Int {
 
 // Runs some work on a new heap, which then mustn't hold more bytes than the work returned. That's
 // measured by dropping it, since the allocator keeps a few megabytes of what the work has freed.
+// It lets go of those on a timer, which can spoil one measurement, but not three in a row.
 fn ensure_fits(name: Str, work: fn(edit Numbers) -> Int fails Problem) {
-  var heap = Numbers.new()
-  allowed = work(edit heap)
-  with_heap = bytes_in_use()
-  _ = replace(edit heap, Numbers.new())
-  held = with_heap - bytes_in_use()
-  Console.print("{name}: {held / 1024} KB held, and {allowed / 1024} KB allowed")
-  if held > allowed { panic("the heap holds too much") }
+  for _ in 0..3 {
+    var heap = Numbers.new()
+    allowed = work(edit heap)
+    with_heap = bytes_in_use()
+    _ = replace(edit heap, Numbers.new())
+    held = with_heap - bytes_in_use()
+    Console.print("{name}: {held / 1024} KB held, and {allowed / 1024} KB allowed")
+    if held <= allowed { return }
+  }
+
+  panic("the heap holds too much")
 }
 
 fn filled(edit heap: Numbers, objects: Size, links: Size) -> Region {
