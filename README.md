@@ -129,8 +129,9 @@ of Text and of a unique record. For another type, your own `stet prove` proves w
   request. A refusal names a visit from outside the request, and `:over_budget` means that the visitors
   reach more than the budget. This is proved of `copy_or_refuse`, the step of a close that comes after
   freeing what nothing leads to.
-- **Freeing reads no links.** A close that ends with `:freed` reads none, and nor do `assign` and
-  `release`, whatever they free. `link` and `unlink` make at most four reads, for the link they change.
+- **Freeing reads no links.** Closing regions that nothing visits ends with `:freed`, and such a close
+  reads no link. Nor do `assign` and `release`, whatever they free. `link` and `unlink` make at most four
+  reads, for the link they change.
 - **Old handles find nothing.** Once a region, an object or a variable is gone, its handle stays dead,
   and `open`, `allocate` and `hold` never return one that's dead or in use. So two handles from one
   heap are equal exactly when they name the same thing.
@@ -140,8 +141,8 @@ of Text and of a unique record. For another type, your own `stet prove` proves w
   region is open, has room or isn't the root, as the call requires. If it fails, nothing changes.
 
 These are only tested:
-- That a close says `:parent_full` only when a parent has no room. That a parent isn't overfilled is
-  checked as each object is copied.
+- That a close does copy what fits the budget. The proofs would let it say `:parent_full` when there's
+  room. That a parent isn't overfilled is checked as each object is copied.
 - That `visits` lists all of a region's visits and no others, that visits are counted rightly, and
   that those of `why_waiting` join up into a chain.
 - Which `Problem` a call fails with, and how things print.

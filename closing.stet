@@ -44,7 +44,9 @@ pub fn RegionHeap.close(edit self, region: Region, budget: Size = 0) -> Outcome 
   claim if fails { identical(self, old self) }
   claim if succeeds { @is_closed_as_asked(old self, [region], budget, result) }
 
-  // A close that frees reads no link, and no record of one that crosses a border.
+  // It frees a region that nothing visits. It then reads no link, and no record of one that crosses
+  // a border.
+  claim if succeeds and result is not :freed { @was_visited(old self, [region]) }
   claim if succeeds and result is :freed { Cells.at never called and Crossings.at never called }
 
   @close_together([region], budget)
@@ -58,6 +60,7 @@ pub fn RegionHeap.close_together(edit self, regions: [Region], budget: Size = 0)
   claim succeeds == regions.all(region => (old self).can_close(region))
   claim if fails { identical(self, old self) }
   claim if succeeds { @is_closed_as_asked(old self, regions, budget, result) }
+  claim if succeeds and result is not :freed { @was_visited(old self, regions) }
   claim if succeeds and result is :freed { Cells.at never called and Crossings.at never called }
 
   for region in regions {
@@ -68,6 +71,7 @@ pub fn RegionHeap.close_together(edit self, regions: [Region], budget: Size = 0)
   proof {
     survivors_are_unchanged(old self, self)
     only_named_regions_close(old self, self, regions)
+    if outcome is not :freed { visitors_are_real(old self, self, regions) }
     if outcome is :copied(_) {
       handles_follow_the_copy(old self, self)
     } else {
@@ -112,6 +116,7 @@ fn Core.close(edit self, regions: [Region], budget: Size) -> Outcome {
       @has_only_closed_since(old self) and @is_in_the_way(refusal.visit) and refusal.fits(budget)
   }
 
+  claim result is :freed or @was_visited(old self, regions)
   claim if result is :freed { Cells.at never called and Crossings.at never called }
 
   if regions is [region] and @free_if_unvisited(region.slot) { return :freed }
@@ -119,6 +124,7 @@ fn Core.close(edit self, regions: [Region], budget: Size) -> Outcome {
   if not regions.any(region => @has_region(region)) { return :freed }
 
   spec waiting = self
+  proof survivors_were_visited(old self, waiting, regions)
   outcome = @copy_or_refuse(regions, budget)
   proof if outcome is :copied(_) { copy_follows_close(old self, waiting, self) }
   outcome

@@ -140,6 +140,17 @@ spec fn RegionHeap.has_only_closed(self, before: RegionHeap<T>, named: [Region])
   }
 }
 
+// Something outside needed the named regions, whichever other closed ones are counted with them.
+spec fn RegionHeap.was_visited(self, before: RegionHeap<T>, named: [Region]) -> Bool {
+  every closed: List<Region> {
+    if (every region in named { closed.has(region) }) and every region in closed {
+      before.state_of(region) != :freed and @state_of(region) != :open
+    } {
+      before.is_needed(closed)
+    }
+  }
+}
+
 // No object has moved, and no link or variable has changed.
 spec fn RegionHeap.has_only_freed(self, before: RegionHeap<T>) -> Bool {
   @same_links(before, none) and @same_variables(before, none) and every object: Ref {

@@ -142,8 +142,34 @@ proof fn unneeded_are_freed<T: Owned>(heap: RegionHeap<T>, regions: [Region]) {
     and every region in regions { heap.state_of(region) == :waiting }
   claim regions.is_empty()
 
+  unneeded_are_unvisited(heap, regions)
+  graph.unvisited_are_freed(heap.core.graph, slots_of(regions))
+}
+
+proof fn visitors_are_real<T: Owned>(before: RegionHeap<T>, after: RegionHeap<T>, named: [Region]) {
+  require after.core.was_visited(before.core, named) and after.core.keeps_objects_of(before.core)
+  claim after.was_visited(before, named)
+
+  prove every closed: List<Region> {
+    if (every region in named { closed.has(region) }) and every region in closed {
+      before.state_of(region) != :freed and after.state_of(region) != :open
+    } {
+      before.is_needed(closed)
+    }
+  } by {
+    unneeded_are_unvisited(before, closed)
+  }
+}
+
+spec fn slots_of(regions: [Region]) -> List<u64> { regions.map(region => u64(region.slot)) }
+
+proof fn unneeded_are_unvisited<T: Owned>(heap: RegionHeap<T>, regions: [Region]) {
+  require not heap.is_needed(regions)
+    and every region in regions { heap.state_of(region) != :freed }
+  claim heap.core.graph.is_unvisited(slots_of(regions))
+
   core = heap.core
-  slots = regions.map(region => u64(region.slot))
+  slots = slots_of(regions)
   links_lead_to_objects(core)
   graph.nothing_dangles(core.graph)
   prove every slot: Slot { slots.has(slot) == regions.has(core.region_in(slot)) }
@@ -174,6 +200,4 @@ proof fn unneeded_are_freed<T: Owned>(heap: RegionHeap<T>, regions: [Region]) {
         and heap.leads_to(object, number) == core.ref_to(link.target)
     }
   }
-
-  graph.unvisited_are_freed(core.graph, slots)
 }

@@ -503,6 +503,49 @@ spec fn Core.has_closed(self, before: Core<T>, regions: [Region]) -> Bool {
   }
 }
 
+spec fn Core.was_visited(self, before: Core<T>, named: [Region]) -> Bool {
+  every slots: List<u64> {
+    if (every region in named { slots.has(region.slot) }) and every slot: Slot {
+      if slots.has(slot) { @graph.state_of(slot) != :open }
+    } {
+      not before.graph.is_unvisited(slots)
+    }
+  }
+}
+
+// If a named region outlasts the freeing of what nothing leads to, it was visited before that too.
+proof fn survivors_were_visited<T: Owned>(before: Core<T>, after: Core<T>, named: [Region]) {
+  require before.is_sound() and after.is_sound() and after.has_only_closed_since(before)
+  require any region in named { after.is_live(region) }
+  claim after.was_visited(before, named)
+
+  prove every slots: List<u64> {
+    if before.graph.is_unvisited(slots) and every slot: Slot {
+      if slots.has(slot) { after.graph.state_of(slot) != :open }
+    } {
+      every slot: Slot {
+        if slots.has(slot) { after.graph.state_of(slot) == :freed }
+      }
+    }
+  } by {
+    prove every spot: Spot {
+      if after.graph.link_in(spot) is some(link) and slots.has(link.target.slot) {
+        slots.has(link.source)
+      }
+    } by {
+      if after.graph.link_in(spot) is some(link) {
+        graph.nothing_dangles(after.graph)
+        prove after.stored(link.source, link.cell) == :crossing(spot)
+        prove before.pointee(link.source, link.cell) == link.target
+        prove before.stored(link.source, link.cell) is :crossing(was)
+          and before.graph.link_in(was) == link
+      }
+    }
+
+    graph.unvisited_are_freed(after.graph, slots)
+  }
+}
+
 spec fn Core.is_true(self, visit: Visit) -> Bool {
   @has(visit.to) and match visit.from {
     :variable(variable) => @variable_generations.get(variable.number) == variable.generation
