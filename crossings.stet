@@ -135,7 +135,6 @@ internal inline fn Crossings.remove(edit self, spot: Spot) -> u32? {
   moved = @pool.blocks[newest].links[position]
   if position == 0 { @pool.take_block_back(edit @tallies[border], border) }
   prove last == :later(Int(newest) * block_size + position)
-  prove before.record(last)?.crossing == moved
   prove @record(last) is none
   prove every block: u32 {
     every at in 0..block_size {

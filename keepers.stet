@@ -438,6 +438,7 @@ inline fn Graph.look_again(edit self, count: Int) -> Bool {
 
   var any_is_saved = false
   for i in 0..count {
+    // A second look only saves regions, so none has to be let go again.
     invariant @is_wired()
       and @loose_regions_are_listed()
       and @work.is_empty()

@@ -141,10 +141,7 @@ pub inline fn RegionHeap.allocate(edit self, region: Region, take value: T, link
   claim @same_links(old self, none) and @same_variables(old self, none)
 
   index = @core.allocate(region, value, links)
-  proof {
-    survivors_are_unchanged(old self, self)
-    links_are_unchanged(old self, self, none)
-  }
+  proof { links_are_unchanged(old self, self, none) }
 
   Ref { region, index }
 }

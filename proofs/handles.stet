@@ -98,7 +98,6 @@ proof fn nothing_has_moved<T: Owned>(before: RegionHeap<T>, after: RegionHeap<T>
   claim after.has_only_freed(before)
 
   links_lead_to_objects(after.core)
-  links_are_unchanged(before, after, none)
 }
 
 proof fn handles_follow_the_copy<T: Owned>(before: RegionHeap<T>, after: RegionHeap<T>) {

@@ -279,7 +279,6 @@ proof fn freeing_is_consistent<T: Owned>(before: Core<T>, after: Core<T>) {
     if after.graph.state_of(slot) != :freed { after.count_in(slot) == before.count_in(slot) }
   }
 
-  prove after.arenas_agree()
   prove after.cells_agree()
 }
 
@@ -298,6 +297,8 @@ proof fn links_have_their_own_cells<T: Owned>(core: Core<T>, place: Place, link:
   }
 
   layout = core.arenas[place.slot].layout
+
+  // Earlier rows end before this one starts, and later ones start after it ends.
   prove every index: u32 {
     if index < place.index { layout.start_of(index + 1) <= layout.start_of(place.index) }
   }
