@@ -1,7 +1,13 @@
 # Notes
 
 ## Open questions
-None.
+- Is it all right that a move of the only variable on many waiting regions can search them all? A
+  random jump takes about 0.4 ms in a list of 20,000, and 3 ms in a tangle of that size. That's the
+  price of rule 2's "as soon as". A second variable that stays put avoids it. The alternative is to
+  free cycles in occasional batches, so that they'd linger for a while.
+- Is it all right that closing a region goes over all the waiting ones that are nested in it? If a
+  variable holds the deepest of 30,000 levels, closing each on the way out takes 5 s in all. The
+  alternative is for a refusal not to count the visits to the whole family.
 
 ## Rules that must always hold
 1. A region is never freed while a variable or a surviving region points into it, or while a region

@@ -95,11 +95,16 @@ test/scale.stet, on one x86-64 core with Int values.
 | Copy an object out, as one of a million | 150 ns |
 | Move the only variable along a million waiting regions that link both ways | 45 ns a step |
 
-Closing takes a step for each region and for each region that it has links with, and drops the values
-if they own memory. If it's visited, it also goes over the visits and at most `budget` objects.
-Taking away the link or variable that kept a waiting region starts a search for another, which is
-usually a few steps, and at worst covers the borders of all waiting regions (keepers.stet). Counting
-or listing the root's visits takes a step for each of the most regions that there have ever been.
+Closing takes a step for each region that it covers, even a nested one that's already waiting, and for
+each region that those have links with. It drops the values if they own memory. If it's visited, it
+also goes over the visits and at most `budget` objects. Counting or listing the root's visits takes a
+step for each of the most regions that there have ever been.
+
+Taking away the link or variable that kept a waiting region starts a search for another
+(keepers.stet). That's usually a few steps, as when the only variable moves to a neighbor in a list or
+anywhere in a balanced tree. At worst it covers the borders of all waiting regions, as when that
+variable jumps far along a list, or about a tangle of cycles. To avoid that, leave a second variable
+on one of them until you're done.
 
 bench/ has three whole jobs. Build it with `stet build bench/main.stet -o tmp/bench`.
 
@@ -148,7 +153,8 @@ These are only tested:
 - Which `Problem` a call fails with, and how things print.
 - That every call returns. Indexes, sums and a few lookups are checked at run time, and panic if
   they're wrong.
-- Time and memory, which test/scale.stet tries at full size.
+- Time and memory. test/scale.stet tries them at full size, test/memory.stet bounds what a heap holds,
+  and tests/searching.tests checks that the usual searches don't grow with the heap.
 
 tests/agreement.tests compares the heap, after every step, with a plain one that scans all its links.
 tests/tangles.tests checks which regions survive in larger tangles of waiting ones.
