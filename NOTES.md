@@ -1,13 +1,7 @@
 # Notes
 
 ## Open questions
-- Is it all right that a move of the only variable on many waiting regions can search them all? A
-  random jump takes about 0.4 ms in a list of 20,000, and 3 ms in a tangle of that size. That's the
-  price of rule 2's "as soon as". A second variable that stays put avoids it. The alternative is to
-  free cycles in occasional batches, so that they'd linger for a while.
-- Is it all right that closing a region goes over all the waiting ones that are nested in it? If a
-  variable holds the deepest of 30,000 levels, closing each on the way out takes 5 s in all. The
-  alternative is for a refusal not to count the visits to the whole family.
+None.
 
 ## Rules that must always hold
 1. A region is never freed while a variable or a surviving region points into it, or while a region
@@ -24,6 +18,11 @@
 8. Two handles from one heap are equal exactly when they name the same thing, and a handle to
    something that's gone never equals one to what took its place.
 9. A program that imports the package can't make up a handle, or alter one.
+10. Compacting never drops an object that a variable or a surviving object points at, and afterward
+    every variable and surviving link leads to the same values in the same shape.
+11. Compacting leaves nothing that it could have dropped: compacting again at once drops no object
+    and frees no region.
+12. Compacting never keeps more objects than my budget. If it can't, nothing changes.
 
 ## Other rules
 - A budget counts objects, whatever their size.
@@ -35,11 +34,23 @@
   waiting region that's still held.
 - A request to close a region covers the regions that are nested in it, with one budget for all.
   Each object goes to its own region's nearest ancestor that the request doesn't cover.
-- Objects move only during a close. A waiting region isn't copied out when its visits become few.
+- Objects move only when I close or compact. A waiting region isn't copied out when its visits become
+  few, and nothing is compacted unless I ask.
 - A parent that's itself waiting still takes copies from a child that's closed again.
 - If a parent has no room for all its copies, nothing moves, and the refusal says `:parent_full`.
-- A value is moved and not duplicated when its object is copied out, so it may be of a unique type.
-- An object's memory is given back only with its region, so what's copied to the root stays there.
+- A value is moved and not duplicated when its object is copied out or kept by compacting, so it may
+  be of a unique type.
+- An object's memory is given back when its region is freed, or when compacting drops it.
+- Compacting covers one open region, which may be the root, and not those nested in it. It keeps an
+  object exactly when a variable, a kept object, any object of another open region or any object of a
+  waiting region that will survive points at it. Links from dropped objects keep no region waiting.
+- Kept objects stay in order and get new Refs, even if nothing is dropped. They print with numbers
+  that the region hasn't used before, and their old Refs fail as a copied object's do.
+- A refusal to compact gives my budget, and a variable or a surviving region's link that points at an
+  object that would be kept.
+- A region's limit on objects and links counts what it holds now.
+- Cycles of waiting regions are freed promptly, even where a far jump of a variable makes that slow,
+  and a close may go over the waiting regions that are nested in it.
 - The heap keeps its records of regions, variables and crossing links for reuse, along with the lists
   of at most one small freed region. It reserves room for a new region by the size of earlier ones,
   and only the latest small region and the latest large one keep far more than they need.
