@@ -68,6 +68,7 @@ Outcomes, refusals, visits and problems are compared part by part, as in `outcom
 | `state(region)` | Says whether it's `:open`, `:waiting` or `:freed`. |
 | `allocate(region, value, links)` | Adds an object with that many empty links, and returns its Ref. |
 | `objects(region)` | Lists its objects, including those that were copied into it. |
+| `object_count(region)` | Counts them in one step, without its children's. |
 | `get(object)`, `has(object)`, `link_count(object)` | Read an object. What `get` returns can be edited in place. |
 | `link(object, n, target)`, `unlink(object, n)`, `follow(object, n)` | Set, clear and read link `n`. |
 | `hold(object)`, `target(variable)`, `assign(variable, object)`, `release(variable)` | Make, read, move and end a variable. |

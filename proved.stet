@@ -20,7 +20,7 @@ fn make_every_call<T: Owned>(take value: T, take other: T) {
   heap.link(object, 0, heap.target(variable))
   heap.unlink(object, 0)
   heap.assign(variable, object)
-  _ = (heap.state(region), heap.parent(region), heap.objects(region))
+  _ = (heap.state(region), heap.parent(region), heap.objects(region), heap.object_count(region))
   _ = (heap.link_count(object), heap.follow(object, 0))
   _ = (heap.visit_count(region), heap.visits(region), heap.why_waiting(region))
   _ = heap.close(region)

@@ -211,6 +211,14 @@ pub fn RegionHeap.objects(self, region: Region) -> List<Ref> fails Problem {
   refs_in(region, @core.arenas[@core.slot_of(region)].values.size)
 }
 
+// Counts the objects that `objects` lists, in one step.
+pub fn RegionHeap.object_count(self, region: Region) -> Size fails Problem {
+  claim succeeds == (@state_of(region) != :freed)
+  claim if succeeds { result == @objects(region).size }
+
+  @core.arenas[@core.slot_of(region)].values.size
+}
+
 fn refs_in(region: Region, count: Size) -> List<Ref> {
   claim every object: Ref {
     result.has(object) == (object.region == region and object.index < count)

@@ -42,6 +42,17 @@ test "regions nest under the root" {
   expect heap.allocate(inner, "a").region == inner
 }
 
+test "a region counts its own objects until it's freed" {
+  var heap = RegionHeap<Int>.new()
+  region = heap.open(heap.root())
+  for n in 0..3 { _ = heap.allocate(region, n) }
+  variable = heap.hold(heap.allocate(heap.open(region), 3))
+  expect heap.object_count(region) == 3 and heap.object_count(heap.root()) == 0
+  expect heap.close(region) is :waiting(_) and heap.object_count(region) == 3
+  heap.release(variable)
+  expect heap.object_count(region) fails :region_gone(_)
+}
+
 test "only links from outside a region and its children are visits" {
   var heap = RegionHeap<Text>.new()
   outer = heap.open(heap.root())

@@ -151,10 +151,15 @@ fn Pair.expect_agreement(self) {
   for id, area in @model.regions {
     state: State = if area.is_freed { :freed } else if area.is_closed { :waiting } else { :open }
     expect @heap.state(@regions[id]) == state
-    if area.is_freed { continue }
+    if area.is_freed {
+      expect @heap.object_count(@regions[id]) fails :region_gone(_)
+      continue
+    }
+
     expect @heap.parent(@regions[id]) == area.parent.map(parent => @regions[parent])
     listed = @heap.objects(@regions[id])
     expect listed.size == @model.objects.count(thing => thing.region == id)
+    expect @heap.object_count(@regions[id]) == listed.size
     expect listed.all(object => object == @objects[@number_of(object)])
     @expect_explanations(id)
   }
