@@ -11,6 +11,13 @@ pub const max_size = 0xffff_ffff
 // A region is large once it has this many objects.
 pub const large_size = 4096
 
+// Names one of the objects that a region has ever had. None is used twice, and at an object a
+// nanosecond they'd last for centuries.
+pub type Serial = Int where 0 <= it
+
+// This leaves a serial for each index.
+type FirstSerial = Int where 0 <= it <= Int.max_value() - max_size
+
 pub data Extent { objects: Size = 0, cells: Size = 0 }
 
 // The generation counts the regions that have been freed from this arena.
@@ -18,18 +25,28 @@ pub data Arena<T: Owned> {
   generation: u32 = 0,
   // Until there are this many objects, one with the last run's width only has to be pushed.
   ready_for: u32 = 0,
+  // The serial of the object at index 0. Any that's lower has expired.
+  first_serial: FirstSerial = 0,
   values: List<T> = [],
   // Those past the last object's are empty.
   cells: Cells = Cells.new(),
   layout: Layout = Layout.new(),
   // How many objects have been added. There are fewer values while some are being copied out.
   count: ProofOnly<Size> = proof_only(0),
-}
+} where values.size <= max_size
 
 pub fn Arena.free(edit self) {
   claim @is_blank() and @generation == old @generation + 1
 
   self = Arena { generation: @generation + 1 }
+}
+
+pub inline fn Arena.serial_of(self, index: u32) -> Serial { @first_serial + index }
+
+// Returns none if no object has that serial now.
+pub inline fn Arena.index_of(self, serial: Serial) -> u32? {
+  index = serial - @first_serial
+  if 0 <= index < @values.size { u32(index) } else { none }
 }
 
 pub inline fn Arena.cell_count(self) -> Size { Size(@layout.tail.start_of(u32(@values.size))) }
@@ -192,17 +209,18 @@ pub fn Arena.owner_of(self, at: u32) -> (u32, Int) {
 
 // Stores a link if the object is in the last run, and nothing records the link that was there.
 // Otherwise it returns false, as it does if there's no such object or link.
-pub inline fn Arena.try_store(edit self, object: u32, link: Int, packed: Cell) -> Bool {
-  spec cell = (old self).layout.start_of(object) + link
+pub inline fn Arena.try_store(edit self, serial: Serial, link: Int, packed: Cell) -> Bool {
+  spec cell = (old self).layout.start_of(serial - old @first_serial) + link
 
   claim if not result { identical(self, old self) }
   claim if result and packed.link() is some(stored) {
-    @has_link(object, link)
+    @index_of(serial) is some(object)
+      and @has_link(object, link)
       and @has_set(old self, cell, stored)
       and (old self).cells.link(cell) is not :crossing(_)
   }
 
-  if object >= @values.size { return false }
+  object = @index_of(serial) else return false
   at = @layout.tail_cell_of(object, link) else return false
   if at >= u64(@cells.size()) or not @cells.at(Int(at)).is_plain() { return false }
   @cells.set(Int(at), packed)
@@ -216,14 +234,16 @@ pub inline fn Arena.set_link(edit self, at: u32, link: Link) {
 }
 
 // Returns the cell of an object's link, or none if there's no such object or link.
-pub inline fn Arena.try_load(self, object: u32, link: Int) -> Cell? {
-  claim if result is not none { @has_link(object, link) }
-  claim if result is some(found) and found.link() is some(stored) {
-    stored == @cells.link(@layout.start_of(object) + link)
+pub inline fn Arena.try_load(self, serial: Serial, link: Int) -> Cell? {
+  claim if result is not none {
+    @index_of(serial) is some(object) and @has_link(object, link)
   }
 
-  if object >= @values.size { return none }
-  at = try @layout.cell_of(object, link)
+  claim if result is some(found) and found.link() is some(stored) {
+    stored == @cells.link(@layout.start_of(serial - @first_serial) + link)
+  }
+
+  at = try @layout.cell_of(try @index_of(serial), link)
   if at < u64(@cells.size()) { @cells.at(Int(at)) } else { none }
 }
 
@@ -261,19 +281,30 @@ pub spec fn Arena.is_blank(self) -> Bool {
     and @layout.tail == Run {}
 }
 
+// Each index still goes with the same Ref.
+pub spec fn Arena.same_handles(self, before: Arena<T>) -> Bool {
+  @generation == before.generation and @first_serial == before.first_serial
+}
+
+// No handle that had expired has come back.
+pub spec fn Arena.is_no_earlier_than(self, before: Arena<T>) -> Bool {
+  @generation > before.generation
+    or (@generation == before.generation and @first_serial >= before.first_serial)
+}
+
 // There's one more object, and the others are as they were.
 pub spec fn Arena.has_added(self, before: Arena<T>, value: T, links: Int, index: u32) -> Bool {
   index == before.count
     and @count == index + 1
     and identical(@values, before.values + [value])
-    and @generation == before.generation
+    and @same_handles(before)
     and @cells.same_links(before.cells)
     and @cells_used() == before.cells_used() + links
     and every object in 0..=index { @layout.start_of(object) == before.layout.start_of(object) }
 }
 
 pub spec fn Arena.has_grown_from(self, before: Arena<T>) -> Bool {
-  @generation == before.generation
+  @same_handles(before)
     and @count >= before.count
     and @values.size >= before.values.size
     and (every index, value in before.values { identical(@values[index], value) })
@@ -283,7 +314,7 @@ pub spec fn Arena.has_grown_from(self, before: Arena<T>) -> Bool {
 }
 
 pub spec fn Arena.has_only_lost_values_since(self, before: Arena<T>) -> Bool {
-  @generation == before.generation and @count == before.count and identical(@layout, before.layout)
+  @same_handles(before) and @count == before.count and identical(@layout, before.layout)
 }
 
 // One cell has changed.

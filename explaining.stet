@@ -86,7 +86,7 @@ pub Region is Shown {
 }
 
 pub Ref is Shown {
-  fn text(self) -> Text { "object {@index} of {@region}" }
+  fn text(self) -> Text { "object {@serial} of {@region}" }
 }
 
 pub Variable is Shown {

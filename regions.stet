@@ -4,7 +4,7 @@ pub module
 
 part closing, copying, explaining, terms, variables, proofs/copying, proofs/handles, proofs/regions
 
-import ./arena { Arena, large_size }
+import ./arena { Arena, Serial, large_size }
 import ./cell { Cell, Link, empty_cell, number_limit }
 import ./cells { Cells }
 import ./crossings { Crossings, Spot }
@@ -27,7 +27,7 @@ Region is Equal
 
 // Refers to an object. A Ref isn't counted, so it doesn't keep a region alive. A Variable does.
 // An object that's copied out gets a new Ref, which isn't equal to its old one.
-pub type Ref { pub readonly region: Region, index: u32 }
+pub type Ref { pub readonly region: Region, serial: Serial }
 Ref is Equal
 
 // Why a call failed. A call that fails changes nothing.
@@ -127,7 +127,7 @@ pub inline fn RegionHeap.allocate(edit self, region: Region, take value: T, link
   claim succeeds == ((old self).state_of(region) == :open and (old self).has_room(region, links))
   claim if fails { identical(self, old self) }
   claim if succeeds {
-    not (old self).has(result) and not (old self).region_expired(result.region)
+    not (old self).has(result) and not (old self).object_expired(result)
   }
 
   claim if succeeds {
@@ -140,13 +140,13 @@ pub inline fn RegionHeap.allocate(edit self, region: Region, take value: T, link
 
   claim @same_links(old self, none) and @same_variables(old self, none)
 
-  index = @core.allocate(region, value, links)
+  serial = @core.allocate(region, value, links)
   proof { links_are_unchanged(old self, self, none) }
 
-  Ref { region, index }
+  Ref { region, serial }
 }
 
-inline fn Core.allocate(edit self, region: Region, take value: T, links: Size) -> u32
+inline fn Core.allocate(edit self, region: Region, take value: T, links: Size) -> Serial
     fails Problem {
   proved require @is_sound()
   claim succeeds == (old self).can_allocate(region, links)
@@ -158,14 +158,15 @@ inline fn Core.allocate(edit self, region: Region, take value: T, links: Size) -
 
   if edit @arena_of(region) is some(arena) and arena.is_ready_for(links) {
     index = arena.push(value)
+    serial = arena.serial_of(index)
     proof growing_is_consistent(old self, self, region.slot)
-    return index
+    return serial
   }
 
   @add_object(region, value, links)
 }
 
-fn Core.add_object(edit self, region: Region, take value: T, links: Size) -> u32 fails Problem {
+fn Core.add_object(edit self, region: Region, take value: T, links: Size) -> Serial fails Problem {
   proved require @is_sound()
   claim succeeds == (old self).can_allocate(region, links)
   claim if fails {
@@ -178,7 +179,7 @@ fn Core.add_object(edit self, region: Region, take value: T, links: Size) -> u32
   if @arenas[slot].can_chop(links, @region_limit) {
     index = @arenas[slot].chop(value, links, proof_only(@region_limit))
     proof growing_is_consistent(old self, self, slot)
-    return index
+    return @arenas[slot].serial_of(index)
   }
 
   if not @arenas[slot].has_room(1, links, @region_limit) { fail :region_full(region) }
@@ -196,7 +197,7 @@ fn Core.add_object(edit self, region: Region, take value: T, links: Size) -> u32
   expected = @forecast.provide(slot, edit @arenas[slot])
   index = @arenas[slot].add_first_of_batch(value, links, expected, @region_limit)
   proof growing_is_consistent(reviewed, self, slot)
-  index
+  @arenas[slot].serial_of(index)
 }
 
 // Lists a region's objects, including those that were copied into it, but not its children's.
@@ -208,7 +209,7 @@ pub fn RegionHeap.objects(self, region: Region) -> List<Ref> fails Problem {
     }
   }
 
-  refs_in(region, @core.arenas[@core.slot_of(region)].values.size)
+  refs_in(region, @core.arenas[@core.slot_of(region)])
 }
 
 // Counts the objects that `objects` lists, in one step.
@@ -219,36 +220,42 @@ pub fn RegionHeap.object_count(self, region: Region) -> Size fails Problem {
   @core.arenas[@core.slot_of(region)].values.size
 }
 
-fn refs_in(region: Region, count: Size) -> List<Ref> {
+fn refs_in<T: Owned>(region: Region, arena: Arena<T>) -> List<Ref> {
+  claim result.size == arena.values.size
   claim every object: Ref {
-    result.has(object) == (object.region == region and object.index < count)
+    result.has(object)
+      == (object.region == region and 0 <= object.serial - arena.first_serial < arena.values.size)
   }
 
-  List.filled_by(count, index => Ref { region, index: u32(index) })
+  List.filled_by(arena.values.size, index => Ref { region, serial: arena.serial_of(u32(index)) })
 }
 
 pub inline fn RegionHeap.has(self, object: Ref) -> Bool {
-  claim result == (@state_of(object.region) != :freed and @core.contains(object.place()))
+  claim result == (@state_of(object.region) != :freed and @core.contains(@core.place(object)))
 
   @core.has(object)
 }
 
-inline fn Core.has(self, object: Ref) -> Bool {
-  arena = @arenas.get(object.region.slot) else return false
-  arena.generation == object.region.generation and object.index < arena.values.size
+inline fn Core.has(self, object: Ref) -> Bool { @index_of(object) is not none }
+
+// Returns none if the object is gone.
+inline fn Core.index_of(self, object: Ref) -> u32? {
+  arena = try @arena_of(object.region)
+  arena.index_of(object.serial)
 }
 
 // Returns the value itself, so `if edit heap.get(object) is some(value)` can change it in place.
 pub inline fn RegionHeap.get(self, object: Ref) -> edit T? {
-  if @has(object) { @core.arenas[object.region.slot].values[object.index] } else { none }
+  index = try @core.index_of(object)
+  @core.arenas[object.region.slot].values[index]
 }
 
 pub fn RegionHeap.link_count(self, object: Ref) -> Size fails Problem {
   claim succeeds == @has(object)
   claim if succeeds { result == @links_in(object) }
 
-  if not @has(object) { fail :object_gone(object) }
-  @core.arenas[object.region.slot].layout.row(object.index).size
+  Place { slot, index } = @core.place_of(object)
+  @core.arenas[slot].layout.row(index).size
 }
 
 // Returns the object that a link points to, or none if the link is empty.
@@ -261,8 +268,11 @@ pub inline fn RegionHeap.follow(self, object: Ref, link: Int) -> Ref? fails Prob
 
   proof links_lead_to_objects(@core)
   if @core.arena_of(object.region) is some(arena)
-      and arena.try_load(object.index, link) is some(found) {
-    if found.local_index() is some(index) { return Ref { region: object.region, index } }
+      and arena.try_load(object.serial, link) is some(found) {
+    if found.local_index() is some(index) {
+      return Ref { region: object.region, serial: arena.serial_of(index) }
+    }
+
     if found == empty_cell { return none }
   }
 
@@ -295,29 +305,28 @@ pub inline fn RegionHeap.link(edit self, object: Ref, link: Int, target: Ref) fa
 inline fn Core.try_link(edit self, object: Ref, link: Int, target: Ref) -> Bool {
   proved require @is_sound()
   claim if result {
-    (old self).has(target) and @has_linked(old self, object, link, target.place())
+    (old self).has(target) and @has_linked(old self, object, link, (old self).place(target))
   } else {
     identical(self, old self)
   }
 
-  if target.index >= number_limit { return false }
   if object.region == target.region {
     edit arena = @arena_of(target.region) else return false
-    if target.index >= arena.values.size { return false }
-    if not arena.try_store(object.index, link, Cell.local(target.index)) { return false }
-    proof plain_link_is_consistent(old self, self, object, link, :local(target.index))
+    index = arena.index_of(target.serial) else return false
+    if index >= number_limit { return false }
+    if not arena.try_store(object.serial, link, Cell.local(index)) { return false }
+    proof plain_link_is_consistent(old self, self, object, link, :local(index))
     return true
   }
 
   if target.region.slot != root_slot { return false }
   root = @arenas[root_slot]
-  if root.generation != target.region.generation or target.index >= root.values.size {
-    return false
-  }
-
+  if root.generation != target.region.generation { return false }
+  index = root.index_of(target.serial) else return false
+  if index >= number_limit { return false }
   edit arena = @arena_of(object.region) else return false
-  if not arena.try_store(object.index, link, Cell.root(target.index)) { return false }
-  proof plain_link_is_consistent(old self, self, object, link, :root(target.index))
+  if not arena.try_store(object.serial, link, Cell.root(index)) { return false }
+  proof plain_link_is_consistent(old self, self, object, link, :root(index))
   true
 }
 
@@ -335,13 +344,13 @@ fn Core.link_slowly(edit self, object: Ref, link: Int, target: Ref) fails Proble
   claim if fails {
     identical(self, old self)
   } else {
-    @has_linked(old self, object, link, target.place())
+    @has_linked(old self, object, link, (old self).place(target))
   }
 
   cell = @cell_of(object, link)
-  if not @has(target) { fail :object_gone(target) }
-  proof links_have_their_own_cells(self, object.place(), link)
-  @point(object.region.slot, cell, target.place())
+  place = @place_of(target)
+  proof links_have_their_own_cells(self, @place(object), link)
+  @point(object.region.slot, cell, place)
   @free_unreachable()
 }
 
@@ -366,7 +375,7 @@ inline fn Core.unlink(edit self, object: Ref, link: Int) fails Problem {
   claim if fails { identical(self, old self) } else { @has_linked(old self, object, link, none) }
 
   cell = @cell_of(object, link)
-  proof links_have_their_own_cells(self, object.place(), link)
+  proof links_have_their_own_cells(self, @place(object), link)
   @overwrite(object.region.slot, cell, :empty)
   @free_unreachable()
 }
@@ -396,10 +405,16 @@ fn Core.region_at(self, slot: Slot) -> Region {
 }
 
 fn Core.ref_at(self, place: Place) -> Ref {
-  Ref { region: @region_at(place.slot), index: place.index }
+  Ref { region: @region_at(place.slot), serial: @arenas[place.slot].serial_of(place.index) }
 }
 
-fn Ref.place(self) -> Place { Place { slot: @region.slot, index: @index } }
+inline fn Core.place_of(self, object: Ref) -> Place fails Problem {
+  claim succeeds == @has(object)
+  claim if succeeds { result == @place(object) }
+
+  index = @index_of(object) else fail :object_gone(object)
+  Place { slot: object.region.slot, index }
+}
 
 fn Core.has_region(self, region: Region) -> Bool {
   claim result == @is_live(region)
@@ -420,10 +435,10 @@ fn Core.open_slot_of(self, region: Region) -> Slot fails Problem {
 
 inline fn Core.cell_of(self, object: Ref, link: Int) -> u32 fails Problem {
   claim succeeds == @has_link(object, link)
-  claim if succeeds { result == @cell_at(object.place(), link) }
+  claim if succeeds { result == @cell_at(@place(object), link) }
 
-  if not @has(object) { fail :object_gone(object) }
-  @arenas[object.region.slot].cell_of(object.index, link) else fail :no_such_link(object, link)
+  Place { slot, index } = @place_of(object)
+  @arenas[slot].cell_of(index, link) else fail :no_such_link(object, link)
 }
 
 inline fn Core.target_of(self, slot: Slot, cell: u32) -> Place? {

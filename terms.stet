@@ -32,7 +32,7 @@ spec fn RegionHeap.held_by(self, variable: Variable) -> Ref? {
   if @has_variable(variable) { @core.ref_to(@core.graph.place_of(variable.number)) } else { none }
 }
 
-spec fn RegionHeap.links_in(self, object: Ref) -> Int { @core.width_of(object.place()) }
+spec fn RegionHeap.links_in(self, object: Ref) -> Int { @core.width_of(@core.place(object)) }
 
 spec fn RegionHeap.has_link(self, object: Ref, link: Int) -> Bool {
   @has(object) and 0 <= link < @links_in(object)
@@ -40,16 +40,31 @@ spec fn RegionHeap.has_link(self, object: Ref, link: Int) -> Bool {
 
 // Returns none if the link is empty.
 spec fn RegionHeap.leads_to(self, object: Ref, link: Int) -> Ref? {
-  @core.ref_to(@core.pointee(object.region.slot, @core.cell_at(object.place(), link)))
+  @core.ref_to(@core.pointee(object.region.slot, @core.cell_at(@core.place(object), link)))
 }
 
 spec fn Core.region_in(self, slot: Slot) -> Region {
   Region { slot, generation: if slot < @arenas.size { @arenas[slot].generation } else { 0 } }
 }
 
-spec fn Core.ref_to(self, place: Place?) -> Ref? {
-  place.map(found => Ref { region: @region_in(found.slot), index: found.index })
+spec fn Core.first_serial_in(self, slot: Slot) -> Int {
+  if slot < @arenas.size { @arenas[slot].first_serial } else { 0 }
 }
+
+// If the serial has expired, this has an index that no object does.
+spec fn Core.place(self, object: Ref) -> Place {
+  index = object.serial - @first_serial_in(object.region.slot)
+  Place {
+    slot: object.region.slot,
+    index: if 0 <= index < arena.max_size { u32(index) } else { arena.max_size },
+  }
+}
+
+spec fn Core.ref_in(self, place: Place) -> Ref {
+  Ref { region: @region_in(place.slot), serial: @first_serial_in(place.slot) + place.index }
+}
+
+spec fn Core.ref_to(self, place: Place?) -> Ref? { place.map(found => @ref_in(found)) }
 
 // Every link of every surviving object leads where it did, apart from one that may be named.
 spec fn RegionHeap.same_links(self, before: RegionHeap<T>, changed: (Ref, Int)?) -> Bool {
@@ -92,10 +107,17 @@ spec fn RegionHeap.keeps_open_regions_of(self, before: RegionHeap<T>) -> Bool {
   }
 }
 
-// A handle has expired once its place has moved on to a later generation.
+// A handle has expired once its place has moved on to a later generation, or a Ref's region to
+// later serials.
 
 spec fn RegionHeap.region_expired(self, region: Region) -> Bool {
   region.slot < @core.arenas.size and region.generation < @core.arenas[region.slot].generation
+}
+
+spec fn RegionHeap.object_expired(self, object: Ref) -> Bool {
+  slot = object.region.slot
+  @region_expired(object.region)
+    or (object.region == @core.region_in(slot) and object.serial < @core.first_serial_in(slot))
 }
 
 spec fn RegionHeap.variable_expired(self, variable: Variable) -> Bool {
@@ -105,9 +127,7 @@ spec fn RegionHeap.variable_expired(self, variable: Variable) -> Bool {
 
 spec fn RegionHeap.generations_only_grew_since(self, before: RegionHeap<T>) -> Bool {
   @core.arenas.size >= before.core.arenas.size
-    and (every slot, each in before.core.arenas {
-      @core.arenas[slot].generation >= each.generation
-    })
+    and (every slot, each in before.core.arenas { @core.arenas[slot].is_no_earlier_than(each) })
     and @core.variable_generations.size >= before.core.variable_generations.size
     and every number, generation in before.core.variable_generations {
       @core.variable_generations[number] >= generation
@@ -120,7 +140,7 @@ spec fn RegionHeap.has_expired_all_that_went_since(self, before: RegionHeap<T>) 
   }
 
   objects = every object: Ref {
-    if before.has(object) and not @has(object) { @region_expired(object.region) }
+    if before.has(object) and not @has(object) { @object_expired(object) }
   }
 
   variables = every variable: Variable {
@@ -159,9 +179,9 @@ spec fn RegionHeap.has_only_freed(self, before: RegionHeap<T>) -> Bool {
 }
 
 // Returns the Ref that an object has after the last copy, which is the same unless it was moved.
-spec fn RegionHeap.after_copy(self, object: Ref?) -> Ref? {
-  if object is some(known) and @core.moves.from.has(known.place()) {
-    @core.ref_to(@core.moves.after(known.place()))
+spec fn RegionHeap.after_copy(self, before: RegionHeap<T>, object: Ref?) -> Ref? {
+  if object is some(known) and @core.moves.from.has(before.core.place(known)) {
+    @core.ref_to(@core.moves.after(before.core.place(known)))
   } else {
     object
   }
@@ -176,20 +196,22 @@ spec fn RegionHeap.is_copy_of(self, before: RegionHeap<T>, count: Int) -> Bool {
     and every place in moved { before.core.contains(place) and not @core.contains(place) }
   apart = every a: Ref {
     every b: Ref {
-      if before.has(a) and before.has(b) and a != b { @after_copy(a) != @after_copy(b) }
+      if before.has(a) and before.has(b) and a != b {
+        @after_copy(before, a) != @after_copy(before, b)
+      }
     }
   }
 
   variables = every variable: Variable {
-    @held_by(variable) == @after_copy(before.held_by(variable))
+    @held_by(variable) == @after_copy(before, before.held_by(variable))
   }
 
   objects = every object: Ref {
-    if before.has(object) and @after_copy(object) is some(now) and @has(now) {
+    if before.has(object) and @after_copy(before, object) is some(now) and @has(now) {
       identical(@get(now), before.get(object))
         and @links_in(now) == before.links_in(object)
         and every link in 0..@links_in(now) {
-          @leads_to(now, link) == @after_copy(before.leads_to(object, link))
+          @leads_to(now, link) == @after_copy(before, before.leads_to(object, link))
         }
     }
   }

@@ -21,8 +21,7 @@ pub fn RegionHeap.hold(edit self, object: Ref) -> Variable fails Problem {
 
   claim @same_links(old self, none)
 
-  if not @has(object) { fail :object_gone(object) }
-  number = @core.hold(object.place())
+  number = @core.hold(@core.place_of(object))
   @core.variable_at(number)
 }
 
@@ -48,8 +47,7 @@ pub fn RegionHeap.assign(edit self, variable: Variable, object: Ref) fails Probl
   claim never uses Cells.at
 
   number = @core.number_of(variable)
-  if not @has(object) { fail :object_gone(object) }
-  @core.assign(number, object.place())
+  @core.assign(number, @core.place_of(object))
   proof {
     survivors_are_unchanged(old self, self)
     links_are_unchanged(old self, self, none)

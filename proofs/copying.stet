@@ -632,8 +632,8 @@ spec fn Core.arrival_of(self, visit: Visit) -> Arrival {
   from: Origin = match visit.from {
     :variable(variable) => :variable(variable.number)
     :link(object, link) =>
-      :cell(object.region.slot, u32(min(max(@cell_at(object.place(), link), 0), arena.max_size)))
+      :cell(object.region.slot, u32(min(max(@cell_at(@place(object), link), 0), arena.max_size)))
   }
 
-  Arrival { from, to: visit.to.place() }
+  Arrival { from, to: @place(visit.to) }
 }

@@ -5,9 +5,7 @@ part of regions
 proof fn survivors_are_unchanged<T: Owned>(before: RegionHeap<T>, after: RegionHeap<T>) {
   require after.core.keeps_objects_of(before.core)
   claim after.same_survivors(before)
-  claim every slot, each in before.core.arenas {
-    after.core.arenas[slot].generation >= each.generation
-  }
+  claim every slot, each in before.core.arenas { after.core.arenas[slot].is_no_earlier_than(each) }
 
   claim every region: Region {
     if before.state_of(region) != :freed and after.state_of(region) == :freed {
@@ -16,7 +14,7 @@ proof fn survivors_are_unchanged<T: Owned>(before: RegionHeap<T>, after: RegionH
   }
 
   claim every object: Ref {
-    if before.has(object) and not after.has(object) { after.region_expired(object.region) }
+    if before.has(object) and not after.has(object) { after.object_expired(object) }
   }
 
   claim if after.core.keeps_open_regions_of(before.core) { after.keeps_open_regions_of(before) }
@@ -50,7 +48,7 @@ proof fn links_are_unchanged<T: Owned>(
           and after.has(object)
           and not (changed is some((slot, cell))
             and slot == object.region.slot
-            and cell == before.core.cell_at(object.place(), link)) {
+            and cell == before.core.cell_at(before.core.place(object), link)) {
         after.leads_to(object, link) == before.leads_to(object, link)
       }
     }
@@ -66,17 +64,22 @@ proof fn one_link_is_changed<T: Owned>(
   link: Int,
   target: Ref?,
 ) {
-  require after.core.has_linked(before.core, object, link, target.map(found => found.place()))
+  require after.core.has_linked(
+    before.core,
+    object,
+    link,
+    target.map(found => before.core.place(found)),
+  )
   require if target is some(found) { before.has(found) }
   claim after.same_links(before, (object, link))
   claim if after.has(object) { after.leads_to(object, link) == target }
 
   links_lead_to_objects(after.core)
-  links_have_their_own_cells(before.core, object.place(), link)
+  links_have_their_own_cells(before.core, before.core.place(object), link)
   links_are_unchanged(
     before,
     after,
-    (object.region.slot, before.core.cell_at(object.place(), link)),
+    (object.region.slot, before.core.cell_at(before.core.place(object), link)),
   )
 }
 
@@ -113,24 +116,25 @@ proof fn handles_follow_the_copy<T: Owned>(before: RegionHeap<T>, after: RegionH
     if before.core.contains(place)
         and moves.after(place) is some(now)
         and after.core.contains(now) {
-      after.after_copy(before.core.ref_to(place)) == after.core.ref_to(now)
+      after.after_copy(before, before.core.ref_to(place)) == after.core.ref_to(now)
     }
   }
 
   prove every object: Ref {
-    if before.has(object) and after.after_copy(object) is some(now) and after.has(now) {
+    if before.has(object) and after.after_copy(before, object) is some(now) and after.has(now) {
       identical(after.get(now), before.get(object))
         and after.links_in(now) == before.links_in(object)
         and every link in 0..after.links_in(now) {
-          after.leads_to(now, link) == after.after_copy(before.leads_to(object, link))
+          after.leads_to(now, link) == after.after_copy(before, before.leads_to(object, link))
         }
     }
   } by {
-    if after.after_copy(object) is some(now) {
-      prove moves.after(object.place()) == now.place()
-        and after.core.is_like(before.core, object.place(), now.place())
+    if after.after_copy(before, object) is some(now) {
+      prove moves.after(before.core.place(object)) == after.core.place(now)
+        and after.core.is_like(before.core, before.core.place(object), after.core.place(now))
       prove every link in 0..after.links_in(now) {
-        before.core.is_link(object.place(), link) and after.core.is_link(now.place(), link)
+        before.core.is_link(before.core.place(object), link)
+          and after.core.is_link(after.core.place(now), link)
       }
     }
   }
@@ -193,7 +197,7 @@ proof fn unneeded_are_unvisited<T: Owned>(heap: RegionHeap<T>, regions: [Region]
       rows_are_in_order(layout, 0, 0)
       index = layout.owner_among(core.count_in(link.source), link.cell)
       rows_are_in_order(layout, 0, index)
-      object = Ref { region: core.region_in(link.source), index: u32(index) }
+      object = core.ref_in(Place { slot: link.source, index: u32(index) })
       number = link.cell - layout.start_of(index)
       prove heap.has_link(object, number)
         and heap.leads_to(object, number) == core.ref_to(link.target)

@@ -150,7 +150,7 @@ spec fn Core.same_objects(self, before: Core<T>) -> Bool {
 spec fn Core.same_arenas_but_cells(self, before: Core<T>) -> Bool {
   @arenas.size == before.arenas.size and every slot, each in @arenas {
     was = before.arenas[slot]
-    each.generation == was.generation
+    each.same_handles(was)
       and each.count == was.count
       and identical(each.values, was.values)
       and identical(each.layout, was.layout)
@@ -185,7 +185,7 @@ spec fn Core.keeps_objects_of(self, before: Core<T>) -> Bool {
     if slot < @arenas.size {
       (was, now) = (before.arenas[slot], @arenas[slot])
       if before.graph.state_of(slot) == :freed {
-        @graph.state_of(slot) == :freed and now.generation == was.generation
+        @graph.state_of(slot) == :freed and now.same_handles(was)
       } else if @graph.state_of(slot) == :freed {
         now.generation > was.generation
       } else {
@@ -219,7 +219,7 @@ spec fn Core.has_only_grown(self, before: Core<T>, slot: Slot) -> Bool {
     and @arenas.size == before.arenas.size
     and identical(self, Core { ..before, arenas: @arenas, forecast: @forecast })
     and (every other, each in @arenas { other == slot or identical(each, before.arenas[other]) })
-    and @arenas[slot].generation == before.arenas[slot].generation
+    and @arenas[slot].same_handles(before.arenas[slot])
     and @arenas[slot].count >= before.arenas[slot].count
     and @arenas[slot].cells.same_links(before.arenas[slot].cells)
 }
@@ -338,7 +338,7 @@ proof fn links_lead_to_objects<T: Owned>(core: Core<T>) {
 }
 
 spec fn Core.has_link(self, object: Ref, link: Int) -> Bool {
-  @has(object) and 0 <= link < @width_of(object.place())
+  @has(object) and 0 <= link < @width_of(@place(object))
 }
 
 spec fn Core.can_allocate(self, region: Region, links: Int) -> Bool {
@@ -354,7 +354,7 @@ spec fn Core.has_allocated(
   slot: Slot,
   value: T,
   links: Int,
-  index: u32,
+  serial: Serial,
 ) -> Bool {
   @is_sound()
     and identical(@graph, before.graph)
@@ -362,6 +362,7 @@ spec fn Core.has_allocated(
     and @same_variables(before)
     and @same_pointees(before)
     and slot < @arenas.size
+    and @arenas[slot].index_of(serial) is some(index)
     and @arenas[slot].has_added(before.arenas[slot], value, links, index)
 }
 
@@ -381,7 +382,7 @@ spec fn Core.has_opened(self, before: Core<T>, region: Region, parent: Slot) -> 
 
 // One link has a new target, and then some waiting regions may have been freed.
 spec fn Core.has_linked(self, before: Core<T>, object: Ref, link: Int, target: Place?) -> Bool {
-  changed = before.cell_at(object.place(), link)
+  changed = before.cell_at(before.place(object), link)
   @is_sound()
     and before.has_link(object, link)
     and @keeps_objects_of(before)
@@ -448,7 +449,7 @@ proof fn plain_link_is_consistent<T: Owned>(
   link: Link,
 ) {
   spec slot = object.region.slot
-  spec cell = before.cell_at(object.place(), number)
+  spec cell = before.cell_at(before.place(object), number)
 
   require before.is_sound()
     and before.has_link(object, number)
@@ -459,7 +460,7 @@ proof fn plain_link_is_consistent<T: Owned>(
 
   claim after.has_linked(before, object, number, before.resolved(slot, link))
 
-  links_have_their_own_cells(before, object.place(), number)
+  links_have_their_own_cells(before, before.place(object), number)
   storing_is_consistent(before, after, slot, u32(cell), link)
 }
 
@@ -550,9 +551,9 @@ proof fn survivors_were_visited<T: Owned>(before: Core<T>, after: Core<T>, named
 spec fn Core.is_true(self, visit: Visit) -> Bool {
   @has(visit.to) and match visit.from {
     :variable(variable) => @variable_generations.get(variable.number) == variable.generation
-      and @graph.place_of(variable.number) == visit.to.place()
+      and @graph.place_of(variable.number) == @place(visit.to)
     :link(object, link) =>
-      @has_link(object, link) and @link_of(object.place(), link) == visit.to.place()
+      @has_link(object, link) and @link_of(@place(object), link) == @place(visit.to)
   }
 }
 

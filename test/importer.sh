@@ -65,13 +65,13 @@ fi
 
 for misuse in \
   'region = regions.Region { slot: 0, generation: 0 }' \
-  'object = regions.Ref { region, index: 0 }' \
+  'object = regions.Ref { region, serial: 0 }' \
   'object = regions.Ref { ..object, region }' \
   'variable = regions.Variable { number: 0, generation: 0 }' \
   'region.slot = 0' \
   'region.generation = 0' \
   'object.region = region' \
-  'object.index = 0' \
+  'object.serial = 0' \
   'variable.number = 0' \
   'variable.generation = 0'
 do
