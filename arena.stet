@@ -194,6 +194,22 @@ pub fn Arena.remove(edit self, object: u32) -> T {
   @values.swap_remove(object)
 }
 
+// Moves some objects, whose indexes are in order, to new lists of just their size, and drops the
+// rest. They get serials that haven't been used, and their links are empty.
+internal fn Arena.keep_only(edit self, kept: [u32], limit: ProofOnly<Size>) {
+  blank = Arena<T> { generation: @generation, first_serial: @first_serial + @values.size }
+  Arena { values, layout, .. } = replace(edit self, blank)
+  @reserve(Extent { objects: kept.size, cells: kept.sum(index => Int(layout.row(index).size)) })
+  for at, value in take picked(values, kept) { _ = @add(value, layout.row(kept[at]).size, limit) }
+}
+
+// Returns the values at some indexes, which are in order, without looking at the others.
+fn picked<T: Owned>(take values: List<T>, indexes: [u32]) -> List<T> {
+  for at, index in indexes { values.swap(at, index) }
+  values.truncate(indexes.size)
+  values
+}
+
 // Returns where an object's link is kept, or none if it has no such link.
 pub inline fn Arena.cell_of(self, object: u32, link: Int) -> u32? {
   u32(try @layout.cell_of(object, link))

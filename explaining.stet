@@ -114,6 +114,13 @@ pub Refusal is Shown {
   }
 }
 
+pub Overrun is Shown {
+  fn text(self) -> Text {
+    objects = @budget.with_noun("object", "objects")
+    "not compacted, since more than the budget of {objects} is in use: {@visit}"
+  }
+}
+
 pub Problem is Shown {
   fn text(self) -> Text {
     match self {

@@ -163,6 +163,16 @@ internal fn Graph.remove_crossing(edit self, spot: Spot) -> u32? {
   moved
 }
 
+// Forgets all of an open region's links, without reading them. Call `settle` once those that are
+// still wanted have been added again.
+internal fn Graph.remove_links_from(edit self, slot: Slot) {
+  parent = @parent(slot)
+  while @nodes[slot].outgoing.first is some(border) { @remove_border(border) }
+  if parent is some(above) and above != root_slot {
+    @nodes[slot].to_parent = @add_border(slot, above)
+  }
+}
+
 inline fn Graph.next_outgoing(self, slot: Slot, border: BorderId) -> BorderId? {
   @by_source.after(@nodes[slot].outgoing, border)
 }

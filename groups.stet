@@ -163,6 +163,17 @@ inline fn Graph.add_entrances(self, edit entrances: List<Entrance>, group: Group
   }
 }
 
+// Returns the ways into one region from all others, even those that are nested in it.
+internal fn Graph.entrances_to(self, slot: Slot) -> List<Entrance> {
+  var entrances: List<Entrance> = [:variables(slot)], upcoming = @first_incoming(slot)
+  while upcoming is some(border) {
+    entrances.push(:border(border))
+    upcoming = @next_incoming(slot, border)
+  }
+
+  entrances
+}
+
 // Counts the visits to a region without making a group, and returns the first one too. This returns
 // none if it has any children, or no visits.
 internal inline fn Graph.arrivals_at_leaf(self, slot: Slot) -> (Size, Arrival)? {

@@ -23,6 +23,7 @@ fn make_every_call<T: Owned>(take value: T, take other: T) {
   _ = (heap.state(region), heap.parent(region), heap.objects(region), heap.object_count(region))
   _ = (heap.link_count(object), heap.follow(object, 0))
   _ = (heap.visit_count(region), heap.visits(region), heap.why_waiting(region))
+  _ = heap.compact(region)
   _ = heap.close(region)
 
   // This has the lemma proved for the same types.

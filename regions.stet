@@ -2,7 +2,15 @@
 
 pub module
 
-part closing, copying, explaining, terms, variables, proofs/copying, proofs/handles, proofs/regions
+part closing
+part compacting
+part copying
+part explaining
+part terms
+part variables
+part proofs/copying
+part proofs/handles
+part proofs/regions
 
 import ./arena { Arena, Serial, large_size }
 import ./cell { Cell, Link, empty_cell, number_limit }
@@ -13,6 +21,7 @@ import ./graph {
   Arrival, Entrance, Entry, Graph, Group, Origin, Place, Slot, are_distinct, root_slot,
 }
 import ./layout { rows_are_in_order }
+import ./numbering { Numbering }
 import ./places { Places }
 
 // A handle has the generation that its place had when it was made. A place that reaches this one is
@@ -26,7 +35,8 @@ pub type Region { slot: Slot, generation: u32 }
 Region is Equal
 
 // Refers to an object. A Ref isn't counted, so it doesn't keep a region alive. A Variable does.
-// An object that's copied out gets a new Ref, which isn't equal to its old one.
+// An object that's copied out, or kept by compacting, gets a new Ref that isn't equal to its old
+// one.
 pub type Ref { pub readonly region: Region, serial: Serial }
 Ref is Equal
 

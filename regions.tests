@@ -200,6 +200,33 @@ test "a region takes objects up to its limit and no further" {
   expect heap.allocate(heap.root(), 0, links) fails :region_full(_)
 }
 
+test "a region that's compacted regularly never fills up" {
+  var heap = RegionHeap<Int>.new()
+  heap.core.region_limit = 4
+  variable = heap.hold(heap.allocate(heap.root(), 0, links: 1))
+  for n in 1..10 {
+    for _ in 0..3 {
+      heap.assign(variable, heap.allocate(heap.root(), n, links: 1))
+    }
+
+    expect heap.allocate(heap.root(), n) fails :region_full(_)
+    expect heap.compact(heap.root(), budget: 1) == :compacted(Tally { kept: 1, dropped: 3 })
+  }
+}
+
+// A server gets this far in a day or so, which no generated test would.
+test "an old Ref stays dead after its region has had more objects than a u32 counts" {
+  var heap = RegionHeap<Text>.new()
+  first = heap.allocate(heap.root(), "first")
+  expect heap.compact(heap.root()) is :compacted(_)
+  heap.core.arenas[root_slot].first_serial = (1 << 32) - 1
+  variable = heap.hold(heap.allocate(heap.root(), "later", links: 1))
+  heap.link(heap.target(variable), 0, heap.allocate(heap.root(), "last"))
+  expect not heap.has(first)
+  expect heap.compact(heap.root(), budget: 2) is :compacted(_)
+  expect heap.follow(heap.target(variable), 0) is some(last) and heap.get(last) == "last"
+}
+
 test "a region takes an object exactly when it's open and has room" (seed: u32) {
   var heap = RegionHeap<Int>.new(), rng = random.new(seed), regions: List<Region> = [heap.root()]
   limit = 1 + rng.below(30)

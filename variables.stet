@@ -2,8 +2,8 @@
 
 part of regions
 
-// Points at an object, keeps that object's region from being freed, and follows the object if it's
-// copied out. Copies of this handle all name the same variable.
+// Points at an object, keeps that object's region from being freed, and follows the object if it
+// moves. Copies of this handle all name the same variable.
 pub type Variable { number: u32, generation: u32 }
 Variable is Equal
 
