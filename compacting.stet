@@ -16,8 +16,9 @@ pub data Tally { kept: Size, dropped: Size }
 pub data Overrun { budget: Size, visit: Visit }
 
 // Drops the objects of an open region that nothing leads to, and gives their memory back, unless
-// that would keep more than `budget`. Then no earlier Ref into the region finds anything. Regions
-// that are nested in it aren't compacted.
+// that would keep more than `budget`. Waiting regions that only the dropped objects led to are
+// freed with them, and no earlier Ref into the region finds anything. Those nested in it aren't
+// compacted.
 pub fn RegionHeap.compact(edit self, region: Region, budget: Size = 0) -> Compaction fails Problem {
   @core.compact(@core.open_slot_of(region), budget)
 }
@@ -53,34 +54,84 @@ inline fn Core.add_links_to_root(self, edit arrivals: List<Arrival>, source: Slo
   }
 }
 
-// Returns the indexes of the objects that are in use, in order.
+// What's been found to be in use: the indexes of a region's objects, and the slots of waiting
+// regions that it leads to.
+type Marks { objects: Numbering, regions: Numbering }
+
+// Returns the indexes of the objects that are in use, in order. A waiting region that this one
+// leads to may be kept only by objects that are dropped, so its visits don't count until it's
+// marked.
 fn Core.find_kept(self, slot: Slot, arrivals: [Arrival], budget: Size) -> List<u32> fails Overrun {
-  var marked = Numbering.new()
-  for arrival in arrivals { @mark_from(arrival, budget, edit marked) }
-  var kept = marked.keys.map(index => u32(index))
+  beyond = @graph.waiting_beyond(slot)
+  var marks = Marks { objects: Numbering.new(), regions: @held_elsewhere(slot, beyond) }
+  var postponed = Map<Slot, List<Arrival>>()
+  for arrival in arrivals {
+    if arrival.from is :cell(source, _) and beyond.has(source) {
+      postponed.get_or_insert(source, []).push(arrival)
+    } else {
+      @mark_from(arrival, budget, edit marks)
+    }
+  }
+
+  @mark_from_regions(postponed, budget, edit marks)
+  var kept = marks.objects.keys.map(index => u32(index))
   kept.sort()
   kept
 }
 
-// Marks a visited object and all that it reaches in its region, but stops once that's over budget.
-fn Core.mark_from(self, arrival: Arrival, budget: Size, edit marked: Numbering) fails Overrun {
-  var next = marked.size()
-  marked.add(arrival.to.index)
-  while next < marked.size() <= budget {
-    object = Place { slot: arrival.to.slot, index: u32(marked.keys[next]) }
-    @mark_targets(object, budget, edit marked)
+// Returns those of the waiting regions beyond one that survive whatever it drops.
+inline fn Core.held_elsewhere(self, slot: Slot, beyond: Numbering) -> Numbering {
+  var held = Numbering.new()
+  for host in beyond.keys {
+    if @graph.is_held_apart_from(u32(host), slot, beyond) { held.add(host) }
+  }
+
+  held
+}
+
+// Marks all that the marked regions lead to.
+fn Core.mark_from_regions(
+  self,
+  postponed: Map<Slot, List<Arrival>>,
+  budget: Size,
+  edit marks: Marks,
+) fails Overrun {
+  var next = 0
+  while next < marks.regions.size() {
+    source = u32(marks.regions.keys[next])
+    @graph.add_waiting_targets(edit marks.regions, source)
+    if postponed.get(source) is some(arrivals) {
+      for arrival in arrivals { @mark_from(arrival, budget, edit marks) }
+    }
+
+    next += 1
+  }
+}
+
+// Marks a visited object, all that it reaches in its region, and the waiting regions that those
+// link to. It stops as soon as the objects are over budget.
+fn Core.mark_from(self, arrival: Arrival, budget: Size, edit marks: Marks) fails Overrun {
+  var next = marks.objects.size()
+  marks.objects.add(arrival.to.index)
+  while next < marks.objects.size() <= budget {
+    object = Place { slot: arrival.to.slot, index: u32(marks.objects.keys[next]) }
+    @mark_targets(object, budget, edit marks)
     next += 1
   }
 
-  if marked.size() > budget { fail Overrun { budget, visit: @visit_of(arrival) } }
+  if marks.objects.size() > budget { fail Overrun { budget, visit: @visit_of(arrival) } }
 }
 
-inline fn Core.mark_targets(self, object: Place, budget: Size, edit marked: Numbering) {
+inline fn Core.mark_targets(self, object: Place, budget: Size, edit marks: Marks) {
   row = @arenas[object.slot].layout.row(object.index)
   for link in 0..row.size {
     target = @target_of(object.slot, u32(row.start + link)) else continue
-    if target.slot == object.slot { marked.add(target.index) }
-    if marked.size() > budget { return }
+    if target.slot == object.slot {
+      marks.objects.add(target.index)
+      if marks.objects.size() > budget { return }
+    } else if @graph.state(target.slot) == :waiting {
+      marks.regions.add(target.slot)
+    }
   }
 }
 
@@ -108,13 +159,17 @@ fn Core.wires_of(self, slot: Slot, kept: [u32]) -> List<Wire> {
   wires
 }
 
-// Points each visitor at the index that its object is about to have.
+// Points each visitor at the index that its object is about to have. A link to an object that's
+// dropped is emptied, so that nothing dangles even though its region is about to be freed.
 fn Core.renumber_visits(edit self, slot: Slot, arrivals: [Arrival], kept: [u32]) {
   for arrival in arrivals {
-    target = renumbered(arrival.to, slot, kept) else panic("what's visited is kept")
+    target = renumbered(arrival.to, slot, kept)
     match arrival.from {
-      :variable(number) => @move_hold(number, target)
-      :cell(source, cell) => @point(source, cell, target)
+      :variable(number) => @move_hold(number, target else panic("what's held is kept"))
+      :cell(source, cell) => match target {
+        some(place) => @point(source, cell, place)
+        none => @overwrite(source, cell, :empty)
+      }
     }
   }
 }

@@ -1,7 +1,7 @@
 // How regions nest, and which links cross between them. This module can't see objects or the links
 // inside a region, so nothing that it does takes longer when there are more of them.
 
-part groups, holds, keepers, proofs/graph, proofs/groups, proofs/keepers
+part dependents, groups, holds, keepers, proofs/graph, proofs/groups, proofs/keepers
 
 import ./crossings { BorderId, Crossing, Crossings, Spot }
 import ./forest { Forest }

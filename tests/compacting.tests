@@ -110,6 +110,69 @@ test "a kept object's links to other regions stay, and a dropped one's go" {
   expect heap.parent(region) == parent
 }
 
+// A connection holds s and t, and a variable holds t. Two waiting regions that are nested in it
+// hold v and w, and the links are s to v, v to w and w to s.
+fn add_cycle(edit heap: Names) -> [Ref; 4] {
+  connection = heap.open(heap.root())
+  (s, t) = (add(edit heap, connection, "s"), add(edit heap, connection, "t"))
+  (v, w) = (add(edit heap, heap.open(connection), "v"), add(edit heap, heap.open(connection), "w"))
+  _ = heap.hold(t)
+  for (from, to) in [(s, v), (v, w), (w, s)] { heap.link(from, 0, to) }
+  expect heap.close(v.region) is :waiting(_) and heap.close(w.region) is :waiting(_)
+  [s, t, v, w]
+}
+
+test "a stale object and the waiting regions that keep only one another go together" {
+  var heap = Names.new()
+  [s, _, v, w] = add_cycle(edit heap)
+  expect_compacted(edit heap, s.region, budget: 1, kept: 1, dropped: 1)
+  expect names_in(heap, s.region) == ["t"]
+  expect heap.state(v.region) == :freed and heap.state(w.region) == :freed
+}
+
+test "a cycle through waiting regions stays if a kept object or a variable leads into it" {
+  var heap = Names.new()
+  [s, t, v, w] = add_cycle(edit heap)
+  if each(true, false) { heap.link(t, 0, w) } else { _ = heap.hold(v) }
+  expect heap.compact(s.region, budget: 1)
+    == :refused(Overrun { budget: 1, visit: Visit { from: :link(w, 0), to: s } })
+  expect_compacted(edit heap, s.region, budget: 2, kept: 2, dropped: 0)
+  expect heap.state(v.region) == :waiting and heap.state(w.region) == :waiting
+  expect heap.get(next(heap, w)) == "s" and next(heap, next(heap, w)) == v
+}
+
+test "compacting the root finds the links from open regions and from waiting ones that survive" {
+  var heap = Names.new()
+  root = heap.root()
+  own = ["a", "b", "c", "d"].map(name => add(edit heap, root, name))
+  outside = ["open", "held", "e"].map(name => add(edit heap, heap.open(root), name))
+  for n, object in outside { heap.link(object, 0, own[n]) }
+  heap.link(own[2], 0, outside[2])
+  _ = heap.hold(outside[1])
+  for object in outside[1..] { expect heap.close(object.region) is :waiting(_) }
+
+  expect heap.compact(root, budget: 1) is :refused(_)
+  expect_compacted(edit heap, root, budget: 2, kept: 2, dropped: 2)
+  expect heap.state(outside[2].region) == :freed and heap.root() == root
+  expect heap.get(next(heap, outside[0])) == "a" and heap.get(next(heap, outside[1])) == "b"
+}
+
+test "a waiting region that only its child keeps is a visitor just while that child survives" {
+  var heap = Names.new()
+  region = heap.open(heap.root())
+  (source, target) = (add(edit heap, region, "source"), add(edit heap, region, "target"))
+  in_parent = add(edit heap, heap.open(heap.root()), "in the parent")
+  heap.link(source, 0, add(edit heap, heap.open(in_parent.region), "in the child"))
+  heap.link(in_parent, 0, target)
+  variable = heap.hold(source)
+  expect heap.close(in_parent.region) is :waiting(_)
+  expect_compacted(edit heap, region, budget: 2, kept: 2, dropped: 0)
+
+  heap.release(variable)
+  expect_compacted(edit heap, region, budget: 0, kept: 0, dropped: 2)
+  expect not heap.has(in_parent)
+}
+
 test "a waiting or a freed region can't be compacted" {
   var heap = Names.new()
   region = heap.open(heap.root())
