@@ -1,7 +1,7 @@
 // Takes the same steps in a RegionHeap and in the plain model, and compares them after each.
 
 import random
-import regions { Ref, Region, RegionHeap, State, Variable, Visit }
+import regions { Ref, Region, RegionHeap, State, Tally, Variable, Visit }
 import ./model { Area, Model, Thing }
 
 // A step's numbers pick among the regions, objects or variables that still exist.
@@ -14,6 +14,7 @@ type Step =
   | assign(u8, u8)
   | release(u8)
   | close(List<u8>, Budget)
+  | compact(u8, Budget)
 
 type LinkCount = Int where 0 <= it <= 3
 type Budget = Int where 0 <= it <= 6
@@ -26,7 +27,7 @@ type Pair {
   regions: List<Region>,
   objects: List<Ref> = [],
   variables: List<Variable> = [],
-  // The handles that objects had before they were copied out.
+  // The handles that objects had before they were copied out or compacted.
   replaced: List<Ref> = [],
 }
 
@@ -100,6 +101,7 @@ fn Pair.apply(edit self, step: Step) {
       @model.variables[variable] = none
     }
     :close(choices, budget) => @close(choices.filter_map(each => @closable_region(each)), budget)
+    :compact(choice, budget) => @compact(@open_region(choice), budget)
   }
 
   @model.free_unneeded()
@@ -126,6 +128,38 @@ fn Pair.close(edit self, tops: [Int], budget: Budget) {
   }
 }
 
+fn Pair.compact(edit self, id: Int, budget: Size) {
+  region = @regions[id]
+  earlier = @numbers_in(region)
+  after = @model.compacted(id)
+  kept = earlier.filter(number => after.has(number))
+  compaction = @heap.compact(region, budget)
+  if kept.size > budget {
+    :refused(overrun) = compaction else panic("a compaction that's over budget is refused")
+    expect overrun.budget == budget and kept.has(@number_of(overrun.visit.to))
+    if @expect_real_link(overrun.visit, [id]) is some(source) {
+      expect source != id and not after.regions[source].is_freed
+    }
+
+    return
+  }
+
+  expect compaction == :compacted(Tally { kept: kept.size, dropped: earlier.size - kept.size })
+  expect @numbers_in(region) == kept
+  expect earlier.all(number => not @heap.has(@objects[number]))
+  @model = after
+  @find_copies(Set.of(kept))
+
+  // Whatever the model thinks, nothing may be left that a second try would drop or free.
+  var again = copy @heap
+  expect again.compact(region, budget) == :compacted(Tally { kept: kept.size, dropped: 0 })
+  expect @regions.all(each => again.state(each) == @heap.state(each))
+}
+
+fn Pair.numbers_in(self, region: Region) -> List<Int> {
+  @heap.objects(region).map(object => @number_of(object))
+}
+
 // Following links wouldn't find them all, since a copy's only visitor can be freed by the same
 // close.
 fn Pair.find_copies(edit self, copied: Set<Int>) {
@@ -141,6 +175,7 @@ fn Pair.find_copies(edit self, copied: Set<Int>) {
 // The model never reuses a number, so no two of these name the same thing, even if it's gone.
 fn Pair.expect_distinct_handles(self) {
   expect are_distinct(@regions) and are_distinct(@variables) and are_distinct(@objects + @replaced)
+  expect @replaced.all(object => not @heap.has(object))
 }
 
 fn are_distinct<Handle: Key + Copy + Owned>(handles: [Handle]) -> Bool {
@@ -158,7 +193,7 @@ fn Pair.expect_agreement(self) {
 
     expect @heap.parent(@regions[id]) == area.parent.map(parent => @regions[parent])
     listed = @heap.objects(@regions[id])
-    expect listed.size == @model.objects.count(thing => thing.region == id)
+    expect listed.size == @model.count_in(id)
     expect @heap.object_count(@regions[id]) == listed.size
     expect listed.all(object => object == @objects[@number_of(object)])
     @expect_explanations(id)
@@ -236,7 +271,7 @@ fn Pair.expect_target(self, found: Ref?, expected: Int?) {
 fn Pair.expect_no_leak(edit self) {
   while @variable(0) is not none { @apply(:release(0)) }
   for id in 0..@objects.size {
-    if @objects[id].region != @regions[0] { continue }
+    if @objects[id].region != @regions[0] or not @model.has(id) { continue }
     for link in 0..@model.objects[id].links.size { @heap.unlink(@objects[id], link) }
   }
 
@@ -297,6 +332,42 @@ test "the heap agrees with the plain model in a tangle of waiting regions" (seed
   for _ in 0..60 {
     (a, b) = (u8(rng.below(256)), u8(rng.below(256)))
     pair.apply(if rng.below(3) == 0 { :assign(a, b) } else { :link(a, rng.below(2) == 0, b) })
+  }
+
+  pair.expect_no_leak()
+}
+
+test "the heap agrees with the plain model over a long run with compactions" (seed: u32) {
+  set_time_limit(120s)
+  var pair = Pair.new(), rng = random.new(seed)
+  for _ in 0..100 {
+    pair.apply(random_step(edit rng))
+    if rng.below(6) == 0 { pair.apply(:compact(u8(rng.below(256)), rng.below(7))) }
+  }
+
+  pair.expect_no_leak()
+}
+
+// The links go back and forth between one open region, which may be the root, and waiting ones that
+// it's all that keeps. Some of those are nested in it, and some in one another.
+test "the heap agrees with the plain model when a region in a tangle is compacted" (seed: u32) {
+  set_time_limit(120s)
+  var pair = Pair.new(), rng = random.new(seed)
+  for _ in 0..7 { pair.apply(:open(u8(rng.below(64) * 4))) }
+  host = rng.below(2)
+  for _ in 0..6 { pair.allocate(host, 1 + rng.below(3)) }
+  for _ in 0..10 + rng.below(25) {
+    pair.apply(:link(u8(rng.below(13)), rng.below(2) == 0, u8(rng.below(13))))
+  }
+
+  for _ in 0..rng.below(3) { pair.apply(:hold(u8(rng.below(13)))) }
+  for id in reverse 2..8 {
+    if not pair.model.regions[id].is_freed and rng.below(8) > 0 { pair.close([id], 0) }
+  }
+
+  for _ in 0..4 {
+    pair.apply(:compact(u8(host), rng.below(7)))
+    pair.apply(:unlink(u8(rng.below(256)), rng.below(2) == 0))
   }
 
   pair.expect_no_leak()

@@ -3,7 +3,7 @@
 // root.
 
 pub data Area { parent: Int?, is_closed: Bool = false, is_freed: Bool = false }
-pub data Thing { region: Int, links: List<Int?> }
+pub data Thing { region: Int, links: List<Int?>, is_dropped: Bool = false }
 
 pub data Model {
   regions: List<Area> = [Area { parent: none }],
@@ -11,7 +11,9 @@ pub data Model {
   variables: List<Int?> = [],
 }
 
-pub fn Model.has(self, object: Int) -> Bool { not @regions[@objects[object].region].is_freed }
+pub fn Model.has(self, object: Int) -> Bool {
+  not @objects[object].is_dropped and not @regions[@objects[object].region].is_freed
+}
 
 pub fn Model.is_within(self, region: Int, tops: [Int]) -> Bool {
   var at = region
@@ -55,7 +57,7 @@ pub fn Model.free_unneeded(edit self) {
     }
 
     for object in @objects {
-      if not needed.has(object.region) { continue }
+      if object.is_dropped or not needed.has(object.region) { continue }
       for target in object.links.filter_map(link => link) { needed.add(@objects[target].region) }
     }
   }
@@ -89,4 +91,35 @@ pub fn Model.copy_out(edit self, tops: [Int]) {
   }
 
   @free_unneeded()
+}
+
+// Starts with all of a region's objects dropped, and puts back one at a time whichever a variable
+// or a surviving object points at. The regions that survive are worked out again each time.
+pub fn Model.compacted(self, region: Int) -> Model {
+  var trial = copy self
+  for edit object in trial.objects {
+    if object.region == region { object.is_dropped = true }
+  }
+
+  loop {
+    var after = copy trial
+    after.free_unneeded()
+    wanted =
+      after.targets().first_where(target => after.objects[target].is_dropped) else return after
+    trial.objects[wanted].is_dropped = false
+  }
+}
+
+// Returns the target of each variable, and of each link of an object that's still there.
+fn Model.targets(self) -> List<Int> {
+  var targets = @variables.filter_map(target => target)
+  for id, object in @objects {
+    if @has(id) { targets += object.links.filter_map(link => link) }
+  }
+
+  targets
+}
+
+pub fn Model.count_in(self, region: Int) -> Size {
+  @objects.count(object => object.region == region and not object.is_dropped)
 }
