@@ -7,6 +7,7 @@ import ./crossings { BorderId, Crossing, Crossings, Spot }
 import ./forest { Forest }
 import ./numbering { Numbering }
 import ./rings { Ring, Rings }
+import ./visitors { Visitors }
 
 // A region's place in the heap's tables.
 pub type Slot = u32
@@ -47,6 +48,7 @@ pub type Graph {
   vacant_borders: List<BorderId> = [],
   by_source: Rings<Slot> = Rings.new(),
   by_target: Rings<Side> = Rings.new(),
+  visitors: Visitors = Visitors.new(),
   // Finds a border by its source and target, unless it's the source's `to_parent` or a shortcut.
   border_ids: Map<(Slot, Slot), BorderId> = Map(),
   pub readonly holds: List<Place?> = [],
@@ -87,6 +89,7 @@ internal fn Graph.add_region(edit self, slot: Slot, parent: Slot) {
   if slot == @nodes.size {
     @nodes.push(Node {})
     @keepers.add_node()
+    @visitors.add_region()
   }
 
   @nodes[slot].state = :open
@@ -116,6 +119,7 @@ internal inline fn Graph.add_crossing(edit self, source: Slot, cell: u32, target
   }
 
   border = @shortcut(source, target.slot) else @find_or_add_border(source, target.slot)
+  if @crossings.count(border) == 0 { @visitors.add(border, target.slot) }
   @crossings.add(border, Crossing { cell, object: target.index })
 }
 
@@ -154,6 +158,7 @@ internal fn Graph.remove_crossing(edit self, spot: Spot) -> u32? {
 
   border = @crossings.border_of(spot)
   moved = @crossings.remove(spot)
+  if @crossings.count(border) == 0 { @visitors.remove(border, @borders[border].target) }
   if @crossings.count(border) == 0 and not @leads_to_parent(border) {
     spec before = self
     @remove_border(border)
@@ -244,6 +249,7 @@ inline fn Graph.join_source(edit self, source: Slot, target: Slot) -> BorderId {
     @crossings.add_border()
     @by_source.add_item()
     @by_target.add_item()
+    @visitors.add_border()
     BorderId.of(@borders.size - 1) else panic("the heap has run out of border numbers")
   }
 
@@ -300,6 +306,7 @@ inline fn Graph.leave_source(edit self, id: BorderId) {
     @border_ids.swap_remove((source, target))
   }
 
+  if @crossings.count(id) > 0 { @visitors.remove(id, target) }
   @crossings.clear(id)
   @vacant_borders.push(id)
 }

@@ -165,12 +165,8 @@ inline fn Graph.add_entrances(self, edit entrances: List<Entrance>, group: Group
 
 // Returns the ways into one region from all others, even those that are nested in it.
 internal fn Graph.entrances_to(self, slot: Slot) -> List<Entrance> {
-  var entrances: List<Entrance> = [:variables(slot)], upcoming = @first_incoming(slot)
-  while upcoming is some(border) {
-    entrances.push(:border(border))
-    upcoming = @next_incoming(slot, border)
-  }
-
+  var entrances = @visitors.borders_into(slot).map(border => Entrance.border(border))
+  entrances.push(:variables(slot))
   entrances
 }
 

@@ -1,5 +1,6 @@
-// A waiting region that loses what kept it has to search for something else. These tests count the
-// steps of the same work in a small heap and a larger one, to catch a search that covers it all.
+// A waiting region that loses what kept it has to search for something else, and so does a region
+// that's compacted. These tests count the steps of the same work in a small heap and a larger one,
+// to catch a search that covers it all.
 
 import random
 import regions { Problem, Ref, Region, RegionHeap, Variable }
@@ -162,4 +163,41 @@ test "a waiting region's visitors are released in any order in a few steps each"
     expect regions.all(region => heap.state(region) == :freed)
     steps
   })
+}
+
+// What a heap may have any number of, without slowing a region's compaction.
+type Clutter = dropped_objects | open_children | waiting_children | visitors_of_a_neighbor
+
+test "compacting a region goes over neither what it drops nor the rest of the heap" {
+  set_time_limit(120s)
+  (clutter, budget) = (each(Clutter.all), each(0, 1))
+  expect_to_scale(size => {
+    var heap = Numbers.new()
+    region = heap.open(heap.root())
+    neighbor = heap.allocate(heap.open(heap.root()), 0)
+    kept = heap.allocate(region, 0, links: 1)
+    heap.link(kept, 0, neighbor)
+    heap.link(heap.allocate(heap.open(region), 0, links: 1), 0, kept)
+    for _ in 0..size { add_clutter(edit heap, clutter, kept, neighbor) }
+    expect heap.close(neighbor.region) is :waiting(_)
+    steps_for_each(1, () => {
+      expect (heap.compact(region, budget) is :compacted(_)) == (budget == 1)
+    })
+  })
+}
+
+fn add_clutter(edit heap: Numbers, clutter: Clutter, kept: Ref, neighbor: Ref) {
+  match clutter {
+    :dropped_objects => heap.link(heap.allocate(kept.region, 0, links: 1), 0, neighbor)
+    :open_children | :waiting_children => {
+      // The child has been a visitor, but isn't one now.
+      child = heap.allocate(heap.open(kept.region), 0, links: 1)
+      heap.link(child, 0, kept)
+      heap.unlink(child, 0)
+      _ = heap.hold(child)
+      if clutter == :waiting_children { expect heap.close(child.region) is :waiting(_) }
+    }
+    :visitors_of_a_neighbor =>
+      heap.link(heap.allocate(heap.open(heap.root()), 0, links: 1), 0, neighbor)
+  }
 }
