@@ -1,8 +1,9 @@
 // Checks how much memory a heap holds. A list's spare capacity counts, since the allocator may hand
 // out pages that are already resident, and no claim can see it.
 
+import bytes
 import random
-import regions { Problem, Ref, Region, RegionHeap }
+import regions { Problem, Ref, Region, RegionHeap, Tally, Variable }
 import runtime
 import tasks
 
@@ -11,10 +12,12 @@ type Numbers = RegionHeap<Int>
 const megabyte = 1 << 20
 
 fn main() {
+  compacted_connections()
   results_between_scratch_regions()
   for seed in 0..10 { any_mix_of_regions(seed) }
   small_parent_of_a_large_copy()
   for seed in 0..40 { any_life_of_a_family(seed) }
+  compacted_large_region()
 }
 
 // The runtime's figure comes from a sample, so this waits for a fresh one.
@@ -66,8 +69,8 @@ fn any_mix_of_regions(seed: Int) {
     for _ in 0..1000 {
       (objects, links) = (draw_size(edit rng), rng.below(4))
       region = filled(edit heap, objects, links)
-      bytes = objects * (8 + 4 * links)
-      largest = max(largest, bytes)
+      needed = objects * (8 + 4 * links)
+      largest = max(largest, needed)
 
       // Most programs only keep their smaller regions, which is when waste shows.
       if objects > 20_000 or rng.below(3) == 0 {
@@ -75,7 +78,7 @@ fn any_mix_of_regions(seed: Int) {
         continue
       }
 
-      kept += bytes
+      kept += needed
       if rng.below(2) == 0 {
         _ = heap.hold(heap.allocate(region, 0))
         _ = heap.close(region)
@@ -129,6 +132,52 @@ fn any_life_of_a_family(seed: Int) {
     _ = heap.close_together(family.filter(region => heap.state(region) != :freed))
     megabyte
   })
+}
+
+// This heap is too small to measure by dropping it, so its contents are added up. That leaves out
+// spare capacity, so the whole program also mustn't grow by more than the allocator may keep.
+fn compacted_connections() {
+  var heap = Numbers.new(), rng = random.new(1)
+  connections =
+    List.filled_by(1000, n => heap.hold(heap.allocate(heap.open(heap.root()), n, links: 1)))
+  for _ in 0..500_000 { serve(edit heap, connections[rng.below(connections.size)]) }
+  (size, in_use) = (size_of(heap), bytes_in_use())
+  for _ in 500_000..5_000_000 { serve(edit heap, connections[rng.below(connections.size)]) }
+  Console.print("compacted connections: {size / 1024} KB, and then {size_of(heap) / 1024} KB")
+  if size_of(heap) > 2 * size { panic("the heap keeps growing") }
+  if bytes_in_use() > in_use + 4 * megabyte { panic("the heap's spare capacity keeps growing") }
+}
+
+fn size_of(heap: Numbers) -> Int {
+  bytes.memory_size(heap) else panic("a heap of plain values can be measured")
+}
+
+// A request leaves 7 objects in its connection, in place of the last 7.
+fn serve(edit heap: Numbers, variable: Variable) {
+  connection = heap.target(variable)
+  request = heap.open(connection.region)
+  heap.link(connection, 0, add_chain(edit heap, request, 7, links: 1))
+  if heap.close(request, budget: 7) != :copied(7) { panic("the result isn't copied") }
+  if heap.object_count(connection.region) > 64 {
+    ensure_compacted(edit heap, connection.region, kept: 8, dropped: 63)
+  }
+}
+
+// The region's objects come to 120 MB.
+fn compacted_large_region() {
+  ensure_fits("compacted large region", (edit heap) => {
+    region = heap.open(heap.root())
+    _ = heap.hold(add_chain(edit heap, region, 10, links: 1))
+    _ = add_chain(edit heap, region, 9_999_990, links: 1)
+    ensure_compacted(edit heap, region, kept: 10, dropped: 9_999_990)
+    megabyte
+  })
+}
+
+fn ensure_compacted(edit heap: Numbers, region: Region, kept: Size, dropped: Size) {
+  if heap.compact(region, budget: kept) != :compacted(Tally { kept, dropped }) {
+    panic("expected that {kept} stay and {dropped} go")
+  }
 }
 
 // Adds objects that each link to the one before, and returns the last.

@@ -2,7 +2,7 @@
 // was quadratic in any of these shapes would take hours.
 
 import random
-import regions { Ref, Region, RegionHeap }
+import regions { Ref, Region, RegionHeap, Tally }
 
 type Numbers = RegionHeap<Int>
 
@@ -13,6 +13,9 @@ fn main() {
   one_large_region()
   past_a_billion()
   large_copy()
+  large_compaction()
+  root_compaction()
+  long_stale_cycle()
   short_requests()
   crossing_links()
   waiting_ring()
@@ -104,6 +107,10 @@ fn past_a_billion() {
   copied = heap.follow(in_root, 0) else panic("the link follows the copy")
   next = heap.follow(copied, 0) else panic("the copy keeps its link")
   ensure(next.region == heap.root() and heap.follow(next, 1) == in_root, "the copy is whole")
+
+  variable = heap.hold(copied)
+  ensure_compacted(edit heap, heap.root(), kept: 3, dropped: 1 << 30)
+  ensure(heap.follow(heap.target(variable), 0) is some(kept) and heap.has(kept), "the link is kept")
 }
 
 fn large_copy() {
@@ -115,6 +122,83 @@ fn large_copy() {
   })
 
   ensure(chain_size(heap, heap.target(variable)) == 1_000_000, "the copy is whole")
+}
+
+fn ensure_compacted<T: Owned>(edit heap: RegionHeap<T>, region: Region, kept: Size, dropped: Size) {
+  compaction = heap.compact(region, budget: kept)
+  ensure(compaction == :compacted(Tally { kept, dropped }), "{kept} stay and {dropped} go")
+}
+
+fn large_compaction() {
+  var heap = Numbers.new()
+  region = heap.open(heap.root())
+  variable = heap.hold(add_chain(edit heap, region, 10))
+  var last = heap.target(variable)
+  for n in 10..many_objects {
+    object = heap.allocate(region, n, links: 2)
+    heap.link(object, 0, replace(edit last, object))
+  }
+
+  timed("refuse to compact a large region to 9 objects", 100_000, () => {
+    for _ in 0..100_000 {
+      ensure(heap.compact(region, budget: 9) is :refused(_), "it's refused")
+    }
+  })
+
+  timed("compact it to 10, for each dropped object", many_objects, () => {
+    ensure_compacted(edit heap, region, kept: 10, dropped: many_objects - 10)
+  })
+
+  timed("compact those 10 again", 100_000, () => {
+    for _ in 0..100_000 { ensure_compacted(edit heap, region, kept: 10, dropped: 0) }
+  })
+
+  heap.assign(variable, add_chain(edit heap, region, 1_000_000))
+  timed("keep an object, as one of a million", 1_000_000, () => {
+    ensure_compacted(edit heap, region, kept: 1_000_000, dropped: 10)
+  })
+
+  ensure(chain_size(heap, heap.target(variable)) == 1_000_000, "the chain is whole")
+}
+
+fn root_compaction() {
+  var heap = Numbers.new()
+  _ = heap.allocate(heap.root(), 0)
+  settings = heap.allocate(heap.root(), 1)
+  last = add_chain(edit heap, heap.open(heap.root()), many_objects)
+  heap.link(last, 1, settings)
+  timed("compact the root, for each link elsewhere", 2 * many_objects, () => {
+    ensure_compacted(edit heap, heap.root(), kept: 1, dropped: 1)
+  })
+
+  ensure(heap.follow(last, 1) is some(moved) and heap.get(moved) == 1, "the link follows")
+}
+
+// The cycle goes back and forth between the open region and the waiting ones, so each object is
+// only found to be in use once the waiting region before it is.
+fn long_stale_cycle() {
+  var heap = Numbers.new()
+  region = heap.open(heap.root())
+  objects = List.filled_by(many_regions, n => heap.allocate(region, n, links: 1))
+  for i, object in objects {
+    between = lone_object(edit heap)
+    heap.link(between, 0, object)
+    heap.link(objects[(i + 1) % objects.size], 0, between)
+    ensure(heap.close(between.region) is :waiting(_), "the region waits")
+  }
+
+  variable = heap.hold(objects[0])
+  timed("keep a cycle through waiting regions, for each", objects.size, () => {
+    ensure_compacted(edit heap, region, kept: objects.size, dropped: 0)
+  })
+
+  between = heap.follow(heap.target(variable), 0) else panic("the cycle is whole")
+  heap.release(variable)
+  timed("drop that cycle, for each region", objects.size, () => {
+    ensure_compacted(edit heap, region, kept: 0, dropped: objects.size)
+  })
+
+  ensure(not heap.has(between), "the waiting regions are freed")
 }
 
 fn short_requests() {
