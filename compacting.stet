@@ -39,7 +39,7 @@ fn Core.compact(edit self, slot: Slot, budget: Size) -> Compaction {
 fn Core.arrivals_at(self, slot: Slot) -> List<Arrival> {
   var arrivals = @graph.arrivals(@graph.entrances_to(slot))
   if slot == root_slot {
-    for source in 0..@arenas.size { @add_links_to_root(edit arrivals, u32(source)) }
+    for source in root_slot + 1..@arenas.size { @add_links_to_root(edit arrivals, u32(source)) }
   }
 
   arrivals
