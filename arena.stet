@@ -3,7 +3,7 @@
 
 import ./cell { Cell, Link }
 import ./cells { Cells }
-import ./layout { Layout, Run }
+import ./layout { Layout, Run, rows_are_in_order }
 
 // The most objects that a region can hold, and the most links, since both are numbered by a u32.
 pub const max_size = 0xffff_ffff
@@ -197,15 +197,46 @@ pub fn Arena.remove(edit self, object: u32) -> T {
 // Moves some objects, whose indexes are in order, to new lists of just their size, and drops the
 // rest. They get serials that haven't been used, and their links are empty.
 internal fn Arena.keep_only(edit self, kept: [u32], limit: ProofOnly<Size>) {
+  proved require @is_whole(limit) and are_indexes(kept, @count)
+  claim @is_whole(limit) and @has_kept(old self, kept)
+  claim every cell: u32 { @cells.link(cell) == :empty }
+
   blank = Arena<T> { generation: @generation, first_serial: @first_serial + @values.size }
   Arena { values, layout, .. } = replace(edit self, blank)
   @reserve(Extent { objects: kept.size, cells: kept.sum(index => Int(layout.row(index).size)) })
-  for at, value in take picked(values, kept) { _ = @add(value, layout.row(kept[at]).size, limit) }
+  for at, value in take picked(values, kept) {
+    invariant @is_whole(limit) and @has_kept(old self, kept[..at])
+    invariant every cell: u32 { @cells.link(cell) == :empty }
+
+    // The kept rows fit, since none starts later than it did.
+    invariant @cells_used() <= layout.start_of(if at == 0 { 0 } else { kept[at - 1] + 1 })
+
+    proof {
+      rows_are_in_order(layout, if at == 0 { 0 } else { kept[at - 1] + 1 }, kept[at])
+      rows_are_in_order(layout, kept[at] + 1, old @count)
+    }
+
+    _ = @add(value, layout.row(kept[at]).size, limit)
+  }
 }
 
 // Returns the values at some indexes, which are in order, without looking at the others.
 fn picked<T: Owned>(take values: List<T>, indexes: [u32]) -> List<T> {
-  for at, index in indexes { values.swap(at, index) }
+  proved require are_indexes(indexes, values.size)
+  claim result.size == indexes.size
+  claim every at, index in indexes { identical(result[at], (old values)[index]) }
+
+  proof indexes_rise(indexes, values.size)
+  for at, index in indexes {
+    invariant values.size == old values.size
+    invariant every done in 0..at { identical(values[done], (old values)[indexes[done]]) }
+    invariant every left in at..indexes.size {
+      identical(values[indexes[left]], (old values)[indexes[left]])
+    }
+
+    values.swap(at, index)
+  }
+
   values.truncate(indexes.size)
   values
 }
@@ -331,6 +362,33 @@ pub spec fn Arena.has_grown_from(self, before: Arena<T>) -> Bool {
 
 pub spec fn Arena.has_only_lost_values_since(self, before: Arena<T>) -> Bool {
   @same_handles(before) and @count == before.count and identical(@layout, before.layout)
+}
+
+// These are some of the indexes below a count, in order.
+pub spec fn are_indexes(indexes: [u32], count: Int) -> Bool {
+  (every index in indexes { index < count }) and every j in 0..indexes.size {
+    every i in 0..j { indexes[i] < indexes[j] }
+  }
+}
+
+pub proof fn indexes_rise(indexes: [u32], count: Size) {
+  require are_indexes(indexes, count)
+  claim every at, index in indexes { at <= index }
+  claim indexes.size <= count
+
+  prove every at in 0..indexes.size { at <= indexes[at] }
+}
+
+// Just these objects are left, with their values and link counts, and no earlier serial is in use.
+pub spec fn Arena.has_kept(self, before: Arena<T>, kept: [u32]) -> Bool {
+  @generation == before.generation
+    and @first_serial == before.first_serial + before.count
+    and @values.size == @count == kept.size
+    and every at, index in kept {
+      index < before.values.size
+        and identical(@values[at], before.values[index])
+        and @layout.width_of(at) == before.layout.width_of(index)
+    }
 }
 
 // One cell has changed.

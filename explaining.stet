@@ -55,7 +55,8 @@ fn Core.visits_of(self, arrivals: [Arrival]) -> List<Visit> {
 }
 
 fn Core.visit_of(self, arrival: Arrival) -> Visit {
-  proved require @is_sound() and @graph.is_real(arrival)
+  proved require @is_sound()
+    and (@graph.is_real(arrival) or @target_from(arrival.from) == arrival.to)
   claim @is_true(result) and @arrival_of(result) == arrival
 
   proof links_lead_to_objects(self)

@@ -171,10 +171,31 @@ internal fn Graph.remove_crossing(edit self, spot: Spot) -> u32? {
 // Forgets all of an open region's links, without reading them. Call `settle` once those that are
 // still wanted have been added again.
 internal fn Graph.remove_links_from(edit self, slot: Slot) {
+  proved require @is_sound() and @state_of(slot) == :open
+  claim @is_sound() and @same_regions(old self) and @holds == old @holds
+  claim every spot: Spot {
+    was = (old self).link_in(spot)
+    @link_in(spot) == if was?.source == slot { none } else { was }
+  }
+
   parent = @parent(slot)
-  while @nodes[slot].outgoing.first is some(border) { @remove_border(border) }
+  @remove_borders_from(slot)
+  proof stays_listed(old self, self)
+  prove @is_sound()
   if parent is some(above) and above != root_slot {
     @nodes[slot].to_parent = @add_border(slot, above)
+  }
+}
+
+inline fn Graph.remove_borders_from(edit self, slot: Slot) {
+  proved require @is_wired()
+  claim @is_wired() and @has_lost_borders_from(old self, slot) and @same_states(old self)
+  claim every id: BorderId { @border(id)?.source != slot }
+
+  while @nodes[slot].outgoing.first is some(border) {
+    invariant @is_wired() and @has_lost_borders_from(old self, slot) and @same_states(old self)
+
+    @remove_border(border)
   }
 }
 

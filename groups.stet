@@ -165,7 +165,14 @@ inline fn Graph.add_entrances(self, edit entrances: List<Entrance>, group: Group
 
 // Returns the ways into one region from all others, even those that are nested in it.
 internal fn Graph.entrances_to(self, slot: Slot) -> List<Entrance> {
-  var entrances = @visitors.borders_into(slot).map(border => Entrance.border(border))
+  proved require @is_sound()
+  claim every entry: Entry {
+    if @entrance_of(entry) is some(way) { result.has(way) == (@arrival_in(entry)?.to.slot == slot) }
+  }
+
+  borders = @visitors.borders_into(slot)
+  var entrances = borders.map(border => Entrance.border(border))
+  prove every id: BorderId { entrances.has(:border(id)) == borders.has(id) }
   entrances.push(:variables(slot))
   entrances
 }
@@ -265,14 +272,29 @@ internal fn Graph.first_arrival(self, entrance: Entrance) -> Arrival {
 
 internal fn Graph.arrivals(self, entrances: [Entrance]) -> List<Arrival> {
   proved require @is_sound()
-  claim every arrival in result { @is_real(arrival) }
+  claim every arrival in result { @is_real(arrival) and @comes_by(arrival, entrances) }
+  claim every entry: Entry {
+    if @entrance_of(entry) is some(way) and entrances.has(way) { @is_among(entry, result) }
+  }
 
   var arrivals = List<Arrival>()
-  for entrance in entrances {
-    invariant every arrival in arrivals { @is_real(arrival) }
+  for done, entrance in entrances {
+    invariant every arrival in arrivals { @comes_by(arrival, entrances) }
+    invariant every entry: Entry {
+      if @entrance_of(entry) is some(way) and entrances[..done].has(way) {
+        @is_among(entry, arrivals)
+      }
+    }
 
     var upcoming = @first_entry(entrance)
     while upcoming is some(entry) {
+      invariant if upcoming is some(next) { @entrance_of(next) == entrance }
+      invariant every arrival in arrivals { @comes_by(arrival, entrances) }
+      invariant every other: Entry {
+        is_done = @entrance_of(other) is some(way) and entrances[..done].has(way)
+        if is_done or @enters_before(other, upcoming, entrance) { @is_among(other, arrivals) }
+      }
+
       arrivals.push(@arrival_at(entry))
       upcoming = @next_entry(entry, proof_only(entrance))
     }

@@ -561,12 +561,7 @@ inline fn Graph.remove_region(edit self, slot: Slot) {
 
   claim every id: BorderId { @border(id)?.source != slot }
 
-  while @nodes[slot].outgoing.first is some(border) {
-    invariant @is_wired() and @has_lost_borders_from(old self, slot) and @same_states(old self)
-
-    @remove_border(border)
-  }
-
+  @remove_borders_from(slot)
   @nodes[slot].state = :freed
 }
 

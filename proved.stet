@@ -1,7 +1,7 @@
 // This file is only here for its proofs. A generic function's claims are proved for the types that
 // it's called with, so this makes every call on heaps of three very different kinds of value.
 
-import ./regions { RegionHeap }
+import ./regions { Region, RegionHeap, Tally }
 
 pub unique type Ticket { number: Int, notes: List<Text> }
 
@@ -23,10 +23,25 @@ fn make_every_call<T: Owned>(take value: T, take other: T) {
   _ = (heap.state(region), heap.parent(region), heap.objects(region), heap.object_count(region))
   _ = (heap.link_count(object), heap.follow(object, 0))
   _ = (heap.visit_count(region), heap.visits(region), heap.why_waiting(region))
-  _ = heap.compact(region)
+  _ = compacting_again_does_nothing(edit heap, region, budget: 1, other: heap.root())
   _ = heap.close(region)
 
   // This has the lemma proved for the same types.
   proof if heap.state(region) == :waiting { regions.waiting_regions_are_needed(heap, [region]) }
   heap.release(variable)
+}
+
+// Compacting again at once keeps every object, and doesn't free any other region.
+fn compacting_again_does_nothing<T: Owned>(
+  edit heap: RegionHeap<T>,
+  region: Region,
+  budget: Size,
+  other: Region,
+) -> Bool {
+  claim if succeeds { result }
+
+  :compacted(Tally { kept, .. }) = heap.compact(region, budget) else return true
+  state = heap.state(other)
+  again = heap.compact(region, budget) catch _ { return false }
+  again == :compacted(Tally { kept, dropped: 0 }) and heap.state(other) == state
 }

@@ -8,11 +8,11 @@ part copying
 part explaining
 part terms
 part variables
-part proofs/copying
+part proofs/compacting, proofs/copying
 part proofs/handles
 part proofs/regions
 
-import ./arena { Arena, Serial, large_size }
+import ./arena { Arena, Serial, are_indexes, indexes_rise, large_size }
 import ./cell { Cell, Link, empty_cell, number_limit }
 import ./cells { Cells }
 import ./crossings { Crossings, Spot }
@@ -152,6 +152,11 @@ pub inline fn RegionHeap.allocate(edit self, region: Region, take value: T, link
 
   serial = @core.allocate(region, value, links)
   proof { links_are_unchanged(old self, self, none) }
+  spec place = @core.place(Ref { region, serial })
+  prove place.index == (old @core).count_in(region.slot)
+  prove every link in 0..links {
+    @core.stored(region.slot, @core.cell_at(place, link)) == :empty
+  }
 
   Ref { region, serial }
 }
@@ -219,19 +224,23 @@ pub fn RegionHeap.objects(self, region: Region) -> List<Ref> fails Problem {
     }
   }
 
+  claim if succeeds {
+    result.size == @count_in(region) and are_oldest_first(result)
+  }
+
   refs_in(region, @core.arenas[@core.slot_of(region)])
 }
 
 // Counts the objects that `objects` lists, in one step.
 pub fn RegionHeap.object_count(self, region: Region) -> Size fails Problem {
   claim succeeds == (@state_of(region) != :freed)
-  claim if succeeds { result == @objects(region).size }
+  claim if succeeds { result == @count_in(region) }
 
   @core.arenas[@core.slot_of(region)].values.size
 }
 
 fn refs_in<T: Owned>(region: Region, arena: Arena<T>) -> List<Ref> {
-  claim result.size == arena.values.size
+  claim result.size == arena.values.size and are_oldest_first(result)
   claim every object: Ref {
     result.has(object)
       == (object.region == region and 0 <= object.serial - arena.first_serial < arena.values.size)

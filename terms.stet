@@ -32,6 +32,12 @@ spec fn RegionHeap.held_by(self, variable: Variable) -> Ref? {
   if @has_variable(variable) { @core.ref_to(@core.graph.place_of(variable.number)) } else { none }
 }
 
+spec fn RegionHeap.count_in(self, region: Region) -> Int { @core.count_in(region.slot) }
+
+spec fn are_oldest_first(objects: [Ref]) -> Bool {
+  every i in 1..objects.size { objects[i - 1].serial < objects[i].serial }
+}
+
 spec fn RegionHeap.links_in(self, object: Ref) -> Int { @core.width_of(@core.place(object)) }
 
 spec fn RegionHeap.has_link(self, object: Ref, link: Int) -> Bool {
@@ -249,4 +255,194 @@ spec fn RegionHeap.is_needed(self, regions: [Region]) -> Bool {
   }
 
   by_variable or by_link or by_child
+}
+
+// Some objects of one open region, by their indexes, and some waiting regions, by their slots.
+spec data Waste { slot: Slot, objects: List<u64>, regions: List<u64> }
+
+spec fn Waste.has(self, place: Place?) -> Bool {
+  place is some(Place { slot, index })
+    and if slot == @slot { @objects.has(index) } else { @regions.has(slot) }
+}
+
+// Nothing needs them but one another. No variable points at them, and nor does any other region or
+// any other object of the open one, and they have no other children.
+spec fn Core.is_waste(self, waste: Waste) -> Bool {
+  opaque
+
+  waiting = every slot: Slot {
+    if waste.regions.has(slot) { @graph.state_of(slot) == :waiting }
+  }
+
+  variables = every number: u32 { not waste.has(@graph.place_of(number)) }
+  regions = every source: Slot {
+    every cell: u32 {
+      if waste.has(@pointee(source, cell)) { source == waste.slot or waste.regions.has(source) }
+    }
+  }
+
+  objects = every object: Place {
+    every link: Int {
+      if object.slot == waste.slot
+          and @is_link(object, link)
+          and waste.has(@link_of(object, link)) {
+        waste.objects.has(object.index)
+      }
+    }
+  }
+
+  children = every child: Slot {
+    if waste.regions.has(@graph.parent_of(child)) { waste.regions.has(child) }
+  }
+
+  waiting and variables and regions and objects and children
+}
+
+// An object of an open region is in use if it's part of no waste.
+spec fn Core.is_in_use(self, slot: Slot, index: u32) -> Bool {
+  opaque
+
+  every waste: Waste {
+    if waste.slot == slot and @is_waste(waste) { not waste.objects.has(index) }
+  }
+}
+
+// A region survives the compacting of another by the same rule.
+spec fn Core.survives(self, other: Slot, slot: Slot) -> Bool {
+  opaque
+
+  every waste: Waste {
+    if waste.slot == slot and @is_waste(waste) { not waste.regions.has(other) }
+  }
+}
+
+// Lists the indexes of a region's objects that are in use.
+spec fn Core.used_in(self, slot: Slot) -> List<u32> { @used_below(slot, @count_in(slot)) }
+
+spec fn Core.used_below(self, slot: Slot, count: Int) -> List<u32> {
+  opaque
+
+  decreases count
+  claim are_indexes(result, count) and result.size <= max(count, 0)
+  claim every index: u32 {
+    result.has(index) == (index < count and @is_in_use(slot, index))
+  }
+
+  claim if 0 <= count <= arena.max_size
+      and every index: u32 { index >= count or @is_in_use(slot, index) } {
+    result.size == count
+  }
+
+  if count <= 0 { return [] }
+  earlier = @used_below(slot, count - 1)
+  is_used = count - 1 <= arena.max_size and @is_in_use(slot, u32(count - 1))
+  if is_used { earlier + [u32(count - 1)] } else { earlier }
+}
+
+spec fn RegionHeap.use_count(self, region: Region) -> Int { @core.used_in(region.slot).size }
+
+spec fn RegionHeap.is_in_use(self, object: Ref) -> Bool {
+  @has(object) and @core.is_in_use(object.region.slot, @core.place(object).index)
+}
+
+spec fn RegionHeap.survives(self, other: Region, compacted: Region) -> Bool {
+  @state_of(other) != :freed and @core.survives(other.slot, compacted.slot)
+}
+
+// Returns the Ref that an object has once a region has been compacted, or none if it was dropped.
+spec fn RegionHeap.after_compacting(
+  self,
+  before: RegionHeap<T>,
+  region: Region,
+  object: Ref?,
+) -> Ref? {
+  if object is some(known) and known.region == region {
+    @core.ref_to(moved(before.core.place(known), region.slot, before.core.used_in(region.slot)))
+  } else {
+    object
+  }
+}
+
+// A region has just the objects that were in use, in the same order and under new Refs. Just the
+// regions that survive are left, with the objects that they had.
+spec fn RegionHeap.keeps_what_was_used(self, before: RegionHeap<T>, region: Region) -> Bool {
+  own = every object: Ref {
+    if object.region == region and before.has(object) {
+      not @has(object)
+        and before.is_in_use(object)
+          == (@after_compacting(before, region, object) is some(now) and @has(now))
+    }
+  }
+
+  order = every a: Ref {
+    every b: Ref {
+      if a.region == region
+          and b.region == region
+          and before.has(a)
+          and a.serial < b.serial
+          and @after_compacting(before, region, a) is some(first)
+          and @after_compacting(before, region, b) is some(second) {
+        first.region == region and second.region == region and first.serial < second.serial
+      }
+    }
+  }
+
+  regions = every other: Region {
+    (@state_of(other) != :freed) == before.survives(other, region)
+  }
+
+  others = every object: Ref {
+    if object.region != region {
+      @has(object) == (before.has(object) and @state_of(object.region) != :freed)
+    }
+  }
+
+  own and order and regions and others
+}
+
+// Every variable and surviving link has followed its object, and none has been emptied. Every
+// object that's left has the value and the number of links that it had.
+spec fn RegionHeap.has_same_shape(self, before: RegionHeap<T>, region: Region) -> Bool {
+  variables = every variable: Variable {
+    @has_followed(before, region, before.held_by(variable), @held_by(variable))
+  }
+
+  objects = every object: Ref {
+    if before.has(object) and @after_compacting(before, region, object) is some(now) and @has(now) {
+      identical(@get(now), before.get(object))
+        and @links_in(now) == before.links_in(object)
+        and every link in 0..@links_in(now) {
+          @has_followed(before, region, before.leads_to(object, link), @leads_to(now, link))
+        }
+    }
+  }
+
+  variables and objects
+}
+
+spec fn RegionHeap.has_followed(
+  self,
+  before: RegionHeap<T>,
+  region: Region,
+  was: Ref?,
+  now: Ref?,
+) -> Bool {
+  now == @after_compacting(before, region, was) and (now is none) == (was is none)
+}
+
+// The visit is a variable, or a link from another region that survives, to an object that's in use.
+spec fn RegionHeap.keeps_in_use(self, visit: Visit, region: Region) -> Bool {
+  @is_true(visit)
+    and visit.to.region == region
+    and @is_in_use(visit.to)
+    and if visit.from is :link(object, _) {
+      object.region != region and @survives(object.region, region)
+    } else {
+      true
+    }
+}
+
+spec fn RegionHeap.has_no_waste(self, region: Region) -> Bool {
+  @use_count(region) == @count_in(region)
+    and every other: Region { @state_of(other) == :freed or @survives(other, region) }
 }

@@ -25,6 +25,7 @@ spec fn Graph.is_wired_but_for_sides(self) -> Bool {
     and @vacancies_are_real()
     and @lookups_agree()
     and @holds_agree()
+    and @visitors_agree()
 }
 
 spec fn Graph.node(self, slot: Slot) -> Node {
@@ -139,6 +140,14 @@ spec fn Graph.holds_agree(self) -> Bool {
   }
 }
 
+spec fn Graph.visitors_agree(self) -> Bool {
+  opaque
+
+  every id: BorderId {
+    @visitors.host_of(id) == if @crossings.has_links(id) { some(@ends_of(id).target) } else { none }
+  }
+}
+
 // A keeper is a border into a waiting region from another, which is its parent in the forest.
 spec fn Graph.keepers_agree(self) -> Bool {
   opaque
@@ -241,6 +250,7 @@ spec fn Graph.same_but_keepers(self, before: Graph) -> Bool {
     and identical(@crossings, before.crossings)
     and identical(@vacant_borders, before.vacant_borders)
     and identical(@by_source, before.by_source)
+    and identical(@visitors, before.visitors)
     and identical(@border_ids, before.border_ids)
     and identical(@holds, before.holds)
     and identical(@by_place, before.by_place)

@@ -91,6 +91,16 @@ pub spec fn Graph.is_real(self, arrival: Arrival) -> Bool {
   any entry: Entry { @arrival_in(entry) == arrival }
 }
 
+pub spec fn Graph.comes_by(self, arrival: Arrival, entrances: [Entrance]) -> Bool {
+  any entry: Entry {
+    @arrival_in(entry) == arrival and @entrance_of(entry) is some(way) and entrances.has(way)
+  }
+}
+
+pub spec fn Graph.is_among(self, entry: Entry, arrivals: [Arrival]) -> Bool {
+  @arrival_in(entry) is some(arrival) and arrivals.has(arrival)
+}
+
 // Says that a walk over an entrance's visits has passed this one.
 pub spec fn Graph.enters_before(self, entry: Entry, upcoming: Entry?, entrance: Entrance) -> Bool {
   @entrance_of(entry) == entrance

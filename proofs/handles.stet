@@ -204,3 +204,106 @@ proof fn unneeded_are_unvisited<T: Owned>(heap: RegionHeap<T>, regions: [Region]
     }
   }
 }
+
+proof fn old_handles_expire<T: Owned>(before: RegionHeap<T>, after: RegionHeap<T>, region: Region) {
+  require before.state_of(region) == :open and after.core.is_compaction_of(before.core, region.slot)
+  claim after.has_expired_all_that_went_since(before) and after.generations_only_grew_since(before)
+  claim after.same_survivors(before) and after.keeps_open_regions_of(before)
+
+  links_lead_to_objects(before.core)
+  use_spreads(before.core, region.slot)
+  prove every number: u32 {
+    (after.core.graph.place_of(number) is none) == (before.core.graph.place_of(number) is none)
+  } by {
+    prove before.core.target_from(:variable(number)) == before.core.graph.place_of(number)
+  }
+
+  prove every object: Ref {
+    if object.region == region and before.has(object) { not after.has(object) }
+  }
+
+  graph.nothing_dangles(after.core.graph)
+}
+
+proof fn handles_keep_what_was_used<T: Owned>(
+  before: RegionHeap<T>,
+  after: RegionHeap<T>,
+  region: Region,
+) {
+  require before.state_of(region) == :open and after.core.is_compaction_of(before.core, region.slot)
+  claim after.keeps_what_was_used(before, region)
+
+  compaction_is_exact(before.core, after.core, region.slot)
+  prove every other: Region {
+    (after.state_of(other) != :freed) == before.survives(other, region)
+  }
+}
+
+proof fn handles_follow_the_compaction<T: Owned>(
+  before: RegionHeap<T>,
+  after: RegionHeap<T>,
+  region: Region,
+) {
+  spec slot = region.slot
+  spec kept = before.core.used_in(slot)
+
+  require before.state_of(region) == :open and after.core.is_compaction_of(before.core, slot)
+
+  claim after.has_same_shape(before, region)
+
+  links_lead_to_objects(before.core)
+  links_lead_to_objects(after.core)
+  use_spreads(before.core, slot)
+  compaction_is_exact(before.core, after.core, slot)
+  prove every place: Place? {
+    if before.core.is_wanted(place, slot)
+        and (place is none or (place is some(at) and before.core.contains(at))) {
+      after.has_followed(
+        before,
+        region,
+        before.core.ref_to(place),
+        after.core.ref_to(moved(place, slot, kept)),
+      )
+    }
+  }
+
+  prove every variable: Variable {
+    after.has_followed(before, region, before.held_by(variable), after.held_by(variable))
+  } by {
+    prove before.core.target_from(:variable(variable.number))
+      == before.core.graph.place_of(variable.number)
+    prove before.core.is_wanted(before.core.graph.place_of(variable.number), slot)
+  }
+
+  prove every object: Ref {
+    if before.has(object)
+        and after.after_compacting(before, region, object) is some(now)
+        and after.has(now) {
+      identical(after.get(now), before.get(object))
+        and after.links_in(now) == before.links_in(object)
+        and every link in 0..after.links_in(now) {
+          after.has_followed(
+            before,
+            region,
+            before.leads_to(object, link),
+            after.leads_to(now, link),
+          )
+        }
+    }
+  } by {
+    if after.after_compacting(before, region, object) is some(now) {
+      (was, place) = (before.core.place(object), after.core.place(now))
+      prove moved(was, slot, kept) == place
+        and after.core.width_of(place) == before.core.width_of(was)
+      prove every link in 0..after.links_in(now) {
+        target = before.core.link_of(was, link)
+        before.core.is_wanted(target, slot)
+          and after.core.link_of(place, link) == moved(target, slot, kept)
+      } by {
+        prove before.core.is_link(was, link) and after.core.is_link(place, link)
+        prove before.core.target_from(:cell(was.slot, u32(before.core.cell_at(was, link))))
+          == before.core.link_of(was, link)
+      }
+    }
+  }
+}
