@@ -375,8 +375,6 @@ pub proof fn indexes_rise(indexes: [u32], count: Size) {
   require are_indexes(indexes, count)
   claim every at, index in indexes { at <= index }
   claim indexes.size <= count
-
-  prove every at in 0..indexes.size { at <= indexes[at] }
 }
 
 // Just these objects are left, with their values and link counts, and no earlier serial is in use.

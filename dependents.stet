@@ -10,8 +10,6 @@ internal fn Graph.waiting_beyond(self, slot: Slot) -> Numbering {
   var found = Numbering.new(), next = 0
   @add_waiting_targets(edit found, slot)
   while next < found.size() {
-    invariant 0 <= next <= found.size() and @are_waiting(found.keys)
-    invariant @has_waiting_targets(found.keys, slot)
     invariant every source: Slot {
       if found.keys[..next].has(source) { @has_waiting_targets(found.keys, source) }
     }

@@ -279,13 +279,6 @@ internal fn Graph.arrivals(self, entrances: [Entrance]) -> List<Arrival> {
 
   var arrivals = List<Arrival>()
   for done, entrance in entrances {
-    invariant every arrival in arrivals { @comes_by(arrival, entrances) }
-    invariant every entry: Entry {
-      if @entrance_of(entry) is some(way) and entrances[..done].has(way) {
-        @is_among(entry, arrivals)
-      }
-    }
-
     var upcoming = @first_entry(entrance)
     while upcoming is some(entry) {
       invariant if upcoming is some(next) { @entrance_of(next) == entrance }

@@ -156,6 +156,11 @@ pub inline fn RegionHeap.allocate(edit self, region: Region, take value: T, link
   prove place.index == (old @core).count_in(region.slot)
   prove every link in 0..links {
     @core.stored(region.slot, @core.cell_at(place, link)) == :empty
+  } by {
+    // The new row starts after every cell that was in use.
+    prove (old @core).stored(region.slot, (old @core).cells_in(region.slot) + link) == :empty
+    prove @core.cell_at(place, link) == (old @core).cells_in(region.slot) + link
+    links_have_their_own_cells(@core, place, link)
   }
 
   Ref { region, serial }

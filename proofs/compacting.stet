@@ -142,6 +142,9 @@ proof fn the_rest_survive<T: Owned>(core: Core<T>, slot: Slot, beyond: [u64]) {
     rest = without_any(waste.regions, beyond)
     waste_is_closed(core, waste)
     graph.borders_are_links_or_nesting(core.graph)
+
+    // Whatever led to the rest would be `slot` or beyond it, and then the rest would be beyond it
+    // too.
     prove core.graph.is_unvisited(rest)
     graph.unvisited_are_freed(core.graph, rest)
   }
@@ -289,7 +292,6 @@ proof fn unmarked_are_waste<T: Owned>(core: Core<T>, slot: Slot, beyond: [u64], 
     if index < core.count_in(slot) and core.is_in_use(slot, index) { marks.objects.keys.has(index) }
   }
 
-  links_lead_to_objects(core)
   borders_follow_cells(core)
   graph.nothing_dangles(core.graph)
   objects = without_any(keys_below(core.count_in(slot)), marks.objects.keys)
@@ -457,16 +459,6 @@ proof fn one_more_wire_is_connected<T: Owned>(
   changed = Place { slot, index: added.object }
   links_lead_to_objects(before)
   links_have_their_own_cells(before, changed, added.link)
-  prove every object: Place {
-    every link: Int {
-      if object.slot == slot and after.is_link(object, link) {
-        is_changed = object == changed and link == added.link
-        before.is_link(object, link)
-          and after.link_of(object, link)
-            == if is_changed { some(added.target) } else { before.link_of(object, link) }
-      }
-    }
-  }
 }
 
 proof fn wires_restore_the_links<T: Owned>(
@@ -484,7 +476,6 @@ proof fn wires_restore_the_links<T: Owned>(
   require every wire: Wire { wires.has(wire) == before.is_wire(wire, slot, kept) }
   claim after.is_rewired(before, slot, kept)
 
-  links_lead_to_objects(after)
   prove after.has_kept(before, slot, kept)
   prove every object: Place {
     every link: Int {
@@ -496,13 +487,7 @@ proof fn wires_restore_the_links<T: Owned>(
     }
   } by {
     was = Place { slot, index: kept[object.index] }
-    rows_are_in_order(after.arenas[slot].layout, 0, object.index)
-    prove before.is_link(was, link) and link <= arena.max_size
     if moved(before.link_of(was, link), slot, kept) is some(target) {
-      prove wires.has(Wire { object: object.index, link: u32(link), target })
-    }
-
-    if after.link_of(object, link) is some(target) {
       prove wires.has(Wire { object: object.index, link: u32(link), target })
     }
   }
@@ -611,11 +596,8 @@ proof fn cells_are_links<T: Owned>(core: Core<T>, slot: Slot, cell: u32) {
     }
   }
 
-  links_lead_to_objects(core)
   layout = core.arenas[slot].layout
-  rows_are_in_order(layout, 0, 0)
   index = layout.owner_among(core.count_in(slot), cell)
-  rows_are_in_order(layout, 0, index)
   (object, link) = (Place { slot, index: u32(index) }, cell - layout.start_of(index))
   prove core.is_link(object, link) and core.cell_at(object, link) == cell
 }
@@ -719,7 +701,6 @@ proof fn waste_was_waste_before<T: Owned>(before: Core<T>, after: Core<T>, left:
   prove before.is_waste(waste)
   prove every at, index in kept { at > arena.max_size or not left.objects.has(u64(at)) } by {
     prove before.is_in_use(slot, index) and kept.find(index) == at
-    prove not waste.objects.has(index)
   }
 }
 
@@ -783,10 +764,6 @@ proof fn compaction_is_exact<T: Owned>(before: Core<T>, after: Core<T>, slot: Sl
     waste_is_freed(before, after, waste)
   }
 
-  prove every other: Slot {
-    before.survives(other, slot) or after.graph.state_of(other) != before.graph.state_of(other)
-  }
-
   waste_was_waste_before(before, after, Waste { slot, objects: [], regions: [] })
   prove every left: Waste {
     if left.slot == slot and after.is_waste(left) {
@@ -795,9 +772,5 @@ proof fn compaction_is_exact<T: Owned>(before: Core<T>, after: Core<T>, slot: Sl
     }
   } by {
     waste_was_waste_before(before, after, left)
-  }
-
-  prove every index: u32 {
-    index >= after.count_in(slot) or after.is_in_use(slot, index)
   }
 }

@@ -132,10 +132,6 @@ proof fn handles_follow_the_copy<T: Owned>(before: RegionHeap<T>, after: RegionH
     if after.after_copy(before, object) is some(now) {
       prove moves.after(before.core.place(object)) == after.core.place(now)
         and after.core.is_like(before.core, before.core.place(object), after.core.place(now))
-      prove every link in 0..after.links_in(now) {
-        before.core.is_link(before.core.place(object), link)
-          and after.core.is_link(after.core.place(now), link)
-      }
     }
   }
 }
@@ -174,7 +170,6 @@ proof fn unneeded_are_unvisited<T: Owned>(heap: RegionHeap<T>, regions: [Region]
   core = heap.core
   slots = slots_of(regions)
   links_lead_to_objects(core)
-  graph.nothing_dangles(core.graph)
   prove every slot: Slot { slots.has(slot) == regions.has(core.region_in(slot)) }
   prove every number: u32 {
     if core.graph.place_of(number) is some(place) { not slots.has(place.slot) }
@@ -194,9 +189,7 @@ proof fn unneeded_are_unvisited<T: Owned>(heap: RegionHeap<T>, regions: [Region]
       prove core.stored(link.source, link.cell) == :crossing(spot)
         and core.pointee(link.source, link.cell) == link.target
       layout = core.arenas[link.source].layout
-      rows_are_in_order(layout, 0, 0)
       index = layout.owner_among(core.count_in(link.source), link.cell)
-      rows_are_in_order(layout, 0, index)
       object = core.ref_in(Place { slot: link.source, index: u32(index) })
       number = link.cell - layout.start_of(index)
       prove heap.has_link(object, number)
@@ -210,16 +203,11 @@ proof fn old_handles_expire<T: Owned>(before: RegionHeap<T>, after: RegionHeap<T
   claim after.has_expired_all_that_went_since(before) and after.generations_only_grew_since(before)
   claim after.same_survivors(before) and after.keeps_open_regions_of(before)
 
-  links_lead_to_objects(before.core)
   use_spreads(before.core, region.slot)
   prove every number: u32 {
     (after.core.graph.place_of(number) is none) == (before.core.graph.place_of(number) is none)
   } by {
     prove before.core.target_from(:variable(number)) == before.core.graph.place_of(number)
-  }
-
-  prove every object: Ref {
-    if object.region == region and before.has(object) { not after.has(object) }
   }
 
   graph.nothing_dangles(after.core.graph)
@@ -252,7 +240,6 @@ proof fn handles_follow_the_compaction<T: Owned>(
   claim after.has_same_shape(before, region)
 
   links_lead_to_objects(before.core)
-  links_lead_to_objects(after.core)
   use_spreads(before.core, slot)
   compaction_is_exact(before.core, after.core, slot)
   prove every place: Place? {
@@ -272,7 +259,6 @@ proof fn handles_follow_the_compaction<T: Owned>(
   } by {
     prove before.core.target_from(:variable(variable.number))
       == before.core.graph.place_of(variable.number)
-    prove before.core.is_wanted(before.core.graph.place_of(variable.number), slot)
   }
 
   prove every object: Ref {
