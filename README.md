@@ -49,17 +49,46 @@ The budget is a number of objects, and is 0 if you leave it out. A waiting regio
 changed and linked, but takes no new objects or children. Close it again to try another budget.
 Waiting regions that point only at one another are freed, even if they were closed one at a time.
 
-**A `Ref` isn't counted.** It stops finding its object when the region is freed or the object is
-copied out, and that includes a Ref that you store in a value. To keep an object, use a link or a
-`Variable`. Use a handle only with the heap that it came from.
+**A `Ref` isn't counted.** It stops finding its object when the region is freed or compacted, or the
+object is copied out, and that includes a Ref that you store in a value. To keep an object, use a link
+or a `Variable`. Use a handle only with the heap that it came from.
+
+## Compacting
+What's copied to a long-lived region piles up there. `compact(region, budget)` keeps the objects that
+are still in use, drops the rest and gives their memory back. It works on any open region, the root
+included, and doesn't cover those nested in it. Nothing is compacted unless you ask.
+
+```stet
+if heap.object_count(connection) > 64 {
+  match heap.compact(connection, budget: 8) {
+    :compacted(tally) => Console.print("kept {tally.kept} and dropped {tally.dropped}")
+    :refused(overrun) => Console.print("{overrun}")
+  }
+}
+```
+
+An object is kept if a variable, a kept object, any object of another open region, or any object of a
+waiting region that survives points at it. Links from dropped objects keep no region waiting, so a stale
+object and the waiting regions that it's in a cycle with all go in the same call.
+
+| Answer | When | What happens |
+|-|-|-|
+| `:compacted(tally)` | The kept objects fit the budget | They stay in order, and every variable and link follows them. They get new Refs, even if nothing is dropped. The region keeps its handle. |
+| `:refused(overrun)` | Otherwise | Nothing changes. `overrun` has the `budget`, and a `visit` to an object that would be kept. |
+
+As for a close, the budget is 0 if you leave it out. A refusal prints like this:
+
+    not compacted, since more than the budget of 1 object is in use: variable 0 points at object 3 of region 2
 
 ## Comparing
 A `Region`, a `Ref` and a `Variable` can each be compared with `==`, kept in a Set and used as a Map's
 key. Two handles from one heap are equal exactly when they name the same thing, whatever its value or
 target, and a handle to something that's gone never equals one to what took its place. An object
-that's copied out gets a new Ref, unequal to its old one, while a variable's handle stays the same.
+that's copied out, or kept by compacting, gets a new Ref that's unequal to its old one, while a
+variable's handle stays the same.
 
-Outcomes, refusals, visits and problems are compared part by part, as in `outcome == :copied(1)`.
+The answers of `close` and `compact`, visits and problems are compared part by part, as in
+`outcome == :copied(1)`.
 
 ## The other calls
 | Call | What it does |
@@ -76,7 +105,7 @@ Outcomes, refusals, visits and problems are compared part by part, as in `outcom
 | `why_waiting(region)` | Returns a chain of links to it from a variable or an open region. |
 
 A misuse, such as a handle to something that's gone, fails with a `Problem` that prints as a
-sentence. A region holds up to 2^32 - 1 objects, and as many links.
+sentence. A region holds up to 2^32 - 1 objects at a time, and as many links.
 
 ## What it costs
 A link takes 4 bytes, and about 10 more if it leads to another region that isn't the root. A region
@@ -94,12 +123,23 @@ test/scale.stet, on one x86-64 core with Int values.
 | Free a region of 10 million objects | 2 ms, to return the memory |
 | Refuse a budget of 10 in that region | 220 ns |
 | Copy an object out, as one of a million | 150 ns |
+| Compact a region of 10 million objects to 10 | 1 to 2 ms, to return the memory |
+| Refuse to compact it to 9 | 150 ns |
+| Compact a region of 10 objects | 400 ns |
+| Keep an object, as one of a million that each link to the last | 80 ns |
 | Move the only variable along a million waiting regions that link both ways | 45 ns a step |
 
 Closing takes a step for each region that it covers, even a nested one that's already waiting, and for
 each region that those have links with. It drops the values if they own memory. If it's visited, it
 also goes over the visits and at most `budget` objects. Counting or listing the root's visits takes a
 step for each of the most regions that there have ever been.
+
+Compacting goes over the region's visits, at most `budget` objects and their links, each region that it
+links to, and the borders of the waiting regions that it leads to. It drops the other values if they
+own memory. Compacting the root also reads the links of every other region, at about 1 ns each, and
+takes a step for each of the most regions that there have ever been. Until it returns, it needs a few
+tens of bytes for each visit and each kept object or link. Keeping 20 million objects that link at
+random takes 1.5 µs each.
 
 Taking away the link or variable that kept a waiting region starts a search for another
 (keepers.stet). That's usually a few steps, as when the only variable moves to a neighbor in a list or
@@ -135,6 +175,16 @@ of Text and of a unique record. For another type, your own `stet prove` proves w
   request. A refusal names a visit from outside the request, and `:over_budget` means that the visitors
   reach more than the budget. This is proved of `copy_or_refuse`, the step of a close that comes after
   freeing what nothing leads to.
+- **Compacting keeps exactly what's in use.** An object is dropped, or a waiting region freed, just if
+  it's in a set of such objects and regions that no variable, other object or other child leads into.
+  No such set is left, so compacting again at once drops no object and frees no region. The counts in
+  the answer are right, and `object_count` is the size of `objects`.
+- **Compacting keeps the shape.** Kept objects are listed in the same order, under new Refs. Each
+  variable and surviving link leads to the same object as before, with the same value and links. Open
+  regions stay open, and those that survive keep their handles, parents and, if they weren't the one
+  compacted, Refs.
+- **Compacting is refused exactly when more than the budget is in use,** and then nothing changes. The
+  refusal gives the budget, and a variable or another surviving region's link to an object that's in use.
 - **Freeing reads no links.** Closing regions that nothing visits ends with `:freed`, and such a close
   reads no link. Nor do `assign` and `release`, whatever they free. `link` and `unlink` make at most four
   reads, for the link they change.
@@ -155,7 +205,7 @@ These are only tested:
 - That every call returns. Indexes, sums and a few lookups are checked at run time, and panic if
   they're wrong.
 - Time and memory. test/scale.stet tries them at full size, test/memory.stet bounds what a heap holds,
-  and tests/searching.tests checks that the usual searches don't grow with the heap.
+  and tests/searching.tests checks that compacting and the usual searches don't grow with the heap.
 
 tests/agreement.tests compares the heap, after every step, with a plain one that scans all its links.
 tests/tangles.tests checks which regions survive in larger tangles of waiting ones.
