@@ -175,10 +175,10 @@ of Text and of a unique record. For another type, your own `stet prove` proves w
   request. A refusal names a visit from outside the request, and `:over_budget` means that the visitors
   reach more than the budget. This is proved of `copy_or_refuse`, the step of a close that comes after
   freeing what nothing leads to.
-- **Compacting keeps exactly what's in use.** An object is dropped, or a waiting region freed, just if
-  it's in a set of such objects and regions that no variable, other object or other child leads into.
-  No such set is left, so compacting again at once drops no object and frees no region. The counts in
-  the answer are right, and `object_count` is the size of `objects`.
+- **Compacting keeps exactly what's in use.** Some of the region's objects and some waiting regions are
+  waste if no variable points at them, and no other object or child region leads to them. Compacting
+  drops and frees all waste and nothing else, so compacting again at once drops no object and frees no
+  region. The counts in the answer are right, and `object_count` is the size of `objects`.
 - **Compacting keeps the shape.** Kept objects are listed in the same order, under new Refs. Each
   variable and surviving link leads to the same object as before, with the same value and links. Open
   regions stay open, and those that survive keep their handles, parents and, if they weren't the one
