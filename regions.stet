@@ -151,16 +151,9 @@ pub inline fn RegionHeap.allocate(edit self, region: Region, take value: T, link
   claim @same_links(old self, none) and @same_variables(old self, none)
 
   serial = @core.allocate(region, value, links)
-  proof { links_are_unchanged(old self, self, none) }
-  spec place = @core.place(Ref { region, serial })
-  prove place.index == (old @core).count_in(region.slot)
-  prove every link in 0..links {
-    @core.stored(region.slot, @core.cell_at(place, link)) == :empty
-  } by {
-    // The new row starts after every cell that was in use.
-    prove (old @core).stored(region.slot, (old @core).cells_in(region.slot) + link) == :empty
-    prove @core.cell_at(place, link) == (old @core).cells_in(region.slot) + link
-    links_have_their_own_cells(@core, place, link)
+  proof {
+    links_are_unchanged(old self, self, none)
+    new_links_are_empty(old self, self, Ref { region, serial })
   }
 
   Ref { region, serial }

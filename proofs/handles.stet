@@ -57,6 +57,22 @@ proof fn links_are_unchanged<T: Owned>(
   links_lead_to_objects(after.core)
 }
 
+// A new object's row starts after every cell that was in use.
+proof fn new_links_are_empty<T: Owned>(before: RegionHeap<T>, after: RegionHeap<T>, object: Ref) {
+  spec place = after.core.place(object)
+
+  require after.core.same_pointees(before.core) and after.core.contains(place)
+  require after.core.cell_at(place, 0) == before.core.cells_in(place.slot)
+
+  claim every link in 0..after.links_in(object) { after.leads_to(object, link) is none }
+
+  links_lead_to_objects(before.core)
+  links_lead_to_objects(after.core)
+  prove every link in 0..after.links_in(object) {
+    after.core.is_link(place, link) and after.core.link_of(place, link) is none
+  }
+}
+
 proof fn one_link_is_changed<T: Owned>(
   before: RegionHeap<T>,
   after: RegionHeap<T>,
