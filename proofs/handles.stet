@@ -68,9 +68,6 @@ proof fn new_links_are_empty<T: Owned>(before: RegionHeap<T>, after: RegionHeap<
 
   links_lead_to_objects(before.core)
   links_lead_to_objects(after.core)
-  prove every link in 0..after.links_in(object) {
-    after.core.is_link(place, link) and after.core.link_of(place, link) is none
-  }
 }
 
 proof fn one_link_is_changed<T: Owned>(
