@@ -1,7 +1,10 @@
 # Notes
 
 ## Open questions
-None.
+- What should a close do if its destination is open, but is one of the regions to be closed or is nested
+  in one? The ticket doesn't say, and the copies would be in a region that the same call has to free.
+  For now it fails with a new problem, `:destination_closing`, even if there's nothing to copy, and
+  nothing changes. `:region_waiting` wouldn't be true, since the destination is still open afterward.
 
 ## Rules that must always hold
 1. A region is never freed while a variable or a surviving region points into it, or while a region
@@ -23,6 +26,8 @@ None.
 11. Compacting leaves nothing that it could have dropped: compacting again at once drops no object
     and frees no region.
 12. Compacting never keeps more objects than my budget. If it can't, nothing changes.
+13. Every object that's copied by a close with a destination ends up in that destination.
+14. A close without a destination doesn't have to mention one, and is no slower because others can.
 
 ## Other rules
 - A budget counts objects, whatever their size.
@@ -33,11 +38,18 @@ None.
 - A link from a parent into its child crosses a border like any other, and so does a link from a
   waiting region that's still held.
 - A request to close a region covers the regions that are nested in it, with one budget for all.
-  Each object goes to its own region's nearest ancestor that the request doesn't cover.
+  Unless I name a destination, each object goes to its own region's nearest ancestor that the request
+  doesn't cover.
+- A destination is an open region anywhere in the heap, and counts for that one call. It doesn't change
+  what's covered, what's a visit, the budget or the cost. Its own objects keep their Refs, and the copies
+  are listed after them.
+- A waiting or freed destination fails as allocating in it does, even if it's the parent or there's
+  nothing to copy. If a region to be closed is freed or is the root, I get that problem first.
 - Objects move only when I close or compact. A waiting region isn't copied out when its visits become
   few, and nothing is compacted unless I ask.
-- A parent that's itself waiting still takes copies from a child that's closed again.
-- If a parent has no room for all its copies, nothing moves, and the refusal says `:parent_full`.
+- A parent that's itself waiting still takes copies from a child that's closed again with no destination.
+- If a parent or a destination has no room for all its copies, nothing moves, and the refusal says
+  `:parent_full` and names it.
 - A value is moved and not duplicated when its object is copied out or kept by compacting, so it may
   be of a unique type.
 - An object's memory is given back when its region is freed, or when compacting drops it.
