@@ -19,6 +19,7 @@ pub type Outcome =
 // Why a request has to wait. If it's over budget, `visit` is the one that took it over.
 pub data Refusal { reason: Reason, visit_count: Size, visit: Visit }
 
+// `parent_full` names the destination, if the request has one.
 pub type Reason = over_budget(Size) | parent_full(Region)
 
 pub fn RegionHeap.state(self, region: Region) -> State {
@@ -37,9 +38,15 @@ pub proof fn waiting_regions_are_needed<T: Owned>(heap: RegionHeap<T>, regions: 
 }
 
 // Closes a region and all that are nested in it. If the visitors reach at most `budget` objects
-// inside, those are copied to the parent, and otherwise it waits. To try a waiting region with
-// another budget, close it again.
-pub fn RegionHeap.close(edit self, region: Region, budget: Size = 0) -> Outcome fails Problem {
+// inside, those are copied to the parent, and otherwise it waits. A destination takes the copies in
+// the parent's place, and may be any open region that this doesn't close. To try a waiting region
+// with another budget or destination, close it again.
+pub fn RegionHeap.close(
+  edit self,
+  region: Region,
+  budget: Size = 0,
+  destination: Region? = none,
+) -> Outcome fails Problem {
   claim succeeds == (old self).can_close(region)
   claim if fails { identical(self, old self) }
   claim if succeeds { @is_closed_as_asked(old self, [region], budget, result) }
@@ -49,14 +56,19 @@ pub fn RegionHeap.close(edit self, region: Region, budget: Size = 0) -> Outcome 
   claim if succeeds and result is not :freed { @was_visited(old self, [region]) }
   claim if succeeds and result is :freed { Cells.at never called and Crossings.at never called }
 
-  @close_together([region], budget)
+  @close_together([region], budget, destination)
 }
 
 // Closes several regions as one, so that the links between them aren't visits. They may be
 // anywhere in the heap, and may repeat or be nested in one another. They share the budget, and
-// each object is copied to its region's nearest ancestor that the request doesn't cover.
-pub fn RegionHeap.close_together(edit self, regions: [Region], budget: Size = 0) -> Outcome
-    fails Problem {
+// each object is copied to the destination, or else to its region's nearest ancestor that the
+// request doesn't cover.
+pub fn RegionHeap.close_together(
+  edit self,
+  regions: [Region],
+  budget: Size = 0,
+  destination: Region? = none,
+) -> Outcome fails Problem {
   claim succeeds == regions.all(region => (old self).can_close(region))
   claim if fails { identical(self, old self) }
   claim if succeeds { @is_closed_as_asked(old self, regions, budget, result) }
@@ -67,7 +79,13 @@ pub fn RegionHeap.close_together(edit self, regions: [Region], budget: Size = 0)
     if @core.slot_of(region) == root_slot { fail :root_stays_open }
   }
 
-  outcome = @core.close(regions, budget)
+  home = if destination is some(named) {
+    some(@core.destination_slot_of(named, regions))
+  } else {
+    none
+  }
+
+  outcome = @core.close(regions, budget, home)
   proof {
     survivors_are_unchanged(old self, self)
     only_named_regions_close(old self, self, regions)
@@ -103,7 +121,17 @@ spec fn RegionHeap.is_closed_as_asked(
   }
 }
 
-fn Core.close(edit self, regions: [Region], budget: Size) -> Outcome {
+// This searches down from the regions, as closing them will. Climbing from the destination would
+// take a step for each of its ancestors.
+fn Core.destination_slot_of(self, destination: Region, regions: [Region]) -> Slot fails Problem {
+  proved require @is_sound() and every region in regions { region.slot != root_slot }
+
+  slot = @open_slot_of(destination)
+  if @group_of(regions).has(slot) { fail :destination_closing(destination) }
+  slot
+}
+
+fn Core.close(edit self, regions: [Region], budget: Size, destination: Slot?) -> Outcome {
   proved require @is_sound()
     and every region in regions { region.slot != root_slot and @is_live(region) }
   claim @is_sound() and @keeps_objects_of(old self) and @has_closed(old self, regions)
@@ -125,12 +153,12 @@ fn Core.close(edit self, regions: [Region], budget: Size) -> Outcome {
 
   spec waiting = self
   proof survivors_were_visited(old self, waiting, regions)
-  outcome = @copy_or_refuse(regions, budget)
+  outcome = @copy_or_refuse(regions, budget, destination)
   proof if outcome is :copied(_) { copy_follows_close(old self, waiting, self) }
   outcome
 }
 
-fn Core.copy_or_refuse(edit self, regions: [Region], budget: Size) -> Outcome {
+fn Core.copy_or_refuse(edit self, regions: [Region], budget: Size, destination: Slot?) -> Outcome {
   proved require @is_sound()
   proved require every region in regions {
     region.slot != root_slot and @graph.state_of(region.slot) != :open
@@ -178,7 +206,10 @@ fn Core.copy_or_refuse(edit self, regions: [Region], budget: Size) -> Outcome {
     return :waiting(Refusal { reason: :over_budget(0), visit_count, visit: @visit_of(first) })
   }
 
-  plan = @plan_copy(@group_of(regions), budget) catch refusal { return :waiting(refusal) }
+  plan = @plan_copy(@group_of(regions), budget, destination) catch refusal {
+    return :waiting(refusal)
+  }
+
   @copy_out(plan)
   :copied(plan.reached.size())
 }
@@ -199,14 +230,13 @@ inline fn Core.wait_for(edit self, regions: [Region]) {
   @free_unreachable()
 }
 
-// Returns those of some closed regions that are still there, and all that are nested in them.
+// Returns those of some regions that are still there, and all that are nested in them.
 inline fn Core.group_of(self, regions: [Region]) -> Group {
-  proved require @is_sound()
-  proved require every region in regions {
-    region.slot != root_slot and @graph.state_of(region.slot) != :open
+  proved require @is_sound() and every region in regions { region.slot != root_slot }
+  claim @is_covered(result, regions)
+  claim if regions.all(region => @graph.state_of(region.slot) != :open) {
+    @graph.is_waiting(result)
   }
-
-  claim @is_covered(result, regions) and @graph.is_waiting(result)
 
   var group = Group.new()
   for region in regions {

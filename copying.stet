@@ -5,14 +5,15 @@ part of regions
 
 type CopyPlan {
   group: Group,
-  // For each region of the group, its nearest ancestor that isn't one of them.
+  // For each region of the group, the destination, or else its nearest ancestor outside the group.
   homes: List<Slot>,
   arrivals: List<Arrival>,
   // The objects that the visits reach without leaving the group.
   reached: Places,
 }
 
-fn Core.plan_copy(self, take group: Group, budget: Size) -> CopyPlan fails Refusal {
+fn Core.plan_copy(self, take group: Group, budget: Size, destination: Slot?) -> CopyPlan
+    fails Refusal {
   proved require @is_sound() and @graph.is_family(group) and @graph.is_waiting(group)
   claim if succeeds {
     @is_plan(result) and identical(result.group, group) and result.reached.list.size <= budget
@@ -57,7 +58,12 @@ fn Core.plan_copy(self, take group: Group, budget: Size) -> CopyPlan fails Refus
     }
   }
 
-  homes = @graph.homes(group)
+  homes = if destination is some(slot) {
+    List.filled(group.members.size(), slot)
+  } else {
+    @graph.homes(group)
+  }
+
   plan = CopyPlan { group, homes, arrivals, reached }
   if @overfull_home(plan) is some(home) {
     fail @refusal(:parent_full(@region_at(home)), entrances, plan.arrivals[0])

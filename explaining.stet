@@ -132,6 +132,7 @@ pub Problem is Shown {
       :region_waiting(region) => "{region} is waiting to be freed, so nothing can be added to it"
       :region_full(region) => "{region} can't hold more than {arena.max_size} objects or links"
       :root_stays_open => "the root can't be closed"
+      :destination_closing(region) => "{region} would be closed too, so it can't take the copies"
     }
   }
 }

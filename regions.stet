@@ -49,6 +49,7 @@ pub type Problem =
   | region_waiting(Region)
   | region_full(Region)
   | root_stays_open
+  | destination_closing(Region)
 
 // Holds objects that each have a value of type T and a fixed number of links.
 pub type RegionHeap<T: Owned> { core: Core<T> }
