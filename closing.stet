@@ -41,7 +41,7 @@ pub proof fn waiting_regions_are_needed<T: Owned>(heap: RegionHeap<T>, regions: 
 // inside, those are copied to the parent, and otherwise it waits. A destination takes the copies in
 // the parent's place, and may be any open region that this doesn't close. To try a waiting region
 // with another budget or destination, close it again.
-pub fn RegionHeap.close(
+pub inline fn RegionHeap.close(
   edit self,
   region: Region,
   budget: Size = 0,
@@ -63,7 +63,7 @@ pub fn RegionHeap.close(
 // anywhere in the heap, and may repeat or be nested in one another. They share the budget, and
 // each object is copied to the destination, or else to its region's nearest ancestor that the
 // request doesn't cover.
-pub fn RegionHeap.close_together(
+pub inline fn RegionHeap.close_together(
   edit self,
   regions: [Region],
   budget: Size = 0,
@@ -79,6 +79,7 @@ pub fn RegionHeap.close_together(
     if @core.slot_of(region) == root_slot { fail :root_stays_open }
   }
 
+  // This function and `close` are inline so that a call with no destination doesn't test for one.
   home = if destination is some(named) {
     some(@core.destination_slot_of(named, regions))
   } else {
