@@ -283,6 +283,33 @@ test "a copy is refused exactly when one of its homes has no room" (seed: u32) {
   }
 }
 
+// The copies come from two regions, whose parent is sometimes too full for them itself.
+test "a copy is refused exactly when its destination has no room for it all" (seed: u32) {
+  var heap = RegionHeap<Int>.new(), rng = random.new(seed)
+  limit = 4 + rng.below(12)
+  heap.core.region_limit = limit
+  parent = heap.open(heap.root())
+  _ = add_some(edit heap, parent, edit rng)
+  destination = if rng.below(2) == 0 { heap.root() } else { heap.open(heap.root()) }
+  residents = add_some(edit heap, destination, edit rng)
+  children = [heap.open(parent), heap.open(parent)]
+  visited =
+    children.flat_map(child => add_some(edit heap, child, edit rng)).filter(_ => rng.below(3) > 0)
+  variables = visited.map(object => heap.hold(object))
+  needed = residents + visited
+  fits = needed.size <= limit and needed.sum(object => heap.link_count(object)) <= limit
+
+  outcome = heap.close_together(children, budget: 100, destination)
+  targets = variables.map(variable => heap.target(variable))
+  if fits {
+    expect outcome == if visited.is_empty() { :freed } else { :copied(visited.size) }
+    expect targets.all(target => target.region == destination)
+  } else {
+    expect outcome is :waiting(refusal) and refusal.reason == :parent_full(destination)
+    expect targets == visited and heap.objects(destination) == residents
+  }
+}
+
 // Tries to add a few objects to a region, and returns those that fitted.
 fn add_some(edit heap: RegionHeap<Int>, region: Region, edit rng: random.Rng) -> List<Ref> {
   for _ in 0..rng.below(8) {

@@ -1,7 +1,7 @@
 // Takes the same steps in a RegionHeap and in the plain model, and compares them after each.
 
 import random
-import regions { Ref, Region, RegionHeap, State, Tally, Variable, Visit }
+import regions { Problem, Ref, Region, RegionHeap, State, Tally, Variable, Visit }
 import ./model { Area, Model, Thing }
 
 // A step's numbers pick among the regions, objects or variables that still exist.
@@ -14,6 +14,7 @@ type Step =
   | assign(u8, u8)
   | release(u8)
   | close(List<u8>, Budget)
+  | close_into(List<u8>, Budget, u8)
   | compact(u8, Budget)
 
 type LinkCount = Int where 0 <= it <= 3
@@ -101,6 +102,12 @@ fn Pair.apply(edit self, step: Step) {
       @model.variables[variable] = none
     }
     :close(choices, budget) => @close(choices.filter_map(each => @closable_region(each)), budget)
+    // The destination may be any region that there's ever been.
+    :close_into(choices, budget, choice) => @close(
+      choices.filter_map(each => @closable_region(each)),
+      budget,
+      Int(choice) % @regions.size,
+    )
     :compact(choice, budget) => @compact(@open_region(choice), budget)
   }
 
@@ -109,8 +116,16 @@ fn Pair.apply(edit self, step: Step) {
   @expect_distinct_handles()
 }
 
-fn Pair.close(edit self, tops: [Int], budget: Budget) {
-  outcome = @heap.close_together(tops.map(id => @regions[id]), budget)
+fn Pair.close(edit self, tops: [Int], budget: Budget, destination: Int? = none) {
+  home = destination.map(id => @regions[id])
+  expected = if destination is some(id) { @problem_with(id, tops) } else { none }
+  residents = @objects.filter(object => object.region == home and @heap.has(object))
+  outcome = @heap.close_together(tops.map(id => @regions[id]), budget, home) catch problem {
+    expect problem == expected
+    return
+  }
+
+  expect expected is none
   @model.close(tops)
   reached = @model.reached(tops)
   if reached.is_empty() {
@@ -118,7 +133,7 @@ fn Pair.close(edit self, tops: [Int], budget: Budget) {
   } else if reached.size <= budget {
     expect outcome == :copied(reached.size)
     expect reached.all(id => not @heap.has(@objects[id]))
-    @model.copy_out(tops)
+    @model.copy_out(tops, destination)
     @find_copies(reached)
   } else {
     :waiting(refusal) = outcome else panic("a close that's over budget has to wait")
@@ -126,6 +141,18 @@ fn Pair.close(edit self, tops: [Int], budget: Budget) {
     expect refusal.visit_count == @model.visited(tops).size
     @expect_real_visit(refusal.visit, tops)
   }
+
+  // The destination's own objects keep their Refs, and are listed first.
+  if home is some(region) {
+    expect Set.of(@heap.objects(region).first_items(residents.size)) == Set.of(residents)
+  }
+}
+
+fn Pair.problem_with(self, destination: Int, tops: [Int]) -> Problem? {
+  (area, region) = (@model.regions[destination], @regions[destination])
+  if area.is_freed { return :region_gone(region) }
+  if area.is_closed { return :region_waiting(region) }
+  if @model.is_within(destination, tops) { :destination_closing(region) } else { none }
 }
 
 fn Pair.compact(edit self, id: Int, budget: Size) {
@@ -343,6 +370,24 @@ test "the heap agrees with the plain model over a long run with compactions" (se
   for _ in 0..100 {
     pair.apply(random_step(edit rng))
     if rng.below(6) == 0 { pair.apply(:compact(u8(rng.below(256)), rng.below(7))) }
+  }
+
+  pair.expect_no_leak()
+}
+
+test "the heap agrees with the plain model over a long run with destinations" (seed: u32) {
+  set_time_limit(120s)
+  var pair = Pair.new(), rng = random.new(seed)
+  for _ in 0..100 {
+    // Most destinations are open, since the others only fail.
+    choice = u8(rng.below(256))
+    destination = if rng.below(5) > 0 { u8(pair.open_region(choice)) } else { choice }
+    pair.apply(match random_step(edit rng) {
+      :close(choices, _) if rng.below(4) > 0 => :close_into(choices, rng.below(7), destination)
+      step => step
+    })
+
+    if rng.below(20) == 0 { pair.apply(:compact(destination, rng.below(7))) }
   }
 
   pair.expect_no_leak()

@@ -83,8 +83,13 @@ pub fn Model.reached(self, tops: [Int]) -> Set<Int> {
 }
 
 // An object keeps its number when it's copied out, so no link or variable has to change.
-pub fn Model.copy_out(edit self, tops: [Int]) {
+pub fn Model.copy_out(edit self, tops: [Int], destination: Int?) {
   for id in @reached(tops) {
+    if destination is some(region) {
+      @objects[id].region = region
+      continue
+    }
+
     while @is_inside(id, tops) {
       @objects[id].region = @regions[@objects[id].region].parent else panic("the root is open")
     }
