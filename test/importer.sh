@@ -56,6 +56,7 @@ check_with 'object = heap.target(variable)' || { cat "$work/report"; exit 1; }
 check_with 'if edit heap.get(object) is some(value) { value += 1 }
   heap.link(heap.allocate(heap.root(), 2, links: 1), 0, object)
   _ = heap.compact(heap.root(), budget: heap.object_count(heap.root()))
+  _ = heap.close(heap.open(region), budget: 1, destination: heap.root())
   _ = heap.close(region, budget: 1)
   heap.release(variable)' || { cat "$work/report"; exit 1; }
 if ! stet prove >"$work/report" 2>&1 || grep -q '^Proved .* claim' "$work/report"; then

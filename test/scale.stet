@@ -13,6 +13,7 @@ fn main() {
   one_large_region()
   past_a_billion()
   large_copy()
+  distant_cache()
   large_compaction()
   root_compaction()
   long_stale_cycle()
@@ -122,6 +123,34 @@ fn large_copy() {
   })
 
   ensure(chain_size(heap, heap.target(variable)) == 1_000_000, "the copy is whole")
+}
+
+// The cache is nested a million deep, and all the requests' results pile up in it.
+fn distant_cache() {
+  var heap = Numbers.new(), cache = heap.root()
+  for _ in 0..many_regions { cache = heap.open(cache) }
+  connection = heap.open(heap.root())
+  newest = heap.hold(heap.allocate(cache, 0, links: 1))
+  timed("copy a request's result to a deeply nested cache", many_regions, () => {
+    for n in 0..many_regions {
+      result = heap.allocate(heap.open(connection), n, links: 1)
+      heap.link(result, 0, heap.target(newest))
+      heap.assign(newest, result)
+      ensure(heap.close(result.region, budget: 1, destination: cache) == :copied(1), "it's copied")
+    }
+  })
+
+  ensure(chain_size(heap, heap.target(newest)) == many_regions + 1, "the results are whole")
+  top = heap.open(heap.root())
+  var deepest = top
+  for _ in 1..many_regions { deepest = heap.open(deepest) }
+  heap.assign(newest, add_chain(edit heap, deepest, 1_000_000))
+  timed("copy to it from as deep a region, for each object", 1_000_000, () => {
+    outcome = heap.close_together([top, connection], budget: 1_000_000, destination: cache)
+    ensure(outcome == :copied(1_000_000), "all are copied")
+  })
+
+  ensure(heap.object_count(cache) == many_regions + 1_000_001, "the cache has them all")
 }
 
 fn ensure_compacted<T: Owned>(edit heap: RegionHeap<T>, region: Region, kept: Size, dropped: Size) {

@@ -1,6 +1,6 @@
 // A waiting region that loses what kept it has to search for something else, and so does a region
-// that's compacted. These tests count the steps of the same work in a small heap and a larger one,
-// to catch a search that covers it all.
+// that's compacted. A close has to find out whether it covers its destination. These tests count
+// the steps of the same work in a small heap and a larger one, to catch a search of the whole heap.
 
 import random
 import regions { Problem, Ref, Region, RegionHeap, Variable }
@@ -200,4 +200,24 @@ fn add_clutter(edit heap: Numbers, clutter: Clutter, kept: Ref, neighbor: Ref) {
     :visitors_of_a_neighbor =>
       heap.link(heap.allocate(heap.open(heap.root()), 0, links: 1), 0, neighbor)
   }
+}
+
+test "a close goes over none of its destination's ancestors, children or visitors" {
+  set_time_limit(120s)
+  budget = each(0, 1)
+  expect_to_scale(size => {
+    var heap = Numbers.new(), destination = heap.root()
+    for _ in 0..size { destination = heap.open(destination) }
+    resident = heap.allocate(destination, 0)
+    for n in 0..size {
+      heap.link(heap.allocate(heap.open(destination), n, links: 1), 0, resident)
+    }
+
+    result = heap.allocate(heap.open(heap.root()), 0, links: 1)
+    heap.link(result, 0, resident)
+    _ = heap.hold(result)
+    steps_for_each(1, () => {
+      expect (heap.close(result.region, budget, destination) == :copied(1)) == (budget == 1)
+    })
+  })
 }
