@@ -47,9 +47,10 @@ pub inline fn RegionHeap.close(
   budget: Size = 0,
   destination: Region? = none,
 ) -> Outcome fails Problem {
-  claim succeeds == (old self).can_close(region)
+  claim succeeds == ((old self).can_close(region) and (old self).can_copy_to(destination, [region]))
   claim if fails { identical(self, old self) }
   claim if succeeds { @is_closed_as_asked(old self, [region], budget, result) }
+  claim if succeeds and destination is some(named) { @has_copied_to(old self, named, result) }
 
   // It frees a region that nothing visits. It then reads no link, and no record of one that crosses
   // a border.
@@ -69,9 +70,12 @@ pub inline fn RegionHeap.close_together(
   budget: Size = 0,
   destination: Region? = none,
 ) -> Outcome fails Problem {
-  claim succeeds == regions.all(region => (old self).can_close(region))
+  claim succeeds
+    == (regions.all(region => (old self).can_close(region))
+      and (old self).can_copy_to(destination, regions))
   claim if fails { identical(self, old self) }
   claim if succeeds { @is_closed_as_asked(old self, regions, budget, result) }
+  claim if succeeds and destination is some(named) { @has_copied_to(old self, named, result) }
   claim if succeeds and result is not :freed { @was_visited(old self, regions) }
   claim if succeeds and result is :freed { Cells.at never called and Crossings.at never called }
 
@@ -96,6 +100,8 @@ pub inline fn RegionHeap.close_together(
     } else {
       nothing_has_moved(old self, self)
     }
+
+    if destination is some(named) { copies_reach_the_destination(old self, self, named, outcome) }
   }
 
   outcome
@@ -125,17 +131,24 @@ spec fn RegionHeap.is_closed_as_asked(
 // This searches down from the regions, as closing them will. Climbing from the destination would
 // take a step for each of its ancestors.
 fn Core.destination_slot_of(self, destination: Region, regions: [Region]) -> Slot fails Problem {
-  proved require @is_sound() and every region in regions { region.slot != root_slot }
+  proved require @is_sound()
+    and every region in regions { region.slot != root_slot and @is_live(region) }
+  claim succeeds == (@is_live(destination) and @can_copy_to(destination.slot, regions))
+  claim if succeeds { result == destination.slot }
 
   slot = @open_slot_of(destination)
-  if @group_of(regions).has(slot) { fail :destination_closing(destination) }
+  group = @group_of(regions)
+  proof group_is_what_is_covered(self, group, regions)
+  if group.has(slot) { fail :destination_closing(destination) }
   slot
 }
 
 fn Core.close(edit self, regions: [Region], budget: Size, destination: Slot?) -> Outcome {
   proved require @is_sound()
     and every region in regions { region.slot != root_slot and @is_live(region) }
+  proved require if destination is some(slot) { @can_copy_to(slot, regions) }
   claim @is_sound() and @keeps_objects_of(old self) and @has_closed(old self, regions)
+  claim if destination is some(slot) { @has_copied_to(slot, result) }
   claim (result is :waiting(_))
     == any region in regions { @graph.state_of(region.slot) == :waiting }
   claim match result {
@@ -165,7 +178,10 @@ fn Core.copy_or_refuse(edit self, regions: [Region], budget: Size, destination: 
     region.slot != root_slot and @graph.state_of(region.slot) != :open
   }
 
+  proved require if destination is some(slot) { @graph.state_of(slot) == :open }
+
   claim result is not :freed
+  claim if destination is some(slot) { @has_copied_to(slot, result) }
   claim if result is :waiting(refusal) {
     identical(self, old self) and @is_in_the_way(refusal.visit) and refusal.fits(budget)
   }
@@ -186,7 +202,7 @@ fn Core.copy_or_refuse(edit self, regions: [Region], budget: Size, destination: 
     any plan: CopyPlan {
       (old self).is_covered(plan.group, regions)
         and (old self).is_plan(plan)
-        and (old self).is_least_plan(plan)
+        and (old self).is_least_plan(plan, destination)
         and @moves.from == plan.reached.list
         and plan.sends_home(@moves.to)
     }
@@ -219,11 +235,12 @@ fn Core.copy_or_refuse(edit self, regions: [Region], budget: Size, destination: 
 inline fn Core.wait_for(edit self, regions: [Region]) {
   proved require @is_sound() and every region in regions { region.slot != root_slot }
   claim @is_sound() and @has_only_closed_since(old self) and @has_closed(old self, regions)
+  claim @has_spared_the_rest(old self, regions)
   claim never uses Cells.at
 
   for done, region in regions {
     invariant @is_consistent() and @is_whole() and @has_only_closed_since(old self)
-    invariant @has_closed(old self, regions[..done])
+    invariant @has_closed(old self, regions[..done]) and @has_spared_the_rest(old self, regions)
 
     @start_waiting(region.slot)
   }
@@ -276,6 +293,7 @@ inline fn Core.start_waiting(edit self, top: Slot) {
   proved require @is_consistent() and @is_whole() and top != root_slot
   claim @is_consistent() and @is_whole() and @has_only_closed_since(old self)
   claim @graph.has_closed_since(old @graph, top) and @graph.state_of(top) != :open
+  claim @graph.has_only_closed_below(old @graph, top)
 
   @graph.start_waiting(top)
   for done, slot in @graph.changed {

@@ -15,11 +15,12 @@ type CopyPlan {
 fn Core.plan_copy(self, take group: Group, budget: Size, destination: Slot?) -> CopyPlan
     fails Refusal {
   proved require @is_sound() and @graph.is_family(group) and @graph.is_waiting(group)
+  proved require if destination is some(slot) { @graph.state_of(slot) == :open }
   claim if succeeds {
     @is_plan(result) and identical(result.group, group) and result.reached.list.size <= budget
   }
 
-  claim if succeeds { @is_least_plan(result) }
+  claim if succeeds { @is_least_plan(result, destination) }
   claim if fails refusal {
     @is_in_the_way(refusal.visit) and @is_fair(refusal, group, budget)
   }

@@ -22,6 +22,7 @@ pub fn Graph.is_settled(self) -> Bool { @loose.is_empty() }
 internal fn Graph.start_waiting(edit self, top: Slot) {
   proved require @is_sound() and top != root_slot
   claim @is_sound() and @has_closed_since(old self, top) and @state_of(top) != :open
+  claim @has_only_closed_below(old self, top)
 
   @changed.clear()
 
@@ -30,6 +31,7 @@ internal fn Graph.start_waiting(edit self, top: Slot) {
   var slot = top
   loop {
     invariant @is_sound_but_for_nesting() and @has_closed_since(old self, top)
+    invariant @has_only_closed_below(old self, top)
     invariant @is_to_close(slot, top) and (slot == top or @state_of(top) == :waiting)
     invariant are_distinct(@work) and not @work.has(slot) and not @work.has(top)
     invariant every next in @work { @is_to_close(next, top) }
@@ -605,4 +607,24 @@ pub spec fn Graph.has_closed_since(self, before: Graph, top: Slot) -> Bool {
         @state_of(slot) == before.state_of(slot)
       }
     }
+}
+
+// Each region that's nested in one of these is among them too.
+pub spec fn Graph.includes_children(self, slots: [u64]) -> Bool {
+  every slot: Slot {
+    if @state_of(slot) != :freed and slots.has(@parent_of(slot)) { slots.has(slot) }
+  }
+}
+
+pub spec fn Graph.has_only_closed_among(self, before: Graph, slots: [u64]) -> Bool {
+  every slot: Slot {
+    if before.state_of(slot) == :open and not slots.has(slot) { @state_of(slot) == :open }
+  }
+}
+
+// Each region that has stopped being open is `top`, or is nested in it at some depth.
+pub spec fn Graph.has_only_closed_below(self, before: Graph, top: Slot) -> Bool {
+  every slots: List<u64> {
+    if slots.has(top) and before.includes_children(slots) { @has_only_closed_among(before, slots) }
+  }
 }

@@ -11,6 +11,24 @@ spec fn RegionHeap.can_close(self, region: Region) -> Bool {
   region.slot != root_slot and @state_of(region) != :freed
 }
 
+// A destination has to be open, and to stay open when the named regions are closed.
+spec fn RegionHeap.can_copy_to(self, destination: Region?, named: [Region]) -> Bool {
+  region = destination else return true
+  @state_of(region) == :open and not @core.covers(named, region.slot)
+}
+
+// A request covers the regions that it names and those nested in them at any depth, which are the
+// regions that every cover has.
+spec fn Core.covers(self, named: [Region], slot: Slot) -> Bool {
+  every slots: List<u64> {
+    if @is_cover(slots, named) { slots.has(slot) }
+  }
+}
+
+spec fn Core.is_cover(self, slots: [u64], named: [Region]) -> Bool {
+  @graph.includes_children(slots) and every region in named { slots.has(region.slot) }
+}
+
 spec fn RegionHeap.state_of(self, region: Region) -> State {
   is_current =
     region.slot < @core.arenas.size and @core.arenas[region.slot].generation == region.generation
@@ -223,6 +241,34 @@ spec fn RegionHeap.is_copy_of(self, before: RegionHeap<T>, count: Int) -> Bool {
   }
 
   counted and apart and variables and objects
+}
+
+// The destination is still open, and its own objects have kept their Refs. Each object that was
+// copied is there too, and is listed after them.
+spec fn RegionHeap.has_copied_to(
+  self,
+  before: RegionHeap<T>,
+  destination: Region,
+  outcome: Outcome,
+) -> Bool {
+  kept = every own: Ref {
+    if own.region == destination and before.has(own) { @has(own) }
+  }
+
+  copies = every object: Ref {
+    if outcome is :copied(_)
+        and before.has(object)
+        and @core.moves.from.has(before.core.place(object)) {
+      @after_copy(before, object) is some(now)
+        and now.region == destination
+        and @has(now)
+        and every own: Ref {
+          if own.region == destination and before.has(own) { own.serial < now.serial }
+        }
+    }
+  }
+
+  @state_of(destination) == :open and kept and copies
 }
 
 // If a refusal blames a budget, it's the one that was given.

@@ -486,7 +486,9 @@ spec fn Core.is_copy_of(self, before: Core<T>) -> Bool {
     and are_apart(@moves.to)
     and (every from in @moves.from { before.contains(from) and not @contains(from) })
     and every to in @moves.to {
-      not before.contains(to) and before.graph.state_of(to.slot) != :freed
+      not before.contains(to)
+        and before.graph.state_of(to.slot) != :freed
+        and (@contains(to) or @graph.state_of(to.slot) == :freed)
     }
 
   variables = every number: u32 {
@@ -597,9 +599,50 @@ spec fn Core.is_covered(self, group: Group, regions: [Region]) -> Bool {
     }
 }
 
-// The plan copies nothing but what's reached, and each object to its nearest surviving ancestor.
-spec fn Core.is_least_plan(self, plan: CopyPlan) -> Bool {
-  @only_has_reached(plan.reached.list, plan.group) and @graph.are_homes(plan.group, plan.homes)
+proof fn group_is_what_is_covered<T: Owned>(core: Core<T>, group: Group, regions: [Region]) {
+  require core.is_covered(group, regions) and every region in regions { core.is_live(region) }
+  claim every slot: Slot { group.contains(slot) == core.covers(regions, slot) }
+
+  prove core.is_cover(group.members.keys, regions)
+  prove every slots: List<u64> {
+    if core.is_cover(slots, regions) {
+      every key in group.members.keys { slots.has(key) }
+    }
+  } by {
+    members_are_covered(core, group, regions, slots, group.members.keys.size)
+  }
+}
+
+// Each member is named, or comes after its parent.
+proof fn members_are_covered<T: Owned>(
+  core: Core<T>,
+  group: Group,
+  regions: [Region],
+  slots: [u64],
+  count: Int,
+) {
+  require core.is_covered(group, regions) and core.is_cover(slots, regions)
+  require 0 <= count <= group.members.keys.size
+  decreases count
+  claim every at in 0..count { slots.has(group.members.keys[at]) }
+
+  if count > 0 { members_are_covered(core, group, regions, slots, count - 1) }
+}
+
+// The plan copies nothing but what's reached, and each object to the destination, or else to its
+// nearest surviving ancestor.
+spec fn Core.is_least_plan(self, plan: CopyPlan, destination: Slot?) -> Bool {
+  @only_has_reached(plan.reached.list, plan.group)
+    and if destination is some(slot) {
+      plan.homes.size == plan.group.members.keys.size and every home in plan.homes { home == slot }
+    } else {
+      @graph.are_homes(plan.group, plan.homes)
+    }
+}
+
+spec fn Core.has_copied_to(self, destination: Slot, outcome: Outcome) -> Bool {
+  @graph.state_of(destination) == :open
+    and (outcome is not :copied(_) or every to in @moves.to { to.slot == destination })
 }
 
 spec fn CopyPlan.sends_home(self, copies: [Place]) -> Bool {

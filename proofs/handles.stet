@@ -149,6 +149,18 @@ proof fn handles_follow_the_copy<T: Owned>(before: RegionHeap<T>, after: RegionH
   }
 }
 
+proof fn copies_reach_the_destination<T: Owned>(
+  before: RegionHeap<T>,
+  after: RegionHeap<T>,
+  destination: Region,
+  outcome: Outcome,
+) {
+  require before.state_of(destination) == :open and after.core.keeps_objects_of(before.core)
+  require after.core.has_copied_to(destination.slot, outcome)
+  require if outcome is :copied(_) { after.core.is_copy_of(before.core) }
+  claim after.has_copied_to(before, destination, outcome)
+}
+
 proof fn unneeded_are_freed<T: Owned>(heap: RegionHeap<T>, regions: [Region]) {
   require not heap.is_needed(regions)
     and every region in regions { heap.state_of(region) == :waiting }

@@ -348,6 +348,10 @@ spec fn Core.can_allocate(self, region: Region, links: Int) -> Bool {
     and @arenas[region.slot].can_take(links, @region_limit)
 }
 
+spec fn Core.can_copy_to(self, destination: Slot, regions: [Region]) -> Bool {
+  @graph.state_of(destination) == :open and not @covers(regions, destination)
+}
+
 spec fn Core.has_allocated(
   self,
   before: Core<T>,
@@ -502,6 +506,13 @@ spec fn Core.has_closed(self, before: Core<T>, regions: [Region]) -> Bool {
       (any region in regions { region.slot == slot })
         or (before.graph.state_of(parent) == :open and @graph.state_of(parent) != :open)
     }
+  }
+}
+
+// Each open region that the request doesn't cover is still open.
+spec fn Core.has_spared_the_rest(self, before: Core<T>, regions: [Region]) -> Bool {
+  every slots: List<u64> {
+    if before.is_cover(slots, regions) { @graph.has_only_closed_among(before.graph, slots) }
   }
 }
 
