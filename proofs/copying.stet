@@ -603,7 +603,6 @@ proof fn group_is_what_is_covered<T: Owned>(core: Core<T>, group: Group, regions
   require core.is_covered(group, regions) and every region in regions { core.is_live(region) }
   claim every slot: Slot { group.contains(slot) == core.covers(regions, slot) }
 
-  prove core.is_cover(group.members.keys, regions)
   prove every slots: List<u64> {
     if core.is_cover(slots, regions) {
       every key in group.members.keys { slots.has(key) }
