@@ -42,12 +42,25 @@ closes several as one, so that links between them aren't visits. Each ends in on
 | Outcome | When | What happens |
 |-|-|-|
 | `:freed` | No variable or surviving region points in | The regions are freed. |
-| `:copied(n)` | The visitors reach `n` objects inside, and `n <= budget` | Those go to the parent, every variable and link follows them, and the regions are freed. |
+| `:copied(n)` | The visitors reach `n` objects inside, and `n <= budget` | Those go to the parent or the destination, every variable and link follows them, and the regions are freed. |
 | `:waiting(refusal)` | Otherwise | Nothing moves. Each region is freed as soon as no variable or open region leads to it, which for an unvisited child may be at once. |
 
 The budget is a number of objects, and is 0 if you leave it out. A waiting region can be read,
 changed and linked, but takes no new objects or children. Close it again to try another budget.
 Waiting regions that point only at one another are freed, even if they were closed one at a time.
+
+To send the copies somewhere other than the parent, give either call a `destination`:
+
+```stet
+outcome = heap.close(request, budget: 8, destination: cache)
+```
+
+It may be any open region that the request doesn't cover, the root included. Its own objects keep their
+Refs, and the copies are listed after them. If it has no room for them all, the request waits with
+`:parent_full(cache)`. It counts for that one call, so a waiting region doesn't remember it.
+
+Even if there's nothing to copy, a waiting or freed destination fails as allocating in it would. One
+that's among the regions to be closed, or is nested in one, fails with `:destination_closing`.
 
 **A `Ref` isn't counted.** It stops finding its object when the region is freed or compacted, or the
 object is copied out, and that includes a Ref that you store in a value. To keep an object, use a link
@@ -131,8 +144,10 @@ test/scale.stet, on one x86-64 core with Int values.
 
 Closing takes a step for each region that it covers, even a nested one that's already waiting, and for
 each region that those have links with. It drops the values if they own memory. If it's visited, it
-also goes over the visits and at most `budget` objects. Counting or listing the root's visits takes a
-step for each of the most regions that there have ever been.
+also goes over the visits and at most `budget` objects. With a destination, it goes over the covered
+regions and the borders into them once more, to check that it isn't one of them. Where the destination
+is doesn't matter. Counting or listing the root's visits takes a step for each of the most regions that
+there have ever been.
 
 Compacting goes over the region's visits, at most `budget` objects and their links, each region that it
 links to, and the borders of the waiting regions that it leads to. It drops the other values if they
@@ -171,10 +186,12 @@ of Text and of a unique record. For another type, your own `stet prove` proves w
 - **A copy keeps its shape.** Each variable and surviving link leads to the same object as before or to
   its one copy, which has the same value and links. The count in `:copied` is how many objects moved,
   and is never over the budget. After `:copied` or `:freed`, every region that you named is gone.
-- **A copy takes exactly what the visitors reach,** each object to its nearest ancestor outside the
-  request. A refusal names a visit from outside the request, and `:over_budget` means that the visitors
-  reach more than the budget. This is proved of `copy_or_refuse`, the step of a close that comes after
-  freeing what nothing leads to.
+- **A copy takes exactly what the visitors reach,** and with no destination, takes each object to its
+  nearest ancestor outside the request. A refusal names a visit from outside the request, and
+  `:over_budget` means that the visitors reach more than the budget. This is proved of `copy_or_refuse`,
+  the step of a close that comes after freeing what nothing leads to.
+- **With a destination, every copy ends up there.** The destination stays open, its own objects keep
+  their Refs, and the copies are listed after them.
 - **Compacting keeps exactly what's in use.** Some of the region's objects and some waiting regions are
   waste if no variable points at them, and no other object or child region leads to them. Compacting
   drops and frees all waste and nothing else, so compacting again at once drops no object and frees no
@@ -194,18 +211,21 @@ of Text and of a unique record. For another type, your own `stet prove` proves w
 - **Explanations name real links.** Each visit in a refusal, in `visits` or in `why_waiting` is a
   variable or a link that does point at that object.
 - **A call that changes the heap succeeds exactly when** its handles and link number are valid, and its
-  region is open, has room or isn't the root, as the call requires. If it fails, nothing changes.
+  region is open, has room or isn't the root, as the call requires. A close also needs any destination
+  to be open, and not among the regions that it covers. If a call fails, nothing changes.
 
 These are only tested:
 - That a close does copy what fits the budget. The proofs would let it say `:parent_full` when there's
-  room. That a parent isn't overfilled is checked as each object is copied.
+  room, or name the wrong region. That a parent or a destination isn't overfilled is checked as each
+  object is copied.
 - That `visits` lists all of a region's visits and no others, that visits are counted rightly, and
   that those of `why_waiting` join up into a chain.
 - Which `Problem` a call fails with, and how things print.
 - That every call returns. Indexes, sums and a few lookups are checked at run time, and panic if
   they're wrong.
 - Time and memory. test/scale.stet tries them at full size, test/memory.stet bounds what a heap holds,
-  and tests/searching.tests checks that compacting and the usual searches don't grow with the heap.
+  and tests/searching.tests checks that compacting, closing into a destination and the usual searches
+  don't grow with the heap.
 
 tests/agreement.tests compares the heap, after every step, with a plain one that scans all its links.
 tests/tangles.tests checks which regions survive in larger tangles of waiting ones.
