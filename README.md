@@ -176,9 +176,9 @@ of Text and of a unique record. For another type, your own `stet prove` proves w
 
 - **Nothing dangles.** No region is freed while a variable or a surviving region points into it, or a
   region that's nested in it survives. What `follow` and `target` return is always there.
-- **Nothing lingers.** After each call, any set of waiting regions has a variable or an outside link
-  pointing into it, or a child outside it. So they're freed as soon as no variable or open region
-  leads to them. An open region stays open until you close it or an ancestor.
+- **Nothing lingers.** Waiting regions are freed as soon as no variable or open region leads to them,
+  even if they point at one another. A child counts as leading to its parent. An open region stays open
+  until you close it or an ancestor.
 - **Other links and values stay put.** `link`, `unlink`, `hold`, `assign` and `release` set the one
   link or variable, and `allocate` adds an object with your value and that many empty links. Every
   other variable, and every other link and value that survives, is as it was. A close that frees or
@@ -186,28 +186,29 @@ of Text and of a unique record. For another type, your own `stet prove` proves w
 - **A copy keeps its shape.** Each variable and surviving link leads to the same object as before or to
   its one copy, which has the same value and links. The count in `:copied` is how many objects moved,
   and is never over the budget. After `:copied` or `:freed`, every region that you named is gone.
-- **A copy takes exactly what the visitors reach,** and with no destination, takes each object to its
-  nearest ancestor outside the request. A refusal names a visit from outside the request, and
-  `:over_budget` means that the visitors reach more than the budget. This is proved of `copy_or_refuse`,
-  the step of a close that comes after freeing what nothing leads to.
+- **A copy takes exactly what the visitors reach.** With no destination, each object goes to its region's
+  nearest ancestor that isn't being closed. A refusal names a visit from outside those regions, and
+  `:over_budget` means that the visitors reach more than the budget. This is proved of the step that
+  copies, `copy_or_refuse`. That a close hands it your request unchanged is only tested.
 - **With a destination, every copy ends up there.** The destination stays open, its own objects keep
   their Refs, and the copies are listed after them.
-- **Compacting keeps exactly what's in use.** Some of the region's objects and some waiting regions are
-  waste if no variable points at them, and no other object or child region leads to them. Compacting
-  drops and frees all waste and nothing else, so compacting again at once drops no object and frees no
-  region. The counts in the answer are right, and `object_count` is the size of `objects`.
+- **Compacting keeps exactly what's in use.** It drops the region's objects, and frees the waiting
+  regions, that nothing leads to but one another. All else stays, and compacting again at once drops no
+  object and frees no region. The counts in the answer are right, and `object_count` is the size of
+  `objects`.
 - **Compacting keeps the shape.** Kept objects are listed in the same order, under new Refs. Each
   variable and surviving link leads to the same object as before, with the same value and links. Open
-  regions stay open, and those that survive keep their handles, parents and, if they weren't the one
-  compacted, Refs.
+  regions stay open. Regions that survive keep their handles and parents, and the objects of other
+  regions keep their Refs.
 - **Compacting is refused exactly when more than the budget is in use,** and then nothing changes. The
   refusal gives the budget, and a variable or another surviving region's link to an object that's in use.
 - **Freeing reads no links.** Closing regions that nothing visits ends with `:freed`, and such a close
-  reads no link. Nor do `assign` and `release`, whatever they free. `link` and `unlink` make at most four
-  reads, for the link they change.
-- **Old handles find nothing.** Once a region, an object or a variable is gone, its handle stays dead,
-  and `open`, `allocate` and `hold` never return one that's dead or in use. So two handles from one
-  heap are equal exactly when they name the same thing.
+  reads no link. However much they free, `assign` and `release` read none, and `link` and `unlink` read
+  at most four.
+- **Old handles stay dead.** Once a region, an object or a variable is gone, `state` and `has` say so
+  for good, and `target`, `follow` and the calls that change the heap fail on its handle. `open`,
+  `allocate` and `hold` never return one that's dead or in use. So two handles from one heap are equal
+  exactly when they name the same thing.
 - **Explanations name real links.** Each visit in a refusal, in `visits` or in `why_waiting` is a
   variable or a link that does point at that object.
 - **A call that changes the heap succeeds exactly when** its handles and link number are valid, and its
@@ -215,9 +216,10 @@ of Text and of a unique record. For another type, your own `stet prove` proves w
   to be open, and not among the regions that it covers. If a call fails, nothing changes.
 
 These are only tested:
-- That a close does copy what fits the budget. The proofs would let it say `:parent_full` when there's
-  room, or name the wrong region. That a parent or a destination isn't overfilled is checked as each
-  object is copied.
+- That `get` returns none for an object that's gone, and never the value of one that took its place.
+- That a close does copy what fits the budget. The proofs don't rule out a `:parent_full` when there's
+  room, or one that names the wrong region. That a parent or a destination isn't overfilled is checked
+  as each object is copied.
 - That `visits` lists all of a region's visits and no others, that visits are counted rightly, and
   that those of `why_waiting` join up into a chain.
 - Which `Problem` a call fails with, and how things print.
