@@ -1,4 +1,4 @@
-import regions { Problem, RegionHeap, Visit }
+import regions { Problem, RegionHeap, Tally, Visit }
 
 test "a visit names its link, even among objects that have none" {
   var heap = RegionHeap<Text>.new()
@@ -47,4 +47,15 @@ test "each problem is put into words" {
     "region 2.1 can't hold more than 4294967295 objects or links",
     "the root can't be closed",
   ]
+}
+
+test "an old Ref says that compacting may have moved its object" {
+  var heap = RegionHeap<Text>.new()
+  object = heap.allocate(heap.open(heap.root()), "kept")
+  variable = heap.hold(object)
+  expect heap.compact(object.region, budget: 1) == :compacted(Tally { kept: 1, dropped: 0 })
+  expect heap.get(heap.target(variable)) == "kept"
+  expect heap.link_count(object) fails :object_gone(_)
+  expect "{Problem.object_gone(object)}"
+    == "object 0 of region 2 has been freed, copied out or moved by compacting"
 }
