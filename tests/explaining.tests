@@ -59,3 +59,35 @@ test "an old Ref says that compacting may have moved its object" {
   expect "{Problem.object_gone(object)}"
     == "object 0 of region 2 has been freed, copied out or moved by compacting"
 }
+
+// Each of the ways in which a Ref stops finding its object, and the words that have to own up to
+// it.
+table Fate      | words: Str {
+  freed_at_once | "freed"
+  freed_later   | "freed"
+  dropped       | "freed"
+  copied        | "copied out"
+  kept          | "moved by compacting"
+}
+
+test "the problem with an old Ref names what became of its object" {
+  var heap = RegionHeap<Text>.new()
+  fate = each(Fate.all)
+  object = heap.allocate(heap.open(heap.root()), "a")
+  variable = heap.hold(object)
+  if fate == :freed_later { expect heap.close(object.region) is :waiting(_) }
+  if fate is :freed_at_once | :freed_later | :dropped { heap.release(variable) }
+  match fate {
+    :freed_at_once => expect heap.close(object.region) == :freed
+    :freed_later => {}
+    :copied => expect heap.close(object.region, budget: 1) == :copied(1)
+    :dropped | :kept => expect heap.compact(object.region, budget: 1) is :compacted(_)
+  }
+
+  _ = heap.link_count(object) catch problem {
+    expect problem == :object_gone(object) and "{problem}".contains(fate.words)
+    return
+  }
+
+  panic("the old Ref still works")
+}
