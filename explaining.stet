@@ -126,7 +126,7 @@ pub Problem is Shown {
   fn text(self) -> Text {
     match self {
       :region_gone(region) => "{region} has been freed"
-      :object_gone(object) => "{object} has been freed or copied out"
+      :object_gone(object) => "{object} has been freed, copied out or moved by compacting"
       :variable_gone(variable) => "{variable} has been released"
       :no_such_link(object, link) => "{object} has no link {link}"
       :region_waiting(region) => "{region} is waiting to be freed, so nothing can be added to it"

@@ -40,7 +40,7 @@ test "each problem is put into words" {
 
   expect problems.map(problem => "{problem}") == [
     "region 2.1 has been freed",
-    "object 0 of the root has been freed or copied out",
+    "object 0 of the root has been freed, copied out or moved by compacting",
     "variable 0 has been released",
     "object 0 of the root has no link 7",
     "region 2.1 is waiting to be freed, so nothing can be added to it",
