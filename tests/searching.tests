@@ -165,6 +165,67 @@ test "a waiting region's visitors are released in any order in a few steps each"
   })
 }
 
+// Each of a request's regions is held, or is led to by one that was added before it, perhaps by way
+// of a waiting region that the request doesn't cover. Some have been closed already.
+test "a close goes over the regions that it covers, and not over the tables that they link to" (
+  seed: u32,
+) {
+  set_time_limit(120s)
+  expect_to_scale(size => {
+    var heap = Numbers.new(), rng = random.new(seed), links = List<(Ref, Ref)>()
+    tables = List.filled_by(2, _ => add_family(edit heap, size).0)
+    variables = tables.map(table => heap.hold(table))
+    request = add_request(edit heap, edit rng)
+    var early = tables.map(table => table.region)
+    for n, object in request {
+      if n == 0 or rng.below(6) == 0 {
+        _ = heap.hold(object)
+      } else if rng.below(4) == 0 {
+        between = heap.allocate(heap.open(heap.root()), 0, links: 1)
+        links.extend([(request[rng.below(n)], between), (between, object)])
+        early.push(between.region)
+      } else {
+        links.push((request[rng.below(n)], object))
+      }
+
+      links.push((object, request[rng.below(request.size)]))
+      if n > 0 and rng.below(4) == 0 { early.push(object.region) }
+    }
+
+    for table in tables { links.push((request[rng.below(request.size)], table)) }
+    link_in_any_order(edit heap, links, edit rng)
+    rng.shuffle(edit early)
+    for region in early { expect heap.close(region) is :waiting(_) }
+    for variable in variables { heap.release(variable) }
+
+    var regions = request.map(object => object.region)
+    rng.shuffle(edit regions)
+    steps_for_each(1, () => { expect heap.close_together(regions) is :waiting(_) })
+  })
+}
+
+// Returns an object in each of a few new regions, some of which are nested in others.
+fn add_request(edit heap: Numbers, edit rng: random.Rng) -> List<Ref> {
+  var request = List<Ref>()
+  for _ in 0..1 + rng.below(8) {
+    parent = request.get(rng.below(request.size + 1))?.region else heap.root()
+    request.push(heap.allocate(heap.open(parent), 0, links: 10))
+  }
+
+  rng.shuffle(edit request)
+  request
+}
+
+// Makes each link in the first of its object's links that's empty.
+fn link_in_any_order(edit heap: Numbers, take links: List<(Ref, Ref)>, edit rng: random.Rng) {
+  rng.shuffle(edit links)
+  for (from, to) in links {
+    var link = 0
+    while heap.follow(from, link) is not none { link += 1 }
+    heap.link(from, link, to)
+  }
+}
+
 // What a heap may have any number of, without slowing a region's compaction.
 type Clutter = dropped_objects | open_children | waiting_children | visitors_of_a_neighbor
 
