@@ -142,9 +142,11 @@ test/scale.stet, on one x86-64 core with Int values.
 | Keep an object, as one of a million that each link to the last | 80 ns |
 | Move the only variable along a million waiting regions that link both ways | 45 ns a step |
 
-Closing takes a step for each region that it covers, even a nested one that's already waiting, and for
-each region that those have links with. It drops the values if they own memory. If it's visited, it
-also goes over the visits and at most `budget` objects. With a destination, it goes over the covered
+A *border* is all the links from one region into another, or a region's place in its parent. Closing
+takes a step for each region that it covers, even a nested one that's already waiting, and for each border
+into or out of those, however large the regions on the other side are. It drops the values if they own
+memory. If it's visited, it also goes over the visits, and at most `budget` objects and their links.
+With a destination, it goes over the covered
 regions and the borders into them once more, to check that it isn't one of them. Where the destination
 is doesn't matter. Counting or listing the root's visits takes a step for each of the most regions that
 there have ever been.

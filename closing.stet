@@ -245,12 +245,23 @@ inline fn Core.wait_for(edit self, regions: [Region]) {
     @start_waiting(region.slot)
   }
 
+  // If just one is loose, it's either in the group or has an anchored visitor there.
+  if @graph.has_several_loose() { @keep_from_visitors(regions) }
   @free_unreachable()
+}
+
+fn Core.keep_from_visitors(edit self, regions: [Region]) {
+  proved require @is_consistent() and every region in regions { region.slot != root_slot }
+  claim @is_consistent()
+    and @graph.has_only_changed_keepers(old @graph)
+    and @same_pointees(old self)
+
+  @graph.keep_from_visitors(@group_of(regions))
 }
 
 // Returns those of some regions that are still there, and all that are nested in them.
 inline fn Core.group_of(self, regions: [Region]) -> Group {
-  proved require @is_sound() and every region in regions { region.slot != root_slot }
+  proved require @is_consistent() and every region in regions { region.slot != root_slot }
   claim @is_covered(result, regions)
   claim if regions.all(region => @graph.state_of(region.slot) != :open) {
     @graph.is_waiting(result)

@@ -17,6 +17,8 @@ const max_reach = 64
 
 pub fn Graph.is_settled(self) -> Bool { @loose.is_empty() }
 
+pub fn Graph.has_several_loose(self) -> Bool { @loose.size > 1 }
+
 // Makes a region and all that are nested in it wait, and lists those that were open in `changed`.
 // Call `settle` next.
 internal fn Graph.start_waiting(edit self, top: Slot) {
@@ -72,6 +74,73 @@ inline fn Graph.add_open_children_to_work(edit self, slot: Slot) {
     if @leads_to_parent(border) { @work.push(@borders[border].source) }
     upcoming = @by_target.after(@nodes[slot].from_open, border)
     spec position += 1
+  }
+}
+
+// A close makes regions loose both inside its group and just outside it, where one may have any
+// number of borders. Searching those in turn could go over them all, so this starts from the
+// group's visitors, and only goes over the group's own borders. Call `settle` next.
+internal fn Graph.keep_from_visitors(edit self, group: Group) {
+  proved require @is_sound()
+  claim @is_sound() and @has_only_changed_keepers(old self)
+
+  for member in group.members.keys {
+    invariant @is_ready_to_search(old self) and @work.is_empty()
+
+    @loosen_unless_safe(u32(member))
+  }
+
+  // These wait for a loose region outside the group, or one that keeps their visitor, to be saved.
+  var stalled = Map<Slot, List<Slot>>()
+  for member in group.members.keys {
+    invariant @is_ready_to_search(old self) and @work_is_safe()
+
+    slot = u32(member)
+    @add_to_work_if_safe(slot)
+    if @is_loose(slot) { @stall(slot, group, edit stalled) }
+  }
+
+  while @work.pop() is some(saved) {
+    invariant @is_ready_to_search(old self) and @work_is_safe()
+
+    if group.has(saved) { @adopt_targets(saved) }
+    for slot in stalled.swap_remove(saved) else continue {
+      invariant @is_ready_to_search(old self) and @work_is_safe()
+
+      if @is_loose(slot) { @add_to_work_if_safe(slot) }
+    }
+  }
+}
+
+inline fn Graph.loosen_unless_safe(edit self, slot: Slot) {
+  proved require @is_wired() and @loose_regions_are_listed()
+  claim @is_ready_to_search(old self)
+
+  border = @nodes[slot].keeper else return
+  if not @leads_back_to_anchor(slot) { _ = @stop_keeping(border) }
+}
+
+// A loose region counts as safe if it can find a keeper.
+inline fn Graph.add_to_work_if_safe(edit self, slot: Slot) {
+  proved require @is_wired() and @loose_regions_are_listed() and @work_is_safe()
+  claim @is_ready_to_search(old self) and @work_is_safe()
+
+  is_safe = if @is_loose(slot) { @find_keeper(slot) } else { @leads_back_to_anchor(slot) }
+  if is_safe { @work.push(slot) }
+}
+
+// Lists a region under the top keeper of each of its visitors from outside a group.
+inline fn Graph.stall(edit self, slot: Slot, group: Group, edit stalled: Map<Slot, List<Slot>>) {
+  proved require @is_wired()
+  claim @is_wired() and @same_keepers(old self)
+
+  var upcoming = @nodes[slot].from_waiting.first
+  while upcoming is some(border) {
+    invariant @is_wired() and @same_keepers(old self)
+
+    source = @borders[border].source
+    if not group.has(source) { stalled.get_or_insert(@top_keeper(source), []).push(slot) }
+    upcoming = @by_target.after(@nodes[slot].from_waiting, border)
   }
 }
 
@@ -277,7 +346,7 @@ fn Graph.reach_from_newest_anchor(edit self) {
   claim @is_wired() and @loose_regions_are_listed() and @same_but_keepers(old self)
 
   var at = @newest_anchor
-  if not @is_anchored(at) or @is_anchored(@top_keeper(at)) { return }
+  if not @is_anchored(at) or @leads_back_to_anchor(at) { return }
   var way_on = @way_up(at)
   @drop_keeper(at)
   for _ in 0..max_reach {
@@ -286,7 +355,7 @@ fn Graph.reach_from_newest_anchor(edit self) {
 
     border = way_on else return
     at = @borders[border].target
-    if @nodes[at].state == :open or @is_anchored(@top_keeper(at)) { return }
+    if @nodes[at].state == :open or @leads_back_to_anchor(at) { return }
     way_on = @way_up(at)
     @drop_keeper(at)
     if @is_loose(at) { @keep_by(border) }
@@ -330,7 +399,7 @@ fn Graph.find_keeper(edit self, slot: Slot) -> Bool {
       }
     }
 
-    if @is_anchored(@top_keeper(@borders[border].source)) {
+    if @leads_back_to_anchor(@borders[border].source) {
       @resume_search_at(border)
       @keep_by(border)
       return true
@@ -361,6 +430,13 @@ inline fn Graph.top_keeper(edit self, slot: Slot) -> Slot {
 
   above = @borders[@nodes[slot].keeper else return slot].source
   if @nodes[above].keeper is none { above } else { @keepers.root_of(slot) }
+}
+
+inline fn Graph.leads_back_to_anchor(edit self, slot: Slot) -> Bool {
+  proved require @is_wired()
+  claim @is_wired() and @same_keepers(old self) and result == @is_safe(slot)
+
+  @is_anchored(@top_keeper(slot))
 }
 
 inline fn Graph.anchored_visitor(self, slot: Slot) -> BorderId? {
@@ -627,4 +703,9 @@ pub spec fn Graph.has_only_closed_below(self, before: Graph, top: Slot) -> Bool 
   every slots: List<u64> {
     if slots.has(top) and before.includes_children(slots) { @has_only_closed_among(before, slots) }
   }
+}
+
+// Only the choice of keepers has changed, which no other module can see.
+pub spec fn Graph.has_only_changed_keepers(self, before: Graph) -> Bool {
+  @same_regions(before) and @same_links(before) and @holds == before.holds
 }

@@ -19,6 +19,15 @@ spec fn Graph.same_keepers(self, before: Graph) -> Bool {
     and @work == before.work
 }
 
+// Only keepers have changed, and any region that's without one is waiting its turn.
+spec fn Graph.is_ready_to_search(self, before: Graph) -> Bool {
+  @is_wired() and @loose_regions_are_listed() and @same_but_keepers(before)
+}
+
+spec fn Graph.work_is_safe(self) -> Bool {
+  every slot in @work { @is_safe(slot) }
+}
+
 // No region has come loose, stopped being safe, or been given to a loose one to keep.
 spec fn Graph.has_only_saved_since(self, before: Graph) -> Bool {
   @is_wired()
