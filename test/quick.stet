@@ -1,14 +1,19 @@
 // Checks, at full size, the jobs among waiting regions that have to be quick. That's under a second
 // for 30,000 calls, without the setup.
 
-import regions { Problem, Ref, RegionHeap }
+import random
+import regions { Problem, Ref, RegionHeap, Variable }
 
 type Numbers = RegionHeap<Int>
 
 const calls = 30_000
+const tree_size = 131_071
 
 fn main() {
   for is_nested in [true, false] { requests_that_link_to_a_table(is_nested) }
+  syntax_tree()
+  tree_with_linked_leaves()
+  tree_that_links_to_its_top()
 }
 
 fn ensure(holds: Bool, what: Str) {
@@ -70,4 +75,79 @@ fn requests_that_link_to_a_table(is_nested: Bool) {
   ensure(waiting_count(heap, distinct) == 100_003, "the table and the last request wait")
   heap.release(latest)
   ensure(distinct.all(object => heap.state(object.region) == :freed), "all are freed")
+}
+
+fn lone_objects(edit heap: Numbers, count: Size, links: Size) -> List<Ref> {
+  List.filled_by(count, n => heap.allocate(heap.open(heap.root()), n, links))
+}
+
+fn close_all(edit heap: Numbers, objects: [Ref]) {
+  ensure(heap.close_together(objects.map(object => object.region)) is :waiting(_), "they wait")
+}
+
+fn ensure_quick_jumps(name: Str, edit heap: Numbers, cursor: Variable, stops: [Ref]) {
+  var rng = random.new(1)
+  ensure_quick(name, edit heap, (edit trial) => trial.assign(cursor, stops[rng.below(stops.size)]))
+}
+
+fn ensure_last_to_keep(edit heap: Numbers, variable: Variable, objects: [Ref]) {
+  ensure(waiting_count(heap, objects) == objects.size, "none is freed yet")
+  heap.release(variable)
+  ensure(objects.all(object => heap.state(object.region) == :freed), "all are freed")
+}
+
+// Each node links to its parent, its first child and its next sibling.
+fn syntax_tree() {
+  var heap = Numbers.new()
+  nodes = lone_objects(edit heap, tree_size, links: 3)
+  for i in 1..nodes.size {
+    parent = nodes[(i - 1) / 2]
+    heap.link(nodes[i], 0, parent)
+    if i % 2 == 1 { heap.link(parent, 1, nodes[i]) } else { heap.link(nodes[i - 1], 2, nodes[i]) }
+  }
+
+  cursor = heap.hold(nodes[0])
+  close_all(edit heap, nodes)
+  ensure_quick_jumps("jump about a syntax tree", edit heap, cursor, nodes)
+
+  heap.assign(cursor, nodes[1])
+  heap.unlink(nodes[1], 0)
+  ensure(waiting_count(heap, nodes) == tree_size, "the sibling still leads to the top")
+  heap.unlink(nodes[1], 2)
+  left = nodes.filter(node => heap.has(node))
+  ensure(left.size == 65_535, "just the first child's half is left")
+  ensure_last_to_keep(edit heap, cursor, left)
+}
+
+// Links 0 and 1 of each node lead to its children, and the others are empty.
+fn add_binary_tree(edit heap: Numbers, links: Size) -> List<Ref> {
+  nodes = lone_objects(edit heap, tree_size, links)
+  for i in 1..nodes.size { heap.link(nodes[(i - 1) / 2], (i - 1) % 2, nodes[i]) }
+  nodes
+}
+
+fn tree_with_linked_leaves() {
+  var heap = Numbers.new()
+  nodes = add_binary_tree(edit heap, links: 5)
+  for i in 1..nodes.size { heap.link(nodes[i], 2, nodes[(i - 1) / 2]) }
+  leaves = nodes[tree_size / 2..]
+  for i in 1..leaves.size {
+    heap.link(leaves[i], 3, leaves[i - 1])
+    heap.link(leaves[i - 1], 4, leaves[i])
+  }
+
+  cursor = heap.hold(nodes[0])
+  close_all(edit heap, nodes)
+  ensure_quick_jumps("jump about a tree's linked leaves", edit heap, cursor, leaves)
+  ensure_last_to_keep(edit heap, cursor, nodes)
+}
+
+fn tree_that_links_to_its_top() {
+  var heap = Numbers.new()
+  nodes = add_binary_tree(edit heap, links: 3)
+  for node in nodes { heap.link(node, 2, nodes[0]) }
+  cursor = heap.hold(nodes[0])
+  close_all(edit heap, nodes)
+  ensure_quick_jumps("jump about a tree that links to its top", edit heap, cursor, nodes)
+  ensure_last_to_keep(edit heap, cursor, nodes)
 }
