@@ -45,6 +45,30 @@ test "the only variable moves among a waiting region's children in a few steps" 
 // The ways that a program can move its only hold from one object to another.
 type Move = assign | hold_and_release | relink
 
+// If the move is `relink`, the variable stays on the holder, whose link is what moves.
+type Cursor { move: Move, holder: Ref, variable: Variable }
+
+fn Cursor.new(edit heap: Numbers, move: Move, start: Ref) -> Cursor {
+  holder = heap.allocate(heap.root(), 0, links: 1)
+  if move == :relink { heap.link(holder, 0, start) }
+  Cursor { move, holder, variable: heap.hold(if move == :relink { holder } else { start }) }
+}
+
+fn Cursor.move_to(edit self, edit heap: Numbers, next: Ref) {
+  match @move {
+    :assign => heap.assign(@variable, next)
+    :hold_and_release => heap.release(replace(edit @variable, heap.hold(next)))
+    :relink => heap.link(@holder, 0, next)
+  }
+}
+
+// Returns the steps that each jump takes.
+fn Cursor.jump_among(edit self, edit heap: Numbers, stops: [Ref], edit rng: random.Rng) -> Int {
+  steps_for_each(50, () => {
+    for _ in 0..50 { @move_to(edit heap, stops[rng.below(stops.size)]) }
+  })
+}
+
 // How a region in a tree leads back to the one above it.
 type WayUp = nested | linked | either
 
@@ -87,23 +111,78 @@ fn add_tree(
 
 // Closes some objects' regions, and returns the steps that it takes to move a hold among them.
 fn jump_around(edit heap: Numbers, objects: [Ref], move: Move, edit rng: random.Rng) -> Int {
-  holder = heap.allocate(heap.root(), 0, links: 1)
-  var cursor = heap.hold(if move == :relink { holder } else { objects[0] })
-  if move == :relink { heap.link(holder, 0, objects[0]) }
+  var cursor = Cursor.new(edit heap, move, objects[0])
   expect heap.close_together(objects.map(object => object.region)) is :waiting(_)
-  steps = steps_for_each(50, () => {
-    for _ in 0..50 {
-      next = objects[rng.below(objects.size)]
-      match move {
-        :assign => heap.assign(cursor, next)
-        :hold_and_release => heap.release(replace(edit cursor, heap.hold(next)))
-        :relink => heap.link(holder, 0, next)
-      }
-    }
-  })
-
+  steps = cursor.jump_among(edit heap, objects, edit rng)
   expect objects.all(object => heap.has(object))
   steps
+}
+
+// How a tree's regions are led to from above, how they lead back, and what other links they have.
+type Down = to_each_child | along_siblings
+type Back = to_parent | to_top | from_last_child | from_leaves_to_top
+type Across = nowhere | along_levels | at_random
+
+// Returns the links of a balanced tree, by the numbers of its nodes. Each leads to every other.
+fn draw_tree(size: Size, seed: u32) -> List<(Int, Int)> {
+  var rng = random.new(seed), links = List<(Int, Int)>()
+  (width, down) = (2 + rng.below(2), Down.all[rng.below(Down.all.size)])
+  (back, across) = (Back.all[rng.below(Back.all.size)], Across.all[rng.below(Across.all.size)])
+  for n in 1..size {
+    (parent, is_first) = ((n - 1) / width, (n - 1) % width == 0)
+    links.push((if down == :to_each_child or is_first { parent } else { n - 1 }, n))
+    is_last = n % width == 0 or n == size - 1
+    match back {
+      :to_parent => links.push((n, parent))
+      :to_top => links.push((n, 0))
+      :from_last_child => links.push((n, if is_last { parent } else { n + 1 }))
+      :from_leaves_to_top => if n * width + 1 >= size { links.push((n, 0)) }
+    }
+
+    match across {
+      :nowhere => {}
+      :along_levels => links.extend([(n, n - 1), (n - 1, n)])
+      :at_random => links.push((n, rng.below(size)))
+    }
+  }
+
+  links
+}
+
+// Links some objects and closes their regions, in any order. Any that's closed first is held until
+// the links have been made.
+fn link_and_close(edit heap: Numbers, objects: [Ref], links: [(Int, Int)], edit rng: random.Rng) {
+  var regions = objects.map(object => object.region)
+  arrange(edit regions, Order.all[rng.below(Order.all.size)], edit rng)
+  early = if rng.below(3) == 0 { regions.split_off(rng.below(regions.size)) } else { [] }
+  variables = early.map(region => heap.hold(heap.objects(region)[0]))
+  for region in early { expect heap.close(region) is :waiting(_) }
+  link_in_any_order(edit heap, links.map(((from, to)) => (objects[from], objects[to])), edit rng)
+  for variable in variables { heap.release(variable) }
+  if rng.below(2) == 0 {
+    _ = heap.close_together(regions)
+  } else {
+    for region in regions { _ = heap.close(region) }
+  }
+}
+
+fn lone_objects(edit heap: Numbers, count: Size) -> List<Ref> {
+  List.filled_by(count, n => heap.allocate(heap.open(heap.root()), n, links: 8))
+}
+
+// The first jumps may be slow, while the heap finds its way about.
+test "the only hold comes to jump about any balanced tree in a few steps" (seed: u32, move: Move) {
+  set_time_limit(120s)
+  expect_to_scale(size => {
+    var heap = Numbers.new(), rng = random.new(seed)
+    nodes = lone_objects(edit heap, size)
+    var cursor = Cursor.new(edit heap, move, nodes[rng.below(size)])
+    link_and_close(edit heap, nodes, draw_tree(size, seed), edit rng)
+    for _ in 0..3 { _ = cursor.jump_among(edit heap, nodes, edit rng) }
+    steps = cursor.jump_among(edit heap, nodes, edit rng)
+    expect nodes.all(node => heap.state(node.region) == :waiting)
+    steps
+  })
 }
 
 test "the variables in a waiting region's children are released in a few steps each" {
