@@ -158,12 +158,28 @@ takes a step for each of the most regions that there have ever been. Until it re
 tens of bytes for each visit and each kept object or link. Keeping 20 million objects that link at
 random takes 1.5 µs each.
 
-Taking away the link or variable that kept a waiting region starts a search for another
-(keepers.stet). That's usually a few steps, as when the only variable moves to a neighbor in a list or
-anywhere in a balanced tree. At worst it covers the borders of all waiting regions, as when that
-variable jumps far along a list, or about a tangle of cycles. To avoid that, leave a second variable
-on one of them until you're done.
+### Searches
+Taking away the link or variable that kept a waiting region starts a search for another (keepers.stet).
+A close can start one too, if it frees a region, or if one that it covers is only reached by way of other
+waiting regions that the covered ones lead to.
 
+**At worst, a search covers the borders of all waiting regions,** and does so again for each doubling of
+their number. In a list of 100,000, a far jump of the only variable takes about 3 ms. These are quick,
+in whatever order you made the links, variables and closes:
+- **Moving the only variable to a neighbor** in a list that links both ways takes a few steps.
+- **Moving the only variable about a balanced tree** takes about 5 µs among 131,071 regions, whichever
+  links lead down, back and across. In general, if the regions all lead to one another in at most 1,000
+  borders, a move takes at most twice as many steps as the two that are farthest apart have between them.
+  The same goes for pointing the only link from an open region at another of them.
+
+The heap has to learn its way about such regions, which it does after a long search (surveys.stet). So
+some moves are slow at first, and again after you change the links among them or add regions. Each time,
+that adds up to a few tens of passes over the borders of the waiting regions that lead there, or of those
+that it last learned if they had more. For 131,071 regions it's about a tenth of a second.
+
+To avoid a slow search, leave a second variable on one of them until you're done.
+
+### Whole jobs
 bench/ has three whole jobs. Build it with `stet build bench/main.stet -o tmp/bench`.
 
 | `tmp/bench` | Job | Time | Memory |

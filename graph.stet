@@ -1,8 +1,9 @@
 // How regions nest, and which links cross between them. This module can't see objects or the links
 // inside a region, so nothing that it does takes longer when there are more of them.
 
-part dependents, groups, holds, keepers, proofs/graph, proofs/groups, proofs/keepers
+part dependents, groups, holds, keepers, surveys, proofs/graph, proofs/groups, proofs/keepers
 
+import random
 import ./crossings { BorderId, Crossing, Crossings, Spot }
 import ./forest { Forest }
 import ./numbering { Numbering }
@@ -57,6 +58,9 @@ pub type Graph {
   keepers: Forest = Forest.new(),
   // The region that last gained an anchor while it had a keeper. This is only a hint.
   newest_anchor: Slot = root_slot,
+  // How many borders the latest search for keepers has gone over.
+  search_steps: Size = 0,
+  surveys: Surveys = Surveys {},
   // The waiting regions that have come loose since the last `settle`.
   loose: List<Slot> = [],
   // The regions whose state was changed by the last `start_waiting` or `settle`.

@@ -11,7 +11,7 @@ part of graph
 // How many of a loose region's visitors are checked for an anchor before the forest is asked.
 const glance_size = 4
 
-// How far a search goes from the newest anchor. That's across any balanced tree, and yet it costs
+// How far a search climbs from the newest anchor. That's up any balanced tree, and yet it costs
 // little where the anchor is far down a list, and a loose region has a keeper close at hand.
 const max_reach = 64
 
@@ -172,8 +172,10 @@ internal fn Graph.settle(edit self) {
   proved require @is_sound()
   claim @is_sound() and @is_settled() and @has_freed_changed_since(old self)
 
+  @search_steps = 0
   @reach_from_newest_anchor()
   @find_keepers()
+  if @region_to_survey() is some(slot) { @survey(slot) }
   @changed.clear()
   while @loose.pop() is some(slot) {
     invariant @is_wired()
@@ -339,21 +341,34 @@ inline fn Graph.keep_by_anchored(edit self, border: BorderId) {
 }
 
 // When a program moves its only hold, the new anchor is kept by way of a region that's now loose. A
-// search from there would go through all that's on either side of the way, so this goes back up
+// search from there would go through all that's on either side of the way, so this goes back
 // from the anchor first. Each region that it saves brings along all those that it keeps.
 fn Graph.reach_from_newest_anchor(edit self) {
   proved require @is_wired() and @loose_regions_are_listed()
-  claim @is_wired() and @loose_regions_are_listed() and @same_but_keepers(old self)
+  claim @is_ready_to_search(old self)
 
-  var at = @newest_anchor
-  if not @is_anchored(at) or @leads_back_to_anchor(at) { return }
-  var way_on = @way_up(at)
+  anchor = @newest_anchor
+  if not @is_anchored(anchor) { return }
+  top = @top_keeper(anchor)
+  if @is_anchored(top) { return }
+  route = @route(anchor, top) else return @climb_from(anchor)
+  @search_steps += route.size
+  @keep_along(route)
+}
+
+// With no route to follow, this guesses that each keeper has a border that leads back.
+inline fn Graph.climb_from(edit self, anchor: Slot) {
+  proved require @is_wired() and @loose_regions_are_listed() and @has_anchor(anchor)
+  claim @is_ready_to_search(old self)
+
+  var at = anchor, way_on = @way_up(at)
   @drop_keeper(at)
   for _ in 0..max_reach {
-    invariant @is_wired() and @loose_regions_are_listed() and @same_but_keepers(old self)
+    invariant @is_ready_to_search(old self)
     invariant if way_on is some(id) { @border(id) is some(next) and @is_safe(next.source) }
 
     border = way_on else return
+    @search_steps += 1
     at = @borders[border].target
     if @nodes[at].state == :open or @leads_back_to_anchor(at) { return }
     way_on = @way_up(at)
@@ -399,6 +414,7 @@ fn Graph.find_keeper(edit self, slot: Slot) -> Bool {
       }
     }
 
+    @search_steps += 1
     if @leads_back_to_anchor(@borders[border].source) {
       @resume_search_at(border)
       @keep_by(border)
@@ -567,6 +583,7 @@ fn Graph.let_go(edit self, slot: Slot) -> Bool {
       if @is_safe(other) { (old self).is_safe(other) }
     }
 
+    @search_steps += 1
     if @stop_keeping(border) { any_is_anchored = true }
     upcoming = @next_outgoing(slot, border)
     spec position += 1

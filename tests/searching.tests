@@ -63,9 +63,15 @@ fn Cursor.move_to(edit self, edit heap: Numbers, next: Ref) {
 }
 
 // Returns the steps that each jump takes.
-fn Cursor.jump_among(edit self, edit heap: Numbers, stops: [Ref], edit rng: random.Rng) -> Int {
-  steps_for_each(50, () => {
-    for _ in 0..50 { @move_to(edit heap, stops[rng.below(stops.size)]) }
+fn Cursor.jump(
+  edit self,
+  edit heap: Numbers,
+  stops: [Ref],
+  times: Size,
+  edit rng: random.Rng,
+) -> Int {
+  steps_for_each(times, () => {
+    for _ in 0..times { @move_to(edit heap, stops[rng.below(stops.size)]) }
   })
 }
 
@@ -113,7 +119,7 @@ fn add_tree(
 fn jump_around(edit heap: Numbers, objects: [Ref], move: Move, edit rng: random.Rng) -> Int {
   var cursor = Cursor.new(edit heap, move, objects[0])
   expect heap.close_together(objects.map(object => object.region)) is :waiting(_)
-  steps = cursor.jump_among(edit heap, objects, edit rng)
+  steps = cursor.jump(edit heap, objects, 50, edit rng)
   expect objects.all(object => heap.has(object))
   steps
 }
@@ -170,16 +176,15 @@ fn lone_objects(edit heap: Numbers, count: Size) -> List<Ref> {
   List.filled_by(count, n => heap.allocate(heap.open(heap.root()), n, links: 8))
 }
 
-// The first jumps may be slow, while the heap finds its way about.
+// Some jumps may be slow until the heap knows its way about, so this takes the average of many.
 test "the only hold comes to jump about any balanced tree in a few steps" (seed: u32, move: Move) {
   set_time_limit(120s)
   expect_to_scale(size => {
     var heap = Numbers.new(), rng = random.new(seed)
-    nodes = lone_objects(edit heap, size)
-    var cursor = Cursor.new(edit heap, move, nodes[rng.below(size)])
-    link_and_close(edit heap, nodes, draw_tree(size, seed), edit rng)
-    for _ in 0..3 { _ = cursor.jump_among(edit heap, nodes, edit rng) }
-    steps = cursor.jump_among(edit heap, nodes, edit rng)
+    nodes = lone_objects(edit heap, 2 * size)
+    var cursor = Cursor.new(edit heap, move, nodes[rng.below(nodes.size)])
+    link_and_close(edit heap, nodes, draw_tree(nodes.size, seed), edit rng)
+    steps = cursor.jump(edit heap, nodes, 4 * nodes.size, edit rng)
     expect nodes.all(node => heap.state(node.region) == :waiting)
     steps
   })

@@ -1,0 +1,181 @@
+// Keeps a search for keepers from being slow again and again.
+//
+// When a program moves its only hold, the quickest mend is to follow links from the new anchor back
+// to the old one, but nothing says which way that is. So after a long search, a survey puts up
+// signposts in the regions that all lead to one another there. They show a shortest way to one of
+// them, the hub, and a shortest way from it.
+//
+// Links come and go without a look at the signposts, so those are only hints, and are checked as
+// they're read. Nothing here decides whether a region is freed.
+
+part of graph
+
+// A search of up to this many steps isn't worth avoiding.
+const cheap_search = 64
+
+// For each step of a survey, searches take this many before there's another.
+const survey_interval = 16
+
+// How far signposts are followed from each end of a route.
+const max_leg = 1000
+
+// The borders by which a region is left on the way to its hub, and entered on the way from it.
+type Signpost { to_hub: BorderId? = none, from_hub: BorderId? = none }
+
+type Surveys {
+  // This is empty until the first survey, and then has the regions that there were at the last.
+  signposts: List<Signpost> = [],
+  // The steps that all searches have taken beyond what's cheap.
+  excess: Size = 0,
+  next_at: Size = 0,
+}
+
+// The waiting regions that lead to a hub, from the hub outward.
+type Catchment { regions: Numbering, to_hub: List<BorderId?> }
+
+// Counts the search that has just ended. If it's time for a survey, this returns one of the regions
+// that it saved. That's drawn by lot, so that no kind of search can take every survey.
+fn Graph.region_to_survey(edit self) -> Slot? {
+  if @search_steps <= cheap_search { return none }
+  if @loose.all(slot => @is_loose(slot)) { return none }
+  @surveys.excess += @search_steps - cheap_search
+  if @surveys.excess < @surveys.next_at { return none }
+  saved = @loose.filter(slot => not @is_loose(slot))
+  saved[random.new(@surveys.excess).below(saved.size)]
+}
+
+// If this would take more steps than all searches have, it's put off until those have doubled.
+fn Graph.survey(edit self, slot: Slot) {
+  proved require @is_wired()
+  claim @is_wired() and @same_keepers(old self)
+
+  var steps: Size = 0
+  hub = @top_keeper(slot)
+  catchment = @catchment(hub, edit steps) else {
+    @surveys.next_at = 2 * @surveys.excess
+    return
+  }
+
+  @put_up_signposts(catchment, edit steps)
+  @surveys.next_at = @surveys.excess + survey_interval * steps
+}
+
+fn Graph.catchment(self, hub: Slot, edit steps: Size) -> Catchment? {
+  var found = Catchment { regions: Numbering.new(), to_hub: [none] }, next = 0
+  found.regions.add(hub)
+  while next < found.regions.size() {
+    for border in @by_target.items(@nodes[found.regions.keys[next]].from_waiting) {
+      steps += 1
+      if steps > @surveys.excess { return none }
+      if found.regions.add(@borders[border].source) == found.to_hub.size {
+        found.to_hub.push(border)
+      }
+    }
+
+    next += 1
+  }
+
+  found
+}
+
+// Goes out from the hub, to each region in its catchment that it leads to.
+fn Graph.put_up_signposts(edit self, catchment: Catchment, edit steps: Size) {
+  hub = u32(catchment.regions.keys[0])
+  @surveys.signposts.grow_to(@nodes.size, Signpost {})
+  @surveys.signposts[hub] = Signpost {}
+  var reached: List<Slot> = [hub], next = 0
+  var is_reached = List.filled_by(catchment.regions.size(), number => number == 0)
+  while next < reached.size {
+    for border in @by_source.items(@nodes[reached[next]].outgoing) {
+      steps += 1
+      target = @borders[border].target
+      number = catchment.regions.find(target) else continue
+      if replace(edit is_reached[number], true) { continue }
+      @surveys.signposts[target] = Signpost { to_hub: catchment.to_hub[number], from_hub: border }
+      reached.push(target)
+    }
+
+    next += 1
+  }
+}
+
+// Returns the borders that lead from one waiting region to another. It follows signposts toward the
+// hub from the first, and backward from the second, until the two ways meet.
+fn Graph.route(self, from: Slot, to: Slot) -> List<BorderId>? {
+  if @surveys.signposts.is_empty() { return none }
+  var ahead = Numbering.new(), behind = Numbering.new(), front = from, back = to
+  for _ in 0..=max_leg {
+    known = ahead.size() + behind.size()
+    (steps_ahead, steps_behind) = (ahead.add(front), behind.add(back))
+    if behind.find(front) is some(steps) {
+      return @join_legs(ahead.keys[..steps_ahead], behind.keys[..steps])
+    }
+
+    if ahead.find(back) is some(steps) {
+      return @join_legs(ahead.keys[..steps], behind.keys[..steps_behind])
+    }
+
+    if ahead.size() + behind.size() == known { break }
+    if @to_hub(front) is some(border) { front = @borders[border].target }
+    if @from_hub(back) is some(border) { back = @borders[border].source }
+  }
+
+  none
+}
+
+fn Graph.join_legs(self, ahead: [u64], behind: [u64]) -> List<BorderId> {
+  var route = List<BorderId>()
+  route.reserve_exact(ahead.size + behind.size)
+  for slot in ahead {
+    route.push(@to_hub(u32(slot)) else panic("it was just followed"))
+  }
+
+  for slot in reverse behind {
+    route.push(@from_hub(u32(slot)) else panic("it was just followed"))
+  }
+
+  route
+}
+
+inline fn Graph.to_hub(self, slot: Slot) -> BorderId? {
+  border = try @surveys.signposts.get(slot)?.to_hub
+  if @borders[border].source == slot and @could_keep(border) { border } else { none }
+}
+
+inline fn Graph.from_hub(self, slot: Slot) -> BorderId? {
+  border = try @surveys.signposts.get(slot)?.from_hub
+  if @borders[border].target == slot and @could_keep(border) { border } else { none }
+}
+
+// Says that a border is in use, and is between two waiting regions.
+inline fn Graph.could_keep(self, border: BorderId) -> Bool {
+  Border { source, target } = @borders[border]
+  (@crossings.count(border) > 0 or @leads_to_parent(border))
+    and @nodes[source].state == :waiting
+    and @nodes[target].state == :waiting
+}
+
+// Makes each border the keeper of its target, which brings along all those that it keeps. Each
+// starts where an earlier one ended, or else at the first one's source, which is left with no
+// keeper. Going backward, every source is a top keeper when it's used, so no cycle can be made.
+fn Graph.keep_along(edit self, route: [BorderId]) {
+  proved require @is_wired() and @loose_regions_are_listed()
+  claim @is_ready_to_search(old self)
+
+  for border in reverse route {
+    invariant @is_ready_to_search(old self)
+
+    if @could_keep(border) { @keep_from_top(border) }
+  }
+}
+
+inline fn Graph.keep_from_top(edit self, border: BorderId) {
+  proved require @is_wired() and @loose_regions_are_listed() and @could_keep(border)
+  claim @is_ready_to_search(old self)
+
+  Border { source, target } = @borders[border]
+  if @nodes[source].keeper is some(keeper) { _ = @stop_keeping(keeper) }
+  @drop_keeper(target)
+  @nodes[target].keeper = border
+  @keepers.attach(target, source)
+}
