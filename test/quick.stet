@@ -14,6 +14,7 @@ fn main() {
   syntax_tree()
   tree_with_linked_leaves()
   tree_that_links_to_its_top()
+  for stay in Stay.all { history(stay) }
 }
 
 fn ensure(holds: Bool, what: Str) {
@@ -150,4 +151,31 @@ fn tree_that_links_to_its_top() {
   close_all(edit heap, nodes)
   ensure_quick_jumps("jump about a tree that links to its top", edit heap, cursor, nodes)
   ensure_last_to_keep(edit heap, cursor, nodes)
+}
+
+// What stays on one end of a history, while a cursor jumps about the other half.
+type Stay = variable_on_oldest | link_to_oldest | variable_on_newest
+
+fn history(stay: Stay) {
+  var heap = Numbers.new()
+  entries = lone_objects(edit heap, 100_000, links: 2)
+  for i in 1..entries.size {
+    heap.link(entries[i], 0, entries[i - 1])
+    heap.link(entries[i - 1], 1, entries[i])
+  }
+
+  (oldest, newest) = (entries[0], entries[entries.size - 1])
+  holder = heap.allocate(heap.root(), 0, links: 1)
+  cursor = heap.hold(if stay == :variable_on_newest { oldest } else { newest })
+  var second: Variable? = if stay == :variable_on_newest { heap.hold(newest) } else { none }
+  close_all(edit heap, entries)
+  if stay == :variable_on_oldest { second = heap.hold(oldest) }
+  if stay == :link_to_oldest { heap.link(holder, 0, oldest) }
+
+  stops = if stay == :variable_on_newest { entries[..50_000] } else { entries[50_000..] }
+  ensure_quick_jumps("jump about a history, with a {stay}", edit heap, cursor, stops)
+  heap.release(cursor)
+  ensure(waiting_count(heap, entries) == entries.size, "the cursor wasn't needed")
+  if second is some(variable) { heap.release(variable) } else { heap.unlink(holder, 0) }
+  ensure(entries.all(entry => heap.state(entry.region) == :freed), "all are freed")
 }
