@@ -190,6 +190,63 @@ test "the only hold comes to jump about any balanced tree in a few steps" (seed:
   })
 }
 
+type Shape = list | list_with_shortcuts | chain_of_rings | tree
+
+// Returns the links among some numbered regions, of which the first leads to all the others.
+fn draw_shape(shape: Shape, size: Size, seed: u32) -> List<(Int, Int)> {
+  if shape == :tree { return draw_tree(size, seed) }
+  var rng = random.new(seed), links = List<(Int, Int)>()
+  for n in 1..size {
+    links.push((n - 1, n))
+    if shape != :chain_of_rings {
+      links.push((n, n - 1))
+    } else if n % 4 == 0 {
+      links.push((n, n - 4))
+    }
+
+    if shape == :list_with_shortcuts and n % 10 == 0 { links.push((n, rng.below(size))) }
+  }
+
+  links
+}
+
+// When the hold that stays put is made.
+type Timing = first | before_closing | after_closing | after_jumping
+
+// The hold is on the first region, or on a waiting one that links to it. A jump may take as long as
+// a short search, which is about a hundred times as long as one among open regions.
+test "beside a hold that stays put, cursors come to jump anywhere in a few steps" (
+  seed: u32,
+  shape: Shape,
+  timing: Timing,
+  stay: Move,
+  moves: [Move; 3],
+) {
+  set_time_limit(120s)
+  var heap = Numbers.new(), rng = random.new(seed)
+  (size, count, is_outside) = (3000, 1 + rng.below(moves.size), rng.below(2) == 0)
+  nodes = lone_objects(edit heap, size + 1)
+  (stops, held) = (nodes[rng.below(size / 2)..size], nodes[if is_outside { size } else { 0 }])
+  if timing == :first { _ = Cursor.new(edit heap, stay, held) }
+  var cursors = moves[..count].map(move => Cursor.new(edit heap, move, nodes[size - 1]))
+  among_open = cursors[0].jump(edit heap, stops, 50, edit rng)
+
+  // If the cursors don't lead to its region, the hold has to be there by the time that that closes.
+  is_early = timing == :before_closing or is_outside or shape == :chain_of_rings
+  if timing != :first and is_early { _ = Cursor.new(edit heap, stay, held) }
+  link_and_close(edit heap, nodes, draw_shape(shape, size, seed) + [(size, 0)], edit rng)
+  if timing == :after_jumping {
+    for edit cursor in cursors { _ = cursor.jump(edit heap, stops, 10, edit rng) }
+  }
+
+  if timing != :first and not is_early { _ = Cursor.new(edit heap, stay, held) }
+  for _ in 0..size {
+    for edit cursor in cursors { _ = cursor.jump(edit heap, stops, 1, edit rng) }
+  }
+
+  expect cursors[0].jump(edit heap, stops, size, edit rng) < 100 * among_open
+}
+
 test "the variables in a waiting region's children are released in a few steps each" {
   set_time_limit(120s)
   expect_to_scale(size => {
