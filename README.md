@@ -171,13 +171,14 @@ in whatever order you made the links, variables and closes:
   links lead down, back and across. In general, if the regions all lead to one another in at most 1,000
   borders, a move takes at most twice as many steps as the two that are farthest apart have between them.
   The same goes for pointing the only link from an open region at another of them.
+- **Any jump in any tangle** takes a few steps, if a second variable, or a link from an open region, stays
+  put and leads to all of those regions. It doesn't matter where that is, or when you made it.
 
-The heap has to learn its way about such regions, which it does after a long search (surveys.stet). So
-some moves are slow at first, and again after you change the links among them or add regions. Each time,
-that adds up to a few tens of passes over the borders of the waiting regions that lead there, or of those
-that it last learned if they had more. For 131,071 regions it's about a tenth of a second.
-
-To avoid a slow search, leave a second variable on one of them until you're done.
+For the last two, the heap has to learn its way about, which it does after a long search (surveys.stet).
+So some moves are slow at first, and may be again after you add regions or change the links among them,
+or when an older variable that had stayed put moves. Each time, that adds up to a few tens of passes over
+the borders of the waiting regions that lead there, or of those that it last learned if they had more.
+For 100,000 regions it's a few tenths of a second at most.
 
 ### Whole jobs
 bench/ has three whole jobs. Build it with `stet build bench/main.stet -o tmp/bench`.

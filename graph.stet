@@ -346,8 +346,8 @@ inline fn Graph.join_target(edit self, id: BorderId) {
 
   Border { source, target } = @borders[id]
   if @nodes[source].state == :open {
-    @by_target.push(edit @nodes[target].from_open, id, proof_only(:from_open(target)))
     @note_anchor(target)
+    @by_target.push(edit @nodes[target].from_open, id, proof_only(:from_open(target)))
   } else {
     @by_target.push(edit @nodes[target].from_waiting, id, proof_only(:from_waiting(target)))
   }

@@ -18,8 +18,8 @@ internal fn Graph.hold(edit self, variable: u32, place: Place) {
   }
 
   @holds[variable] = place
-  @join(variable, place.slot)
   @note_anchor(place.slot)
+  @join(variable, place.slot)
   prove @is_wired()
 }
 
@@ -34,8 +34,8 @@ internal inline fn Graph.move_hold(edit self, variable: u32, place: Place) {
     return
   }
 
-  @change_rings(variable, left, place)
   @note_anchor(place.slot)
+  @change_rings(variable, left, place)
 
   // A cursor usually moves along a link that has another leading back.
   if not @is_loose(left) { return }

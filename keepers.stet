@@ -175,7 +175,11 @@ internal fn Graph.settle(edit self) {
   @search_steps = 0
   @reach_from_newest_anchor()
   @find_keepers()
-  if @region_to_survey() is some(slot) { @survey(slot) }
+  if @region_to_survey() is some(slot) {
+    @survey(slot)
+    @find_keepers()
+  }
+
   @changed.clear()
   while @loose.pop() is some(slot) {
     invariant @is_wired()
@@ -238,6 +242,7 @@ inline fn Graph.mark_waiting(edit self, slot: Slot) {
 
   @move_to_waiting_side(slot)
   @nodes[slot].state = :waiting
+  @surveys.note_first_anchor(slot)
   @note_if_loose(slot)
 }
 
@@ -279,8 +284,11 @@ inline fn Graph.note_if_loose(edit self, slot: Slot) {
   if @is_loose(slot) { @loose.push(slot) }
 }
 
+// Call this just before a region gains a variable, or a border from an open one.
 inline fn Graph.note_anchor(edit self, slot: Slot) {
-  if @nodes[slot].keeper is not none { @newest_anchor = slot }
+  if @nodes[slot].keeper is none { return }
+  @newest_anchor = slot
+  if not @is_anchored(slot) { @surveys.note_first_anchor(slot) }
 }
 
 // If a border is its target's keeper, the target has to do without. Returns true if it did, and has
@@ -352,7 +360,7 @@ fn Graph.reach_from_newest_anchor(edit self) {
   top = @top_keeper(anchor)
   if @is_anchored(top) { return }
   route = @route(anchor, top) else return @climb_from(anchor)
-  @search_steps += route.size
+  @search_steps += 2 * route.size  // Each border is found, and then made a keeper.
   @keep_along(route)
 }
 

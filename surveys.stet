@@ -5,6 +5,9 @@
 // signposts in the regions that all lead to one another there. They show a shortest way to one of
 // them, the hub, and a shortest way from it.
 //
+// Better still is an anchor that doesn't move at all. If several lead there, the survey has the one
+// that has lasted longest keep those regions, and the others can then come and go for nothing.
+//
 // Links come and go without a look at the signposts, so those are only hints, and are checked as
 // they're read. Nothing here decides whether a region is freed.
 
@@ -23,11 +26,18 @@ const max_leg = 1000
 type Signpost { to_hub: BorderId? = none, from_hub: BorderId? = none }
 
 type Surveys {
-  // This is empty until the first survey, and then has the regions that there were at the last.
+  count: Size = 0,
+  // These two are empty until the first survey, and then have the regions that there were at the
+  // last. A waiting region's `anchored_since` is what `count` was when it last had no anchor.
   signposts: List<Signpost> = [],
-  // The steps that all searches have taken beyond what's cheap.
-  excess: Size = 0,
+  anchored_since: List<Size> = [],
+  // The steps of all the searches that weren't cheap, and how many will call for the next survey.
+  searched: Size = 0,
   next_at: Size = 0,
+}
+
+inline fn Surveys.note_first_anchor(edit self, slot: Slot) {
+  if slot < @anchored_since.size { @anchored_since[slot] = @count }
 }
 
 // The waiting regions that lead to a hub, from the hub outward.
@@ -38,26 +48,34 @@ type Catchment { regions: Numbering, to_hub: List<BorderId?> }
 fn Graph.region_to_survey(edit self) -> Slot? {
   if @search_steps <= cheap_search { return none }
   if @loose.all(slot => @is_loose(slot)) { return none }
-  @surveys.excess += @search_steps - cheap_search
-  if @surveys.excess < @surveys.next_at { return none }
+  @surveys.searched += @search_steps
+  if @surveys.searched < @surveys.next_at { return none }
   saved = @loose.filter(slot => not @is_loose(slot))
-  saved[random.new(@surveys.excess).below(saved.size)]
+  saved[random.new(@surveys.searched).below(saved.size)]
 }
 
-// If this would take more steps than all searches have, it's put off until those have doubled.
+// If this would take more steps than all searches have, it's put off until those have doubled. It
+// may list regions as loose, though it leaves none so that wasn't before.
 fn Graph.survey(edit self, slot: Slot) {
-  proved require @is_wired()
-  claim @is_wired() and @same_keepers(old self)
+  proved require @is_wired() and @loose_regions_are_listed()
+  claim @is_ready_to_search(old self)
 
   var steps: Size = 0
   hub = @top_keeper(slot)
   catchment = @catchment(hub, edit steps) else {
-    @surveys.next_at = 2 * @surveys.excess
+    @surveys.next_at = 2 * @surveys.searched
     return
   }
 
-  @put_up_signposts(catchment, edit steps)
-  @surveys.next_at = @surveys.excess + survey_interval * steps
+  @surveys.signposts.grow_to(@nodes.size, Signpost {})
+  @surveys.anchored_since.grow_to(@nodes.size, @surveys.count)
+  @surveys.count += 1
+  from_hub = @put_up_signposts(catchment, edit steps)
+  @surveys.next_at = @surveys.searched + survey_interval * steps
+  if @steadiest_anchor(catchment) is some(anchor) {
+    @keep_along(from_hub)
+    @keep_along(@way_to_hub(catchment, anchor))
+  }
 }
 
 fn Graph.catchment(self, hub: Slot, edit steps: Size) -> Catchment? {
@@ -66,7 +84,7 @@ fn Graph.catchment(self, hub: Slot, edit steps: Size) -> Catchment? {
   while next < found.regions.size() {
     for border in @by_target.items(@nodes[found.regions.keys[next]].from_waiting) {
       steps += 1
-      if steps > @surveys.excess { return none }
+      if steps > @surveys.searched { return none }
       if found.regions.add(@borders[border].source) == found.to_hub.size {
         found.to_hub.push(border)
       }
@@ -78,24 +96,45 @@ fn Graph.catchment(self, hub: Slot, edit steps: Size) -> Catchment? {
   found
 }
 
-// Goes out from the hub, to each region in its catchment that it leads to.
-fn Graph.put_up_signposts(edit self, catchment: Catchment, edit steps: Size) {
+// Goes out from the hub, to each region in its catchment that it leads to. Returns the borders by
+// which it came to those, in order.
+fn Graph.put_up_signposts(edit self, catchment: Catchment, edit steps: Size) -> List<BorderId> {
   hub = u32(catchment.regions.keys[0])
-  @surveys.signposts.grow_to(@nodes.size, Signpost {})
   @surveys.signposts[hub] = Signpost {}
-  var reached: List<Slot> = [hub], next = 0
+  var crossed = List<BorderId>(), source = hub, next = 0
   var is_reached = List.filled_by(catchment.regions.size(), number => number == 0)
-  while next < reached.size {
-    for border in @by_source.items(@nodes[reached[next]].outgoing) {
+  loop {
+    for border in @by_source.items(@nodes[source].outgoing) {
       steps += 1
       target = @borders[border].target
       number = catchment.regions.find(target) else continue
       if replace(edit is_reached[number], true) { continue }
       @surveys.signposts[target] = Signpost { to_hub: catchment.to_hub[number], from_hub: border }
-      reached.push(target)
+      crossed.push(border)
     }
 
+    source = @borders[crossed.get(next) else return crossed].target
     next += 1
+  }
+}
+
+// Returns none if there's no choice. Ties are broken by a hash, since a program may well move its
+// variables in the order that it made them.
+fn Graph.steadiest_anchor(self, catchment: Catchment) -> Slot? {
+  anchors = catchment.regions.keys.map(key => u32(key)).filter(slot => @is_anchored(slot))
+  if anchors.size < 2 { return none }
+  try anchors.min_by(slot => {
+    (@surveys.anchored_since[slot], slot == @newest_anchor, slot *% 0x9e37_79b9)
+  })
+}
+
+fn Graph.way_to_hub(self, catchment: Catchment, from: Slot) -> List<BorderId> {
+  var way = List<BorderId>(), at = from
+  loop {
+    number = catchment.regions.find(at) else panic("the way stays in the catchment")
+    border = catchment.to_hub[number] else return way
+    way.push(border)
+    at = @borders[border].target
   }
 }
 
