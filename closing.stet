@@ -245,8 +245,7 @@ inline fn Core.wait_for(edit self, regions: [Region]) {
     @start_waiting(region.slot)
   }
 
-  // If just one is loose, it's either in the group or has an anchored visitor there.
-  if @graph.has_several_loose() { @keep_from_visitors(regions) }
+  if not @graph.has_little_to_settle(regions.size) { @keep_from_visitors(regions) }
   @free_unreachable()
 }
 

@@ -37,6 +37,8 @@ type Node {
   from_waiting: Ring = Ring {},
   variables: Ring = Ring {},
   variable_count: u32 = 0,
+  // What `closes` was when it started to wait.
+  closed_by: u32 = 0,
 }
 
 // One of a region's two lists of incoming borders.
@@ -58,6 +60,8 @@ pub type Graph {
   keepers: Forest = Forest.new(),
   // The region that last gained an anchor while it had a keeper. This is only a hint.
   newest_anchor: Slot = root_slot,
+  // Counts the calls of `start_waiting`. This is only a hint too, so it may wrap around.
+  closes: u32 = 0,
   // How many borders the latest search for keepers has gone over.
   search_steps: Size = 0,
   surveys: Surveys = Surveys {},

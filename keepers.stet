@@ -17,7 +17,16 @@ const max_reach = 64
 
 pub fn Graph.is_settled(self) -> Bool { @loose.is_empty() }
 
-pub fn Graph.has_several_loose(self) -> Bool { @loose.size > 1 }
+// Says that after a close, which called `start_waiting` this many times, `settle` will go over
+// little but the closed regions' own borders. If just one region is loose, it's one of those or has
+// an anchored visitor among them. And a region that has only just started to wait keeps no others.
+pub fn Graph.has_little_to_settle(self, calls: Size) -> Bool {
+  @loose.size <= 1 or @loose.all(slot => @was_just_closed(slot, calls))
+}
+
+inline fn Graph.was_just_closed(self, slot: Slot, calls: Size) -> Bool {
+  @closes -% @nodes[slot].closed_by < calls
+}
 
 // Makes a region and all that are nested in it wait, and lists those that were open in `changed`.
 // Call `settle` next.
@@ -27,6 +36,7 @@ internal fn Graph.start_waiting(edit self, top: Slot) {
   claim @has_only_closed_below(old self, top)
 
   @changed.clear()
+  @closes +%= 1
 
   // A region that's already waiting has no open children.
   if @nodes[top].state != :open { return }
@@ -241,7 +251,7 @@ inline fn Graph.mark_waiting(edit self, slot: Slot) {
   }
 
   @move_to_waiting_side(slot)
-  @nodes[slot].state = :waiting
+  (@nodes[slot].state, @nodes[slot].closed_by) = (:waiting, @closes)
   @surveys.note_first_anchor(slot)
   @note_if_loose(slot)
 }

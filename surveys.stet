@@ -34,6 +34,8 @@ type Surveys {
   // The steps of all the searches that weren't cheap, and how many will call for the next survey.
   searched: Size = 0,
   next_at: Size = 0,
+  // What the graph's `closes` was at the last search.
+  closes_seen: u32 = 0,
 }
 
 inline fn Surveys.note_first_anchor(edit self, slot: Slot) {
@@ -43,14 +45,16 @@ inline fn Surveys.note_first_anchor(edit self, slot: Slot) {
 // The waiting regions that lead to a hub, from the hub outward.
 type Catchment { regions: Numbering, to_hub: List<BorderId?> }
 
-// Counts the search that has just ended. If it's time for a survey, this returns one of the regions
-// that it saved. That's drawn by lot, so that no kind of search can take every survey.
-fn Graph.region_to_survey(edit self) -> Slot? {
+// Counts the search that has just ended, unless it only saved regions that were new to waiting,
+// since it won't be repeated then. If it's time for a survey, this returns one of the others that
+// it saved. That's drawn by lot, so that no kind of search can take every survey.
+inline fn Graph.region_to_survey(edit self) -> Slot? {
+  closes = @closes -% replace(edit @surveys.closes_seen, @closes)
   if @search_steps <= cheap_search { return none }
-  if @loose.all(slot => @is_loose(slot)) { return none }
+  saved = @loose.filter(slot => not @is_loose(slot) and not @was_just_closed(slot, closes))
+  if saved.is_empty() { return none }
   @surveys.searched += @search_steps
   if @surveys.searched < @surveys.next_at { return none }
-  saved = @loose.filter(slot => not @is_loose(slot))
   saved[random.new(@surveys.searched).below(saved.size)]
 }
 
