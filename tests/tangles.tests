@@ -46,7 +46,7 @@ fn Tangle.insert(edit self, from: Int, link: Int, other: Int) {
   expect @heap.close(@objects[added].region) is :waiting(_)
 }
 
-fn rewire(seed: u32) {
+fn rewire(seed: u32, size: Size, steps: Size) {
   var tangle = Tangle {}, rng = random.new(seed)
   first = tangle.add()
   tangle.variables = List.filled_by(1 + rng.below(2), _ => tangle.heap.hold(tangle.objects[first]))
@@ -54,9 +54,9 @@ fn rewire(seed: u32) {
   _ = tangle.heap.close(tangle.objects[first].region)
 
   var alive = tangle.survivors()
-  for _ in 0..300 {
+  for _ in 0..steps {
     (a, b) = (alive.key_at(rng.below(alive.size)), alive.key_at(rng.below(alive.size)))
-    if alive.size < 25 {
+    if alive.size < size {
       tangle.insert(a, rng.below(link_count), b)
     } else if rng.below(2) == 0 {
       tangle.link(a, rng.below(link_count), b)
@@ -73,5 +73,11 @@ fn rewire(seed: u32) {
 
 test "just the regions that a variable leads to survive in a large tangle" (seed: u32) {
   set_time_limit(120s)
-  rewire(seed)
+  rewire(seed, size: 25, steps: 300)
+}
+
+// Here the searches are long enough to call for surveys, whose signposts then go out of date.
+test "just those survive in a tangle that the heap has had to learn" (seed: u32) {
+  set_time_limit(120s)
+  rewire(seed, size: 120, steps: 700)
 }
