@@ -12,4 +12,4 @@ work=$(mktemp -d)
 trap 'rm -rf "$work"' EXIT
 stet build test/peak/main.stet -o "$work/peak" >/dev/null
 
-for spread in own next random; do "$work/peak" "$spread"; done
+for run in $(seq 0 42); do "$work/peak" "$run"; done

@@ -4,25 +4,43 @@ import io
 import random
 import regions { Ref, RegionHeap }
 
+type Numbers = RegionHeap<Int>
+
+// Where each region's links lead: to itself, to each of so many of the next in turn, or anywhere.
+type Spread = own | next(Size) | random
+
+// What's done once the links have been made. Each of the last three holds every object first.
+type Ending = nothing | jump | hold | copy_out | compact
+
+type Plan {
+  regions: Size,
+  objects: Size = 1,
+  links: Size,
+  spread: Spread,
+  ending: Ending = :nothing,
+}
+
+type Counts { regions: Size, objects: Size, links: Size, crossings: Size = 0 }
+
 // These are README.md's figures, in bytes. Change them together.
-const region_bytes = 300
-const object_bytes = 8
-const link_bytes = 4
-const crossing_bytes = 10
+fn Counts.bytes(self) -> Int { 300 * @regions + 8 * @objects + 4 * @links + 10 * @crossings }
 
-// Where each region's links lead.
-type Spread = own | next | random
-
-type Plan { regions: Size, links: Size, spread: Spread }
+// For these, the figures also mustn't come to more than twice the peak.
+const examples: List<Plan> = [
+  Plan { regions: 100_000, links: 100, spread: :own },
+  Plan { regions: 100_000, links: 100, spread: :next(1) },
+  Plan { regions: 100_000, links: 100, spread: :random },
+]
 
 fn main() {
-  [name] = Env.args() else panic("name a spread")
-  spread = Spread.from_name(name.utf8() else "") else panic("there's no such spread")
-  expected = build(Plan { regions: 100_000, links: 100, spread })
+  [argument] = Env.args() else panic("give the number of a run")
+  run = argument.to_int() else panic("that isn't a number")
+  plan = examples.get(run) else draw_plan(run)
+  expected = build(plan).bytes()
   peak = peak_bytes()
-  Console.print("{spread}: a peak of {peak / 1000} KB, and the figures give {expected / 1000} KB")
+  Console.print("run {run}: a peak of {peak / 1000} KB, and the figures give {expected / 1000} KB")
   if peak > expected { panic("the figures are too low") }
-  if 2 * peak < expected { panic("the figures are over twice the peak") }
+  if run < examples.size and 2 * peak < expected { panic("the figures are over twice the peak") }
 }
 
 fn peak_bytes() -> Int {
@@ -32,23 +50,81 @@ fn peak_bytes() -> Int {
   1024 * (line.words().get(1)?.to_int() else panic("the peak is a number"))
 }
 
-// Returns what the figures add up to.
-fn build(plan: Plan) -> Int {
-  var heap = RegionHeap<Int>.new(), rng = random.new(1)
-  objects = List.filled_by(plan.regions, n => heap.allocate(heap.open(heap.root()), n, plan.links))
-  var bytes = plan.regions * (region_bytes + object_bytes + plan.links * link_bytes)
-  for n, object in objects {
-    for link in 0..plan.links {
-      target = match plan.spread {
-        :own => n
-        :next => (n + 1) % plan.regions
-        :random => rng.below(plan.regions)
-      }
+// A heap has from half a million to a million links, and its lists are anywhere between doublings.
+fn draw_plan(seed: Int) -> Plan {
+  var rng = random.new(seed)
+  (objects, links) = (draw_size(edit rng, 6), draw_size(edit rng, 7))
+  spreads: [Spread; 4] = [
+    :own,
+    :next(draw_size(edit rng, 3)),
+    :next(draw_size(edit rng, 9)),
+    :random,
+  ]
+  Plan {
+    regions: (500_000 + rng.below(500_000)) / (objects * links),
+    objects,
+    links,
+    spread: spreads[rng.below(spreads.size)],
+    ending: Ending.all[seed % Ending.all.size],
+  }
+}
 
-      heap.link(object, link, objects[target])
-      if target != n { bytes += crossing_bytes }
-    }
+// Each power of two is as likely as the next.
+fn draw_size(edit rng: random.Rng, powers: Size) -> Size {
+  low = 1 << rng.below(powers)
+  low + rng.below(low)
+}
+
+fn build(plan: Plan) -> Counts {
+  var heap = Numbers.new(), rng = random.new(1)
+  firsts = List.filled_by(plan.regions, n => heap.allocate(heap.open(heap.root()), n, plan.links))
+  for _ in 1..plan.objects {
+    for first in firsts { _ = heap.allocate(first.region, 0, plan.links) }
   }
 
-  bytes
+  objects = plan.regions * plan.objects
+  var counts = Counts { regions: plan.regions, objects, links: objects * plan.links }
+  for n, first in firsts {
+    var borders = Map<Int, Int>()
+    for index, object in heap.objects(first.region) {
+      for link in 0..plan.links {
+        target = match plan.spread {
+          :own => n
+          :next(count) => (n + 1 + (index * plan.links + link) % count) % plan.regions
+          :random => rng.below(plan.regions)
+        }
+
+        heap.link(object, link, firsts[target])
+        if target != n { borders.increment(target) }
+      }
+    }
+
+    for _, links in borders { counts.crossings += links }
+  }
+
+  end(edit heap, firsts, plan.ending, edit rng)
+  counts
+}
+
+fn end(edit heap: Numbers, firsts: [Ref], ending: Ending, edit rng: random.Rng) {
+  if ending == :nothing { return }
+  regions = firsts.map(first => first.region)
+  if ending == :jump {
+    cursor = heap.hold(firsts[0])
+    _ = heap.close_together(regions)
+    for _ in 0..5 {
+      stop = firsts[rng.below(firsts.size)]
+      if heap.has(stop) { heap.assign(cursor, stop) }
+    }
+
+    return heap.release(cursor)
+  }
+
+  for region in regions {
+    for object in heap.objects(region) { _ = heap.hold(object) }
+  }
+
+  if ending == :hold { return }
+  _ = heap.close_together(regions, budget: 1 << 40)
+  if ending == :compact { _ = heap.compact(heap.root(), budget: 1 << 40) }
 }
