@@ -121,17 +121,50 @@ A misuse, such as a handle to something that's gone, fails with a `Problem` that
 sentence. A region holds up to 2^32 - 1 objects at a time, and as many links.
 
 ## What it costs
-A link takes 4 bytes, and about 10 more if it leads to another region that isn't the root. A region
-takes a few hundred. An object takes nothing beside its value and links if it's in its region's first
-or last run of objects with one link count, and otherwise 4 bytes. After mixed counts, a run may take
-4,096 objects to be noticed. Allocating and linking are quickest in the last run. These times are from
-test/scale.stet, on one x86-64 core with Int values.
+A *border* is all the links from one region into another that isn't the root. A region that's nested in
+such a region also has a border with it, even with no links.
+
+### Memory
+To find the most resident memory that a heap needs, add these up. They allow for lists that have just
+doubled, so a heap often takes only half to three quarters of the sum.
+
+| For each | Bytes |
+|-|-|
+| Region | 300 |
+| Object | 2¼ times the size of its value, so 18 for an Int, and whatever the value owns |
+| Link, even an empty one | 9 |
+| Border, with its first link | 140 more |
+| Eight further links in one border, or part of eight | 120 more |
+| Variable | 70 |
+| Region that's waiting or being closed | 200 more |
+| Object in a region whose objects differ in their numbers of links | 9 more |
+| Program | 2 million |
+
+Count the most of each that there have been at once, since the heap keeps its records for reuse. Only
+objects and links give their memory back. Count the newest region of over 4,096 objects as no smaller
+than the largest of the last four that closed, since it reserves that much. While a close copies or a
+region is compacted, count what moves twice, and add 100 bytes for each such object and each visit, and
+40 for each of their links.
+
+So what matters most is how many regions each one links to. Here 100,000 regions each have one Int with
+100 links, which comes to 124 MB before any borders.
+
+| The links lead to | Borders | Further eights | Sum | Measured peak |
+|-|-|-|-|-|
+| Their own region | 0 | 0 | 124 MB | 68 MB |
+| The next region | 100,000 | 1.3 million | 294 MB | 184 MB |
+| Regions at random | 10 million | 5,000 | 1,524 MB | 1,014 MB |
+
+### Time
+Allocating and linking are quickest in a region's last run of objects with one link count. After mixed
+counts, a run may take 4,096 objects to be noticed. These times are from test/scale.stet, on one x86-64
+core with Int values.
 
 | | |
 |-|-|
 | Allocate an object and link it | 4 ns, or up to 30 ns in memory that's new to the machine |
 | Follow a link | 4 ns |
-| Point a link at another region | 35 ns |
+| Point a link at another region | 35 ns, or up to 500 ns to add one border to millions |
 | Open a region, add 20 objects and close it | 90 ns |
 | Free a region of 10 million objects | 2 ms, to return the memory |
 | Refuse a budget of 10 in that region | 220 ns |
@@ -142,21 +175,19 @@ test/scale.stet, on one x86-64 core with Int values.
 | Keep an object, as one of a million that each link to the last | 80 ns |
 | Move the only variable along a million waiting regions that link both ways | 45 ns a step |
 
-A *border* is all the links from one region into another, or a region's place in its parent. Closing
-takes a step for each region that it covers, even a nested one that's already waiting, and for each border
-into or out of those, however large the regions on the other side are. It drops the values if they own
-memory. If it's visited, it also goes over the visits, and at most `budget` objects and their links.
-With a destination, it goes over the covered
-regions and the borders into them once more, to check that it isn't one of them. Where the destination
-is doesn't matter. Counting or listing the root's visits takes a step for each of the most regions that
-there have ever been.
+Closing takes a step for each region that it covers, even a nested one that's already waiting, and for
+each border into or out of those, however large the regions on the other side are. It drops the values if
+they own memory. If it's visited, it also goes over the visits, and at most `budget` objects and their
+links. With a destination, it goes over the covered regions and the borders into them once more, to check
+that it isn't one of them. Where the destination is doesn't matter. Counting a region's visits goes over
+the same regions and borders, and for the root, it takes a step for each of the most regions that there
+have ever been.
 
 Compacting goes over the region's visits, at most `budget` objects and their links, each region that it
 links to, and the borders of the waiting regions that it leads to. It drops the other values if they
 own memory. Compacting the root also reads the links of every other region, at about 1 ns each, and
-takes a step for each of the most regions that there have ever been. Until it returns, it needs a few
-tens of bytes for each visit and each kept object or link. Keeping 20 million objects that link at
-random takes 1.5 µs each.
+takes a step for each of the most regions that there have ever been. Keeping 20 million objects that link
+at random takes 1.5 µs each.
 
 ### Searches
 Taking away the link or variable that kept a waiting region starts a search for another (keepers.stet).
@@ -244,9 +275,9 @@ These are only tested:
 - Which `Problem` a call fails with, and how things print.
 - That every call returns. Indexes, sums and a few lookups are checked at run time, and panic if
   they're wrong.
-- Time and memory. test/scale.stet tries them at full size, test/memory.stet bounds what a heap holds,
-  and tests/searching.tests checks that compacting, closing into a destination and the usual searches
-  don't grow with the heap.
+- Time and memory. test/scale.stet and test/quick.stet try them at full size, test/memory.stet bounds
+  what a heap holds, and test/peak.sh checks the figures for its peak. tests/searching.tests checks that
+  closing, compacting and the searches that are called quick don't grow with the heap.
 
 tests/agreement.tests compares the heap, after every step, with a plain one that scans all its links.
 tests/tangles.tests checks which regions survive in larger tangles of waiting ones.

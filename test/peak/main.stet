@@ -20,10 +20,24 @@ type Plan {
   ending: Ending = :nothing,
 }
 
-type Counts { regions: Size, objects: Size, links: Size, crossings: Size = 0 }
+type Counts {
+  regions: Size,
+  objects: Size,
+  links: Size,
+  borders: Size = 0,
+  further_eights: Size = 0,
+  variables: Size = 0,
+  waiting: Size = 0,
+  is_all_moved: Bool = false,
+}
 
 // These are README.md's figures, in bytes. Change them together.
-fn Counts.bytes(self) -> Int { 300 * @regions + 8 * @objects + 4 * @links + 10 * @crossings }
+fn Counts.bytes(self) -> Int {
+  contents = 18 * @objects + 9 * @links
+  crossings = 140 * @borders + 120 * @further_eights
+  moving = if @is_all_moved { contents + 100 * (@objects + @variables) + 40 * @links } else { 0 }
+  300 * @regions + contents + crossings + 70 * @variables + 200 * @waiting + moving + 2_000_000
+}
 
 // For these, the figures also mustn't come to more than twice the peak.
 const examples: List<Plan> = [
@@ -99,10 +113,14 @@ fn build(plan: Plan) -> Counts {
       }
     }
 
-    for _, links in borders { counts.crossings += links }
+    counts.borders += borders.size
+    for _, links in borders { counts.further_eights += (links - 1).ceil_div(8) }
   }
 
   end(edit heap, firsts, plan.ending, edit rng)
+  if plan.ending is :hold | :copy_out | :compact { counts.variables = objects }
+  if plan.ending is :jump | :copy_out | :compact { counts.waiting = plan.regions }
+  counts.is_all_moved = plan.ending is :copy_out | :compact
   counts
 }
 
