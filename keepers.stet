@@ -182,14 +182,7 @@ internal fn Graph.settle(edit self) {
   proved require @is_sound()
   claim @is_sound() and @is_settled() and @has_freed_changed_since(old self)
 
-  @search_steps = 0
-  @reach_from_newest_anchor()
-  @find_keepers()
-  if @region_to_survey() is some(slot) {
-    @survey(slot)
-    @find_keepers()
-  }
-
+  @search()
   @changed.clear()
   while @loose.pop() is some(slot) {
     invariant @is_wired()
@@ -199,6 +192,21 @@ internal fn Graph.settle(edit self) {
     invariant @has_freed_changed_since(old self) and @only_loose_lead_to_doomed()
 
     if @is_loose(slot) { @remove_loose(slot) }
+  }
+}
+
+// Finds a keeper for each loose region that anything but loose ones leads to.
+fn Graph.search(edit self) {
+  proved require @is_wired() and @loose_regions_are_listed() and @work.is_empty()
+  claim @is_ready_to_search(old self) and @work.is_empty()
+  claim @loose_regions_keep_none() and every slot: Slot { @is_stranded_if_loose(slot) }
+
+  @search_steps = 0
+  @reach_from_newest_anchor()
+  @find_keepers()
+  if @region_to_survey() is some(slot) {
+    @survey(slot)
+    @find_keepers()
   }
 }
 
