@@ -192,6 +192,8 @@ inline fn Graph.from_hub(self, slot: Slot) -> BorderId? {
 
 // Says that a border is in use, and is between two waiting regions.
 inline fn Graph.could_keep(self, border: BorderId) -> Bool {
+  claim if result and @is_wired() { @joins_waiting_regions(border) }
+
   Border { source, target } = @borders[border]
   (@crossings.count(border) > 0 or @leads_to_parent(border))
     and @nodes[source].state == :waiting
@@ -213,7 +215,7 @@ fn Graph.keep_along(edit self, route: [BorderId]) {
 }
 
 inline fn Graph.keep_from_top(edit self, border: BorderId) {
-  proved require @is_wired() and @loose_regions_are_listed() and @could_keep(border)
+  proved require @is_wired() and @loose_regions_are_listed() and @joins_waiting_regions(border)
   claim @is_ready_to_search(old self)
 
   Border { source, target } = @borders[border]

@@ -24,6 +24,12 @@ spec fn Graph.is_ready_to_search(self, before: Graph) -> Bool {
   @is_wired() and @loose_regions_are_listed() and @same_but_keepers(before)
 }
 
+spec fn Graph.joins_waiting_regions(self, id: BorderId) -> Bool {
+  @border(id) is some(Border { source, target })
+    and @state_of(source) == :waiting
+    and @state_of(target) == :waiting
+}
+
 spec fn Graph.work_is_safe(self) -> Bool {
   every slot in @work { @is_safe(slot) }
 }
