@@ -9,6 +9,9 @@ pub fn use_heaps() {
   make_every_call(7, 8)
   make_every_call<Text>("seven", "eight")
   make_every_call(Ticket { number: 7, notes: [] }, Ticket { number: 8, notes: [] })
+  edit_in_place(7, (edit number) => number += 1)
+  edit_in_place<Text>("seven", (edit text) => text.add("!"))
+  edit_in_place(Ticket { number: 7, notes: [] }, (edit ticket) => ticket.notes.push("seen"))
 }
 
 fn make_every_call<T: Owned>(take value: T, take other: T) {
@@ -28,6 +31,28 @@ fn make_every_call<T: Owned>(take value: T, take other: T) {
 
   // This has the lemma proved for the same types.
   proof if heap.state(region) == :waiting { regions.waiting_regions_are_needed(heap, [region]) }
+  heap.release(variable)
+}
+
+// Whoever writes through `get` has to prove the heap's own claim, and a user has no way to help. So
+// this has to be proved as it stands, with no invariant or step.
+fn edit_in_place<T: Owned>(take value: T, change: fn(edit T)) {
+  var heap = RegionHeap<T>.new()
+  region = heap.open(heap.root())
+  variable = heap.hold(heap.allocate(region, value, links: 1))
+  for object in heap.objects(region) {
+    heap.link(object, 0, object)
+    for _ in 0..3 {
+      if edit heap.get(object) is some(stored) { change(edit stored) }
+    }
+  }
+
+  _ = heap.close(region, budget: 1)
+  _ = heap.compact(heap.root(), budget: 1)
+  for _ in 0..3 {
+    if edit heap.get(heap.target(variable)) is some(stored) { change(edit stored) }
+  }
+
   heap.release(variable)
 }
 
