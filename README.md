@@ -117,6 +117,14 @@ The answers of `close` and `compact`, visits and problems are compared part by p
 | `visit_count(region)`, `visits(region)` | Count or list the variables and outside links that point in. |
 | `why_waiting(region)` | Returns a chain of links to it from a variable or an open region. |
 
+You can edit a value in place anywhere, even in a program that has claims of its own to prove:
+
+```stet
+for n in 0..3 {
+  if edit heap.get(object) is some(page) { page.words.push(n) }
+}
+```
+
 A misuse, such as a handle to something that's gone, fails with a `Problem` that prints as a
 sentence. A region holds up to 2^32 - 1 objects at a time, and as many links.
 
@@ -287,4 +295,5 @@ has what holds inside, and why. Proving it all from nothing takes about eight mi
 
 test/importer.sh runs the tests in tests/ again from a separate program that has added the package. It
 also checks that the compiler stops that program from making up a handle or altering one, and that
-the program doesn't have to repeat the package's proofs.
+the program doesn't have to repeat the package's proofs. slow/editing.sh proves and releases two
+programs that have a claim and edit values in a loop. It takes minutes, so the gate doesn't run it.

@@ -142,6 +142,31 @@ spec fn spot_of(link: Link) -> Spot? {
   if link is :crossing(spot) { spot } else { none }
 }
 
+// Values may have been edited in place, and nothing else has changed.
+spec fn Core.same_but_values(self, before: Core<T>) -> Bool {
+  identical(self, Core { ..before, arenas: @arenas })
+    and @arenas.size == before.arenas.size
+    and every slot, each in @arenas {
+      was = before.arenas[slot]
+      each.values.size == was.values.size and identical(each, Arena { ..was, values: each.values })
+    }
+}
+
+// A program that writes through `get` has to prove that the heap is still sound, but it can't name
+// this lemma, or anything that it's about. The `about` line has the prover use it unasked.
+proof fn editing_values_is_sound<T: Owned>(before: Core<T>, after: Core<T>) {
+  about before.is_sound(), after.is_sound()
+
+  require before.is_sound() and after.same_but_values(before)
+
+  claim after.is_sound()
+
+  prove every slot: Slot { after.count_in(slot) == before.count_in(slot) }
+  prove every slot: Slot {
+    every cell: u32 { after.stored(slot, cell) == before.stored(slot, cell) }
+  }
+}
+
 // Only links and variables may have changed.
 spec fn Core.same_objects(self, before: Core<T>) -> Bool {
   @graph.same_regions(before.graph) and @same_arenas_but_cells(before)

@@ -43,7 +43,7 @@ $(cat)
 END
   stet prove --thorough
   stet release
-  out/importer
+  out/main
 }
 
 release <<END
