@@ -378,7 +378,7 @@ fn Graph.reach_from_newest_anchor(edit self) {
   top = @top_keeper(anchor)
   if @is_anchored(top) { return }
   route = @route(anchor, top) else return @climb_from(anchor)
-  @search_steps += 2 * route.size  // Each border is found, and then made a keeper.
+  @search_steps += route_step_weight * route.size
   @keep_along(route)
 }
 

@@ -19,6 +19,9 @@ const cheap_search = 64
 // For each step of a survey, searches take this many before there's another.
 const survey_interval = 16
 
+// Finding a border of a route and making it a keeper takes about as long as this many steps.
+const route_step_weight = 4
+
 // How far signposts are followed from each end of a route.
 const max_leg = 1000
 
