@@ -1,10 +1,7 @@
 # Notes
 
 ## Open questions
-- What should a close do if its destination is open, but is one of the regions to be closed or is nested
-  in one? The ticket doesn't say, and the copies would be in a region that the same call has to free.
-  For now it fails with a new problem, `:destination_closing`, even if there's nothing to copy, and
-  nothing changes. `:region_waiting` wouldn't be true, since the destination is still open afterward.
+None.
 
 ## Rules that must always hold
 1. A region is never freed while a variable or a surviving region points into it, or while a region
@@ -28,6 +25,11 @@
 12. Compacting never keeps more objects than my budget. If it can't, nothing changes.
 13. Every object that's copied by a close with a destination ends up in that destination.
 14. A close without a destination doesn't have to mention one, and is no slower because others can.
+15. What README.md says of time and memory is true, in whatever order I made my links, variables and
+    closes, and I can work out a heap's peak memory from it however my links are spread.
+16. A variable or an open region's link that stays put, and leads to some waiting regions, makes other
+    variables' jumps among them quick, wherever and whenever I made it.
+17. Editing a value in place never asks my own proof for a fact that I can't mention.
 
 ## Other rules
 - A budget counts objects, whatever their size.
@@ -61,6 +63,8 @@
 - A refusal to compact gives my budget, and a variable or a surviving region's link that points at an
   object that would be kept.
 - A region's limit on objects and links counts what it holds now.
+- An old Ref fails with one problem, and in the same words, whether its object was freed, copied out
+  or moved by compacting.
 - Cycles of waiting regions are freed promptly, even where a far jump of a variable makes that slow,
   and a close may go over the waiting regions that are nested in it.
 - The heap keeps its records of regions, variables and crossing links for reuse, along with the lists

@@ -117,13 +117,16 @@ The answers of `close` and `compact`, visits and problems are compared part by p
 | `visit_count(region)`, `visits(region)` | Count or list the variables and outside links that point in. |
 | `why_waiting(region)` | Returns a chain of links to it from a variable or an open region. |
 
-You can edit a value in place anywhere, even in a program that has claims of its own to prove:
+You can edit a value in place in a loop, even in a program that has claims of its own to prove:
 
 ```stet
 for n in 0..3 {
   if edit heap.get(object) is some(page) { page.words.push(n) }
 }
 ```
+
+Your proof then shows, with no help, that the heap is still sound. That takes longer in a function with
+many such loops, so if it's slow or gives up, move each edit into a function of its own.
 
 A misuse, such as a handle to something that's gone, fails with a `Problem` that prints as a
 sentence. A region holds up to 2^32 - 1 objects at a time, and as many links.
@@ -203,13 +206,14 @@ A close can start one too, if it frees a region, or if one that it covers is onl
 waiting regions that the covered ones lead to.
 
 **At worst, a search covers the borders of all waiting regions,** and does so again for each doubling of
-their number. In a list of 100,000, a far jump of the only variable takes about 3 ms. These are quick,
-in whatever order you made the links, variables and closes:
-- **Moving the only variable to a neighbor** in a list that links both ways takes a few steps.
-- **Moving the only variable about a balanced tree** takes about 5 µs among 131,071 regions, whichever
-  links lead down, back and across. In general, if the regions all lead to one another in at most 1,000
-  borders, a move takes at most twice as many steps as the two that are farthest apart have between them.
-  The same goes for pointing the only link from an open region at another of them.
+their number. In a list of 100,000, a far jump of the only variable takes a few milliseconds. These three
+are quick, in whatever order you made the links, variables and closes:
+- **Moving the only variable to a neighbor,** in a list that links both ways, takes a few steps.
+- **Moving the only variable about a balanced tree** takes a few steps for each border on the way back to
+  where it was, whichever links lead down, up and across. That's 5 to 10 µs in a binary tree of 131,071
+  regions. It holds for any regions that each lead to every other within 1,000 borders, though the way
+  that's taken may be twice as long as that between the two farthest apart. It also holds if what moves is
+  the only link from an open region.
 - **Any jump in any tangle** takes a few steps, if a second variable, or a link from an open region, stays
   put and leads to all of those regions. It doesn't matter where that is, or when you made it.
 
@@ -217,7 +221,10 @@ For the last two, the heap has to learn its way about, which it does after a lon
 So some moves are slow at first, and may be again after you add regions or change the links among them,
 or when an older variable that had stayed put moves. Each time, that adds up to a few tens of passes over
 the borders of the waiting regions that lead there, or of those that it last learned if they had more.
-For 100,000 regions it's a few tenths of a second at most.
+For 100,000 regions it's usually a tenth of a second, and can be half of one.
+
+Steps are averages, for closes too. One can grow with the logarithm of the number of waiting regions, and
+while searches go on, an occasional call takes two such passes to learn the way again.
 
 ### Whole jobs
 bench/ has three whole jobs. Build it with `stet build bench/main.stet -o tmp/bench`.
@@ -291,9 +298,9 @@ tests/agreement.tests compares the heap, after every step, with a plain one that
 tests/tangles.tests checks which regions survive in larger tangles of waiting ones.
 
 The claims are on the public calls and on `RegionHeap`, in the words that terms.stet defines. proofs/
-has what holds inside, and why. Proving it all from nothing takes about eight minutes on four cores.
+has what holds inside, and why. Proving it all from nothing takes about ten minutes on four cores.
 
 test/importer.sh runs the tests in tests/ again from a separate program that has added the package. It
 also checks that the compiler stops that program from making up a handle or altering one, and that
-the program doesn't have to repeat the package's proofs. slow/editing.sh proves and releases two
-programs that have a claim and edit values in a loop. It takes minutes, so the gate doesn't run it.
+the program doesn't have to repeat the package's proofs. slow/editing.sh proves and releases three
+programs that have a claim and edit values in place. It takes minutes, so the gate doesn't run it.

@@ -1,4 +1,6 @@
 # Reviews
+Each review describes the commit that it names. Bugs 1 to 4 have since been mended, and so has the
+blocked release. The other matters for the owner to decide are as they were.
 
 ## 2027-01-09, at 364b0fb
 I found two bugs, both of speed, and no wrong answer, lost object or panic. Times are from

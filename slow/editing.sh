@@ -27,6 +27,10 @@ fn add_page(edit heap: Pages, region: Region, title: Str) -> Ref {
   heap.allocate(region, Page { title }, links: 1)
 }
 
+pub fn add_word(edit heap: Pages, object: Ref, word: Int) {
+  if edit heap.get(object) is some(page) { page.words.push(word) }
+}
+
 fn ensure(holds: Bool) {
   if not holds { panic("that's the wrong answer") }
 }
@@ -65,4 +69,12 @@ release <<END
     if edit heap.get(heap.target(variable)) is some(page) { page.words.push(n) }
   }
 
+END
+
+# README.md suggests this for a function that's too long to prove.
+release <<END
+  variable = heap.hold(first)
+  for n in 0..3 { add_word(edit heap, first, n) }
+  ensure(heap.close(request, budget: 8, destination: cache) == :copied(1))
+  ensure(heap.compact(cache, budget: 8) == :compacted(Tally { kept: 1, dropped: 0 }))
 END
