@@ -94,17 +94,11 @@ internal fn Graph.keep_from_visitors(edit self, group: Group) {
   proved require @is_sound()
   claim @is_sound() and @has_only_changed_keepers(old self)
 
-  for member in group.members.keys {
-    invariant @is_ready_to_search(old self) and @work.is_empty()
-
-    @loosen_unless_safe(u32(member))
-  }
+  for member in group.members.keys { @loosen_unless_safe(u32(member)) }
 
   // These wait for a loose region outside the group, or one that keeps their visitor, to be saved.
   var stalled = Map<Slot, List<Slot>>()
   for member in group.members.keys {
-    invariant @is_ready_to_search(old self) and @work_is_safe()
-
     slot = u32(member)
     @add_to_work_if_safe(slot)
     if @is_loose(slot) { @stall(slot, group, edit stalled) }
@@ -115,8 +109,6 @@ internal fn Graph.keep_from_visitors(edit self, group: Group) {
 
     if group.has(saved) { @adopt_targets(saved) }
     for slot in stalled.swap_remove(saved) else continue {
-      invariant @is_ready_to_search(old self) and @work_is_safe()
-
       if @is_loose(slot) { @add_to_work_if_safe(slot) }
     }
   }
@@ -146,8 +138,6 @@ inline fn Graph.stall(edit self, slot: Slot, group: Group, edit stalled: Map<Slo
 
   var upcoming = @nodes[slot].from_waiting.first
   while upcoming is some(border) {
-    invariant @is_wired() and @same_keepers(old self)
-
     source = @borders[border].source
     if not group.has(source) { stalled.get_or_insert(@top_keeper(source), []).push(slot) }
     upcoming = @by_target.after(@nodes[slot].from_waiting, border)

@@ -211,8 +211,6 @@ fn Graph.keep_along(edit self, route: [BorderId]) {
   claim @is_ready_to_search(old self)
 
   for border in reverse route {
-    invariant @is_ready_to_search(old self)
-
     if @could_keep(border) { @keep_from_top(border) }
   }
 }
