@@ -96,7 +96,7 @@ internal fn Graph.keep_from_visitors(edit self, group: Group) {
 
   for member in group.members.keys { @loosen_unless_safe(u32(member)) }
 
-  // These wait for a loose region outside the group, or one that keeps their visitor, to be saved.
+  // Each loose region has a list of the members that would find a keeper if it were saved.
   var stalled = Map<Slot, List<Slot>>()
   for member in group.members.keys {
     slot = u32(member)

@@ -61,8 +61,8 @@ inline fn Graph.region_to_survey(edit self) -> Slot? {
   saved[random.new(@surveys.searched).below(saved.size)]
 }
 
-// If this would take more steps than all searches have, it's put off until those have doubled. It
-// may list regions as loose, though it leaves none so that wasn't before.
+// If this would take more steps than all searches have, it's put off until those have doubled.
+// Regions are listed as loose while they change keepers, so call `find_keepers` again afterward.
 fn Graph.survey(edit self, slot: Slot) {
   proved require @is_wired() and @loose_regions_are_listed()
   claim @is_ready_to_search(old self)
