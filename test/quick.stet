@@ -3,6 +3,7 @@
 
 import random
 import regions { Problem, Ref, RegionHeap, Variable }
+import runtime
 
 type Numbers = RegionHeap<Int>
 
@@ -21,17 +22,23 @@ fn ensure(holds: Bool, what: Str) {
   if not holds { panic("expected that {what}") }
 }
 
-// Other scripts run beside this one, which can spoil one measurement, but not three in a row.
+// Other scripts run beside this one, so it goes by its own use of the processor.
+fn time_used() -> Duration {
+  micros = runtime.read(:cpu_micros) else panic("a native program knows its CPU time")
+  Duration.from_ms(micros / 1000)
+}
+
+// A busy machine can still spoil one measurement, but not three in a row.
 fn ensure_quick(name: Str, edit heap: Numbers, call: fn(edit Numbers) fails Problem) {
   for _ in 0..3 {
     var trial = copy heap, done = 0
-    start = Clock.monotonic()
-    while done < calls and Clock.monotonic() - start < 1s {
-      call(edit trial)
-      done += 1
+    start = time_used()
+    while done < calls and time_used() - start < 1s {
+      for _ in 0..100 { call(edit trial) }
+      done += 100
     }
 
-    Console.print("{name}: {done} calls in {Clock.monotonic() - start}")
+    Console.print("{name}: {done} calls in {time_used() - start}")
     if done == calls {
       heap = trial
       return
