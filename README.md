@@ -45,9 +45,10 @@ closes several as one, so that links between them aren't visits. Each ends in on
 | `:copied(n)` | The visitors reach `n` objects inside, and `n <= budget` | Those go to the parent or the destination, every variable and link follows them, and the regions are freed. |
 | `:waiting(refusal)` | Otherwise | Nothing moves. Each region is freed as soon as no variable or open region leads to it, which for an unvisited child may be at once. |
 
-The budget is a number of objects, and is 0 if you leave it out. A waiting region can be read,
-changed and linked, but takes no new objects or children. Close it again to try another budget.
-Waiting regions that point only at one another are freed, even if they were closed one at a time.
+The budget is a number of objects, whatever their size, and is 0 if you leave it out. All the regions
+that a request covers share it. A waiting region can be read, changed and linked, but takes no new
+objects or children. Close it again to try another budget. Waiting regions that point only at one
+another are freed, even if they were closed one at a time.
 
 To send the copies somewhere other than the parent, give either call a `destination`:
 
@@ -152,10 +153,10 @@ doubled, so a heap often takes only half to three quarters of the sum.
 | Program | 2 million |
 
 Count the most of each that there have been at once, since the heap keeps its records for reuse. Only
-objects and links give their memory back. Count the newest region of over 4,096 objects as no smaller
-than the largest of the last four that closed, since it reserves that much. While a close copies or a
-region is compacted, count what moves twice, and add 100 bytes for each such object and each visit, and
-40 for each of their links.
+objects and links give their memory back, when their region is freed or compacting drops them. Count the
+newest region of over 4,096 objects as no smaller than the largest of the last four that closed, since it
+reserves that much. While a close copies or a region is compacted, count what moves twice, and add 100
+bytes for each such object and each visit, and 40 for each of their links.
 
 So what matters most is how many regions each one links to. Here 100,000 regions each have one Int with
 100 links, which comes to 124 MB before any borders.
