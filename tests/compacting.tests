@@ -74,6 +74,26 @@ test "a budget that's too small is refused, and changes nothing" {
   expect heap.state(region) == :open
 }
 
+test "kept objects print with numbers that their region hasn't used before" {
+  var heap = Names.new()
+  region = heap.open(heap.root())
+  objects = ["a", "b", "c", "d"].map(name => add(edit heap, region, name))
+  heap.link(objects[3], 0, objects[1])
+  heap.release(heap.hold(objects[0]))
+  variable = heap.hold(objects[3])
+  :refused(overrun) = heap.compact(region) else panic("it should be refused")
+  expect "{overrun}"
+    == "not compacted, since more than the budget of 0 objects is in use: "
+      + "variable 0.1 points at object 3 of region 2"
+
+  expect_compacted(edit heap, region, budget: 2, kept: 2, dropped: 2)
+  d = heap.target(variable)
+  expect names_in(heap, region) == ["b", "d"]
+  expect "{next(heap, d)}" == "object 4 of region 2" and "{d}" == "object 5 of region 2"
+  later = add(edit heap, region, "later")
+  expect "{later}" == "object 6 of region 2"
+}
+
 test "links from a nested region and from the root keep objects, and follow them" {
   var heap = Names.new()
   connection = heap.open(heap.root())

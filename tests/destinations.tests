@@ -1,4 +1,4 @@
-import regions { Problem, Ref, Region, RegionHeap, Variable, Visit }
+import regions { Problem, Ref, Region, RegionHeap, Tally, Variable, Visit }
 
 type Names = RegionHeap<Text>
 
@@ -58,6 +58,18 @@ test "a region that has to wait doesn't remember its destination" {
   expect heap.close(request, budget: 2, destination) == :copied(2)
   expect_result_in(heap, destination else connection, variable)
   expect heap.object_count(cache) == 0
+}
+
+test "an edit to a waiting region's value outlasts a copy and a compaction" {
+  var heap = Names.new()
+  (cache, request) = (heap.open(heap.root()), heap.open(heap.root()))
+  draft = add(edit heap, request, "draft")
+  variable = heap.hold(draft)
+  expect heap.close(request) is :waiting(_)
+  if edit heap.get(draft) is some(text) { text.add(" two") }
+  expect heap.close(request, budget: 1, destination: cache) == :copied(1)
+  expect heap.compact(cache, budget: 1) == :compacted(Tally { kept: 1, dropped: 0 })
+  expect heap.get(heap.target(variable)) == "draft two"
 }
 
 test "a link from the destination is a visit, and a copy's link to its old parent becomes one" {

@@ -23,6 +23,41 @@ test "a waiting region is traced back to the variable that keeps it" {
   ]
 }
 
+test "a chain of visits grows when the region that was keeping it is closed too" {
+  var heap = RegionHeap<Text>.new()
+  holder = heap.allocate(heap.root(), "holder", links: 1)
+  a = heap.allocate(heap.open(heap.root()), "a", links: 1)
+  b = heap.allocate(heap.open(heap.root()), "b")
+  heap.link(holder, 0, a)
+  heap.link(a, 0, b)
+  :waiting(refusal) = heap.close(b.region) else panic("it should wait")
+  expect "{refusal}"
+    == "waiting for 1 visit, since more than the budget of 0 objects is reached: "
+      + "link 0 of object 0 of region 2 points at object 0 of region 3"
+
+  expect heap.close(a.region) is :waiting(_)
+  expect heap.why_waiting(b.region).map(visit => "{visit}") == [
+    "link 0 of object 0 of the root points at object 0 of region 2",
+    "link 0 of object 0 of region 2 points at object 0 of region 3",
+  ]
+
+  heap.unlink(holder, 0)
+  expect heap.state(a.region) == :freed and heap.state(b.region) == :freed
+}
+
+test "each question about a freed region fails, though another has taken its place" {
+  var heap = RegionHeap<Text>.new()
+  gone = heap.open(heap.root())
+  expect heap.close(gone) == :freed
+  _ = heap.allocate(heap.open(heap.root()), "successor")
+  expect "{Problem.region_gone(gone)}" == "region 2 has been freed"
+  expect heap.parent(gone) fails :region_gone(named) and named == gone
+  expect heap.objects(gone) fails :region_gone(named) and named == gone
+  expect heap.visit_count(gone) fails :region_gone(named) and named == gone
+  expect heap.visits(gone) fails :region_gone(named) and named == gone
+  expect heap.why_waiting(gone) fails :region_gone(named) and named == gone
+}
+
 test "each problem is put into words" {
   var heap = RegionHeap<Text>.new()
   _ = heap.close(heap.open(heap.root()))

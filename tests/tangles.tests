@@ -81,3 +81,34 @@ test "just those survive in a tangle that the heap has had to learn" (seed: u32)
   set_time_limit(120s)
   rewire(seed, size: 120, steps: 700)
 }
+
+test "a syntax tree survives when its only holder is a new waiting request each time" (seed: u32) {
+  set_time_limit(120s)
+  var heap = RegionHeap<Int>.new(), rng = random.new(seed)
+  nodes = List.filled_by(255, n => heap.allocate(heap.open(heap.root()), n, links: 3))
+  for i in 1..nodes.size {
+    parent = nodes[(i - 1) / 2]
+    heap.link(nodes[i], 0, parent)
+    if i % 2 == 1 { heap.link(parent, 1, nodes[i]) } else { heap.link(nodes[i - 1], 2, nodes[i]) }
+  }
+
+  cursor = heap.hold(nodes[0])
+  expect heap.close_together(nodes.map(node => node.region)) is :waiting(_)
+  for _ in 0..1000 { heap.assign(cursor, nodes[rng.below(nodes.size)]) }
+
+  var previous: Ref? = none
+  for _ in 0..200 {
+    request = heap.allocate(heap.open(heap.root()), 0, links: 1)
+    heap.link(request, 0, nodes[rng.below(nodes.size)])
+    if previous is some(holder) { expect heap.state(holder.region) == :waiting }
+    heap.assign(cursor, request)
+    if previous is some(holder) { expect heap.state(holder.region) == :freed }
+    expect heap.close(request.region) is :waiting(_)
+    expect nodes.all(node => heap.has(node))
+    previous = request
+  }
+
+  last = heap.target(cursor)
+  heap.release(cursor)
+  expect not heap.has(last) and nodes.all(node => heap.state(node.region) == :freed)
+}
