@@ -1,7 +1,8 @@
 // How regions nest, and which links cross between them. This module can't see objects or the links
 // inside a region, so nothing that it does takes longer when there are more of them.
 
-part dependents, groups, holds, keepers, surveys, proofs/graph, proofs/groups, proofs/keepers
+part dependents, groups, holds, keepers, removing, surveys, waiting
+part proofs/graph, proofs/groups, proofs/keepers
 
 import random
 import ./crossings { BorderId, Crossing, Crossings, Spot }

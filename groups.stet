@@ -1,4 +1,5 @@
-// Groups of regions that are closed or asked about as one, and the visits that enter them.
+// Groups of regions that are closed or asked about as one, and the visits that enter them or keep
+// them waiting.
 
 part of graph
 
@@ -210,6 +211,24 @@ pub fn Graph.root_entrances(self) -> List<Entrance> {
   }
 
   entrances
+}
+
+// Returns the entrances that lead from a variable or an open region to this one, apart from borders
+// with a parent.
+pub fn Graph.kept_by(self, slot: Slot) -> List<Entrance> {
+  var chain = List<Entrance>(), at = slot
+  while @nodes[at].state == :waiting {
+    border = @nodes[at].keeper else @nodes[at].from_open.first else {
+      chain.push(:variables(at))
+      break
+    }
+
+    if not @leads_to_parent(border) { chain.push(:border(border)) }
+    at = @borders[border].source
+  }
+
+  chain.reverse()
+  chain
 }
 
 pub fn Graph.arrival_count(self, entrances: [Entrance]) -> Size {

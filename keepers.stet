@@ -15,8 +15,6 @@ const glance_size = 4
 // little where the anchor is far down a list, and a loose region has a keeper close at hand.
 const max_reach = 64
 
-pub fn Graph.is_settled(self) -> Bool { @loose.is_empty() }
-
 // Says that after a close, which called `start_waiting` this many times, `settle` will go over
 // little but the closed regions' own borders. If just one region is loose, it's one of those or has
 // an anchored visitor among them. And a region that has only just started to wait keeps no others.
@@ -26,65 +24,6 @@ pub fn Graph.has_little_to_settle(self, calls: Size) -> Bool {
 
 inline fn Graph.was_just_closed(self, slot: Slot, calls: Size) -> Bool {
   @closes -% @nodes[slot].closed_by < calls
-}
-
-// Makes a region and all that are nested in it wait, and lists those that were open in `changed`.
-// Call `settle` next.
-internal fn Graph.start_waiting(edit self, top: Slot) {
-  proved require @is_sound() and top != root_slot
-  claim @is_sound() and @has_closed_since(old self, top) and @state_of(top) != :open
-  claim @has_only_closed_below(old self, top)
-
-  @changed.clear()
-  @closes +%= 1
-
-  // A region that's already waiting has no open children.
-  if @nodes[top].state != :open { return }
-  var slot = top
-  loop {
-    invariant @is_sound_but_for_nesting() and @has_closed_since(old self, top)
-    invariant @has_only_closed_below(old self, top)
-    invariant @is_to_close(slot, top) and (slot == top or @state_of(top) == :waiting)
-    invariant are_distinct(@work) and not @work.has(slot) and not @work.has(top)
-    invariant every next in @work { @is_to_close(next, top) }
-    invariant every other: Slot {
-      if @has_closed_parent(other) { other == slot or @work.has(other) }
-    }
-
-    @add_open_children_to_work(slot)
-    @mark_waiting(slot)
-    @changed.push(slot)
-    slot = @work.pop() else return
-  }
-}
-
-inline fn Graph.add_open_children_to_work(edit self, slot: Slot) {
-  proved require @is_wired() and slot != root_slot and are_distinct(@work)
-  proved require every other in @work { @parent_of(other) != slot }
-  claim are_distinct(@work)
-  claim every other: Slot {
-    @work.has(other)
-      == ((old @work).has(other) or (@state_of(other) == :open and @parent_of(other) == slot))
-  }
-
-  claim @work.has(slot) == (old @work).has(slot)
-
-  spec var position = 0
-  var upcoming = @nodes[slot].from_open.first
-  while upcoming is some(border) {
-    invariant position >= 0 and @by_target.is_at(upcoming, :from_open(slot), position)
-    invariant are_distinct(@work)
-    invariant every other: Slot {
-      is_found = @node(other).to_parent is some(id)
-        and @by_target.owner_of(id) == :from_open(slot)
-        and @by_target.position(id) < position
-      @work.has(other) == ((old @work).has(other) or is_found)
-    }
-
-    if @leads_to_parent(border) { @work.push(@borders[border].source) }
-    upcoming = @by_target.after(@nodes[slot].from_open, border)
-    spec position += 1
-  }
 }
 
 // A close makes regions loose both inside its group and just outside it, where one may have any
@@ -144,47 +83,6 @@ inline fn Graph.stall(edit self, slot: Slot, group: Group, edit stalled: Map<Slo
   }
 }
 
-// Removes a region that nothing points at and that has no children, or else returns false. Call
-// `settle` next.
-internal inline fn Graph.remove_if_unvisited(edit self, slot: Slot) -> Bool {
-  proved require @is_sound()
-  claim if result {
-    @is_sound() and @has_only_freed_since(old self)
-  } else {
-    identical(self, old self)
-  }
-
-  claim if result {
-    every other: Slot {
-      @state_of(other) == if other == slot { :freed } else { (old self).state_of(other) }
-    }
-  }
-
-  if @is_anchored(slot) or not @nodes[slot].from_waiting.is_empty() { return false }
-  prove every id: BorderId { @border(id)?.target != slot }
-  @remove_region(slot)
-  proof stays_listed(old self, self)
-  true
-}
-
-// Removes every waiting region that nothing leads to, and lists those in `changed`.
-internal fn Graph.settle(edit self) {
-  proved require @is_sound()
-  claim @is_sound() and @is_settled() and @has_freed_changed_since(old self)
-
-  @search()
-  @changed.clear()
-  while @loose.pop() is some(slot) {
-    invariant @is_wired()
-      and @borders_are_used()
-      and @loose_regions_are_listed()
-      and @work.is_empty()
-    invariant @has_freed_changed_since(old self) and @only_loose_lead_to_doomed()
-
-    if @is_loose(slot) { @remove_loose(slot) }
-  }
-}
-
 // Finds a keeper for each loose region that anything but loose ones leads to.
 fn Graph.search(edit self) {
   proved require @is_wired() and @loose_regions_are_listed() and @work.is_empty()
@@ -197,83 +95,6 @@ fn Graph.search(edit self) {
   if @region_to_survey() is some(slot) {
     @survey(slot)
     @find_keepers()
-  }
-}
-
-inline fn Graph.remove_loose(edit self, slot: Slot) {
-  proved require @is_wired()
-    and @borders_are_used()
-    and @only_loose_lead_to_doomed()
-    and @has_come_loose(slot)
-  claim @is_wired() and @borders_are_used() and @only_loose_lead_to_doomed()
-  claim @has_only_freed_since(old self) and @has_noted_loose_since(old self) and @work == old @work
-  claim @changed == old @changed + [slot]
-  claim every other: Slot {
-    @state_of(other) == if other == slot { :freed } else { (old self).state_of(other) }
-  }
-
-  @remove_region(slot)
-  prove every other: Slot { @node(other).keeper == (old self).node(other).keeper }
-  prove every other: Slot {
-    other == slot or @has_come_loose(other) == (old self).has_come_loose(other)
-  }
-
-  @changed.push(slot)
-}
-
-// Returns the entrances that lead from a variable or an open region to this one, apart from borders
-// with a parent.
-pub fn Graph.kept_by(self, slot: Slot) -> List<Entrance> {
-  var chain = List<Entrance>(), at = slot
-  while @nodes[at].state == :waiting {
-    border = @nodes[at].keeper else @nodes[at].from_open.first else {
-      chain.push(:variables(at))
-      break
-    }
-
-    if not @leads_to_parent(border) { chain.push(:border(border)) }
-    at = @borders[border].source
-  }
-
-  chain.reverse()
-  chain
-}
-
-inline fn Graph.mark_waiting(edit self, slot: Slot) {
-  proved require @is_sound_but_for_nesting() and @state_of(slot) == :open
-  claim @is_sound_but_for_nesting()
-    and @same_parent_borders(old self)
-    and @nodes.size == old @nodes.size
-  claim every other: Slot {
-    @state_of(other) == if other == slot { :waiting } else { (old self).state_of(other) }
-  }
-
-  @move_to_waiting_side(slot)
-  (@nodes[slot].state, @nodes[slot].closed_by) = (:waiting, @closes)
-  @surveys.note_first_anchor(slot)
-  @note_if_loose(slot)
-}
-
-inline fn Graph.move_to_waiting_side(edit self, slot: Slot) {
-  proved require @is_wired() and @state_of(slot) == :open
-  claim @is_wired_but_for_sides() and @same_but_sides(old self) and @has_noted_loose_since(old self)
-  claim @has_moved_sides(slot, @by_source.size_of(slot))
-
-  spec var position = 0
-  var upcoming = @nodes[slot].outgoing.first
-  while upcoming is some(border) {
-    invariant @is_wired_but_for_sides()
-      and @same_but_sides(old self)
-      and @has_noted_loose_since(old self)
-    invariant position >= 0 and @by_source.is_at(upcoming, slot, position)
-    invariant @has_moved_sides(slot, position)
-
-    target = @borders[border].target
-    @by_target.remove(edit @nodes[target].from_open, border, proof_only(:from_open(target)))
-    @by_target.push(edit @nodes[target].from_waiting, border, proof_only(:from_waiting(target)))
-    @note_if_loose(target)
-    upcoming = @next_outgoing(slot, border)
-    spec position += 1
   }
 }
 
@@ -658,83 +479,6 @@ inline fn Graph.adopt_targets(edit self, source: Slot) {
 
     upcoming = @next_outgoing(source, border)
     spec position += 1
-  }
-}
-
-// Any incoming borders are from other loose regions, and go when those do.
-inline fn Graph.remove_region(edit self, slot: Slot) {
-  proved require @is_wired() and @borders_are_used()
-  proved require @node(slot).keeper is none and @node(slot).variables.first is none
-  claim @is_wired() and @has_lost_borders_from(old self, slot) and @has_only_freed_since(old self)
-  claim every other: Slot {
-    @state_of(other) == if other == slot { :freed } else { (old self).state_of(other) }
-  }
-
-  claim every id: BorderId { @border(id)?.source != slot }
-
-  @remove_borders_from(slot)
-  @nodes[slot].state = :freed
-}
-
-// Some regions may have been freed, along with their links. Nothing else has changed.
-pub spec fn Graph.has_only_freed_since(self, before: Graph) -> Bool {
-  @slot_count() == before.slot_count()
-    and @holds == before.holds
-    and (every slot: Slot { @state_of(slot) == :freed or @same_region(before, slot) })
-    and every spot: Spot {
-      was = before.link_in(spot)
-      @link_in(spot)
-        == if was is some(link) and @state_of(link.source) != :freed { was } else { none }
-    }
-}
-
-// The regions that were freed had been waiting, and each is listed once in `changed`.
-pub spec fn Graph.has_freed_changed_since(self, before: Graph) -> Bool {
-  @has_only_freed_since(before) and are_distinct(@changed) and every slot: Slot {
-    if @changed.has(slot) {
-      before.state_of(slot) == :waiting and @state_of(slot) == :freed
-    } else {
-      @state_of(slot) == before.state_of(slot)
-    }
-  }
-}
-
-// The regions in `changed` have started to wait, and nothing else has changed. Each is `top`, or
-// has its parent among them.
-pub spec fn Graph.has_closed_since(self, before: Graph, top: Slot) -> Bool {
-  @slot_count() == before.slot_count()
-    and @holds == before.holds
-    and @same_links(before)
-    and (every slot: Slot { @parent_of(slot) == before.parent_of(slot) })
-    and not @changed.has(root_slot)
-    and every slot: Slot {
-      if @changed.has(slot) {
-        before.state_of(slot) == :open
-          and @state_of(slot) == :waiting
-          and (slot == top or @changed.has(@parent_of(slot)))
-      } else {
-        @state_of(slot) == before.state_of(slot)
-      }
-    }
-}
-
-// Each region that's nested in one of these is among them too.
-pub spec fn Graph.includes_children(self, slots: [u64]) -> Bool {
-  every slot: Slot {
-    if @state_of(slot) != :freed and slots.has(@parent_of(slot)) { slots.has(slot) }
-  }
-}
-
-pub spec fn Graph.has_only_closed_among(self, before: Graph, slots: [u64]) -> Bool {
-  every slot: Slot {
-    if before.state_of(slot) == :open and not slots.has(slot) { @state_of(slot) == :open }
-  }
-}
-
-// Each region that has stopped being open is `top`, or is nested in it at some depth.
-pub spec fn Graph.has_only_closed_below(self, before: Graph, top: Slot) -> Bool {
-  every slots: List<u64> {
-    if slots.has(top) and before.includes_children(slots) { @has_only_closed_among(before, slots) }
   }
 }
 

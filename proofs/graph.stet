@@ -37,6 +37,10 @@ spec fn Graph.border(self, id: BorderId) -> Border? {
   if @by_source.owner_of(id) is not none and id < @borders.size { @borders[id] } else { none }
 }
 
+spec fn Graph.ends_of(self, id: BorderId) -> Border {
+  if id < @borders.size { @borders[id] } else { Border { source: root_slot, target: root_slot } }
+}
+
 spec fn Graph.sizes_agree(self) -> Bool {
   @borders.size == @crossings.border_count() == @by_source.item_count() == @by_target.item_count()
     and @holds.size == @by_place.item_count()
@@ -228,6 +232,11 @@ spec fn Graph.has_noted_loose_since(self, before: Graph) -> Bool {
     }
 }
 
+proof fn stays_listed(before: Graph, after: Graph) {
+  require before.loose_regions_are_listed() and after.has_noted_loose_since(before)
+  claim after.loose_regions_are_listed()
+}
+
 spec fn Graph.same_states(self, before: Graph) -> Bool {
   @nodes.size == before.nodes.size and every slot: Slot { @state_of(slot) == before.state_of(slot) }
 }
@@ -274,6 +283,40 @@ spec fn Graph.has_gained_border(self, before: Graph, id: BorderId, border: Borde
     and every slot: Slot {
       if @has_come_loose(slot) { before.has_come_loose(slot) }
     }
+}
+
+// Some of a region's outgoing borders have gone, with their links and any keepers that they were.
+spec fn Graph.has_lost_borders_from(self, before: Graph, source: Slot) -> Bool {
+  borders = every id: BorderId {
+    @border(id) == before.border(id)
+      or (@border(id) is none and before.border(id)?.source == source)
+  }
+
+  records = every spot: Spot {
+    was = before.crossings.record(spot)
+    @crossings.record(spot)
+      == if was is some(record) and @border(record.border) is not none { was } else { none }
+  }
+
+  nodes = every slot: Slot {
+    (was, now) = (before.node(slot), @node(slot))
+    now.to_parent == @if_in_use(was.to_parent)
+      and now.keeper == @if_in_use(was.keeper)
+      and now.variables == was.variables
+      and (now.from_open == was.from_open or before.state_of(source) == :open)
+  }
+
+  borders
+    and records
+    and nodes
+    and @has_noted_loose_since(before)
+    and @holds == before.holds
+    and @work == before.work
+    and @changed == before.changed
+}
+
+spec fn Graph.if_in_use(self, id: BorderId?) -> BorderId? {
+  if id is some(known) and @border(known) is not none { id } else { none }
 }
 
 // A border is on neither side of its target, and the others are where they should be.

@@ -7,10 +7,6 @@ spec fn Graph.top_of(self, slot: Slot) -> Slot { @keepers.ancestry.root(slot) }
 
 spec fn Graph.is_safe(self, slot: Slot) -> Bool { @has_anchor(@top_of(slot)) }
 
-spec fn Graph.ends_of(self, id: BorderId) -> Border {
-  if id < @borders.size { @borders[id] } else { Border { source: root_slot, target: root_slot } }
-}
-
 spec fn Graph.same_keepers(self, before: Graph) -> Bool {
   @same_but_keepers(before)
     and @nodes == before.nodes
@@ -142,70 +138,6 @@ proof fn nothing_left_to_let_go(graph: Graph) {
       graph.kept_from(graph.keepers.ancestry.below_root(slot)) == graph.top_of(slot)
     }
   }
-}
-
-spec fn Graph.is_to_close(self, slot: Slot, top: Slot) -> Bool {
-  @state_of(slot) == :open and slot != root_slot and (slot == top or @changed.has(@parent_of(slot)))
-}
-
-// An open region's first borders are on the waiting side of their targets.
-spec fn Graph.has_moved_sides(self, slot: Slot, count: Int) -> Bool {
-  every id: BorderId {
-    is_moved = @by_source.owner_of(id) == slot and @by_source.position(id) < count
-    @by_target.owner_of(id)
-      == if is_moved { some(Side.from_waiting(@ends_of(id).target)) } else { @side_of(id) }
-  }
-}
-
-// Some of a region's outgoing borders have gone, with their links and any keepers that they were.
-spec fn Graph.has_lost_borders_from(self, before: Graph, source: Slot) -> Bool {
-  borders = every id: BorderId {
-    @border(id) == before.border(id)
-      or (@border(id) is none and before.border(id)?.source == source)
-  }
-
-  records = every spot: Spot {
-    was = before.crossings.record(spot)
-    @crossings.record(spot)
-      == if was is some(record) and @border(record.border) is not none { was } else { none }
-  }
-
-  nodes = every slot: Slot {
-    (was, now) = (before.node(slot), @node(slot))
-    now.to_parent == @if_in_use(was.to_parent)
-      and now.keeper == @if_in_use(was.keeper)
-      and now.variables == was.variables
-      and (now.from_open == was.from_open or before.state_of(source) == :open)
-  }
-
-  borders
-    and records
-    and nodes
-    and @has_noted_loose_since(before)
-    and @holds == before.holds
-    and @work == before.work
-    and @changed == before.changed
-}
-
-spec fn Graph.if_in_use(self, id: BorderId?) -> BorderId? {
-  if id is some(known) and @border(known) is not none { id } else { none }
-}
-
-// A region is doomed if it's loose or freed. Removing the loose ones then leaves nothing dangling.
-spec fn Graph.only_loose_lead_to_doomed(self) -> Bool {
-  opaque
-
-  @loose_regions_keep_none() and every id: BorderId {
-    if @border(id) is some(Border { source, target })
-        and (@has_come_loose(target) or @state_of(target) == :freed) {
-      @has_come_loose(source)
-    }
-  }
-}
-
-proof fn stays_listed(before: Graph, after: Graph) {
-  require before.loose_regions_are_listed() and after.has_noted_loose_since(before)
-  claim after.loose_regions_are_listed()
 }
 
 // Says that no variable, and no link or child outside some regions, leads into them.
