@@ -202,7 +202,7 @@ takes a step for each of the most regions that there have ever been. Keeping 20 
 at random takes 1.5 µs each.
 
 ### Searches
-Taking away the link or variable that kept a waiting region starts a search for another (keepers.stet).
+Taking away the link or variable that kept a waiting region starts a search for another (searching.stet).
 A close can start one too, if it frees a region, or if one that it covers is only reached by way of other
 waiting regions that the covered ones lead to.
 

@@ -1,7 +1,7 @@
 // How regions nest, and which links cross between them. This module can't see objects or the links
 // inside a region, so nothing that it does takes longer when there are more of them.
 
-part dependents, groups, holds, keepers, removing, surveys, waiting
+part dependents, groups, head_starts, holds, keepers, removing, searching, surveys, waiting
 part proofs/graph, proofs/groups, proofs/keepers
 
 import random
