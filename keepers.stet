@@ -92,6 +92,14 @@ inline fn Graph.drop_keeper(edit self, slot: Slot) {
   if @nodes[slot].keeper.take() is not none { @keepers.detach(slot) }
 }
 
+// The border's target must have no keeper, and mustn't be its source's top keeper.
+inline fn Graph.set_keeper(edit self, border: BorderId) {
+  Border { source, target } = @borders[border]
+  @nodes[target].keeper = border
+  @keepers.attach(target, source)
+}
+
+// Saves a loose region by a border from a safe one, whose keepers lead back to an anchor.
 inline fn Graph.keep_by(edit self, border: BorderId) {
   spec ends = (old self).ends_of(border)
 
@@ -99,9 +107,7 @@ inline fn Graph.keep_by(edit self, border: BorderId) {
   proved require @has_come_loose(ends.target) and @is_safe(ends.source)
   claim @has_saved(old self, ends.target)
 
-  Border { source, target } = @borders[border]
-  @nodes[target].keeper = border
-  @keepers.attach(target, source)
+  @set_keeper(border)
 }
 
 // An anchored visitor can do without its own keeper, which may well be the region that it visits.

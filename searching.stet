@@ -26,10 +26,7 @@ fn Graph.search(edit self) {
 // being let go. They only look again each time that the search has doubled, to keep that cheap.
 fn Graph.find_keepers(edit self) {
   proved require @is_wired() and @loose_regions_are_listed() and @work.is_empty()
-  claim @is_wired()
-    and @loose_regions_are_listed()
-    and @work.is_empty()
-    and @same_but_keepers(old self)
+  claim @is_ready_to_search(old self) and @work.is_empty()
   claim @loose_regions_keep_none() and every slot: Slot { @is_stranded_if_loose(slot) }
 
   var looked = 0, second_look_at = 2, any_is_safe = false
@@ -55,8 +52,8 @@ fn Graph.find_keepers(edit self) {
 inline fn Graph.look_at(edit self, slot: Slot, position: ProofOnly<Int>) -> Bool {
   proved require @is_wired() and @loose_regions_are_listed() and @has_let_go_up_to(position)
   proved require 0 <= position < @loose.size and @loose[position] == slot
-  claim @is_wired() and @loose_regions_are_listed() and @has_let_go_up_to(position + 1)
-  claim @same_but_keepers(old self) and @loose.size >= old @loose.size
+  claim @is_ready_to_search(old self) and @has_let_go_up_to(position + 1)
+  claim @loose.size >= old @loose.size
   claim if not result and (old self).has_found_all_keepers_up_to(position) {
     @has_found_all_keepers_up_to(position + 1)
   }
@@ -68,11 +65,8 @@ inline fn Graph.look_at(edit self, slot: Slot, position: ProofOnly<Int>) -> Bool
 inline fn Graph.look_again(edit self, count: Int) -> Bool {
   proved require @is_wired() and @loose_regions_are_listed() and @work.is_empty()
   proved require 0 <= count <= @loose.size and @has_let_go_up_to(count)
-  claim @is_wired()
-    and @loose_regions_are_listed()
-    and @work.is_empty()
-    and @has_let_go_up_to(count)
-  claim @same_but_keepers(old self) and @loose == old @loose
+  claim @is_ready_to_search(old self) and @work.is_empty() and @has_let_go_up_to(count)
+  claim @loose == old @loose
   claim result or @has_found_all_keepers_up_to(count)
   claim if count == @loose.size {
     every slot: Slot { @is_stranded_if_loose(slot) }
@@ -81,10 +75,7 @@ inline fn Graph.look_again(edit self, count: Int) -> Bool {
   var any_is_saved = false
   for i in 0..count {
     // A second look only saves regions, so none has to be let go again.
-    invariant @is_wired()
-      and @loose_regions_are_listed()
-      and @work.is_empty()
-      and @has_let_go_up_to(count)
+    invariant @is_ready_to_search(old self) and @work.is_empty() and @has_let_go_up_to(count)
 
     // Until one is saved nothing changes, so what each look found is still true.
     invariant any_is_saved or every j in 0..i {

@@ -222,6 +222,5 @@ inline fn Graph.keep_from_top(edit self, border: BorderId) {
   Border { source, target } = @borders[border]
   if @nodes[source].keeper is some(keeper) { _ = @stop_keeping(keeper) }
   @drop_keeper(target)
-  @nodes[target].keeper = border
-  @keepers.attach(target, source)
+  @set_keeper(border)
 }
