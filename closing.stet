@@ -238,6 +238,7 @@ inline fn Core.wait_for(edit self, regions: [Region]) {
   claim @has_spared_the_rest(old self, regions)
   claim never uses Cells.at
 
+  @graph.start_close()
   for done, region in regions {
     invariant @is_consistent() and @is_whole() and @has_only_closed_since(old self)
     invariant @has_closed(old self, regions[..done]) and @has_spared_the_rest(old self, regions)
@@ -245,7 +246,7 @@ inline fn Core.wait_for(edit self, regions: [Region]) {
     @start_waiting(region.slot)
   }
 
-  if not @graph.has_little_to_settle(regions.size) { @keep_from_visitors(regions) }
+  if not @graph.has_little_to_settle() { @keep_from_visitors(regions) }
   @free_unreachable()
 }
 

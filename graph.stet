@@ -4,9 +4,9 @@
 part dependents, groups, head_starts, holds, keepers, removing, searching, surveys, waiting
 part proofs/graph, proofs/groups, proofs/keepers
 
-import random
 import ./crossings { BorderId, Crossing, Crossings, Spot }
 import ./forest { Forest }
+import ./hints { Hints }
 import ./numbering { Numbering }
 import ./rings { Ring, Rings }
 import ./visitors { Visitors }
@@ -38,8 +38,6 @@ type Node {
   from_waiting: Ring = Ring {},
   variables: Ring = Ring {},
   variable_count: u32 = 0,
-  // What `closes` was when it started to wait.
-  closed_by: u32 = 0,
 }
 
 // One of a region's two lists of incoming borders.
@@ -59,13 +57,10 @@ pub type Graph {
   by_place: Rings<Slot> = Rings.new(),
   // Each region that has a keeper is a child of that border's source.
   keepers: Forest = Forest.new(),
-  // The region that last gained an anchor while it had a keeper. This is only a hint.
-  newest_anchor: Slot = root_slot,
-  // Counts the calls of `start_waiting`. This is only a hint too, so it may wrap around.
-  closes: u32 = 0,
-  // How many borders the latest search for keepers has gone over.
-  search_steps: Size = 0,
-  surveys: Surveys = Surveys {},
+  // These two only make searches for keepers quicker. There are signposts for the regions that
+  // there were at the last survey.
+  hints: Hints = Hints.new(),
+  signposts: List<Signpost> = [],
   // The waiting regions that have come loose since the last `settle`.
   loose: List<Slot> = [],
   // The regions whose state was changed by the last `start_waiting` or `settle`.
@@ -99,6 +94,7 @@ internal fn Graph.add_region(edit self, slot: Slot, parent: Slot) {
     @nodes.push(Node {})
     @keepers.add_node()
     @visitors.add_region()
+    @hints.add_region()
   }
 
   @nodes[slot].state = :open

@@ -7,15 +7,14 @@ part of graph
 // little where the anchor is far down a list, and a loose region has a keeper close at hand.
 const max_reach = 64
 
-// Says that after a close, which called `start_waiting` this many times, `settle` will go over
-// little but the closed regions' own borders. If just one region is loose, it's one of those or has
-// an anchored visitor among them. And a region that has only just started to wait keeps no others.
-pub fn Graph.has_little_to_settle(self, calls: Size) -> Bool {
-  @loose.size <= 1 or @loose.all(slot => @was_just_closed(slot, calls))
-}
+// Finding a border of a route and making it a keeper takes about as long as this many steps.
+const route_step_weight = 4
 
-inline fn Graph.was_just_closed(self, slot: Slot, calls: Size) -> Bool {
-  @closes -% @nodes[slot].closed_by < calls
+// Says that after a close, `settle` will go over little but the closed regions' own borders. If
+// just one region is loose, it's one of those or has a border from an anchored one among them. And
+// a region that has only just started to wait keeps no others.
+pub fn Graph.has_little_to_settle(self) -> Bool {
+  @loose.size <= 1 or @loose.all(slot => @hints.was_just_closed(slot))
 }
 
 // A close makes regions loose both inside its group and just outside it, where one may have any
@@ -82,12 +81,12 @@ fn Graph.reach_from_newest_anchor(edit self) {
   proved require @is_wired() and @loose_regions_are_listed()
   claim @is_ready_to_search(old self)
 
-  anchor = @newest_anchor
+  anchor = @hints.newest_anchor
   if not @is_anchored(anchor) { return }
   top = @top_keeper(anchor)
   if @is_anchored(top) { return }
   route = @route(anchor, top) else return @climb_from(anchor)
-  @search_steps += route_step_weight * route.size
+  @hints.add_steps(route_step_weight * route.size)
   @keep_along(route)
 }
 
@@ -103,7 +102,7 @@ inline fn Graph.climb_from(edit self, anchor: Slot) {
     invariant if way_on is some(id) { @border(id) is some(next) and @is_safe(next.source) }
 
     border = way_on else return
-    @search_steps += 1
+    @hints.add_steps(1)
     at = @borders[border].target
     if @nodes[at].state == :open or @leads_back_to_anchor(at) { return }
     way_on = @way_up(at)

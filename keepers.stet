@@ -55,8 +55,7 @@ inline fn Graph.note_if_loose(edit self, slot: Slot) {
 // Call this just before a region gains a variable, or a border from an open one.
 inline fn Graph.note_anchor(edit self, slot: Slot) {
   if @nodes[slot].keeper is none { return }
-  @newest_anchor = slot
-  if not @is_anchored(slot) { @surveys.note_first_anchor(slot) }
+  @hints.note_anchor(slot, is_first: not @is_anchored(slot))
 }
 
 // If a border is its target's keeper, the target has to do without. Returns true if it did, and has

@@ -7,18 +7,36 @@ part of graph
 const glance_size = 4
 
 // Finds a keeper for each loose region that anything but loose ones leads to.
-fn Graph.search(edit self) {
+inline fn Graph.search(edit self) {
   proved require @is_wired() and @loose_regions_are_listed() and @work.is_empty()
   claim @is_ready_to_search(old self) and @work.is_empty()
-  claim @loose_regions_keep_none() and every slot: Slot { @is_stranded_if_loose(slot) }
+  claim @has_finished_search()
 
-  @search_steps = 0
+  @hints.start_search()
   @reach_from_newest_anchor()
   @find_keepers()
-  if @region_to_survey() is some(slot) {
-    @survey(slot)
-    @find_keepers()
-  }
+  if @hints.is_search_long() { @learn_from_search() }
+  @hints.end_search()
+}
+
+// Counts a long search toward the next survey, and makes that survey if it's due. A search that
+// only saved regions that were new to waiting doesn't count, since it won't be repeated.
+inline fn Graph.learn_from_search(edit self) {
+  proved require @is_wired() and @loose_regions_are_listed() and @work.is_empty()
+  proved require @has_finished_search()
+  claim @is_ready_to_search(old self) and @work.is_empty() and @has_finished_search()
+
+  saved = @loose.filter(slot => {
+    not @is_loose(slot) and not @hints.was_closed_since_last_search(slot)
+  })
+
+  if saved.is_empty() { return }
+  @hints.charge_search()
+  if not @hints.is_survey_due() { return }
+
+  // The region is drawn by lot, so that no kind of search can take every survey.
+  @survey(@hints.draw(saved))
+  @find_keepers()
 }
 
 // A loose region that finds no keeper lets go of those that it keeps, and they look in their turn.
@@ -27,7 +45,7 @@ fn Graph.search(edit self) {
 fn Graph.find_keepers(edit self) {
   proved require @is_wired() and @loose_regions_are_listed() and @work.is_empty()
   claim @is_ready_to_search(old self) and @work.is_empty()
-  claim @loose_regions_keep_none() and every slot: Slot { @is_stranded_if_loose(slot) }
+  claim @has_finished_search()
 
   var looked = 0, second_look_at = 2, any_is_safe = false
   while looked < @loose.size {
@@ -121,7 +139,7 @@ fn Graph.find_keeper(edit self, slot: Slot) -> Bool {
       }
     }
 
-    @search_steps += 1
+    @hints.add_steps(1)
     if @leads_back_to_anchor(@borders[border].source) {
       @resume_search_at(border)
       @keep_by(border)
@@ -193,7 +211,7 @@ fn Graph.let_go(edit self, slot: Slot) -> Bool {
       if @is_safe(other) { (old self).is_safe(other) }
     }
 
-    @search_steps += 1
+    @hints.add_steps(1)
     if @stop_keeping(border) { any_is_anchored = true }
     upcoming = @next_outgoing(slot, border)
     spec position += 1

@@ -9,18 +9,10 @@
 // that has lasted longest keep those regions, and the others can then come and go for nothing.
 //
 // Links come and go without a look at the signposts, so those are only hints, and are checked as
-// they're read. Nothing here decides whether a region is freed.
+// they're read. Nothing here decides whether a region is freed. hints.stet says when a survey is
+// due.
 
 part of graph
-
-// A search of up to this many steps isn't worth avoiding.
-const cheap_search = 64
-
-// For each step of a survey, searches take this many before there's another.
-const survey_interval = 16
-
-// Finding a border of a route and making it a keeper takes about as long as this many steps.
-const route_step_weight = 4
 
 // How far signposts are followed from each end of a route.
 const max_leg = 1000
@@ -28,38 +20,8 @@ const max_leg = 1000
 // The borders by which a region is left on the way to its hub, and entered on the way from it.
 type Signpost { to_hub: BorderId? = none, from_hub: BorderId? = none }
 
-type Surveys {
-  count: Size = 0,
-  // These two are empty until the first survey, and then have the regions that there were at the
-  // last. A waiting region's `anchored_since` is what `count` was when it last had no anchor.
-  signposts: List<Signpost> = [],
-  anchored_since: List<Size> = [],
-  // The steps of all the searches that weren't cheap, and how many will call for the next survey.
-  searched: Size = 0,
-  next_at: Size = 0,
-  // What the graph's `closes` was at the last search.
-  closes_seen: u32 = 0,
-}
-
-inline fn Surveys.note_first_anchor(edit self, slot: Slot) {
-  if slot < @anchored_since.size { @anchored_since[slot] = @count }
-}
-
 // The waiting regions that lead to a hub, from the hub outward.
 type Catchment { regions: Numbering, to_hub: List<BorderId?> }
-
-// Counts the search that has just ended, unless it only saved regions that were new to waiting,
-// since it won't be repeated then. If it's time for a survey, this returns one of the others that
-// it saved. That's drawn by lot, so that no kind of search can take every survey.
-inline fn Graph.region_to_survey(edit self) -> Slot? {
-  closes = @closes -% replace(edit @surveys.closes_seen, @closes)
-  if @search_steps <= cheap_search { return none }
-  saved = @loose.filter(slot => not @is_loose(slot) and not @was_just_closed(slot, closes))
-  if saved.is_empty() { return none }
-  @surveys.searched += @search_steps
-  if @surveys.searched < @surveys.next_at { return none }
-  saved[random.new(@surveys.searched).below(saved.size)]
-}
 
 // If this would take more steps than all searches have, it's put off until those have doubled.
 // Regions are listed as loose while they change keepers, so call `find_keepers` again afterward.
@@ -70,15 +32,13 @@ fn Graph.survey(edit self, slot: Slot) {
   var steps: Size = 0
   hub = @top_keeper(slot)
   catchment = @catchment(hub, edit steps) else {
-    @surveys.next_at = 2 * @surveys.searched
+    @hints.put_off_survey()
     return
   }
 
-  @surveys.signposts.grow_to(@nodes.size, Signpost {})
-  @surveys.anchored_since.grow_to(@nodes.size, @surveys.count)
-  @surveys.count += 1
+  @signposts.grow_to(@nodes.size, Signpost {})
   from_hub = @put_up_signposts(catchment, edit steps)
-  @surveys.next_at = @surveys.searched + survey_interval * steps
+  @hints.note_survey(steps)
   if @steadiest_anchor(catchment) is some(anchor) {
     @keep_along(from_hub)
     @keep_along(@way_to_hub(catchment, anchor))
@@ -91,7 +51,7 @@ fn Graph.catchment(self, hub: Slot, edit steps: Size) -> Catchment? {
   while next < found.regions.size() {
     for border in @by_target.items(@nodes[found.regions.keys[next]].from_waiting) {
       steps += 1
-      if steps > @surveys.searched { return none }
+      if steps > @hints.charged_steps { return none }
       if found.regions.add(@borders[border].source) == found.to_hub.size {
         found.to_hub.push(border)
       }
@@ -107,7 +67,7 @@ fn Graph.catchment(self, hub: Slot, edit steps: Size) -> Catchment? {
 // which it came to those, in order.
 fn Graph.put_up_signposts(edit self, catchment: Catchment, edit steps: Size) -> List<BorderId> {
   hub = u32(catchment.regions.keys[0])
-  @surveys.signposts[hub] = Signpost {}
+  @signposts[hub] = Signpost {}
   var crossed = List<BorderId>(), source = hub, next = 0
   var is_reached = List.filled_by(catchment.regions.size(), number => number == 0)
   loop {
@@ -116,7 +76,7 @@ fn Graph.put_up_signposts(edit self, catchment: Catchment, edit steps: Size) -> 
       target = @borders[border].target
       number = catchment.regions.find(target) else continue
       if replace(edit is_reached[number], true) { continue }
-      @surveys.signposts[target] = Signpost { to_hub: catchment.to_hub[number], from_hub: border }
+      @signposts[target] = Signpost { to_hub: catchment.to_hub[number], from_hub: border }
       crossed.push(border)
     }
 
@@ -125,14 +85,10 @@ fn Graph.put_up_signposts(edit self, catchment: Catchment, edit steps: Size) -> 
   }
 }
 
-// Returns none if there's no choice. Ties are broken by a hash, since a program may well move its
-// variables in the order that it made them.
+// Returns none if there's no choice.
 fn Graph.steadiest_anchor(self, catchment: Catchment) -> Slot? {
   anchors = catchment.regions.keys.map(key => u32(key)).filter(slot => @is_anchored(slot))
-  if anchors.size < 2 { return none }
-  try anchors.min_by(slot => {
-    (@surveys.anchored_since[slot], slot == @newest_anchor, slot *% 0x9e37_79b9)
-  })
+  if anchors.size < 2 { none } else { @hints.steadiest(anchors) }
 }
 
 fn Graph.way_to_hub(self, catchment: Catchment, from: Slot) -> List<BorderId> {
@@ -148,7 +104,7 @@ fn Graph.way_to_hub(self, catchment: Catchment, from: Slot) -> List<BorderId> {
 // Returns the borders that lead from one waiting region to another. It follows signposts toward the
 // hub from the first, and backward from the second, until the two ways meet.
 fn Graph.route(self, from: Slot, to: Slot) -> List<BorderId>? {
-  if @surveys.signposts.is_empty() { return none }
+  if @signposts.is_empty() { return none }
   var ahead = Numbering.new(), behind = Numbering.new(), front = from, back = to
   for _ in 0..=max_leg {
     known = ahead.size() + behind.size()
@@ -184,12 +140,12 @@ fn Graph.join_legs(self, ahead: [u64], behind: [u64]) -> List<BorderId> {
 }
 
 inline fn Graph.to_hub(self, slot: Slot) -> BorderId? {
-  border = try @surveys.signposts.get(slot)?.to_hub
+  border = try @signposts.get(slot)?.to_hub
   if @borders[border].source == slot and @could_keep(border) { border } else { none }
 }
 
 inline fn Graph.from_hub(self, slot: Slot) -> BorderId? {
-  border = try @surveys.signposts.get(slot)?.from_hub
+  border = try @signposts.get(slot)?.from_hub
   if @borders[border].target == slot and @could_keep(border) { border } else { none }
 }
 

@@ -3,6 +3,9 @@
 
 part of graph
 
+// Call this once for each close, before `start_waiting` on each region that it names.
+pub inline fn Graph.start_close(edit self) { @hints.start_close() }
+
 // Makes a region and all that are nested in it wait, and lists those that were open in `changed`.
 // Call `settle` next.
 internal fn Graph.start_waiting(edit self, top: Slot) {
@@ -11,7 +14,6 @@ internal fn Graph.start_waiting(edit self, top: Slot) {
   claim @has_only_closed_below(old self, top)
 
   @changed.clear()
-  @closes +%= 1
 
   // A region that's already waiting has no open children.
   if @nodes[top].state != :open { return }
@@ -72,8 +74,8 @@ inline fn Graph.mark_waiting(edit self, slot: Slot) {
   }
 
   @move_to_waiting_side(slot)
-  (@nodes[slot].state, @nodes[slot].closed_by) = (:waiting, @closes)
-  @surveys.note_first_anchor(slot)
+  @nodes[slot].state = :waiting
+  @hints.note_waiting(slot)
   @note_if_loose(slot)
 }
 

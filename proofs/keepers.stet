@@ -120,6 +120,11 @@ spec fn Graph.loose_regions_keep_none(self) -> Bool {
   }
 }
 
+// The regions that are still loose keep no others, and only loose ones point at them.
+spec fn Graph.has_finished_search(self) -> Bool {
+  @loose_regions_keep_none() and every slot: Slot { @is_stranded_if_loose(slot) }
+}
+
 // Once every loose region has let go, any other visitor of one is safe.
 proof fn nothing_left_to_let_go(graph: Graph) {
   require graph.is_wired() and graph.has_let_go_up_to(graph.loose.size)
