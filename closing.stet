@@ -218,7 +218,7 @@ fn Core.copy_or_refuse(edit self, regions: [Region], budget: Size, destination: 
   // With no budget, the first visit is too much.
   if budget == 0
       and regions is [region]
-      and @graph.arrivals_at_leaf(region.slot) is some((visit_count, first)) {
+      and @graph.count_arrivals_if_leaf(region.slot) is some((visit_count, first)) {
     proof graph.nothing_dangles(@graph)
     return :waiting(Refusal { reason: :over_budget(0), visit_count, visit: @visit_of(first) })
   }

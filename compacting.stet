@@ -61,7 +61,7 @@ fn Core.compact(edit self, slot: Slot, budget: Size) -> Compaction {
       and kept + dropped == (old self).count_in(slot)
   }
 
-  arrivals = @arrivals_at(slot)
+  arrivals = @list_arrivals_into(slot)
   kept = @find_kept(slot, arrivals, budget) catch overrun { return :refused(overrun) }
   dropped = @arenas[slot].values.size - kept.size
   @rewire(slot, arrivals, kept)
@@ -72,12 +72,12 @@ fn Core.compact(edit self, slot: Slot, budget: Size) -> Compaction {
 }
 
 // Lists the variables, and the links of all other regions, that point into a region.
-fn Core.arrivals_at(self, slot: Slot) -> List<Arrival> {
+fn Core.list_arrivals_into(self, slot: Slot) -> List<Arrival> {
   proved require @is_sound()
   claim @are_arrivals(result, slot)
 
   proof arrivals_are_recorded(self, slot)
-  var arrivals = @graph.arrivals(@graph.entrances_to(slot))
+  var arrivals = @graph.arrivals(@graph.entrances_to_region_alone(slot))
   prove every arrival in arrivals { @is_arrival(arrival, slot) }
   prove every arrival: Arrival {
     if @is_arrival(arrival, slot) {

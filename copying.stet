@@ -25,7 +25,7 @@ fn Core.plan_copy(self, take group: Group, budget: Size, destination: Slot?) -> 
     @is_in_the_way(refusal.visit) and @is_fair(refusal, group, budget)
   }
 
-  entrances = @graph.entrances(group)
+  entrances = @graph.entrances_to_group(group)
   var reached = Places.new(), arrivals = List<Arrival>()
   proof visits_are_entries(self, group)
   for done, entrance in entrances {
@@ -48,7 +48,7 @@ fn Core.plan_copy(self, take group: Group, budget: Size, destination: Slot?) -> 
         }
       }
 
-      arrival = @graph.arrival_at(entry)
+      arrival = @graph.read_arrival(entry)
       prove @is_visit(arrival, group)
       if not @trace(arrival.to, group, budget, edit reached) {
         fail @refusal(:over_budget(budget), entrances, arrival)

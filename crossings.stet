@@ -16,8 +16,8 @@ pub data Crossing { cell: u32, object: u32 }
 
 const unused = Crossing { cell: 0, object: 0 }
 
-// Every block but the newest is full.
-type Tally { count: u32 = 0, first: Crossing = unused, blocks: Ring = Ring {}, newest: u32 = 0 }
+// One border's links. Every block but the newest is full.
+type Ledger { count: u32 = 0, first: Crossing = unused, blocks: Ring = Ring {}, newest: u32 = 0 }
 
 type BlockOwner = border(BorderId) | nobody
 
@@ -30,7 +30,7 @@ type Pool {
   vacant: Ring = Ring {},
 }
 
-pub type Crossings { tallies: List<Tally> = [], pool: Pool = Pool {} }
+pub type Crossings { ledgers: List<Ledger> = [], pool: Pool = Pool {} }
   claim @blocks_fit_counts()
 
 pub fn Crossings.new() -> Crossings {
@@ -44,13 +44,13 @@ pub fn Crossings.add_border(edit self) {
   claim @border_count() == (old self).border_count() + 1
   claim every spot: Spot { @record(spot) == (old self).record(spot) }
 
-  @tallies.push(Tally {})
+  @ledgers.push(Ledger {})
 }
 
 pub fn Crossings.count(self, border: BorderId) -> u32 {
   claim (result > 0) == @has_links(border)
 
-  @tallies[border].count
+  @ledgers[border].count
 }
 
 pub inline fn Crossings.border_of(self, spot: Spot) -> BorderId {
@@ -66,7 +66,7 @@ pub inline fn Crossings.at(self, spot: Spot) -> Crossing {
   claim if @record(spot) is some(record) { result == record.crossing }
 
   match spot {
-    :first(border) => @tallies[border].first
+    :first(border) => @ledgers[border].first
     :later(at) => @pool.blocks[at / block_size].links[at % block_size]
   }
 }
@@ -81,7 +81,7 @@ pub inline fn Crossings.replace(edit self, spot: Spot, crossing: Crossing) {
   claim every other: Spot { other == spot or @record(other) == (old self).record(other) }
 
   match spot {
-    :first(border) => @tallies[border].first = crossing
+    :first(border) => @ledgers[border].first = crossing
     :later(at) => @pool.blocks[at / block_size].links[at % block_size] = crossing
   }
 }
@@ -93,16 +93,16 @@ pub inline fn Crossings.add(edit self, border: BorderId, crossing: Crossing) -> 
     other == result or @record(other) == (old self).record(other)
   }
 
-  count = @tallies[border].count
-  @tallies[border].count = count + 1
+  count = @ledgers[border].count
+  @ledgers[border].count = count + 1
   if count == 0 {
-    @tallies[border].first = crossing
+    @ledgers[border].first = crossing
     return :first(border)
   }
 
   position = (count - 1) % block_size
-  if position == 0 { @pool.lend_block(edit @tallies[border], border) }
-  block = @tallies[border].newest
+  if position == 0 { @pool.lend_block(edit @ledgers[border], border) }
+  block = @ledgers[border].newest
   @pool.blocks[block].links[position] = crossing
   :later(Int(block) * block_size + position)
 }
@@ -127,13 +127,13 @@ internal inline fn Crossings.remove(edit self, spot: Spot) -> u32? {
   border = @border_of(spot)
   prove @record(last)?.border == border
   spec before = self
-  @tallies[border].count -= 1
-  Tally { count, newest, .. } = @tallies[border]
+  @ledgers[border].count -= 1
+  Ledger { count, newest, .. } = @ledgers[border]
   if count == 0 { return none }
 
   position = (count - 1) % block_size
   moved = @pool.blocks[newest].links[position]
-  if position == 0 { @pool.take_block_back(edit @tallies[border], border) }
+  if position == 0 { @pool.take_block_back(edit @ledgers[border], border) }
   prove last == :later(Int(newest) * block_size + position)
   prove @record(last) is none
   prove every block: u32 {
@@ -156,9 +156,9 @@ pub inline fn Crossings.clear(edit self, border: BorderId) {
     @record(spot) == if was?.border == border { none } else { was }
   }
 
-  @tallies[border].count = 0
+  @ledgers[border].count = 0
   @pool.rings.move_all(
-    edit @tallies[border].blocks,
+    edit @ledgers[border].blocks,
     edit @pool.vacant,
     proof_only(:border(border)),
     proof_only(:nobody),
@@ -181,26 +181,26 @@ internal inline fn Crossings.after(self, spot: Spot) -> Spot? {
     }
   }
 
-  tally = @tallies[@border_of(spot)]
-  if tally.count == 1 { return none }
-  :later(at) = spot else return :later(Int(try tally.blocks.first) * block_size)
-  if at == Int(tally.newest) * block_size + (tally.count - 2) % block_size { return none }
+  ledger = @ledgers[@border_of(spot)]
+  if ledger.count == 1 { return none }
+  :later(at) = spot else return :later(Int(try ledger.blocks.first) * block_size)
+  if at == Int(ledger.newest) * block_size + (ledger.count - 2) % block_size { return none }
   if at % block_size < block_size - 1 { return :later(at + 1) }
-  :later(Int(try @pool.rings.after(tally.blocks, u32(at / block_size))) * block_size)
+  :later(Int(try @pool.rings.after(ledger.blocks, u32(at / block_size))) * block_size)
 }
 
-fn Pool.lend_block(edit self, edit tally: Tally, border: BorderId) {
+fn Pool.lend_block(edit self, edit ledger: Ledger, border: BorderId) {
   spec size = (old self).rings.size_of(:border(border))
 
-  proved require @is_sound() and tally.blocks.first == @rings.first_of(:border(border))
-  claim @is_sound() and @has_blocks(tally, border, size + 1)
-  claim tally.count == old tally.count and tally.first == old tally.first
-  claim (old self).rings.owner_of(tally.newest) is none
-    or (old self).rings.owner_of(tally.newest) == :nobody
+  proved require @is_sound() and ledger.blocks.first == @rings.first_of(:border(border))
+  claim @is_sound() and @has_blocks(ledger, border, size + 1)
+  claim ledger.count == old ledger.count and ledger.first == old ledger.first
+  claim (old self).rings.owner_of(ledger.newest) is none
+    or (old self).rings.owner_of(ledger.newest) == :nobody
   claim @blocks.size >= old @blocks.size
-  claim every at, block in old @blocks { at == tally.newest or @blocks[at] == block }
+  claim every at, block in old @blocks { at == ledger.newest or @blocks[at] == block }
   claim every block: u32 {
-    block == tally.newest
+    block == ledger.newest
       or (@rings.owner_of(block) == :nobody and (old self).rings.owner_of(block) == :nobody)
       or @rings.same_seat((old self).rings, block)
   }
@@ -219,36 +219,36 @@ fn Pool.lend_block(edit self, edit tally: Tally, border: BorderId) {
     u32(@blocks.size - 1)
   }
 
-  @rings.push(edit tally.blocks, block, proof_only(:border(border)))
-  tally.newest = block
+  @rings.push(edit ledger.blocks, block, proof_only(:border(border)))
+  ledger.newest = block
 }
 
-fn Pool.take_block_back(edit self, edit tally: Tally, border: BorderId) {
+fn Pool.take_block_back(edit self, edit ledger: Ledger, border: BorderId) {
   spec size = (old self).rings.size_of(:border(border))
 
-  proved require @is_sound() and tally.blocks.first == @rings.first_of(:border(border))
-  proved require @rings.is_at(tally.newest, :border(border), size - 1)
-  claim @is_sound() and @blocks == old @blocks and @has_blocks(tally, border, size - 1)
-  claim tally.count == old tally.count and tally.first == old tally.first
-  claim @rings.owner_of(old tally.newest) == :nobody
+  proved require @is_sound() and ledger.blocks.first == @rings.first_of(:border(border))
+  proved require @rings.is_at(ledger.newest, :border(border), size - 1)
+  claim @is_sound() and @blocks == old @blocks and @has_blocks(ledger, border, size - 1)
+  claim ledger.count == old ledger.count and ledger.first == old ledger.first
+  claim @rings.owner_of(old ledger.newest) == :nobody
   claim every block: u32 {
-    block == old tally.newest or @rings.same_seat((old self).rings, block)
+    block == old ledger.newest or @rings.same_seat((old self).rings, block)
   }
 
   claim every other: BorderId {
     other == border or @rings.same_list((old self).rings, :border(other))
   }
 
-  @rings.remove(edit tally.blocks, tally.newest, proof_only(:border(border)))
-  @rings.push(edit @vacant, tally.newest, proof_only(:nobody))
-  if @rings.last(tally.blocks) is some(block) { tally.newest = block }
+  @rings.remove(edit ledger.blocks, ledger.newest, proof_only(:border(border)))
+  @rings.push(edit @vacant, ledger.newest, proof_only(:nobody))
+  if @rings.last(ledger.blocks) is some(block) { ledger.newest = block }
 }
 
 // Claims are written in these terms, which are never compiled.
 
 pub spec data Record { border: BorderId, crossing: Crossing }
 
-pub spec fn Crossings.border_count(self) -> Int { @tallies.size }
+pub spec fn Crossings.border_count(self) -> Int { @ledgers.size }
 
 pub spec fn Crossings.has_links(self, border: BorderId) -> Bool {
   @record(:first(border)) is not none
@@ -259,17 +259,17 @@ pub spec fn Crossings.record(self, spot: Spot) -> Record? {
   opaque
 
   claim if result is some(record) {
-    record.border < @tallies.size and @tallies[record.border].count > 0
+    record.border < @ledgers.size and @ledgers[record.border].count > 0
   }
 
   claim if spot is :first(border) {
     result?.border
-      == if border < @tallies.size and @tallies[border].count > 0 { some(border) } else { none }
+      == if border < @ledgers.size and @ledgers[border].count > 0 { some(border) } else { none }
   }
 
   match spot {
-    :first(border) => if border < @tallies.size and @tallies[border].count > 0 {
-      Record { border, crossing: @tallies[border].first }
+    :first(border) => if border < @ledgers.size and @ledgers[border].count > 0 {
+      Record { border, crossing: @ledgers[border].first }
     } else {
       none
     }
@@ -283,8 +283,8 @@ spec fn Crossings.record_in_block(self, block: Int, position: Int) -> Record? {
   if not (0 <= block < @pool.blocks.size and block <= u32.max_value()) { return none }
   Block { border, links } = @pool.blocks[block]
   is_in_use = @pool.rings.owner_of(u32(block)) == :border(border)
-    and border < @tallies.size
-    and 1 + @pool.rings.position(u32(block)) * block_size + position < @tallies[border].count
+    and border < @ledgers.size
+    and 1 + @pool.rings.position(u32(block)) * block_size + position < @ledgers[border].count
   if is_in_use { Record { border, crossing: links[position] } } else { none }
 }
 
@@ -305,9 +305,9 @@ pub spec fn Crossings.last_beside(self, spot: Spot) -> Spot {
   opaque
 
   border = @record(spot)?.border else return spot
-  tally = @tallies.get(border) else return spot
-  if tally.count <= 1 { return :first(border) }
-  :later(Int(tally.newest) * block_size + (tally.count - 2) % block_size)
+  ledger = @ledgers.get(border) else return spot
+  if ledger.count <= 1 { return :first(border) }
+  :later(Int(ledger.newest) * block_size + (ledger.count - 2) % block_size)
 }
 
 spec fn Pool.is_sound(self) -> Bool {
@@ -318,10 +318,10 @@ spec fn Pool.is_sound(self) -> Bool {
     }
 }
 
-spec fn Pool.has_blocks(self, tally: Tally, border: BorderId, size: Int) -> Bool {
-  tally.blocks.first == @rings.first_of(:border(border))
+spec fn Pool.has_blocks(self, ledger: Ledger, border: BorderId, size: Int) -> Bool {
+  ledger.blocks.first == @rings.first_of(:border(border))
     and @rings.size_of(:border(border)) == size
-    and (size == 0 or @rings.is_at(tally.newest, :border(border), size - 1))
+    and (size == 0 or @rings.is_at(ledger.newest, :border(border), size - 1))
 }
 
 // Each border has just the blocks that its later links need, and knows the last of them.
@@ -329,7 +329,7 @@ spec fn Crossings.blocks_fit_counts(self) -> Bool {
   opaque
 
   @pool.is_sound() and every border: BorderId {
-    tally = @tallies.get(border) else Tally {}
-    @pool.has_blocks(tally, border, (Int(tally.count) + block_size - 2) / block_size)
+    ledger = @ledgers.get(border) else Ledger {}
+    @pool.has_blocks(ledger, border, (Int(ledger.count) + block_size - 2) / block_size)
   }
 }

@@ -10,7 +10,7 @@ pub data Visit { from: Visitor, to: Ref }
 
 // Counts the variables and outside links that point into a region, or into one that's nested in it.
 pub fn RegionHeap.visit_count(self, region: Region) -> Size fails Problem {
-  @core.graph.arrival_count(@core.entrances_of(region))
+  @core.graph.arrival_count(@core.entrances_to_family(region))
 }
 
 // Lists the visits that `visit_count` counts, in no particular order.
@@ -20,7 +20,7 @@ pub fn RegionHeap.visits(self, region: Region) -> List<Visit> fails Problem {
     every visit in result { @is_true(visit) }
   }
 
-  @core.visits_of(@core.graph.arrivals(@core.entrances_of(region)))
+  @core.visits_of(@core.graph.arrivals(@core.entrances_to_family(region)))
 }
 
 // Returns a chain of visits that keeps a waiting region from being freed. It starts at a variable
@@ -36,15 +36,16 @@ pub fn RegionHeap.why_waiting(self, region: Region) -> List<Visit> fails Problem
   @core.visits_of(chain.map(entrance => @core.graph.first_arrival(entrance)))
 }
 
-fn Core.entrances_of(self, region: Region) -> List<Entrance> fails Problem {
+// A region's family is itself and all that are nested in it.
+fn Core.entrances_to_family(self, region: Region) -> List<Entrance> fails Problem {
   proved require @is_sound()
   claim succeeds == @is_live(region)
 
   slot = @slot_of(region)
-  if slot == root_slot { return @graph.root_entrances() }
+  if slot == root_slot { return @graph.entrances_to_root_family() }
   var group = Group.new()
   @graph.add_family(edit group, slot)
-  @graph.entrances(group)
+  @graph.entrances_to_group(group)
 }
 
 fn Core.visits_of(self, arrivals: [Arrival]) -> List<Visit> {

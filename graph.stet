@@ -7,9 +7,9 @@ part proofs/graph, proofs/groups, proofs/keepers
 import ./crossings { BorderId, Crossing, Crossings, Spot }
 import ./forest { Forest }
 import ./hints { Hints }
+import ./linked_borders { LinkedBorders }
 import ./numbering { Numbering }
 import ./rings { Ring, Rings }
-import ./visitors { Visitors }
 
 // A region's place in the heap's tables.
 pub type Slot = u32
@@ -33,7 +33,8 @@ type Node {
   // Most regions have few borders, and these two are found without hashing.
   shortcuts: [BorderId?; 2] = [none, none],
   outgoing: Ring = Ring {},
-  // Incoming borders are split by their source's state, so an open visitor is found in one step.
+  // Incoming borders are split by their source's state, so one from an open region takes one step
+  // to find.
   from_open: Ring = Ring {},
   from_waiting: Ring = Ring {},
   variables: Ring = Ring {},
@@ -50,7 +51,7 @@ pub type Graph {
   vacant_borders: List<BorderId> = [],
   by_source: Rings<Slot> = Rings.new(),
   by_target: Rings<Side> = Rings.new(),
-  visitors: Visitors = Visitors.new(),
+  linked_borders: LinkedBorders = LinkedBorders.new(),
   // Finds a border by its source and target, unless it's the source's `to_parent` or a shortcut.
   border_ids: Map<(Slot, Slot), BorderId> = Map(),
   pub readonly holds: List<Place?> = [],
@@ -93,7 +94,7 @@ internal fn Graph.add_region(edit self, slot: Slot, parent: Slot) {
   if slot == @nodes.size {
     @nodes.push(Node {})
     @keepers.add_node()
-    @visitors.add_region()
+    @linked_borders.add_region()
     @hints.add_region()
   }
 
@@ -124,7 +125,7 @@ internal inline fn Graph.add_crossing(edit self, source: Slot, cell: u32, target
   }
 
   border = @shortcut(source, target.slot) else @find_or_add_border(source, target.slot)
-  if @crossings.count(border) == 0 { @visitors.add(border, target.slot) }
+  if @crossings.count(border) == 0 { @linked_borders.add(border, target.slot) }
   @crossings.add(border, Crossing { cell, object: target.index })
 }
 
@@ -163,7 +164,7 @@ internal fn Graph.remove_crossing(edit self, spot: Spot) -> u32? {
 
   border = @crossings.border_of(spot)
   moved = @crossings.remove(spot)
-  if @crossings.count(border) == 0 { @visitors.remove(border, @borders[border].target) }
+  if @crossings.count(border) == 0 { @linked_borders.remove(border, @borders[border].target) }
   if @crossings.count(border) == 0 and not @leads_to_parent(border) {
     spec before = self
     @remove_border(border)
@@ -275,7 +276,7 @@ inline fn Graph.join_source(edit self, source: Slot, target: Slot) -> BorderId {
     @crossings.add_border()
     @by_source.add_item()
     @by_target.add_item()
-    @visitors.add_border()
+    @linked_borders.add_border()
     BorderId.of(@borders.size - 1) else panic("the heap has run out of border numbers")
   }
 
@@ -332,7 +333,7 @@ inline fn Graph.leave_source(edit self, id: BorderId) {
     @border_ids.swap_remove((source, target))
   }
 
-  if @crossings.count(id) > 0 { @visitors.remove(id, target) }
+  if @crossings.count(id) > 0 { @linked_borders.remove(id, target) }
   @crossings.clear(id)
   @vacant_borders.push(id)
 }

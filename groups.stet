@@ -120,8 +120,9 @@ internal fn Graph.homes(self, group: Group) -> List<Slot> {
   homes.map(home => home else panic("every region was climbed from"))
 }
 
-// Returns the ways by which visits enter a group from outside it.
-internal fn Graph.entrances(self, group: Group) -> List<Entrance> {
+// Returns the ways by which visits enter a group from outside it. A group includes the regions that
+// are nested in it, so links into those count, and links from them don't.
+internal fn Graph.entrances_to_group(self, group: Group) -> List<Entrance> {
   proved require @is_sound() and @is_alive(group)
   claim every entrance: Entrance { result.has(entrance) == @enters(entrance, group) }
 
@@ -164,14 +165,15 @@ inline fn Graph.add_entrances(self, edit entrances: List<Entrance>, group: Group
   }
 }
 
-// Returns the ways into one region from all others, even those that are nested in it.
-internal fn Graph.entrances_to(self, slot: Slot) -> List<Entrance> {
+// Returns the ways into one region from all others. Links from those that are nested in it count,
+// and links into them don't.
+internal fn Graph.entrances_to_region_alone(self, slot: Slot) -> List<Entrance> {
   proved require @is_sound()
   claim every entry: Entry {
     if @entrance_of(entry) is some(way) { result.has(way) == (@arrival_in(entry)?.to.slot == slot) }
   }
 
-  borders = @visitors.borders_into(slot)
+  borders = @linked_borders.borders_into(slot)
   var entrances = borders.map(border => Entrance.border(border))
   prove every id: BorderId { entrances.has(:border(id)) == borders.has(id) }
   entrances.push(:variables(slot))
@@ -180,7 +182,7 @@ internal fn Graph.entrances_to(self, slot: Slot) -> List<Entrance> {
 
 // Counts the visits to a region without making a group, and returns the first one too. This returns
 // none if it has any children, or no visits.
-internal inline fn Graph.arrivals_at_leaf(self, slot: Slot) -> (Size, Arrival)? {
+internal inline fn Graph.count_arrivals_if_leaf(self, slot: Slot) -> (Size, Arrival)? {
   proved require @is_sound()
   claim if result is some((_, arrival)) { @is_real(arrival) and arrival.to.slot == slot }
   claim if result is not none and slot != root_slot {
@@ -203,8 +205,8 @@ internal inline fn Graph.arrivals_at_leaf(self, slot: Slot) -> (Size, Arrival)? 
   (count, @first_arrival(:border(try first)))
 }
 
-// Only variables come from outside the root.
-pub fn Graph.root_entrances(self) -> List<Entrance> {
+// Every region is nested in the root, so only variables come from outside.
+pub fn Graph.entrances_to_root_family(self) -> List<Entrance> {
   var entrances = List<Entrance>()
   for slot, node in @nodes {
     if not node.variables.is_empty() { entrances.push(:variables(u32(slot))) }
@@ -265,7 +267,7 @@ internal inline fn Graph.next_entry(self, entry: Entry, entrance: ProofOnly<Entr
   }
 }
 
-internal inline fn Graph.arrival_at(self, entry: Entry) -> Arrival {
+internal inline fn Graph.read_arrival(self, entry: Entry) -> Arrival {
   proved require @is_sound() and @entrance_of(entry) is not none
   claim @arrival_in(entry) == result and @is_real(result)
   claim if @entrance_of(entry) is some(entrance) { result.to.slot == @host_of(entrance) }
@@ -286,7 +288,7 @@ internal fn Graph.first_arrival(self, entrance: Entrance) -> Arrival {
   proved require @is_sound()
   claim @is_real(result) and result.to.slot == @host_of(entrance)
 
-  @arrival_at(@first_entry(entrance) else panic("an entrance has a visit"))
+  @read_arrival(@first_entry(entrance) else panic("an entrance has a visit"))
 }
 
 internal fn Graph.arrivals(self, entrances: [Entrance]) -> List<Arrival> {
@@ -307,7 +309,7 @@ internal fn Graph.arrivals(self, entrances: [Entrance]) -> List<Arrival> {
         if is_done or @enters_before(other, upcoming, entrance) { @is_among(other, arrivals) }
       }
 
-      arrivals.push(@arrival_at(entry))
+      arrivals.push(@read_arrival(entry))
       upcoming = @next_entry(entry, proof_only(entrance))
     }
   }

@@ -109,7 +109,7 @@ inline fn Graph.keep_by(edit self, border: BorderId) {
   @set_keeper(border)
 }
 
-// An anchored visitor can do without its own keeper, which may well be the region that it visits.
+// An anchored source can do without its own keeper, which may well be a border from this target.
 inline fn Graph.keep_by_anchored(edit self, border: BorderId) {
   spec ends = (old self).ends_of(border)
 

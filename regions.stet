@@ -82,7 +82,8 @@ pub fn RegionHeap.new() -> RegionHeap<T> {
 
   var core = Core<T> { graph: Graph.new() }
 
-  // The root is region 0. Region 1 is never given out, so the first that's opened is region 2.
+  // The root is region 0. Region 1 once stored the variables, and now stays empty and is never
+  // given out. It's only kept so that regions print with the numbers that they always have.
   _ = core.add_region(root_slot)
   _ = core.add_region(root_slot)
   RegionHeap { core }

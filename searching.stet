@@ -3,7 +3,8 @@
 
 part of graph
 
-// How many of a loose region's visitors are checked for an anchor before the forest is asked.
+// How many borders into a loose region are checked for an anchored source before the forest is
+// asked.
 const glance_size = 4
 
 // Finds a keeper for each loose region that anything but loose ones leads to.
@@ -97,7 +98,7 @@ inline fn Graph.look_again(edit self, count: Int) -> Bool {
 
     // Until one is saved nothing changes, so what each look found is still true.
     invariant any_is_saved or every j in 0..i {
-      if @has_come_loose(@loose[j]) { @has_no_safe_visitor(@loose[j]) }
+      if @has_come_loose(@loose[j]) { @has_no_safe_source(@loose[j]) }
     }
 
     invariant if count == @loose.size {
@@ -117,10 +118,10 @@ fn Graph.find_keeper(edit self, slot: Slot) -> Bool {
   proved require @is_wired() and @has_come_loose(slot)
   claim if result { @has_saved(old self, slot) }
   claim if not result {
-    @is_wired() and @same_keepers(old self) and @has_no_safe_visitor(slot)
+    @is_wired() and @same_keepers(old self) and @has_no_safe_source(slot)
   }
 
-  if @anchored_visitor(slot) is some(border) {
+  if @border_from_anchored(slot) is some(border) {
     @keep_by_anchored(border)
     return true
   }
@@ -153,7 +154,9 @@ fn Graph.find_keeper(edit self, slot: Slot) -> Bool {
   false
 }
 
-inline fn Graph.anchored_visitor(self, slot: Slot) -> BorderId? {
+// Glances at the last few borders into a region, for one from an anchored region. That may be a
+// child, whose border needn't have any links.
+inline fn Graph.border_from_anchored(self, slot: Slot) -> BorderId? {
   proved require @is_wired()
   claim if result is some(id) {
     @border(id)?.target == slot and @has_anchor(@ends_of(id).source)
@@ -171,8 +174,8 @@ inline fn Graph.anchored_visitor(self, slot: Slot) -> BorderId? {
   none
 }
 
-// Has the next search of a region's visitors start at this border, and come last to those that this
-// one found no use for.
+// Has the next search of a region's incoming borders start at this border, and come last to those
+// that this search found no use for.
 inline fn Graph.resume_search_at(edit self, border: BorderId) {
   proved require @is_wired() and @side_of(border) is some(:from_waiting(_))
   claim @is_wired() and @same_but_keepers(old self)
@@ -224,7 +227,7 @@ fn Graph.let_go(edit self, slot: Slot) -> Bool {
 fn Graph.adopt(edit self, slot: Slot) -> Bool {
   proved require @is_wired() and @work.is_empty()
   claim @has_only_saved_since(old self) and @work.is_empty()
-  claim if @has_come_loose(slot) { not result and @has_no_safe_visitor(slot) }
+  claim if @has_come_loose(slot) { not result and @has_no_safe_source(slot) }
   claim if not result { @same_keepers(old self) }
   claim every id: BorderId { not @has_missed(old self, id) }
 

@@ -25,7 +25,7 @@ spec fn Graph.is_wired_but_for_sides(self) -> Bool {
     and @vacancies_are_real()
     and @lookups_agree()
     and @holds_agree()
-    and @visitors_agree()
+    and @linked_borders_agree()
 }
 
 spec fn Graph.node(self, slot: Slot) -> Node {
@@ -144,11 +144,12 @@ spec fn Graph.holds_agree(self) -> Bool {
   }
 }
 
-spec fn Graph.visitors_agree(self) -> Bool {
+spec fn Graph.linked_borders_agree(self) -> Bool {
   opaque
 
   every id: BorderId {
-    @visitors.host_of(id) == if @crossings.has_links(id) { some(@ends_of(id).target) } else { none }
+    @linked_borders.target_of(id)
+      == if @crossings.has_links(id) { some(@ends_of(id).target) } else { none }
   }
 }
 
@@ -259,7 +260,7 @@ spec fn Graph.same_but_keepers(self, before: Graph) -> Bool {
     and identical(@crossings, before.crossings)
     and identical(@vacant_borders, before.vacant_borders)
     and identical(@by_source, before.by_source)
-    and identical(@visitors, before.visitors)
+    and identical(@linked_borders, before.linked_borders)
     and identical(@border_ids, before.border_ids)
     and identical(@holds, before.holds)
     and identical(@by_place, before.by_place)

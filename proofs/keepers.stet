@@ -77,7 +77,7 @@ spec fn Graph.has_missed(self, before: Graph, id: BorderId) -> Bool {
     and @has_come_loose(target)
 }
 
-spec fn Graph.has_no_safe_visitor(self, slot: Slot) -> Bool {
+spec fn Graph.has_no_safe_source(self, slot: Slot) -> Bool {
   every id: BorderId {
     if @border(id) is some(border) and border.target == slot { not @is_safe(border.source) }
   }
@@ -125,7 +125,7 @@ spec fn Graph.has_finished_search(self) -> Bool {
   @loose_regions_keep_none() and every slot: Slot { @is_stranded_if_loose(slot) }
 }
 
-// Once every loose region has let go, any other visitor of one is safe.
+// Once every loose region has let go, any other region that borders on one is safe.
 proof fn nothing_left_to_let_go(graph: Graph) {
   require graph.is_wired() and graph.has_let_go_up_to(graph.loose.size)
   claim graph.loose_regions_keep_none()
