@@ -14,17 +14,6 @@ spec fn Moves.after(self, place: Place?) -> Place? {
   }
 }
 
-spec fn Core.link_of(self, place: Place, link: Int) -> Place? {
-  @pointee(place.slot, @cell_at(place, link))
-}
-
-spec fn Core.target_from(self, origin: Origin) -> Place? {
-  match origin {
-    :variable(number) => @graph.place_of(number)
-    :cell(slot, cell) => @pointee(slot, cell)
-  }
-}
-
 // A visit is a variable or an outside link that points into the group.
 spec fn Core.is_visit(self, arrival: Arrival, group: Group) -> Bool {
   @target_from(arrival.from) == arrival.to
@@ -81,13 +70,6 @@ spec fn Core.has_traced(self, arrivals: [Arrival], reached: [Place], group: Grou
 
 spec fn Core.is_listed(self, entry: Entry, arrivals: [Arrival]) -> Bool {
   @graph.arrival_in(entry) is some(arrival) and arrivals.has(arrival)
-}
-
-spec fn Core.entry_of(self, origin: Origin) -> Entry? {
-  match origin {
-    :variable(number) => :variable(number)
-    :cell(slot, cell) => if @stored(slot, cell) is :crossing(spot) { :spot(spot) } else { none }
-  }
 }
 
 // The graph's entries into a group are exactly its visits.
@@ -668,14 +650,4 @@ spec fn Core.is_fair_at_leaf(self, refusal: Refusal, slot: Slot) -> Bool {
     and refusal.visit.to.region.slot == slot
     and not (refusal.visit.from is :link(object, _) and object.region.slot == slot)
     and every other: Slot { @graph.parent_of(other) != slot }
-}
-
-spec fn Core.arrival_of(self, visit: Visit) -> Arrival {
-  from: Origin = match visit.from {
-    :variable(variable) => :variable(variable.number)
-    :link(object, link) =>
-      :cell(object.region.slot, u32(min(max(@cell_at(@place(object), link), 0), arena.max_size)))
-  }
-
-  Arrival { from, to: @place(visit.to) }
 }

@@ -138,6 +138,24 @@ spec fn Core.is_link(self, place: Place, link: Int) -> Bool {
   @contains(place) and 0 <= link < @width_of(place)
 }
 
+spec fn Core.link_of(self, place: Place, link: Int) -> Place? {
+  @pointee(place.slot, @cell_at(place, link))
+}
+
+spec fn Core.target_from(self, origin: Origin) -> Place? {
+  match origin {
+    :variable(number) => @graph.place_of(number)
+    :cell(slot, cell) => @pointee(slot, cell)
+  }
+}
+
+spec fn Core.entry_of(self, origin: Origin) -> Entry? {
+  match origin {
+    :variable(number) => :variable(number)
+    :cell(slot, cell) => if @stored(slot, cell) is :crossing(spot) { :spot(spot) } else { none }
+  }
+}
+
 spec fn spot_of(link: Link) -> Spot? {
   if link is :crossing(spot) { spot } else { none }
 }
@@ -591,6 +609,16 @@ spec fn Core.is_true(self, visit: Visit) -> Bool {
     :link(object, link) =>
       @has_link(object, link) and @link_of(@place(object), link) == @place(visit.to)
   }
+}
+
+spec fn Core.arrival_of(self, visit: Visit) -> Arrival {
+  from: Origin = match visit.from {
+    :variable(variable) => :variable(variable.number)
+    :link(object, link) =>
+      :cell(object.region.slot, u32(min(max(@cell_at(@place(object), link), 0), arena.max_size)))
+  }
+
+  Arrival { from, to: @place(visit.to) }
 }
 
 spec fn Core.is_in_the_way(self, visit: Visit) -> Bool {
