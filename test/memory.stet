@@ -3,11 +3,10 @@
 
 import bytes
 import random
-import regions { Problem, Ref, Region, RegionHeap, Tally, Variable }
+import regions { Problem, Region, Variable }
 import runtime
 import tasks
-
-type Numbers = RegionHeap<Int>
+import ./helpers { Numbers, add_chain, draw_size, ensure_compacted }
 
 const megabyte = 1 << 20
 
@@ -67,7 +66,7 @@ fn any_mix_of_regions(seed: Int) {
   ensure_fits("mix {seed}", (edit heap) => {
     var rng = random.new(seed), kept = 0, largest = 0
     for _ in 0..1000 {
-      (objects, links) = (draw_size(edit rng), rng.below(4))
+      (objects, links) = (draw_size(edit rng, 19), rng.below(4))
       region = filled(edit heap, objects, links)
       needed = objects * (8 + 4 * links)
       largest = max(largest, needed)
@@ -87,12 +86,6 @@ fn any_mix_of_regions(seed: Int) {
 
     2 * kept + 2 * largest + megabyte
   })
-}
-
-// Each power of two is as likely as the next.
-fn draw_size(edit rng: random.Rng) -> Size {
-  low = 1 << rng.below(19)
-  low + rng.below(low)
 }
 
 // The parent is small when it's closed, and takes 20 MB of copies while it waits.
@@ -172,22 +165,4 @@ fn compacted_large_region() {
     ensure_compacted(edit heap, region, kept: 10, dropped: 9_999_990)
     megabyte
   })
-}
-
-fn ensure_compacted(edit heap: Numbers, region: Region, kept: Size, dropped: Size) {
-  if heap.compact(region, budget: kept) != :compacted(Tally { kept, dropped }) {
-    panic("expected that {kept} stay and {dropped} go")
-  }
-}
-
-// Adds objects that each link to the one before, and returns the last.
-fn add_chain(edit heap: Numbers, region: Region, objects: Size, links: Size) -> Ref {
-  var last = heap.allocate(region, 0, links)
-  for n in 1..objects {
-    object = heap.allocate(region, n, links)
-    heap.link(object, 0, last)
-    last = object
-  }
-
-  last
 }

@@ -2,10 +2,9 @@
 // for 30,000 calls, without the setup.
 
 import random
-import regions { Problem, Ref, RegionHeap, Variable }
+import regions { Problem, Ref, Variable }
 import runtime
-
-type Numbers = RegionHeap<Int>
+import ./helpers { Numbers, ensure, lone_objects }
 
 const calls = 30_000
 const tree_size = 131_071
@@ -16,10 +15,6 @@ fn main() {
   tree_with_linked_leaves()
   tree_that_links_to_its_top()
   for stay in Stay.all { history(stay) }
-}
-
-fn ensure(holds: Bool, what: Str) {
-  if not holds { panic("expected that {what}") }
 }
 
 // Other scripts run beside this one, so it goes by its own use of the processor.
@@ -83,10 +78,6 @@ fn requests_that_link_to_a_table(is_nested: Bool) {
   ensure(waiting_count(heap, distinct) == 100_003, "the table and the last request wait")
   heap.release(latest)
   ensure(distinct.all(object => heap.state(object.region) == :freed), "all are freed")
-}
-
-fn lone_objects(edit heap: Numbers, count: Size, links: Size) -> List<Ref> {
-  List.filled_by(count, n => heap.allocate(heap.open(heap.root()), n, links))
 }
 
 fn close_all(edit heap: Numbers, objects: [Ref]) {

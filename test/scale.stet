@@ -2,9 +2,8 @@
 // was quadratic in any of these shapes would take hours.
 
 import random
-import regions { Ref, Region, RegionHeap, Tally }
-
-type Numbers = RegionHeap<Int>
+import regions { Ref, RegionHeap }
+import ./helpers { Numbers, add_chain, ensure, ensure_compacted, lone_object, lone_objects }
 
 const many_objects = 10_000_000
 const many_regions = 1_000_000
@@ -38,29 +37,11 @@ fn timed<E>(name: Str, count: Size, work: fn() fails E) fails E {
   )
 }
 
-fn ensure(holds: Bool, what: Str) {
-  if not holds { panic("expected that {what}") }
-}
-
-// Adds objects that each link to the one before, and returns the last.
-fn add_chain(edit heap: Numbers, region: Region, size: Size) -> Ref {
-  var last = heap.allocate(region, 0, links: 2)
-  for n in 1..size {
-    object = heap.allocate(region, n, links: 2)
-    heap.link(object, 0, last)
-    last = object
-  }
-
-  last
-}
-
 fn chain_size(heap: Numbers, first: Ref) -> Size {
   var at = first
   for size in 1..Int.max_value() { at = heap.follow(at, 0) else return size }
   panic("the chain never ends")
 }
-
-fn lone_object(edit heap: Numbers) -> Ref { heap.allocate(heap.open(heap.root()), 0, links: 2) }
 
 fn one_large_region() {
   var heap = Numbers.new()
@@ -151,11 +132,6 @@ fn distant_cache() {
   })
 
   ensure(heap.object_count(cache) == many_regions + 1_000_001, "the cache has them all")
-}
-
-fn ensure_compacted<T: Owned>(edit heap: RegionHeap<T>, region: Region, kept: Size, dropped: Size) {
-  compaction = heap.compact(region, budget: kept)
-  ensure(compaction == :compacted(Tally { kept, dropped }), "{kept} stay and {dropped} go")
 }
 
 fn large_compaction() {
@@ -250,7 +226,7 @@ fn short_requests() {
 
 fn crossing_links() {
   var heap = Numbers.new()
-  objects = List.filled_by(1000, _ => lone_object(edit heap))
+  objects = lone_objects(edit heap, 1000)
   timed("point a link at another region", many_objects, () => {
     for n in 0..many_objects { heap.link(objects[n % 1000], 0, objects[n % 997]) }
   })
@@ -264,7 +240,7 @@ fn crossing_links() {
 
 fn waiting_ring() {
   var heap = Numbers.new()
-  ring = List.filled_by(many_regions, _ => lone_object(edit heap))
+  ring = lone_objects(edit heap, many_regions)
   for i, object in ring { heap.link(object, 0, ring[(i + 1) % ring.size]) }
   anchor = heap.hold(ring[0])
   group = ring.map(object => object.region)
@@ -328,7 +304,7 @@ fn waiting_list() {
 // A cursor is all that keeps a doubly linked list, so each move takes away what kept all of it.
 fn waiting_history() {
   var heap = Numbers.new()
-  steps = List.filled_by(many_regions, _ => lone_object(edit heap))
+  steps = lone_objects(edit heap, many_regions)
   for i in 1..steps.size {
     heap.link(steps[i], 0, steps[i - 1])
     heap.link(steps[i - 1], 1, steps[i])

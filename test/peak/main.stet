@@ -2,9 +2,8 @@
 
 import io
 import random
-import regions { Ref, RegionHeap }
-
-type Numbers = RegionHeap<Int>
+import regions { Ref }
+import ../helpers { Numbers, draw_size, lone_objects }
 
 // Where each region's links lead: to itself, to each of so many of the next in turn, or anywhere.
 type Spread = own | next(Size) | random
@@ -83,15 +82,9 @@ fn draw_plan(seed: Int) -> Plan {
   }
 }
 
-// Each power of two is as likely as the next.
-fn draw_size(edit rng: random.Rng, powers: Size) -> Size {
-  low = 1 << rng.below(powers)
-  low + rng.below(low)
-}
-
 fn build(plan: Plan) -> Counts {
   var heap = Numbers.new(), rng = random.new(1)
-  firsts = List.filled_by(plan.regions, n => heap.allocate(heap.open(heap.root()), n, plan.links))
+  firsts = lone_objects(edit heap, plan.regions, plan.links)
   for _ in 1..plan.objects {
     for first in firsts { _ = heap.allocate(first.region, 0, plan.links) }
   }
