@@ -23,7 +23,8 @@ fn a_little_escapes(edit heap: Nodes) {
   scratch = heap.open(heap.root())
   tree = parse(edit heap, scratch, "a b + c d - *")
 
-  // A Ref is only good until its region closes. A variable is counted, and follows its object.
+  // A Ref stops working once its object is freed, copied out or moved by compacting. A variable is
+  // counted, and follows its object.
   kept = heap.hold(heap.follow(tree, 0) else panic("a product has operands"))
   report("A tree with one branch kept", heap.close(scratch, budget: 4))
   branch = heap.target(kept)

@@ -316,16 +316,44 @@ test "the heap agrees with the plain model" (steps: List<Step>) {
 // Generated lists are too short to tangle many waiting regions, so these runs are longer.
 test "the heap agrees with the plain model over a long run" (seed: u32) {
   set_time_limit(120s)
-  long_run(seed)
+  long_run(seed, rounds: 120, take_any_step)
 }
 
-test "a long run in which a copy outlives its only visitor" { long_run(2050717174) }
+test "a long run in which a copy outlives its only visitor" {
+  long_run(2050717174, rounds: 120, take_any_step)
+}
 
-fn long_run(seed: u32) {
+test "the heap agrees with the plain model over a long run with compactions" (seed: u32) {
+  set_time_limit(120s)
+  long_run(seed, rounds: 100, (edit pair, edit rng) => {
+    take_any_step(edit pair, edit rng)
+    if rng.below(6) == 0 { pair.apply(:compact(u8(rng.below(256)), rng.below(7))) }
+  })
+}
+
+test "the heap agrees with the plain model over a long run with destinations" (seed: u32) {
+  set_time_limit(120s)
+  long_run(seed, rounds: 100, (edit pair, edit rng) => {
+    // Most destinations are open, since the others only fail.
+    choice = u8(rng.below(256))
+    destination = if rng.below(5) > 0 { u8(pair.open_region(choice)) } else { choice }
+    pair.apply(match random_step(edit rng) {
+      :close(choices, _) if rng.below(4) > 0 => :close_into(choices, rng.below(7), destination)
+      step => step
+    })
+
+    if rng.below(20) == 0 { pair.apply(:compact(destination, rng.below(7))) }
+  })
+}
+
+// Starts with a new heap, and has each round take some steps that it draws.
+fn long_run(seed: u32, rounds: Size, take_steps: fn(edit Pair, edit random.Rng) fails Problem) {
   var pair = Pair.new(), rng = random.new(seed)
-  for _ in 0..120 { pair.apply(random_step(edit rng)) }
+  for _ in 0..rounds { take_steps(edit pair, edit rng) }
   pair.expect_no_leak()
 }
+
+fn take_any_step(edit pair: Pair, edit rng: random.Rng) { pair.apply(random_step(edit rng)) }
 
 fn random_step(edit rng: random.Rng) -> Step {
   (a, b, which) = (u8(rng.below(256)), u8(rng.below(256)), rng.below(2) == 0)
@@ -359,35 +387,6 @@ test "the heap agrees with the plain model in a tangle of waiting regions" (seed
   for _ in 0..60 {
     (a, b) = (u8(rng.below(256)), u8(rng.below(256)))
     pair.apply(if rng.below(3) == 0 { :assign(a, b) } else { :link(a, rng.below(2) == 0, b) })
-  }
-
-  pair.expect_no_leak()
-}
-
-test "the heap agrees with the plain model over a long run with compactions" (seed: u32) {
-  set_time_limit(120s)
-  var pair = Pair.new(), rng = random.new(seed)
-  for _ in 0..100 {
-    pair.apply(random_step(edit rng))
-    if rng.below(6) == 0 { pair.apply(:compact(u8(rng.below(256)), rng.below(7))) }
-  }
-
-  pair.expect_no_leak()
-}
-
-test "the heap agrees with the plain model over a long run with destinations" (seed: u32) {
-  set_time_limit(120s)
-  var pair = Pair.new(), rng = random.new(seed)
-  for _ in 0..100 {
-    // Most destinations are open, since the others only fail.
-    choice = u8(rng.below(256))
-    destination = if rng.below(5) > 0 { u8(pair.open_region(choice)) } else { choice }
-    pair.apply(match random_step(edit rng) {
-      :close(choices, _) if rng.below(4) > 0 => :close_into(choices, rng.below(7), destination)
-      step => step
-    })
-
-    if rng.below(20) == 0 { pair.apply(:compact(destination, rng.below(7))) }
   }
 
   pair.expect_no_leak()

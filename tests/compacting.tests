@@ -1,10 +1,5 @@
 import regions { Overrun, Ref, Region, RegionHeap, Tally, Variable, Visit }
-
-type Names = RegionHeap<Text>
-
-fn add(edit heap: Names, region: Region, name: Str) -> Ref { heap.allocate(region, name, links: 1) }
-
-fn next(heap: Names, object: Ref) -> Ref { heap.follow(object, 0) else panic("the link is empty") }
+import ./helpers { Names, Ticket, add, next }
 
 fn names_in(heap: Names, region: Region) -> List<Text> {
   heap.objects(region).map(object => heap.get(object) else panic("what's listed is there"))
@@ -206,8 +201,6 @@ test "a waiting or a freed region can't be compacted" {
   expect heap.compact(region, budget: 3) fails :region_gone(_)
   expect heap.object_count(region) fails :region_gone(_)
 }
-
-unique type Ticket { number: Int }
 
 test "compacting moves a value that can't be duplicated" {
   var heap = RegionHeap<Ticket>.new()

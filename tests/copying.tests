@@ -1,18 +1,15 @@
 import regions { Ref, Region, RegionHeap }
+import ./helpers { Names, Ticket, add, next }
 
 // Adds objects that each link to the next, and returns them.
-fn chain(edit heap: RegionHeap<Text>, region: Region, names: [Str]) -> List<Ref> {
-  objects = names.map(name => heap.allocate(region, name, links: 2))
+fn chain(edit heap: Names, region: Region, names: [Str]) -> List<Ref> {
+  objects = names.map(name => add(edit heap, region, name))
   for i in 1..objects.size { heap.link(objects[i - 1], 0, objects[i]) }
   objects
 }
 
-fn next(heap: RegionHeap<Text>, object: Ref) -> Ref {
-  heap.follow(object, 0) else panic("the chain ends early")
-}
-
 test "what a visitor reaches is copied to the parent if it just fits the budget" {
-  var heap = RegionHeap<Text>.new()
+  var heap = Names.new()
   parent = heap.open(heap.root())
   region = heap.open(parent)
   objects = chain(edit heap, region, ["unreached", "a", "b"])
@@ -24,7 +21,7 @@ test "what a visitor reaches is copied to the parent if it just fits the budget"
 }
 
 test "one object over the budget moves nothing, and a larger budget can be tried" {
-  var heap = RegionHeap<Text>.new()
+  var heap = Names.new()
   region = heap.open(heap.root())
   objects = chain(edit heap, region, ["a", "b", "c"])
   last = heap.hold(objects[2])
@@ -39,7 +36,7 @@ test "one object over the budget moves nothing, and a larger budget can be tried
 }
 
 test "a cycle with several visitors is copied once, and stays a cycle" {
-  var heap = RegionHeap<Text>.new()
+  var heap = Names.new()
   region = heap.open(heap.root())
   ring = chain(edit heap, region, ["a", "b"])
   heap.link(ring[1], 0, ring[0])
@@ -52,7 +49,7 @@ test "a cycle with several visitors is copied once, and stays a cycle" {
 }
 
 test "what a copy points at outside costs nothing, and is still kept alive" {
-  var heap = RegionHeap<Text>.new()
+  var heap = Names.new()
   region = heap.open(heap.root())
   outside = chain(edit heap, heap.open(heap.root()), ["x", "y"])[0]
   object = heap.allocate(region, "a", links: 1)
@@ -64,7 +61,7 @@ test "what a copy points at outside costs nothing, and is still kept alive" {
 }
 
 test "a group shares one budget, and each object goes to its own surviving ancestor" {
-  var heap = RegionHeap<Text>.new()
+  var heap = Names.new()
   homes = [heap.open(heap.root()), heap.open(heap.root())]
   group = homes.map(home => heap.open(home))
   a = heap.allocate(group[0], "a", links: 1)
@@ -77,7 +74,7 @@ test "a group shares one budget, and each object goes to its own surviving ances
 }
 
 test "a copy into a waiting parent is freed with that parent" {
-  var heap = RegionHeap<Text>.new()
+  var heap = Names.new()
   parent = heap.open(heap.root())
   child = heap.open(parent)
   variable = heap.hold(heap.allocate(child, "a"))
@@ -87,8 +84,6 @@ test "a copy into a waiting parent is freed with that parent" {
   expect heap.state(parent) == :freed
 }
 
-unique type Ticket { number: Int }
-
 test "a value that can't be duplicated is moved" {
   var heap = RegionHeap<Ticket>.new()
   region = heap.open(heap.root())
@@ -97,7 +92,7 @@ test "a value that can't be duplicated is moved" {
   expect heap.get(heap.target(variable))?.number == 7
 }
 
-test "a copy of more objects and visits than a recycled list holds" {
+test "each of 200 variables follows its own object when they are all copied" {
   var heap = RegionHeap<Int>.new()
   region = heap.open(heap.root())
   variables = List.filled_by(200, n => heap.hold(heap.allocate(region, n)))
@@ -106,7 +101,7 @@ test "a copy of more objects and visits than a recycled list holds" {
 }
 
 test "a waiting region that only the closing one keeps is a visitor, unless it's named too" {
-  var heap = RegionHeap<Text>.new()
+  var heap = Names.new()
   region = heap.open(heap.root())
   inner = heap.allocate(region, "inner", links: 1)
   neighbor = heap.allocate(heap.open(heap.root()), "neighbor", links: 1)

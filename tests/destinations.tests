@@ -1,6 +1,5 @@
-import regions { Problem, Ref, Region, RegionHeap, Tally, Variable, Visit }
-
-type Names = RegionHeap<Text>
+import regions { Problem, Ref, Region, Tally, Variable, Visit }
+import ./helpers { Names, add, next }
 
 // The connection and the cache are nested in the root, and the request in the connection.
 type Server { heap: Names, connection: Region, cache: Region, request: Region }
@@ -10,10 +9,6 @@ fn Server.new() -> Server {
   connection = heap.open(heap.root())
   Server { connection, cache: heap.open(heap.root()), request: heap.open(connection), heap }
 }
-
-fn add(edit heap: Names, region: Region, name: Str) -> Ref { heap.allocate(region, name, links: 2) }
-
-fn next(heap: Names, object: Ref) -> Ref { heap.follow(object, 0) else panic("the link is empty") }
 
 // Adds a, b and c, where a and b link to each other and c links to a, and holds a.
 fn add_result(edit heap: Names, region: Region) -> Variable {

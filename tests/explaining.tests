@@ -71,6 +71,7 @@ test "each problem is put into words" {
     :region_waiting(region),
     :region_full(region),
     :root_stays_open,
+    :destination_closing(region),
   ]
 
   expect problems.map(problem => "{problem}") == [
@@ -81,6 +82,7 @@ test "each problem is put into words" {
     "region 2.1 is waiting to be freed, so nothing can be added to it",
     "region 2.1 can't hold more than 4294967295 objects or links",
     "the root can't be closed",
+    "region 2.1 would be closed too, so it can't take the copies",
   ]
 }
 
